@@ -1,0 +1,68 @@
+// Converts cups, pieces and containers of one food, as far as its known factors allow.
+import json { Json }
+import ./amounts { Amount, Unit }
+
+// The upper limit is 100 kg, which is also the most that a list may give as an amount.
+pub type Milligrams = Int where 1 <= it <= 100_000_000
+
+// How a food is sold, such as 2 lb in a bag. A loose onion or a bunch has no container.
+pub data Package is Json { contents: Amount, container: Unit? } where contents.parts > 0
+
+// What one cup, one piece, one clove and so on of a food weighs, by each unit's basis.
+pub type Weights = Map<Unit, Milligrams>
+
+pub data Measures { weights: Weights = Map(), package: Package? = none }
+
+// Two of these can be added or compared only if they have the same basis.
+pub data Measured { basis: Unit, size: Size }
+
+// Turns a volume or a count into a weight if the food's factor is known, and otherwise leaves it
+// be.
+pub fn convert(amount: Amount, weights: Weights) -> Measured {
+  spec basis = amount.unit.basis()
+
+  // Without a factor, nothing is converted.
+  claim if basis == :gram or not weights.has(basis) {
+    result.basis == basis and result.size == amount.parts * amount.unit.step * amount.unit.steps
+  }
+
+  // With one, the weight is the factor's, to the milligram above for each spoonful or piece.
+  claim if basis != :gram and weights.get(basis) is some(factor) {
+    spec exact = amount.parts * amount.unit.step * amount.unit.steps * factor
+    spec rounding = amount.parts * amount.unit.steps * basis.size()
+    result.basis == :gram and exact <= result.size * basis.size() <= exact + rounding
+  }
+
+  // So a weight and a volume are never set against each other on a guess.
+  claim if amount.unit.kind == :weight { result.basis.kind == :weight }
+  claim if amount.unit.kind == :volume and not weights.has(:cup) { result.basis.kind == :volume }
+
+  one = unit_size(amount.unit, weights)
+  Measured { basis: one.basis, size: amount.parts * one.size }
+}
+
+// The factor is applied to the step, so that a cup still weighs exactly as much as 48 teaspoons.
+fn unit_size(unit: Unit, weights: Weights) -> Measured {
+  basis = unit.basis()
+  if basis != :gram and weights.get(basis) is some(factor) {
+    return Measured { basis: :gram, size: (unit.step * factor).ceil_div(basis.size()) * unit.steps }
+  }
+
+  Measured { basis, size: unit.size() }
+}
+
+// Measures an amount of this food. Half a bag is half of what its usual bag holds.
+pub fn Measures.measure(self, amount: Amount) -> Measured {
+  if @package is some(package) and (amount.unit == :package or amount.unit == package.container) {
+    return convert(package.contents.times(amount.parts), @weights)
+  }
+
+  convert(amount, @weights)
+}
+
+// The other way round: how many of `unit` make up `size`, rounded up to the next part.
+pub fn Measures.express(self, size: Size, unit: Unit) -> Amount {
+  one = @measure(Amount.whole(1, unit)).size
+  parts = size / one * amounts.whole + (size % one * amounts.whole).ceil_div(one)
+  Amount { parts, unit }
+}
