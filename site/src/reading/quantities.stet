@@ -1,0 +1,164 @@
+// Finds the amount in a line, such as "2-3 tbsp", "half a bag" or "2 (15 oz) cans".
+import ../rules/amounts { Amount, Unit, whole }
+import ../rules/measures { Package }
+import ./numbers { read_number }
+import ./words { Cursor }
+
+// `least` and `most` differ for a range. `package` is the container's size, if the line gives it.
+pub data Quantity { least: Amount, most: Amount, package: Package? = none }
+
+const sizes: List<Str> = [
+  "large", "medium", "small", "big", "whole", "full", "heaping", "heaped", "level", "scant", "fat",
+  "packed", "thick", "thin", "unopened", "new",
+]
+
+// Returns the line's first amount, and the words that are left without it.
+pub fn take_quantity(words: [Text]) -> (Quantity?, List<Text>) {
+  for start, word in words {
+    var cursor = Cursor { words, at: start }
+    quantity = read_quantity(edit cursor) else continue
+
+    // Further along a line, these are only prose, as in "for a topping" or "in 1 inch cubes".
+    is_article = word is "a" | "an" and cursor.at == start + 1
+    is_prose = is_article or quantity.most.unit == :inch
+    if start > 0 and is_prose and words[start - 1] != "of" { continue }
+
+    return (with_later_size(quantity, words[cursor.at..]), words[..start] + words[cursor.at..])
+  }
+
+  (none, words.list())
+}
+
+// Nobody has more than 100 kg, 100 liters or 1,000 pieces of anything, so that's a slip.
+pub fn is_believable(amount: Amount) -> Bool {
+  limit = if amount.unit.is_counted() { 1000 } else { 100_000_000 }
+  amount.parts <= limit * whole / amount.unit.size()
+}
+
+fn read_quantity(edit cursor: Cursor) -> Quantity? {
+  cursor.skip(["x"])
+  least = try read_number(edit cursor)
+  most = read_upper_end(edit cursor) else least
+  cursor.skip(["x"])
+
+  size_before = read_size(edit cursor)
+  unit = read_unit(edit cursor) else :piece
+  counted = Quantity {
+    least: Amount { parts: min(least, most), unit },
+    most: Amount { parts: max(least, most), unit },
+  }
+
+  if not unit.is_counted() { return read_rest_of_measure(edit cursor, counted) }
+  size = size_before else if unit.kind == :containers { read_size(edit cursor) } else { none }
+  if size is some(each) { sized(counted, each) } else { counted }
+}
+
+fn read_upper_end(edit cursor: Cursor) -> Size? {
+  var ahead = copy cursor
+  if not ahead.skip(["-", "to", "or"]) { return none }
+  most = try read_number(edit ahead)
+  cursor.at = ahead.at
+  most
+}
+
+// Reads a weight or a volume, with any brackets round it.
+fn read_size(edit cursor: Cursor) -> Amount? {
+  var ahead = copy cursor
+  ahead.skip(["("])
+  ahead.skip(["about"])
+  size = Amount { parts: try read_number(edit ahead), unit: try read_unit(edit ahead) }
+  if size.unit.is_counted() or size.parts == 0 { return none }
+  ahead.skip(["each"])
+  ahead.skip([")"])
+  cursor.at = ahead.at
+  size
+}
+
+// Reads the rest of "1 lb 4 oz", "1 cup plus 2 tbsp", "200 g / 7 oz" or "15 oz can".
+fn read_rest_of_measure(edit cursor: Cursor, first: Quantity) -> Quantity {
+  var ahead = copy cursor
+  is_restated = ahead.skip(["/"]) or ahead.peek() == "("
+  is_added = not is_restated and ahead.skip(["plus", "and"])
+  if read_size(edit ahead) is some(second) {
+    cursor.at = ahead.at
+    is_smaller =
+      second.unit.step == first.most.unit.step and second.unit.steps < first.most.unit.steps
+    if not is_restated and second.unit.kind == first.most.unit.kind and (is_added or is_smaller) {
+      return Quantity { least: sum(first.least, second), most: sum(first.most, second) }
+    }
+  }
+
+  container = unit_named(cursor.peek()) else return first
+  if container.kind != :containers or first.most.parts == 0 { return first }
+  cursor.at += 1
+  Quantity { ..first, package: Package { contents: first.most, container } }
+}
+
+fn sum(first: Amount, second: Amount) -> Amount {
+  unit = if first.unit.size() < second.unit.size() { first.unit } else { second.unit }
+  Amount { parts: (first.size() + second.size()) / unit.size(), unit }
+}
+
+// Finds the size in "1 can tomatoes (28 oz)". For several cans, it has to say "each".
+fn with_later_size(quantity: Quantity, rest: [Text]) -> Quantity {
+  is_clear = quantity.most.parts <= whole or rest.has("each")
+  if quantity.most.unit.kind != :containers or not is_clear { return quantity }
+  for at in 0..rest.size {
+    var cursor = Cursor { words: rest, at }
+    if read_size(edit cursor) is some(each) { return sized(quantity, each) }
+  }
+
+  quantity
+}
+
+fn sized(count: Quantity, each: Amount) -> Quantity {
+  if not is_believable(count.most) { return count }
+  container = count.most.unit
+  Quantity {
+    least: each.times(count.least.parts),
+    most: each.times(count.most.parts),
+    package: if container.kind == :containers {
+      Package { contents: each, container }
+    } else {
+      none
+    },
+  }
+}
+
+fn read_unit(edit cursor: Cursor) -> Unit? {
+  var ahead = copy cursor
+  ahead.skip(["-"])
+  ahead.skip(sizes)
+  is_fluid = ahead.skip(["fl", "fluid"])
+  unit = try unit_named(ahead.peek())
+  cursor.at = ahead.at + 1
+  if is_fluid and unit == :ounce { :fluid_ounce } else { unit }
+}
+
+pub fn unit_named(word: Str) -> Unit? {
+  singular = word.trim_suffix("s")
+  Unit.all.first_where(unit => word == unit.one or word == unit.many or singular == unit.name)
+    else abbreviated(singular)
+}
+
+table abbreviated(word: Str) -> Unit? {
+  "gr" or "gm" or "gramme"           => :gram
+  "kg" or "kilo"                     => :kilogram
+  "lb"                               => :pound
+  "ml" or "millilitre"               => :milliliter
+  "l" or "litre"                     => :liter
+  "t" or "tsp"                       => :teaspoon
+  "tb" or "tbl" or "tbsp" or "tblsp" => :tablespoon
+  "floz"                             => :fluid_ounce
+  "c"                                => :cup
+  "pt"                               => :pint
+  "qt"                               => :quart
+  "gal"                              => :gallon
+  "pc" or "ct" or "count"            => :piece
+  "rasher" or "strip"                => :slice
+  "rib"                              => :stalk
+  "bulb"                             => :head
+  "pack" or "packet" or "pkg" or "container" or "envelope" => :package
+  "tin"                              => :can
+  else                               => none
+}
