@@ -8,6 +8,10 @@ const number_words: List<Str> = [
   "twelve",
 ]
 
+const vague_amounts: List<Str> = [
+  "few", "little", "bit", "lot", "pinch", "dash", "splash", "drizzle", "sprinkle", "knob", "dollop",
+]
+
 // The cursor only moves if there's a number.
 pub fn read_number(edit cursor: Cursor) -> Size? {
   var ahead = copy cursor
@@ -28,7 +32,7 @@ fn read_simple(edit cursor: Cursor) -> Size? {
 
   has_article = cursor.skip(["a", "an"])
   word = cursor.peek()
-  if has_article and word is "few" | "little" | "bit" | "lot" { return none }
+  if has_article and vague_amounts.has(word) { return none }
   if word == "couple" {
     cursor.at += 1
     return 2 * whole

@@ -1,0 +1,121 @@
+// Reads the foods and amounts out of one line, whether it's from a recipe or from the kitchen.
+import ../foods/food { Food }
+import ../foods/pairing { food_named, known_food, telling_words }
+import ../rules/amounts { Amount, Unit }
+import ./quantities { Quantity, take_quantity, unit_named }
+
+// `name` is what the line itself calls the food, such as "scallions".
+pub data Mention { name: Text, food: Food, quantity: Quantity? }
+
+// A food's name ends at any of these, as in "cilantro, for serving" or "salt to taste".
+const clause_ends: List<Str> = [
+  ",", "-", ":", "/", "or", "for", "to", "as", "if", "with", "plus", "such", "from", "cut",
+]
+
+// Most lines name one food, but "salt and pepper" names two.
+pub fn read_mentions(words: [Text]) -> List<Mention> {
+  var parts = list_parts(words).filter_map(part => read_mention(part))
+  is_list = parts.count(part => part.food.is_known()) >= 2 and not words.has("or")
+  if not is_list {
+    return if read_mention(words) is some(only) { [only] } else { [] }
+  }
+
+  // In "1 tsp each cumin and paprika", the one amount goes for both.
+  shared = copy parts[0].quantity
+  if words.has("each") {
+    for edit part in parts { part.quantity = part.quantity else shared }
+  }
+
+  parts
+}
+
+fn list_parts(words: [Text]) -> List<List<Text>> {
+  var parts: List<List<Text>> = [[]], depth = 0
+  for at, word in words {
+    if word == "(" { depth += 1 } else if word == ")" { depth -= 1 }
+    is_in_number = at > 0 and take_quantity(words[at - 1..at]).0 is not none
+    if depth <= 0 and (word == "," or (word == "and" and not is_in_number)) {
+      parts.push([])
+    } else {
+      parts[parts.size - 1].push(word)
+    }
+  }
+
+  parts.filter(part => part.first() is not some("for" | "to" | "as" | "if" | "cut"))
+}
+
+fn read_mention(words: [Text]) -> Mention? {
+  (quantity, rest) = take_quantity(words)
+  name = name_in(without_asides(rest))
+  if with_unit_from_name(name, quantity) is some(mention) { return mention }
+  food = try food_as_packed(name, quantity?.package?.container else quantity?.most.unit)
+  Mention { name: telling_words(name).join(" "), food, quantity }
+}
+
+// Drops whatever is in brackets, and the words that belong to an amount.
+fn without_asides(words: [Text]) -> List<Text> {
+  var kept = List<Text>(), depth = 0
+  for word in words {
+    if word == "(" { depth += 1 }
+    if depth == 0 and word != "each" { kept.push(word) }
+    if word == ")" { depth = max(0, depth - 1) }
+  }
+
+  kept
+}
+
+fn name_in(words: [Text]) -> List<Text> {
+  var end = 0
+  while end < words.size and not (clause_ends.has(words[end]) and names_something(words[..end])) {
+    end += 1
+  }
+
+  name = words[..end].filter(word => not clause_ends.has(word))
+  next =
+    words[min(end + 1, words.size)..].split_where(word => clause_ends.has(word)).first() else []
+
+  // The next clause may finish the name, as in "chicken or beef broth" and "beef, ground".
+  if telling_words(next).last() is some(last) and known_food(name + [last]) is not none {
+    return name + [last]
+  }
+
+  name
+}
+
+fn names_something(words: [Text]) -> Bool {
+  telling_words(words).any(word => not clause_ends.has(word))
+}
+
+// Reads "2 garlic cloves" as cloves of garlic. In "jar of salsa", nothing says how full the jar is.
+fn with_unit_from_name(name: [Text], quantity: Quantity?) -> Mention? {
+  at = try name.find_where(word => unit_named(word)?.is_counted() == true)
+  unit = try unit_named(name[at])
+  rest = name[..at] + name[at + 1..]
+  food = try food_as_packed(rest, unit)
+  is_unit = unit.kind == :containers or at == 0 or food.measures.weights.has(unit)
+  if not is_unit { return none }
+
+  counted = match quantity {
+    some(it) if it.most.unit == :piece => Quantity {
+      least: Amount { ..it.least, unit },
+      most: Amount { ..it.most, unit },
+    }
+    else => copy quantity
+  }
+
+  Mention { name: telling_words(rest).join(" "), food, quantity: counted }
+}
+
+// The unit can say which food it is. A can of tomatoes isn't fresh, and a sprig of thyme is.
+fn food_as_packed(name: [Text], unit: Unit?) -> Food? {
+  if not names_something(name) { return none }
+  if unit is some(:piece | :sprig | :bunch | :leaf | :handful) {
+    return food_named(name + ["fresh"])
+  }
+
+  if unit != :can and not name.has("canned") { return food_named(name) }
+
+  bare = name.filter(word => word != "canned")
+  if known_food(bare) is some(food) and food.aisle is :cans | :spices { return food }
+  food_named(["canned"] + bare)
+}

@@ -1,0 +1,53 @@
+// Reads a pasted list of ingredients.
+import ../rules/amounts { Amount }
+import ./mentions { Mention, read_mentions }
+import ./quantities { is_believable, take_quantity, unit_named }
+import ./words { split }
+
+// An ingredient with no amount, such as salt to taste, only has to be in the house.
+pub data Ingredient { line: Size, mention: Mention, amount: Amount? }
+
+// `unread` has the numbers of the lines that say something, but were left out of the plan.
+pub data Recipe { ingredients: List<Ingredient> = [], unread: List<Size> = [] }
+
+pub fn read_recipe(text: Str) -> Recipe {
+  var recipe = Recipe {}
+  for line, written in text.lines() {
+    words = without_label(split(written))
+    if is_heading(words) { continue }
+
+    // For a range, such as 2-3 cloves, it's safer to plan for the most.
+    found = read_mentions(with_count(words))
+      .map(mention => Ingredient { line, mention, amount: mention.quantity?.most })
+    if found.is_empty()
+        or found.any(it => it.amount is some(amount) and not is_believable(amount)) {
+      recipe.unread.push(line)
+    } else {
+      recipe.ingredients.append(found.filter(it => it.amount?.parts != 0))
+    }
+  }
+
+  recipe
+}
+
+fn is_heading(words: [Text]) -> Bool {
+  match words {
+    [] | ["ingredients"] | ["serves" | "servings" | "makes" | "yield", ..] => true
+    ["for", "the", ..] => true
+    else => words.last() == ":"
+  }
+}
+
+// Drops the start of "For the sauce: 1 cup cream" or "Optional: lime wedges".
+fn without_label(take words: List<Text>) -> List<Text> {
+  is_labeled = words.first() is some("for" | "to" | "optional" | "toppings" | "garnish")
+  if is_labeled and words.find(":") is some(colon) { words.remove_range(0, colon + 1) }
+  words
+}
+
+// In a recipe, "can of tomatoes" means one can.
+fn with_count(words: [Text]) -> List<Text> {
+  first = words.first_where(word => word != "-") else return words.list()
+  is_bare = unit_named(first)?.is_counted() == true and take_quantity(words).0 is none
+  if is_bare { ["1"] + words } else { words.list() }
+}

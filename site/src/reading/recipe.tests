@@ -1,0 +1,58 @@
+import ../rules/wording { describe }
+
+fn read(text: Str) -> Text {
+  read_recipe(text).ingredients
+    .map(it => {
+      amount = it.amount.map(describe) else "some"
+      "{amount} | {it.mention.food.name}"
+    })
+    .join("; ")
+}
+
+test "lines from real recipes" {
+  for (line, expected) in [
+    ("▢ 1 medium yellow onion, finely chopped", "1 | onions"),
+    ("2-3 garlic cloves, minced", "3 cloves | garlic"),
+    (
+      "1 1/2 pounds boneless, skinless chicken thighs, cut into 1-inch pieces",
+      "1½ lb | chicken thighs",
+    ),
+    ("1 (14.5 oz) can diced tomatoes, with their juices", "14½ oz | canned tomatoes"),
+    ("2 cans tomatoes", "2 cans | canned tomatoes"),
+    ("2 diced tomatoes", "2 | tomatoes"),
+    ("1 can salmon", "1 can | canned salmon"),
+    ("15 oz canned chickpeas, drained and rinsed", "15 oz | chickpeas"),
+    ("4 cups low-sodium chicken or vegetable broth", "4 cups | chicken broth"),
+    ("2 tbsp butter or olive oil", "2 tbsp | butter"),
+    ("- Juice of 1 lemon", "1 | lemons"),
+    ("3 sprigs thyme", "3 sprigs | fresh thyme"),
+    ("1 tsp thyme", "1 tsp | dried thyme"),
+    ("1-inch piece fresh ginger, grated", "1 inch | ginger"),
+    ("8 (6-inch) corn tortillas", "8 | corn tortillas"),
+    ("1/2 cup grated Parmesan (about 2 oz), plus more for serving", "½ cup | Parmesan"),
+    ("1 lb beef, ground", "1 lb | ground beef"),
+    ("2 tbsp gochujang", "2 tbsp | gochujang"),
+    ("6 fish sticks", "6 | fish sticks"),
+    ("A pinch of red pepper flakes", "some | red pepper flakes"),
+    ("Bunch of cilantro", "1 bunch | cilantro"),
+    ("2 red peppers", "2 | bell peppers"),
+  ] {
+    expect read(line) == expected
+  }
+}
+
+test "one line can name several foods" {
+  expect read("Salt and pepper, to taste") == "some | salt; some | black pepper"
+  expect read("1 tsp each cumin and paprika") == "1 tsp | cumin; 1 tsp | paprika"
+  expect read("1 onion and 2 carrots") == "1 | onions; 2 | carrots"
+  expect read("To serve: rice, naan") == "some | rice; some | naan"
+  expect read("1 and 1/2 cups half and half") == "1½ cups | half and half"
+}
+
+test "headings are skipped, and a line that can't be read is reported" {
+  recipe = read_recipe("Ingredients\nServes 4\n\nFor the sauce:\n2 cups\n500 kg rice\n1 egg")
+  expect recipe.unread == [4, 5]
+  expect recipe.ingredients.map(it => it.line) == [6]
+}
+
+test "no text makes it panic" (text: Text) { _ = read(text) }
