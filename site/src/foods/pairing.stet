@@ -12,7 +12,7 @@ const descriptors = Set.of(split("""
   chilled chopped chunk coarse coarsely cold cored cracked crumbled crushed cubed dash deseeded
   deveined diced divided dollop drained drizzle extra fat fillet filet fine finely free fresh
   freshly frozen garnish good grated halved handful in inch jumbo knob large leaf lean less
-  light lightly loosely low lukewarm mashed mature medium melted mild minced more my of on
+  light lightly loosely low lukewarm mashed mature maybe medium melted mild minced more my of on
   optional organic our packed peeled piece pinch pitted plus pressed quality quartered range raw
   reduced rinsed ripe room rough roughly salted seeded sharp shredded sifted size sized skin
   skinless sliced small sodium softened splash sprinkle squeezed temperature thawed the thick

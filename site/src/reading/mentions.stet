@@ -71,15 +71,13 @@ fn name_in(words: [Text]) -> List<Text> {
   }
 
   name = words[..end].filter(word => not clause_ends.has(word))
-  next =
-    words[min(end + 1, words.size)..].split_where(word => clause_ends.has(word)).first() else []
+  if words.get(end) is not some("," | "or") { return name }
 
   // The next clause may finish the name, as in "chicken or beef broth" and "beef, ground".
-  if telling_words(next).last() is some(last) and known_food(name + [last]) is not none {
-    return name + [last]
-  }
-
-  name
+  next = words[end + 1..].split_where(word => clause_ends.has(word)).first() else return name
+  last = telling_words(next).last() else return name
+  is_finished = take_quantity(next).0 is none and known_food(name + [last]) is not none
+  if is_finished { name + [last] } else { name }
 }
 
 fn names_something(words: [Text]) -> Bool {
@@ -107,9 +105,10 @@ fn with_unit_from_name(name: [Text], quantity: Quantity?) -> Mention? {
 }
 
 // The unit can say which food it is. A can of tomatoes isn't fresh, and a sprig of thyme is.
+// So are peppers, unlike pepper.
 fn food_as_packed(name: [Text], unit: Unit?) -> Food? {
   if not names_something(name) { return none }
-  if unit is some(:piece | :sprig | :bunch | :leaf | :handful) {
+  if name.has("peppers") or unit is some(:piece | :sprig | :bunch | :leaf | :handful) {
     return food_named(name + ["fresh"])
   }
 

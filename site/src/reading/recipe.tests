@@ -35,6 +35,8 @@ test "lines from real recipes" {
     ("6 fish sticks", "6 | fish sticks"),
     ("A pinch of red pepper flakes", "some | red pepper flakes"),
     ("Bunch of cilantro", "1 bunch | cilantro"),
+    ("Peppers, sliced", "some | bell peppers"),
+    ("1 onion or 1 tsp onion powder", "1 | onions"),
     ("2 red peppers", "2 | bell peppers"),
   ] {
     expect read(line) == expected

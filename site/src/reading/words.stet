@@ -18,6 +18,7 @@ const respellings: List<(Str, Str)> = [
   ("’", "'"),
   ("&", " and "),
   ("+", " plus "),
+  ("?", " maybe "),
   (";", ","),
   ("[", "("),
   ("]", ")"),

@@ -1,0 +1,157 @@
+// Reads the rough list of what's in the cupboards, the fridge and the freezer.
+import ../rules/amounts { Amount, whole }
+import ./dates { Calendar, Dates, take_dates }
+import ./mentions { Mention, read_mentions }
+import ./quantities { is_believable }
+import ./words { is_punctuation, split }
+
+// `amount` is none if the list doesn't say how much there is. `key` stays the same when other
+// lines are edited, so that an answer about this item can be kept under it.
+pub data Item {
+  key: Text,
+  line: Size,
+  mention: Mention,
+  amount: Amount?,
+  dates: Dates,
+  is_frozen: Bool,
+}
+
+pub type Problem = no_food | too_much | bad_date | all_gone
+
+// `left_out` says why something on a line isn't counted.
+pub data Kitchen { items: List<Item> = [], left_out: List<(Size, Problem)> = [] }
+
+const places: List<Str> = [
+  "fridge", "refrigerator", "freezer", "frozen", "cupboard", "cupboards", "pantry", "larder",
+  "cabinet", "counter", "spices",
+]
+
+// After any of these, a number is too doubtful to shop by.
+const doubts: List<Str> = [
+  "maybe", "perhaps", "almost", "nearly", "under", "than", "think", "empty",
+]
+
+// These say that a container isn't a usual, full one.
+const part_used: List<Str> = ["open", "opened", "started", "partial", "small"]
+
+const chatter: List<Str> = [
+  "some", "few", "little", "bit", "lot", "lots", "plenty", "left", "remaining", "running", "not",
+  "much", "sure", "how", "i", "we", "have", "still", "old", "only", "just", "full", "ish", "most",
+  "mostly", "gone", "unopened", "several", "is", "there's", "it", "soon", "use", "up", "needs",
+  "using",
+]
+
+pub fn read_kitchen(text: Str, calendar: Calendar) -> Kitchen {
+  var kitchen = Kitchen {}, is_frozen = false
+  for line, written in text.lines() {
+    var words = split(written)
+    if take_heading(edit words, calendar) is some(heading) {
+      is_frozen = heading.has("freezer") or heading.has("frozen")
+    }
+
+    for entry in entries(words, calendar) { kitchen.add(entry, line, is_frozen, calendar) }
+  }
+
+  kitchen
+}
+
+// Takes "Fridge" or "Fridge:" off the front of a line, but not the "rice:" of "rice: 2 cups".
+fn take_heading(edit words: List<Text>, calendar: Calendar) -> List<Text>? {
+  is_place = words.any(word => places.has(word)) and not names_food(words, calendar)
+  colon = words.find(":") else if is_place { words.size - 1 } else { return none }
+  (heading, rest) = (words[..colon + 1].list(), words[colon + 1..].list())
+  is_entry = not names_food(rest, calendar) or take_dates(heading, calendar).0 != Dates {}
+  if not rest.is_empty() and is_entry { return none }
+  words = rest
+  heading
+}
+
+// Splits a line at its commas. A part that names no food, such as "by Tue", goes with the last.
+fn entries(words: [Text], calendar: Calendar) -> List<List<Text>> {
+  var found = List<List<Text>>(), start = 0, depth = 0
+  for at in 0..=words.size {
+    word = words.get(at) else ","
+    if word == "(" { depth += 1 } else if word == ")" { depth -= 1 }
+    if word != "," or (depth > 0 and at < words.size) { continue }
+
+    part = words[start..at]
+    start = at + 1
+    if edit found.last() is some(last)
+        and not (names_food(part, calendar) and names_food(last, calendar)) {
+      last.push(",")
+      last.extend(part)
+    } else if not part.all(is_punctuation) {
+      found.push(part.list())
+    }
+  }
+
+  found
+}
+
+fn names_food(words: [Text], calendar: Calendar) -> Bool {
+  (dates, rest) = take_dates(words, calendar)
+
+  // What follows "use by" is a date, even if it can't be read.
+  if dates.is_unreadable and words.first() != rest.first() { return false }
+  not read_mentions(without_chatter(rest)).is_empty()
+}
+
+fn without_chatter(words: [Text]) -> List<Text> {
+  var kept = List<Text>()
+  for word in words {
+    is_chatter = [chatter, doubts, part_used, places].any(list => list.has(word))
+      or word is "no" | "none" | "out"
+
+    // The "a" of "a few" isn't a one.
+    if is_chatter and word is "few" | "little" | "bit" | "lot" and kept.last() == "a" { kept.pop() }
+    if not is_chatter or word == "frozen" { kept.push(word) }
+  }
+
+  kept
+}
+
+fn Kitchen.add(edit self, entry: [Text], line: Size, is_in_freezer: Bool, calendar: Calendar) {
+  (dates, words) = take_dates(entry, calendar)
+  is_frozen =
+    not words.has("thawed") and (is_in_freezer or words.has("frozen") or words.has("freezer"))
+  mentions = read_mentions(without_chatter(words) + if is_frozen { ["frozen"] } else { [] })
+  if problem_with(words, dates, mentions) is some(problem) {
+    return @left_out.push((line, problem))
+  }
+
+  for mention in mentions {
+    wording = "{mention.food.id}: {words.filter(word => not is_punctuation(word)).join(" ")} #"
+    key = "{wording}{@items.count(item => item.key.starts_with(wording))}"
+    @items.push(Item { key, line, mention, amount: sure_amount(mention, words), dates, is_frozen })
+  }
+}
+
+fn problem_with(words: [Text], dates: Dates, mentions: [Mention]) -> Problem? {
+  amounts = mentions.filter_map(mention => mention.quantity?.most)
+  is_none = words.first_where(word => word != "-") is some("no" | "out") or words.has("none")
+  is_gone =
+    words.has("gone") and not words.any(word => word is "almost" | "nearly" | "mostly" | "half")
+  if mentions.is_empty() { return :no_food }
+  if is_none or is_gone or amounts.any(amount => amount.parts == 0) { return :all_gone }
+  if dates.is_unreadable { return :bad_date }
+  if amounts.all(is_believable) { none } else { :too_much }
+}
+
+// For a range, such as 2-3 carrots, it's safer to count on the least.
+fn sure_amount(mention: Mention, words: [Text]) -> Amount? {
+  quantity = try mention.quantity
+  amount = quantity.least
+  is_packed = amount.unit.kind == :containers or quantity.package is not none
+  is_part_used = is_packed and words.any(word => part_used.has(word)) and not words.has("half")
+  if is_part_used or words.any(word => doubts.has(word)) or words.has("most") { return none }
+
+  // "Milk, half full" is half a carton, since milk doesn't come in pieces.
+  measures = mention.food.measures
+  is_share =
+    amount.unit == :piece and amount.parts < whole and measures.package?.container is not none
+  if is_share and (words.has("full") or not measures.weights.has(:piece)) {
+    return Amount { ..amount, unit: :package }
+  }
+
+  amount
+}

@@ -1,0 +1,75 @@
+import time { Date }
+import ../rules/wording { describe }
+
+const calendar = Calendar { today: Date { year: 2027, month: 1, day: 10 } }
+
+fn read(text: Str) -> Text {
+  read_kitchen(text, calendar).items
+    .map(item => {
+      due = item.dates.use_by.map(day => " +{day - calendar.today.day_number()}") else ""
+      place = if item.is_frozen { " *" } else { "" }
+      "{item.amount.map(describe) else "?"} | {item.mention.food.name}{due}{place}"
+    })
+    .join("; ")
+}
+
+test "lines from a rough list" {
+  for (line, expected) in [
+    ("half a bag of spinach, use by Tue", "½ bag | spinach +2"),
+    ("some rice", "? | rice"),
+    ("a few carrots", "? | carrots"),
+    ("rice: about 2 cups", "2 cups | rice"),
+    ("- chicken thighs, 1 lb, exp 1/12", "1 lb | chicken thighs +2"),
+    ("milk (half full, best before: Thu)", "½ package | milk +4"),
+    ("milk, half full", "½ package | milk"),
+    ("jar of salsa, half left", "½ jar | salsa"),
+    ("eggs x6", "6 | eggs"),
+    ("2-3 potatoes", "2 | potatoes"),
+    ("ground beef 1 lb (frozen)", "1 lb | ground beef *"),
+    ("leftover rice", "? | leftover rice"),
+    ("milk by Jan 14, 2027", "? | milk +4"),
+  ] {
+    expect read(line) == expected
+  }
+}
+
+test "a doubtful amount is taken as unknown" {
+  for line in [
+    "an open bag of rice",
+    "bag of rice",
+    "maybe 2 cups rice",
+    "less than 1 lb rice",
+    "a bag of rice, almost empty",
+    "1 cup rice?",
+  ] {
+    expect read(line) == "? | rice"
+  }
+}
+
+test "a line can list several foods, and a date goes with the one before it" {
+  expect read("6 eggs, milk, by Tue, 2 limes") == "6 | eggs; ? | milk +2; 2 | limes"
+  expect read("salt and pepper") == "? | salt; ? | black pepper"
+}
+
+test "a heading puts what follows in the freezer, until the next" {
+  expect read("FREEZER\npeas\nspinach\nFridge: spinach\nfreezer: 1 lb shrimp\nOther:\nham")
+    == "? | frozen peas *; ? | frozen spinach *; ? | spinach; 1 lb | shrimp *; ? | ham"
+}
+
+test "what can't be counted on is left out, with the reason" {
+  kitchen = read_kitchen(
+    "out of milk\n0 eggs\nham, use by soonish\n2 cups\n500 kg rice\nrice - gone",
+    calendar,
+  )
+  expect kitchen.items.is_empty()
+  expect kitchen.left_out.map(it => it.1)
+    == [:all_gone, :all_gone, :bad_date, :no_food, :too_much, :all_gone]
+}
+
+test "an item keeps its key when other lines change, and twins get their own" {
+  keys = read_kitchen("some rice\nsome rice", calendar).items.map(item => item.key)
+  expect keys[0] != keys[1]
+  expect read_kitchen("2 eggs\nsome rice", calendar).items[1].key == keys[0]
+}
+
+test "no text makes it panic" (text: Text) { _ = read(text) }
