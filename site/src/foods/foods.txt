@@ -75,13 +75,14 @@
 🥩 steak, flank steak, sirloin, sirloin steak, skirt steak | 1 lb package | 3 |
 
 # dairy
-🧈 butter | 1 lb box | 60 | stick 113, cup 226
+🧈 butter | 1 lb box | 60 | stick 113.4, cup 226.8
 🥛 buttermilk | 1 quart carton | 14 | cup 245
 🧀 cheddar, cheddar cheese | 8 oz block | 28 | cup 113, slice 21, handful 28
-🧀 cream cheese | 8 oz block | 21 | cup 226
+🧀 cheese | 8 oz block | 28 | cup 113, slice 21, handful 28
+🧀 cream cheese | 8 oz block | 21 | cup 226.8
 🥚 eggs, egg yolks, egg whites | 12 piece carton | 28 | piece 50
 🧀 feta, feta cheese | 6 oz tub | 14 | cup 150
-🥣 Greek yogurt, plain greek yogurt | 16 oz tub | 10 | cup 226
+🥣 Greek yogurt, plain greek yogurt | 16 oz tub | 10 | cup 226.8
 🥛 half and half | 1 pint carton | 10 | cup 242
 🥛 heavy cream, whipping cream, heavy whipping cream, double cream, cream | 1 pint carton | 10 | cup 238
 🥛 milk, skim milk | 0.5 gallon carton | 7 | cup 244
@@ -90,7 +91,7 @@
 🧀 Parmesan, parmesan cheese, parmigiano, parmigiano reggiano, parm | 6 oz block | 60 | cup 90
 🧀 pecorino, pecorino romano, romano cheese | 6 oz block | 60 | cup 90
 🧀 ricotta, ricotta cheese | 15 oz tub | 7 | cup 246
-🥣 sour cream, soured cream | 8 oz tub | 14 | cup 226
+🥣 sour cream, soured cream | 8 oz tub | 14 | cup 226.8
 🧊 tofu, firm tofu | 14 oz block | 14 | cup 250
 🥣 yogurt, plain yogurt, natural yogurt | 32 oz tub | 10 | cup 245
 
@@ -153,6 +154,7 @@
 🌾 oats, rolled oats, oatmeal | 18 oz tub | 365 | cup 85
 🍝 orzo | 1 lb box | 365 | cup 180
 🍞 panko, panko breadcrumbs, panko bread crumbs | 8 oz box | 365 | cup 56
+🍝 pasta, dried pasta | 1 lb box | 365 |
 🥜 peanuts | 8 oz jar | 365 | cup 146
 🍝 penne, penne pasta | 1 lb box | 365 | cup 100
 🌾 quinoa | 12 oz bag | 365 | cup 170

@@ -1,0 +1,157 @@
+// Sets all that's wanted of one food against all that there is of it. Amounts that no known factor
+// connects go in separate accounts, so they're never added or compared.
+import ../foods/food { Food }
+import ../rules/amounts { Amount, Unit }
+import ../rules/ledger { Day, Ledger, Need, Portion, Shop, Stock, draw_down }
+import ../rules/measures { Package }
+import ./inputs { Supply, Want }
+import ./week
+
+// `supplies` are the ledger's first lots, and `wants` are its needs. `unmeasured` are the wants
+// with no amount that a supply of unknown size is trusted to cover, as "some salt" covers a pinch.
+// `package` is none if the food's size in the shop can't be told in this basis.
+pub type Account {
+  pub readonly food: Food,
+  pub readonly basis: Unit,
+  pub readonly package: Package?,
+  pub readonly supplies: List<Supply>,
+  pub readonly wants: List<Want>,
+  pub readonly unmeasured: List<Want>,
+  pub readonly ledger: Ledger,
+}
+  claim @ledger.needs.size == @wants.size and @ledger.lots.size >= @supplies.size
+  claim every i, want in @wants { @ledger.needs[i].day == @ledger.shop.day + want.night }
+  claim every i, supply in @supplies { @ledger.lots[i].use_by == supply.use_by }
+  claim every i, lot in @ledger.lots { (lot.source == :kitchen) == (i < @supplies.size) }
+
+// Each want and each supply goes in exactly one account, except for water from the tap.
+pub fn settle(wants: [Want], supplies: [Supply], shop_day: Day) -> List<Account> {
+  var foods = Map<Text, Food>()
+  for food in wants.map(it => it.food) + supplies.map(it => it.food) {
+    if food.aisle != :tap and not foods.has(food.id) { foods[food.id] = food }
+  }
+
+  foods.values().flat_map(food => {
+    (wanted, held) =
+      (wants.filter(it => it.food.id == food.id), supplies.filter(it => it.food.id == food.id))
+    settle_food(food, wanted, held, shop_day)
+  })
+}
+
+fn settle_food(food: Food, wants: [Want], supplies: [Supply], shop_day: Day) -> List<Account> {
+  bases = bases_in_use(food, wants, supplies)
+  bases.map(
+    basis => Account(
+      food,
+      basis,
+      wants.filter(want => home_of(want.amount, food, bases) == basis),
+      supplies
+        .filter(it => home_of(it.amount, food, bases) == basis)
+        .map(it => as_seen_from(basis, it)),
+      shop_day,
+    )
+  )
+}
+
+// The dinners decide which accounts there are. The first takes whatever fits in no other.
+fn bases_in_use(food: Food, wants: [Want], supplies: [Supply]) -> List<Unit> {
+  var amounts = wants.filter_map(want => want.amount)
+  if amounts.is_empty() {
+    amounts = supplies.filter_map(supply => supply.amount).first_items(1).list()
+  }
+
+  if amounts.is_empty() { amounts = [Amount.whole(1, :package)] }
+
+  var bases = List<Unit>()
+  for amount in amounts {
+    basis = food.measures.measure(amount).basis
+    if not bases.has(basis) { bases.push(basis) }
+  }
+
+  bases
+}
+
+fn home_of(amount: Amount?, food: Food, bases: [Unit]) -> Unit {
+  basis = amount.map(it => food.measures.measure(it).basis) else bases[0]
+  if bases.has(basis) { basis } else { bases[0] }
+}
+
+// With no factor, 200 g in the kitchen is an unknown number of spoonfuls.
+fn as_seen_from(basis: Unit, take supply: Supply) -> Supply {
+  amount = supply.amount else return supply
+  if amount.parts == 0 or supply.food.measures.measure(amount).basis == basis { return supply }
+  Supply { ..supply, amount: none, is_open: true }
+}
+
+pub fn Account.new(
+  food: Food,
+  basis: Unit,
+  wanted: [Want],
+  held: [Supply],
+  shop_day: Day,
+) -> Account {
+  supplies = held.sorted_by(supply => supply.use_by)
+  wants = wanted.filter(want => not is_trusted(want, held, shop_day)).sorted_by(want => want.night)
+  unmeasured = wanted.filter(want => is_trusted(want, held, shop_day))
+
+  stock = supplies.map(it => Stock { size: size_of(it.amount, food), use_by: it.use_by })
+  needs = wants.map(it => Need { size: max(1, size_of(it.amount, food)), day: shop_day + it.night })
+  package = package_in(basis, food)
+  shop = Shop {
+    package: package_size(package, food, stock, needs, shop_day),
+    day: shop_day,
+    keeps: food.keeps else week.night_count,
+    can_freeze: food.can_freeze(),
+  }
+
+  Account {
+    food,
+    basis,
+    package,
+    supplies,
+    wants,
+    unmeasured,
+    ledger: draw_down(stock, needs, shop),
+  }
+}
+
+fn is_trusted(want: Want, supplies: [Supply], shop_day: Day) -> Bool {
+  want.amount is none and supplies.any(it => it.is_open and shop_day + want.night <= it.use_by)
+}
+
+fn size_of(amount: Amount?, food: Food) -> Size {
+  amount.map(it => food.measures.measure(it).size) else 0
+}
+
+// Things that are counted can always be bought one at a time.
+fn package_in(basis: Unit, food: Food) -> Package? {
+  if food.measures.package is some(usual) and food.measures.measure(usual.contents).basis == basis {
+    return usual
+  }
+
+  if basis.is_counted() {
+    Package { contents: Amount.whole(1, basis), container: none }
+  } else {
+    none
+  }
+}
+
+// If the size isn't known, the list asks for one package that's large enough for the whole week.
+fn package_size(package: Package?, food: Food, stock: [Stock], needs: [Need], day: Day) -> Portion {
+  if package is some(known) { return food.measures.measure(known.contents).size }
+  by_the_crumb = draw_down(stock, needs, Shop { package: 1, day, keeps: 0, can_freeze: true })
+  max(1, by_the_crumb.lots[stock.size..].sum(lot => Int(lot.size)))
+}
+
+// The unit that this food's figures are given in, which is the one that a recipe used.
+pub fn Account.unit(self) -> Unit {
+  amounts = @wants.filter_map(it => it.amount) + @supplies.filter_map(it => it.amount)
+  amounts.first_where(it => it.parts > 0)?.unit else @package?.contents.unit else @basis
+}
+
+pub fn Account.amount(self, size: Size) -> Amount { @food.measures.express(size, @unit()) }
+
+// How much the dinners take beyond what the kitchen has.
+pub fn Account.shortfall(self) -> Size {
+  @ledger.draws.sum(draw => if draw.lot < @supplies.size { 0 } else { Int(draw.size) })
+}

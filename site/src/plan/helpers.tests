@@ -1,0 +1,27 @@
+import time { Date }
+import ../reading/dates { Calendar }
+import ./account { Account, settle }
+import ./inputs { read_week }
+import ./shopping { shopping_list }
+import ./week { Week }
+
+pub const sunday = Date { year: 2027, month: 1, day: 10 }
+
+// The first of the dinners is on Monday.
+pub fn week_of(kitchen: Str, dinners: [Str]) -> Week {
+  var week = Week { ..Week.blank(Calendar { today: sunday }), kitchen }
+  for i, ingredients in dinners { week.dinners[i + 1].ingredients = ingredients }
+  week
+}
+
+pub fn accounts_of(week: Week) -> List<Account> {
+  inputs = read_week(week)
+  settle(inputs.wants, inputs.supplies, inputs.shop_day)
+}
+
+pub fn list_for(week: Week) -> List<Text> {
+  shopping_list(accounts_of(week)).map(it => {
+    later = it.day - week.day_of(0)
+    "{it.food.name}: {it.describe()}{if later > 0 { " on day {later}" } else { "" }}"
+  })
+}

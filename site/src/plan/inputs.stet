@@ -1,0 +1,94 @@
+// Turns a week's lists into what its dinners want and what its kitchen can supply.
+import ../foods/food { Food }
+import ../reading/kitchen { Item, Kitchen, read_kitchen }
+import ../reading/mentions { Mention }
+import ../reading/recipe { Recipe, read_recipe }
+import ../rules/amounts { Amount }
+import ../rules/ledger { Day, no_date }
+import ../rules/measures { Package }
+import ./week { Night, Week }
+
+// One ingredient of one dinner. It has no amount if it's only "to taste".
+pub data Want { night: Night, line: Size, mention: Mention, food: Food, amount: Amount? }
+
+// One thing in the kitchen. `amount` is what can be counted on, and if `is_open`, there may be
+// more.
+pub data Supply {
+  item: Item,
+  food: Food,
+  amount: Amount?,
+  is_open: Bool,
+  use_by: Day,
+  is_date_guessed: Bool,
+}
+
+pub data Inputs {
+  shop_day: Day,
+  recipes: List<Recipe>,
+  kitchen: Kitchen,
+  wants: List<Want>,
+  supplies: List<Supply>,
+}
+
+// Food that keeps this long isn't given a date unless the list says when it was bought.
+const long_life = 365
+
+pub fn read_week(week: Week) -> Inputs {
+  recipes = week.dinners.map(dinner => read_recipe(dinner.ingredients))
+  kitchen = read_kitchen(week.kitchen, week.calendar)
+  mentions = recipes.flat_map(recipe => recipe.ingredients.map(it => it.mention))
+    + kitchen.items.map(item => item.mention)
+
+  var wants = List<Want>()
+  for night in 0..week.dinners.size {
+    for ingredient in recipes[night].ingredients {
+      wants.push(Want {
+        night,
+        line: ingredient.line,
+        mention: ingredient.mention,
+        food: food_for(ingredient.mention, mentions),
+        amount: ingredient.amount.map(it => it.times(week.dinners[night].batch.parts)),
+      })
+    }
+  }
+
+  supplies = kitchen.items.map(item => supply_from(item, food_for(item.mention, mentions), week))
+  Inputs { shop_day: week.day_of(0), recipes, kitchen, wants, supplies }
+}
+
+fn food_for(mention: Mention, mentions: [Mention]) -> Food {
+  var food = copy mention.food
+  stated = mentions.filter(it => it.food.id == food.id).filter_map(it => it.quantity?.package)
+  if stated.first_where(package => is_usual_size(package, food)) is some(package) {
+    food.measures.package = package
+  }
+
+  food
+}
+
+// Cans are 400 g in one country and 14.5 oz in another. So if the lists name a size that's within a
+// tenth of the usual one, that's taken as what the shop sells, and one such can means buying one.
+fn is_usual_size(stated: Package, food: Food) -> Bool {
+  usual = food.measures.package else return true
+  (given, known) = (food.measures.measure(stated.contents), food.measures.measure(usual.contents))
+  given.basis == known.basis and (given.size - known.size).abs() <= known.size / 10
+}
+
+fn supply_from(item: Item, food: Food, week: Week) -> Supply {
+  guess = guessed_date(item, food, week.calendar.today.day_number())
+  Supply {
+    item,
+    food,
+    amount: item.amount,
+    is_open: item.amount is none,
+    use_by: item.dates.use_by else guess else no_date,
+    is_date_guessed: item.dates.use_by is none and guess is not none,
+  }
+}
+
+// Fresh food with no date is given as long as it usually keeps.
+fn guessed_date(item: Item, food: Food, listed_on: Day) -> Day? {
+  keeps = try food.keeps
+  if item.is_frozen or (keeps >= long_life and item.dates.bought is none) { return none }
+  min(item.dates.bought else listed_on, listed_on) + keeps
+}

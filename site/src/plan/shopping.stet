@@ -1,0 +1,83 @@
+// The shopping list: what the accounts have to buy, in whole packages.
+import ../foods/food { Food }
+import ../rules/amounts { Amount }
+import ../rules/ledger { Day, Lot }
+import ../rules/measures { Package }
+import ../rules/wording
+import ./account { Account }
+import ./week { Night }
+
+// `short` is how much of it the dinners take, which is none if they only take a pinch. With no
+// `package`, the count is of packages that hold at least that much.
+pub data Purchase {
+  food: Food,
+  day: Day,
+  count: Int,
+  package: Package?,
+  short: Amount?,
+  nights: List<Night>,
+}
+
+// A tick is kept under this, so it's lost if there turns out to be more to buy.
+pub fn Purchase.key(self) -> Text {
+  contents = @package?.contents else @short
+  "{@food.id} {@day} {@count} {contents?.parts else 0} {contents?.unit.name else ""}"
+}
+
+pub fn shopping_list(accounts: [Account]) -> List<Purchase> {
+  accounts.flat_map(purchases)
+    .sorted_by(it => (it.day, Int(it.food.aisle), it.food.name.lower_ascii()))
+}
+
+pub fn purchases(account: Account) -> List<Purchase> {
+  ledger = account.ledger
+  packages_by_day(ledger.lots).map((day, count) => {
+    draws = ledger.draws.filter(draw => packages_on(day, ledger.lots[draw.lot]) > 0)
+    measured = draws.filter(draw => account.wants[draw.need].amount is not none)
+    short = measured.sum(draw => Int(draw.size))
+    Purchase {
+      food: account.food,
+      day,
+      count,
+      package: account.package,
+      short: if short == 0 { none } else { account.amount(short) },
+      nights: Set.of(draws.map(draw => account.wants[draw.need].night)).keys(),
+    }
+  })
+}
+
+// Every package that the ledger counts on is on the list for its day, and no other is.
+pub fn packages_by_day(lots: [Lot]) -> Map<Day, Int> {
+  claim every day: Day {
+    (result.get(day) else 0) == lots.sum(lot => packages_on(day, lot))
+  }
+
+  var counts = Map<Day, Int>()
+  for lot in lots {
+    if lot.source is :bought(packages, day) { counts.get_or_insert(day, 0) += packages }
+  }
+
+  counts
+}
+
+fn packages_on(day: Day, lot: Lot) -> Size {
+  if lot.source is :bought(packages, bought_on) and bought_on == day { packages } else { 0 }
+}
+
+pub fn package_count(accounts: [Account]) -> Int {
+  accounts.sum(account => packages_by_day(account.ledger.lots).values().sum())
+}
+
+// Gives "2 cans (15 oz each)", "3" for loose food, or "at least 200 g".
+pub fn Purchase.describe(self) -> Text {
+  package = @package else {
+    least = @short else return "1 package"
+    return "1 package (at least {wording.describe(wording.tidy(least, rounding: :up))})"
+  }
+
+  count = wording.describe_packages(@count, package)
+  if package.container is none { return count }
+  size = wording.describe(package.contents)
+  if package.contents.unit == :piece { return "{count} of {size}" }
+  if @count == 1 { "{count} ({size})" } else { "{count} ({size} each)" }
+}

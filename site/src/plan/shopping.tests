@@ -1,0 +1,96 @@
+import ./helpers { accounts_of, list_for, week_of }
+
+fn list(kitchen: Str, dinners: [Str]) -> List<Text> { list_for(week_of(kitchen, dinners)) }
+
+test "differently worded food in the kitchen isn't bought" {
+  expect list("1 bunch scallions", ["3 green onions, sliced"]).is_empty()
+  expect list("1 bunch scallions", ["4 green onions", "4 spring onions"])
+    == ["green onions: 1 bunch"]
+}
+
+test "cups are bought in whole bags" {
+  // A 2 lb bag is 907 g, and a cup of rice is 185 g.
+  expect list("half a bag of rice", ["2 cups rice"]).is_empty()
+  expect list("half a bag of rice", ["2 cups rice", "1 cup rice"]) == ["rice: 1 bag (2 lb)"]
+  expect list("", ["5 cups rice"]) == ["rice: 2 bags (2 lb each)"]
+}
+
+test "exactly enough is enough" {
+  expect list("1 cup rice", ["1/3 cup rice", "2/3 cup rice"]).is_empty()
+  expect list("1 stick butter", ["1/2 cup butter"]).is_empty()
+  expect list("", ["7 eggs", "5 eggs"]) == ["eggs: 1 carton of 12"]
+}
+
+test "food that will be past its date isn't counted on" {
+  expect list("1 lb ground beef by Tue", ["", "1 lb ground beef"]).is_empty()
+  expect list("1 lb ground beef by Tue", ["", "", "1 lb ground beef"])
+    == ["ground beef: 1 package (1 lb)"]
+}
+
+test "fresh food with no date is given its usual life, and frozen food has no end" {
+  friday = ["", "", "", "", "1 lb ground beef"]
+  expect list("1 lb ground beef", friday).size == 1
+  expect list("1 lb ground beef (frozen)", friday).is_empty()
+  expect list("1 bag spinach, bought Mon", ["1 cup spinach"]).size == 1
+}
+
+test "the oldest is used first, wherever it is on the list" {
+  expect list("2 eggs by Fri\n2 eggs by Mon", ["2 eggs", "2 eggs"]).is_empty()
+}
+
+test "what wouldn't last from the shopping day is bought on the day" {
+  expect list("", ["1 avocado", "", "", "", "2 avocados"])
+    == ["avocados: 1", "avocados: 2 on day 5"]
+}
+
+test "with no factor, a weight in the kitchen isn't set against spoonfuls" {
+  expect list("200 g sumac", ["2 tbsp sumac"]) == ["sumac: 1 package (at least 2 tbsp)"]
+  expect list("200 g sumac", ["50 g sumac", "2 tbsp sumac"])
+    == ["sumac: 1 package (at least 2 tbsp)"]
+  expect list("", ["2 cups spaghetti"]) == ["spaghetti: 1 package (at least 2 cups)"]
+}
+
+test "a recipe's can is the shop's can, unless it's a different size altogether" {
+  expect list("", ["1 (15 oz) can diced tomatoes"]) == ["canned tomatoes: 1 can (15 oz)"]
+  expect list("1 can tomatoes", ["400 g tin tomatoes"]).is_empty()
+  expect list("1 can tomatoes", ["1 (28 oz) can tomatoes"]) == ["canned tomatoes: 1 can (14½ oz)"]
+}
+
+test "a pinch only has to be in the house, and water is never bought" {
+  expect list("salt", ["salt to taste\n2 cups water"]).is_empty()
+  expect list("", ["salt to taste\nsumac, for serving"])
+    == ["salt: 1 box (26 oz)", "sumac: 1 package"]
+}
+
+test "a doubled recipe buys for double" {
+  var week = week_of("3 onions", ["2 onions"])
+  week.dinners[1].batch = :double
+  expect list_for(week) == ["onions: 1"]
+}
+
+type Word = rice | sumac | eggs | spinach
+type Count = Int where 1 <= it <= 9
+type Measure = cups | oz | pieces | bags | unsaid
+data Line { count: Count, measure: Measure, food: Word }
+
+fn Line.text(self) -> Text {
+  if @measure == :unsaid { "{@food.name}" } else { "{@count} {@measure.name} {@food.name}" }
+}
+
+test "every line is in exactly one account, and only with amounts of its basis" (
+  held: List<Line>,
+  wanted: List<Line>,
+) {
+  lines = wanted.map(it => it.text()).join("\n")
+  accounts = accounts_of(week_of(held.map(it => it.text()).join("\n"), [lines]))
+  expect accounts.flat_map(it => it.supplies.map(supply => Int(supply.item.line))).sorted()
+    == List.filled_by(held.size, i => i)
+  expect accounts.flat_map(it => (it.wants + it.unmeasured).map(want => Int(want.line))).sorted()
+    == List.filled_by(wanted.size, i => i)
+
+  for account in accounts {
+    amounts =
+      account.wants.filter_map(it => it.amount) + account.supplies.filter_map(it => it.amount)
+    expect amounts.all(it => account.food.measures.measure(it).basis == account.basis)
+  }
+}

@@ -1,0 +1,51 @@
+// All that the person has written or decided. This is what's saved, and the rest is worked out.
+import json { Json }
+import time { Date }
+import ../reading/dates { Calendar }
+import ../rules/amounts { whole }
+import ../rules/ledger { Day }
+
+pub const night_count = 7
+
+// Night 0 is the evening of the shopping day.
+pub type Night = Int where 0 <= it < night_count
+
+pub table Batch | label: Str   | parts: Size {
+  half          | "Half"       | whole / 2
+  single        | "As written" | whole
+  half_again    | "1½ times"   | whole * 3 / 2
+  double        | "Double"     | whole * 2
+  triple        | "Triple"     | whole * 3
+}
+
+// A dinner keeps its id when it's moved to another night.
+pub data Dinner { id: Int, title: Text = "", ingredients: Text = "", batch: Batch = :single }
+
+pub fn Dinner.is_planned(self) -> Bool { not (@title.is_blank() and @ingredients.is_blank()) }
+
+pub fn Dinner.name(self) -> Str {
+  if @title.is_blank() { "Untitled dinner" } else { @title.trim() }
+}
+
+// `calendar` is fixed when the kitchen's list is begun, so that "by Tue" never slips a week.
+pub data Week {
+  calendar: Calendar,
+  shop_on: Date,
+  dinners: List<Dinner>,
+  kitchen: Text = "",
+  ticked: Set<Text> = Set(),
+} where dinners.size == night_count
+
+pub Week is Json
+
+pub fn Week.blank(calendar: Calendar) -> Week {
+  Week {
+    calendar,
+    shop_on: calendar.today,
+    dinners: List.filled_by(night_count, id => Dinner { id }),
+  }
+}
+
+pub fn Week.day_of(self, night: Night) -> Day { @shop_on.day_number() + night }
+
+pub fn Week.last_day(self) -> Day { @day_of(night_count - 1) }
