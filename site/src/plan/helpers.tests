@@ -5,7 +5,8 @@ import ./inputs { read_week }
 import ./shopping { shopping_list }
 import ./week { Week }
 
-pub const sunday = Date { year: 2027, month: 1, day: 10 }
+// A page test begins on the Monday after this.
+pub const sunday = Date { year: 2027, month: 2, day: 28 }
 
 // The first of the dinners is on Monday.
 pub fn week_of(kitchen: Str, dinners: [Str]) -> Week {

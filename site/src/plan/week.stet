@@ -34,6 +34,7 @@ pub data Week {
   dinners: List<Dinner>,
   kitchen: Text = "",
   ticked: Set<Text> = Set(),
+  is_example: Bool = false,
 } where dinners.size == night_count
 
 pub Week is Json

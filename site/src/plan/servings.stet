@@ -1,0 +1,55 @@
+// The plan as the cook sees it: for each ingredient of each dinner, where it comes from.
+import ../rules/amounts { Amount }
+import ../rules/ledger { Day, Draw }
+import ./account { Account }
+import ./inputs { Supply, Want }
+
+pub type Origin = kitchen(Supply) | shop(day: Day)
+
+// `amount` is in the recipe's own unit, and is none for a pinch.
+pub data Share { origin: Origin, amount: Amount? }
+
+pub data Serving { want: Want, shares: List<Share> }
+
+pub table Standing | label: Str {
+  have             | "have"
+  part             | "top up"
+  buy              | "buy"
+}
+
+pub fn Serving.standing(self) -> Standing {
+  bought = @shares.count(share => share.origin is :shop(_))
+  if bought == 0 { :have } else if bought < @shares.size { :part } else { :buy }
+}
+
+// In the order of the nights, and of each recipe's lines.
+pub fn servings(accounts: [Account]) -> List<Serving> {
+  accounts.flat_map(servings_from).sorted_by(it => (it.want.night, it.want.line))
+}
+
+fn servings_from(account: Account) -> List<Serving> {
+  var found = List<Serving>()
+  for need, want in account.wants {
+    draws = account.ledger.draws.filter(draw => draw.need == need)
+    found.push(Serving { want, shares: draws.map(draw => share_of(draw, account)) })
+  }
+
+  for want in account.unmeasured {
+    day = account.ledger.shop.day + want.night
+    supply = account.supplies.first_where(it => it.is_open and day <= it.use_by)
+      else panic("an unmeasured want has no supply")
+    found.push(Serving { want, shares: [Share { origin: :kitchen(supply), amount: none }] })
+  }
+
+  found
+}
+
+fn share_of(draw: Draw, account: Account) -> Share {
+  origin: Origin = match account.ledger.lots[draw.lot].source {
+    :kitchen => :kitchen(account.supplies[draw.lot])
+    :bought(_, day) => :shop(day)
+  }
+
+  wanted = account.wants[draw.need].amount
+  Share { origin, amount: wanted.map(it => account.food.measures.express(draw.size, it.unit)) }
+}

@@ -1,0 +1,71 @@
+// The week that's saved in this browser, and all that follows from it. Every change goes through
+// `change` or `write`.
+import locale
+import storage
+import time
+import extra/undo
+import ./plan/account { settle }
+import ./plan/example { example_week }
+import ./plan/inputs { read_week }
+import ./plan/servings
+import ./plan/shopping { shopping_list }
+import ./plan/week { Week }
+import ./reading/dates { Calendar }
+
+var first_week = example_week(calendar_now())
+var history = undo.History<Week>.new(max_steps: 100)
+
+// The field that was last typed in. A run of typing in one field is undone as one step.
+var typing_in: Text? = none
+
+live store = storage.slot("week", @first_week, on.outside_change: forget_history())
+
+pub live week = @store.value
+pub live inputs = read_week(@week)
+pub live accounts = settle(@inputs.wants, @inputs.supplies, @inputs.shop_day)
+pub live servings = servings.servings(@accounts)
+pub live purchases = shopping_list(@accounts)
+pub live can_undo = @history.can_undo()
+pub live can_redo = @history.can_redo()
+
+pub fn calendar_now() -> Calendar {
+  now = Clock.now()
+  Calendar {
+    today: locale.local_date(now) else time.date(now),
+    is_month_first: locale.is_month_first(),
+  }
+}
+
+pub fn change(make_change: pure fn(edit Week)) {
+  @typing_in = none
+  before = copy @week
+  @store.change(it => make_change(edit it))
+  if @week != before { @history.record(before) }
+}
+
+pub fn write(field: Str, make_change: pure fn(edit Week)) {
+  if @typing_in != field { @history.record(@week) }
+  @typing_in = field
+  @store.change(it => {
+    make_change(edit it)
+    it.is_example = false
+  })
+}
+
+pub fn undo() {
+  var restored = copy @week
+  if @history.undo(edit restored) { @store.set(restored) }
+  @typing_in = none
+}
+
+pub fn redo() {
+  var restored = copy @week
+  if @history.redo(edit restored) { @store.set(restored) }
+  @typing_in = none
+}
+
+// Otherwise Undo would erase what was done in another tab.
+fn forget_history() {
+  @history.clear()
+  @typing_in = none
+}

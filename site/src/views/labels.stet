@@ -1,0 +1,43 @@
+// How days, amounts and names are written on the page.
+import locale
+import time { Date }
+import unicode
+import ../plan/inputs { Supply }
+import ../plan/week { Night, night_count }
+import ../rules/amounts { Amount }
+import ../rules/ledger { Day, no_date }
+import ../rules/wording { describe, tidy }
+import ../state
+
+pub fn date_of(day: Day) -> Date { Date.from_day_number(day.clamp(-719_528, 2_932_896)) }
+
+// A weekday's name is only used within the planned week, where it can't mean two days.
+pub fn day_name(day: Day, is_short: Bool = false) -> Text {
+  gap = day - state.week.day_of(0)
+  if 0 <= gap < night_count {
+    return locale.date(date_of(day), style: if is_short { :short_weekday } else { :weekday })
+  }
+
+  locale.date(date_of(day), style: if gap.abs() < 180 { :month_and_day } else { :medium })
+}
+
+pub fn night_name(night: Night, is_short: Bool = false) -> Text {
+  day_name(state.week.day_of(night), is_short: is_short)
+}
+
+// Gives "by Tue", or "by about Tue" if the date is a guess.
+pub fn use_by(supply: Supply) -> Text? {
+  if supply.use_by == no_date { return none }
+  "by {if supply.is_date_guessed { "about " } else { "" }}{day_name(supply.use_by, is_short: true)}"
+}
+
+// For an amount that was worked out, and may not be a round one.
+pub fn roughly(amount: Amount) -> Text {
+  rounded = tidy(amount)
+  if rounded.parts == 0 { "a little" } else { describe(rounded) }
+}
+
+pub fn capitalized(text: Str) -> Text {
+  first = text.first_chars(1)
+  "{unicode.upper(first)}{text[first.size..]}"
+}

@@ -1,0 +1,31 @@
+.pads {
+  display: grid;
+  grid-template-columns: repeat(auto-fit, minmax(min(100%, 30rem), 1fr));
+  align-items: start;
+  gap: 1.25rem;
+}
+
+.title {
+  width: 100%;
+  height: 2rem;
+  min-height: 0;
+  padding: 0;
+  border: 0;
+  border-radius: 2px;
+  background: none;
+  box-shadow: none;
+  font: 600 1.4rem var(--font-heading);
+}
+
+select { width: auto; }
+
+.note {
+  display: flex;
+  flex: 1 0 auto;
+  align-items: center;
+  gap: 0.35rem;
+}
+
+.note b { font-weight: 600; }
+.note .tag { margin-inline-start: auto; }
+.problem { color: var(--buy); font-style: italic; }

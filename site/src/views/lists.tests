@@ -1,0 +1,82 @@
+import test_tabs { css, open_tab }
+import ../plan/helpers { week_of }
+import ./browsing { open_with }
+
+with test_tabs
+
+test "the margin says how each ingredient was read, and whether it's at home" {
+  tab = open_with(week_of("1 bunch green onions\n2 eggs", []))
+  tab.type("Ingredients", "2 scallions\n\n3 eggs\n1 cup rice\n4 cups")
+  expect tab.texts(css(".recipe .margin")) == [
+    "🌱 green onions 2 have",
+    "",
+    "🥚 eggs 3 top up",
+    "🍚 rice 1 cup buy",
+    "Can't read this, so it's left out",
+  ]
+  expect tab.texts(css(".tile small")) == ["1 of 3 at home"]
+
+  tab.type("How much to make", "half")
+  expect tab.texts(css(".recipe .note"))[1] == "🥚 eggs 1½ have"
+}
+
+test "the margin says how each thing in the kitchen was read" {
+  tab = open_with(
+    week_of(
+      "half a bag of spinach by Tue\nsalmon\nmilk by 2/20\nham by soonish\nFreezer: 1 lb mince",
+      [],
+    )
+  )
+  expect tab.texts(css(".kitchen .note")) == [
+    "🥬 spinach ½ bag by Tue", "🐟 salmon by about Tue", "🥛 milk past Feb 20",
+    "Can't read the date, so it's left out", "🥩 ground beef 1 lb frozen",
+  ]
+}
+
+test "each night has its own dinner, and they're all there after a reload" {
+  tab = open_with(week_of("", ["1 egg"]))
+  tab.click("Wednesday: add a dinner")
+  expect tab.value("Ingredients") == ""
+  tab.type("Dinner's name", "Soup")
+  tab.type("Ingredients", "2 leeks")
+  tab.reload()
+  expect tab.value("Ingredients") == "1 egg"
+  tab.click("Wednesday: Soup")
+  expect tab.value("Ingredients") == "2 leeks"
+}
+
+test "moving a dinner past a use-by date means buying for it" {
+  tab = open_with(week_of("2 eggs by Mon", ["2 eggs"]))
+  expect tab.texts(css(".recipe .tag")) == ["have"]
+  tab.press_in("Move Untitled dinner", "space")
+  tab.press("right")
+  tab.press("space")
+  expect tab.is_visible("Tuesday: Untitled dinner")
+  expect tab.texts(css(".recipe .tag")) == ["buy"]
+}
+
+test "the example can be cleared, and Undo takes back a run of typing at a time" {
+  tab = open_tab("/")
+  tab.click("Start my own week")
+  expect tab.value("What's in the kitchen") == "" and not tab.is_visible("Start my own week")
+  tab.type("Ingredients", "1")
+  tab.type("Ingredients", "1 egg")
+  tab.type("What's in the kitchen", "rice")
+  tab.click("Undo")
+  expect tab.value("What's in the kitchen") == "" and tab.value("Ingredients") == "1 egg"
+  tab.click("Undo")
+  expect tab.value("Ingredients") == ""
+  tab.click("Undo")
+  expect tab.value("Dinner's name") == "Lemon chicken and rice" and tab.is_disabled("Undo")
+  tab.click("Redo")
+  expect tab.value("Dinner's name") == ""
+}
+
+test "Undo doesn't erase what another tab wrote" {
+  first = open_with(week_of("", []))
+  second = open_tab("/")
+  first.type("Ingredients", "1 egg")
+  second.type("What's in the kitchen", "rice")
+  expect first.value("What's in the kitchen") == "rice" and second.value("Ingredients") == "1 egg"
+  expect first.is_disabled("Undo")
+}
