@@ -77,6 +77,75 @@ h1, h2, h3 {
   background: light-dark(#f6e2b3, #3a3119);
 }
 
+.tools label { display: flex; align-items: center; gap: 0.5rem; color: #cfe0d0; white-space: nowrap; }
+
+/* The steps, which are drawn by widgets/tabs */
+
+.steps {
+  display: grid;
+  grid-auto-columns: minmax(0, 1fr);
+  grid-auto-flow: column;
+  gap: 0;
+  width: auto;
+  padding: 0;
+  border: 0;
+  border-radius: 0;
+  background: none;
+  box-shadow: inset 0 -2px light-dark(#dfd4bc, #32372e);
+}
+
+.steps [role="tab"] {
+  display: grid;
+  grid-template-columns: auto minmax(0, 1fr);
+  align-items: center;
+  gap: 0 0.7rem;
+  height: auto;
+  margin: 0;
+  padding: 0.25rem 0.5rem 0.7rem;
+  border: 0;
+  border-radius: 0;
+  background: none;
+  box-shadow: none;
+  text-align: start;
+  white-space: normal;
+}
+
+.steps [aria-selected="true"] { box-shadow: inset 0 -3px var(--have); }
+
+.step-number {
+  display: grid;
+  grid-row: span 2;
+  place-items: center;
+  width: 2.2rem;
+  height: 2.2rem;
+  border: 1.5px solid;
+  border-radius: 50%;
+  font: 600 1.1rem var(--font-heading);
+}
+
+[aria-selected="true"] .step-number { border-color: var(--have); background: var(--have); color: var(--paper); }
+.step-title { font: 600 1.2rem / 1.2 var(--font-heading); }
+.step-summary { color: var(--muted-foreground); font-size: 0.8125rem; font-weight: 400; }
+
+.step {
+  display: grid;
+  grid-template-columns: minmax(0, 1fr);
+  gap: 1.25rem;
+  margin: 0;
+  padding: 0;
+}
+
+@media (max-width: 40rem) {
+  .steps [role="tab"] { grid-template-columns: minmax(0, 1fr); align-content: start; }
+  .step-number { display: none; }
+}
+
+@media print {
+  .screen-only, .steps, .masthead { display: none; }
+  body { background: none; }
+  main { padding: 0; }
+}
+
 /* Parts that several steps share */
 
 .sheet {
@@ -107,6 +176,8 @@ h1, h2, h3 {
   letter-spacing: 0.07em;
   text-transform: uppercase;
 }
+
+.nothing { padding: 2rem 1.25rem; color: var(--muted-foreground); text-align: center; }
 
 .have { --tone: var(--have); }
 .part { --tone: var(--part); }

@@ -1,24 +1,33 @@
 // Dinners Against the Pantry: a week's recipes, set against what's already in the kitchen.
 import icons { Icon }
+import time { Date }
+import widgets/toasts
 import ./plan/week { Week }
 import ./state
-import ./views/lists { Lists }
+import ./views/steps { Steps }
 
 view Page() {
   <Masthead/>
   <main>
     if state.week.is_example { <ExampleNotice/> }
-    <Lists/>
+    <Steps/>
   </main>
+  <toasts.ToastList/>
 }
 
 view Masthead() {
+  fn set_shopping_day(day: Date) { state.write("shopping day", it => it.shop_on = day) }
+
   <header class="masthead">
     <div>
       <h1>"Dinners " <em>"against"</em> " the Pantry"</h1>
       <p>"Use up what you have, oldest first, and buy only what's missing."</p>
     </div>
-    <div class="tools">
+    <div class="tools screen-only">
+      <label>
+        "Shopping day"
+        <input type="date" value={state.week.shop_on} on.input={set_shopping_day(value)}/>
+      </label>
       <button
         class="icon"
         aria-label="Undo"
@@ -47,7 +56,7 @@ view ExampleNotice() {
     state.change(it => it = copy blank)
   }
 
-  <aside class="notice">
+  <aside class="notice screen-only">
     <p>"This is an example week. Change anything to see what happens, or clear it for your own."</p>
     <button class="primary small" on.click={start_blank()}>"Start my own week"</button>
   </aside>

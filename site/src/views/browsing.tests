@@ -1,5 +1,5 @@
 import json
-import test_tabs { BrowserTab, open_blank_tab }
+import test_tabs { BrowserTab, css, open_blank_tab }
 import ../plan/week { Week }
 
 // Opens the page with this week saved in the browser.
@@ -9,3 +9,8 @@ pub fn open_with(week: Week) -> BrowserTab {
   tab.visit("/")
   tab
 }
+
+// Goes to the step with this title.
+pub fn go_to(tab: BrowserTab, title: Str) { tab.click(css(".step-title", text: title)) }
+
+pub fn shopping_rows(tab: BrowserTab) -> List<Text> { tab.texts(css(".shopping li")) }

@@ -1,0 +1,93 @@
+// The shopping list, by trip and by aisle, to tick off in the shop.
+import icons { Icon }
+import locale
+import widgets/toasts
+import ../plan/shopping { Purchase }
+import ../state
+import ./labels { capitalized, day_name, night_name, roughly }
+
+pub view ShoppingList() {
+  ticked = state.purchases.count(it => state.week.ticked.has(it.key()))
+
+  <section class="sheet shopping" aria-label="Shopping list">
+    <header>
+      <div>
+        <p class="eyebrow">{locale.date(state.week.shop_on, style: :full)}</p>
+        <h2>"Shopping list"</h2>
+      </div>
+      if not state.purchases.is_empty() {
+        <div class="row screen-only">
+          <button class="small" on.click={copy_list()}><Icon name={icons.clipboard}/>"Copy"</button>
+          <button class="small" on.click={Window.print()}>
+            <Icon name={icons.printer}/>"Print"
+          </button>
+        </div>
+      }
+    </header>
+    if state.inputs.wants.is_empty() {
+      <p class="nothing">
+        "Paste a dinner's ingredients in step 1, and what's missing will show here."
+      </p>
+    } else if state.purchases.is_empty() {
+      <p class="nothing">"Nothing to buy. The kitchen covers every dinner."</p>
+    } else {
+      for heading, purchases in sections() key heading {
+        <h3 class="eyebrow">{heading}</h3>
+        <ul>
+          for i, purchase in purchases key i { <Row purchase={purchase}/> }
+        </ul>
+      }
+      <footer>"{ticked} of {state.purchases.size} in the basket"</footer>
+    }
+  </section>
+}
+
+fn sections() -> Map<Text, List<Purchase>> {
+  state.purchases.group_by(purchase => {
+    if purchase.day == state.inputs.shop_day { return "{purchase.food.aisle.label}" }
+    "Buy fresh on {day_name(purchase.day)}"
+  })
+}
+
+view Row(purchase: Purchase) {
+  fn tick(is_ticked: Bool) {
+    key = purchase.key()
+    state.change(it => if is_ticked { it.ticked.add(key) } else { it.ticked.swap_remove(key) })
+  }
+
+  nights = purchase.nights.map(night => night_name(night, is_short: true)).join(", ")
+
+  <li>
+    <label>
+      <input
+        type="checkbox"
+        aria-label="{capitalized(purchase.food.name)}: {purchase.describe()}"
+        checked={state.week.ticked.has(purchase.key())}
+        on.change={tick(checked)}
+      />
+      <span class="food-icon" aria-hidden="true">"{purchase.food.icon} "</span>
+      <span class="what">
+        <b>{capitalized(purchase.food.name)}</b>
+        " "
+        <small>"{purchase.short.map(roughly) else "a little"} for {nights}"</small>
+      </span>
+      " "
+      <span class="how-many">{purchase.describe()}</span>
+    </label>
+  </li>
+}
+
+action copy_list() {
+  skip if running
+
+  lines = sections().map((heading, purchases) => {
+    rows = purchases.map(it => "- {capitalized(it.food.name)}: {it.describe()}")
+    "{heading}\n{rows.join("\n")}"
+  })
+
+  if await Clipboard.write(lines.join("\n\n")) {
+    toasts.show("The list is copied.", kind: :success)
+  } else {
+    toasts.show("This browser wouldn't copy the list.", kind: :error)
+  }
+}

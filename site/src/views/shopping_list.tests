@@ -1,0 +1,57 @@
+import test_tabs { css }
+import ../plan/helpers { week_of }
+import ./browsing { go_to, open_with, shopping_rows }
+
+with test_tabs
+
+const dinners: List<Str> = [
+  "2 cups rice\n3 eggs",
+  "4 cups rice\n1 onion",
+  "",
+  "",
+  "1 avocado\n1 onion",
+]
+
+test "the list has whole packages by aisle, and says what they're for" {
+  tab = open_with(week_of("1 cup rice\n3 eggs", dinners))
+  go_to(tab, "Shop")
+
+  // Five cups of rice are 925 g, which is just over one bag.
+  expect shopping_rows(tab) == [
+    "🧅 Onions 2 for Tue, Fri 2",
+    "🍚 Rice 5 cups for Mon, Tue 2 bags (2 lb each)",
+    "🥑 Avocados 1 for Fri 1",
+  ]
+
+  tab.click("Copy")
+  expect tab.copied()
+    == "Fruit and vegetables\n- Onions: 2\n\nDry goods\n- Rice: 2 bags (2 lb each)\n\nBuy fresh on Friday\n- Avocados: 1"
+}
+
+test "a tick outlasts a reload, but not a rise in how much to buy" {
+  tab = open_with(week_of("", ["1 onion\n1 egg"]))
+  go_to(tab, "Shop")
+  tab.click("Onions: 1")
+  tab.reload()
+  go_to(tab, "Shop")
+  expect tab.is_checked("Onions: 1") and tab.is_visible("1 of 2 in the basket")
+
+  go_to(tab, "Paste")
+  tab.type("Ingredients", "2 onions\n1 egg")
+  go_to(tab, "Shop")
+  expect not tab.is_checked("Onions: 2") and tab.is_visible("0 of 2 in the basket")
+}
+
+test "a later shopping day moves the dinners, but not the use-by dates" {
+  tab = open_with(week_of("2 eggs by Mon", ["2 eggs"]))
+  go_to(tab, "Shop")
+  expect tab.is_visible("Nothing to buy. The kitchen covers every dinner.")
+  tab.type("Shopping day", "2027-03-01")
+  expect shopping_rows(tab) == ["🥚 Eggs 2 for Tue 1 carton of 12"]
+}
+
+test "an empty week says what to do" {
+  tab = open_with(week_of("", []))
+  go_to(tab, "Shop")
+  expect tab.has_text(css(".shopping"), "Paste a dinner's ingredients in step 1")
+}

@@ -1,0 +1,46 @@
+// The steps of a Sunday's planning, as tabs.
+import widgets/tabs
+import ../state
+import ./lists { Lists }
+import ./shopping_list { ShoppingList }
+
+table Step | title: Str {
+  paste    | "Paste"
+  shop     | "Shop"
+}
+
+pub view Steps() {
+  var step = Step.paste
+
+  <tabs.Tabs
+    id="steps"
+    class="steps"
+    aria-label="Steps"
+    items={Step.all}
+    selected={@step}
+    on.select={@step = value}
+  >
+    view label(tab) {
+      <span class="step-number" aria-hidden="true">"{Int(tab) + 1}"</span>
+      <span class="step-title">{tab.title}</span>
+      " "
+      <span class="step-summary">{summary(tab)}</span>
+    }
+  </tabs.Tabs>
+  <tabs.Panel id="steps" class="step">
+    match @step {
+      :paste => <Lists/>
+      :shop => <ShoppingList/>
+    }
+  </tabs.Panel>
+}
+
+fn summary(step: Step) -> Text {
+  match step {
+    :paste => {
+      dinners = state.week.dinners.count(it => it.is_planned()).with_noun("dinner", "dinners")
+      "{dinners} · {state.inputs.supplies.size} in the kitchen"
+    }
+    :shop => "{state.purchases.size} to buy"
+  }
+}
