@@ -141,12 +141,19 @@ h1, h2, h3 {
 }
 
 @media print {
-  .screen-only, .steps, .masthead { display: none; }
+  .screen-only, .steps, .masthead { display: none !important; }
   body { background: none; }
   main { padding: 0; }
 }
 
 /* Parts that several steps share */
+
+.side-by-side {
+  display: grid;
+  grid-template-columns: repeat(auto-fit, minmax(min(100%, 30rem), 1fr));
+  align-items: start;
+  gap: 1.25rem;
+}
 
 .sheet {
   overflow: hidden;

@@ -4,9 +4,11 @@ import locale
 import storage
 import time
 import extra/undo
+import ./foods/food { Food }
 import ./plan/account { settle }
 import ./plan/example { example_week }
 import ./plan/inputs { read_week }
+import ./plan/questions
 import ./plan/servings
 import ./plan/shopping { shopping_list }
 import ./plan/week { Week }
@@ -25,8 +27,13 @@ pub live inputs = read_week(@week)
 pub live accounts = settle(@inputs.wants, @inputs.supplies, @inputs.shop_day)
 pub live servings = servings.servings(@accounts)
 pub live purchases = shopping_list(@accounts)
+pub live questions = questions.questions(@accounts)
+pub live decision_count = @questions.size
 pub live can_undo = @history.can_undo()
 pub live can_redo = @history.can_redo()
+
+// Whether an answer that's still to come could change how much of this food there is to buy.
+pub fn is_in_question(food: Food) -> Bool { @questions.any(it => it.supply.food.id == food.id) }
 
 pub fn calendar_now() -> Calendar {
   now = Clock.now()

@@ -2,10 +2,10 @@
 // connects go in separate accounts, so they're never added or compared.
 import ../foods/food { Food }
 import ../rules/amounts { Amount, Unit }
-import ../rules/ledger { Day, Ledger, Need, Portion, Shop, Stock, draw_down }
+import ../rules/ledger { Day, Draw, Ledger, Need, Portion, Shop, Stock, draw_down }
 import ../rules/measures { Package }
 import ./inputs { Supply, Want }
-import ./week
+import ./week { Night, night_count }
 
 // `supplies` are the ledger's first lots, and `wants` are its needs. `unmeasured` are the wants
 // with no amount that a supply of unknown size is trusted to cover, as "some salt" covers a pinch.
@@ -100,7 +100,7 @@ pub fn Account.new(
   shop = Shop {
     package: package_size(package, food, stock, needs, shop_day),
     day: shop_day,
-    keeps: food.keeps else week.night_count,
+    keeps: food.keeps else night_count,
     can_freeze: food.can_freeze(),
   }
 
@@ -141,6 +141,14 @@ fn package_size(package: Package?, food: Food, stock: [Stock], needs: [Need], da
   if package is some(known) { return food.measures.measure(known.contents).size }
   by_the_crumb = draw_down(stock, needs, Shop { package: 1, day, keeps: 0, can_freeze: true })
   max(1, by_the_crumb.lots[stock.size..].sum(lot => Int(lot.size)))
+}
+
+pub fn Account.with_supplies(self, supplies: [Supply]) -> Account {
+  Account(@food, @basis, @wants + @unmeasured, supplies, @ledger.shop.day)
+}
+
+pub fn Account.nights_of(self, draws: [Draw]) -> List<Night> {
+  Set.of(draws.map(draw => @wants[draw.need].night)).keys()
 }
 
 // The unit that this food's figures are given in, which is the one that a recipe used.

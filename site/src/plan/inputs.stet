@@ -75,12 +75,13 @@ fn is_usual_size(stated: Package, food: Food) -> Bool {
 }
 
 fn supply_from(item: Item, food: Food, week: Week) -> Supply {
+  answer = week.answers.get(item.key)
   guess = guessed_date(item, food, week.calendar.today.day_number())
   Supply {
     item,
     food,
-    amount: item.amount,
-    is_open: item.amount is none,
+    amount: answer?.amount else item.amount,
+    is_open: if answer is some(given) { not given.is_exact } else { item.amount is none },
     use_by: item.dates.use_by else guess else no_date,
     is_date_guessed: item.dates.use_by is none and guess is not none,
   }

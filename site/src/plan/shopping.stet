@@ -41,7 +41,7 @@ pub fn purchases(account: Account) -> List<Purchase> {
       count,
       package: account.package,
       short: if short == 0 { none } else { account.amount(short) },
-      nights: Set.of(draws.map(draw => account.wants[draw.need].night)).keys(),
+      nights: account.nights_of(draws),
     }
   })
 }

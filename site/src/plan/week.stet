@@ -2,7 +2,7 @@
 import json { Json }
 import time { Date }
 import ../reading/dates { Calendar }
-import ../rules/amounts { whole }
+import ../rules/amounts { Amount, whole }
 import ../rules/ledger { Day }
 
 pub const night_count = 7
@@ -27,12 +27,16 @@ pub fn Dinner.name(self) -> Str {
   if @title.is_blank() { "Untitled dinner" } else { @title.trim() }
 }
 
+// How much is left of something in the kitchen. Unless it `is_exact`, there may be more.
+pub data Answer { amount: Amount, is_exact: Bool }
+
 // `calendar` is fixed when the kitchen's list is begun, so that "by Tue" never slips a week.
 pub data Week {
   calendar: Calendar,
   shop_on: Date,
   dinners: List<Dinner>,
   kitchen: Text = "",
+  answers: Map<Text, Answer> = Map(),
   ticked: Set<Text> = Set(),
   is_example: Bool = false,
 } where dinners.size == night_count

@@ -1,8 +1,9 @@
 // Reads the rough list of what's in the cupboards, the fridge and the freezer.
+import ../foods/food { Food }
 import ../rules/amounts { Amount, whole }
 import ./dates { Calendar, Dates, take_dates }
 import ./mentions { Mention, read_mentions }
-import ./quantities { is_believable }
+import ./quantities { Quantity, is_believable, take_quantity }
 import ./words { is_punctuation, split }
 
 // `amount` is none if the list doesn't say how much there is. `key` stays the same when other
@@ -122,7 +123,8 @@ fn Kitchen.add(edit self, entry: [Text], line: Size, is_in_freezer: Bool, calend
   for mention in mentions {
     wording = "{mention.food.id}: {words.filter(word => not is_punctuation(word)).join(" ")} #"
     key = "{wording}{@items.count(item => item.key.starts_with(wording))}"
-    @items.push(Item { key, line, mention, amount: sure_amount(mention, words), dates, is_frozen })
+    amount = sure_amount(mention.quantity, mention.food, words)
+    @items.push(Item { key, line, mention, amount, dates, is_frozen })
   }
 }
 
@@ -137,16 +139,24 @@ fn problem_with(words: [Text], dates: Dates, mentions: [Mention]) -> Problem? {
   if amounts.all(is_believable) { none } else { :too_much }
 }
 
+// Reads an answer such as "half a bag" or "about 2 cups".
+pub fn read_amount(text: Str, food: Food) -> Amount? {
+  words = split(text)
+  if words == ["none"] { return Amount.whole(0, :piece) }
+  amount = try sure_amount(take_quantity(words).0, food, words)
+  if is_believable(amount) { amount } else { none }
+}
+
 // For a range, such as 2-3 carrots, it's safer to count on the least.
-fn sure_amount(mention: Mention, words: [Text]) -> Amount? {
-  quantity = try mention.quantity
+fn sure_amount(given: Quantity?, food: Food, words: [Text]) -> Amount? {
+  quantity = try given
   amount = quantity.least
   is_packed = amount.unit.kind == :containers or quantity.package is not none
   is_part_used = is_packed and words.any(word => part_used.has(word)) and not words.has("half")
   if is_part_used or words.any(word => doubts.has(word)) or words.has("most") { return none }
 
   // "Milk, half full" is half a carton, since milk doesn't come in pieces.
-  measures = mention.food.measures
+  measures = food.measures
   is_share =
     amount.unit == :piece and amount.parts < whole and measures.package?.container is not none
   if is_share and (words.has("full") or not measures.weights.has(:piece)) {

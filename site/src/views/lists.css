@@ -1,10 +1,3 @@
-.pads {
-  display: grid;
-  grid-template-columns: repeat(auto-fit, minmax(min(100%, 30rem), 1fr));
-  align-items: start;
-  gap: 1.25rem;
-}
-
 .title {
   width: 100%;
   height: 2rem;

@@ -20,7 +20,7 @@ pub view Lists() {
   live night = state.week.dinners.find_where(it => it.id == @open_id) else 0
 
   <WeekStrip open_id={edit @open_id}/>
-  <div class="pads">
+  <div class="side-by-side">
     <RecipePad key={@open_id} night={@night} dinner={state.week.dinners[@night]}/>
     <KitchenPad/>
   </div>
@@ -87,7 +87,11 @@ view IngredientNote(serving: Serving) {
     <b>{want.food.name}</b>
     if want.amount is some(amount) { <span class="muted">" {describe(amount)}"</span> }
     " "
-    <span class="tag {serving.standing().name}">{serving.standing().label}</span>
+    if serving.standing() != :have and state.is_in_question(want.food) {
+      <span class="tag part">"check"</span>
+    } else {
+      <span class="tag {serving.standing().name}">{serving.standing().label}</span>
+    }
   </span>
 }
 

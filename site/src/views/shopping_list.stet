@@ -70,6 +70,7 @@ view Row(purchase: Purchase) {
         <b>{capitalized(purchase.food.name)}</b>
         " "
         <small>"{purchase.short.map(roughly) else "a little"} for {nights}"</small>
+        if state.is_in_question(purchase.food) { " " <span class="tag part">"check first"</span> }
       </span>
       " "
       <span class="how-many">{purchase.describe()}</span>

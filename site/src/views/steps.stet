@@ -1,6 +1,7 @@
 // The steps of a Sunday's planning, as tabs.
 import widgets/tabs
 import ../state
+import ./decisions { Decisions }
 import ./lists { Lists }
 import ./shopping_list { ShoppingList }
 
@@ -30,7 +31,7 @@ pub view Steps() {
   <tabs.Panel id="steps" class="step">
     match @step {
       :paste => <Lists/>
-      :shop => <ShoppingList/>
+      :shop => <div class="side-by-side"><Decisions/><ShoppingList/></div>
     }
   </tabs.Panel>
 }
@@ -41,6 +42,6 @@ fn summary(step: Step) -> Text {
       dinners = state.week.dinners.count(it => it.is_planned()).with_noun("dinner", "dinners")
       "{dinners} · {state.inputs.supplies.size} in the kitchen"
     }
-    :shop => "{state.purchases.size} to buy"
+    :shop => "{state.decision_count} to decide · {state.purchases.size} to buy"
   }
 }

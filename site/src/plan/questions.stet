@@ -1,0 +1,45 @@
+// The how-much-is-left questions. Until one is answered, the plan counts on none of that food.
+import ../rules/amounts { Amount }
+import ../rules/wording { tidy }
+import ./account { Account }
+import ./inputs { Supply }
+import ./shopping { purchases }
+import ./week { Night }
+
+// With `enough` of the supply, there'd be as little to buy as there can be. `nights` would use it.
+pub data Question { supply: Supply, enough: Amount, nights: List<Night> }
+
+// A supply is only asked about if plenty of it would give a different list than none would.
+pub fn questions(accounts: [Account]) -> List<Question> {
+  var found = List<Question>()
+  for account in accounts {
+    for lot, supply in account.supplies {
+      if supply.is_open and question_about(lot, account) is some(question) { found.push(question) }
+    }
+  }
+
+  found
+}
+
+fn question_about(lot: Size, account: Account) -> Question? {
+  shortfall = account.shortfall()
+  if shortfall == 0 { return none }
+
+  sure = account.ledger.lots[lot].size
+  var supplies = copy account.supplies
+  supplies[lot].amount = account.amount(sure + account.ledger.needs.sum(need => Int(need.size)))
+  plenty = account.with_supplies(supplies)
+  if purchases(plenty).map(it => it.key()) == purchases(account).map(it => it.key()) { return none }
+
+  Question {
+    supply: account.supplies[lot],
+    enough: tidy(account.amount(sure + shortfall - plenty.shortfall()), rounding: :up),
+    nights: plenty.nights_of(plenty.ledger.draws.filter(draw => draw.lot == lot)),
+  }
+}
+
+// An answer has to be in units that can be set against the recipes'.
+pub fn Question.accepts(self, amount: Amount) -> Bool {
+  measures = @supply.food.measures
+  amount.parts == 0 or measures.measure(amount).basis == measures.measure(@enough).basis
+}

@@ -1,0 +1,41 @@
+import test_tabs { css, role }
+import ../plan/helpers { week_of }
+import ./browsing { go_to, open_with, shopping_rows }
+
+with test_tabs
+
+test "saying that there's enough takes a food off the list, until it's taken back" {
+  tab = open_with(week_of("some rice\nsome milk", ["2 cups rice", "", "1 cup rice"]))
+  expect tab.texts(css(".recipe .tag")) == ["check"]
+  go_to(tab, "Shop")
+  expect tab.texts(css(".decision h3")) == ["How much is left of the rice?"]
+  expect tab.is_visible("Monday and Wednesday could use it.")
+  expect shopping_rows(tab) == ["🍚 Rice 3 cups for Mon, Wed check first 1 bag (2 lb)"]
+
+  tab.click("At least 3 cups of rice")
+  expect shopping_rows(tab).is_empty()
+    and tab.is_visible("There's nothing to ask. The list is ready.")
+  tab.click("Take back “Rice: at least 3 cups left”")
+  tab.click("None of the rice")
+  expect shopping_rows(tab) == ["🍚 Rice 3 cups for Mon, Wed 1 bag (2 lb)"]
+  expect tab.texts(css(".decided span")) == ["Rice: none left"]
+}
+
+test "a typed amount is counted, and one that can't be is refused with a reason" {
+  tab = open_with(week_of("some rice", ["6 cups rice"]))
+  go_to(tab, "Shop")
+  expect tab.is_disabled("Save the amount of rice")
+  for (typed, reason) in [
+    ("a bit", "Give a sure amount"), ("maybe 2 cups", "Give a sure amount"),
+    ("1 box", "no known way"),
+  ] {
+    tab.type("Amount of rice", typed)
+    tab.press("enter")
+    expect tab.has_text(role(:alert), reason)
+  }
+
+  // Half a bag is 454 g, or about 2.45 cups.
+  tab.type("Amount of rice", "half")
+  tab.press("enter")
+  expect shopping_rows(tab) == ["🍚 Rice 3½ cups for Mon 1 bag (2 lb)"]
+}
