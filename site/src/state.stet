@@ -11,6 +11,7 @@ import ./plan/inputs { read_week }
 import ./plan/questions
 import ./plan/servings
 import ./plan/shopping { shopping_list }
+import ./plan/swaps
 import ./plan/week { Week }
 import ./reading/dates { Calendar }
 
@@ -28,7 +29,8 @@ pub live accounts = settle(@inputs.wants, @inputs.supplies, @inputs.shop_day)
 pub live servings = servings.servings(@accounts)
 pub live purchases = shopping_list(@accounts)
 pub live questions = questions.questions(@accounts)
-pub live decision_count = @questions.size
+pub live swaps = swaps.swaps(@inputs, @accounts, @week.declined)
+pub live decision_count = @questions.size + @swaps.size
 pub live can_undo = @history.can_undo()
 pub live can_redo = @history.can_redo()
 

@@ -12,6 +12,8 @@ const source: Str = embed "foods.txt"
 
 pub const entries: List<Entry> = read_entries(source)
 
+pub fn with_id(id: Str) -> Food? { entries.first_where(entry => entry.food.id == id)?.food }
+
 fn read_entries(text: Str) -> List<Entry> {
   var found = List<Entry>(), aisle = Aisle.other
   for line in text.lines() {

@@ -143,9 +143,18 @@ fn package_size(package: Package?, food: Food, stock: [Stock], needs: [Need], da
   max(1, by_the_crumb.lots[stock.size..].sum(lot => Int(lot.size)))
 }
 
-pub fn Account.with_supplies(self, supplies: [Supply]) -> Account {
+// What the account would be if the chosen supplies of unknown size each had enough for the week.
+pub fn Account.with_plenty(self, is_chosen: fn(Supply) -> Bool) -> Account {
+  var supplies = copy @supplies
+  for lot, supply in @supplies {
+    plenty = @ledger.lots[lot].size + @ledger.needs.sum(need => Int(need.size))
+    if supply.is_open and is_chosen(supply) { supplies[lot].amount = @amount(plenty) }
+  }
+
   Account(@food, @basis, @wants + @unmeasured, supplies, @ledger.shop.day)
 }
+
+pub fn Account.is_bought(self, draw: Draw) -> Bool { draw.lot >= @supplies.size }
 
 pub fn Account.nights_of(self, draws: [Draw]) -> List<Night> {
   Set.of(draws.map(draw => @wants[draw.need].night)).keys()
@@ -161,5 +170,5 @@ pub fn Account.amount(self, size: Size) -> Amount { @food.measures.express(size,
 
 // How much the dinners take beyond what the kitchen has.
 pub fn Account.shortfall(self) -> Size {
-  @ledger.draws.sum(draw => if draw.lot < @supplies.size { 0 } else { Int(draw.size) })
+  @ledger.draws.sum(draw => if @is_bought(draw) { Int(draw.size) } else { 0 })
 }

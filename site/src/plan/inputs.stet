@@ -1,15 +1,36 @@
 // Turns a week's lists into what its dinners want and what its kitchen can supply.
+import ../foods/catalog
 import ../foods/food { Food }
+import ../foods/substitutes { replacement_amount }
 import ../reading/kitchen { Item, Kitchen, read_kitchen }
 import ../reading/mentions { Mention }
 import ../reading/recipe { Recipe, read_recipe }
 import ../rules/amounts { Amount }
 import ../rules/ledger { Day, no_date }
 import ../rules/measures { Package }
-import ./week { Night, Week }
+import ./week { Night, Week, swap_key }
 
 // One ingredient of one dinner. It has no amount if it's only "to taste".
-pub data Want { night: Night, line: Size, mention: Mention, food: Food, amount: Amount? }
+pub data Want {
+  night: Night,
+  line: Size,
+  mention: Mention,
+  food: Food,
+  amount: Amount?,
+  replaces: Food? = none,
+}
+
+// A stand-in is never replaced in its turn.
+pub fn Want.replaced_by(self, other: Food) -> Want? {
+  if @replaces is not none { return none }
+  amount = if @amount is some(given) {
+    some(try replacement_amount(given, @food, other))
+  } else {
+    none
+  }
+
+  Want { ..self, food: other, amount, replaces: @food }
+}
 
 // One thing in the kitchen. `amount` is what can be counted on, and if `is_open`, there may be
 // more.
@@ -40,24 +61,33 @@ pub fn read_week(week: Week) -> Inputs {
     + kitchen.items.map(item => item.mention)
 
   var wants = List<Want>()
-  for night in 0..week.dinners.size {
+  for night, dinner in week.dinners {
     for ingredient in recipes[night].ingredients {
-      wants.push(Want {
+      want = Want {
         night,
         line: ingredient.line,
         mention: ingredient.mention,
-        food: food_for(ingredient.mention, mentions),
-        amount: ingredient.amount.map(it => it.times(week.dinners[night].batch.parts)),
-      })
+        food: as_sold(ingredient.mention.food, mentions),
+        amount: ingredient.amount.map(it => it.times(dinner.batch.parts)),
+      }
+
+      stand_in = week.swaps.get(swap_key(dinner, want.food)).map(id => catalog.with_id(id))
+      swapped = if stand_in is some(some(other)) {
+        want.replaced_by(as_sold(other, mentions))
+      } else {
+        none
+      }
+
+      wants.push(swapped else want)
     }
   }
 
-  supplies = kitchen.items.map(item => supply_from(item, food_for(item.mention, mentions), week))
+  supplies =
+    kitchen.items.map(item => supply_from(item, as_sold(item.mention.food, mentions), week))
   Inputs { shop_day: week.day_of(0), recipes, kitchen, wants, supplies }
 }
 
-fn food_for(mention: Mention, mentions: [Mention]) -> Food {
-  var food = copy mention.food
+fn as_sold(take food: Food, mentions: [Mention]) -> Food {
   stated = mentions.filter(it => it.food.id == food.id).filter_map(it => it.quantity?.package)
   if stated.first_where(package => is_usual_size(package, food)) is some(package) {
     food.measures.package = package

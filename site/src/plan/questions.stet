@@ -26,9 +26,7 @@ fn question_about(lot: Size, account: Account) -> Question? {
   if shortfall == 0 { return none }
 
   sure = account.ledger.lots[lot].size
-  var supplies = copy account.supplies
-  supplies[lot].amount = account.amount(sure + account.ledger.needs.sum(need => Int(need.size)))
-  plenty = account.with_supplies(supplies)
+  plenty = account.with_plenty(supply => supply.item.key == account.supplies[lot].item.key)
   if purchases(plenty).map(it => it.key()) == purchases(account).map(it => it.key()) { return none }
 
   Question {

@@ -1,6 +1,7 @@
 // All that the person has written or decided. This is what's saved, and the rest is worked out.
 import json { Json }
 import time { Date }
+import ../foods/food { Food }
 import ../reading/dates { Calendar }
 import ../rules/amounts { Amount, whole }
 import ../rules/ledger { Day }
@@ -37,11 +38,16 @@ pub data Week {
   dinners: List<Dinner>,
   kitchen: Text = "",
   answers: Map<Text, Answer> = Map(),
+  swaps: Map<Text, Text> = Map(),
+  declined: Set<Text> = Set(),
   ticked: Set<Text> = Set(),
   is_example: Bool = false,
 } where dinners.size == night_count
 
 pub Week is Json
+
+// `swaps` has the id of each stand-in that was accepted, under this key.
+pub fn swap_key(dinner: Dinner, replaced: Food) -> Text { "{dinner.id} {replaced.id}" }
 
 pub fn Week.blank(calendar: Calendar) -> Week {
   Week {

@@ -1,7 +1,9 @@
 // What there is to decide before the shop, and what has been decided.
+import ../plan/week { swap_key }
 import ../rules/wording { describe }
 import ../state
-import ./labels { capitalized }
+import ./labels { capitalized, night_name }
+import ./offer_cards { SwapCard }
 import ./question_card { QuestionCard }
 
 pub view Decisions() {
@@ -16,6 +18,7 @@ pub view Decisions() {
       for question in state.questions key question.supply.item.key {
         <QuestionCard question={question}/>
       }
+      for swap in state.swaps key swap.key() { <SwapCard swap={swap}/> }
     </ul>
     if state.decision_count == 0 {
       <p class="nothing">"There's nothing to ask. The list is ready."</p>
@@ -24,28 +27,53 @@ pub view Decisions() {
   </section>
 }
 
+type Choice = answer(key: Text) | swap(key: Text) | declined
+
 view Decided() {
-  fn forget_answer(key: Text) { state.change(it => _ = it.answers.swap_remove(key)) }
+  live choices = choices_made()
 
-  answered = state.inputs.supplies.filter(it => state.week.answers.has(it.item.key))
+  fn take_back(choice: Choice) {
+    state.change(it => match choice {
+      :answer(key) => _ = it.answers.swap_remove(key)
+      :swap(key) => _ = it.swaps.swap_remove(key)
+      :declined => it.declined.clear()
+    })
+  }
 
-  if answered.is_empty() { return }
+  if @choices.is_empty() { return }
   <h3 class="eyebrow">"Decided"</h3>
   <ul class="decided">
-    for supply in answered key supply.item.key {
-      amount = supply.amount else continue
-      left = if amount.parts == 0 { "none" } else { describe(amount) }
-      <Decision
-        text="{capitalized(supply.food.name)}: {if supply.is_open { "at least " } else { "" }}{left} left"
-        on.forget={forget_answer(supply.item.key)}
-      />
+    for choice, text in @choices key choice {
+      <li>
+        <span>{text}</span>
+        <button class="link" aria-label="Take back “{text}”" on.click={take_back(choice)}>
+          "Take back"
+        </button>
+      </li>
     }
   </ul>
 }
 
-view Decision(text: Str, on.forget) {
-  <li>
-    <span>{text}</span>
-    <button class="link" aria-label="Take back “{text}”" on.click={on.forget()}>"Take back"</button>
-  </li>
+// Leaves out any choice that's about a line which has since been deleted.
+fn choices_made() -> Map<Choice, Text> {
+  var made = Map<Choice, Text>()
+  for supply in state.inputs.supplies {
+    answer = state.week.answers.get(supply.item.key) else continue
+    left = if answer.amount.parts == 0 { "none" } else { describe(answer.amount) }
+    made[:answer(supply.item.key)] =
+      "{capitalized(supply.food.name)}: {if answer.is_exact { "" } else { "at least " }}{left} left"
+  }
+
+  for want in state.inputs.wants {
+    replaced = want.replaces else continue
+    key = swap_key(state.week.dinners[want.night], replaced)
+    made[:swap(key)] = "{night_name(want.night)}: {want.food.name} instead of {replaced.name}"
+  }
+
+  declined = state.week.declined.size
+  if declined > 0 {
+    made[:declined] = "{declined.with_noun("suggestion", "suggestions")} turned down"
+  }
+
+  made
 }

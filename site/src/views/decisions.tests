@@ -39,3 +39,20 @@ test "a typed amount is counted, and one that can't be is refused with a reason"
   tab.press("enter")
   expect shopping_rows(tab) == ["🍚 Rice 3½ cups for Mon 1 bag (2 lb)"]
 }
+
+test "a substitute can be accepted, taken back, declined and offered again" {
+  var week = week_of("a tub of Greek yogurt", ["1/2 cup sour cream"])
+  week.dinners[1].title = "Tacos"
+  tab = open_with(week)
+  go_to(tab, "Shop")
+  expect tab.is_visible("That's ½ cup in Monday's Tacos.")
+  tab.click("Use the Greek yogurt")
+  expect shopping_rows(tab).is_empty()
+
+  tab.click("Take back “Monday: Greek yogurt instead of sour cream”")
+  tab.click("Buy the sour cream")
+  expect shopping_rows(tab) == ["🥣 Sour cream ½ cup for Mon 1 tub (8 oz)"]
+  expect tab.count(css(".decision")) == 0
+  tab.click("Take back “1 suggestion turned down”")
+  expect tab.count(css(".decision")) == 1
+}

@@ -1,0 +1,30 @@
+// The page's offers, each of which would shorten the list. Nothing changes until one is accepted.
+import locale
+import ../plan/swaps { Swap }
+import ../rules/wording { describe }
+import ../state
+import ./card { Card }
+import ./labels { night_name }
+
+pub view SwapCard(swap: Swap) {
+  fn accept() {
+    accepted = copy swap
+    state.change(it => accepted.accept(edit it))
+  }
+
+  uses = swap.wants.map(want => {
+    amount = want.amount.map(describe) else "a little"
+    "{amount} in {night_name(want.night)}'s {state.week.dinners[want.night].name()}"
+  })
+
+  <Card
+    icon={swap.other.icon}
+    title="Use your {swap.other.name} instead of buying {swap.wanted.name}?"
+    detail="That's {locale.list(uses)}."
+  >
+    <button class="primary" on.click={accept()}>"Use the {swap.other.name}"</button>
+    <button on.click={decline(swap.key())}>"Buy the {swap.wanted.name}"</button>
+  </Card>
+}
+
+fn decline(key: Text) { state.change(it => it.declined.add(key)) }
