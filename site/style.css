@@ -5,16 +5,34 @@
 :root {
   --font-heading: "Iowan Old Style", "Palatino Linotype", Palatino, Georgia, "Liberation Serif", serif;
   --radius: 0.625rem;
-  --counter: light-dark(#f5efe2, #171a16);
-  --paper: light-dark(#fffdf8, #22261f);
-  --rule: light-dark(#ece4d3, #32372e);
-  --margin-rule: light-dark(#eab8a8, #654035);
-  --band: light-dark(#23452f, #1b3324);
-  --have: light-dark(#2d6a45, #8fd0a4);
-  --part: light-dark(#8a5a00, #ecc06a);
-  --buy: light-dark(#b03d22, #f4a08a);
-  --frozen: light-dark(#256690, #93c9ee);
+  --counter: #f5efe2;
+  --paper: #fffdf8;
+  --rule: #ece4d3;
+  --margin-rule: #eab8a8;
+  --band: #23452f;
+  --have: #2d6a45;
+  --part: #8a5a00;
+  --buy: #b03d22;
+  --frozen: #256690;
+  --notice: #f6e2b3;
+  --line-on-counter: #d9cdb2;
   --gutter: max(1rem, (100% - 76rem) / 2);
+}
+
+@media screen and (prefers-color-scheme: dark) {
+  :root {
+    --counter: #171a16;
+    --paper: #22261f;
+    --rule: #32372e;
+    --margin-rule: #654035;
+    --band: #1b3324;
+    --have: #8fd0a4;
+    --part: #ecc06a;
+    --buy: #f4a08a;
+    --frozen: #93c9ee;
+    --notice: #3a3119;
+    --line-on-counter: #454c40;
+  }
 }
 
 body {
@@ -74,7 +92,7 @@ h1, h2, h3 {
   gap: 0.5rem 1rem;
   padding: 0.5rem 0.5rem 0.5rem 1rem;
   border-radius: var(--radius);
-  background: light-dark(#f6e2b3, #3a3119);
+  background: var(--notice);
 }
 
 .tools label { display: flex; align-items: center; gap: 0.5rem; color: #cfe0d0; white-space: nowrap; }
@@ -91,7 +109,7 @@ h1, h2, h3 {
   border: 0;
   border-radius: 0;
   background: none;
-  box-shadow: inset 0 -2px light-dark(#dfd4bc, #32372e);
+  box-shadow: inset 0 -2px var(--line-on-counter);
 }
 
 .steps [role="tab"] {

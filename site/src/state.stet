@@ -8,6 +8,7 @@ import ./foods/food { Food }
 import ./plan/account { settle }
 import ./plan/example { example_week }
 import ./plan/inputs { read_week }
+import ./plan/lookalikes
 import ./plan/questions
 import ./plan/servings
 import ./plan/shopping { shopping_list }
@@ -30,7 +31,8 @@ pub live servings = servings.servings(@accounts)
 pub live purchases = shopping_list(@accounts)
 pub live questions = questions.questions(@accounts)
 pub live swaps = swaps.swaps(@inputs, @accounts, @week.declined)
-pub live decision_count = @questions.size + @swaps.size
+pub live lookalikes = lookalikes.lookalikes(@inputs, @accounts, @week.declined)
+pub live decision_count = @lookalikes.size + @questions.size + @swaps.size
 pub live can_undo = @history.can_undo()
 pub live can_redo = @history.can_redo()
 

@@ -9,7 +9,9 @@ fn replaced(count: Size, unit: Unit, wanted: Str, other: Str) -> Text? {
 }
 
 test "every food here is in foods.txt" {
-  for id in groups.flatten() + concentrated.flat_map(pair => [pair.0, pair.1]) { _ = food(id) }
+  for id in groups.flatten() + concentrated.flat_map(pair => [pair.0, pair.1]) {
+    expect catalog.with_id(id) is not none
+  }
 }
 
 test "a stand-in is measured to do the same job" {

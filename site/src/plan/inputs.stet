@@ -1,10 +1,12 @@
 // Turns a week's lists into what its dinners want and what its kitchen can supply.
 import ../foods/catalog
 import ../foods/food { Food }
+import ../foods/pairing { food_named }
 import ../foods/substitutes { replacement_amount }
 import ../reading/kitchen { Item, Kitchen, read_kitchen }
 import ../reading/mentions { Mention }
 import ../reading/recipe { Recipe, read_recipe }
+import ../reading/words { split }
 import ../rules/amounts { Amount }
 import ../rules/ledger { Day, no_date }
 import ../rules/measures { Package }
@@ -60,6 +62,8 @@ pub fn read_week(week: Week) -> Inputs {
   mentions = recipes.flat_map(recipe => recipe.ingredients.map(it => it.mention))
     + kitchen.items.map(item => item.mention)
 
+  stated = mentions.filter_map(it => (meant_by(it, week).id, try it.quantity?.package))
+
   var wants = List<Want>()
   for night, dinner in week.dinners {
     for ingredient in recipes[night].ingredients {
@@ -67,13 +71,13 @@ pub fn read_week(week: Week) -> Inputs {
         night,
         line: ingredient.line,
         mention: ingredient.mention,
-        food: as_sold(ingredient.mention.food, mentions),
+        food: as_sold(meant_by(ingredient.mention, week), stated),
         amount: ingredient.amount.map(it => it.times(dinner.batch.parts)),
       }
 
       stand_in = week.swaps.get(swap_key(dinner, want.food)).map(id => catalog.with_id(id))
       swapped = if stand_in is some(some(other)) {
-        want.replaced_by(as_sold(other, mentions))
+        want.replaced_by(as_sold(other, stated))
       } else {
         none
       }
@@ -82,14 +86,21 @@ pub fn read_week(week: Week) -> Inputs {
     }
   }
 
-  supplies =
-    kitchen.items.map(item => supply_from(item, as_sold(item.mention.food, mentions), week))
+  supplies = kitchen.items.map(
+    item => supply_from(item, as_sold(meant_by(item.mention, week), stated), week)
+  )
   Inputs { shop_day: week.day_of(0), recipes, kitchen, wants, supplies }
 }
 
-fn as_sold(take food: Food, mentions: [Mention]) -> Food {
-  stated = mentions.filter(it => it.food.id == food.id).filter_map(it => it.quantity?.package)
-  if stated.first_where(package => is_usual_size(package, food)) is some(package) {
+fn meant_by(mention: Mention, week: Week) -> Food {
+  name = week.pairings.get(mention.wording()) else return mention.food
+  food_named(split(name)) else mention.food
+}
+
+// `stated` has each package size that a line gives, with its food's id.
+fn as_sold(take food: Food, stated: [(Text, Package)]) -> Food {
+  if stated.first_where(((id, package)) => id == food.id and is_usual_size(package, food))
+      is some((_, package)) {
     food.measures.package = package
   }
 

@@ -68,6 +68,11 @@ pub fn package_count(accounts: [Account]) -> Int {
   accounts.sum(account => packages_by_day(account.ledger.lots).values().sum())
 }
 
+// This hopes for the best of the unknown amounts. Any that come to matter are then asked about.
+pub fn least_packages(accounts: [Account]) -> Int {
+  package_count(accounts.map(account => account.with_plenty(_ => true)))
+}
+
 // Gives "2 cans (15 oz each)", "3" for loose food, or "at least 200 g".
 pub fn Purchase.describe(self) -> Text {
   package = @package else {

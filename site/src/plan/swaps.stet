@@ -3,7 +3,7 @@ import ../foods/food { Food }
 import ../foods/substitutes { can_replace }
 import ./account { Account, settle }
 import ./inputs { Inputs, Want }
-import ./shopping { package_count }
+import ./shopping { least_packages }
 import ./week { Week, swap_key }
 
 // `wants` are the ingredients that would change, as they'd then be.
@@ -62,9 +62,8 @@ fn saves_shopping(swap: Swap, inputs: Inputs) -> Bool {
     and least_to_buy(swap.other, after, inputs) <= least_to_buy(swap.other, inputs.wants, inputs)
 }
 
-// This hopes for the best of the unknown amounts. Any that come to matter are then asked about.
 fn least_to_buy(food: Food, wants: [Want], inputs: Inputs) -> Int {
   supplies = inputs.supplies.filter(supply => supply.food.id == food.id)
   accounts = settle(wants.filter(want => want.food.id == food.id), supplies, inputs.shop_day)
-  package_count(accounts.map(account => account.with_plenty(_ => true)))
+  least_packages(accounts)
 }

@@ -39,6 +39,7 @@ pub data Week {
   kitchen: Text = "",
   answers: Map<Text, Answer> = Map(),
   swaps: Map<Text, Text> = Map(),
+  pairings: Map<Text, Text> = Map(),
   declined: Set<Text> = Set(),
   ticked: Set<Text> = Set(),
   is_example: Bool = false,

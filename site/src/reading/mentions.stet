@@ -1,11 +1,18 @@
 // Reads the foods and amounts out of one line, whether it's from a recipe or from the kitchen.
 import ../foods/food { Food }
-import ../foods/pairing { food_named, known_food, telling_words }
+import ../foods/pairing { core, food_named, known_food, telling_words }
 import ../rules/amounts { Amount, Unit }
 import ./quantities { Quantity, take_quantity, unit_named }
+import ./words { split }
 
 // `name` is what the line itself calls the food, such as "scallions".
 pub data Mention { name: Text, food: Food, quantity: Quantity? }
+
+// What a pairing of the person's own is kept under. It's narrower than the food for a known one, so
+// that "chicken" can be made to mean thighs while "chicken breasts" still means breasts.
+pub fn Mention.wording(self) -> Text {
+  if @food.is_known() { "{@food.id}: {core(split(@name))}" } else { @food.id }
+}
 
 // A food's name ends at any of these, as in "cilantro, for serving" or "salt to taste".
 const clause_ends: List<Str> = [

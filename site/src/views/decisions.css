@@ -4,7 +4,7 @@ h3 { font-family: inherit; }
 ul { margin: 0; padding: 0; list-style: none; }
 .cards { display: grid; grid-template-columns: minmax(0, 1fr); gap: 0.75rem; }
 
-.nothing { border: 1.5px dashed light-dark(#d5c8ab, #454c40); border-radius: var(--radius); }
+.nothing { border: 1.5px dashed var(--line-on-counter); border-radius: var(--radius); }
 
 .decided li {
   display: flex;

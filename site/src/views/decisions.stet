@@ -3,7 +3,7 @@ import ../plan/week { swap_key }
 import ../rules/wording { describe }
 import ../state
 import ./labels { capitalized, night_name }
-import ./offer_cards { SwapCard }
+import ./offer_cards { LookalikeCard, SwapCard }
 import ./question_card { QuestionCard }
 
 pub view Decisions() {
@@ -15,6 +15,7 @@ pub view Decisions() {
       </p>
     </hgroup>
     <ul class="cards">
+      for pair in state.lookalikes key pair.key() { <LookalikeCard pair={pair}/> }
       for question in state.questions key question.supply.item.key {
         <QuestionCard question={question}/>
       }
@@ -27,7 +28,7 @@ pub view Decisions() {
   </section>
 }
 
-type Choice = answer(key: Text) | swap(key: Text) | declined
+type Choice = answer(key: Text) | swap(key: Text) | pairing(wording: Text) | declined
 
 view Decided() {
   live choices = choices_made()
@@ -36,6 +37,7 @@ view Decided() {
     state.change(it => match choice {
       :answer(key) => _ = it.answers.swap_remove(key)
       :swap(key) => _ = it.swaps.swap_remove(key)
+      :pairing(wording) => _ = it.pairings.swap_remove(wording)
       :declined => it.declined.clear()
     })
   }
@@ -68,6 +70,12 @@ fn choices_made() -> Map<Choice, Text> {
     replaced = want.replaces else continue
     key = swap_key(state.week.dinners[want.night], replaced)
     made[:swap(key)] = "{night_name(want.night)}: {want.food.name} instead of {replaced.name}"
+  }
+
+  for mention in state.inputs.wants.map(it => it.mention)
+      + state.inputs.supplies.map(it => it.item.mention) {
+    name = state.week.pairings.get(mention.wording()) else continue
+    made[:pairing(mention.wording())] = "{capitalized(mention.name)}: counted as {name}"
   }
 
   declined = state.week.declined.size

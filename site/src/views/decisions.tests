@@ -56,3 +56,14 @@ test "a substitute can be accepted, taken back, declined and offered again" {
   tab.click("Take back “1 suggestion turned down”")
   expect tab.count(css(".decision")) == 1
 }
+
+test "a name that the page doesn't know can be paired, and unpaired" {
+  tab = open_with(week_of("2 Vidalia onions", ["3 onions"]))
+  go_to(tab, "Shop")
+  expect tab.texts(css(".decision h3")) == ["Can your “vidalia onions” count as onions?"]
+  tab.click("Yes, count the vidalia onions")
+  expect shopping_rows(tab) == ["🧅 Onions 1 for Mon 1"]
+  tab.click("Take back “Vidalia onions: counted as onions”")
+  tab.click("No, leave the vidalia onions")
+  expect shopping_rows(tab) == ["🧅 Onions 3 for Mon 3"] and tab.count(css(".decision")) == 0
+}

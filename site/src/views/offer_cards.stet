@@ -1,5 +1,6 @@
 // The page's offers, each of which would shorten the list. Nothing changes until one is accepted.
 import locale
+import ../plan/lookalikes { Lookalike }
 import ../plan/swaps { Swap }
 import ../rules/wording { describe }
 import ../state
@@ -24,6 +25,26 @@ pub view SwapCard(swap: Swap) {
   >
     <button class="primary" on.click={accept()}>"Use the {swap.other.name}"</button>
     <button on.click={decline(swap.key())}>"Buy the {swap.wanted.name}"</button>
+  </Card>
+}
+
+pub view LookalikeCard(pair: Lookalike) {
+  fn accept() {
+    accepted = copy pair
+    state.change(it => accepted.accept(edit it))
+  }
+
+  (held, wanted) = (pair.held, pair.wanted)
+
+  <Card
+    icon={if held.is_known() { held.icon } else { wanted.icon }}
+    title="Can your “{held.name}” count as {wanted.name}?"
+    detail="The names are alike. If it's the same to you, that's remembered for other weeks."
+  >
+    <button class="primary" aria-label="Yes, count the {held.name}" on.click={accept()}>
+      "Yes"
+    </button>
+    <button aria-label="No, leave the {held.name}" on.click={decline(pair.key())}>"No"</button>
   </Card>
 }
 
