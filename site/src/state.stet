@@ -13,6 +13,7 @@ import ./plan/questions
 import ./plan/servings
 import ./plan/shopping { shopping_list }
 import ./plan/swaps
+import ./plan/trades { best_trade }
 import ./plan/week { Week }
 import ./reading/dates { Calendar }
 
@@ -32,7 +33,13 @@ pub live purchases = shopping_list(@accounts)
 pub live questions = questions.questions(@accounts)
 pub live swaps = swaps.swaps(@inputs, @accounts, @week.declined)
 pub live lookalikes = lookalikes.lookalikes(@inputs, @accounts, @week.declined)
-pub live decision_count = @lookalikes.size + @questions.size + @swaps.size
+pub live trade = best_trade(@week, @inputs, @accounts)
+
+pub live decision_count = @lookalikes.size
+  + @questions.size
+  + @swaps.size
+  + if @trade is none { 0 } else { 1 }
+
 pub live can_undo = @history.can_undo()
 pub live can_redo = @history.can_redo()
 

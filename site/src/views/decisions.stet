@@ -3,7 +3,7 @@ import ../plan/week { swap_key }
 import ../rules/wording { describe }
 import ../state
 import ./labels { capitalized, night_name }
-import ./offer_cards { LookalikeCard, SwapCard }
+import ./offer_cards { LookalikeCard, SwapCard, TradeCard }
 import ./question_card { QuestionCard }
 
 pub view Decisions() {
@@ -20,6 +20,7 @@ pub view Decisions() {
         <QuestionCard question={question}/>
       }
       for swap in state.swaps key swap.key() { <SwapCard swap={swap}/> }
+      if state.trade is some(trade) { <TradeCard key={trade.key} trade={trade}/> }
     </ul>
     if state.decision_count == 0 {
       <p class="nothing">"There's nothing to ask. The list is ready."</p>

@@ -67,3 +67,16 @@ test "a name that the page doesn't know can be paired, and unpaired" {
   tab.click("No, leave the vidalia onions")
   expect shopping_rows(tab) == ["🧅 Onions 3 for Mon 3"] and tab.count(css(".decision")) == 0
 }
+
+test "two dinners can trade nights to use something up" {
+  var week = week_of("1 bag spinach by Mon", ["1 onion", "2 cups spinach"])
+  (week.dinners[1].title, week.dinners[2].title) = ("Soup", "Curry")
+  tab = open_with(week)
+  go_to(tab, "Shop")
+  expect tab.texts(css(".decision h3")) == ["Cook Curry on Monday, and Soup on Tuesday?"]
+  tab.click("Trade nights")
+  expect shopping_rows(tab) == ["🧅 Onions 1 for Tue 1"]
+  tab.click("Undo")
+  tab.click("Keep the order")
+  expect shopping_rows(tab).size == 2 and tab.count(css(".decision")) == 0
+}

@@ -2,6 +2,7 @@
 import locale
 import ../plan/lookalikes { Lookalike }
 import ../plan/swaps { Swap }
+import ../plan/trades { Trade }
 import ../rules/wording { describe }
 import ../state
 import ./card { Card }
@@ -45,6 +46,25 @@ pub view LookalikeCard(pair: Lookalike) {
       "Yes"
     </button>
     <button aria-label="No, leave the {held.name}" on.click={decline(pair.key())}>"No"</button>
+  </Card>
+}
+
+pub view TradeCard(trade: Trade) {
+  fn accept() {
+    accepted = copy trade
+    state.change(it => accepted.accept(edit it))
+  }
+
+  (early, late) = (state.week.dinners[trade.first], state.week.dinners[trade.second])
+  spared = locale.list(trade.spared.map(food => food.name))
+
+  <Card
+    icon="🔁"
+    title="Cook {late.name()} on {night_name(trade.first)}, and {early.name()} on {night_name(trade.second)}?"
+    detail="More of the {spared} would be eaten in time, so there'd be less to buy."
+  >
+    <button class="primary" on.click={accept()}>"Trade nights"</button>
+    <button on.click={decline(trade.key)}>"Keep the order"</button>
   </Card>
 }
 

@@ -1,0 +1,56 @@
+// Looks for two dinners that could trade nights, so that food is eaten before its date.
+import ../foods/food { Food }
+import ./account { Account }
+import ./inputs { Inputs, Want }
+import ./shopping { package_count }
+import ./week { Night, Week, night_count }
+
+// `spared` are the foods that there'd be less of to buy, and `saving` is in packages.
+pub data Trade { key: Text, first: Night, second: Night, spared: List<Food>, saving: Int }
+
+pub fn Trade.accept(self, edit week: Week) { week.dinners.swap(@first, @second) }
+
+// Nights with no dinner are left alone, since the family may well be out.
+pub fn best_trade(week: Week, inputs: Inputs, accounts: [Account]) -> Trade? {
+  dated = accounts.filter(account => depends_on_nights(account, week))
+  var trades = List<Trade>()
+  for second in 0..night_count {
+    for first in 0..second {
+      ids = [week.dinners[first].id, week.dinners[second].id].sorted()
+      key = "trade {ids[0]} with {ids[1]}"
+      are_planned = week.dinners[first].is_planned() and week.dinners[second].is_planned()
+      if not are_planned or week.declined.has(key) { continue }
+
+      var trade = Trade { key, first, second, spared: [], saving: 0 }
+      for account in dated { trade.add_effect_on(account, inputs) }
+      if trade.saving > 0 { trades.push(trade) }
+    }
+  }
+
+  trades.min_by(trade => (-trade.saving, trade.second - trade.first))
+}
+
+fn depends_on_nights(account: Account, week: Week) -> Bool {
+  is_perishable = account.food.keeps is some(days) and days < night_count
+  is_perishable or account.supplies.any(supply => supply.use_by < week.last_day())
+}
+
+fn Trade.add_effect_on(edit self, account: Account, inputs: Inputs) {
+  wants = (account.wants + account.unmeasured).map(want => @moved(want))
+  after = Account(account.food, account.basis, wants, account.supplies, inputs.shop_day)
+  saving = package_count([account]) - package_count([after])
+  @saving += saving
+  if saving > 0 { @spared.push(account.food) }
+}
+
+fn Trade.moved(self, want: Want) -> Want {
+  night = if want.night == @first {
+    @second
+  } else if want.night == @second {
+    @first
+  } else {
+    want.night
+  }
+
+  Want { ..want, night }
+}
