@@ -220,6 +220,32 @@ h1, h2, h3 {
   white-space: nowrap;
 }
 
+.agenda { margin: 0; padding: 0; list-style: none; }
+
+.agenda li {
+  display: flex;
+  align-items: center;
+  gap: 0.9rem;
+  margin: 0;
+  padding: 0.6rem 1.25rem;
+}
+
+.agenda li + li { border-top: 1px solid var(--rule); }
+.agenda div { flex: 1; min-width: 0; overflow-wrap: anywhere; }
+.agenda b { font-size: 0.95rem; font-weight: 600; }
+.agenda small { display: block; color: var(--muted-foreground); }
+.agenda .food-icon { font-size: 1.4rem; }
+
+.when {
+  min-width: 3.25rem;
+  padding: 0.45rem 0.4rem;
+  border-radius: 0.5rem;
+  background: color-mix(in srgb, var(--tone) 13%, transparent);
+  color: var(--tone);
+  font-weight: 700;
+  text-align: center;
+}
+
 /* The strip of nights, whose rows are drawn by extra/sortable */
 
 ul.strip {

@@ -10,6 +10,7 @@ import ./plan/example { example_week }
 import ./plan/inputs { read_week }
 import ./plan/lookalikes
 import ./plan/questions
+import ./plan/reminders
 import ./plan/servings
 import ./plan/shopping { shopping_list }
 import ./plan/swaps
@@ -40,6 +41,7 @@ pub live decision_count = @lookalikes.size
   + @swaps.size
   + if @trade is none { 0 } else { 1 }
 
+pub live reminders = reminders.reminders(@servings, @purchases, @inputs.shop_day)
 pub live can_undo = @history.can_undo()
 pub live can_redo = @history.can_redo()
 

@@ -2,6 +2,7 @@
 import locale
 import time { Date }
 import unicode
+import ../foods/food { Food }
 import ../plan/inputs { Supply }
 import ../plan/week { Night, night_count }
 import ../rules/amounts { Amount }
@@ -35,6 +36,16 @@ pub fn use_by(supply: Supply) -> Text? {
 pub fn roughly(amount: Amount) -> Text {
   rounded = tidy(amount)
   if rounded.parts == 0 { "a little" } else { describe(rounded) }
+}
+
+// Gives "2 cups of rice", "3 × eggs", or "the salt" if there's no amount.
+pub fn quantity_of(amount: Amount?, food: Food) -> Text {
+  given = amount else return "the {food.name}"
+  if given.unit == :piece {
+    "{roughly(given)} × {food.name}"
+  } else {
+    "{roughly(given)} of {food.name}"
+  }
 }
 
 pub fn capitalized(text: Str) -> Text {

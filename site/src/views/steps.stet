@@ -3,11 +3,13 @@ import widgets/tabs
 import ../state
 import ./decisions { Decisions }
 import ./lists { Lists }
+import ./reminder_list { ReminderList }
 import ./shopping_list { ShoppingList }
 
 table Step | title: Str {
   paste    | "Paste"
   shop     | "Shop"
+  cook     | "Cook"
 }
 
 pub view Steps() {
@@ -32,6 +34,7 @@ pub view Steps() {
     match @step {
       :paste => <Lists/>
       :shop => <div class="side-by-side"><Decisions/><ShoppingList/></div>
+      :cook => <div class="side-by-side"><ReminderList/></div>
     }
   </tabs.Panel>
 }
@@ -43,5 +46,6 @@ fn summary(step: Step) -> Text {
       "{dinners} · {state.inputs.supplies.size} in the kitchen"
     }
     :shop => "{state.decision_count} to decide · {state.purchases.size} to buy"
+    :cook => state.reminders.size.with_noun("reminder", "reminders")
   }
 }

@@ -1,0 +1,61 @@
+// The week's thawing reminders, day by day.
+import browser
+import icons { Icon }
+import ../plan/calendar_file { Event, calendar_file }
+import ../plan/reminders { Reminder }
+import ../state
+import ./labels { date_of, day_name, night_name, quantity_of }
+
+pub view ReminderList() {
+  <section class="sheet reminders" aria-label="Reminders">
+    <header>
+      <div>
+        <p class="eyebrow">"Ahead of time"</p>
+        <h2>"Thawing reminders"</h2>
+      </div>
+      if not state.reminders.is_empty() {
+        <button class="small screen-only" on.click={download()}>
+          <Icon name={icons.calendar_plus}/>
+          "Add to calendar"
+        </button>
+      }
+    </header>
+    if state.reminders.is_empty() { <p class="nothing">"Nothing has to be thawed this week."</p> }
+    <ul class="agenda">
+      for i, reminder in state.reminders key i {
+        <li>
+          <span class="when {if reminder.chore == :buy { "have" } else { "frozen" }}">
+            {day_name(reminder.day, is_short: true)}
+          </span>
+          " "
+          <div><b>{instruction(reminder)}</b> " " <small>{occasion(reminder)}</small></div>
+          <span class="food-icon" aria-hidden="true">{reminder.food.icon}</span>
+        </li>
+      }
+    </ul>
+  </section>
+}
+
+fn instruction(reminder: Reminder) -> Text {
+  what = quantity_of(reminder.amount, reminder.food)
+  match reminder.chore {
+    :freeze => "Freeze {what} when you get home"
+    :buy => "Buy the {reminder.food.name} fresh"
+    :thaw_quickly => "Thaw {what} in cold water"
+    :thaw => "Move {what} from the freezer to the fridge"
+  }
+}
+
+fn occasion(reminder: Reminder) -> Text {
+  "for {night_name(reminder.night)}'s {state.week.dinners[reminder.night].name()}"
+}
+
+fn download() {
+  events = state.reminders.map(reminder => Event {
+    day: date_of(reminder.day),
+    hour: if reminder.chore == :thaw { 18 } else { 12 },
+    summary: "{instruction(reminder)}, {occasion(reminder)}",
+  })
+
+  Files.download(File([calendar_file(events, Clock.now())], "dinner-reminders.ics"))
+}

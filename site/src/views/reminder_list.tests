@@ -1,0 +1,52 @@
+import test_tabs { css }
+import ../plan/helpers { week_of }
+import ./browsing { go_to, open_with }
+
+with test_tabs
+
+fn reminders_for(kitchen: Str, dinners: [Str]) -> List<Text> {
+  tab = open_with(week_of(kitchen, dinners))
+  go_to(tab, "Cook")
+  (days, texts) = (tab.texts(css(".reminders .when")), tab.texts(css(".reminders b")))
+  List.filled_by(days.size, i => "{days[i]}: {texts[i]}")
+}
+
+test "only the frozen part of a dinner is thawed, the day before, and never peas" {
+  kitchen = "8 oz mince by Fri\nFreezer\n2 lb mince\n1 bag peas\n1 lb shrimp"
+  expect reminders_for(kitchen, ["", "", "1 1/2 lb ground beef\n1 cup peas"])
+    == ["Tue: Move 1 lb of ground beef from the freezer to the fridge"]
+}
+
+test "meat that's bought for late in the week is frozen first" {
+  // Bought on Sunday, it's still fresh on Tuesday.
+  expect reminders_for("", ["", "8 oz ground beef", "4 oz ground beef"]) == [
+    "Sun: Freeze 4 oz of ground beef when you get home",
+    "Tue: Move 4 oz of ground beef from the freezer to the fridge",
+  ]
+}
+
+test "a large joint takes longer, and cold water is for when there's no time" {
+  joint = "6 lb stewing beef"
+  expect reminders_for("Freezer: {joint}", ["", "", joint])
+    == ["Mon: Move 6 lb of stewing beef from the freezer to the fridge"]
+  expect reminders_for("Freezer: {joint}", [joint])
+    == ["Mon: Thaw 6 lb of stewing beef in cold water"]
+}
+
+test "a second trip has a reminder, and a week with no chores has none" {
+  expect reminders_for("", ["", "", "", "", "1 avocado"]) == ["Fri: Buy the avocados fresh"]
+  expect reminders_for("", ["1 avocado"]).is_empty()
+}
+
+test "the reminders can be put in a calendar" {
+  var week = week_of("Freezer: 1 lb cod", ["", "1 lb cod"])
+  week.dinners[2].title = "Fish; chips"
+  tab = open_with(week)
+  go_to(tab, "Cook")
+  tab.click("Add to calendar")
+  lines = tab.downloads()[0].text().replace("\r\n ", "")
+  expect lines.contains("\r\nDTSTART:20270301T180000\r\n")
+  expect lines.contains(
+    `SUMMARY:Move 1 lb of white fish from the freezer to the fridge\, for Tuesday's Fish\; chips`
+  )
+}
