@@ -7,6 +7,7 @@ import extra/undo
 import ./foods/food { Food }
 import ./plan/account { settle }
 import ./plan/example { example_week }
+import ./plan/holdings
 import ./plan/inputs { read_week }
 import ./plan/lookalikes
 import ./plan/questions
@@ -42,6 +43,8 @@ pub live decision_count = @lookalikes.size
   + if @trade is none { 0 } else { 1 }
 
 pub live reminders = reminders.reminders(@servings, @purchases, @inputs.shop_day)
+pub live holdings = holdings.holdings(@accounts)
+pub live spoiling = holdings.spoiling(@holdings, @week.last_day())
 pub live can_undo = @history.can_undo()
 pub live can_redo = @history.can_redo()
 

@@ -45,11 +45,14 @@ fn servings_from(account: Account) -> List<Serving> {
 }
 
 fn share_of(draw: Draw, account: Account) -> Share {
-  origin: Origin = match account.ledger.lots[draw.lot].source {
-    :kitchen => :kitchen(account.supplies[draw.lot])
+  wanted = account.wants[draw.need].amount
+  amount = wanted.map(it => account.food.measures.express(draw.size, it.unit))
+  Share { origin: origin_of(draw.lot, account), amount }
+}
+
+pub fn origin_of(lot: Size, account: Account) -> Origin {
+  match account.ledger.lots[lot].source {
+    :kitchen => :kitchen(account.supplies[lot])
     :bought(_, day) => :shop(day)
   }
-
-  wanted = account.wants[draw.need].amount
-  Share { origin, amount: wanted.map(it => account.food.measures.express(draw.size, it.unit)) }
 }

@@ -5,6 +5,7 @@ import ./decisions { Decisions }
 import ./lists { Lists }
 import ./reminder_list { ReminderList }
 import ./shopping_list { ShoppingList }
+import ./spoil_list { SpoilList }
 
 table Step | title: Str {
   paste    | "Paste"
@@ -34,7 +35,7 @@ pub view Steps() {
     match @step {
       :paste => <Lists/>
       :shop => <div class="side-by-side"><Decisions/><ShoppingList/></div>
-      :cook => <div class="side-by-side"><ReminderList/></div>
+      :cook => <div class="side-by-side"><ReminderList/><SpoilList/></div>
     }
   </tabs.Panel>
 }
@@ -46,6 +47,7 @@ fn summary(step: Step) -> Text {
       "{dinners} · {state.inputs.supplies.size} in the kitchen"
     }
     :shop => "{state.decision_count} to decide · {state.purchases.size} to buy"
-    :cook => state.reminders.size.with_noun("reminder", "reminders")
+    :cook =>
+      "{state.reminders.size.with_noun("reminder", "reminders")} · {state.spoiling.size} will spoil"
   }
 }

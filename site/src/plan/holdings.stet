@@ -1,0 +1,66 @@
+// The plan as the pantry sees it: for each lot, what the nights take from it and what remains.
+import ../foods/food { Food }
+import ../rules/amounts { Amount, Unit }
+import ../rules/ledger { Day, no_date }
+import ../rules/wording { tidy }
+import ./account { Account }
+import ./servings { Origin, origin_of }
+import ./week { Night, night_count }
+
+// `taken` has an amount for each night, and all the amounts are in the same unit. `fresh_until` is
+// when the lot would spoil if nobody froze it. `wanted_on` are the nights that need this food.
+pub data Holding {
+  food: Food,
+  origin: Origin,
+  start: Amount,
+  taken: List<Amount>,
+  left: Amount,
+  fresh_until: Day,
+  wanted_on: List<Night>,
+}
+
+// Whether there may be more of it than `start` says.
+pub fn Holding.is_open(self) -> Bool { @origin is :kitchen(supply) and supply.is_open }
+
+// A crumb that would round to nothing doesn't count.
+pub fn Holding.has_leftovers(self) -> Bool { @is_open() or tidy(@left).parts > 0 }
+
+pub fn holdings(accounts: [Account]) -> List<Holding> {
+  accounts.flat_map(
+    account => List.filled_by(account.ledger.lots.size, lot => holding(lot, account))
+  )
+}
+
+// What will be past its date, and not used up, by the time the week is over. The soonest is first.
+pub fn spoiling(holdings: [Holding], last_day: Day) -> List<Holding> {
+  holdings
+    .filter(it => it.fresh_until <= last_day and it.has_leftovers())
+    .sorted_by(it => it.fresh_until)
+}
+
+fn holding(lot: Size, account: Account) -> Holding {
+  (ledger, food) = (account.ledger, account.food)
+  origin = origin_of(lot, account)
+  (unit, fresh_until): (Unit, Day) = match origin {
+    :kitchen(supply) => (supply.amount?.unit else account.unit(), supply.use_by)
+    :shop(day) => (
+      account.package?.contents.unit else account.unit(),
+      food.keeps.map(days => day + days) else no_date,
+    )
+  }
+
+  draws = ledger.draws.filter(draw => draw.lot == lot)
+  taken = List.filled_by(night_count, night => {
+    draws.filter(draw => account.wants[draw.need].night == night).sum(draw => Int(draw.size))
+  })
+
+  Holding {
+    food,
+    origin,
+    start: food.measures.express(ledger.lots[lot].size, unit),
+    taken: taken.map(size => food.measures.express(size, unit)),
+    left: food.measures.express(ledger.left[lot], unit),
+    fresh_until,
+    wanted_on: Set.of((account.wants + account.unmeasured).map(want => want.night)).keys().sorted(),
+  }
+}

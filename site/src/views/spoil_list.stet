@@ -1,0 +1,69 @@
+// What will spoil unused, and what could be done about it.
+import ../plan/holdings { Holding }
+import ../rules/wording { describe }
+import ../state
+import ./labels { capitalized, day_name, night_name, roughly }
+
+pub view SpoilList() {
+  <section class="sheet spoiling" aria-label="Will spoil unused">
+    <header>
+      <div>
+        <p class="eyebrow">"Eat it, freeze it or lose it"</p>
+        <h2>"Will spoil unused"</h2>
+      </div>
+    </header>
+    if state.spoiling.is_empty() { <p class="nothing">"Nothing goes to waste this week."</p> }
+    <ul class="agenda">
+      for i, holding in state.spoiling key i {
+        <li>
+          <span class="when buy">{day_name(holding.fresh_until, is_short: true)}</span>
+          " "
+          <div>
+            <b>"{capitalized(holding.food.name)}: {how_much(holding)}"</b>
+            " "
+            <small>{remarks(holding).join(" ")}</small>
+          </div>
+          <span class="food-icon" aria-hidden="true">{holding.food.icon}</span>
+        </li>
+      }
+    </ul>
+  </section>
+}
+
+fn how_much(holding: Holding) -> Text {
+  if not holding.is_open() { return roughly(holding.left) }
+  if holding.origin is :kitchen(supply)
+      and supply.amount is none
+      and supply.item.amount is some(listed) {
+    return describe(listed)
+  }
+
+  "whatever is left"
+}
+
+fn remarks(holding: Holding) -> List<Text> {
+  if holding.fresh_until < state.inputs.shop_day {
+    return ["It's past its date before the week begins."]
+  }
+
+  var said = List<Text>()
+  in_time = holding.wanted_on.first_where(night => state.week.day_of(night) <= holding.fresh_until)
+  too_late = holding.wanted_on.first_where(night => state.week.day_of(night) > holding.fresh_until)
+  if holding.origin is :shop(_) {
+    said.push("That's what's spare from the shopping.")
+  } else if holding.is_open() and in_time is some(night) {
+    said.push("Use it first on {night_name(night)}.")
+  } else if too_late is some(night) {
+    said.push("It won't last until {night_name(night)}'s dinner.")
+  } else {
+    said.push(if in_time is none { "No dinner uses it." } else { "The dinners don't use it all." })
+  }
+
+  is_frozen = holding.origin is :kitchen(supply) and supply.item.is_frozen
+  if holding.food.can_freeze() and not is_frozen { said.push("It can be frozen.") }
+  if holding.origin is :kitchen(supply) and supply.is_date_guessed {
+    said.push("The date is a guess.")
+  }
+
+  said
+}
