@@ -7,13 +7,15 @@ import ./account { Account }
 import ./servings { Origin, origin_of }
 import ./week { Night, night_count }
 
-// `taken` has an amount for each night, and all the amounts are in the same unit. `fresh_until` is
-// when the lot would spoil if nobody froze it. `wanted_on` are the nights that need this food.
+// `taken` and `percent_left` have an entry for each night. `start` and `left` are in the lot's own
+// unit, and `taken` is in the recipes'. `fresh_until` is when the lot would spoil if nobody froze
+// it.
 pub data Holding {
   food: Food,
   origin: Origin,
   start: Amount,
   taken: List<Amount>,
+  percent_left: List<Int>,
   left: Amount,
   fresh_until: Day,
   wanted_on: List<Night>,
@@ -24,6 +26,12 @@ pub fn Holding.is_open(self) -> Bool { @origin is :kitchen(supply) and supply.is
 
 // A crumb that would round to nothing doesn't count.
 pub fn Holding.has_leftovers(self) -> Bool { @is_open() or tidy(@left).parts > 0 }
+
+// A purchase that a later dinner draws on is in the freezer until then.
+pub fn Holding.is_spoiled_on(self, day: Day, shop_day: Day) -> Bool {
+  last_used = @taken.find_last_where(amount => amount.parts > 0) else return day > @fresh_until
+  day > max(@fresh_until, shop_day + last_used)
+}
 
 pub fn holdings(accounts: [Account]) -> List<Holding> {
   accounts.flat_map(
@@ -49,6 +57,7 @@ fn holding(lot: Size, account: Account) -> Holding {
     )
   }
 
+  size = ledger.lots[lot].size
   draws = ledger.draws.filter(draw => draw.lot == lot)
   taken = List.filled_by(night_count, night => {
     draws.filter(draw => account.wants[draw.need].night == night).sum(draw => Int(draw.size))
@@ -57,8 +66,12 @@ fn holding(lot: Size, account: Account) -> Holding {
   Holding {
     food,
     origin,
-    start: food.measures.express(ledger.lots[lot].size, unit),
-    taken: taken.map(size => food.measures.express(size, unit)),
+    start: food.measures.express(size, unit),
+    taken: taken.map(part => account.amount(part)),
+    percent_left: List.filled_by(
+      night_count,
+      night => (size - taken[..night + 1].sum()) * 100 / max(1, size),
+    ),
     left: food.measures.express(ledger.left[lot], unit),
     fresh_until,
     wanted_on: Set.of((account.wants + account.unmeasured).map(want => want.night)).keys().sorted(),

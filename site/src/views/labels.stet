@@ -4,6 +4,7 @@ import time { Date }
 import unicode
 import ../foods/food { Food }
 import ../plan/inputs { Supply }
+import ../plan/servings { Origin }
 import ../plan/week { Night, night_count }
 import ../rules/amounts { Amount }
 import ../rules/ledger { Day, no_date }
@@ -26,10 +27,21 @@ pub fn night_name(night: Night, is_short: Bool = false) -> Text {
   day_name(state.week.day_of(night), is_short: is_short)
 }
 
-// Gives "by Tue", or "by about Tue" if the date is a guess.
+// Gives "by Tue", or "by about Tue" for a guess. A guess beyond this week isn't worth showing.
 pub fn use_by(supply: Supply) -> Text? {
-  if supply.use_by == no_date { return none }
+  is_far_off = supply.is_date_guessed and supply.use_by > state.week.last_day()
+  if supply.use_by == no_date or is_far_off { return none }
   "by {if supply.is_date_guessed { "about " } else { "" }}{day_name(supply.use_by, is_short: true)}"
+}
+
+pub fn origin_name(origin: Origin) -> Text {
+  match origin {
+    :shop(day) => "bought {day_name(day, is_short: true)}"
+    :kitchen(supply) => {
+      place = if supply.item.is_frozen { "in the freezer" } else { "in the kitchen" }
+      if use_by(supply) is some(date) { "{place}, {date}" } else { place }
+    }
+  }
 }
 
 // For an amount that was worked out, and may not be a round one.

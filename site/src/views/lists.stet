@@ -153,8 +153,7 @@ view SupplyNote(supply: Supply) {
     " "
     if gap < 0 {
       <span class="tag buy">"past {day_name(supply.use_by)}"</span>
-    } else if use_by(supply) is some(date)
-        and (supply.use_by <= state.week.last_day() or not supply.is_date_guessed) {
+    } else if use_by(supply) is some(date) {
       <span class="tag part">{date}</span>
     } else if supply.item.is_frozen {
       <span class="tag frozen">"frozen"</span>

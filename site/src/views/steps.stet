@@ -2,6 +2,7 @@
 import widgets/tabs
 import ../state
 import ./decisions { Decisions }
+import ./drawdown { Drawdown }
 import ./lists { Lists }
 import ./reminder_list { ReminderList }
 import ./shopping_list { ShoppingList }
@@ -35,7 +36,10 @@ pub view Steps() {
     match @step {
       :paste => <Lists/>
       :shop => <div class="side-by-side"><Decisions/><ShoppingList/></div>
-      :cook => <div class="side-by-side"><ReminderList/><SpoilList/></div>
+      :cook => {
+        <div class="side-by-side"><ReminderList/><SpoilList/></div>
+        <Drawdown/>
+      }
     }
   </tabs.Panel>
 }
