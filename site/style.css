@@ -246,6 +246,9 @@ h1, h2, h3 {
   text-align: center;
 }
 
+.food-dialog { display: grid; gap: 0.75rem; width: min(28rem, 100vw - 2rem); }
+.food-dialog h2 { font-size: 1.4rem; }
+
 /* The strip of nights, whose rows are drawn by extra/sortable */
 
 ul.strip {

@@ -4,6 +4,7 @@ import time { Date }
 import widgets/toasts
 import ./plan/week { Week }
 import ./state
+import ./views/food_dialog { FoodDialog }
 import ./views/steps { Steps }
 
 view Page() {
@@ -12,6 +13,7 @@ view Page() {
     if state.week.is_example { <ExampleNotice/> }
     <Steps/>
   </main>
+  <FoodDialog/>
   <toasts.ToastList/>
 }
 

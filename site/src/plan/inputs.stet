@@ -53,6 +53,9 @@ pub data Inputs {
   supplies: List<Supply>,
 }
 
+// Each food that the lists name, as often as they name it.
+pub fn Inputs.foods(self) -> List<Food> { @wants.map(it => it.food) + @supplies.map(it => it.food) }
+
 // Food that keeps this long isn't given a date unless the list says when it was bought.
 const long_life = 365
 
@@ -71,13 +74,13 @@ pub fn read_week(week: Week) -> Inputs {
         night,
         line: ingredient.line,
         mention: ingredient.mention,
-        food: as_sold(meant_by(ingredient.mention, week), stated),
+        food: as_sold(meant_by(ingredient.mention, week), stated, week),
         amount: ingredient.amount.map(it => it.times(dinner.batch.parts)),
       }
 
       stand_in = week.swaps.get(swap_key(dinner, want.food)).map(id => catalog.with_id(id))
       swapped = if stand_in is some(some(other)) {
-        want.replaced_by(as_sold(other, stated))
+        want.replaced_by(as_sold(other, stated, week))
       } else {
         none
       }
@@ -87,18 +90,19 @@ pub fn read_week(week: Week) -> Inputs {
   }
 
   supplies = kitchen.items.map(
-    item => supply_from(item, as_sold(meant_by(item.mention, week), stated), week)
+    item => supply_from(item, as_sold(meant_by(item.mention, week), stated, week), week)
   )
   Inputs { shop_day: week.day_of(0), recipes, kitchen, wants, supplies }
 }
 
-fn meant_by(mention: Mention, week: Week) -> Food {
+pub fn meant_by(mention: Mention, week: Week) -> Food {
   name = week.pairings.get(mention.wording()) else return mention.food
   food_named(split(name)) else mention.food
 }
 
 // `stated` has each package size that a line gives, with its food's id.
-fn as_sold(take food: Food, stated: [(Text, Package)]) -> Food {
+fn as_sold(take food: Food, stated: [(Text, Package)], week: Week) -> Food {
+  if week.measures.get(food.id) is some(own) { return Food { ..food, measures: own } }
   if stated.first_where(((id, package)) => id == food.id and is_usual_size(package, food))
       is some((_, package)) {
     food.measures.package = package

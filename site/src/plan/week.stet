@@ -5,6 +5,7 @@ import ../foods/food { Food }
 import ../reading/dates { Calendar }
 import ../rules/amounts { Amount, whole }
 import ../rules/ledger { Day }
+import ../rules/measures { Measures }
 
 pub const night_count = 7
 
@@ -40,6 +41,7 @@ pub data Week {
   answers: Map<Text, Answer> = Map(),
   swaps: Map<Text, Text> = Map(),
   pairings: Map<Text, Text> = Map(),
+  measures: Map<Text, Measures> = Map(),
   declined: Set<Text> = Set(),
   ticked: Set<Text> = Set(),
   is_example: Bool = false,

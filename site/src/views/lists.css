@@ -12,8 +12,14 @@
 
 select { width: auto; }
 
+button.note:hover b { text-decoration: underline; }
+
 .note {
   display: flex;
+  justify-content: start;
+  padding: 0;
+  outline-offset: 0;
+  font: inherit;
   flex: 1 0 auto;
   align-items: center;
   gap: 0.35rem;

@@ -6,6 +6,7 @@ import ../plan/week { Batch, Dinner, Night }
 import ../reading/kitchen { Problem }
 import ../rules/wording { describe }
 import ../state
+import ./food_dialog { Subject }
 import ./labels { day_name, night_name, use_by }
 import ./notepad { Notepad }
 import ./strip { WeekStrip }
@@ -81,8 +82,13 @@ view RecipePad(night: Night, dinner: Dinner) {
 
 view IngredientNote(serving: Serving) {
   want = serving.want
+  subject: Subject = if want.replaces is none {
+    :wording(want.mention)
+  } else {
+    :food(want.food.id)
+  }
 
-  <span class="note">
+  <button class="plain note" aria-haspopup="dialog" on.click={food_dialog.open(subject)}>
     <span class="food-icon" aria-hidden="true">"{want.food.icon} "</span>
     <b>{want.food.name}</b>
     if want.amount is some(amount) { <span class="muted">" {describe(amount)}"</span> }
@@ -92,7 +98,7 @@ view IngredientNote(serving: Serving) {
     } else {
       <span class="tag {serving.standing().name}">{serving.standing().label}</span>
     }
-  </span>
+  </button>
 }
 
 view KitchenPad() {
@@ -144,7 +150,11 @@ view KitchenPad() {
 view SupplyNote(supply: Supply) {
   gap = supply.use_by - state.inputs.shop_day
 
-  <span class="note">
+  <button
+    class="plain note"
+    aria-haspopup="dialog"
+    on.click={food_dialog.open(:wording(supply.item.mention))}
+  >
     <span class="food-icon" aria-hidden="true">"{supply.food.icon} "</span>
     <b>{supply.food.name}</b>
     if supply.amount is some(amount) {
@@ -158,7 +168,7 @@ view SupplyNote(supply: Supply) {
     } else if supply.item.is_frozen {
       <span class="tag frozen">"frozen"</span>
     }
-  </span>
+  </button>
 }
 
 table explain(problem: Problem) -> Str {

@@ -6,13 +6,24 @@ h3 {
 }
 
 ul { margin: 0; padding: 0; list-style: none; }
-li { margin: 0; border-bottom: 1px solid var(--rule); break-inside: avoid; }
+li {
+  display: flex;
+  align-items: center;
+  margin: 0;
+  padding-inline-end: 0.5rem;
+  border-bottom: 1px solid var(--rule);
+  break-inside: avoid;
+}
+
+li > button { flex: none; color: var(--muted-foreground); }
 
 label {
   display: flex;
   align-items: center;
+  flex: 1;
   gap: 0.6rem;
-  padding: 0.45rem 1.25rem;
+  min-width: 0;
+  padding: 0.45rem 0.5rem 0.45rem 1.25rem;
   font-weight: 400;
   cursor: pointer;
 }

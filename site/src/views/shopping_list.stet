@@ -4,6 +4,7 @@ import locale
 import widgets/toasts
 import ../plan/shopping { Purchase }
 import ../state
+import ./food_dialog
 import ./labels { capitalized, day_name, night_name, roughly }
 
 pub view ShoppingList() {
@@ -75,6 +76,14 @@ view Row(purchase: Purchase) {
       " "
       <span class="how-many">{purchase.describe()}</span>
     </label>
+    <button
+      class="ghost icon small screen-only"
+      aria-label="Package size for {purchase.food.name}"
+      title="Change the package size"
+      on.click={food_dialog.open(:food(purchase.food.id))}
+    >
+      <Icon name={icons.pencil}/>
+    </button>
   </li>
 }
 
