@@ -20,6 +20,7 @@ import ./plan/week { Week }
 import ./reading/dates { Calendar }
 
 var first_week = example_week(calendar_now())
+pub var today = calendar_now().today
 var history = undo.History<Week>.new(max_steps: 100)
 
 // The field that was last typed in. A run of typing in one field is undone as one step.
@@ -56,6 +57,14 @@ pub fn calendar_now() -> Calendar {
   Calendar {
     today: locale.local_date(now) else time.date(now),
     is_month_first: locale.is_month_first(),
+  }
+}
+
+// The page may be left open on the kitchen counter all week.
+task follow_the_date {
+  loop {
+    await sleep(10m)
+    @today = calendar_now().today
   }
 }
 

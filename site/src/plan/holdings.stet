@@ -14,6 +14,7 @@ pub data Holding {
   food: Food,
   origin: Origin,
   start: Amount,
+  is_open: Bool,  // There may be more than `start`.
   taken: List<Amount>,
   percent_left: List<Int>,
   left: Amount,
@@ -21,11 +22,13 @@ pub data Holding {
   wanted_on: List<Night>,
 }
 
-// Whether there may be more of it than `start` says.
-pub fn Holding.is_open(self) -> Bool { @origin is :kitchen(supply) and supply.is_open }
+// The amount that the kitchen's list gave, if it couldn't be converted and so wasn't drawn on.
+pub fn Holding.as_listed(self) -> Amount? {
+  if @origin is :kitchen(supply) and supply.amount is none { supply.item.amount } else { none }
+}
 
 // A crumb that would round to nothing doesn't count.
-pub fn Holding.has_leftovers(self) -> Bool { @is_open() or tidy(@left).parts > 0 }
+pub fn Holding.has_leftovers(self) -> Bool { @is_open or tidy(@left).parts > 0 }
 
 // A purchase that a later dinner draws on is in the freezer until then.
 pub fn Holding.is_spoiled_on(self, day: Day, shop_day: Day) -> Bool {
@@ -67,6 +70,7 @@ fn holding(lot: Size, account: Account) -> Holding {
     food,
     origin,
     start: food.measures.express(size, unit),
+    is_open: if origin is :kitchen(supply) { supply.is_open } else { account.package is none },
     taken: taken.map(part => account.amount(part)),
     percent_left: List.filled_by(
       night_count,

@@ -57,7 +57,7 @@ pub data Inputs {
 pub fn Inputs.foods(self) -> List<Food> { @wants.map(it => it.food) + @supplies.map(it => it.food) }
 
 // Food that keeps this long isn't given a date unless the list says when it was bought.
-const long_life = 365
+pub const long_life = 365
 
 pub fn read_week(week: Week) -> Inputs {
   recipes = week.dinners.map(dinner => read_recipe(dinner.ingredients))

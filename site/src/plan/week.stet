@@ -60,6 +60,11 @@ pub fn Week.blank(calendar: Calendar) -> Week {
   }
 }
 
+// What the person has taught the page about foods outlasts the week.
+pub fn Week.cleared(self, calendar: Calendar) -> Week {
+  Week { ..Week.blank(calendar), pairings: @pairings, measures: @measures }
+}
+
 pub fn Week.day_of(self, night: Night) -> Day { @shop_on.day_number() + night }
 
 pub fn Week.last_day(self) -> Day { @day_of(night_count - 1) }

@@ -37,7 +37,7 @@ const part_used: List<Str> = ["open", "opened", "started", "partial", "small"]
 
 const chatter: List<Str> = [
   "some", "few", "little", "bit", "lot", "lots", "plenty", "left", "remaining", "running", "not",
-  "much", "sure", "how", "i", "we", "have", "still", "old", "only", "just", "full", "ish", "most",
+  "much", "sure", "how", "i", "we", "have", "still",  "only", "just", "full", "ish", "most",
   "mostly", "gone", "unopened", "several", "is", "there's", "it", "soon", "use", "up", "needs",
   "using",
 ]

@@ -112,10 +112,11 @@ view Level(holding: Holding, night: Night) {
 }
 
 fn start_of(holding: Holding) -> Text {
-  "{if holding.is_open() { "at least " } else { "" }}{roughly(holding.start)}"
+  if not holding.is_open { return roughly(holding.start) }
+  if holding.start.parts <= 1 { "some" } else { "at least {roughly(holding.start)}" }
 }
 
 fn what_remains(holding: Holding) -> Text {
-  if holding.is_open() { return "?" }
+  if holding.is_open { return "?" }
   if holding.has_leftovers() { roughly(holding.left) } else { "–" }
 }

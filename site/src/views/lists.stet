@@ -122,12 +122,7 @@ view KitchenPad() {
         <p class="eyebrow">"Cupboards, fridge and freezer"</p>
         <h2>"What's in the kitchen"</h2>
       </div>
-      if not state.week.kitchen.is_blank() {
-        today = state.week.calendar.today
-        <small class="muted">
-          "Days count from {locale.date(today, style: :short_weekday)}, {locale.date(today, style: :month_and_day)}"
-        </small>
-      }
+      if not state.week.kitchen.is_blank() { <ListDate/> }
     </header>
     <Notepad
       label="What's in the kitchen"
@@ -145,6 +140,22 @@ view KitchenPad() {
       }
     </Notepad>
   </section>
+}
+
+view ListDate() {
+  fn count_from_today() {
+    calendar = state.calendar_now()
+    state.change(it => it.calendar.today = calendar.today)
+  }
+
+  day = state.week.calendar.today
+
+  <small class="muted">
+    "Days count from {locale.date(day, style: :short_weekday)}, {locale.date(day, style: :month_and_day)}. "
+    if day != state.today {
+      <button class="link" on.click={count_from_today()}>"Count from today"</button>
+    }
+  </small>
 }
 
 view SupplyNote(supply: Supply) {

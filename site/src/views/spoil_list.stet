@@ -31,14 +31,8 @@ pub view SpoilList() {
 }
 
 fn how_much(holding: Holding) -> Text {
-  if not holding.is_open() { return roughly(holding.left) }
-  if holding.origin is :kitchen(supply)
-      and supply.amount is none
-      and supply.item.amount is some(listed) {
-    return describe(listed)
-  }
-
-  "whatever is left"
+  if not holding.is_open { return roughly(holding.left) }
+  holding.as_listed().map(describe) else "whatever is left"
 }
 
 fn remarks(holding: Holding) -> List<Text> {
@@ -51,7 +45,7 @@ fn remarks(holding: Holding) -> List<Text> {
   too_late = holding.wanted_on.first_where(night => state.week.day_of(night) > holding.fresh_until)
   if holding.origin is :shop(_) {
     said.push("That's what's spare from the shopping.")
-  } else if holding.is_open() and in_time is some(night) {
+  } else if holding.is_open and in_time is some(night) {
     said.push("Use it first on {night_name(night)}.")
   } else if too_late is some(night) {
     said.push("It won't last until {night_name(night)}'s dinner.")

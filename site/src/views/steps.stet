@@ -14,9 +14,11 @@ table Step | title: Str {
   cook     | "Cook"
 }
 
-pub view Steps() {
-  var step = Step.paste
+var step = Step.paste
 
+pub fn restart() { @step = :paste }
+
+pub view Steps() {
   <tabs.Tabs
     id="steps"
     class="steps"
@@ -44,8 +46,8 @@ pub view Steps() {
   </tabs.Panel>
 }
 
-fn summary(step: Step) -> Text {
-  match step {
+fn summary(tab: Step) -> Text {
+  match tab {
     :paste => {
       dinners = state.week.dinners.count(it => it.is_planned()).with_noun("dinner", "dinners")
       "{dinners} · {state.inputs.supplies.size} in the kitchen"

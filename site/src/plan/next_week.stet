@@ -1,0 +1,59 @@
+// Begins the following week, with a kitchen list that's written from what this one leaves.
+import time { Date }
+import ../reading/dates { Calendar }
+import ../rules/ledger { Day, no_date }
+import ../rules/wording { describe, tidy }
+import ./holdings { Holding }
+import ./inputs { long_life }
+import ./week { Week, night_count }
+
+// This takes it that the whole list was bought, and every dinner cooked.
+pub fn next_week(week: Week, holdings: [Holding], calendar: Calendar) -> Week {
+  shop_on = max(week.shop_on.plus_days(night_count) else week.shop_on, calendar.today)
+  kept = holdings.filter(it => it.has_leftovers() and it.fresh_until >= shop_on.day_number())
+
+  var sections = List<Text>()
+  for place in ["Fridge", "Freezer", "Cupboard"] {
+    lines = kept.filter(it => place_of(it) == place).filter_map(it => line_for(it, calendar.today))
+    if not lines.is_empty() { sections.push("{place}\n{lines.join("\n")}") }
+  }
+
+  Week { ..week.cleared(calendar), shop_on, kitchen: sections.join("\n\n") }
+}
+
+fn place_of(holding: Holding) -> Str {
+  is_frozen = holding.origin is :kitchen(supply) and supply.item.is_frozen
+  if is_frozen or holding.food.aisle == :frozen { return "Freezer" }
+  if holding.food.aisle is :produce | :meat | :dairy { "Fridge" } else { "Cupboard" }
+}
+
+fn line_for(holding: Holding, today: Date) -> Text? {
+  line = "{try amount_of(holding)} {holding.food.name}"
+  if dating(holding, today) is some(date) { "{line}, {date}" } else { line }
+}
+
+// It's rounded down, so that next week can't count on more than there is.
+fn amount_of(holding: Holding) -> Text? {
+  if holding.is_open { return holding.as_listed().map(describe) else "some" }
+  left = tidy(holding.left, rounding: :down)
+  if left.parts == 0 { none } else { describe(left) }
+}
+
+// A date is written out, so that it can't slip a week. A guessed one is kept as a guess, by giving
+// the day that it was counted from.
+fn dating(holding: Holding, today: Date) -> Text? {
+  if holding.fresh_until == no_date { return none }
+  if holding.origin is :kitchen(supply) and not supply.is_date_guessed {
+    return "by {written(holding.fresh_until, today)}"
+  }
+
+  keeps = try holding.food.keeps
+  if keeps >= long_life and holding.origin is :shop(_) { return none }
+  "bought {written(holding.fresh_until - keeps, today)}"
+}
+
+fn written(day: Day, today: Date) -> Text {
+  date = Date.from_day_number(day.clamp(0, 2_932_896))
+  short = "{time.month_names[date.month - 1].first_chars(3)} {date.day}"
+  if (day - today.day_number()).abs() < 150 { short } else { "{short} {date.year}" }
+}

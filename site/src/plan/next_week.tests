@@ -1,0 +1,47 @@
+import ../foods/catalog
+import ./helpers { accounts_of, sunday, week_of }
+import ./holdings { holdings }
+import ./inputs { read_week }
+
+fn after(week: Week, days: Int = 7) -> Week {
+  today = sunday.plus_days(days) else panic("no such day")
+  next_week(week, holdings(accounts_of(week)), Calendar { today })
+}
+
+test "what's left is carried over with its dates, and what's spoiled or used up isn't" {
+  kitchen = "6 eggs by next Sun\nmilk by Sat\n2 limes\n3 carrots\nsome salt\n200 g sumac\nFreezer: 2 lb mince"
+  week = after(week_of(kitchen, ["2 eggs\n2 limes\n1 lb ground beef\n2 cups rice\n1 tsp sumac"]))
+  expect week.shop_on == Date { year: 2027, month: 3, day: 7 }
+  expect week.dinners.all(dinner => not dinner.is_planned())
+
+  // 2 lb of rice, less 370 g, is just under 19 oz.
+  expect week.kitchen == """
+    Fridge
+    4 eggs, by Mar 7
+    3 carrots, bought Feb 28
+
+    Freezer
+    1 lb ground beef
+
+    Cupboard
+    18½ oz rice
+    200 g sumac
+    some sumac
+    some salt
+    """
+}
+
+test "after a long gap, the week begins today and more has spoiled" {
+  week = after(week_of("3 carrots\n1 can tuna by Dec 2028", []), days: 30)
+  expect week.shop_on == Date { year: 2027, month: 3, day: 30 }
+  expect week.kitchen == "Cupboard\n1 can tuna, by Dec 1 2028"
+}
+
+test "every known food is read back as itself, in the same amount" {
+  for entry in catalog.entries.filter(it => it.food.aisle != :tap) {
+    week = week_of("2 packages {entry.food.name} by Mar 20\n3 {entry.food.name} by Mar 21", [])
+    before = read_week(week).supplies.map(it => (it.food.id, it.amount, it.use_by))
+    expect before[0].0 == entry.food.id
+    expect read_week(after(week)).supplies.map(it => (it.food.id, it.amount, it.use_by)) == before
+  }
+}

@@ -1,0 +1,47 @@
+import test_tabs { css, wait }
+import ../plan/helpers { week_of }
+import ./browsing { go_to, open_with }
+
+with test_tabs
+
+const kitchen = "What's in the kitchen"
+
+test "once the week is over, what's left can be carried into the next" {
+  tab = open_with(week_of("6 eggs by Mar 20\n2 onions", ["2 eggs\n2 Vidalia onions"]))
+  go_to(tab, "Shop")
+  tab.click("Yes, count the onions")
+  expect not tab.is_visible("Start the next week")
+  wait(6 * 24h)
+  tab.click("Start the next week")
+  tab.click("Carry over")
+  expect tab.value(kitchen) == "Fridge\n4 eggs, by Mar 20" and tab.value("Ingredients") == ""
+  expect tab.value("Shopping day") == "2027-03-07" and not tab.is_visible("Start the next week")
+
+  tab.type("Ingredients", "1 Vidalia onion")
+  expect tab.texts(css(".recipe .note b")) == ["onions"]
+}
+
+test "a person's own lists are only cleared once they've said so" {
+  tab = open_with(week_of("6 eggs", []))
+  for choice in ["Show the example", "Start with empty lists"] {
+    tab.click("New week")
+    tab.click(choice)
+    tab.click("Cancel")
+    expect tab.value(kitchen) == "6 eggs"
+  }
+
+  tab.click("New week")
+  tab.click("Start with empty lists")
+  tab.click("Clear them")
+  expect tab.value(kitchen) == ""
+  tab.click("Undo")
+  expect tab.value(kitchen) == "6 eggs"
+}
+
+test "a weekday in the kitchen's list stays put as time passes, until it's counted from today" {
+  tab = open_with(week_of("milk by Sun", []))
+  tab.type("Shopping day", "2027-03-01")
+  expect tab.texts(css(".kitchen .tag")) == ["past Feb 28"]
+  tab.click("Count from today")
+  expect tab.texts(css(".kitchen .tag")) == ["by Sun"] and not tab.is_visible("Count from today")
+}
