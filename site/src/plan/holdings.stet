@@ -36,10 +36,12 @@ pub fn Holding.is_spoiled_on(self, day: Day, shop_day: Day) -> Bool {
   day > max(@fresh_until, shop_day + last_used)
 }
 
+// The ledger buys for one dinner at a time, but what's bought on one day is one lot to the cook.
 pub fn holdings(accounts: [Account]) -> List<Holding> {
-  accounts.flat_map(
-    account => List.filled_by(account.ledger.lots.size, lot => holding(lot, account))
-  )
+  accounts.flat_map(account => {
+    places = List.filled_by(account.ledger.lots.size, lot => Size(lot))
+    places.chunks_by(lot => origin_of(lot, account)).map(lots => holding(lots, account))
+  })
 }
 
 // What will be past its date, and not used up, by the time the week is over. The soonest is first.
@@ -49,9 +51,9 @@ pub fn spoiling(holdings: [Holding], last_day: Day) -> List<Holding> {
     .sorted_by(it => it.fresh_until)
 }
 
-fn holding(lot: Size, account: Account) -> Holding {
+fn holding(lots: [Size], account: Account) -> Holding {
   (ledger, food) = (account.ledger, account.food)
-  origin = origin_of(lot, account)
+  origin = origin_of(lots[0], account)
   (unit, fresh_until): (Unit, Day) = match origin {
     :kitchen(supply) => (supply.amount?.unit else account.unit(), supply.use_by)
     :shop(day) => (
@@ -60,8 +62,8 @@ fn holding(lot: Size, account: Account) -> Holding {
     )
   }
 
-  size = ledger.lots[lot].size
-  draws = ledger.draws.filter(draw => draw.lot == lot)
+  size = lots.sum(lot => Int(ledger.lots[lot].size))
+  draws = ledger.draws.filter(draw => lots.has(draw.lot))
   taken = List.filled_by(night_count, night => {
     draws.filter(draw => account.wants[draw.need].night == night).sum(draw => Int(draw.size))
   })
@@ -76,7 +78,7 @@ fn holding(lot: Size, account: Account) -> Holding {
       night_count,
       night => (size - taken[..night + 1].sum()) * 100 / max(1, size),
     ),
-    left: food.measures.express(ledger.left[lot], unit),
+    left: food.measures.express(lots.sum(lot => Int(ledger.left[lot])), unit),
     fresh_until,
     wanted_on: Set.of((account.wants + account.unmeasured).map(want => want.night)).keys().sorted(),
   }

@@ -118,5 +118,5 @@ fn start_of(holding: Holding) -> Text {
 
 fn what_remains(holding: Holding) -> Text {
   if holding.is_open { return "?" }
-  if holding.has_leftovers() { roughly(holding.left) } else { "–" }
+  if holding.percent_left.last() == 0 { "–" } else { roughly(holding.left, rounding: :down) }
 }

@@ -32,3 +32,9 @@ test "meat that's frozen for later isn't drawn as spoiled" {
   go_to(tab, "Cook")
   expect tab.count(css(".level .rest")) == 4 and tab.count(css(".level .spoiled")) == 0
 }
+
+test "what's bought on one day is one row" {
+  tab = open_with(week_of("", ["1 onion", "2 onions", "1/2 onion"]))
+  go_to(tab, "Cook")
+  expect tab.texts(css(".drawdown tr:has(.lot)")) == ["🧅 Onions 4, bought Sun 1 2 ½ ½"]
+}

@@ -8,7 +8,7 @@ import ../plan/servings { Origin }
 import ../plan/week { Night, night_count }
 import ../rules/amounts { Amount }
 import ../rules/ledger { Day, no_date }
-import ../rules/wording { describe, tidy }
+import ../rules/wording { Rounding, describe, tidy }
 import ../state
 
 pub fn date_of(day: Day) -> Date { Date.from_day_number(day.clamp(-719_528, 2_932_896)) }
@@ -45,8 +45,8 @@ pub fn origin_name(origin: Origin) -> Text {
 }
 
 // For an amount that was worked out, and may not be a round one.
-pub fn roughly(amount: Amount) -> Text {
-  rounded = tidy(amount)
+pub fn roughly(amount: Amount, rounding: Rounding = :nearest) -> Text {
+  rounded = tidy(amount, rounding: rounding)
   if rounded.parts == 0 { "a little" } else { describe(rounded) }
 }
 

@@ -70,7 +70,7 @@ view Row(purchase: Purchase) {
       <span class="what">
         <b>{capitalized(purchase.food.name)}</b>
         " "
-        <small>"{purchase.short.map(roughly) else "a little"} for {nights}"</small>
+        <small>"{purchase.short.map(it => roughly(it)) else "a little"} for {nights}"</small>
         if state.is_in_question(purchase.food) { " " <span class="tag part">"check first"</span> }
       </span>
       " "
