@@ -35,7 +35,7 @@
   }
 }
 
-body {
+html, body {
   background: var(--counter);
 }
 
@@ -72,7 +72,7 @@ h1, h2, h3 {
 .masthead h1 em { font-weight: 400; color: #f2c777; }
 .masthead p { margin: 0.125rem 0 0; color: #cfe0d0; }
 
-.tools { display: flex; align-items: center; gap: 0.5rem; }
+.tools { display: flex; flex-wrap: wrap; align-items: center; gap: 0.5rem; }
 
 .tools > button,
 .tools input {
@@ -145,6 +145,17 @@ h1, h2, h3 {
 .step-title { font: 600 1.2rem / 1.2 var(--font-heading); }
 .step-summary { color: var(--muted-foreground); font-size: 0.8125rem; font-weight: 400; }
 
+.step-summary > :first-child::after { content: " ·"; }
+.anchor { position: absolute; top: 0; }
+
+.onward {
+  display: flex;
+  flex-wrap: wrap;
+  align-items: center;
+  justify-content: space-between;
+  gap: 0.75rem;
+}
+
 .step {
   display: grid;
   grid-template-columns: minmax(0, 1fr);
@@ -156,11 +167,17 @@ h1, h2, h3 {
 @media (max-width: 40rem) {
   .steps [role="tab"] { grid-template-columns: minmax(0, 1fr); align-content: start; }
   .step-number { display: none; }
+  .step-summary > * { display: block; }
+  .step-summary > :first-child::after { content: none; }
+  .tools { width: 100%; }
+  .tools label { flex: 1; }
+  .tools label span { position: absolute; opacity: 0; }
+  .masthead p { display: none; }
 }
 
 @media print {
   .screen-only, .steps, .masthead { display: none !important; }
-  body { background: none; }
+  html, body { background: none; }
   main { padding: 0; }
 }
 
@@ -190,7 +207,7 @@ h1, h2, h3 {
   border-bottom: 2px solid var(--margin-rule);
 }
 
-.sheet > header > :first-child { flex: 1 1 12rem; }
+.sheet > header > :first-child { flex: 1 1 11rem; }
 .sheet h2 { font-size: 1.4rem; line-height: 2rem; }
 
 .eyebrow {
@@ -246,14 +263,15 @@ h1, h2, h3 {
   text-align: center;
 }
 
-.food-dialog { display: grid; gap: 0.75rem; width: min(28rem, 100vw - 2rem); }
+.food-dialog { width: min(28rem, 100vw - 2rem); }
+.food-dialog .stack { --gap: 0.5rem; margin: 0.5rem 0 0; }
 .food-dialog h2 { font-size: 1.4rem; }
 
 /* The strip of nights, whose rows are drawn by extra/sortable */
 
 ul.strip {
   display: grid;
-  grid-template-columns: repeat(auto-fit, minmax(9.5rem, 1fr));
+  grid-template-columns: repeat(7, minmax(0, 1fr));
   gap: 0.625rem;
 }
 
@@ -267,3 +285,13 @@ ul.strip > li {
 
 ul.strip > li > :not(button) { display: block; height: 100%; }
 ul.strip > li > button:not(.tile) { position: absolute; inset: 0.2rem 0.1rem auto auto; z-index: 1; }
+
+/* Where seven don't fit, the strip scrolls sideways, so that the open dinner stays in sight. */
+@media (max-width: 72rem) {
+  ul.strip {
+    grid-template-columns: repeat(7, minmax(8.25rem, 1fr));
+    margin: -0.25rem -1rem;
+    padding: 0.25rem 1rem 0.5rem;
+    overflow-x: auto;
+  }
+}

@@ -2,6 +2,7 @@
 import ../plan/week { swap_key }
 import ../rules/wording { describe }
 import ../state
+import ./card { ChoiceButton }
 import ./labels { capitalized, night_name }
 import ./offer_cards { LookalikeCard, SwapCard, TradeCard }
 import ./question_card { QuestionCard }
@@ -49,9 +50,9 @@ view Decided() {
     for choice, text in @choices key choice {
       <li>
         <span>{text}</span>
-        <button class="link" aria-label="Take back “{text}”" on.click={take_back(choice)}>
+        <ChoiceButton class="link" aria-label="Take back “{text}”" on.choose={take_back(choice)}>
           "Take back"
-        </button>
+        </ChoiceButton>
       </li>
     }
   </ul>

@@ -80,3 +80,13 @@ test "two dinners can trade nights to use something up" {
   tab.click("Keep the order")
   expect shopping_rows(tab).size == 2 and tab.count(css(".decision")) == 0
 }
+
+test "a double click doesn't answer the question that slides into place" {
+  tab = open_with(week_of("some rice\nsome flour", ["2 cups rice\n2 cups flour"]))
+  go_to(tab, "Shop")
+
+  place = tab.bounding_box("At least 2 cups of rice")
+  tab.double_click("At least 2 cups of rice")
+  expect tab.bounding_box("At least 2 cups of flour").overlaps(place)
+  expect tab.texts(css(".decided span")) == ["Rice: at least 2 cups left"]
+}

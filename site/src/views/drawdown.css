@@ -56,5 +56,6 @@ i { display: block; background: color-mix(in srgb, var(--tone) 22%, transparent)
 .drawdown :global(th:not(:first-child, :last-child)) { text-align: center; }
 
 @media (max-width: 40rem) {
-  .drawdown :global(:is(td, th):first-child) { position: static; }
+  .drawdown :global(:is(td, th):first-child) { padding-inline: 0.6rem 0.2rem; }
+  .amount { padding: 0 0.25rem; font-size: 0.7rem; }
 }

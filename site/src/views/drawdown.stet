@@ -11,7 +11,8 @@ data Row { place: Size, food: Text }
 Row is fields.Fields
 
 pub view Drawdown() {
-  live table = data_table.table(rows(), row => "{row.place}", columns(), is_paged: false)
+  var is_narrow = Window.matches_media("(max-width: 40rem)")
+  live table = data_table.table(rows(), row => "{row.place}", columns(@is_narrow), is_paged: false)
 
   <section class="sheet drawdown" aria-label="Night by night">
     <header>
@@ -67,19 +68,16 @@ fn rows() -> List<Row> {
     .map(((place, holding)) => Row { place, food: capitalized(holding.food.name) })
 }
 
-fn columns() -> List<data_table.Column> {
+fn columns(is_narrow: Bool) -> List<data_table.Column> {
+  width: data_table.Width? = if is_narrow { 60 } else { none }
   nights = List.filled_by(night_count, night => {
-    data_table.column(
-      "{night}",
-      night_name(night, is_short: true),
-      cell_class: "night",
-      has_data: false,
-    )
+    label = night_name(night, is_short: true)
+    data_table.column("{night}", label, width: width, cell_class: "night", has_data: false)
   })
 
-  [data_table.column("food", "Food", width: 248)]
-    + nights
-    + [data_table.column("left", "Left", has_data: false)]
+  food =
+    data_table.column("food", "Food", width: if is_narrow { 140 } else { 248 }, cell_class: "wrap")
+  [food] + nights + [data_table.column("left", "Left", has_data: false)]
 }
 
 // The bar is as high as what there is that evening, and its top part is what's cooked.

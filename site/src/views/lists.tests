@@ -14,7 +14,7 @@ test "the margin says how each ingredient was read, and whether it's at home" {
     "🍚 rice 1 cup buy",
     "Can't read this, so it's left out",
   ]
-  expect tab.texts(css(".tile small")) == ["1 of 3 at home"]
+  expect tab.texts(css(".tile small")) == ["Shopping day", "1 of 3 at home"]
 
   tab.type("How much to make", "half")
   expect tab.texts(css(".recipe .note"))[1] == "🥚 eggs 1½ have"

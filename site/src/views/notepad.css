@@ -23,6 +23,7 @@ textarea {
   position: absolute;
   inset: 0 auto 0 0;
   width: var(--writing);
+  min-width: 0;
   height: 100%;
   max-height: none;
   field-sizing: fixed;
@@ -55,19 +56,22 @@ li {
 }
 
 .shadow {
+  min-height: var(--line);
   visibility: hidden;
 }
 
+/* It takes its height from the line, and scrolls if a line names more foods than fit. */
 .margin {
   display: flex;
-  align-items: center;
-  gap: 0.75rem;
-  height: var(--line);
+  flex-wrap: wrap;
+  align-content: start;
+  gap: 0 0.6rem;
+  height: 0;
+  min-height: 100%;
   padding: 0 0.75rem;
-  overflow: auto hidden;
-  scrollbar-width: none;
+  overflow: hidden auto;
+  scrollbar-width: thin;
   font-size: 0.8125rem;
-  white-space: nowrap;
 }
 
 @media (max-width: 40rem) {

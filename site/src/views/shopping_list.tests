@@ -33,7 +33,6 @@ test "a tick outlasts a reload, but not a rise in how much to buy" {
   go_to(tab, "Shop")
   tab.click("Onions: 1")
   tab.reload()
-  go_to(tab, "Shop")
   expect tab.is_checked("Onions: 1") and tab.is_visible("1 of 2 in the basket")
 
   go_to(tab, "Paste")

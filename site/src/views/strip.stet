@@ -48,6 +48,8 @@ view Tile(dinner: Dinner, is_open: Bool, on.open) {
         }
       </span>
       <small>"{servings.count(it => it.standing() == :have)} of {servings.size} at home"</small>
+    } else if night == 0 {
+      <small>"Shopping day"</small>
     }
   </button>
 }

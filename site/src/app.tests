@@ -1,0 +1,65 @@
+import test_tabs { css, open_tab }
+import ./views/browsing { go_to }
+
+with test_tabs
+
+test "the example week, from the first screen to the last" {
+  tab = open_tab("/")
+  expect tab.texts(css(".step-summary"))
+    == ["5 dinners 24 in stock", "7 to decide 18 to buy", "3 reminders 4 will spoil"]
+
+  tab.click("On to the shopping list")
+  for answer in [
+    "Yes, count the vidalia onions", "At least 3½ cups of rice", "None of the Parmesan",
+    "At least 3 tbsp of soy sauce", "Use the Greek yogurt", "Use the linguine", "Trade nights",
+  ] {
+    tab.click(answer)
+  }
+
+  expect tab.texts(css(".shopping b")) == [
+    "Avocados", "Lemons", "Tomatoes", "Corn tortillas", "Bacon", "Chicken thighs", "Salmon",
+    "Cheddar", "Parmesan", "Chicken broth", "Coconut milk", "Curry powder",
+  ]
+
+  go_to(tab, "Cook")
+  expect tab.texts(css(".reminders .when")) == ["Mon", "Wed", "Fri"]
+  expect tab.texts(css(".spoiling b"))
+    == ["Chicken thighs: 1 lb", "Spinach: ⅛ bag", "Mushrooms: 8 oz"]
+}
+
+test "every step fits a phone" {
+  tab = open_tab("/")
+  tab.resize(360, 740)
+  for step in ["Paste", "Shop", "Cook"] {
+    go_to(tab, step)
+    expect not tab.overflows_horizontally(css("html"))
+  }
+}
+
+test "the margin begins where the field ends, so that their lines wrap alike" {
+  tab = open_tab("/")
+  tab.resize(360, 740)
+  field = tab.bounding_box("Ingredients")
+  margins = tab.bounding_boxes(css(".recipe .margin"))
+  expect margins.size == 9 and margins.all(it => (field.x + field.width - it.x).abs() < 1.0)
+}
+
+test "a saved week that can't be read gives way to the example" {
+  tab = open_tab("/")
+  tab.store(:local, "week", `{"dinners": []}`)
+  tab.reload()
+  expect tab.is_visible("Start my own week")
+}
+
+test "clicking and typing at random breaks nothing" {
+  set_time_limit(180s)
+  tab = open_tab("/")
+  for step in ["Paste", "Shop"] {
+    tab.reload()
+    go_to(tab, step)
+    tab.run_random_steps(40)
+  }
+
+  tab.reload()
+  expect tab.count(css(".step-title")) == 3
+}
