@@ -24,7 +24,7 @@
 🌿 fresh dill, dill | 1 oz package | 6 | cup 16, bunch 28, sprig 1
 🍆 eggplants, aubergines | 1 | 6 | piece 450, cup 82
 🧄 garlic | 1 head | 60 | head 50, clove 5, cup 240
-🫚 ginger, ginger root | 3 inch | 21 | inch 12, cup 96
+🫚 ginger, ginger root | 3 inch | 21 | inch 12, piece 24, cup 96
 🫛 green beans, string beans, french beans | 12 oz bag | 6 | cup 110
 🌱 green onions, scallions, spring onions | 1 bunch | 7 | bunch 105, piece 15, stalk 15, cup 100
 🌶️ jalapeños, jalapeño peppers | 1 | 10 | piece 25, cup 90

@@ -25,7 +25,7 @@ const lead_words: List<Str> = ["use", "used", "best", "sell", "good", "eat", "ke
 
 const deadline_words: List<Str> = [
   "by", "before", "until", "till", "til", "thru", "through", "exp", "expires", "expiry", "expiring",
-  "expiration", "bb", "due",
+  "expiration", "bb", "due", "within",
 ]
 
 // Returns the line's dates, and the words that are left without them.
@@ -50,7 +50,8 @@ fn read_dating(edit cursor: Cursor, calendar: Calendar, edit dates: Dates) -> Bo
       some(day) => dates.expire(day)
       none => dates.is_unreadable = true
     }
-  } else if ahead.skip(["expired"]) {
+  } else if ahead.skip(["expired", "spoiled", "moldy", "mouldy"])
+      or ahead.skip_phrase(["out", "of", "date"]) {
     yesterday = calendar.today.day_number() - 1
     dates.expire(min(read_date(edit ahead, calendar, :back) else yesterday, yesterday))
   } else if ahead.skip(["bought", "from", "since", "opened"]) {
@@ -74,7 +75,8 @@ fn read_date(edit cursor: Cursor, calendar: Calendar, direction: Direction) -> D
   var ahead = copy cursor
   while ahead.skip(["on", "date", "this", "the"]) or (ahead.at > 0 and ahead.skip([":"])) {}
   day = try (read_relative(edit ahead, calendar, direction)
-    else read_calendar_date(edit ahead, calendar))
+    else read_calendar_date(edit ahead, calendar)
+    else read_day_of_month(edit ahead, calendar))
   cursor.at = ahead.at
   day
 }
@@ -88,6 +90,8 @@ fn read_relative(edit cursor: Cursor, calendar: Calendar, direction: Direction) 
     ("last", "week", _) => (today - 7, 2)
     ("in", count, "day" | "days") => (today + try small_number(count), 3)
     (count, "day" | "days", "ago") => (today - try small_number(count), 3)
+    (count, "day" | "days", "left") => (today + try small_number(count), 3)
+    (count, "day" | "days", _) if direction == :ahead => (today + try small_number(count), 2)
     ("next", name, _) => (try weekday_from(today + 1, name, :ahead), 2)
     ("last", name, _) => (try weekday_from(today - 1, name, :back), 2)
     (name, _, _) => (try weekday_from(today, name, direction), 1)
@@ -128,10 +132,21 @@ fn read_calendar_date(edit cursor: Cursor, calendar: Calendar) -> Day? {
     [this_year - 1, this_year, this_year + 1]
   }
 
-  dates = years.filter_map(it => Date.of(it, month, day))
-  nearest = try dates.min_by(date => time.days_between(calendar.today, date).abs())
+  found = try nearest(years.filter_map(it => Date.of(it, month, day)), calendar)
   cursor.at = ahead.at
-  nearest.day_number()
+  found
+}
+
+// Reads "15th" as the nearest such day, whether that's past or to come.
+fn read_day_of_month(edit cursor: Cursor, calendar: Calendar) -> Day? {
+  if cursor.peek(1) is not ("st" | "nd" | "rd" | "th") { return none }
+  day = try read_day(edit cursor)
+  nearby = [-1, 0, 1].filter_map(step => calendar.today.plus_months(step))
+  nearest(nearby.filter_map(it => Date.of(it.year, it.month, day)), calendar)
+}
+
+fn nearest(dates: [Date], calendar: Calendar) -> Day? {
+  (try dates.min_by(date => time.days_between(calendar.today, date).abs())).day_number()
 }
 
 // Reads 1/14, 1/14/27, 14.1.2027 or 03/2028.

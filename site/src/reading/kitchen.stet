@@ -4,7 +4,7 @@ import ../rules/amounts { Amount, whole }
 import ./dates { Calendar, Dates, take_dates }
 import ./mentions { Mention, read_mentions }
 import ./quantities { Quantity, is_believable, take_quantity }
-import ./words { is_punctuation, split }
+import ./words { find_phrase, is_punctuation, split }
 
 // `amount` is none if the list doesn't say how much there is. `key` stays the same when other
 // lines are edited, so that an answer about this item can be kept under it.
@@ -29,7 +29,8 @@ const places: List<Str> = [
 
 // After any of these, a number is too doubtful to shop by.
 const doubts: List<Str> = [
-  "maybe", "perhaps", "almost", "nearly", "under", "than", "think", "empty",
+  "maybe", "perhaps", "almost", "nearly", "under", "than", "think", "empty", "used", "gone",
+  "eaten", "most",
 ]
 
 // These say that a container isn't a usual, full one.
@@ -37,9 +38,9 @@ const part_used: List<Str> = ["open", "opened", "started", "partial", "small"]
 
 const chatter: List<Str> = [
   "some", "few", "little", "bit", "lot", "lots", "plenty", "left", "remaining", "running", "not",
-  "much", "sure", "how", "i", "we", "have", "still",  "only", "just", "full", "ish", "most",
-  "mostly", "gone", "unopened", "several", "is", "there's", "it", "soon", "use", "up", "needs",
-  "using",
+  "much", "sure", "how", "i", "we", "have", "still", "only", "just", "full", "ish", "mostly",
+  "unopened", "several", "is", "there's", "it", "soon", "use", "up", "needs", "using", "should",
+  "must", "be", "freeze", "eat", "cook", "going", "bad", "defrosted",
 ]
 
 pub fn read_kitchen(text: Str, calendar: Calendar) -> Kitchen {
@@ -113,8 +114,10 @@ fn without_chatter(words: [Text]) -> List<Text> {
 
 fn Kitchen.add(edit self, entry: [Text], line: Size, is_in_freezer: Bool, calendar: Calendar) {
   (dates, words) = take_dates(entry, calendar)
-  is_frozen =
-    not words.has("thawed") and (is_in_freezer or words.has("frozen") or words.has("freezer"))
+  is_thawed = words.has("thawed")
+    or words.has("defrosted")
+    or find_phrase(words, ["not", "frozen"]) is not none
+  is_frozen = not is_thawed and (is_in_freezer or words.has("frozen") or words.has("freezer"))
   mentions = read_mentions(without_chatter(words) + if is_frozen { ["frozen"] } else { [] })
   if problem_with(words, dates, mentions) is some(problem) {
     return @left_out.push((line, problem))
@@ -131,8 +134,9 @@ fn Kitchen.add(edit self, entry: [Text], line: Size, is_in_freezer: Bool, calend
 fn problem_with(words: [Text], dates: Dates, mentions: [Mention]) -> Problem? {
   amounts = mentions.filter_map(mention => mention.quantity?.most)
   is_none = words.first_where(word => word != "-") is some("no" | "out") or words.has("none")
-  is_gone =
-    words.has("gone") and not words.any(word => word is "almost" | "nearly" | "mostly" | "half")
+  is_gone = words.has("gone")
+    and amounts.is_empty()
+    and not words.any(word => word is "almost" | "nearly" | "mostly")
   if mentions.is_empty() { return :no_food }
   if is_none or is_gone or amounts.any(amount => amount.parts == 0) { return :all_gone }
   if dates.is_unreadable { return :bad_date }
@@ -153,7 +157,11 @@ fn sure_amount(given: Quantity?, food: Food, words: [Text]) -> Amount? {
   amount = quantity.least
   is_packed = amount.unit.kind == :containers or quantity.package is not none
   is_part_used = is_packed and words.any(word => part_used.has(word)) and not words.has("half")
-  if is_part_used or words.any(word => doubts.has(word)) or words.has("most") { return none }
+  if is_part_used or words.any(word => doubts.has(word)) { return none }
+
+  // In "12 eggs, 4 left", the first number is only what there once was.
+  has_second = take_quantity(take_quantity(words).1).0 is not none
+  if has_second and words.any(word => word is "left" | "remaining" | "full") { return none }
 
   // "Milk, half full" is half a carton, since milk doesn't come in pieces.
   measures = food.measures

@@ -26,6 +26,12 @@ test "lines from a rough list" {
     ("eggs x6", "6 | eggs"),
     ("2-3 potatoes", "2 | potatoes"),
     ("ground beef 1 lb (frozen)", "1 lb | ground beef *"),
+    ("1 lb beef mince, use or freeze by 1/12", "1 lb | ground beef +2"),
+    ("ham, use within 2 days", "? | ham +2"),
+    ("milk 3 days left", "? | milk +3"),
+    ("milk by the 15th", "? | milk +5"),
+    ("cheddar, out of date", "? | cheddar +-1"),
+    ("1 lb salmon, not frozen", "1 lb | salmon"),
     ("leftover rice", "? | leftover rice"),
     ("milk by Jan 14, 2027", "? | milk +4"),
   ] {
@@ -41,6 +47,9 @@ test "a doubtful amount is taken as unknown" {
     "less than 1 lb rice",
     "a bag of rice, almost empty",
     "1 cup rice?",
+    "2 lb bag of rice, half used",
+    "1 bag rice, 1/4 left",
+    "rice - 3/4 gone",
   ] {
     expect read(line) == "? | rice"
   }

@@ -111,17 +111,19 @@ fn with_unit_from_name(name: [Text], quantity: Quantity?) -> Mention? {
   Mention { name: telling_words(rest).join(" "), food, quantity: counted }
 }
 
-// The unit can say which food it is. A can of tomatoes isn't fresh, and a sprig of thyme is.
-// So are peppers, unlike pepper.
+// The unit can say which food it is. A can of tomatoes isn't fresh, and a sprig of thyme is. So are
+// peppers, unlike pepper.
 fn food_as_packed(name: [Text], unit: Unit?) -> Food? {
   if not names_something(name) { return none }
-  if name.has("peppers") or unit is some(:piece | :sprig | :bunch | :leaf | :handful) {
-    return food_named(name + ["fresh"])
+  if unit == :can or name.has("canned") {
+    bare = name.filter(word => word != "canned")
+    if known_food(bare) is some(food) and food.aisle is :cans | :spices { return food }
+    return food_named(["canned"] + bare)
   }
 
-  if unit != :can and not name.has("canned") { return food_named(name) }
-
-  bare = name.filter(word => word != "canned")
-  if known_food(bare) is some(food) and food.aisle is :cans | :spices { return food }
-  food_named(["canned"] + bare)
+  is_chopped_by_hand = unit == :cup and not name.has("crushed")
+  is_fresh = is_chopped_by_hand
+    or name.has("peppers")
+    or unit is some(:piece | :sprig | :bunch | :leaf | :handful)
+  food_named(if is_fresh { name + ["fresh"] } else { name.list() })
 }

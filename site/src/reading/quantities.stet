@@ -39,6 +39,7 @@ fn read_quantity(edit cursor: Cursor) -> Quantity? {
   cursor.skip(["x"])
   least = try read_number(edit cursor)
   most = read_upper_end(edit cursor) else least
+  if cursor.peek() is "pinch" | "pinches" | "dash" | "dashes" { return none }
   cursor.skip(["x"])
 
   size_before = read_size(edit cursor)
@@ -80,6 +81,7 @@ fn read_rest_of_measure(edit cursor: Cursor, first: Quantity) -> Quantity {
   is_restated = ahead.skip(["/"]) or ahead.peek() == "("
   is_added = not is_restated and ahead.skip(["plus", "and"])
   if read_size(edit ahead) is some(second) {
+    if is_restated { _ = read_size(edit ahead) }  // As in "500 g / 1 lb 2 oz".
     cursor.at = ahead.at
     is_smaller =
       second.unit.step == first.most.unit.step and second.unit.steps < first.most.unit.steps

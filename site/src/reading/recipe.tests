@@ -37,6 +37,10 @@ test "lines from real recipes" {
     ("Bunch of cilantro", "1 bunch | cilantro"),
     ("Peppers, sliced", "some | bell peppers"),
     ("1 onion or 1 tsp onion powder", "1 | onions"),
+    ("2 pinches salt", "some | salt"),
+    ("500g/1lb 2oz beef mince", "500 g | ground beef"),
+    ("1 cup chopped tomatoes", "1 cup | tomatoes"),
+    ("1 cup crushed tomatoes", "1 cup | canned tomatoes"),
     ("2 red peppers", "2 | bell peppers"),
   ] {
     expect read(line) == expected

@@ -93,7 +93,7 @@ fn join_names(take words: List<Text>) -> List<Text> {
   words
 }
 
-fn find_phrase(words: [Text], phrase: [Text]) -> Int? {
+pub fn find_phrase(words: [Text], phrase: [Text]) -> Int? {
   for at in 0..words.size {
     if words[at..].starts_with(phrase) { return at }
   }
@@ -115,6 +115,12 @@ pub fn Cursor.peek(self, ahead: Int = 0) -> Str {
 pub fn Cursor.skip(edit self, choices: [Str]) -> ignorable Bool {
   is_next = choices.has(@peek())
   if is_next { @at += 1 }
+  is_next
+}
+
+pub fn Cursor.skip_phrase(edit self, phrase: [Text]) -> Bool {
+  is_next = @words[min(@at, @words.size)..].starts_with(phrase)
+  if is_next { @at += phrase.size }
   is_next
 }
 

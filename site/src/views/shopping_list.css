@@ -57,3 +57,5 @@ footer {
   color: var(--muted-foreground);
   text-align: center;
 }
+
+.alert { margin: 0.75rem 1.25rem 0; overflow-wrap: anywhere; }

@@ -25,12 +25,13 @@ pub view ShoppingList() {
         </div>
       }
     </header>
+    <LeftOut/>
     if state.inputs.wants.is_empty() {
       <p class="nothing">
         "Paste a dinner's ingredients in step 1, and what's missing will show here."
       </p>
     } else if state.purchases.is_empty() {
-      <p class="nothing">"Nothing to buy. The kitchen covers every dinner."</p>
+      <p class="nothing">"Nothing to buy. The kitchen covers it all."</p>
     } else {
       for heading, purchases in sections() key heading {
         <h3 class="eyebrow">{heading}</h3>
@@ -41,6 +42,18 @@ pub view ShoppingList() {
       <footer>"{ticked} of {state.purchases.size} in the basket"</footer>
     }
   </section>
+}
+
+// A list that silently lacked an ingredient would look complete.
+view LeftOut() {
+  for night, recipe in state.inputs.recipes key night {
+    lines = state.week.dinners[night].ingredients.lines()
+    for line in recipe.unread key line {
+      <p class="alert warning">
+        "“{lines[line].trim()}” in {night_name(night)}'s dinner couldn't be read, so it isn't on this list."
+      </p>
+    }
+  }
 }
 
 fn sections() -> Map<Text, List<Purchase>> {

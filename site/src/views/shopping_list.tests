@@ -44,7 +44,7 @@ test "a tick outlasts a reload, but not a rise in how much to buy" {
 test "a later shopping day moves the dinners, but not the use-by dates" {
   tab = open_with(week_of("2 eggs by Mon", ["2 eggs"]))
   go_to(tab, "Shop")
-  expect tab.is_visible("Nothing to buy. The kitchen covers every dinner.")
+  expect tab.is_visible("Nothing to buy. The kitchen covers it all.")
   tab.type("Shopping day", "2027-03-01")
   expect shopping_rows(tab) == ["🥚 Eggs 2 for Tue 1 carton of 12"]
 }
@@ -53,4 +53,11 @@ test "an empty week says what to do" {
   tab = open_with(week_of("", []))
   go_to(tab, "Shop")
   expect tab.has_text(css(".shopping"), "Paste a dinner's ingredients in step 1")
+}
+
+test "a line that couldn't be read is named on the list" {
+  tab = open_with(week_of("", ["1 onion", "1 egg\n\n3 cloves"]))
+  go_to(tab, "Shop")
+  expect tab.texts(css(".shopping .alert"))
+    == ["“3 cloves” in Tuesday's dinner couldn't be read, so it isn't on this list."]
 }

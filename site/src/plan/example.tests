@@ -1,0 +1,46 @@
+import ./helpers { accounts_of, sunday, week_of }
+import ./holdings { holdings }
+import ./inputs { read_week }
+import ./lookalikes { lookalikes }
+import ./next_week { next_week }
+import ./questions { questions }
+import ./reminders { reminders }
+import ./servings { servings }
+import ./shopping { shopping_list }
+import ./swaps { swaps }
+import ./trades { best_trade }
+
+test "the example has every kind of decision, whichever day it's opened on" {
+  calendar = Calendar { today: sunday.plus_days(each(0..7)) else panic("no such day") }
+  week = example_week(calendar)
+  (inputs, accounts) = (read_week(week), accounts_of(week))
+  expect inputs.kitchen.left_out.is_empty() and inputs.recipes.all(it => it.unread.is_empty())
+  expect questions(accounts).size == 3 and swaps(inputs, accounts, Set()).size == 2
+  expect lookalikes(inputs, accounts, Set()).size == 1
+  expect best_trade(week, inputs, accounts) is not none
+}
+
+const vocabulary: List<Str> = [
+  "0", "1", "1/2", "0.0001", "999", "99999", "half", "a", "x", "(", ")", ",", "-", ":", "and", "or",
+  "\n", "\n", "cups", "gallons", "kg", "can", "bag", "cloves", "each", "rice", "garlic", "mince",
+  "ground pork", "sumac", "ground sumac", "water", "by", "Tue", "1/14/9999", "bought",
+  "9999 days ago", "Freezer",
+]
+
+fn jumble(picks: [u8]) -> Text {
+  picks.map(it => "{vocabulary[Int(it) % vocabulary.size]}").join(" ")
+}
+
+// The lists are saved as they're typed, so a panic here would blank the page for good.
+test "no jumble of words breaks the plan" (kitchen: List<u8>, first: List<u8>, second: List<u8>) {
+  week = week_of(jumble(kitchen), [jumble(first), "", "", "", jumble(second)])
+  (inputs, accounts) = (read_week(week), accounts_of(week))
+  purchases = shopping_list(accounts)
+  expect purchases.all(it => it.count > 0 and not it.describe().is_empty())
+  _ = (questions(accounts), swaps(inputs, accounts, Set()), lookalikes(inputs, accounts, Set()))
+  _ = (
+    best_trade(week, inputs, accounts),
+    reminders(servings(accounts), purchases, inputs.shop_day),
+  )
+  _ = read_week(next_week(week, holdings(accounts), week.calendar))
+}
