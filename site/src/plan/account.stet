@@ -19,9 +19,16 @@ pub type Account {
   pub readonly unmeasured: List<Want>,
   pub readonly ledger: Ledger,
 }
+  // The ledger is given each dinner's own night and amount, and each supply's own date and amount.
   claim @ledger.needs.size == @wants.size and @ledger.lots.size >= @supplies.size
   claim every i, want in @wants { @ledger.needs[i].day == @ledger.shop.day + want.night }
+  claim every i, want in @wants { @ledger.needs[i].size == max(1, size_of(want.amount, @food)) }
   claim every i, supply in @supplies { @ledger.lots[i].use_by == supply.use_by }
+  claim every i, supply in @supplies { @ledger.lots[i].size == size_of(supply.amount, @food) }
+  // The package that the list names is the one that the ledger bought.
+  claim if @package is some(named) {
+    @ledger.shop.package == @food.measures.measure(named.contents).size
+  }
   claim every i, lot in @ledger.lots { (lot.source == :kitchen) == (i < @supplies.size) }
 
 // Each want and each supply goes in exactly one account, except for water from the tap.

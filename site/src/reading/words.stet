@@ -29,7 +29,9 @@ const names_with_numbers: List<Str> = ["half and half", "five spice", "00 flour"
 
 pub fn split(line: Str) -> List<Text> {
   var text: Text = line
-  for (from, to) in respellings { text = text.replace(from, to) }
+  for (from, to) in respellings {
+    if line.contains(from) { text = text.replace(from, to) }
+  }
 
   chars = text.char_list()
   var words = List<Text>(), at = 0
