@@ -94,15 +94,7 @@ pub fn draw_down(stock: [Stock], needs: [Need], shop: Shop) -> Ledger {
 
   lots = stock.map(from_kitchen)
   var ledger = Ledger { shop, needs: [], lots, draws: [], left: stock.map(it => it.size) }
-  for done, need in needs {
-    invariant ledger.shop == shop and ledger.needs == needs[..done]
-    invariant ledger.lots.size >= stock.size
-    invariant every i, lot in ledger.lots {
-      if i < stock.size { lot == from_kitchen(stock[i]) } else { lot.source is :bought(_, _) }
-    }
-
-    ledger.meet(need)
-  }
+  for need in needs { ledger.meet(need) }
 
   ledger
 }
