@@ -64,7 +64,7 @@ fn settle_food(food: Food, wants: [Want], supplies: [Supply], shop_day: Day) -> 
 fn bases_in_use(food: Food, wants: [Want], supplies: [Supply]) -> List<Unit> {
   var amounts = wants.filter_map(want => want.amount)
   if amounts.is_empty() {
-    amounts = supplies.filter_map(supply => supply.amount).first_items(1).list()
+    amounts = supplies.filter_map(it => it.amount).filter(it => it.parts > 0).first_items(1).list()
   }
 
   if amounts.is_empty() { amounts = [Amount.whole(1, :package)] }

@@ -83,3 +83,10 @@ test "having enough always changes the list, and settles that question" (
     expect questions(accounts_of(answered)).all(it => it.supply.item != question.supply.item)
   }
 }
+
+test "a food that has run out is bought in its usual package, even for a pinch" {
+  var week = week_of("some salt", ["1 tsp salt"])
+  answer(edit week, Amount.whole(0, :piece), true)
+  week.dinners[1].ingredients = "salt to taste"
+  expect list_for(week) == ["salt: 1 box (26 oz)"]
+}

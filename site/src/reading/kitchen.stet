@@ -124,7 +124,8 @@ fn Kitchen.add(edit self, entry: [Text], line: Size, is_in_freezer: Bool, calend
   }
 
   for mention in mentions {
-    wording = "{mention.food.id}: {words.filter(word => not is_punctuation(word)).join(" ")} #"
+    said = words.filter(word => not is_punctuation(word)).join(" ")
+    wording = "{mention.food.id}: {said} {dates.use_by else 0} {is_frozen} #"
     key = "{wording}{@items.count(item => item.key.starts_with(wording))}"
     amount = sure_amount(mention.quantity, mention.food, words)
     @items.push(Item { key, line, mention, amount, dates, is_frozen })

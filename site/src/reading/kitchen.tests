@@ -82,3 +82,8 @@ test "an item keeps its key when other lines change, and twins get their own" {
 }
 
 test "no text makes it panic" (text: Text) { _ = read(text) }
+
+test "an item doesn't inherit the key of a like one with another date" {
+  older = read_kitchen("some milk by Mon\nsome milk by Fri", calendar).items[0]
+  expect read_kitchen("some milk by Fri", calendar).items[0].key != older.key
+}

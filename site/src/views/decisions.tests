@@ -90,3 +90,14 @@ test "a double click doesn't answer the question that slides into place" {
   expect tab.bounding_box("At least 2 cups of flour").overlaps(place)
   expect tab.texts(css(".decided span")) == ["Rice: at least 2 cups left"]
 }
+
+test "an answer isn't carried over to a kitchen list that's begun afresh" {
+  tab = open_with(week_of("some rice", ["2 cups rice"]))
+  go_to(tab, "Shop")
+  tab.click("At least 2 cups of rice")
+  go_to(tab, "Paste")
+  expect tab.texts(css(".recipe .tag")) == ["have"]
+  tab.type("What's in the kitchen", "")
+  tab.type("What's in the kitchen", "some rice")
+  expect tab.texts(css(".recipe .tag")) == ["check"]
+}

@@ -102,17 +102,16 @@ view IngredientNote(serving: Serving) {
 }
 
 view KitchenPad() {
-  // A list that's begun afresh counts its days from today.
+  // A list that's begun afresh counts its days from today, and old answers don't apply to it.
   fn set_text(text: Text) {
-    calendar = if state.week.kitchen.is_blank() {
-      state.calendar_now()
-    } else {
-      state.week.calendar
-    }
-
+    calendar = state.calendar_now()
     state.write("kitchen", it => {
+      if it.kitchen.is_blank() {
+        it.calendar = calendar
+        it.answers.clear()
+      }
+
       it.kitchen = copy text
-      it.calendar = calendar
     })
   }
 
