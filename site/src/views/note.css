@@ -1,18 +1,3 @@
-.title {
-  width: 100%;
-  height: 2rem;
-  min-height: 0;
-  padding: 0;
-  border: 0;
-  border-radius: 2px;
-  background: none;
-  box-shadow: none;
-  font: 600 1.4rem var(--font-heading);
-}
-
-select { width: auto; }
-
-
 .note {
   display: flex;
   flex: 1 0 auto;
@@ -29,11 +14,11 @@ select { width: auto; }
 
 .note b { overflow: hidden; font-weight: 600; text-overflow: ellipsis; }
 .note:hover b { text-decoration: underline; }
-.note .tag { margin-inline-start: auto; }
+.note :global(.tag) { margin-inline-start: auto; }
 .note:not(:only-child) .muted { display: none; }
+:global(.margin:has(> :nth-child(3))) .food-icon { display: none; }
 .problem { color: var(--buy); font-style: italic; line-height: 1.1; white-space: normal; }
 
 @media (max-width: 40rem) {
-  .title { font-size: 1.1rem; }
   .note :is(.muted, .food-icon) { display: none; }
 }

@@ -1,0 +1,90 @@
+// The rough list of what's in the kitchen.
+import locale
+import ../plan/inputs { Supply }
+import ../reading/kitchen { Problem }
+import ../rules/wording { describe }
+import ../state
+import ./labels { day_name, use_by }
+import ./note { Note, ProblemNote }
+import ./notepad { Notepad }
+
+const hint =
+  "Be as rough as you like:\nsome rice\nhalf a bag of spinach, by Tue\n\nFreezer\n1 lb ground beef"
+
+pub view KitchenPad() {
+  // A list that's begun afresh counts its days from today, and old answers don't apply to it.
+  fn set_text(text: Text) {
+    calendar = state.calendar_now()
+    state.write("kitchen", it => {
+      if it.kitchen.is_blank() {
+        it.calendar = calendar
+        it.answers.clear()
+      }
+
+      it.kitchen = copy text
+    })
+  }
+
+  <section class="sheet kitchen" aria-label="The kitchen">
+    <header>
+      <div>
+        <p class="eyebrow">"Cupboards, fridge and freezer"</p>
+        <h2>"What's in the kitchen"</h2>
+      </div>
+      if not state.week.kitchen.is_blank() { <ListDate/> }
+    </header>
+    <Notepad
+      label="What's in the kitchen"
+      text={state.week.kitchen}
+      placeholder={hint}
+      on.input={set_text(value)}
+    >
+      view margin(line) {
+        for supply in state.inputs.supplies.filter(it => it.item.line == line) key supply.item.key {
+          <SupplyNote supply={supply}/>
+        }
+        for i, (at, problem) in state.inputs.kitchen.left_out key i {
+          if at == line { <ProblemNote text={explain(problem)}/> }
+        }
+      }
+    </Notepad>
+  </section>
+}
+
+view ListDate() {
+  fn count_from_today() {
+    calendar = state.calendar_now()
+    state.change(it => it.calendar.today = calendar.today)
+  }
+
+  day = state.week.calendar.today
+  weekday = locale.date(day, style: :short_weekday)
+
+  <small class="muted">
+    "Days count from {weekday}, {locale.date(day, style: :month_and_day)}. "
+    if day != state.today {
+      <button class="link" on.click={count_from_today()}>"Count from today"</button>
+    }
+  </small>
+}
+
+view SupplyNote(supply: Supply) {
+  amount = supply.amount.map(it => "{describe(it)}{if supply.is_open { "+" } else { "" }}")
+
+  <Note food={supply.food} amount={amount} subject={:wording(supply.item.mention)}>
+    if supply.use_by < state.inputs.shop_day {
+      <span class="tag buy">"past {day_name(supply.use_by)}"</span>
+    } else if use_by(supply) is some(date) {
+      <span class="tag part">{date}</span>
+    } else if supply.item.is_frozen {
+      <span class="tag frozen">"frozen"</span>
+    }
+  </Note>
+}
+
+table explain(problem: Problem) -> Str {
+  :no_food  => "Which food? It's left out"
+  :too_much => "Too much, so it's left out"
+  :bad_date => "Can't read the date, so it's left out"
+  :all_gone => "None left"
+}
