@@ -13,6 +13,7 @@ fn answer(edit week: Week, amount: Amount, is_exact: Bool) {
 test "the question asks for what the dinners take beyond the known amounts" {
   expect asked(week_of("some rice", ["2 cups rice", "8 tbsp rice"])) == ["line 0: 2½ cups"]
   expect asked(week_of("1 cup rice\nsome rice", ["3 cups rice"])) == ["line 1: 2 cups"]
+  expect asked(week_of("some rice", ["2 cups rice", "1 tsp rice"])) == ["line 0: 2¼ cups"]
 }
 
 test "nothing is asked that wouldn't change the list" {

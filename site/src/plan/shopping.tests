@@ -94,3 +94,18 @@ test "every line is in exactly one account, and only with amounts of its basis" 
     expect amounts.all(it => account.food.measures.measure(it).basis == account.basis)
   }
 }
+
+test "each dinner is scaled by its own batch" {
+  var week = week_of("", ["1 onion", "1 lemon"])
+  week.dinners[2].batch = :triple
+  expect list_for(week) == ["lemons: 3", "onions: 1"]
+}
+
+test "not even a pinch is taken after its date" {
+  expect list("some parsley by Mon", ["parsley, to serve"]).is_empty()
+  expect list("some parsley by Mon", ["", "parsley, to serve"]) == ["fresh parsley: 1 bunch"]
+}
+
+test "a package of unknown size is never described as less than the shortfall" {
+  expect list("", ["1 cup sumac", "1 tsp sumac"]) == ["sumac: 1 package (at least 1¼ cups)"]
+}
