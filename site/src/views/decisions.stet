@@ -2,7 +2,6 @@
 import ../plan/week { swap_key }
 import ../rules/wording { describe }
 import ../state
-import ./card { ChoiceButton }
 import ./labels { capitalized, night_name }
 import ./offer_cards { LookalikeCard, SwapCard, TradeCard }
 import ./question_card { QuestionCard }
@@ -50,9 +49,9 @@ view Decided() {
     for choice, text in @choices key choice {
       <li>
         <span>{text}</span>
-        <ChoiceButton class="link" aria-label="Take back “{text}”" on.choose={take_back(choice)}>
+        <button class="link" aria-label="Take back “{text}”" on.click={take_back(choice)}>
           "Take back"
-        </ChoiceButton>
+        </button>
       </li>
     }
   </ul>

@@ -5,7 +5,7 @@ import ../plan/swaps { Swap }
 import ../plan/trades { Trade }
 import ../rules/wording { describe }
 import ../state
-import ./card { Card, ChoiceButton }
+import ./card { Card }
 import ./labels { night_name }
 
 pub view SwapCard(swap: Swap) {
@@ -24,8 +24,8 @@ pub view SwapCard(swap: Swap) {
     title="Use your {swap.other.name} instead of buying {swap.wanted.name}?"
     detail="That's {locale.list(uses)}."
   >
-    <ChoiceButton class="primary" on.choose={accept()}>"Use the {swap.other.name}"</ChoiceButton>
-    <ChoiceButton on.choose={decline(swap.key())}>"Buy the {swap.wanted.name}"</ChoiceButton>
+    <button class="primary" on.click={accept()}>"Use the {swap.other.name}"</button>
+    <button on.click={decline(swap.key())}>"Buy the {swap.wanted.name}"</button>
   </Card>
 }
 
@@ -42,12 +42,10 @@ pub view LookalikeCard(pair: Lookalike) {
     title="Can your “{held.name}” count as {wanted.name}?"
     detail="The names are alike. If it's the same to you, that's remembered for other weeks."
   >
-    <ChoiceButton class="primary" aria-label="Yes, count the {held.name}" on.choose={accept()}>
+    <button class="primary" aria-label="Yes, count the {held.name}" on.click={accept()}>
       "Yes"
-    </ChoiceButton>
-    <ChoiceButton aria-label="No, leave the {held.name}" on.choose={decline(pair.key())}>
-      "No"
-    </ChoiceButton>
+    </button>
+    <button aria-label="No, leave the {held.name}" on.click={decline(pair.key())}>"No"</button>
   </Card>
 }
 
@@ -58,15 +56,16 @@ pub view TradeCard(trade: Trade) {
   }
 
   (early, late) = (state.week.dinners[trade.first], state.week.dinners[trade.second])
+  (sooner, later) = (night_name(trade.first), night_name(trade.second))
   spared = locale.list(trade.spared.map(food => food.name))
 
   <Card
     icon="🔁"
-    title="Cook {late.name()} on {night_name(trade.first)}, and {early.name()} on {night_name(trade.second)}?"
+    title="Cook {late.name()} on {sooner}, and {early.name()} on {later}?"
     detail="More of the {spared} would be eaten in time, so there'd be less to buy."
   >
-    <ChoiceButton class="primary" on.choose={accept()}>"Trade nights"</ChoiceButton>
-    <ChoiceButton on.choose={decline(trade.key)}>"Keep the order"</ChoiceButton>
+    <button class="primary" on.click={accept()}>"Trade nights"</button>
+    <button on.click={decline(trade.key)}>"Keep the order"</button>
   </Card>
 }
 

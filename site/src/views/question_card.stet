@@ -6,7 +6,7 @@ import ../reading/kitchen { read_amount }
 import ../rules/amounts { Amount }
 import ../rules/wording { describe }
 import ../state
-import ./card { Card, ChoiceButton }
+import ./card { Card }
 import ./labels { night_name, use_by }
 
 pub view QuestionCard(question: Question) {
@@ -36,17 +36,15 @@ pub view QuestionCard(question: Question) {
     title="How much is left of the {name}?"
     detail={background(question)}
   >
-    <ChoiceButton
+    <button
       class="primary"
       aria-label="At least {describe(question.enough)} of {name}"
-      on.choose={answer(question.enough, false)}
+      on.click={answer(question.enough, false)}
     >
       "At least {describe(question.enough)}"
-    </ChoiceButton>
+    </button>
     least = if sure.parts == 0 { "None" } else { "Just {describe(sure)}" }
-    <ChoiceButton aria-label="{least} of the {name}" on.choose={answer(sure, true)}>
-      {least}
-    </ChoiceButton>
+    <button aria-label="{least} of the {name}" on.click={answer(sure, true)}>{least}</button>
     <form class="input" on.submit={answer_as_typed()}>
       <input
         aria-label="Amount of {name}"

@@ -50,7 +50,8 @@ view LeftOut() {
     lines = state.week.dinners[night].ingredients.lines()
     for line in recipe.unread key line {
       <p class="alert warning">
-        "“{lines[line].trim()}” in {night_name(night)}'s dinner couldn't be read, so it isn't on this list."
+        "“{lines[line].trim()}” in {night_name(night)}'s dinner "
+        "couldn't be read, so it isn't on this list."
       </p>
     }
   }
