@@ -1,6 +1,7 @@
 // Dinners Against the Pantry: a week's recipes, set against what's already in the kitchen.
 import widgets/dialog
 import widgets/toasts
+import widgets/tooltips
 import ./views/food_dialog { FoodDialog }
 import ./views/masthead { Masthead, Notice }
 import ./views/steps { Steps }
@@ -14,4 +15,5 @@ view Page() {
   <FoodDialog/>
   <dialog.ConfirmDialog/>
   <toasts.ToastList/>
+  <tooltips.Tooltips/>
 }

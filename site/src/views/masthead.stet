@@ -25,7 +25,7 @@ pub view Masthead() {
       <button
         class="icon"
         aria-label="Undo"
-        title="Undo"
+        data-tip="Undo"
         disabled={not state.can_undo}
         on.click={state.undo()}
       >
@@ -34,7 +34,7 @@ pub view Masthead() {
       <button
         class="icon"
         aria-label="Redo"
-        title="Redo"
+        data-tip="Redo"
         disabled={not state.can_redo}
         on.click={state.redo()}
       >

@@ -93,7 +93,7 @@ view Row(purchase: Purchase) {
     <button
       class="ghost icon small screen-only"
       aria-label="Package size for {purchase.food.name}"
-      title="Change the package size"
+      data-tip="Change the package size"
       on.click={food_dialog.open(:food(purchase.food.id))}
     >
       <Icon name={icons.pencil}/>
