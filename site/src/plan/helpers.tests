@@ -26,3 +26,6 @@ pub fn list_for(week: Week) -> List<Text> {
     "{it.food.name}: {it.describe()}{if later > 0 { " on day {later}" } else { "" }}"
   })
 }
+
+// The dinners of a week in which only Friday has one.
+pub fn on_friday(ingredients: Str) -> List<Str> { ["", "", "", "", ingredients] }

@@ -1,0 +1,25 @@
+// What the plan makes of lists as people write them.
+import ../rules/wording { describe }
+import ./helpers { accounts_of, list_for, on_friday, week_of }
+import ./holdings { holdings, spoiling }
+
+// Each thing that will spoil, with its date in days from Sunday.
+fn spoils(week: Week) -> List<Text> {
+  spoiling(holdings(accounts_of(week)), week.last_day()).map(it => {
+    amount = if it.is_open { "some" } else { describe(it.left) }
+    "{amount} {it.food.name} on day {it.fresh_until - week.day_of(0)}"
+  })
+}
+
+test "a brand doesn't take a food's date" {
+  week = week_of("1 tub sour cream, Daisy, exp Feb 20", ["", "1/2 cup sour cream"])
+  expect list_for(week) == ["sour cream: 1 tub (8 oz)"]
+  expect spoils(week).has("1 tub sour cream on day -8")
+}
+
+test "milk that goes bad on Tuesday isn't served on Friday" {
+  date = each("goes bad Tuesday", "goes off Tuesday", "good for 2 more days")
+  week = week_of("1 quart milk, {date}", on_friday("2 cups milk"))
+  expect list_for(week) == ["milk: 1 carton (½ gallon)"]
+  expect spoils(week) == ["1 quart milk on day 2"]
+}
