@@ -87,3 +87,45 @@ test "an item doesn't inherit the key of a like one with another date" {
   older = read_kitchen("some milk by Mon\nsome milk by Fri", calendar).items[0]
   expect read_kitchen("some milk by Fri", calendar).items[0].key != older.key
 }
+
+type Days = Int where 0 <= it <= 9
+data Dated { wording: u8, days: Days }
+data Aside { words: u8, date: Dated? }
+data Listed { food: u8, date: Dated?, asides: List<Aside> }
+
+fn pick(choices: [Str], choice: u8) -> Text { "{choices[Int(choice) % choices.size]}" }
+
+fn with_date(words: Str, date: Dated?) -> Text {
+  given = date else return words
+  lead = pick(["use by", "exp", "goes bad", "goes off", "good for", "best before"], given.wording)
+  when = match given.wording % 5 {
+    0 => "Jan {10 + given.days}"
+    1 => "1/{10 + given.days}"
+    2 => "in {given.days} days"
+    3 => "{given.days} more days"
+    else => "another {given.days} days"
+  }
+
+  "{words}, {lead} {when}"
+}
+
+test "each food has the earliest date that's written before the next food" (line: List<Listed>) {
+  foods: List<Str> = ["1 tub sour cream", "milk", "some ham", "6 eggs", "2 persimmons"]
+  asides: List<Str> = ["Daisy", "blue lid", "from Costco", "organic", "top shelf", "kefir"]
+
+  var parts = List<Text>(), expected = List<Int?>()
+  for listed in line.first_items(4) {
+    parts.push(with_date(pick(foods, listed.food), listed.date))
+    var dates = [listed.date].filter_map(it => it?.days)
+    for aside in listed.asides.first_items(3) {
+      parts.push(with_date(pick(asides, aside.words), aside.date))
+      if aside.date is some(date) { dates.push(date.days) }
+    }
+
+    expected.push(dates.min().map(days => calendar.today.day_number() + days))
+  }
+
+  items = read_kitchen(parts.join(", "), calendar).items
+    .filter(it => it.mention.food.is_known() or it.mention.name == "persimmons")
+  expect items.map(it => it.dates.use_by) == expected
+}
