@@ -1,14 +1,26 @@
 // Finds the dates in a line of the kitchen's list. Where one could be read in two ways, it's taken
 // as the earlier, since that can't put spoiled food on the table.
 import time { Date }
+import ../rules/amounts { whole }
 import ../rules/ledger { Day }
-import ./numbers { fraction }
+import ./numbers { fraction, read_number }
 import ./words { Cursor, is_punctuation }
 
 // `today` is the day that the list was written, which "Tue" and "tomorrow" count from.
 pub data Calendar { today: Date, is_month_first: Bool = true }
 
 pub data Dates { use_by: Day? = none, bought: Day? = none, is_unreadable: Bool = false }
+
+// Of two dates of one kind, the earlier counts.
+pub fn Dates.with_earlier(self, other: Dates) -> Dates {
+  Dates {
+    use_by: earlier(@use_by, other.use_by),
+    bought: earlier(@bought, other.bought),
+    is_unreadable: @is_unreadable or other.is_unreadable,
+  }
+}
+
+fn earlier(first: Day?, second: Day?) -> Day? { [first, second].filter_map(day => day).min() }
 
 type Direction = ahead | back
 
@@ -28,6 +40,14 @@ const deadline_words: List<Str> = [
   "expiration", "bb", "due", "within",
 ]
 
+const deadline_phrases: List<List<Text>> = [
+  ["goes", "bad"],
+  ["goes", "off"],
+  ["go", "bad"],
+  ["go", "off"],
+  ["good", "for"],
+]
+
 // Returns the line's dates, and the words that are left without them.
 pub fn take_dates(words: [Text], calendar: Calendar) -> (Dates, List<Text>) {
   var cursor = Cursor { words }, dates = Dates {}, rest = List<Text>()
@@ -44,9 +64,10 @@ pub fn take_dates(words: [Text], calendar: Calendar) -> (Dates, List<Text>) {
 // Reads a phrase such as "use by Tue" or "bought Jan 3", and returns false if there's none here.
 fn read_dating(edit cursor: Cursor, calendar: Calendar, edit dates: Dates) -> Bool {
   var ahead = copy cursor
+  has_phrase = deadline_phrases.any(phrase => ahead.skip_phrase(phrase))
   has_lead = ahead.skip(lead_words)
-  if ahead.skip(deadline_words) {
-    match read_date(edit ahead, calendar, :ahead) {
+  if ahead.skip(deadline_words) or has_phrase {
+    match read_date(edit ahead, calendar, :ahead) else read_days_to_come(edit ahead, calendar) {
       some(day) => dates.expire(day)
       none => dates.is_unreadable = true
     }
@@ -55,7 +76,8 @@ fn read_dating(edit cursor: Cursor, calendar: Calendar, edit dates: Dates) -> Bo
     yesterday = calendar.today.day_number() - 1
     dates.expire(min(read_date(edit ahead, calendar, :back) else yesterday, yesterday))
   } else if ahead.skip(["bought", "from", "since", "opened"]) {
-    dates.bought = read_date(edit ahead, calendar, :back) else return false
+    day = read_date(edit ahead, calendar, :back) else return false
+    dates.bought = earlier(dates.bought, day)
   } else {
     // A date with no such word has to end its clause, unlike the "sun" of sun-dried tomatoes.
     if fraction(ahead.peek()) is not none or ahead.peek().has('.') { return false }
@@ -68,7 +90,20 @@ fn read_dating(edit cursor: Cursor, calendar: Calendar, edit dates: Dates) -> Bo
   true
 }
 
-fn Dates.expire(edit self, day: Day) { @use_by = min(day, @use_by else day) }
+fn Dates.expire(edit self, day: Day) { @use_by = earlier(@use_by, day) }
+
+// Reads "2 more days" or "another week". The cursor only moves if it's one of those.
+fn read_days_to_come(edit cursor: Cursor, calendar: Calendar) -> Day? {
+  var ahead = copy cursor
+  while ahead.skip([":", "in", "about"]) {}
+  is_another = ahead.skip(["another"])
+  count = read_number(edit ahead) else if is_another { whole } else { return none }
+  ahead.skip(["more"])
+  days = if ahead.skip(["week", "weeks"]) { 7 } else { 1 }
+  if days == 1 and not ahead.skip(["day", "days"]) { return none }
+  cursor.at = ahead.at
+  calendar.today.day_number() + count * days / whole
+}
 
 // The cursor only moves if there's a date.
 fn read_date(edit cursor: Cursor, calendar: Calendar, direction: Direction) -> Day? {

@@ -11,10 +11,14 @@ test "a use-by date can be written in many ways" {
   for phrase in [
     "use by Thu", "(Thursday)", "exp. 1/14", "1/14", "best before: 14 Jan", "good till Jan 14th",
     "expires in 4 days", "by 2027-01-14", "bb 14.1.27", "by Jan 14, 2027", "until next thurs",
+    "goes bad Thu", "go off on Jan 14", "goes bad by Thursday", "goes off in four days",
+    "good for 4 days", "good for 4 more days", "good for about another 4 days",
   ] {
     expect use_by("milk {phrase}") == "2027-01-14"
   }
 
+  expect use_by("milk, good for a week") == "2027-01-17"
+  expect use_by("milk, good for another day") == "2027-01-11"
   expect use_by("milk by Sunday") == "2027-01-10"
   expect use_by("milk, use today") == "2027-01-10"
   expect use_by("milk by Tue Jan 19") == "2027-01-19"
@@ -48,7 +52,13 @@ test "amounts and names aren't dates" {
 }
 
 test "a date that can't be read is reported" {
-  for line in ["milk, use by soonish", "milk exp 2/30", "milk by"] {
+  for line in [
+    "milk, use by soonish",
+    "milk exp 2/30",
+    "milk by",
+    "milk goes bad soon",
+    "milk, good for 2",
+  ] {
     expect take_dates(split(line), calendar).0.is_unreadable
   }
 }

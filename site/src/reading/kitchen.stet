@@ -22,6 +22,9 @@ pub type Problem = no_food | too_much | bad_date | all_gone
 // `left_out` says why something on a line isn't counted.
 pub data Kitchen { items: List<Item> = [], left_out: List<(Size, Problem)> = [] }
 
+// One food's share of a line, with its `dates` taken out of its `words`.
+data Entry { words: List<Text>, dates: Dates }
+
 const places: List<Str> = [
   "fridge", "refrigerator", "freezer", "frozen", "cupboard", "cupboards", "pantry", "larder",
   "cabinet", "counter", "spices",
@@ -51,7 +54,7 @@ pub fn read_kitchen(text: Str, calendar: Calendar) -> Kitchen {
       is_frozen = heading.has("freezer") or heading.has("frozen")
     }
 
-    for entry in entries(words, calendar) { kitchen.add(entry, line, is_frozen, calendar) }
+    for entry in entries(words, calendar) { kitchen.add(entry, line, is_frozen) }
   }
 
   kitchen
@@ -68,8 +71,32 @@ fn take_heading(edit words: List<Text>, calendar: Calendar) -> List<Text>? {
   heading
 }
 
+fn entries(line: [Text], calendar: Calendar) -> List<Entry> {
+  groups = split_at_foods(line, calendar)
+  var found = groups.map(group => {
+    (dates, words) = take_dates(group, calendar)
+    Entry { words, dates }
+  })
+
+  // A brand can't be told from a food that the page doesn't know. So it's listed as one, but what's
+  // said of it goes for the food before it too.
+  for at in reverse 1..found.size {
+    if could_be_aside(found[at].words) {
+      found[at - 1].dates = found[at - 1].dates.with_earlier(found[at].dates)
+    }
+  }
+
+  found
+}
+
+// Only the words that began the entry count, so the "8 oz" of "Daisy, 8 oz" doesn't make it a food.
+fn could_be_aside(words: [Text]) -> Bool {
+  first = words[..words.find(",") else words.size]
+  read_mentions(without_chatter(first)).all(it => it.quantity is none and not it.food.is_known())
+}
+
 // Splits a line at its commas. A part that names no food, such as "by Tue", goes with the last.
-fn entries(words: [Text], calendar: Calendar) -> List<List<Text>> {
+fn split_at_foods(words: [Text], calendar: Calendar) -> List<List<Text>> {
   var found = List<List<Text>>(), start = 0, depth = 0
   for at in 0..=words.size {
     word = words.get(at) else ","
@@ -112,8 +139,8 @@ fn without_chatter(words: [Text]) -> List<Text> {
   kept
 }
 
-fn Kitchen.add(edit self, entry: [Text], line: Size, is_in_freezer: Bool, calendar: Calendar) {
-  (dates, words) = take_dates(entry, calendar)
+fn Kitchen.add(edit self, entry: Entry, line: Size, is_in_freezer: Bool) {
+  Entry { words, dates } = entry
   is_thawed = words.has("thawed")
     or words.has("defrosted")
     or find_phrase(words, ["not", "frozen"]) is not none

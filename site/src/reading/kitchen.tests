@@ -60,6 +60,17 @@ test "a line can list several foods, and a date goes with the one before it" {
   expect read("salt and pepper") == "? | salt; ? | black pepper"
 }
 
+test "an aside's date goes for the food before it, but another food's doesn't" {
+  expect read("6 eggs, kefir, by Tue") == "6 | eggs +2; ? | kefir +2"
+  expect read("6 eggs by Mon, kefir, by Tue") == "6 | eggs +1; ? | kefir +2"
+  expect read("6 eggs, 1 quart kefir, by Tue") == "6 | eggs; 1 quart | kefir +2"
+  expect read("sour cream, Daisy, 8 oz, by Tue") == "? | sour cream +2; 8 oz | daisy +2"
+  expect read("6 eggs, Costco, use by soonish") == ""
+
+  ham = read_kitchen("ham, bought Sat, Costco, bought Tue, bought Fri", calendar).items[0]
+  expect ham.dates.bought == calendar.today.day_number() - 5
+}
+
 test "a heading puts what follows in the freezer, until the next" {
   expect read("FREEZER\npeas\nspinach\nFridge: spinach\nfreezer: 1 lb shrimp\nOther:\nham")
     == "? | frozen peas *; ? | frozen spinach *; ? | spinach; 1 lb | shrimp *; ? | ham"
