@@ -2,6 +2,8 @@
 import ../rules/wording { describe }
 import ./helpers { accounts_of, list_for, on_friday, week_of }
 import ./holdings { holdings, spoiling }
+import ./reminders { reminders }
+import ./servings { servings }
 
 // Each thing that will spoil, with its date in days from Sunday.
 fn spoils(week: Week) -> List<Text> {
@@ -22,4 +24,22 @@ test "milk that goes bad on Tuesday isn't served on Friday" {
   week = week_of("1 quart milk, {date}", on_friday("2 cups milk"))
   expect list_for(week) == ["milk: 1 carton (½ gallon)"]
   expect spoils(week) == ["1 quart milk on day 2"]
+}
+
+const beef_and_thighs = on_friday("1 lb ground beef\n1 lb chicken thighs")
+
+test "a blank line ends the freezer, once it has had a food" {
+  freezer = each("Freezer\n", "Freezer\n\n")
+  week = week_of("{freezer}1 lb ground beef\n\nMeat drawer\n1 lb chicken thighs", beef_and_thighs)
+  expect list_for(week) == ["chicken thighs: 1 package (1½ lb)"]
+  expect spoils(week).has("1 lb chicken thighs on day 2")
+
+  thawed = reminders(servings(accounts_of(week)), [], week.day_of(0))
+    .filter(it => it.food.id == "ground beef")
+  expect thawed.map(it => (it.chore, it.day)) == [(:thaw, week.day_of(4))]
+}
+
+test "a heading that names the fridge too freezes nothing" {
+  expect list_for(week_of("Fridge and freezer\n1 lb chicken thighs", beef_and_thighs))
+    == ["chicken thighs: 1 package (1½ lb)", "ground beef: 1 package (1 lb)"]
 }
