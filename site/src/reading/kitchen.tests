@@ -140,3 +140,43 @@ test "each food has the earliest date that's written before the next food" (line
     .filter(it => it.mention.food.is_known() or it.mention.name == "persimmons")
   expect items.map(it => it.dates.use_by) == expected
 }
+
+type Row = blank | freezer(u8) | elsewhere(u8) | food | frozen_food | fresh_food(u8)
+
+fn Row.text(self) -> Text {
+  match self {
+    :blank => " "
+    :freezer(choice) => pick(["Freezer", "FROZEN:", "In the freezer", "Freezer drawer:"], choice)
+    :elsewhere(choice) => pick(
+      [
+        "Fridge", "Fridge and freezer", "Freezer/pantry:", "Fresh & frozen", "Not frozen:",
+        "Freezer and meat drawer:", "Out of the freezer:", "Garage fridge", "Other:",
+      ],
+      choice,
+    )
+    :food => "1 lb salmon"
+    :frozen_food => "1 lb frozen salmon"
+    :fresh_food(choice) =>
+      "1 lb salmon{pick([", thawed", " (fridge)", " (never frozen)", ", Costco, thawed"], choice)}"
+  }
+}
+
+fn Row.is_food(self) -> Bool { self is :food | :frozen_food | :fresh_food(_) }
+
+// Whether a row that came after these would be under a freezer heading, with no gap after a food.
+fn end_in_freezer(rows: [Row]) -> Bool {
+  heading = rows.find_last_where(row => row is :freezer(_) | :elsewhere(_)) else return false
+  first_food = rows[heading..].find_where(row => row.is_food()) else rows.size - heading
+  rows[heading] is :freezer(_) and not rows[heading + first_food..].any(row => row is :blank)
+}
+
+test "food is frozen only if it says so, or is in the block under a freezer heading" (
+  rows: List<Row>,
+) {
+  items = read_kitchen(rows.map(row => row.text()).join("\n"), calendar).items
+  for at, row in rows {
+    if not row.is_food() { continue }
+    item = items.first_where(it => it.line == at) else panic("a food was left out")
+    expect item.is_frozen == (row is :frozen_food or (row is :food and end_in_freezer(rows[..at])))
+  }
+}
