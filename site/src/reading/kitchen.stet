@@ -3,8 +3,9 @@ import ../foods/food { Food }
 import ../rules/amounts { Amount, whole }
 import ./dates { Calendar, Dates, take_dates }
 import ./mentions { Mention, read_mentions }
+import ./places { is_place, names_other_place }
 import ./quantities { Quantity, is_believable, take_quantity }
-import ./words { find_phrase, is_punctuation, split }
+import ./words { is_punctuation, split }
 
 // `amount` is none if the list doesn't say how much there is. `key` stays the same when other
 // lines are edited, so that an answer about this item can be kept under it.
@@ -22,13 +23,9 @@ pub type Problem = no_food | too_much | bad_date | all_gone
 // `left_out` says why something on a line isn't counted.
 pub data Kitchen { items: List<Item> = [], left_out: List<(Size, Problem)> = [] }
 
-// One food's share of a line, with its `dates` taken out of its `words`.
-data Entry { words: List<Text>, dates: Dates }
-
-const places: List<Str> = [
-  "fridge", "refrigerator", "freezer", "frozen", "cupboard", "cupboards", "pantry", "larder",
-  "cabinet", "counter", "spices",
-]
+// One food's share of a line, with its `dates` taken out of its `words`. `asides` has the words
+// of the entries after it that could be remarks on it.
+data Entry { words: List<Text>, dates: Dates, asides: List<Text> = [] }
 
 // After any of these, a number is too doubtful to shop by.
 const doubts: List<Str> = [
@@ -47,14 +44,22 @@ const chatter: List<Str> = [
 ]
 
 pub fn read_kitchen(text: Str, calendar: Calendar) -> Kitchen {
-  var kitchen = Kitchen {}, is_frozen = false
+  var kitchen = Kitchen {}, is_under_freezer = false, has_foods = false
   for line, written in text.lines() {
     var words = split(written)
+    if words.is_empty() and has_foods { is_under_freezer = false }
     if take_heading(edit words, calendar) is some(heading) {
-      is_frozen = heading.has("freezer") or heading.has("frozen")
+      (is_under_freezer, has_foods) = (places.freezes(heading), false)
+    } else if names_other_place(words.first_items(1))
+        or (names_other_place(words) and could_be_aside(words)) {
+      // "Fridge - milk" and "Garage fridge" are read as foods, but may well be headings.
+      is_under_freezer = false
     }
 
-    for entry in entries(words, calendar) { kitchen.add(entry, line, is_frozen) }
+    for entry in entries(words, calendar) {
+      kitchen.add(entry, line, is_under_freezer)
+      has_foods = true
+    }
   }
 
   kitchen
@@ -62,8 +67,11 @@ pub fn read_kitchen(text: Str, calendar: Calendar) -> Kitchen {
 
 // Takes "Fridge" or "Fridge:" off the front of a line, but not the "rice:" of "rice: 2 cups".
 fn take_heading(edit words: List<Text>, calendar: Calendar) -> List<Text>? {
-  is_place = words.any(word => places.has(word)) and not names_food(words, calendar)
-  colon = words.find(":") else if is_place { words.size - 1 } else { return none }
+  // "4 frozen fillets" names no food either, but it's no heading.
+  has_place =
+    words.any(word => is_place(word) and (word != "frozen" or take_quantity(words).0 is none))
+  is_bare_place = has_place and not names_food(words, calendar)
+  colon = words.find(":") else if is_bare_place { words.size - 1 } else { return none }
   (heading, rest) = (words[..colon + 1].list(), words[colon + 1..].list())
   is_entry = not names_food(rest, calendar) or take_dates(heading, calendar).0 != Dates {}
   if not rest.is_empty() and is_entry { return none }
@@ -83,6 +91,7 @@ fn entries(line: [Text], calendar: Calendar) -> List<Entry> {
   for at in reverse 1..found.size {
     if could_be_aside(found[at].words) {
       found[at - 1].dates = found[at - 1].dates.with_earlier(found[at].dates)
+      found[at - 1].asides = [","] + found[at].words + found[at].asides
     }
   }
 
@@ -128,7 +137,8 @@ fn names_food(words: [Text], calendar: Calendar) -> Bool {
 fn without_chatter(words: [Text]) -> List<Text> {
   var kept = List<Text>()
   for word in words {
-    is_chatter = [chatter, doubts, part_used, places].any(list => list.has(word))
+    is_chatter = [chatter, doubts, part_used].any(list => list.has(word))
+      or is_place(word)
       or word is "no" | "none" | "out"
 
     // The "a" of "a few" isn't a one.
@@ -139,12 +149,9 @@ fn without_chatter(words: [Text]) -> List<Text> {
   kept
 }
 
-fn Kitchen.add(edit self, entry: Entry, line: Size, is_in_freezer: Bool) {
-  Entry { words, dates } = entry
-  is_thawed = words.has("thawed")
-    or words.has("defrosted")
-    or find_phrase(words, ["not", "frozen"]) is not none
-  is_frozen = not is_thawed and (is_in_freezer or words.has("frozen") or words.has("freezer"))
+fn Kitchen.add(edit self, entry: Entry, line: Size, is_under_freezer: Bool) {
+  Entry { words, dates, asides } = entry
+  is_frozen = places.is_frozen(words, asides, is_under_freezer)
   mentions = read_mentions(without_chatter(words) + if is_frozen { ["frozen"] } else { [] })
   if problem_with(words, dates, mentions) is some(problem) {
     return @left_out.push((line, problem))

@@ -76,6 +76,12 @@ test "a heading puts what follows in the freezer, until the next" {
     == "? | frozen peas *; ? | frozen spinach *; ? | spinach; 1 lb | shrimp *; ? | ham"
 }
 
+test "a blank line ends a freezer that's on one line, and frozen fillets don't begin one" {
+  expect read("Freezer: 1 lb shrimp\n\nham") == "1 lb | shrimp *; ? | ham"
+  expect read("4 frozen fillets\nham") == "? | ham"
+  expect read("Frozen meat and fish:\nham") == "? | ham *"
+}
+
 test "what can't be counted on is left out, with the reason" {
   kitchen = read_kitchen(
     "out of milk\n0 eggs\nham, use by soonish\n2 cups\n500 kg rice\nrice - gone",
@@ -151,6 +157,7 @@ fn Row.text(self) -> Text {
       [
         "Fridge", "Fridge and freezer", "Freezer/pantry:", "Fresh & frozen", "Not frozen:",
         "Freezer and meat drawer:", "Out of the freezer:", "Garage fridge", "Other:",
+        "Fridge - milk",
       ],
       choice,
     )

@@ -1,0 +1,48 @@
+// Tells from a heading, and from an entry's own words, whether food is in the freezer.
+
+const freezer_words: List<Str> = ["freezer", "frozen"]
+
+const other_places: List<Str> = [
+  "fridge", "refrigerator", "cupboard", "cupboards", "pantry", "larder", "cabinet", "counter",
+  "spices",
+]
+
+// These can be in or around the freezer, as in "freezer drawer", or somewhere else.
+const spots: List<Str> = ["drawer", "shelf", "door", "crisper", "garage", "basement", "cellar"]
+
+pub fn is_place(word: Str) -> Bool { freezer_words.has(word) or other_places.has(word) }
+
+pub fn names_other_place(words: [Text]) -> Bool { words.any(word => other_places.has(word)) }
+
+// Whether a heading names the freezer, and nowhere else.
+pub fn freezes(heading: [Text]) -> Bool {
+  has_other_side = heading.split_where(word => word is "and" | "or" | "/" | ",").any(side => {
+    not names_freezer(side)
+      and side.any(word => spots.has(word) or word is "fresh" | "chilled" | "refrigerated")
+  })
+
+  names_freezer(heading)
+    and not (has_other_side or names_other_place(heading) or is_thawed(heading))
+}
+
+// The `asides` that follow an entry can take it out of the freezer, but can't put it there.
+pub fn is_frozen(entry: [Text], asides: [Text], is_under_freezer: Bool) -> Bool {
+  all = entry + asides
+  is_in_freezer = (is_under_freezer or entry.has("freezer")) and not names_other_place(all)
+  (is_in_freezer or entry.has("frozen")) and not is_thawed(all)
+}
+
+fn names_freezer(words: [Text]) -> Bool { words.any(word => freezer_words.has(word)) }
+
+// That includes "never frozen" and "out of the freezer".
+fn is_thawed(words: [Text]) -> Bool {
+  var is_denied = false
+  for word in words {
+    if word is "thawed" | "thawing" | "defrosted" | "defrosting" { return true }
+    if is_denied and freezer_words.has(word) { return true }
+    is_denied = word is "not" | "never" | "previously" | "was" | "out"
+      or (is_denied and word is "in" | "of" | "the" | "yet")
+  }
+
+  false
+}
