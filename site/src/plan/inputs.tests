@@ -2,6 +2,7 @@
 import ../rules/wording { describe }
 import ./helpers { accounts_of, list_for, on_friday, week_of }
 import ./holdings { holdings, spoiling }
+import ./questions { questions }
 import ./reminders { reminders }
 import ./servings { servings }
 
@@ -42,4 +43,21 @@ test "a blank line ends the freezer, once it has had a food" {
 test "a heading that names the fridge too freezes nothing" {
   expect list_for(week_of("Fridge and freezer\n1 lb chicken thighs", beef_and_thighs))
     == ["chicken thighs: 1 package (1½ lb)", "ground beef: 1 package (1 lb)"]
+}
+
+test "a recipe takes the larger of its count and its weight" {
+  for (line, bought) in [
+    ("6 bone-in, skin-on chicken thighs (about 3 lb)", "chicken thighs: 2 packages (1½ lb each)"),
+    ("4 salmon fillets (8 oz each)", "salmon: 3 packages (12 oz each)"),
+    ("4 salmon fillets (6 oz)", "salmon: 2 packages (12 oz each)"),
+  ] {
+    expect list_for(week_of("", [line])) == [bought]
+  }
+}
+
+test "the kitchen gives the smaller of its count and its weight" {
+  week = week_of("4 chicken breasts (1 lb)", ["1 1/2 lb chicken breasts"])
+  expect read_week(week).supplies[0].amount == Amount.whole(1, :pound)
+  expect list_for(week) == ["chicken breasts: 1 package (1½ lb)"]
+  expect questions(accounts_of(week)).is_empty()
 }
