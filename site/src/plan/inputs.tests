@@ -1,4 +1,5 @@
 // What the plan makes of lists as people write them.
+import ../rules/amounts { whole }
 import ../rules/wording { describe }
 import ./helpers { accounts_of, list_for, on_friday, week_of }
 import ./holdings { holdings, spoiling }
@@ -60,4 +61,52 @@ test "the kitchen gives the smaller of its count and its weight" {
   expect read_week(week).supplies[0].amount == Amount.whole(1, :pound)
   expect list_for(week) == ["chicken breasts: 1 package (1½ lb)"]
   expect questions(accounts_of(week)).is_empty()
+}
+
+type Count = Int where 1 <= it <= 9
+type Ounces = Int where 1 <= it <= 60
+type Spread = Int where 0 <= it <= 2
+
+table Pieces | words: Str               | grams: Int {
+  thighs     | "bone-in chicken thighs" | 113
+  salmon     | "salmon fillets"         | 170
+  bacon      | "slices of bacon"        | 28
+  garlic     | "garlic cloves"          | 5
+  broccoli   | "large heads broccoli"   | 400
+}
+
+table Weighing | before: Str           | after: Str     | is_each: Bool {
+  brackets     | " ("                  | ")"            | false
+  about        | " (about "            | " total)"      | false
+  comma        | ", "                  | ""             | false
+  trimmed      | ", trimmed (roughly " | " total), raw" | false
+  each_inside  | " ("                  | " each)"       | true
+  each_outside | " ("                  | ") each"       | true
+  each_first   | ", each about "       | ""             | true
+}
+
+// In milligrams.
+fn weight_of(amount: Amount?, food: Food) -> Int? { food.measures.measure(try amount).size / whole }
+
+test "dinners get all that a line could mean, and the kitchen gives no more than it must have" (
+  pieces: Pieces,
+  count: Count,
+  more_pieces: Spread,
+  weighing: Weighing,
+  ounces: Ounces,
+  more_ounces: Spread,
+) {
+  (most, heaviest) = (count + more_pieces, ounces + more_ounces)
+  counts = if more_pieces == 0 { "{count}" } else { "{count}-{most}" }
+  weights = if more_ounces == 0 { "{ounces}" } else { "{ounces} to {heaviest}" }
+  line = "{counts} {pieces.words}{weighing.before}{weights} oz{weighing.after}"
+  inputs = read_week(week_of(line, [line]))
+  expect inputs.wants.size == 1 and inputs.supplies.size == 1
+
+  (want, supply) = (inputs.wants[0], inputs.supplies[0])
+  (fewest_weighed, most_weighed) = if weighing.is_each { (count, most) } else { (1, 1) }
+  expect weight_of(want.amount, want.food)
+    == max(most * pieces.grams * 1000, most_weighed * heaviest * 28_350)
+  expect weight_of(supply.amount, supply.food)
+    == min(count * pieces.grams * 1000, fewest_weighed * ounces * 28_350)
 }
