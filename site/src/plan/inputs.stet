@@ -10,15 +10,18 @@ import ../reading/words { split }
 import ../rules/amounts { Amount }
 import ../rules/ledger { Day, no_date }
 import ../rules/measures { Package }
+import ./weighing { least_meant, most_meant, weight_left_out }
 import ./week { Night, Week, swap_key }
 
-// One ingredient of one dinner. It has no amount if it's only "to taste".
+// One ingredient of one dinner. It has no amount if it's only "to taste". `left_out` is a weight
+// that the recipe states, if the amount may not cover it.
 pub data Want {
   night: Night,
   line: Size,
   mention: Mention,
   food: Food,
   amount: Amount?,
+  left_out: Amount?,
   replaces: Food? = none,
 }
 
@@ -70,12 +73,19 @@ pub fn read_week(week: Week) -> Inputs {
   var wants = List<Want>()
   for night, dinner in week.dinners {
     for ingredient in recipes[night].ingredients {
+      food = as_sold(meant_by(ingredient.mention, week), stated, week)
+      quantity = ingredient.mention.quantity
       want = Want {
         night,
         line: ingredient.line,
         mention: ingredient.mention,
-        food: as_sold(meant_by(ingredient.mention, week), stated, week),
-        amount: ingredient.amount.map(it => it.times(dinner.batch.parts)),
+        food,
+        amount: quantity.map(it => most_meant(it, food.measures).times(dinner.batch.parts)),
+        left_out: if quantity is some(given) {
+          weight_left_out(given, food.measures)
+        } else {
+          none
+        },
       }
 
       stand_in = week.swaps.get(swap_key(dinner, want.food)).map(id => catalog.with_id(id))
@@ -119,7 +129,11 @@ fn is_usual_size(stated: Package, food: Food) -> Bool {
   given.basis == known.basis and (given.size - known.size).abs() <= known.size / 10
 }
 
-fn supply_from(item: Item, food: Food, week: Week) -> Supply {
+fn supply_from(take item: Item, food: Food, week: Week) -> Supply {
+  if item.amount is some(sure) and item.mention.quantity is some(quantity) {
+    item.amount = least_meant(sure, quantity, food.measures)
+  }
+
   answer = week.answers.get(item.key)
   guess = guessed_date(item, food, week.calendar.today.day_number())
   Supply {

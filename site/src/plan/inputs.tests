@@ -1,5 +1,6 @@
 // What the plan makes of lists as people write them.
-import ../rules/amounts { whole }
+import ../rules/amounts { Unit, whole }
+import ../rules/measures { Measures }
 import ../rules/wording { describe }
 import ./helpers { accounts_of, list_for, on_friday, week_of }
 import ./holdings { holdings, spoiling }
@@ -109,4 +110,44 @@ test "dinners get all that a line could mean, and the kitchen gives no more than
     == max(most * pieces.grams * 1000, most_weighed * heaviest * 28_350)
   expect weight_of(supply.amount, supply.food)
     == min(count * pieces.grams * 1000, fewest_weighed * ounces * 28_350)
+}
+
+// A line's amounts as a recipe, and any weight that's left out.
+fn wanted(line: Str) -> Text {
+  read_week(week_of("", [line])).wants
+    .map(it => {
+      left_out = it.left_out.map(weight => ", without {describe(weight)}") else ""
+      "{it.amount.map(describe) else "some"} {it.food.name}{left_out}"
+    })
+    .join("; ")
+}
+
+test wanted {
+  "4 (8 oz) salmon fillets"                         => "32 oz salmon"
+  "4 (4 oz) salmon fillets"                         => "16 oz salmon"
+  "4 (6- to 8-ounce) salmon fillets"                => "32 oz salmon"
+  "4 (2 lb total) salmon fillets"                   => "2 lb salmon"
+  "4 salmon fillets (8 oz / 225 g each)"            => "32 oz salmon"
+  "4 salmon fillets (8 oz each, 2 lb total)"        => "32 oz salmon"
+  "6 chicken thighs (3 lb), each cut in half"       => "3 lb chicken thighs"
+  "4 chicken breasts or thighs (2 lb 4 oz)"         => "36 oz chicken breasts"
+  "2 potatoes, 2 lb, and 1 onion"                   => "2 lb potatoes; 1 onions"
+  "2 tomatoes or 14 oz passata"                     => "2 tomatoes"
+  "1 lb (500 g) ground beef"                        => "1 lb ground beef"
+  "2 lb salmon (8 oz each)"                         => "2 lb salmon"
+  "half a can of tomatoes (28 oz)"                  => "14 oz canned tomatoes"
+  "2 steaks (3 lb)"                                 => "2 steak, without 3 lb"
+  "2 bags spinach (1 lb)"                           => "2 bags spinach, without 1 lb"
+  "2 cups (10 oz) spinach"                          => "2 cups spinach, without 10 oz"
+  "999 eggs (999999 dozen gallons plus 1 tsp each)" => ""
+  "2 potatoes (500 kg)"                             => ""
+}
+
+test "a weight is set against the person's own weight for a piece, and is scaled with the batch" {
+  var week = week_of("2 steaks (1 lb)", ["2 steaks (3 lb)"])
+  week.measures["steak"] = Measures { weights: Map.of([300_000], it => (Unit.piece, it)) }
+  week.dinners[1].batch = :double
+  inputs = read_week(week)
+  expect (inputs.wants[0].amount, inputs.wants[0].left_out) == (Amount.whole(6, :pound), none)
+  expect inputs.supplies[0].amount == Amount.whole(1, :pound)
 }

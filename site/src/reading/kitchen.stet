@@ -175,7 +175,7 @@ fn problem_with(words: [Text], dates: Dates, mentions: [Mention]) -> Problem? {
   if mentions.is_empty() { return :no_food }
   if is_none or is_gone or amounts.any(amount => amount.parts == 0) { return :all_gone }
   if dates.is_unreadable { return :bad_date }
-  if amounts.all(is_believable) { none } else { :too_much }
+  if mentions.all(it => it.quantity?.is_believable() else true) { none } else { :too_much }
 }
 
 // Reads an answer such as "half a bag" or "about 2 cups".

@@ -48,7 +48,18 @@ fn list_parts(words: [Text]) -> List<List<Text>> {
     }
   }
 
-  parts.filter(part => part.first() is not some("for" | "to" | "as" | "if" | "cut"))
+  // A part that names no food may have the weight of the one before, as in "2 potatoes, 1 lb".
+  var named = List<List<Text>>()
+  for part in parts {
+    is_purpose = part.first() is some("for" | "to" | "as" | "if" | "cut")
+    if not is_purpose and read_mention(part) is not none {
+      named.push(part)
+    } else if edit named.last() is some(last) and take_quantity(last).0 is not none {
+      last.extend([","] + part)
+    }
+  }
+
+  named
 }
 
 fn read_mention(words: [Text]) -> Mention? {
@@ -102,6 +113,7 @@ fn with_unit_from_name(name: [Text], quantity: Quantity?) -> Mention? {
 
   counted = match quantity {
     some(it) if it.most.unit == :piece => Quantity {
+      ..it,
       least: Amount { ..it.least, unit },
       most: Amount { ..it.most, unit },
     }

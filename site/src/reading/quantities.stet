@@ -2,10 +2,14 @@
 import ../rules/amounts { Amount, Unit, whole }
 import ../rules/measures { Package }
 import ./numbers { read_number }
-import ./words { Cursor }
+import ./words { Cursor, is_punctuation }
 
 // `least` and `most` differ for a range. `package` is the container's size, if the line gives it.
-pub data Quantity { least: Amount, most: Amount, package: Package? = none }
+// `also` has each other weight or volume that the line gives for the food, with both ends of a
+// range.
+pub data Quantity { least: Amount, most: Amount, package: Package? = none, also: List<Amount> = [] }
+
+pub fn Quantity.is_believable(self) -> Bool { is_believable(@most) and @also.all(is_believable) }
 
 const sizes: List<Str> = [
   "large", "medium", "small", "big", "whole", "full", "heaping", "heaped", "level", "scant", "fat",
@@ -23,7 +27,9 @@ pub fn take_quantity(words: [Text]) -> (Quantity?, List<Text>) {
     is_prose = is_article or quantity.most.unit == :inch
     if start > 0 and is_prose and words[start - 1] != "of" { continue }
 
-    return (with_later_size(quantity, words[cursor.at..]), words[..start] + words[cursor.at..])
+    rest = words[cursor.at..]
+    also = quantity.also + later_sizes(quantity, cursor)
+    return (Quantity { ..with_later_size(quantity, rest), also }, words[..start] + rest)
   }
 
   (none, words.list())
@@ -42,7 +48,7 @@ fn read_quantity(edit cursor: Cursor) -> Quantity? {
   if cursor.peek() is "pinch" | "pinches" | "dash" | "dashes" { return none }
   cursor.skip(["x"])
 
-  size_before = read_size(edit cursor)
+  size_before = read_size_of_each(edit cursor)
   unit = read_unit(edit cursor) else :piece
   counted = Quantity {
     least: Amount { parts: min(least, most), unit },
@@ -50,7 +56,8 @@ fn read_quantity(edit cursor: Cursor) -> Quantity? {
   }
 
   if not unit.is_counted() { return read_rest_of_measure(edit cursor, counted) }
-  size = size_before else if unit.kind == :containers { read_size(edit cursor) } else { none }
+  size = size_before
+    else if unit.kind == :containers { read_size_of_each(edit cursor) } else { none }
   if size is some(each) { sized(counted, each) } else { counted }
 }
 
@@ -75,18 +82,36 @@ fn read_size(edit cursor: Cursor) -> Amount? {
   size
 }
 
+// A size straight after a count is for each, unless it says otherwise.
+fn read_size_of_each(edit cursor: Cursor) -> Amount? {
+  var ahead = copy cursor
+  size = try read_size(edit ahead)
+  cursor_after = copy ahead
+  if ahead.skip(["/"]) and read_size(edit ahead) is none { ahead = cursor_after }
+  if ahead.peek() == "total" { return none }
+  cursor.at = ahead.at
+  size
+}
+
 // Reads the rest of "1 lb 4 oz", "1 cup plus 2 tbsp", "200 g / 7 oz" or "15 oz can".
-fn read_rest_of_measure(edit cursor: Cursor, first: Quantity) -> Quantity {
+fn read_rest_of_measure(edit cursor: Cursor, take first: Quantity) -> Quantity {
   var ahead = copy cursor
   is_restated = ahead.skip(["/"]) or ahead.peek() == "("
   is_added = not is_restated and ahead.skip(["plus", "and"])
   if read_size(edit ahead) is some(second) {
-    if is_restated { _ = read_size(edit ahead) }  // As in "500 g / 1 lb 2 oz".
+    third = if is_restated { read_size(edit ahead) } else { none }  // As in "500 g / 1 lb 2 oz".
+    is_each = cursor.words[cursor.at..ahead.at].has("each")
     cursor.at = ahead.at
-    is_smaller =
-      second.unit.step == first.most.unit.step and second.unit.steps < first.most.unit.steps
-    if not is_restated and second.unit.kind == first.most.unit.kind and (is_added or is_smaller) {
+    if not is_restated
+        and second.unit.kind == first.most.unit.kind
+        and (is_added or is_part_of(second, first.most)) {
       return Quantity { least: sum(first.least, second), most: sum(first.most, second) }
+    }
+
+    if not is_each {
+      first.also.push(
+        if third is some(rest) and is_part_of(rest, second) { sum(second, rest) } else { second }
+      )
     }
   }
 
@@ -96,6 +121,13 @@ fn read_rest_of_measure(edit cursor: Cursor, first: Quantity) -> Quantity {
   Quantity { ..first, package: Package { contents: first.most, container } }
 }
 
+// Whether the one is in a smaller unit of the other's family, as ounces are to pounds.
+fn is_part_of(part: Amount, amount: Amount) -> Bool {
+  part.unit.kind == amount.unit.kind
+    and part.unit.step == amount.unit.step
+    and part.unit.steps < amount.unit.steps
+}
+
 fn sum(first: Amount, second: Amount) -> Amount {
   unit = if first.unit.size() < second.unit.size() { first.unit } else { second.unit }
   Amount { parts: (first.size() + second.size()) / unit.size(), unit }
@@ -103,14 +135,58 @@ fn sum(first: Amount, second: Amount) -> Amount {
 
 // Finds the size in "1 can tomatoes (28 oz)". For several cans, it has to say "each".
 fn with_later_size(quantity: Quantity, rest: [Text]) -> Quantity {
-  is_clear = quantity.most.parts <= whole or rest.has("each")
-  if quantity.most.unit.kind != :containers or not is_clear { return quantity }
+  if not is_sized_later(quantity, rest) { return quantity }
   for at in 0..rest.size {
     var cursor = Cursor { words: rest, at }
     if read_size(edit cursor) is some(each) { return sized(quantity, each) }
   }
 
   quantity
+}
+
+fn is_sized_later(count: Quantity, rest: [Text]) -> Bool {
+  count.most.unit.kind == :containers and (count.most.parts <= whole or rest.has("each"))
+}
+
+// Finds the weights and volumes after an amount, which ends at `after`, and gives them as totals.
+fn later_sizes(count: Quantity, after: Cursor) -> List<Amount> {
+  var found = List<Amount>(), cursor = copy after
+  while cursor.at < cursor.words.size {
+    start = copy cursor.at
+    size = read_quantity(edit cursor) else {
+      cursor.at = start + 1
+      continue
+    }
+
+    // The rest of "2 tomatoes or 14 oz passata" is about another food.
+    is_named = cursor.peek() is not ("" | "each" | "total") and not is_punctuation(cursor.peek())
+    if is_named and cursor.words[start - 1] is "or" | "and" { break }
+    if size.most.unit.is_counted() { continue }
+
+    is_each = is_for_each(after, start, cursor) or is_sized_later(count, after.words[after.at..])
+    if not is_each or not size.is_believable() {
+      found.extend([size.least, size.most] + size.also)
+    } else if count.most.unit.is_counted() and is_believable(count.most) {
+      found.extend([size.least.times(count.least.parts), size.most.times(count.most.parts)])
+    }
+  }
+
+  found
+}
+
+// Whether the size from `start` to `end` says "each", or is straight after the number, as in
+// "4 (6-8 oz) fillets".
+fn is_for_each(count_end: Cursor, start: Size, end: Cursor) -> Bool {
+  before = end.words[count_end.at..start].filter(word => word is not ("(" | "about" | "weighing"))
+  next = if end.peek() == ")" { end.peek(1) } else { end.peek() }
+  if next == "total" { return false }
+
+  is_straight_after = unit_named(end.words[count_end.at - 1]) is none
+    and before.all(word => word is "-" | "to" or word.to_float() is not none)
+  is_straight_after
+    or next == "each"
+    or before.last() == "each"
+    or end.words[start..end.at].has("each")
 }
 
 fn sized(count: Quantity, each: Amount) -> Quantity {

@@ -1,11 +1,10 @@
 // Reads a pasted list of ingredients.
-import ../rules/amounts { Amount }
 import ./mentions { Mention, read_mentions }
-import ./quantities { is_believable, take_quantity, unit_named }
+import ./quantities { take_quantity, unit_named }
 import ./words { split }
 
 // An ingredient with no amount, such as salt to taste, only has to be in the house.
-pub data Ingredient { line: Size, mention: Mention, amount: Amount? }
+pub data Ingredient { line: Size, mention: Mention }
 
 // `unread` has the numbers of the lines that say something, but were left out of the plan.
 pub data Recipe { ingredients: List<Ingredient> = [], unread: List<Size> = [] }
@@ -16,14 +15,15 @@ pub fn read_recipe(text: Str) -> Recipe {
     words = without_label(split(written))
     if is_heading(words) { continue }
 
-    // For a range, such as 2-3 cloves, it's safer to plan for the most.
     found = read_mentions(with_count(words))
-      .map(mention => Ingredient { line, mention, amount: mention.quantity?.most })
-    if found.is_empty()
-        or found.any(it => it.amount is some(amount) and not is_believable(amount)) {
+    if found.is_empty() or found.any(it => it.quantity?.is_believable() == false) {
       recipe.unread.push(line)
     } else {
-      recipe.ingredients.append(found.filter(it => it.amount?.parts != 0))
+      recipe.ingredients.append(
+        found
+          .filter(it => it.quantity?.most.parts != 0)
+          .map(mention => Ingredient { line, mention })
+      )
     }
   }
 

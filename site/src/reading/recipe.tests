@@ -3,7 +3,7 @@ import ../rules/wording { describe }
 fn read(text: Str) -> Text {
   read_recipe(text).ingredients
     .map(it => {
-      amount = it.amount.map(describe) else "some"
+      amount = it.mention.quantity.map(quantity => describe(quantity.most)) else "some"
       "{amount} | {it.mention.food.name}"
     })
     .join("; ")

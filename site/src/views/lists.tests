@@ -20,6 +20,15 @@ test "the margin says how each ingredient was read, and whether it's at home" {
   expect tab.texts(css(".recipe .note"))[1] == "🥚 eggs 1½ have"
 }
 
+test "the margin gives a stated weight, or says that it's left out" {
+  tab = open_with(week_of("4 chicken breasts (1 lb)", [
+    "6 chicken thighs (about 3 lb)\n2 steaks (3 lb)",
+  ]))
+  expect tab.texts(css(".recipe .note"))
+    == ["🍗 chicken thighs 3 lb buy", "🥩 steak buy", "3 lb is left out"]
+  expect tab.texts(css(".kitchen .note")) == ["🍗 chicken breasts 1 lb by about Tue"]
+}
+
 test "the margin says how each thing in the kitchen was read" {
   tab = open_with(
     week_of(

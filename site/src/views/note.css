@@ -19,6 +19,11 @@
 :global(.margin:has(> :nth-child(3))) .food-icon { display: none; }
 .problem { color: var(--buy); font-style: italic; line-height: 1.1; white-space: normal; }
 
+/* A food and its warning share a row, so that the warning isn't scrolled out of sight. */
+:global(.margin):has(> .problem:nth-child(2):last-child) { flex-wrap: nowrap; }
+.note:first-child:has(+ .problem:last-child) { flex-shrink: 1; min-width: 0; }
+.problem:nth-child(2):last-child { flex: 1 0 3.25rem; }
+
 @media (max-width: 40rem) {
   .note :is(.muted, .food-icon) { display: none; }
 }

@@ -50,7 +50,10 @@ pub view RecipePad(night: Night, dinner: Dinner) {
     >
       view margin(line) {
         servings = state.servings.filter(it => it.want.night == night and it.want.line == line)
-        for i, serving in servings key i { <IngredientNote serving={serving}/> }
+        for i, serving in servings key i {
+          <IngredientNote serving={serving}/>
+          if serving.want.left_out is some(weight) { <ProblemNote text="{describe(weight)} is left out"/> }
+        }
         if state.inputs.recipes[night].unread.has(line) {
           <ProblemNote text="Can't read this, so it's left out"/>
         }

@@ -1,0 +1,46 @@
+// Settles a line that gives its amount twice, as "4 chicken breasts (1 lb)" does. That's done here
+// and not as it's read, since the person may have corrected the food or what a piece of it weighs.
+import ../reading/quantities { Quantity }
+import ../rules/amounts { Amount }
+import ../rules/measures { Measures }
+
+// It's safer for a recipe to plan for the most.
+pub fn most_meant(quantity: Quantity, measures: Measures) -> Amount {
+  var most = copy quantity.most
+  for weight in rival_weights(quantity, measures) {
+    if measures.measure(weight).size > measures.measure(most).size { most = weight }
+  }
+
+  most
+}
+
+// It's safer for the kitchen to count on the least.
+pub fn least_meant(sure: Amount, quantity: Quantity, measures: Measures) -> Amount {
+  var least = copy sure
+  for weight in rival_weights(quantity, measures) {
+    if measures.measure(weight).size < measures.measure(least).size { least = weight }
+  }
+
+  least
+}
+
+// A weight that a recipe states, and that its amount isn't known to cover.
+pub fn weight_left_out(quantity: Quantity, measures: Measures) -> Amount? {
+  planned = measures.measure(most_meant(quantity, measures))
+  weight = try weights_in(quantity).max_by(it => it.size())
+  is_covered = planned.basis == :gram and not falls_short(planned.size, weight.size())
+  if is_covered { none } else { weight }
+}
+
+fn rival_weights(quantity: Quantity, measures: Measures) -> List<Amount> {
+  count = quantity.most
+  is_weighed = count.unit.kind == :pieces and measures.measure(count).basis == :gram
+  if is_weighed { weights_in(quantity) } else { [] }
+}
+
+fn weights_in(quantity: Quantity) -> List<Amount> {
+  quantity.also.filter(size => size.unit.kind == :weight)
+}
+
+// Within a tenth, it's the same amount in other units, as in "1 lb (500 g)".
+fn falls_short(size: Size, of: Int) -> Bool { size < of - of / 10 }
