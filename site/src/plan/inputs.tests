@@ -151,3 +151,17 @@ test "a weight is set against the person's own weight for a piece, and is scaled
   expect (inputs.wants[0].amount, inputs.wants[0].left_out) == (Amount.whole(6, :pound), none)
   expect inputs.supplies[0].amount == Amount.whole(1, :pound)
 }
+
+test "what follows a plus is bought too" {
+  (kitchen, added) =
+    ("4 eggs\n1 cup flour", "4 large eggs plus 2 egg yolks\n2 tbsp olive oil + 1 tbsp butter")
+  bought: List<Text> = [
+    "butter: 1 box (1 lb)",
+    "eggs: 1 carton of 12",
+    "olive oil: 1 bottle (500 ml)",
+  ]
+  expect list_for(week_of(kitchen, ["{added}\n1 cup flour, plus 2 tbsp for dusting"])).sorted()
+    == (bought + ["flour: 1 bag (5 lb)"]).sorted()
+  expect list_for(week_of(kitchen, ["{added}\n1 cup flour, plus more for dusting"])).sorted()
+    == bought
+}
