@@ -1,3 +1,4 @@
+import ../rules/amounts { Amount, Unit }
 import ../rules/wording { describe }
 
 fn read(text: Str) -> Text {
@@ -62,3 +63,39 @@ test "headings are skipped, and a line that can't be read is reported" {
 }
 
 test "no text makes it panic" (text: Text) { _ = read(text) }
+
+type Count = Int where 1 <= it <= 9
+type Staple = flour | butter | rice | sumac
+type Measure = cup | tablespoon | ounce | stick
+data Term { count: Count, measure: Measure, food: Staple?, joiner: u8, purpose: u8 }
+
+fn pick(choices: [Str], choice: u8) -> Text { "{choices[Int(choice) % choices.size]}" }
+
+test "every amount after a plus is wanted, of its own food or else of the one before" (
+  first: Staple,
+  terms: List<Term>,
+) {
+  var line = "2 cups {first.name}", food = first
+  var expected = Map<(Text, Unit), Int>()
+  expected[(first.name, :cup)] = Amount.whole(2, :cup).size()
+  for term in terms.first_items(3) {
+    joiner = pick([" + ", " plus ", ", plus about ", " plus an extra "], term.joiner)
+
+    // With nothing after it, an amount would be half of a sum, as in "1 cup plus 2 tbsp flour".
+    bare = if term.food is none { " extra" } else { "" }
+    purpose = pick([bare, " for the pan", ", to serve", " more, if needed"], term.purpose)
+    line += "{joiner}{term.count} {term.measure.name}s {term.food?.name else ""}{purpose}"
+
+    food = term.food else food
+    unit = Unit.from_name(term.measure.name) else panic("no such unit")
+    expected.get_or_insert((food.name, unit.basis()), 0) += Amount.whole(term.count, unit).size()
+  }
+
+  var found = Map<(Text, Unit), Int>()
+  for ingredient in read_recipe(line).ingredients {
+    amount = ingredient.mention.quantity?.most else panic("no amount in {line}")
+    found.get_or_insert((ingredient.mention.food.name, amount.unit.basis()), 0) += amount.size()
+  }
+
+  expect found.size == expected.size and expected.all((key, size) => found.get(key) == size)
+}
