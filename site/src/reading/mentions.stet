@@ -71,7 +71,7 @@ fn read_mention(words: [Text]) -> Mention? {
 }
 
 // Drops whatever is in brackets, and the words that belong to an amount.
-fn without_asides(words: [Text]) -> List<Text> {
+pub fn without_asides(words: [Text]) -> List<Text> {
   var kept = List<Text>(), depth = 0
   for word in words {
     if word == "(" { depth += 1 }

@@ -8,7 +8,7 @@ const number_words: List<Str> = [
   "twelve",
 ]
 
-const vague_amounts: List<Str> = [
+pub const vague_amounts: List<Str> = [
   "few", "little", "bit", "lot", "pinch", "dash", "splash", "drizzle", "sprinkle", "knob", "dollop",
 ]
 

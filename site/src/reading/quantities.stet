@@ -99,19 +99,17 @@ fn read_rest_of_measure(edit cursor: Cursor, take first: Quantity) -> Quantity {
   is_restated = ahead.skip(["/"]) or ahead.peek() == "("
   is_added = not is_restated and ahead.skip(["plus", "and"])
   if read_size(edit ahead) is some(second) {
-    third = if is_restated { read_size(edit ahead) } else { none }  // As in "500 g / 1 lb 2 oz".
+    if is_added and second.unit.kind != first.most.unit.kind { return first }
+
+    third = if is_restated { read_end_of_size(edit ahead, second) } else { none }
     is_each = cursor.words[cursor.at..ahead.at].has("each")
     cursor.at = ahead.at
-    if not is_restated
-        and second.unit.kind == first.most.unit.kind
-        and (is_added or is_part_of(second, first.most)) {
+    if is_added or (not is_restated and is_part_of(second, first.most)) {
       return Quantity { least: sum(first.least, second), most: sum(first.most, second) }
     }
 
     if not is_each {
-      first.also.push(
-        if third is some(rest) and is_part_of(rest, second) { sum(second, rest) } else { second }
-      )
+      first.also.push(third.map(it => sum(second, it)) else second)
     }
   }
 
@@ -119,6 +117,15 @@ fn read_rest_of_measure(edit cursor: Cursor, take first: Quantity) -> Quantity {
   if container.kind != :containers or first.most.parts == 0 { return first }
   cursor.at += 1
   Quantity { ..first, package: Package { contents: first.most, container } }
+}
+
+// Reads the end of "500 g / 1 lb 2 oz" or "140 g (1 cup plus 2 tbsp)", which follows `start`.
+fn read_end_of_size(edit cursor: Cursor, start: Amount) -> Amount? {
+  var ahead = copy cursor
+  if ahead.words[ahead.at - 1] != ")" { ahead.skip(["plus"]) }
+  end = try read_size(edit ahead)
+  cursor.at = ahead.at
+  if is_part_of(end, start) { end } else { none }
 }
 
 // Whether the one is in a smaller unit of the other's family, as ounces are to pounds.

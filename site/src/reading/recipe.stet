@@ -1,5 +1,6 @@
 // Reads a pasted list of ingredients.
-import ./mentions { Mention, read_mentions }
+import ./additions { read_sum }
+import ./mentions { Mention }
 import ./quantities { take_quantity, unit_named }
 import ./words { split }
 
@@ -7,7 +8,12 @@ import ./words { split }
 pub data Ingredient { line: Size, mention: Mention }
 
 // `unread` has the numbers of the lines that say something, but were left out of the plan.
-pub data Recipe { ingredients: List<Ingredient> = [], unread: List<Size> = [] }
+// `left_out` has the words of a line that were, when the rest of it wasn't.
+pub data Recipe {
+  ingredients: List<Ingredient> = [],
+  unread: List<Size> = [],
+  left_out: Map<Size, Text> = Map(),
+}
 
 pub fn read_recipe(text: Str) -> Recipe {
   var recipe = Recipe {}
@@ -15,10 +21,12 @@ pub fn read_recipe(text: Str) -> Recipe {
     words = without_label(split(written))
     if is_heading(words) { continue }
 
-    found = read_mentions(with_count(words))
+    sum = read_sum(with_count(words))
+    found = sum.mentions
     if found.is_empty() or found.any(it => it.quantity?.is_believable() == false) {
       recipe.unread.push(line)
     } else {
+      if not sum.left_out.is_empty() { recipe.left_out[line] = sum.left_out.join(" ") }
       recipe.ingredients.append(
         found
           .filter(it => it.quantity?.most.parts != 0)

@@ -56,6 +56,39 @@ test "one line can name several foods" {
   expect read("1 and 1/2 cups half and half") == "1½ cups | half and half"
 }
 
+test "an amount after a plus is one more ingredient" {
+  for (line, expected) in [
+    ("4 eggs + 1 yolk", "4 | eggs; 1 | eggs"),
+    ("2 eggs plus another egg", "2 | eggs; 1 | eggs"),
+    ("1 cup flour (plus up to 1/4 cup for dusting)", "1 cup | flour; ¼ cup | flour"),
+    ("1 cup flour plus 2 to 3 tbsp, sifted", "1 cup | flour; 3 tbsp | flour"),
+    ("1 stick plus 2 tbsp butter", "1 stick | butter; 2 tbsp | butter"),
+    ("1 cup (125 g) plus 2 tbsp (16 g) flour", "1 cup | flour; 2 tbsp | flour"),
+    ("1 cup plus 1 oz flour", "1 cup | flour; 1 oz | flour"),
+    ("olive oil, 2 tbsp + 1 tbsp butter", "2 tbsp | olive oil; 1 tbsp | butter"),
+    ("1 cup brown sugar + 2 tbsp sugar", "1 cup | brown sugar; 2 tbsp | sugar"),
+    ("3 garlic cloves, plus 2 for the sauce", "3 cloves | garlic; 2 cloves | garlic"),
+    ("1 egg + 1 cup plus 2 tbsp milk", "1 | eggs; 18 tbsp | milk"),
+    ("zest + juice of 1 lemon", "1 | lemons"),
+  ] {
+    expect read(line) == expected and read_recipe(line).left_out.is_empty()
+  }
+}
+
+test "a plus that's part of one amount, or has none after it, adds nothing" {
+  for (line, expected) in [
+    ("1 cup plus 2 tbsp flour", "18 tbsp | flour"),
+    ("140 g (1 cup + 2 tbsp) flour", "140 g | flour"),
+    ("3/4 cup butter (1 stick + 4 tbsp)", "¾ cup | butter"),
+    ("1 cup flour, plus more for dusting 2 pans", "1 cup | flour"),
+    ("2 tbsp olive oil, plus a little more oil", "2 tbsp | olive oil"),
+    ("1 cup milk, plus an extra splash", "1 cup | milk"),
+    ("1 lb+ chicken thighs", "1 lb | chicken thighs"),
+  ] {
+    expect read(line) == expected and read_recipe(line).left_out.is_empty()
+  }
+}
+
 test "headings are skipped, and a line that can't be read is reported" {
   recipe = read_recipe("Ingredients\nServes 4\n\nFor the sauce:\n2 cups\n500 kg rice\n1 egg")
   expect recipe.unread == [4, 5]

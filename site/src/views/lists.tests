@@ -29,6 +29,12 @@ test "the margin gives a stated weight, or says that it's left out" {
   expect tab.texts(css(".kitchen .note")) == ["🍗 chicken breasts 1 lb by about Tue"]
 }
 
+test "the margin has each food of a sum, and names one that has no amount" {
+  tab = open_with(week_of("1 stick butter", ["2 tbsp olive oil + 1 tbsp butter\n1 egg + salt"]))
+  expect tab.texts(css(".recipe .note"))
+    == ["🫒 olive oil buy", "🧈 butter have", "🥚 eggs buy", "“salt” is left out"]
+}
+
 test "the margin says how each thing in the kitchen was read" {
   tab = open_with(
     week_of(

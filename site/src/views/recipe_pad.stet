@@ -54,6 +54,9 @@ pub view RecipePad(night: Night, dinner: Dinner) {
           <IngredientNote serving={serving}/>
           if serving.want.left_out is some(weight) { <ProblemNote text="{describe(weight)} is left out"/> }
         }
+        if state.inputs.recipes[night].left_out.get(line) is some(words) {
+          <ProblemNote text="“{words}” is left out"/>
+        }
         if state.inputs.recipes[night].unread.has(line) {
           <ProblemNote text="Can't read this, so it's left out"/>
         }
