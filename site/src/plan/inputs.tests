@@ -165,3 +165,22 @@ test "what follows a plus is bought too" {
   expect list_for(week_of(kitchen, ["{added}\n1 cup flour, plus more for dusting"])).sorted()
     == bought
 }
+
+fn asked(week: Week) -> List<Text> {
+  questions(accounts_of(week)).map(it => "{describe(it.enough)} {it.supply.food.name}")
+}
+
+test "a part-used bag is asked about, and isn't counted until then" {
+  line = each("a bag of rice, not much left", "1 bag rice, running low", "a bag of rice (half)")
+  week = week_of(line, ["4 cups rice"])
+  expect list_for(week) == ["rice: 1 bag (2 lb)"] and asked(week) == ["4 cups rice"]
+}
+
+test "a number or a remark makes an amount unknown, and a harmless word doesn't" {
+  doubtful = week_of("a carton of eggs (4)\n1 quart milk, opened", ["6 eggs\n4 cups milk"])
+  expect list_for(doubtful) == ["eggs: 1 carton of 12", "milk: 1 carton (½ gallon)"]
+  expect asked(doubtful) == ["6 eggs", "4 cups milk"]
+
+  sure = week_of("6 eggs left\n1 quart milk, unopened", ["6 eggs\n4 cups milk"])
+  expect list_for(sure).is_empty() and asked(sure).is_empty()
+}
