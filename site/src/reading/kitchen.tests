@@ -187,3 +187,76 @@ test "food is frozen only if it says so, or is in the block under a freezer head
     expect item.is_frozen == (row is :frozen_food or (row is :food and end_in_freezer(rows[..at])))
   }
 }
+
+type Letter = Int where 0 <= it < 26
+type Remark = made_up(List<Letter>) | number(Days) | usual(u8)
+
+const sure_entries: List<Str> = [
+  "a bag of rice",
+  "1 quart milk",
+  "6 large eggs",
+  "2 (15 oz) cans black beans",
+  "salsa, half a jar",
+  "1 lb bone-in, skin-on chicken thighs",
+  "1 gallon 2% milk",
+  "3 garlic cloves",
+  "200 g sumac",
+  "1 carton low-sodium chicken broth",
+  "4 salmon fillets (1 lb total)",
+  "8 tortillas (6-inch)",
+]
+
+fn with_harmless(entry: u8, harmless: [u8]) -> Text {
+  endings: List<Str> = [
+    ", unopened", " (in the fridge)", ", use by Friday", ", bought yesterday", " - still sealed",
+    ", frozen", " (organic)", ", top shelf",
+  ]
+
+  pick(sure_entries, entry) + harmless.first_items(3).map(it => pick(endings, it)).join("")
+}
+
+test "dates, places and harmless words leave an amount as it was" (entry: u8, harmless: List<u8>) {
+  plain = read_kitchen(pick(sure_entries, entry), calendar).items[0].amount
+  expect plain is not none
+  expect read_kitchen(with_harmless(entry, harmless), calendar).items[0].amount == plain
+}
+
+test "any other remark or number makes an amount unknown" (
+  entry: u8,
+  harmless: List<u8>,
+  remark: Remark,
+  place: u8,
+) {
+  usual: List<Str> = [
+    "half",
+    "1/4",
+    "25%",
+    "opened",
+    "opened Friday",
+    "used yesterday",
+    "low",
+    "getting low",
+    "some left",
+    "not full",
+    "a little left",
+    "nearly finished",
+    "half drunk",
+    "2 broken",
+    "1 cup left",
+    "or less",
+    "bottom of the bag",
+    "kids had some",
+    "Costco, running low",
+  ]
+
+  words = match remark {
+    :made_up(letters) => "zz" + letters.first_items(8).map(it => "{Char(u8(97 + it))}").join("")
+    :number(count) => "{count + 1}"
+    :usual(choice) => pick(usual, choice)
+  }
+
+  // After a comma, a word that's made up can't be told from a food's name.
+  is_bracketed = remark is :made_up(_) or place % 2 == 0
+  line = with_harmless(entry, harmless) + if is_bracketed { " ({words})" } else { ", {words}" }
+  expect read_kitchen(line, calendar).items[0].amount is none
+}
