@@ -6,11 +6,11 @@ import ../foods/substitutes { replacement_amount }
 import ../reading/kitchen { Item, Kitchen, read_kitchen }
 import ../reading/mentions { Mention }
 import ../reading/recipe { Recipe, read_recipe }
+import ../reading/weighing { least_meant, most_meant, weight_left_out }
 import ../reading/words { split }
 import ../rules/amounts { Amount }
 import ../rules/ledger { Day, no_date }
 import ../rules/measures { Package }
-import ./weighing { least_meant, most_meant, weight_left_out }
 import ./week { Night, Week, swap_key }
 
 // One ingredient of one dinner. It has no amount if it's only "to taste". `left_out` is a weight

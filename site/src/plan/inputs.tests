@@ -184,3 +184,10 @@ test "a number or a remark makes an amount unknown, and a harmless word doesn't"
   sure = week_of("6 eggs left\n1 quart milk, unopened", ["6 eggs\n4 cups milk"])
   expect list_for(sure).is_empty() and asked(sure).is_empty()
 }
+
+test "a second size makes an amount unknown only if it says that there's less" {
+  kitchen =
+    "1 quart milk (1 cup)\n1 quart milk (946 ml)\n2 bags rice (1 lb)\n2 cans chickpeas (15 oz)"
+  expect read_week(week_of(kitchen, [])).supplies.map(it => it.amount.map(describe) else "?")
+    == ["?", "1 quart", "?", "2 cans"]
+}

@@ -1,6 +1,6 @@
 // Reads a recipe's line that may add one thing to another, as "2 tbsp oil + 1 tbsp butter" does.
 import ../foods/pairing { core, known_food, telling_words }
-import ./mentions { Mention, read_mentions, without_asides }
+import ./mentions { Mention, read_mentions, without_brackets }
 import ./numbers { vague_amounts }
 import ./quantities { take_quantity, unit_named }
 import ./words { split }
@@ -94,7 +94,7 @@ fn more_of(mention: Mention, term: [Text]) -> Mention {
 // The words of a term that could name a food.
 fn name_of(term: [Text]) -> List<Text> {
   rest = take_quantity(term[..purpose_at(term)]).1
-  telling_words(without_asides(rest)).filter(word => {
+  telling_words(without_brackets(rest)).filter(word => {
     is_filler =
       lead_words.has(word) or vague_amounts.has(word) or word is "some" | "reserved" | "or"
     not is_filler and unit_named(word) is none

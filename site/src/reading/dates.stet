@@ -33,7 +33,7 @@ const months: List<Str> = [
   "november", "december",
 ]
 
-const lead_words: List<Str> = ["use", "used", "best", "sell", "good", "eat", "keeps", "goes"]
+const lead_words: List<Str> = ["use", "best", "sell", "good", "eat", "keeps", "goes"]
 
 const deadline_words: List<Str> = [
   "by", "before", "until", "till", "til", "thru", "through", "exp", "expires", "expiry", "expiring",
@@ -46,15 +46,19 @@ const deadline_phrases: List<List<Text>> = [
   ["go", "bad"],
   ["go", "off"],
   ["good", "for"],
+  ["used", "by"],
 ]
 
 // Returns the line's dates, and the words that are left without them.
 pub fn take_dates(words: [Text], calendar: Calendar) -> (Dates, List<Text>) {
   var cursor = Cursor { words }, dates = Dates {}, rest = List<Text>()
   while cursor.at < words.size {
+    word = words[cursor.at]
     if not read_dating(edit cursor, calendar, edit dates) {
-      rest.push(words[cursor.at])
+      rest.push(word)
       cursor.at += 1
+    } else if word == "opened" {
+      rest.push(word)  // "Opened Tuesday" is about the amount too.
     }
   }
 

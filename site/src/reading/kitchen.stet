@@ -2,9 +2,13 @@
 import ../foods/food { Food }
 import ../rules/amounts { Amount, whole }
 import ./dates { Calendar, Dates, take_dates }
-import ./mentions { Mention, read_mentions }
+import ./mentions { Mention, read_mentions, without_brackets }
 import ./places { is_place, names_other_place }
-import ./quantities { Quantity, is_believable, take_quantity }
+import ./quantities { Quantity, take_quantity }
+import ./remarks {
+  has_remark, is_doubtful_heading, is_more_than_a_name, is_only_a_state, without_chatter,
+}
+import ./weighing { least_meant }
 import ./words { is_punctuation, split }
 
 // `amount` is none if the list doesn't say how much there is. `key` stays the same when other
@@ -24,40 +28,24 @@ pub type Problem = no_food | too_much | bad_date | all_gone
 pub data Kitchen { items: List<Item> = [], left_out: List<(Size, Problem)> = [] }
 
 // One food's share of a line, with its `dates` taken out of its `words`. `asides` has the words
-// of the entries after it that could be remarks on it.
-data Entry { words: List<Text>, dates: Dates, asides: List<Text> = [] }
-
-// After any of these, a number is too doubtful to shop by.
-const doubts: List<Str> = [
-  "maybe", "perhaps", "almost", "nearly", "under", "than", "think", "empty", "used", "gone",
-  "eaten", "most",
-]
-
-// These say that a container isn't a usual, full one.
-const part_used: List<Str> = ["open", "opened", "started", "partial", "small"]
-
-const chatter: List<Str> = [
-  "some", "few", "little", "bit", "lot", "lots", "plenty", "left", "remaining", "running", "not",
-  "much", "sure", "how", "i", "we", "have", "still", "only", "just", "full", "ish", "mostly",
-  "unopened", "several", "is", "there's", "it", "soon", "use", "up", "needs", "using", "should",
-  "must", "be", "freeze", "eat", "cook", "going", "bad", "defrosted",
-]
+// of the entries after it that could be remarks on it, and `is_doubted` if one of them is.
+data Entry { words: List<Text>, dates: Dates, asides: List<Text> = [], is_doubted: Bool = false }
 
 pub fn read_kitchen(text: Str, calendar: Calendar) -> Kitchen {
-  var kitchen = Kitchen {}, is_under_freezer = false, has_foods = false
+  var kitchen = Kitchen {}, heading = List<Text>(), has_foods = false
   for line, written in text.lines() {
     var words = split(written)
-    if words.is_empty() and has_foods { is_under_freezer = false }
-    if take_heading(edit words, calendar) is some(heading) {
-      (is_under_freezer, has_foods) = (places.freezes(heading), false)
+    if words.is_empty() and has_foods { heading = [] }
+    if take_heading(edit words, calendar) is some(next) {
+      (heading, has_foods) = (next, false)
     } else if names_other_place(words.first_items(1))
         or (names_other_place(words) and could_be_aside(words)) {
       // "Fridge - milk" and "Garage fridge" are read as foods, but may well be headings.
-      is_under_freezer = false
+      heading = []
     }
 
     for entry in entries(words, calendar) {
-      kitchen.add(entry, line, is_under_freezer)
+      kitchen.add(entry, line, heading)
       has_foods = true
     }
   }
@@ -89,10 +77,13 @@ fn entries(line: [Text], calendar: Calendar) -> List<Entry> {
   // A brand can't be told from a food that the page doesn't know. So it's listed as one, but what's
   // said of it goes for the food before it too.
   for at in reverse 1..found.size {
-    if could_be_aside(found[at].words) {
-      found[at - 1].dates = found[at - 1].dates.with_earlier(found[at].dates)
-      found[at - 1].asides = [","] + found[at].words + found[at].asides
-    }
+    aside = copy found[at]
+    if not could_be_aside(aside.words) { continue }
+    names = read_mentions(without_chatter(aside.words)).map(it => it.name)
+    edit before = found[at - 1]
+    before.dates = before.dates.with_earlier(aside.dates)
+    before.asides = [","] + aside.words + aside.asides
+    before.is_doubted = aside.is_doubted or is_more_than_a_name(aside.words, names)
   }
 
   found
@@ -100,7 +91,7 @@ fn entries(line: [Text], calendar: Calendar) -> List<Entry> {
 
 // Only the words that began the entry count, so the "8 oz" of "Daisy, 8 oz" doesn't make it a food.
 fn could_be_aside(words: [Text]) -> Bool {
-  first = words[..words.find(",") else words.size]
+  first = without_brackets(words[..words.find(",") else words.size])
   read_mentions(without_chatter(first)).all(it => it.quantity is none and not it.food.is_known())
 }
 
@@ -115,7 +106,8 @@ fn split_at_foods(words: [Text], calendar: Calendar) -> List<List<Text>> {
     part = words[start..at]
     start = at + 1
     if edit found.last() is some(last)
-        and not (names_food(part, calendar) and names_food(last, calendar)) {
+        and (foods_in(part, calendar).all(it => is_only_a_state(it.name))
+          or not names_food(last, calendar)) {
       last.push(",")
       last.extend(part)
     } else if not part.all(is_punctuation) {
@@ -127,41 +119,37 @@ fn split_at_foods(words: [Text], calendar: Calendar) -> List<List<Text>> {
 }
 
 fn names_food(words: [Text], calendar: Calendar) -> Bool {
+  not foods_in(words, calendar).is_empty()
+}
+
+fn foods_in(words: [Text], calendar: Calendar) -> List<Mention> {
   (dates, rest) = take_dates(words, calendar)
 
   // What follows "use by" is a date, even if it can't be read.
-  if dates.is_unreadable and words.first() != rest.first() { return false }
-  not read_mentions(without_chatter(rest)).is_empty()
+  if dates.is_unreadable and words.first() != rest.first() { return [] }
+  read_mentions(without_chatter(rest))
 }
 
-fn without_chatter(words: [Text]) -> List<Text> {
-  var kept = List<Text>()
-  for word in words {
-    is_chatter = [chatter, doubts, part_used].any(list => list.has(word))
-      or is_place(word)
-      or word is "no" | "none" | "out"
-
-    // The "a" of "a few" isn't a one.
-    if is_chatter and word is "few" | "little" | "bit" | "lot" and kept.last() == "a" { kept.pop() }
-    if not is_chatter or word == "frozen" { kept.push(word) }
-  }
-
-  kept
-}
-
-fn Kitchen.add(edit self, entry: Entry, line: Size, is_under_freezer: Bool) {
-  Entry { words, dates, asides } = entry
-  is_frozen = places.is_frozen(words, asides, is_under_freezer)
+fn Kitchen.add(edit self, entry: Entry, line: Size, heading: [Text]) {
+  Entry { words, dates, asides, is_doubted } = entry
+  is_frozen = places.is_frozen(words, asides, places.freezes(heading))
   mentions = read_mentions(without_chatter(words) + if is_frozen { ["frozen"] } else { [] })
   if problem_with(words, dates, mentions) is some(problem) {
     return @left_out.push((line, problem))
   }
 
+  names = mentions.map(it => it.name)
+  is_sure = not (is_doubted or is_doubtful_heading(heading) or has_remark(words, names))
   for mention in mentions {
     said = words.filter(word => not is_punctuation(word)).join(" ")
     wording = "{mention.food.id}: {said} {dates.use_by else 0} {is_frozen} #"
     key = "{wording}{@items.count(item => item.key.starts_with(wording))}"
-    amount = sure_amount(mention.quantity, mention.food, words)
+    amount = if is_sure and mention.quantity is some(given) {
+      some(least_of(given, mention.food, words))
+    } else {
+      none
+    }
+
     @items.push(Item { key, line, mention, amount, dates, is_frozen })
   }
 }
@@ -182,21 +170,15 @@ fn problem_with(words: [Text], dates: Dates, mentions: [Mention]) -> Problem? {
 pub fn read_amount(text: Str, food: Food) -> Amount? {
   words = split(text)
   if words == ["none"] { return Amount.whole(0, :piece) }
-  amount = try sure_amount(take_quantity(words).0, food, words)
-  if is_believable(amount) { amount } else { none }
+  quantity = try take_quantity(words).0
+  names = read_mentions(words).filter(it => it.food.id == food.id).map(it => it.name) + [food.name]
+  if not quantity.is_believable() or has_remark(words, [names.join(" ")]) { return none }
+  least_meant(least_of(quantity, food, words), quantity, food.measures)
 }
 
 // For a range, such as 2-3 carrots, it's safer to count on the least.
-fn sure_amount(given: Quantity?, food: Food, words: [Text]) -> Amount? {
-  quantity = try given
+fn least_of(quantity: Quantity, food: Food, words: [Text]) -> Amount {
   amount = quantity.least
-  is_packed = amount.unit.kind == :containers or quantity.package is not none
-  is_part_used = is_packed and words.any(word => part_used.has(word)) and not words.has("half")
-  if is_part_used or words.any(word => doubts.has(word)) { return none }
-
-  // In "12 eggs, 4 left", the first number is only what there once was.
-  has_second = take_quantity(take_quantity(words).1).0 is not none
-  if has_second and words.any(word => word is "left" | "remaining" | "full") { return none }
 
   // "Milk, half full" is half a carton, since milk doesn't come in pieces.
   measures = food.measures

@@ -1,4 +1,5 @@
 import time { Date }
+import ../foods/catalog
 import ../rules/wording { describe }
 
 const calendar = Calendar { today: Date { year: 2027, month: 1, day: 10 } }
@@ -50,8 +51,36 @@ test "a doubtful amount is taken as unknown" {
     "2 lb bag of rice, half used",
     "1 bag rice, 1/4 left",
     "rice - 3/4 gone",
+    "1 bag rice low",
+    "1 bag rice, in use",
+    "1 bag rice, small amount",
+    "a small bag of rice",
+    "<1 lb rice",
   ] {
     expect read(line) == "? | rice"
+  }
+}
+
+test "a second amount that's what is left makes the first unknown" {
+  expect read("4 chicken breasts left (1 lb)") == "4 | chicken breasts"
+  expect read("chicken breasts, 4 left (1 lb)") == "? | chicken breasts"
+  expect read("200 g sumac, only 1 tsp") == "? | sumac"
+}
+
+test "a remark is about its own food, unless that could be an aside" {
+  expect read("6 eggs, some tahini, 2 limes, opened") == "6 | eggs; ? | tahini; ? | limes"
+  expect read("6 eggs and some milk") == "6 | eggs; ? | milk"
+  expect read("1 bag rice, Lundberg, running low") == "? | rice; ? | lundberg"
+  expect read("Running low:\n1 jar salsa\n\n1 bag rice") == "? | salsa; 1 bag | rice"
+}
+
+test "a typed answer is held to the same rules" {
+  thighs = catalog.with_id("chicken thighs") else panic("no thighs")
+  for (typed, expected) in [
+    ("about 1 lb left", "1 lb"), ("4 boneless chicken thighs", "4"), ("4 thighs (8 oz)", "8 oz"),
+    ("1 package, opened", "?"), ("1 package (half)", "?"), ("1 lb (4 oz)", "?"),
+  ] {
+    expect (read_amount(typed, thighs).map(describe) else "?") == expected
   }
 }
 

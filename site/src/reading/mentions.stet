@@ -64,14 +64,14 @@ fn list_parts(words: [Text]) -> List<List<Text>> {
 
 fn read_mention(words: [Text]) -> Mention? {
   (quantity, rest) = take_quantity(words)
-  name = name_in(without_asides(rest))
+  name = name_in(without_brackets(rest))
   if with_unit_from_name(name, quantity) is some(mention) { return mention }
   food = try food_as_packed(name, quantity?.package?.container else quantity?.most.unit)
   Mention { name: telling_words(name).join(" "), food, quantity }
 }
 
 // Drops whatever is in brackets, and the words that belong to an amount.
-pub fn without_asides(words: [Text]) -> List<Text> {
+pub fn without_brackets(words: [Text]) -> List<Text> {
   var kept = List<Text>(), depth = 0
   for word in words {
     if word == "(" { depth += 1 }

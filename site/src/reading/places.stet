@@ -8,7 +8,7 @@ const other_places: List<Str> = [
 ]
 
 // These can be in or around the freezer, as in "freezer drawer", or somewhere else.
-const spots: List<Str> = ["drawer", "shelf", "door", "crisper", "garage", "basement", "cellar"]
+pub const spots: List<Str> = ["drawer", "shelf", "door", "crisper", "garage", "basement", "cellar"]
 
 pub fn is_place(word: Str) -> Bool { freezer_words.has(word) or other_places.has(word) }
 

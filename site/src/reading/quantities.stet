@@ -41,7 +41,7 @@ pub fn is_believable(amount: Amount) -> Bool {
   amount.parts <= limit * whole / amount.unit.size()
 }
 
-fn read_quantity(edit cursor: Cursor) -> Quantity? {
+pub fn read_quantity(edit cursor: Cursor) -> Quantity? {
   cursor.skip(["x"])
   least = try read_number(edit cursor)
   most = read_upper_end(edit cursor) else least

@@ -19,6 +19,7 @@ const respellings: List<(Str, Str)> = [
   ("&", " and "),
   ("+", " plus "),
   ("?", " maybe "),
+  ("<", " less "),
   (";", ","),
   ("[", "("),
   ("]", ")"),

@@ -21,6 +21,15 @@ test "saying that there's enough takes a food off the list, until it's taken bac
   expect tab.texts(css(".decided span")) == ["Rice: none left"]
 }
 
+test "a part-used bag is on the list until its question is answered" {
+  tab = open_with(week_of("a bag of rice, not much left", ["4 cups rice"]))
+  expect tab.texts(css(".note")) == ["🍚 rice 4 cups check", "🍚 rice"]
+  go_to(tab, "Shop")
+  expect shopping_rows(tab) == ["🍚 Rice 4 cups for Mon check first 1 bag (2 lb)"]
+  tab.click("At least 4 cups of rice")
+  expect shopping_rows(tab).is_empty()
+}
+
 test "a typed amount is counted, and one that can't be is refused with a reason" {
   tab = open_with(week_of("some rice", ["6 cups rice"]))
   go_to(tab, "Shop")

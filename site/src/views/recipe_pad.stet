@@ -52,7 +52,9 @@ pub view RecipePad(night: Night, dinner: Dinner) {
         servings = state.servings.filter(it => it.want.night == night and it.want.line == line)
         for i, serving in servings key i {
           <IngredientNote serving={serving}/>
-          if serving.want.left_out is some(weight) { <ProblemNote text="{describe(weight)} is left out"/> }
+          if serving.want.left_out is some(weight) {
+            <ProblemNote text="{describe(weight)} is left out"/>
+          }
         }
         if state.inputs.recipes[night].left_out.get(line) is some(words) {
           <ProblemNote text="“{words}” is left out"/>

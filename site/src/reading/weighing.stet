@@ -1,8 +1,8 @@
-// Settles a line that gives its amount twice, as "4 chicken breasts (1 lb)" does. That's done here
-// and not as it's read, since the person may have corrected the food or what a piece of it weighs.
-import ../reading/quantities { Quantity }
-import ../rules/amounts { Amount }
+// Settles a line that gives its amount twice, as "4 chicken breasts (1 lb)" does. It takes the
+// food's measures apart, since the person may have corrected the food or what a piece of it weighs.
+import ../rules/amounts { Amount, whole }
 import ../rules/measures { Measures }
+import ./quantities { Quantity }
 
 // It's safer for a recipe to plan for the most.
 pub fn most_meant(quantity: Quantity, measures: Measures) -> Amount {
@@ -14,14 +14,24 @@ pub fn most_meant(quantity: Quantity, measures: Measures) -> Amount {
   most
 }
 
-// It's safer for the kitchen to count on the least.
-pub fn least_meant(sure: Amount, quantity: Quantity, measures: Measures) -> Amount {
+// It's safer for the kitchen to count on the least. This is none if some other size says that
+// there's less than that, as in "1 quart milk (1 cup)".
+pub fn least_meant(sure: Amount, quantity: Quantity, measures: Measures) -> Amount? {
   var least = copy sure
   for weight in rival_weights(quantity, measures) {
     if measures.measure(weight).size < measures.measure(least).size { least = weight }
   }
 
-  least
+  counted = measures.measure(least)
+  is_contradicted = quantity.also.any(size => {
+    // The size of "2 cans beans (15 oz)" may well be for each.
+    stated = measures.measure(
+      if sure.unit.kind == :containers { size.times(max(whole, sure.parts)) } else { size }
+    )
+    stated.basis == counted.basis and falls_short(stated.size, counted.size)
+  })
+
+  if is_contradicted { none } else { least }
 }
 
 // A weight that a recipe states, and that its amount isn't known to cover.
