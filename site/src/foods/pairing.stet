@@ -14,9 +14,10 @@ const descriptors = Set.of(split("""
   freshly frozen garnish good grated halved handful in inch jumbo knob large leaf lean less
   light lightly loosely low lukewarm mashed mature maybe medium melted mild minced more my of on
   optional organic our packed peeled piece pinch pitted plus pressed quality quartered range raw
-  reduced rinsed ripe room rough roughly salted seeded sharp shredded sifted size sized skin
-  skinless sliced small sodium softened splash sprinkle squeezed temperature thawed the thick
-  thickly thin thinly thumb torn total trimmed uncooked unsalted warm washed wedge whole x zest zested juiced
+  reduced reserved rinsed ripe room rough roughly salted seeded sharp shredded sifted size sized
+  skin skinless sliced small sodium softened splash sprinkle squeezed temperature thawed the thick
+  thickly thin thinly thumb torn total trimmed uncooked unsalted warm washed wedge weighing whole x
+  zest zested juiced
   """))
 
 // A name of a known food. It applies to a wording that has the same core, and its descriptors too.

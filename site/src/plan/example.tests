@@ -24,7 +24,8 @@ const vocabulary: List<Str> = [
   "0", "1", "1/2", "0.0001", "999", "99999", "half", "a", "x", "(", ")", ",", "-", ":", "and", "or",
   "\n", "\n", "cups", "gallons", "kg", "can", "bag", "cloves", "each", "rice", "garlic", "mince",
   "ground pork", "sumac", "ground sumac", "water", "by", "Tue", "1/14/9999", "bought",
-  "9999 days ago", "Freezer",
+  "9999 days ago", "Freezer", "+", "for", "total", "good for", "weeks", "opened", "Daisy", "Fridge",
+  "eggs", "oz", "dozen", "/",
 ]
 
 fn jumble(picks: [u8]) -> Text {

@@ -79,6 +79,8 @@ table Pieces | words: Str               | grams: Int {
 table Weighing | before: Str           | after: Str     | is_each: Bool {
   brackets     | " ("                  | ")"            | false
   about        | " (about "            | " total)"      | false
+  bare         | " "                   | ""             | false
+  weighing     | " weighing "          | " each"        | true
   comma        | ", "                  | ""             | false
   trimmed      | ", trimmed (roughly " | " total), raw" | false
   each_inside  | " ("                  | " each)"       | true

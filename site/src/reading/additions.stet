@@ -95,8 +95,7 @@ fn more_of(mention: Mention, term: [Text]) -> Mention {
 fn name_of(term: [Text]) -> List<Text> {
   rest = take_quantity(term[..purpose_at(term)]).1
   telling_words(without_brackets(rest)).filter(word => {
-    is_filler =
-      lead_words.has(word) or vague_amounts.has(word) or word is "some" | "reserved" | "or"
+    is_filler = lead_words.has(word) or vague_amounts.has(word) or word is "some" | "or"
     not is_filler and unit_named(word) is none
   })
 }

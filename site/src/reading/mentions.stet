@@ -2,7 +2,7 @@
 import ../foods/food { Food }
 import ../foods/pairing { core, food_named, known_food, telling_words }
 import ../rules/amounts { Amount, Unit }
-import ./quantities { Quantity, take_quantity, unit_named }
+import ./quantities { Quantity, take_quantity, unit_named, without_sizes }
 import ./words { split }
 
 // `name` is what the line itself calls the food, such as "scallions".
@@ -64,7 +64,7 @@ fn list_parts(words: [Text]) -> List<List<Text>> {
 
 fn read_mention(words: [Text]) -> Mention? {
   (quantity, rest) = take_quantity(words)
-  name = name_in(without_brackets(rest))
+  name = without_sizes(name_in(without_brackets(rest)))
   if with_unit_from_name(name, quantity) is some(mention) { return mention }
   food = try food_as_packed(name, quantity?.package?.container else quantity?.most.unit)
   Mention { name: telling_words(name).join(" "), food, quantity }

@@ -10,6 +10,7 @@ const number_words: List<Str> = [
 
 pub const vague_amounts: List<Str> = [
   "few", "little", "bit", "lot", "pinch", "dash", "splash", "drizzle", "sprinkle", "knob", "dollop",
+  "tad", "touch",
 ]
 
 // The cursor only moves if there's a number.

@@ -35,13 +35,27 @@ pub fn take_quantity(words: [Text]) -> (Quantity?, List<Text>) {
   (none, words.list())
 }
 
+// Drops each weight, volume and length.
+pub fn without_sizes(words: [Text]) -> List<Text> {
+  var cursor = Cursor { words }, kept = List<Text>()
+  while cursor.at < words.size {
+    start = copy cursor.at
+    unit = read_quantity(edit cursor)?.most.unit
+    if unit is none { cursor.at = start + 1 }
+    is_size = unit is some(it) and (it == :inch or not it.is_counted())
+    if not is_size { kept.extend(words[start..cursor.at]) }
+  }
+
+  kept
+}
+
 // Nobody has more than 100 kg, 100 liters or 1,000 pieces of anything, so that's a slip.
 pub fn is_believable(amount: Amount) -> Bool {
   limit = if amount.unit.is_counted() { 1000 } else { 100_000_000 }
   amount.parts <= limit * whole / amount.unit.size()
 }
 
-pub fn read_quantity(edit cursor: Cursor) -> Quantity? {
+fn read_quantity(edit cursor: Cursor) -> Quantity? {
   cursor.skip(["x"])
   least = try read_number(edit cursor)
   most = read_upper_end(edit cursor) else least

@@ -69,6 +69,7 @@ test "an amount after a plus is one more ingredient" {
     ("1 cup brown sugar + 2 tbsp sugar", "1 cup | brown sugar; 2 tbsp | sugar"),
     ("3 garlic cloves, plus 2 for the sauce", "3 cloves | garlic; 2 cloves | garlic"),
     ("1 egg + 1 cup plus 2 tbsp milk", "1 | eggs; 18 tbsp | milk"),
+    ("1 lb pasta, plus 1 cup reserved pasta water", "1 lb | pasta; 1 cup | water"),
     ("zest + juice of 1 lemon", "1 | lemons"),
   ] {
     expect read(line) == expected and read_recipe(line).left_out.is_empty()
@@ -83,6 +84,7 @@ test "a plus that's part of one amount, or has none after it, adds nothing" {
     ("1 cup flour, plus more for dusting 2 pans", "1 cup | flour"),
     ("2 tbsp olive oil, plus a little more oil", "2 tbsp | olive oil"),
     ("1 cup milk, plus an extra splash", "1 cup | milk"),
+    ("1 tsp salt, plus a tad more", "1 tsp | salt"),
     ("1 lb+ chicken thighs", "1 lb | chicken thighs"),
   ] {
     expect read(line) == expected and read_recipe(line).left_out.is_empty()

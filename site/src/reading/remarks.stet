@@ -3,7 +3,7 @@
 import ../foods/pairing { core, telling_words }
 import ./numbers { fraction, vague_amounts }
 import ./places { is_place, spots }
-import ./quantities { read_quantity, take_quantity, unit_named }
+import ./quantities { take_quantity, unit_named, without_sizes }
 import ./words { Cursor, is_punctuation, split }
 
 // README.md lists these.
@@ -91,7 +91,7 @@ fn has_remark_on_one(words: [Text], name: [Text]) -> Bool {
   is_packed = quantity?.package is not none or words.any(word => is_container(word))
   (is_packed and words.has("small"))
     or says_what_is_left(words)
-    or has_other_word(without_sizes(rest), name)
+    or has_other_word(without_sizes(rest).filter(word => not is_container(word)), name)
 }
 
 // In "2 lb rice, 1 cup left", the first amount is only what there once was.
@@ -108,23 +108,6 @@ fn says_what_is_left(words: [Text]) -> Bool {
   }
 
   false
-}
-
-// Drops each weight, volume and length, and the container that a food is in.
-fn without_sizes(words: [Text]) -> List<Text> {
-  var cursor = Cursor { words }, kept = List<Text>()
-  while cursor.at < words.size {
-    start = copy cursor.at
-    if read_quantity(edit cursor) is some(quantity) {
-      is_size = not quantity.most.unit.is_counted() or quantity.most.unit == :inch
-      if not is_size { kept.extend(words[start..cursor.at]) }
-    } else {
-      cursor.at = start + 1
-      if not is_container(words[start]) { kept.push(words[start]) }
-    }
-  }
-
-  kept
 }
 
 fn has_other_word(words: [Text], name: [Text]) -> Bool {
