@@ -14,6 +14,8 @@ const lead_words: List<Str> = [
 ]
 
 pub fn read_sum(words: [Text]) -> Sum {
+  if not words.has("plus") { return Sum { mentions: read_mentions(words), left_out: [] } }
+
   var terms = List<List<Text>>(), joined = List<Text>()
   for part in words.split_where(word => word == "plus") {
     if terms.is_empty() {

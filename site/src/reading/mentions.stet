@@ -21,9 +21,14 @@ const clause_ends: List<Str> = [
 
 // Most lines name one food, but "salt and pepper" names two.
 pub fn read_mentions(words: [Text]) -> List<Mention> {
-  var parts = list_parts(words).filter_map(part => read_mention(part))
-  is_list = parts.count(part => part.food.is_known()) >= 2 and not words.has("or")
-  if not is_list {
+  could_be_list = words.any(word => word is "," | "and") and not words.has("or")
+  var parts = if could_be_list {
+    list_parts(words).filter_map(part => read_mention(part))
+  } else {
+    []
+  }
+
+  if parts.count(part => part.food.is_known()) < 2 {
     return if read_mention(words) is some(only) { [only] } else { [] }
   }
 
