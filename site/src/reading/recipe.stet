@@ -8,7 +8,7 @@ import ./words { split }
 pub data Ingredient { line: Size, mention: Mention }
 
 // `unread` has the numbers of the lines that say something, but were left out of the plan.
-// `left_out` has the words of a line that were, when the rest of it wasn't.
+// `left_out` has, by its line, the name of a food that was added with no amount.
 pub data Recipe {
   ingredients: List<Ingredient> = [],
   unread: List<Size> = [],

@@ -63,14 +63,14 @@ pub fn is_doubtful_heading(heading: [Text]) -> Bool {
 
 // `names` are those of the foods that the entry lists. Its dates have been taken out.
 pub fn has_remark(entry: [Text], names: [Text]) -> Bool {
-  name = stems_of(names)
-  if names.size <= 1 { return has_remark_on_one(entry, name) }
+  stems = stems_of(names)
+  if names.size <= 1 { return has_remark_on_one(entry, stems) }
   entry.split_where(word => word == "and").any(part => {
-    has_name = part.any(word => is_in_name(word, name))
+    has_name = part.any(word => is_in_name(word, stems))
     if has_name {
-      has_remark_on_one(without_vague_start(part), name)
+      has_remark_on_one(without_vague_start(part), stems)
     } else {
-      has_other_word(part, name)
+      has_other_word(part, stems)
     }
   })
 }
@@ -81,17 +81,17 @@ pub fn is_more_than_a_name(aside: [Text], names: [Text]) -> Bool {
   has_other_word(without_vague_start(aside), stems_of(names))
 }
 
-fn has_remark_on_one(words: [Text], name: [Text]) -> Bool {
+fn has_remark_on_one(words: [Text], stems: [Text]) -> Bool {
   (quantity, rest) = take_quantity(words)
 
   // In "eggs, 4 left (1 lb)", the amount would be misread once the chatter has gone.
   if quantity is not none and quantity != take_quantity(without_chatter(words)).0 { return true }
 
-  // These say that a container isn't a usual one.
+  // A small bag isn't the usual one, whose size is known.
   is_packed = quantity?.package is not none or words.any(word => is_container(word))
   (is_packed and words.has("small"))
     or says_what_is_left(words)
-    or has_other_word(without_sizes(rest).filter(word => not is_container(word)), name)
+    or has_other_word(without_sizes(rest).filter(word => not is_container(word)), stems)
 }
 
 // In "2 lb rice, 1 cup left", the first amount is only what there once was.
@@ -110,16 +110,16 @@ fn says_what_is_left(words: [Text]) -> Bool {
   false
 }
 
-fn has_other_word(words: [Text], name: [Text]) -> Bool {
+fn has_other_word(words: [Text], stems: [Text]) -> Bool {
   // A name runs on to the end of its clause, as in "salmon fillets".
-  last = words.find_last_where(word => is_in_name(word, name)) else -1
+  last = words.find_last_where(word => is_in_name(word, stems)) else -1
   end = last + 1 + (words[last + 1..].find_where(word => is_punctuation(word)) else words.size)
 
   var cursor = Cursor { words }
   while cursor.at < words.size {
     if harmless_phrases.any(phrase => cursor.skip_phrase(phrase)) { continue }
     word = words[cursor.at]
-    is_name = is_in_name(word, name)
+    is_name = is_in_name(word, stems)
       or (cursor.at < last and is_grade(word))
       or (last >= 0 and cursor.at < end and describes_food(word))
     if not (is_name or is_harmless(word)) { return true }

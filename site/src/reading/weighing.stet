@@ -1,5 +1,5 @@
-// Settles a line that gives its amount twice, as "4 chicken breasts (1 lb)" does. It takes the
-// food's measures apart, since the person may have corrected the food or what a piece of it weighs.
+// Settles a line that gives its amount twice, as "4 chicken breasts (1 lb)" does. The caller gives
+// the measures, since the person may have corrected the food or what a piece of it weighs.
 import ../rules/amounts { Amount, whole }
 import ../rules/measures { Measures }
 import ./quantities { Quantity }
