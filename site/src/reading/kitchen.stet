@@ -27,9 +27,15 @@ pub type Problem = no_food | too_much | bad_date | all_gone
 // `left_out` says why something on a line isn't counted.
 pub data Kitchen { items: List<Item> = [], left_out: List<(Size, Problem)> = [] }
 
-// One food's share of a line, with its `dates` taken out of its `words`. `asides` has the words
-// of the entries after it that could be remarks on it, and `is_doubted` if one of them is.
-data Entry { words: List<Text>, dates: Dates, asides: List<Text> = [], is_doubted: Bool = false }
+// One food's share of a line, with its `dates` taken out of its `words`. `is_elsewhere` is for one
+// that names a place other than the freezer, and `is_doubted` for one with a remark in an aside.
+data Entry {
+  words: List<Text>,
+  dates: Dates,
+  is_thawed: Bool,
+  is_elsewhere: Bool,
+  is_doubted: Bool = false,
+}
 
 pub fn read_kitchen(text: Str, calendar: Calendar) -> Kitchen {
   var kitchen = Kitchen {}, heading = List<Text>(), has_foods = false
@@ -71,7 +77,12 @@ fn entries(line: [Text], calendar: Calendar) -> List<Entry> {
   groups = split_at_foods(line, calendar)
   var found = groups.map(group => {
     (dates, words) = take_dates(group, calendar)
-    Entry { words, dates }
+    Entry {
+      words,
+      dates,
+      is_thawed: places.is_thawed(words),
+      is_elsewhere: names_other_place(words),
+    }
   })
 
   // A brand can't be told from a food that the page doesn't know. So it's listed as one, but what's
@@ -82,7 +93,8 @@ fn entries(line: [Text], calendar: Calendar) -> List<Entry> {
     names = read_mentions(without_chatter(aside.words)).map(it => it.name)
     edit before = found[at - 1]
     before.dates = before.dates.with_earlier(aside.dates)
-    before.asides = [","] + aside.words + aside.asides
+    before.is_thawed = before.is_thawed or aside.is_thawed
+    before.is_elsewhere = before.is_elsewhere or aside.is_elsewhere
     before.is_doubted = aside.is_doubted or is_more_than_a_name(aside.words, names)
   }
 
@@ -131,8 +143,9 @@ fn foods_in(words: [Text], calendar: Calendar) -> List<Mention> {
 }
 
 fn Kitchen.add(edit self, entry: Entry, line: Size, heading: [Text]) {
-  Entry { words, dates, asides, is_doubted } = entry
-  is_frozen = places.is_frozen(words, asides, places.freezes(heading))
+  Entry { words, dates, is_thawed, is_elsewhere, is_doubted } = entry
+  is_in_freezer = (places.freezes(heading) or words.has("freezer")) and not is_elsewhere
+  is_frozen = (is_in_freezer or words.has("frozen")) and not is_thawed
   mentions = read_mentions(without_chatter(words) + if is_frozen { ["frozen"] } else { [] })
   if problem_with(words, dates, mentions) is some(problem) {
     return @left_out.push((line, problem))

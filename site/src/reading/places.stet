@@ -1,4 +1,4 @@
-// Tells from a heading, and from an entry's own words, whether food is in the freezer.
+// What a heading, or an entry's own words, say about where food is.
 
 const freezer_words: List<Str> = ["freezer", "frozen"]
 
@@ -25,17 +25,10 @@ pub fn freezes(heading: [Text]) -> Bool {
     and not (has_other_side or names_other_place(heading) or is_thawed(heading))
 }
 
-// The `asides` that follow an entry can take it out of the freezer, but can't put it there.
-pub fn is_frozen(entry: [Text], asides: [Text], is_under_freezer: Bool) -> Bool {
-  all = entry + asides
-  is_in_freezer = (is_under_freezer or entry.has("freezer")) and not names_other_place(all)
-  (is_in_freezer or entry.has("frozen")) and not is_thawed(all)
-}
-
 fn names_freezer(words: [Text]) -> Bool { words.any(word => freezer_words.has(word)) }
 
 // That includes "never frozen" and "out of the freezer".
-fn is_thawed(words: [Text]) -> Bool {
+pub fn is_thawed(words: [Text]) -> Bool {
   var is_denied = false
   for word in words {
     if word is "thawed" | "thawing" | "defrosted" | "defrosting" { return true }
