@@ -1,6 +1,8 @@
 import time { Date }
 import ../reading/dates { Calendar }
+import ../rules/wording { describe }
 import ./account { Account, settle }
+import ./holdings { holdings, spoiling }
 import ./inputs { read_week }
 import ./shopping { shopping_list }
 import ./week { Week }
@@ -24,6 +26,14 @@ pub fn list_for(week: Week) -> List<Text> {
   shopping_list(accounts_of(week)).map(it => {
     later = it.day - week.day_of(0)
     "{it.food.name}: {it.describe()}{if later > 0 { " on day {later}" } else { "" }}"
+  })
+}
+
+// Each thing that will spoil, with its date in days from Sunday.
+pub fn spoils(week: Week) -> List<Text> {
+  spoiling(holdings(accounts_of(week)), week.last_day()).map(it => {
+    amount = if it.is_open { "some" } else { describe(it.left) }
+    "{amount} {it.food.name} on day {it.fresh_until - week.day_of(0)}"
   })
 }
 

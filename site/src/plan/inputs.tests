@@ -2,19 +2,10 @@
 import ../rules/amounts { Unit, whole }
 import ../rules/measures { Measures }
 import ../rules/wording { describe }
-import ./helpers { accounts_of, list_for, on_friday, week_of }
-import ./holdings { holdings, spoiling }
+import ./helpers { accounts_of, list_for, on_friday, spoils, week_of }
 import ./questions { questions }
 import ./reminders { reminders }
 import ./servings { servings }
-
-// Each thing that will spoil, with its date in days from Sunday.
-fn spoils(week: Week) -> List<Text> {
-  spoiling(holdings(accounts_of(week)), week.last_day()).map(it => {
-    amount = if it.is_open { "some" } else { describe(it.left) }
-    "{amount} {it.food.name} on day {it.fresh_until - week.day_of(0)}"
-  })
-}
 
 test "a brand doesn't take a food's date" {
   week = week_of("1 tub sour cream, Daisy, exp Feb 20", ["", "1/2 cup sour cream"])
