@@ -1,5 +1,8 @@
 // What the plan makes of a line that gives both a count and a weight.
-import ./helpers { list_for, spoils, week_of }
+import ../foods/catalog
+import ../rules/amounts { Amount }
+import ./helpers { accounts_of, list_for, spoils, week_of }
+import ./shopping { shopping_list }
 
 test "one chicken is bought to roast one, and nothing spoils" {
   week = week_of("", [
@@ -19,4 +22,46 @@ test bought {
   "4 salmon fillets (6 oz)"             => "salmon: 2 packages (12 oz each)"
   "14 scallions (8 oz)"                 => "green onions: 3 bunches"
   "2 lb onions"                         => "onions: 7"
+}
+
+type Count = Int where 1 <= it <= 9
+type Ounces = Int where 1 <= it <= 200
+
+type Wording =
+  | brackets
+  | comma
+  | each_after
+  | range_after
+  | each_before
+  | range_before
+  | total_before
+
+// `pieces` is what's counted, such as "leeks" or "heads cabbage".
+fn Wording.line(self, count: Count, pieces: Str, ounces: Ounces) -> Text {
+  match self {
+    :brackets => "{count} large {pieces} (about {ounces} oz)"
+    :comma => "{count} {pieces}, {ounces} oz"
+    :each_after => "{count} {pieces} ({ounces} oz each)"
+    :range_after => "{count} {pieces} ({ounces} to {ounces + 4} ounces)"
+    :each_before => "{count} ({ounces}-ounce) {pieces}"
+    :range_before => "{count} ({ounces}- to {ounces + 4}-ounce) {pieces}"
+    :total_before => "{count} ({ounces} oz total) {pieces}"
+  }
+}
+
+test "whatever is sold singly is bought by its count, whatever its weight" (
+  count: Count,
+  ounces: Ounces,
+  wording: Wording,
+) {
+  for entry in catalog.entries {
+    sold = entry.food.measures.package else continue
+    unit = sold.contents.unit
+    if sold.container is not none or not unit.is_counted() or unit == :inch { continue }
+
+    pieces = if unit == :piece { entry.food.name } else { "{unit.many} {entry.food.name}" }
+    list = shopping_list(accounts_of(week_of("", [wording.line(count, pieces, ounces)])))
+    expect list.map(it => (it.food.id, it.count, it.short))
+      == [(entry.food.id, count, some(Amount.whole(count, unit)))]
+  }
 }
