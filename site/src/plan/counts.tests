@@ -1,7 +1,9 @@
 // What the plan makes of a line that gives both a count and a weight.
 import ../foods/catalog
-import ../rules/amounts { Amount }
+import ../rules/amounts { Amount, Unit }
+import ../rules/measures { Measures, Package }
 import ./helpers { accounts_of, list_for, spoils, week_of }
+import ./inputs { read_week }
 import ./shopping { shopping_list }
 
 test "one chicken is bought to roast one, and nothing spoils" {
@@ -22,6 +24,19 @@ test bought {
   "4 salmon fillets (6 oz)"             => "salmon: 2 packages (12 oz each)"
   "14 scallions (8 oz)"                 => "green onions: 3 bunches"
   "2 lb onions"                         => "onions: 7"
+}
+
+test "it's the person's own package that says whether a food is sold singly" {
+  var week = week_of("", ["2 onions (1 lb)\n4 chicken breasts (3 lb)"])
+  week.measures["onions"] = sold_as("onions", Amount.whole(8, :ounce), :bag)
+  week.measures["chicken breasts"] = sold_as("chicken breasts", Amount.whole(1, :piece), none)
+  expect list_for(week) == ["onions: 2 bags (8 oz each)", "chicken breasts: 4"]
+  expect read_week(week).wants[0].amount == Amount.whole(1, :pound)
+}
+
+fn sold_as(id: Str, contents: Amount, container: Unit?) -> Measures {
+  food = catalog.with_id(id) else panic("no such food")
+  Measures { ..food.measures, package: Package { contents, container } }
 }
 
 type Count = Int where 1 <= it <= 9

@@ -64,7 +64,7 @@ table Pieces | words: Str               | grams: Int {
   salmon     | "salmon fillets"         | 170
   bacon      | "slices of bacon"        | 28
   garlic     | "garlic cloves"          | 5
-  broccoli   | "large heads broccoli"   | 400
+  scallions  | "large scallions"        | 15
 }
 
 table Weighing | before: Str           | after: Str     | is_each: Bool {
@@ -129,6 +129,16 @@ test wanted {
   "1 lb (500 g) ground beef"                        => "1 lb ground beef"
   "2 lb salmon (8 oz each)"                         => "2 lb salmon"
   "half a can of tomatoes (28 oz)"                  => "14 oz canned tomatoes"
+  "2 large leeks (1 lb)"                            => "2 leeks, without 1 lb"
+  "2 (8 oz) leeks"                                  => "2 leeks, without 16 oz"
+  "1 whole chicken (4 lb)"                          => "1 whole chicken"
+  "2 (1 lb) broccoli heads"                         => "2 heads broccoli, without 2 lb"
+  "2 (1 lb) broccoli bags"                          => "2 lb broccoli"
+  "1 (2 lb) bag onions"                             => "2 lb onions"
+  "1 package leeks (1 lb)"                          => "1 lb leeks"
+  "1 (1 lb) loaf French bread"                      => "1 loaf baguettes, without 1 lb"
+  "4 celery stalks (1 lb)"                          => "1 lb celery"
+  "1 piece ginger (2 oz)"                           => "2 oz ginger"
   "2 steaks (3 lb)"                                 => "2 steak, without 3 lb"
   "2 bags spinach (1 lb)"                           => "2 bags spinach, without 1 lb"
   "2 cups (10 oz) spinach"                          => "2 cups spinach, without 10 oz"

@@ -86,10 +86,7 @@ fn more_of(mention: Mention, term: [Text]) -> Mention {
 
   // In "3 cloves garlic, plus 2 for the sauce", the 2 are cloves too.
   unit = mention.quantity?.package?.container else mention.quantity?.most.unit else :piece
-  if edit quantity is some(it) and it.most.unit == :piece and unit.is_counted() {
-    (it.least.unit, it.most.unit) = (unit, unit)
-  }
-
+  if unit.is_counted() { quantity = quantity.map(it => it.counted_in(unit)) }
   Mention { ..mention, quantity }
 }
 

@@ -1,7 +1,7 @@
 // Reads the foods and amounts out of one line, whether it's from a recipe or from the kitchen.
 import ../foods/food { Food }
 import ../foods/pairing { core, food_named, known_food, telling_words }
-import ../rules/amounts { Amount, Unit }
+import ../rules/amounts { Unit }
 import ./quantities { Quantity, take_quantity, unit_named, without_sizes }
 import ./words { split }
 
@@ -116,15 +116,7 @@ fn with_unit_from_name(name: [Text], quantity: Quantity?) -> Mention? {
   is_unit = unit.kind == :containers or at == 0 or food.measures.weights.has(unit)
   if not is_unit { return none }
 
-  counted = match quantity {
-    some(it) if it.most.unit == :piece => Quantity {
-      ..it,
-      least: Amount { ..it.least, unit },
-      most: Amount { ..it.most, unit },
-    }
-    else => copy quantity
-  }
-
+  counted = quantity.map(it => it.counted_in(unit))
   Mention { name: telling_words(rest).join(" "), food, quantity: counted }
 }
 

@@ -6,8 +6,28 @@ import ./words { Cursor, is_punctuation }
 
 // `least` and `most` differ for a range. `package` is the container's size, if the line gives it.
 // `also` has each other weight or volume that the line gives for the food, with both ends of a
-// range.
-pub data Quantity { least: Amount, most: Amount, package: Package? = none, also: List<Amount> = [] }
+// range. `count` is for an amount that's a weight, if the line counts the food too, as
+// "2 (8 oz) onions" does.
+pub data Quantity {
+  least: Amount,
+  most: Amount,
+  package: Package? = none,
+  also: List<Amount> = [],
+  count: Count? = none,
+}
+
+pub data Count { least: Amount, most: Amount }
+
+// A bare number is read as pieces, until some other word says what it counts.
+pub fn Quantity.counted_in(self, unit: Unit) -> Quantity {
+  var counted = copy self
+  if @most.unit == :piece { (counted.least.unit, counted.most.unit) = (unit, unit) }
+  if edit counted.count is some(count) and count.most.unit == :piece {
+    (count.least.unit, count.most.unit) = (unit, unit)
+  }
+
+  counted
+}
 
 pub fn Quantity.is_believable(self) -> Bool { is_believable(@most) and @also.all(is_believable) }
 
@@ -218,6 +238,11 @@ fn sized(count: Quantity, each: Amount) -> Quantity {
     most: each.times(count.most.parts),
     package: if container.kind == :containers {
       Package { contents: each, container }
+    } else {
+      none
+    },
+    count: if each.unit.kind == :weight {
+      Count { least: count.least, most: count.most }
     } else {
       none
     },

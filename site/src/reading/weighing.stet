@@ -4,8 +4,11 @@ import ../rules/amounts { Amount, whole }
 import ../rules/measures { Measures }
 import ./quantities { Quantity }
 
-// It's safer for a recipe to plan for the most.
+// A recipe takes its count of what's sold singly. Otherwise it's safer to plan for the most.
 pub fn most_meant(quantity: Quantity, measures: Measures) -> Amount {
+  count = quantity.count?.most else quantity.most
+  if measures.is_sold_singly(count.unit) { return count }
+
   var most = copy quantity.most
   for weight in rival_weights(quantity, measures) {
     if measures.measure(weight).size > measures.measure(most).size { most = weight }
@@ -49,7 +52,7 @@ fn rival_weights(quantity: Quantity, measures: Measures) -> List<Amount> {
 }
 
 fn weights_in(quantity: Quantity) -> List<Amount> {
-  quantity.also.filter(size => size.unit.kind == :weight)
+  ([quantity.most] + quantity.also).filter(size => size.unit.kind == :weight)
 }
 
 // Within a tenth, it's the same amount in other units, as in "1 lb (500 g)".

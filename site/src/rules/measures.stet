@@ -60,7 +60,19 @@ pub fn Measures.measure(self, amount: Amount) -> Measured {
   convert(amount, @weights)
 }
 
-// The other way round: how many of `unit` make up `size`, rounded up to the next part.
+// Whether the shop sells these one at a time, as it does onions, heads and bunches. What weighs no
+// more than half of one, as a clove or a scallion does, is only a part of it.
+pub fn Measures.is_sold_singly(self, unit: Unit) -> Bool {
+  Package { contents, container } = @package else return false
+  is_loose = container is none and contents.unit.kind == :pieces and contents.parts == amounts.whole
+
+  // A loaf is the one container that's the food itself.
+  if not is_loose or (unit.kind != :pieces and unit != :loaf) { return false }
+  (one, sold) = (unit_size(unit, @weights), unit_size(contents.unit, @weights))
+  one.basis == sold.basis and one.size > sold.size / 2
+}
+
+// The reverse of `measure`: how many of `unit` make up `size`, rounded up to the next part.
 pub fn Measures.express(self, size: Size, unit: Unit) -> Amount {
   one = @measure(Amount.whole(1, unit)).size
   parts = size / one * amounts.whole + (size % one * amounts.whole).ceil_div(one)
