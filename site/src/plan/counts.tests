@@ -26,6 +26,29 @@ test bought {
   "2 lb onions"                         => "onions: 7"
 }
 
+// Each purchase's count, and the weights beside it.
+fn weighed(kitchen: Str, dinners: [Str]) -> Text {
+  shopping_list(accounts_of(week_of(kitchen, dinners)))
+    .map(it => "{it.count}: {it.describe_weights() else "no weight"}")
+    .join("; ")
+}
+
+test "each recipe's weight is given, and says how many it's for unless that's just what's bought" {
+  expect weighed("", ["1 (4-pound) whole chicken", "1 whole chicken (4 to 5 lb)"])
+    == "2: 4 lb + 5 lb"
+  expect weighed("", ["2 leeks (1 lb)", "3 leeks"]) == "5: 1 lb for 2"
+  expect weighed("1 leek", ["2 leeks (1 lb)", "1 leek"]) == "2: 1 lb for 2"
+  expect weighed("1 leek", ["2 leeks (1 lb)", "1 leek (200 g)"]) == "2: 1 lb for 2, 200 g for 1"
+  expect weighed("2 leeks", ["2 leeks (1 lb)", "1 leek"]) == "1: no weight"
+  expect weighed("", ["1/2 head cabbage (1 lb)"]) == "1: 1 lb for ½ head"
+  expect weighed("", ["1 avocado (6 oz)", "", "", "", "1 avocado (8 oz)"]) == "1: 6 oz; 1: 8 oz"
+}
+
+test "no weight is beside what isn't bought by its count" {
+  line = each("2 lb onions", "6 chicken thighs (3 lb)", "2 potatoes (1 oz)", "2 cups onions (1 lb)")
+  expect weighed("", [line]).ends_with("no weight")
+}
+
 test "it's the person's own package that says whether a food is sold singly" {
   var week = week_of("", ["2 onions (1 lb)\n4 chicken breasts (3 lb)"])
   week.measures["onions"] = sold_as("onions", Amount.whole(8, :ounce), :bag)

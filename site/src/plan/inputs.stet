@@ -5,24 +5,39 @@ import ../foods/pairing { food_named }
 import ../foods/substitutes { replacement_amount }
 import ../reading/kitchen { Item, Kitchen, read_kitchen }
 import ../reading/mentions { Mention }
-import ../reading/recipe { Recipe, read_recipe }
-import ../reading/weighing { least_meant, most_meant, weight_left_out }
+import ../reading/recipe { Ingredient, Recipe, read_recipe }
+import ../reading/weighing { least_meant, most_meant, weight_left_out, weight_of_count }
 import ../reading/words { split }
 import ../rules/amounts { Amount }
 import ../rules/ledger { Day, no_date }
 import ../rules/measures { Package }
-import ./week { Night, Week, swap_key }
+import ./week { Batch, Night, Week, swap_key }
 
-// One ingredient of one dinner. It has no amount if it's only "to taste". `left_out` is a weight
-// that the recipe states, if the amount may not cover it.
+// One ingredient of one dinner. It has no amount if it's only "to taste". If the amount is a count
+// that was taken as it stands, `weight` is what the recipe says that it all weighs. `left_out` is a
+// weight as the recipe states it, if the amount may not cover it.
 pub data Want {
   night: Night,
   line: Size,
   mention: Mention,
   food: Food,
-  amount: Amount?,
-  left_out: Amount?,
+  batch: Batch,
+  amount: Amount? = none,
+  weight: Amount? = none,
+  left_out: Amount? = none,
   replaces: Food? = none,
+}
+
+// How much a line takes depends on how its food is sold, and on what a piece of it weighs.
+pub fn Want.read_as(self, food: Food) -> Want {
+  quantity = @mention.quantity else return Want { ..self, food }
+  Want {
+    ..self,
+    food,
+    amount: most_meant(quantity, food.measures).times(@batch.parts),
+    weight: weight_of_count(quantity, food.measures).map(it => it.times(@batch.parts)),
+    left_out: weight_left_out(quantity, food.measures),
+  }
 }
 
 // A stand-in is never replaced in its turn.
@@ -73,20 +88,9 @@ pub fn read_week(week: Week) -> Inputs {
   var wants = List<Want>()
   for night, dinner in week.dinners {
     for ingredient in recipes[night].ingredients {
-      food = as_sold(meant_by(ingredient.mention, week), stated, week)
-      quantity = ingredient.mention.quantity
-      want = Want {
-        night,
-        line: ingredient.line,
-        mention: ingredient.mention,
-        food,
-        amount: quantity.map(it => most_meant(it, food.measures).times(dinner.batch.parts)),
-        left_out: if quantity is some(given) {
-          weight_left_out(given, food.measures)
-        } else {
-          none
-        },
-      }
+      Ingredient { line, mention } = ingredient
+      written = Want { night, line, mention, food: mention.food, batch: dinner.batch }
+      want = written.read_as(as_sold(meant_by(mention, week), stated, week))
 
       stand_in = week.swaps.get(swap_key(dinner, want.food)).map(id => catalog.with_id(id))
       swapped = if stand_in is some(some(other)) {

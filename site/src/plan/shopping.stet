@@ -8,7 +8,8 @@ import ./account { Account }
 import ./week { Night }
 
 // `short` is how much of it the dinners take, which is none if they only take a pinch. With no
-// `package`, the count is of packages that hold at least that much.
+// `package`, the count is of packages that hold at least that much. `weights` has what the recipes
+// say that their counts of it weigh.
 pub data Purchase {
   food: Food,
   day: Day,
@@ -16,7 +17,11 @@ pub data Purchase {
   package: Package?,
   short: Amount?,
   nights: List<Night>,
+  weights: List<StatedWeight>,
 }
+
+// `count` is how many the weight is for. It's none if the weights are for just what's bought.
+pub data StatedWeight { weight: Amount, count: Amount? }
 
 // A tick is kept under this, so it's lost if there turns out to be more to buy.
 pub fn Purchase.key(self) -> Text {
@@ -42,7 +47,20 @@ pub fn purchases(account: Account) -> List<Purchase> {
       package: account.package,
       short: if short == 0 { none } else { account.amount(short) },
       nights: account.nights_of(draws),
+      weights: stated_weights(Set.of(measured.map(draw => draw.need)).keys(), count, account),
     }
+  })
+}
+
+// The kitchen may give some of what a recipe weighs, and another recipe may give no weight.
+fn stated_weights(needs: [Size], packages: Int, account: Account) -> List<StatedWeight> {
+  ledger = account.ledger
+  wants = needs.map(need => account.wants[need])
+  is_whole_purchase = wants.all(want => want.weight is not none)
+    and needs.sum(need => Int(ledger.needs[need].size)) == packages * ledger.shop.package
+  wants.filter_map(want => StatedWeight {
+    weight: try want.weight,
+    count: if is_whole_purchase { none } else { want.amount },
   })
 }
 
@@ -85,4 +103,16 @@ pub fn Purchase.describe(self) -> Text {
   size = wording.describe(package.contents)
   if package.contents.unit == :piece { return "{count} of {size}" }
   if @count == 1 { "{count} ({size})" } else { "{count} ({size} each)" }
+}
+
+// Gives "4 lb", "1 lb in all", "4 lb + 5 lb" for two recipes, or "1 lb for 2".
+pub fn Purchase.describe_weights(self) -> Text? {
+  if @weights.is_empty() { return none }
+  each = @weights.map(it => {
+    weight = wording.describe(it.weight)
+    if it.count is some(count) { return "{weight} for {wording.describe(count)}" }
+    if @count > 1 and @weights.size == 1 { "{weight} in all" } else { weight }
+  })
+
+  each.join(if @weights[0].count is none { " + " } else { ", " })
 }

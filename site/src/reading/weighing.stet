@@ -1,6 +1,6 @@
 // Settles a line that gives its amount twice, as "4 chicken breasts (1 lb)" does. The caller gives
 // the measures, since the person may have corrected the food or what a piece of it weighs.
-import ../rules/amounts { Amount, whole }
+import ../rules/amounts { Amount, Unit, whole }
 import ../rules/measures { Measures }
 import ./quantities { Quantity }
 
@@ -35,6 +35,17 @@ pub fn least_meant(sure: Amount, quantity: Quantity, measures: Measures) -> Amou
   })
 
   if is_contradicted { none } else { least }
+}
+
+// Whether a count in this unit stands, whatever weight a recipe gives for it.
+pub fn is_count_taken(unit: Unit, measures: Measures) -> Bool {
+  measures.is_sold_singly(unit) or (unit.kind == :pieces and not measures.weights.has(unit))
+}
+
+// The weight that a recipe gives for a count that's taken, by which to pick the right size.
+pub fn weight_of_count(quantity: Quantity, measures: Measures) -> Amount? {
+  if not is_count_taken(most_meant(quantity, measures).unit, measures) { return none }
+  weights_in(quantity).max_by(it => it.size())
 }
 
 // A weight that a recipe states, and that its amount isn't known to cover.

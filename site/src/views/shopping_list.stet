@@ -84,6 +84,7 @@ view Row(purchase: Purchase) {
       <span class="what">
         <b>{capitalized(purchase.food.name)}</b>
         " "
+        if purchase.describe_weights() is some(weights) { <span>"({weights})"</span> " " }
         <small>"{purchase.short.map(it => roughly(it)) else "a little"} for {nights}"</small>
         if state.is_in_question(purchase.food) { " " <span class="tag part">"check first"</span> }
       </span>
@@ -105,7 +106,11 @@ action copy_list() {
   skip if running
 
   lines = sections().map((heading, purchases) => {
-    rows = purchases.map(it => "- {capitalized(it.food.name)}: {it.describe()}")
+    rows = purchases.map(it => {
+      weights = it.describe_weights().map(text => " ({text})") else ""
+      "- {capitalized(it.food.name)}: {it.describe()}{weights}"
+    })
+
     "{heading}\n{rows.join("\n")}"
   })
 

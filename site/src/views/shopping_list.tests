@@ -28,6 +28,31 @@ test "the list has whole packages by aisle, and says what they're for" {
     == "Fruit and vegetables\n- Onions: 2\n\nDry goods\n- Rice: 2 bags (2 lb each)\n\nBuy fresh on Friday\n- Avocados: 1"
 }
 
+test "a recipe's weight is beside what it counts" {
+  tab = open_with(week_of("", [
+    "1 whole chicken (4 lb)\n2 large leeks (1 lb)\n1 large head cauliflower (about 2 1/2 lb)",
+  ]))
+  go_to(tab, "Shop")
+  expect shopping_rows(tab) == [
+    "🥦 Cauliflower (2½ lb) 1 head for Mon 1 head",
+    "🌱 Leeks (1 lb in all) 2 for Mon 2",
+    "🍗 Whole chicken (4 lb) 1 for Mon 1",
+  ]
+}
+
+test "a doubled dinner doubles the weights, and they're copied too" {
+  var week = week_of("", ["1 pork tenderloin (1 1/2 lb)\n2 steaks (3 lb)"])
+  week.dinners[1].batch = :double
+  tab = open_with(week)
+  go_to(tab, "Shop")
+  expect shopping_rows(tab)
+    == ["🍖 Pork tenderloin (3 lb in all) 2 for Mon 2", "🥩 Steak (6 lb in all) 4 for Mon 4"]
+
+  tab.click("Copy")
+  expect tab.copied()
+    == "Meat and fish\n- Pork tenderloin: 2 (3 lb in all)\n- Steak: 4 (6 lb in all)"
+}
+
 test "a tick outlasts a reload, but not a rise in how much to buy" {
   tab = open_with(week_of("", ["1 onion\n1 egg"]))
   go_to(tab, "Shop")
