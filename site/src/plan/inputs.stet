@@ -6,7 +6,9 @@ import ../foods/substitutes { replacement_amount }
 import ../reading/kitchen { Item, Kitchen, read_kitchen }
 import ../reading/mentions { Mention }
 import ../reading/recipe { Ingredient, Recipe, read_recipe }
-import ../reading/weighing { least_meant, most_meant, weight_left_out, weight_of_count }
+import ../reading/weighing {
+  is_count_taken, is_more, least_meant, most_meant, weight_left_out, weight_of_count,
+}
 import ../reading/words { split }
 import ../rules/amounts { Amount }
 import ../rules/ledger { Day, no_date }
@@ -29,7 +31,7 @@ pub data Want {
 }
 
 // How much a line takes depends on how its food is sold, and on what a piece of it weighs.
-pub fn Want.read_as(self, food: Food) -> Want {
+pub fn Want.read_as(take self, food: Food) -> Want {
   quantity = @mention.quantity else return Want { ..self, food }
   Want {
     ..self,
@@ -43,13 +45,20 @@ pub fn Want.read_as(self, food: Food) -> Want {
 // A stand-in is never replaced in its turn.
 pub fn Want.replaced_by(self, other: Food) -> Want? {
   if @replaces is not none { return none }
-  amount = if @amount is some(given) {
-    some(try replacement_amount(given, @food, other))
-  } else {
-    none
+  var want = Want { ..self, food: other, replaces: @food }
+  given = @amount else return want
+  amount = try replacement_amount(given, @food, other)
+  want.amount = amount
+
+  // A stand-in that comes in packages has to cover the recipe's weight too.
+  if @weight is some(weight) and not is_count_taken(amount.unit, other.measures) {
+    want.weight = none
+    if is_more(weight, given, @food.measures) {
+      (want.amount, want.left_out) = (try replacement_amount(weight, @food, other), none)
+    }
   }
 
-  Want { ..self, food: other, amount, replaces: @food }
+  want
 }
 
 // One thing in the kitchen. `amount` is what can be counted on, and if `is_open`, there may be

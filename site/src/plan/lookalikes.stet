@@ -52,7 +52,10 @@ fn saves_shopping(pair: Lookalike, inputs: Inputs) -> Bool {
   apart = settle(wants, supplies, inputs.shop_day)
 
   food = pair.alias_and_food().1
-  for edit want in wants { want.food = food }
+  for edit want in wants {
+    if want.food.id != food.id { want = want.read_as(food) }
+  }
+
   for edit supply in supplies { supply.food = food }
   least_packages(settle(wants, supplies, inputs.shop_day)) < least_packages(apart)
 }

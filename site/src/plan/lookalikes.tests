@@ -9,6 +9,7 @@ test "an unknown name is only paired once the person says so" {
   for (kitchen, recipe) in [
     ("2 Vidalia onions", "1 onion"),
     ("2 onions", "1 Vidalia onion"),
+    ("2 onions", "2 (8 oz) Vidalia onions"),
     ("1 bag spinnach", "1 cup spinach"),
     ("3 tbsp ground sumac", "1 tbsp sumac"),
   ] {

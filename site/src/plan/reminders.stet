@@ -2,6 +2,7 @@
 import ../foods/food { Food }
 import ../rules/amounts { Amount, whole }
 import ../rules/ledger { Day }
+import ./inputs { Want }
 import ./servings { Serving, Share }
 import ./shopping { Purchase }
 import ./week { Night }
@@ -47,7 +48,7 @@ fn freezer_chores(serving: Serving, shop_day: Day) -> List<Reminder> {
 
   if not to_thaw.is_empty() {
     amount = total(to_thaw)
-    start = dinner_day - days_to_thaw(amount, food)
+    start = dinner_day - days_to_thaw(amount, serving.want)
     chore: Chore = if start < shop_day { :thaw_quickly } else { :thaw }
     found.push(Reminder {
       day: if start < shop_day { dinner_day } else { start },
@@ -67,7 +68,11 @@ fn total(shares: [Share]) -> Amount? {
   Amount { ..first, parts: shares.filter_map(share => share.amount).sum(it => Int(it.parts)) }
 }
 
-fn days_to_thaw(amount: Amount?, food: Food) -> Int {
-  measured = food.measures.measure(amount else return 1)
-  if measured.basis == :gram { max(1, measured.size.ceil_div(thawed_in_a_day.size())) } else { 1 }
+// One chicken may be far heavier than the usual one, if the recipe says so.
+fn days_to_thaw(amount: Amount?, want: Want) -> Int {
+  (some(frozen), some(wanted)) = (amount, want.amount) else return 1
+  measured = want.food.measures.measure(frozen)
+  usual = if measured.basis == :gram { measured.size } else { 0 }
+  stated = want.weight.map(it => it.in_proportion(frozen, wanted).size()) else 0
+  max(1, max(usual, stated).ceil_div(thawed_in_a_day.size()))
 }

@@ -1,3 +1,4 @@
+import ../rules/wording { describe }
 import ./helpers { accounts_of, list_for, week_of }
 import ./inputs { read_week }
 import ./questions { questions }
@@ -43,4 +44,19 @@ test "a stand-in of unknown amount is asked about once it's accepted" {
   offer = offers(week)[0]
   offer.accept(edit week)
   expect questions(accounts_of(week)).map(it => it.supply.food.id) == ["yogurt"]
+}
+
+test "a stand-in that's sold singly takes the count, and one in packages the weight too" {
+  for (kitchen, line, taken) in [
+    ("2 red onions", "2 onions (1 lb)", "2"),
+    ("1 lb potatoes", "1 sweet potato (1 lb)", "1 lb"),
+    ("1 lb potatoes", "1 sweet potato (2 oz)", "1¼"),
+    ("1 jar dried parsley", "1 bunch parsley (1 oz)", "8 tbsp"),
+  ] {
+    want = offers(week_of(kitchen, [line]))[0].wants[0]
+    expect want.amount.map(describe) == taken
+    expect (want.weight is not none, want.left_out is not none) == (taken == "2", taken == "2")
+  }
+
+  expect offered(week_of("2 potatoes", ["1 sweet potato (1 lb)"])).is_empty()
 }

@@ -11,10 +11,16 @@ pub fn most_meant(quantity: Quantity, measures: Measures) -> Amount {
 
   var most = copy quantity.most
   for weight in rival_weights(quantity, measures) {
-    if measures.measure(weight).size > measures.measure(most).size { most = weight }
+    if is_more(weight, most, measures) { most = weight }
   }
 
   most
+}
+
+// This is false if the two can't be compared.
+pub fn is_more(amount: Amount, other: Amount, measures: Measures) -> Bool {
+  (first, second) = (measures.measure(amount), measures.measure(other))
+  first.basis == second.basis and first.size > second.size
 }
 
 // It's safer for the kitchen to count on the least. This is none if some other size says that
@@ -22,7 +28,7 @@ pub fn most_meant(quantity: Quantity, measures: Measures) -> Amount {
 pub fn least_meant(sure: Amount, quantity: Quantity, measures: Measures) -> Amount? {
   var least = copy sure
   for weight in rival_weights(quantity, measures) {
-    if measures.measure(weight).size < measures.measure(least).size { least = weight }
+    if is_more(least, weight, measures) { least = weight }
   }
 
   counted = measures.measure(least)

@@ -70,6 +70,11 @@ pub fn Amount.whole(count: Size, unit: Unit) -> Amount { Amount { parts: count *
 // How much this is, in a measure that all units of its basis share.
 pub fn Amount.size(self) -> Int { @parts * @unit.size() }
 
+// The same share of this that `part` is of `all`, which are in one unit. It's rounded down.
+pub fn Amount.in_proportion(self, part: Amount, all: Amount) -> Amount {
+  Amount { ..self, parts: @parts * part.parts / all.parts }
+}
+
 // Rounds up, so that a halved recipe never asks for too little.
 pub fn Amount.times(self, parts: Size) -> Amount {
   Amount { ..self, parts: (@parts * parts).ceil_div(whole) }

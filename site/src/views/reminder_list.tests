@@ -33,6 +33,13 @@ test "a large joint takes longer, and cold water is for when there's no time" {
     == ["Mon: Thaw 6 lb of stewing beef in cold water"]
 }
 
+test "a heavy chicken is given time to thaw by the recipe's weight" {
+  for (line, day) in [("1 whole chicken (4 lb)", "Thu"), ("1 whole chicken (6 lb)", "Wed")] {
+    expect reminders_for("Freezer: 1 whole chicken", ["", "", "", "", line])
+      == ["{day}: Move 1 × whole chicken from the freezer to the fridge"]
+  }
+}
+
 test "a second trip has a reminder, and a week with no chores has none" {
   expect reminders_for("", ["", "", "", "", "1 avocado"]) == ["Fri: Buy the avocados fresh"]
   expect reminders_for("", ["1 avocado"]).is_empty()
