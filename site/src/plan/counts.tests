@@ -23,6 +23,16 @@ test bought {
   "6 chicken thighs (3 lb)"             => "chicken thighs: 2 packages (1½ lb each)"
   "4 salmon fillets (6 oz)"             => "salmon: 2 packages (12 oz each)"
   "14 scallions (8 oz)"                 => "green onions: 3 bunches"
+  "1 lb leeks (about 2 large)"          => "leeks: 2"
+  "1 lb onions (2-3 medium onions)"     => "onions: 3"
+  "1 lb eggplant (1 large or 2 small)"  => "eggplants: 1"
+  "2 lb cabbage (half a head)"          => "cabbage: 1 head"
+  "4 lb whole chicken (8 pieces)"       => "whole chicken: 2"
+  "2 lb onions, cut into 8 wedges"      => "onions: 7"
+  "2 lb onions (2 sliced)"              => "onions: 7"
+  "2 lb onions (1/2)"                   => "onions: 7"
+  "1 lb onions x2"                      => "onions: 4"
+  "8 oz scallions (14)"                 => "green onions: 3 bunches"
   "2 lb onions"                         => "onions: 7"
 }
 
@@ -73,9 +83,13 @@ type Wording =
   | each_before
   | range_before
   | total_before
+  | weight_first
+  | weight_first_named
+  | count_between
 
-// `pieces` is what's counted, such as "leeks" or "heads cabbage".
-fn Wording.line(self, count: Count, pieces: Str, ounces: Ounces) -> Text {
+fn Wording.line(self, count: Count, counted: Unit, food: Str, ounces: Ounces) -> Text {
+  unit = if counted == :piece { "" } else { counted.many }
+  pieces = "{unit} {food}"
   match self {
     :brackets => "{count} large {pieces} (about {ounces} oz)"
     :comma => "{count} {pieces}, {ounces} oz"
@@ -84,6 +98,9 @@ fn Wording.line(self, count: Count, pieces: Str, ounces: Ounces) -> Text {
     :each_before => "{count} ({ounces}-ounce) {pieces}"
     :range_before => "{count} ({ounces}- to {ounces + 4}-ounce) {pieces}"
     :total_before => "{count} ({ounces} oz total) {pieces}"
+    :weight_first => "{ounces} oz {food} (about {count} {unit})"
+    :weight_first_named => "{ounces} oz {food}, {count} medium {unit}, trimmed"
+    :count_between => "{ounces} oz ({count} large {unit}) {food}"
   }
 }
 
@@ -97,8 +114,8 @@ test "whatever is sold singly is bought by its count, whatever its weight" (
     unit = sold.contents.unit
     if sold.container is not none or not unit.is_counted() or unit == :inch { continue }
 
-    pieces = if unit == :piece { entry.food.name } else { "{unit.many} {entry.food.name}" }
-    list = shopping_list(accounts_of(week_of("", [wording.line(count, pieces, ounces)])))
+    line = wording.line(count, unit, entry.food.name, ounces)
+    list = shopping_list(accounts_of(week_of("", [line])))
     expect list.map(it => (it.food.id, it.count, it.short))
       == [(entry.food.id, count, some(Amount.whole(count, unit)))]
   }

@@ -2,6 +2,7 @@
 import ../foods/food { Food }
 import ../foods/pairing { core, food_named, known_food, telling_words }
 import ../rules/amounts { Unit }
+import ./counts { take_later_count }
 import ./quantities { Quantity, take_quantity, unit_named, without_sizes }
 import ./words { split }
 
@@ -70,9 +71,17 @@ fn list_parts(words: [Text]) -> List<List<Text>> {
 fn read_mention(words: [Text]) -> Mention? {
   (quantity, rest) = take_quantity(words)
   name = without_sizes(name_in(without_brackets(rest)))
-  if with_unit_from_name(name, quantity) is some(mention) { return mention }
-  food = try food_as_packed(name, quantity?.package?.container else quantity?.most.unit)
-  Mention { name: telling_words(name).join(" "), food, quantity }
+  var mention = with_unit_from_name(name, quantity) else Mention {
+    name: telling_words(name).join(" "),
+    food: try food_as_packed(name, quantity?.package?.container else quantity?.most.unit),
+    quantity,
+  }
+
+  if take_later_count(words, mention) is some((count, _)) and edit mention.quantity is some(it) {
+    it.count = count
+  }
+
+  mention
 }
 
 // Drops whatever is in brackets, and the words that belong to an amount.

@@ -7,7 +7,7 @@ import ./words { Cursor, is_punctuation }
 // `least` and `most` differ for a range. `package` is the container's size, if the line gives it.
 // `also` has each other weight or volume that the line gives for the food, with both ends of a
 // range. `count` is for an amount that's a weight, if the line counts the food too, as
-// "2 (8 oz) onions" does.
+// "2 (8 oz) onions" and "1 lb onions (2 large)" do.
 pub data Quantity {
   least: Amount,
   most: Amount,
@@ -75,7 +75,7 @@ pub fn is_believable(amount: Amount) -> Bool {
   amount.parts <= limit * whole / amount.unit.size()
 }
 
-fn read_quantity(edit cursor: Cursor) -> Quantity? {
+pub fn read_quantity(edit cursor: Cursor) -> Quantity? {
   cursor.skip(["x"])
   least = try read_number(edit cursor)
   most = read_upper_end(edit cursor) else least
