@@ -1,8 +1,10 @@
 // What the plan makes of a kitchen's entry that gives both a count and a weight.
+import ../rules/amounts { whole }
 import ../rules/wording { describe, tidy }
 import ./helpers { accounts_of, list_for, spoils, week_of }
 import ./questions { questions }
 import ./servings { servings }
+import ./week { Week }
 
 test "the chicken that's in the kitchen isn't bought, asked about or left to spoil" {
   for (kitchen, recipe) in [
@@ -49,4 +51,90 @@ test "an entry counts as its weight for dinners that go by weight, and its piece
 test "an entry counts as the smaller for dinners that go both ways" {
   expect outcome(thighs, ["4 chicken thighs", "1 1/2 lb chicken thighs"])
     == "4 + 8 oz; chicken thighs: 1 package (1½ lb)"
+}
+
+type Count = Int where 1 <= it <= 6
+type Ounces = Int where 1 <= it <= 70
+
+// `grams` is 0 if the page doesn't know what a piece weighs.
+table Pieces | words: Str       | grams: Int | is_count_taken: Bool {
+  thighs     | "chicken thighs" | 113        | false
+  bacon      | "slices bacon"   | 28         | false
+  scallions  | "scallions"      | 15         | false
+  chicken    | "whole chickens" | 1800       | true
+  leeks      | "leeks"          | 90         | true
+  cabbage    | "heads cabbage"  | 900        | true
+  steaks     | "steaks"         | 0          | true
+}
+
+type Order = count_first | each_first
+
+type Line = count(Count) | weight(Ounces) | both(Count, Ounces) | cups(Count)
+
+fn Line.text(self, pieces: Pieces) -> Text {
+  food = pieces.words.trim_prefix("slices ").trim_prefix("heads ")
+  match self {
+    :count(count) => "{count} {pieces.words}"
+    :weight(ounces) => "{ounces} oz {food}"
+    :both(count, ounces) => "{count} {pieces.words} ({ounces} oz)"
+    :cups(cups) => "{cups} cups {food}"
+  }
+}
+
+fn Line.is_by_count(self, pieces: Pieces) -> Bool {
+  self is :count(_) or (self is :both(_, _) and pieces.is_count_taken)
+}
+
+fn Line.is_by_weight(self, pieces: Pieces) -> Bool {
+  self is :weight(_) or (self is :both(_, _) and not pieces.is_count_taken)
+}
+
+// What the chosen lines want, and what the kitchen gives them, in the ledger's measure.
+fn wanted_and_given(week: Week, is_chosen: fn(Int) -> Bool) -> (Int, Int) {
+  var wanted = 0, given = 0
+  for account in accounts_of(week) {
+    for draw in account.ledger.draws {
+      if not is_chosen(account.wants[draw.need].line) { continue }
+      wanted += draw.size
+      if not account.is_bought(draw) { given += draw.size }
+    }
+  }
+
+  (wanted, given)
+}
+
+test "dinners get no more than an entry's pieces or its weight, and all of it if they agree" (
+  pieces: Pieces,
+  order: Order,
+  count: Count,
+  ounces_each: Ounces,
+  drawn: List<Line>,
+) {
+  ounces = count * ounces_each
+  entry = match order {
+    :count_first => "{count} {pieces.words} ({ounces} oz)"
+    :each_first => "{count} ({ounces_each} oz) {pieces.words}"
+  }
+
+  listed_pieces = count * max(1, pieces.grams * 1000) * whole
+  listed_weight = ounces * 28_350 * whole
+  for lines in [
+    drawn.first_items(4).list(),
+    drawn.filter(it => it.is_by_count(pieces)),
+    drawn.filter(it => it.is_by_weight(pieces)),
+  ] {
+    week = week_of(entry, [lines.map(it => it.text(pieces)).join("\n")])
+    by_count = wanted_and_given(week, line => lines[line].is_by_count(pieces))
+    by_weight = wanted_and_given(week, line => lines[line].is_by_weight(pieces))
+    expect by_count.1 <= listed_pieces and by_weight.1 <= listed_weight
+
+    if lines.all(it => it.is_by_count(pieces)) {
+      expect by_count.1 == min(by_count.0, listed_pieces)
+    } else if lines.all(it => it.is_by_weight(pieces)) {
+      expect by_weight.1 == min(by_weight.0, listed_weight)
+    } else if pieces.grams > 0 and accounts_of(week).all(it => it.basis == :gram) {
+      (wanted, given) = wanted_and_given(week, _ => true)
+      expect given == min(wanted, min(listed_pieces, listed_weight))
+    }
+  }
 }
