@@ -39,8 +39,10 @@ pub fn settle(wants: [Want], supplies: [Supply], shop_day: Day) -> List<Account>
   }
 
   foods.values().flat_map(food => {
-    (wanted, held) =
-      (wants.filter(it => it.food.id == food.id), supplies.filter(it => it.food.id == food.id))
+    wanted = wants.filter(it => it.food.id == food.id)
+
+    // An offer is tried with other wants than the week's, which may change what an entry counts as.
+    held = supplies.filter(it => it.food.id == food.id).map(it => it.counted_for(wanted))
     settle_food(food, wanted, held, shop_day)
   })
 }

@@ -1,10 +1,11 @@
 // What the plan makes of a kitchen's entry that gives both a count and a weight.
-import ../rules/amounts { whole }
+import ../rules/amounts { Amount, whole }
 import ../rules/wording { describe, tidy }
 import ./helpers { accounts_of, list_for, spoils, week_of }
+import ./inputs { read_week }
 import ./questions { questions }
 import ./servings { servings }
-import ./week { Week }
+import ./week { Answer, Week }
 
 test "the chicken that's in the kitchen isn't bought, asked about or left to spoil" {
   for (kitchen, recipe) in [
@@ -51,6 +52,40 @@ test "an entry counts as its weight for dinners that go by weight, and its piece
 test "an entry counts as the smaller for dinners that go both ways" {
   expect outcome(thighs, ["4 chicken thighs", "1 1/2 lb chicken thighs"])
     == "4 + 8 oz; chicken thighs: 1 package (1½ lb)"
+}
+
+// The amount that's counted on, for one dinner.
+fn counted(kitchen: Str, dinner: Str) -> Text {
+  read_week(week_of(kitchen, [dinner])).supplies[0].amount.map(describe) else "?"
+}
+
+test counted {
+  thighs, ""                                    => "6"
+  thighs, "1 lb chicken breasts"                => "6"
+  thighs, "1 package chicken thighs"            => "6"
+  thighs, "1 lb chicken thighs\nchicken thighs, to serve" => "3 lb"
+  breasts, ""                                   => "1 lb"
+  "4 (8 oz) chicken thighs", ""                 => "4"
+  "4 onions (1 lb)", "1 onion"                  => "4"
+  "4 onions (1 lb)", "1 onion\n1 cup onions"    => "1 lb"
+  "4 onions (1 lb)", "1 cup onions (5 oz)"      => "1 lb"
+  "4 onions (1 cup)", "1 onion"                 => "?"
+  "4 onions (1 lb), opened", "1 onion"          => "?"
+  "2-3 leeks (1 to 2 lb)", "1 leek"             => "2"
+  "2-3 leeks (1 to 2 lb)", "8 oz leeks"         => "1 lb"
+  "2 steaks (3 lb)", "2 steaks (3 lb)"          => "2"
+  "2 steaks (3 lb)", "1 lb steak"               => "3 lb"
+  "2 steaks (3 lb)", "1 lb steak\n1 steak"      => "2"
+  "2 (8 oz) steaks", "1 lb steak\n1 steak"      => "16 oz"
+  "1 (8 oz) cheddar", "4 slices cheddar"        => "8 oz"
+  "2 (15 oz) cans chickpeas", "1 can chickpeas" => "30 oz"
+}
+
+test "an answer outranks both" {
+  var week = week_of("2 steaks (3 lb)", ["1 lb steak"])
+  key = read_week(week).supplies[0].item.key
+  week.answers[key] = Answer { amount: Amount.whole(8, :ounce), is_exact: true }
+  expect list_for(week) == ["steak: 1 package (1 lb)"]
 }
 
 type Count = Int where 1 <= it <= 6

@@ -7,10 +7,11 @@ import ../reading/kitchen { Item, Kitchen, read_kitchen }
 import ../reading/mentions { Mention }
 import ../reading/recipe { Ingredient, Recipe, read_recipe }
 import ../reading/weighing {
-  is_count_taken, is_more, least_meant, most_meant, weight_left_out, weight_of_count,
+  is_count_taken, both_in, weights_in, least_meant, most_meant, weight_left_out, weight_of_count,
 }
 import ../reading/words { split }
 import ../rules/amounts { Amount }
+import ../rules/both { Both, Way }
 import ../rules/ledger { Day, no_date }
 import ../rules/measures { Package }
 import ./week { Batch, Night, Week, swap_key }
@@ -53,7 +54,7 @@ pub fn Want.replaced_by(self, other: Food) -> Want? {
   // A stand-in that comes in packages has to cover the recipe's weight too.
   if @weight is some(weight) and not is_count_taken(amount.unit, other.measures) {
     want.weight = none
-    if is_more(weight, given, @food.measures) {
+    if @food.measures.is_more(weight, given) {
       (want.amount, want.left_out) = (try replacement_amount(weight, @food, other), none)
     }
   }
@@ -62,14 +63,33 @@ pub fn Want.replaced_by(self, other: Food) -> Want? {
 }
 
 // One thing in the kitchen. `amount` is what can be counted on, and if `is_open`, there may be
-// more.
+// more. If it has `both` a count and a weight, the amount is one of those.
 pub data Supply {
   item: Item,
   food: Food,
   amount: Amount?,
+  both: Both?,
   is_open: Bool,
   use_by: Day,
   is_date_guessed: Bool,
+}
+
+// Whether it's the count or the weight that's counted on depends on the dinners.
+pub fn Supply.counted_for(take self, wants: [Want]) -> Supply {
+  both = @both else return self
+  ways = wants.filter(want => want.food.id == @food.id).filter_map(want => way_of(want, both))
+  Supply { ..self, amount: both.counted_for(ways, @food.measures) }
+}
+
+// A pinch goes by nothing, and has no say.
+fn way_of(want: Want, both: Both) -> Way? {
+  (amount, quantity, measures) = (try want.amount, try want.mention.quantity, want.food.measures)
+  if amount.unit.kind == :weight { return :weight }
+  if not measures.counts_pieces(amount.unit) { return :other }
+  if want.weight is none and not weights_in(quantity).is_empty() { return :weight }
+
+  // Slices can't be counted out of pieces of no known weight.
+  if measures.measure(amount).basis == measures.measure(both.count).basis { :count } else { :other }
 }
 
 pub data Inputs {
@@ -112,9 +132,11 @@ pub fn read_week(week: Week) -> Inputs {
     }
   }
 
-  supplies = kitchen.items.map(
-    item => supply_from(item, as_sold(meant_by(item.mention, week), stated, week), week)
-  )
+  supplies = kitchen.items.map(item => {
+    food = as_sold(meant_by(item.mention, week), stated, week)
+    supply_from(item, food, week).counted_for(wants)
+  })
+
   Inputs { shop_day: week.day_of(0), recipes, kitchen, wants, supplies }
 }
 
@@ -143,7 +165,9 @@ fn is_usual_size(stated: Package, food: Food) -> Bool {
 }
 
 fn supply_from(take item: Item, food: Food, week: Week) -> Supply {
+  var both: Both? = none
   if item.amount is some(sure) and item.mention.quantity is some(quantity) {
+    both = both_in(sure, quantity, food.measures)
     item.amount = least_meant(sure, quantity, food.measures)
   }
 
@@ -153,6 +177,7 @@ fn supply_from(take item: Item, food: Food, week: Week) -> Supply {
     item,
     food,
     amount: answer?.amount else item.amount,
+    both: if answer is none and item.amount is not none { both } else { none },
     is_open: if answer is some(given) { not given.is_exact } else { item.amount is none },
     use_by: item.dates.use_by else guess else no_date,
     is_date_guessed: item.dates.use_by is none and guess is not none,

@@ -48,7 +48,7 @@ test "a recipe takes the larger of its count and its weight" {
   }
 }
 
-test "the kitchen gives the smaller of its count and its weight" {
+test "the kitchen gives no more than its weight" {
   week = week_of("4 chicken breasts (1 lb)", ["1 1/2 lb chicken breasts"])
   expect read_week(week).supplies[0].amount == Amount.whole(1, :pound)
   expect list_for(week) == ["chicken breasts: 1 package (1½ lb)"]
@@ -94,15 +94,16 @@ test "dinners get all that a line could mean, and the kitchen gives no more than
   counts = if more_pieces == 0 { "{count}" } else { "{count}-{most}" }
   weights = if more_ounces == 0 { "{ounces}" } else { "{ounces} to {heaviest}" }
   line = "{counts} {pieces.words}{weighing.before}{weights} oz{weighing.after}"
-  inputs = read_week(week_of(line, [line]))
+  (inputs, unused) = (read_week(week_of(line, [line])), read_week(week_of(line, [])))
   expect inputs.wants.size == 1 and inputs.supplies.size == 1
 
-  (want, supply) = (inputs.wants[0], inputs.supplies[0])
+  (want, supply) = (inputs.wants[0], unused.supplies[0])
   (fewest_weighed, most_weighed) = if weighing.is_each { (count, most) } else { (1, 1) }
   expect weight_of(want.amount, want.food)
     == max(most * pieces.grams * 1000, most_weighed * heaviest * 28_350)
   expect weight_of(supply.amount, supply.food)
     == min(count * pieces.grams * 1000, fewest_weighed * ounces * 28_350)
+  expect weight_of(inputs.supplies[0].amount, supply.food) == fewest_weighed * ounces * 28_350
 }
 
 // A line's amounts as a recipe, and any weight that's left out.

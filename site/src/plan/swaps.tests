@@ -60,3 +60,11 @@ test "a stand-in that's sold singly takes the count, and one in packages the wei
 
   expect offered(week_of("2 potatoes", ["1 sweet potato (1 lb)"])).is_empty()
 }
+
+test "a stand-in is judged by what its entry would count as once it's accepted" {
+  thighs = "6 chicken thighs (3 lb)"
+  expect offered(week_of(thighs, ["3 lb chicken breasts"])) == ["chicken thighs on 1"]
+
+  // A line that went by count would leave Monday only six usual thighs.
+  expect offered(week_of(thighs, ["2 lb chicken thighs", "1 chicken breast"])).is_empty()
+}

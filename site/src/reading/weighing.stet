@@ -1,6 +1,7 @@
 // Settles a line that gives its amount twice, as "4 chicken breasts (1 lb)" does. The caller gives
 // the measures, since the person may have corrected the food or what a piece of it weighs.
 import ../rules/amounts { Amount, Unit, whole }
+import ../rules/both { Both }
 import ../rules/measures { Measures }
 import ./quantities { Quantity }
 
@@ -11,24 +12,18 @@ pub fn most_meant(quantity: Quantity, measures: Measures) -> Amount {
 
   var most = copy quantity.most
   for weight in rival_weights(quantity, measures) {
-    if is_more(weight, most, measures) { most = weight }
+    if measures.is_more(weight, most) { most = weight }
   }
 
   most
 }
 
-// This is false if the two can't be compared.
-pub fn is_more(amount: Amount, other: Amount, measures: Measures) -> Bool {
-  (first, second) = (measures.measure(amount), measures.measure(other))
-  first.basis == second.basis and first.size > second.size
-}
-
-// It's safer for the kitchen to count on the least. This is none if some other size says that
+// Until the dinners are known, it's safer for the kitchen to count on the least. This is none if some other size says that
 // there's less than that, as in "1 quart milk (1 cup)".
 pub fn least_meant(sure: Amount, quantity: Quantity, measures: Measures) -> Amount? {
   var least = copy sure
   for weight in rival_weights(quantity, measures) {
-    if is_more(least, weight, measures) { least = weight }
+    if measures.is_more(least, weight) { least = weight }
   }
 
   counted = measures.measure(least)
@@ -41,6 +36,14 @@ pub fn least_meant(sure: Amount, quantity: Quantity, measures: Measures) -> Amou
   })
 
   if is_contradicted { none } else { least }
+}
+
+// The least count and the least weight of a kitchen's entry, if it gives both.
+pub fn both_in(sure: Amount, quantity: Quantity, measures: Measures) -> Both? {
+  count = quantity.count?.least else sure
+  weight = try ([sure] + quantity.also).filter(it => it.unit.kind == :weight).min_by(it => it.size())
+  if not measures.counts_pieces(count.unit) { return none }
+  Both { count, weight, is_count_first: quantity.count is none }
 }
 
 // Whether a count in this unit stands, whatever weight a recipe gives for it.
@@ -68,7 +71,7 @@ fn rival_weights(quantity: Quantity, measures: Measures) -> List<Amount> {
   if is_weighed { weights_in(quantity) } else { [] }
 }
 
-fn weights_in(quantity: Quantity) -> List<Amount> {
+pub fn weights_in(quantity: Quantity) -> List<Amount> {
   ([quantity.most] + quantity.also).filter(size => size.unit.kind == :weight)
 }
 

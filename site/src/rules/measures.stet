@@ -72,6 +72,16 @@ pub fn Measures.is_sold_singly(self, unit: Unit) -> Bool {
   one.basis == sold.basis and one.size > sold.size / 2
 }
 
+pub fn Measures.counts_pieces(self, unit: Unit) -> Bool {
+  unit.kind == :pieces or @is_sold_singly(unit)
+}
+
+// This is false if the two can't be compared.
+pub fn Measures.is_more(self, amount: Amount, other: Amount) -> Bool {
+  (first, second) = (@measure(amount), @measure(other))
+  first.basis == second.basis and first.size > second.size
+}
+
 // The reverse of `measure`: how many of `unit` make up `size`, rounded up to the next part.
 pub fn Measures.express(self, size: Size, unit: Unit) -> Amount {
   one = @measure(Amount.whole(1, unit)).size

@@ -29,6 +29,13 @@ test "the margin gives a stated weight, or says that it's left out" {
   expect tab.texts(css(".kitchen .note")) == ["🍗 chicken breasts 1 lb by about Tue"]
 }
 
+test "the kitchen's margin shows the amount that's counted on, as the recipe changes" {
+  tab = open_with(week_of("6 chicken thighs (3 lb)", ["1 lb chicken thighs"]))
+  expect tab.texts(css(".kitchen .note")) == ["🍗 chicken thighs 3 lb by about Tue"]
+  tab.type("Ingredients", "2 chicken thighs")
+  expect tab.texts(css(".kitchen .note")) == ["🍗 chicken thighs 6 by about Tue"]
+}
+
 test "the margin has each food of a sum, and names one that has no amount" {
   tab = open_with(week_of("1 stick butter", ["2 tbsp olive oil + 1 tbsp butter\n1 egg + salt"]))
   expect tab.texts(css(".recipe .note"))
