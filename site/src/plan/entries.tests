@@ -81,6 +81,37 @@ test counted {
   "2 (15 oz) cans chickpeas", "1 can chickpeas" => "30 oz"
 }
 
+test "the count may come after the weight" {
+  entry = each(
+    "3 lb chicken thighs (6)",
+    "3 lb (6 pieces) chicken thighs",
+    "chicken thighs, 3 lb, 6 pieces, by Friday",
+    "chicken thighs 3 lb 6 ct",
+    "3 lb pack of 6 chicken thighs",
+    "1 package chicken thighs (6 thighs, 3 lb)",
+    "Freezer: 3 lb chicken thighs, about 6",
+  )
+  expect counted(entry, "1 chicken thigh") == "6"
+    and counted(entry, "1 lb chicken thighs") == "3 lb"
+}
+
+test "a number that may not be the count still makes a weight unknown" {
+  entry = each(
+    "3 lb chicken thighs, 2 left",
+    "3 lb chicken thighs (only 2)",
+    "3 lb chicken thighs (2 thawed)",
+    "3 lb chicken thighs (6), 2 left",
+    "3 lb chicken thighs (6) (4)",
+    "3 lb chicken thighs x2",
+    "3 lb pack of chicken thighs (2)",
+    "6 (8 oz) chicken thighs (2)",
+    "3 lb ground beef (2)",
+    "5 oz spinach (a handful)",
+    "4 lb whole chicken (8 pieces)",
+  )
+  expect counted(entry, "") == "?"
+}
+
 test "an answer outranks both" {
   var week = week_of("2 steaks (3 lb)", ["1 lb steak"])
   key = read_week(week).supplies[0].item.key
@@ -92,27 +123,28 @@ type Count = Int where 1 <= it <= 6
 type Ounces = Int where 1 <= it <= 70
 
 // `grams` is 0 if the page doesn't know what a piece weighs.
-table Pieces | words: Str       | grams: Int | is_count_taken: Bool {
-  thighs     | "chicken thighs" | 113        | false
-  bacon      | "slices bacon"   | 28         | false
-  scallions  | "scallions"      | 15         | false
-  chicken    | "whole chickens" | 1800       | true
-  leeks      | "leeks"          | 90         | true
-  cabbage    | "heads cabbage"  | 900        | true
-  steaks     | "steaks"         | 0          | true
+table Pieces | unit: Str | food: Str        | grams: Int | is_count_taken: Bool {
+  thighs     | ""        | "chicken thighs" | 113        | false
+  bacon      | "slices"  | "bacon"          | 28         | false
+  scallions  | ""        | "scallions"      | 15         | false
+  chicken    | ""        | "whole chickens" | 1800       | true
+  leeks      | ""        | "leeks"          | 90         | true
+  cabbage    | "heads"   | "cabbage"        | 900        | true
+  steaks     | ""        | "steaks"         | 0          | true
 }
 
-type Order = count_first | each_first
+fn Pieces.words(self) -> Text { "{@unit} {@food}" }
+
+type Order = count_first | each_first | weight_first | weight_after_name
 
 type Line = count(Count) | weight(Ounces) | both(Count, Ounces) | cups(Count)
 
 fn Line.text(self, pieces: Pieces) -> Text {
-  food = pieces.words.trim_prefix("slices ").trim_prefix("heads ")
   match self {
-    :count(count) => "{count} {pieces.words}"
-    :weight(ounces) => "{ounces} oz {food}"
-    :both(count, ounces) => "{count} {pieces.words} ({ounces} oz)"
-    :cups(cups) => "{cups} cups {food}"
+    :count(count) => "{count} {pieces.words()}"
+    :weight(ounces) => "{ounces} oz {pieces.food}"
+    :both(count, ounces) => "{count} {pieces.words()} ({ounces} oz)"
+    :cups(cups) => "{cups} cups {pieces.food}"
   }
 }
 
@@ -147,8 +179,10 @@ test "dinners get no more than an entry's pieces or its weight, and all of it if
 ) {
   ounces = count * ounces_each
   entry = match order {
-    :count_first => "{count} {pieces.words} ({ounces} oz)"
-    :each_first => "{count} ({ounces_each} oz) {pieces.words}"
+    :count_first => "{count} {pieces.words()} ({ounces} oz)"
+    :each_first => "{count} ({ounces_each} oz) {pieces.words()}"
+    :weight_first => "{ounces} oz {pieces.food} ({count} {pieces.words()})"
+    :weight_after_name => "{pieces.food}, {ounces} oz, about {count} large {pieces.unit}"
   }
 
   listed_pieces = count * max(1, pieces.grams * 1000) * whole

@@ -2,7 +2,7 @@
 import ../foods/pairing { core }
 import ../rules/amounts { whole }
 import ./mentions { Mention }
-import ./quantities { Count, is_believable, read_quantity, unit_named }
+import ./quantities { Count, Quantity, is_believable, read_quantity, unit_named }
 import ./words { Cursor, is_punctuation, split }
 
 const rough_words: List<Str> = ["about", "approx", "approximately", "around", "roughly"]
@@ -11,17 +11,20 @@ const piece_words: List<Str> = [
   "large", "medium", "small", "big", "whole", "size", "sized", "fillet", "fillets", "total",
 ]
 
-// Returns the count, and the words that are left without its number and unit.
-pub fn take_later_count(words: [Text], mention: Mention) -> (Count, List<Text>)? {
-  quantity = try mention.quantity
-  is_counted = quantity.count?.most.unit.kind == :pieces
-  if quantity.most.unit.kind != :weight or is_counted or words.has("each") { return none }
+// Gives the mention its count, and returns the words that are left without that number and unit.
+pub fn take_later_count(words: [Text], edit mention: Mention) -> List<Text>? {
+  quantity = copy try mention.quantity
+  if quantity.most.unit.kind != :weight or words.has("each") { return none }
 
   for start in 1..words.size {
+    if not begins_clause(words[..start]) { continue }
     var cursor = Cursor { words, at: start }
-    if begins_clause(words[..start]) and read_count(edit cursor, mention) is some(count) {
-      return (count, words[..start] + words[cursor.at..])
-    }
+    count = read_count(edit cursor, mention) else continue
+
+    // "2 (8 oz) onions (3)" has its count already.
+    if quantity.count?.most.unit.kind == :pieces and quantity.count != count { return none }
+    mention.quantity = Quantity { ..quantity, count }
+    return words[..start] + words[cursor.at..]
   }
 
   none

@@ -1,6 +1,7 @@
 // Reads the rough list of what's in the cupboards, the fridge and the freezer.
 import ../foods/food { Food }
 import ../rules/amounts { Amount, whole }
+import ./counts { take_later_count }
 import ./dates { Calendar, Dates, take_dates }
 import ./mentions { Mention, read_mentions, without_brackets }
 import ./places { is_place, names_other_place }
@@ -146,13 +147,16 @@ fn Kitchen.add(edit self, entry: Entry, line: Size, heading: [Text]) {
   Entry { words, dates, is_thawed, is_elsewhere, is_doubted } = entry
   is_in_freezer = (places.freezes(heading) or words.has("freezer")) and not is_elsewhere
   is_frozen = (is_in_freezer or words.has("frozen")) and not is_thawed
-  mentions = read_mentions(without_chatter(words) + if is_frozen { ["frozen"] } else { [] })
+  var mentions = read_mentions(without_chatter(words) + if is_frozen { ["frozen"] } else { [] })
   if problem_with(words, dates, mentions) is some(problem) {
     return @left_out.push((line, problem))
   }
 
+  // The count in "3 lb chicken thighs (6)" is no remark.
+  uncounted = if mentions.size == 1 { take_later_count(words, edit mentions[0]) } else { none }
   names = mentions.map(it => it.name)
-  is_sure = not (is_doubted or is_doubtful_heading(heading) or has_remark(words, names))
+  is_sure =
+    not (is_doubted or is_doubtful_heading(heading) or has_remark(uncounted else words, names))
   for mention in mentions {
     said = words.filter(word => not is_punctuation(word)).join(" ")
     wording = "{mention.food.id}: {said} {dates.use_by else 0} {is_frozen} #"

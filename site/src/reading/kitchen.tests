@@ -287,5 +287,13 @@ test "any other remark or number makes an amount unknown" (
   // After a comma, a word that's made up can't be told from a food's name.
   is_bracketed = remark is :made_up(_) or place % 2 == 0
   line = with_harmless(entry, harmless) + if is_bracketed { " ({words})" } else { ", {words}" }
-  expect read_kitchen(line, calendar).items[0].amount is none
+  item = read_kitchen(line, calendar).items[0]
+
+  // After a weight of thighs, a number is how many there are.
+  if remark is :number(count) and line.starts_with("1 lb bone-in") {
+    expect item.amount == Amount.whole(1, :pound)
+    expect item.mention.quantity?.count?.least == Amount.whole(count + 1, :piece)
+  } else {
+    expect item.amount is none
+  }
 }

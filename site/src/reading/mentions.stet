@@ -77,10 +77,7 @@ fn read_mention(words: [Text]) -> Mention? {
     quantity,
   }
 
-  if take_later_count(words, mention) is some((count, _)) and edit mention.quantity is some(it) {
-    it.count = count
-  }
-
+  _ = take_later_count(words, edit mention)
   mention
 }
 

@@ -18,8 +18,8 @@ pub fn most_meant(quantity: Quantity, measures: Measures) -> Amount {
   most
 }
 
-// Until the dinners are known, it's safer for the kitchen to count on the least. This is none if some other size says that
-// there's less than that, as in "1 quart milk (1 cup)".
+// Until the dinners are known, it's safer for the kitchen to count on the least. This is none if
+// some other size says that there's less than that, as in "1 quart milk (1 cup)".
 pub fn least_meant(sure: Amount, quantity: Quantity, measures: Measures) -> Amount? {
   var least = copy sure
   for weight in rival_weights(quantity, measures) {
@@ -41,7 +41,8 @@ pub fn least_meant(sure: Amount, quantity: Quantity, measures: Measures) -> Amou
 // The least count and the least weight of a kitchen's entry, if it gives both.
 pub fn both_in(sure: Amount, quantity: Quantity, measures: Measures) -> Both? {
   count = quantity.count?.least else sure
-  weight = try ([sure] + quantity.also).filter(it => it.unit.kind == :weight).min_by(it => it.size())
+  weight =
+    try ([sure] + quantity.also).filter(it => it.unit.kind == :weight).min_by(it => it.size())
   if not measures.counts_pieces(count.unit) { return none }
   Both { count, weight, is_count_first: quantity.count is none }
 }
