@@ -112,6 +112,13 @@ test "a number that may not be the count still makes a weight unknown" {
   expect counted(entry, "") == "?"
 }
 
+test "the weight of the bag that they came from isn't the weight of those that are left" {
+  entry = each("2 onions left (3 lb bag)", "2 onions from a 3 lb bag", "2 onions from 3 lb")
+  expect counted(entry, "1 lb onions") == "2"
+  expect counted("2 onions left of 3 lb", "1 lb onions") == "?"
+  expect counted(each("2 onions left (3 lb)", "2 onions (3 lb bag)"), "1 lb onions") == "3 lb"
+}
+
 test "an answer outranks both" {
   var week = week_of("2 steaks (3 lb)", ["1 lb steak"])
   key = read_week(week).supplies[0].item.key

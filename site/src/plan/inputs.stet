@@ -167,7 +167,7 @@ fn is_usual_size(stated: Package, food: Food) -> Bool {
 fn supply_from(take item: Item, food: Food, week: Week) -> Supply {
   var both: Both? = none
   if item.amount is some(sure) and item.mention.quantity is some(quantity) {
-    both = both_in(sure, quantity, food.measures)
+    if not item.is_rest_of_more { both = both_in(sure, quantity, food.measures) }
     item.amount = least_meant(sure, quantity, food.measures)
   }
 

@@ -1,6 +1,7 @@
 // Begins the following week, with a kitchen list that's written from what this one leaves.
 import time { Date }
 import ../reading/dates { Calendar }
+import ../rules/amounts { Amount }
 import ../rules/ledger { Day, no_date }
 import ../rules/wording { describe, tidy }
 import ./holdings { Holding }
@@ -28,8 +29,23 @@ fn place_of(holding: Holding) -> Str {
 }
 
 fn line_for(holding: Holding, today: Date) -> Text? {
-  line = "{try amount_of(holding)} {holding.food.name}"
+  line = if both_left(holding) is some((count, weight)) {
+    "{describe(count)} {holding.food.name} ({describe(weight)})"
+  } else {
+    "{try amount_of(holding)} {holding.food.name}"
+  }
+
   if dating(holding, today) is some(date) { "{line}, {date}" } else { line }
+}
+
+// Either one alone would be taken for pieces of the usual size, which may be more than there is.
+fn both_left(holding: Holding) -> (Amount, Amount)? {
+  :kitchen(supply) = holding.origin else return none
+  (both, start) = (try supply.both, try supply.amount)
+  if start.parts == 0 { return none }
+  count = tidy(both.count.in_proportion(holding.left, start), rounding: :down)
+  weight = tidy(both.weight.in_proportion(holding.left, start), rounding: :down)
+  if count.parts == 0 or weight.parts == 0 { none } else { (count, weight) }
 }
 
 // It's rounded down, so that next week can't count on more than there is.

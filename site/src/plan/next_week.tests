@@ -31,6 +31,14 @@ test "what's left is carried over with its dates, and what's spoiled or used up 
     """
 }
 
+test "an entry's count and weight are both carried over, in proportion" {
+  kitchen = "Freezer\n4 chicken breasts (1 lb)\n6 chicken thighs (3 lb)\n2 (8 oz) steaks"
+  week = after(week_of(kitchen, ["1 chicken breast\n1 lb chicken thighs"]))
+  expect week.kitchen
+    == "Freezer\n3 chicken breasts (12 oz)\n4 chicken thighs (2 lb)\n2 steak (1 lb)"
+  expect read_week(week).supplies.all(it => it.both is not none)
+}
+
 test "after a long gap, the week begins today and more has spoiled" {
   week = after(week_of("3 carrots\n1 can tuna by Dec 2028", []), days: 30)
   expect week.shop_on == Date { year: 2027, month: 3, day: 30 }

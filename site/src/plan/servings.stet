@@ -1,4 +1,5 @@
 // The plan as the cook sees it: for each ingredient of each dinner, where it comes from.
+import ../reading/weighing { is_lighter }
 import ../rules/amounts { Amount }
 import ../rules/ledger { Day, Draw }
 import ./account { Account }
@@ -20,6 +21,20 @@ pub table Standing | label: Str {
 pub fn Serving.standing(self) -> Standing {
   bought = @shares.count(share => share.origin is :shop(_))
   if bought == 0 { :have } else if bought < @shares.size { :part } else { :buy }
+}
+
+// The recipe's weight, if the dinner may not get that much. One chicken in the kitchen stands for
+// one in the recipe even if its entry says that it's lighter.
+pub fn Serving.weight_left_out(self) -> Amount? {
+  if @want.left_out is some(weight) { return weight }
+  (count, weight) = (try @want.amount, try @want.weight)
+  is_light = @shares.any(share => {
+    :kitchen(supply) = share.origin else return false
+    both = supply.both else return false
+    supply.amount == both.count and is_lighter(both, count, weight, @want.food.measures)
+  })
+
+  if is_light { weight } else { none }
 }
 
 // In the order of the nights, and of each recipe's lines.

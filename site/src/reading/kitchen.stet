@@ -13,12 +13,14 @@ import ./weighing { least_meant }
 import ./words { is_punctuation, split }
 
 // `amount` is none if the list doesn't say how much there is. `key` stays the same when other
-// lines are edited, so that an answer about this item can be kept under it.
+// lines are edited, so that an answer about this item can be kept under it. If it
+// `is_rest_of_more`, a weight after its count may be that of all that was bought.
 pub data Item {
   key: Text,
   line: Size,
   mention: Mention,
   amount: Amount?,
+  is_rest_of_more: Bool,
   dates: Dates,
   is_frozen: Bool,
 }
@@ -167,7 +169,8 @@ fn Kitchen.add(edit self, entry: Entry, line: Size, heading: [Text]) {
       none
     }
 
-    @items.push(Item { key, line, mention, amount, dates, is_frozen })
+    is_rest_of_more = mention.quantity?.count is none and remarks.is_rest_of_more(words)
+    @items.push(Item { key, line, mention, amount, is_rest_of_more, dates, is_frozen })
   }
 }
 

@@ -110,6 +110,13 @@ fn says_what_is_left(words: [Text]) -> Bool {
   false
 }
 
+// In "2 onions left (3 lb bag)" or "2 onions from 3 lb", the weight is only what there once was.
+pub fn is_rest_of_more(words: [Text]) -> Bool {
+  at = words.find_where(word => word is "left" | "remaining" | "from") else return false
+  words.any(word => is_container(word))
+    or (words[at] == "from" and take_quantity(words[at + 1..].first_items(1)).0 is not none)
+}
+
 fn has_other_word(words: [Text], stems: [Text]) -> Bool {
   // A name runs on to the end of its clause, as in "salmon fillets".
   last = words.find_last_where(word => is_in_name(word, stems)) else -1

@@ -66,6 +66,12 @@ pub fn weight_left_out(quantity: Quantity, measures: Measures) -> Amount? {
   if is_covered { none } else { weight }
 }
 
+// Whether `count` of an entry's pieces would fall short of `weight`.
+pub fn is_lighter(entry: Both, count: Amount, weight: Amount, measures: Measures) -> Bool {
+  given = i128(entry.weight.size()) * measures.measure(count).size
+  falls_short(given, i128(weight.size()) * measures.measure(entry.count).size)
+}
+
 fn rival_weights(quantity: Quantity, measures: Measures) -> List<Amount> {
   count = quantity.most
   is_weighed = count.unit.kind == :pieces and measures.measure(count).basis == :gram
@@ -77,4 +83,4 @@ pub fn weights_in(quantity: Quantity) -> List<Amount> {
 }
 
 // Within a tenth, it's the same amount in other units, as in "1 lb (500 g)".
-fn falls_short(size: Size, of: Int) -> Bool { size < of - of / 10 }
+fn falls_short(size: i128, of: i128) -> Bool { size < of - of / 10 }

@@ -29,6 +29,20 @@ test "the margin gives a stated weight, or says that it's left out" {
   expect tab.texts(css(".kitchen .note")) == ["🍗 chicken breasts 1 lb by about Tue"]
 }
 
+test "the margin warns of a weight that the usual size, or the kitchen's, may not cover" {
+  for (kitchen, notes) in [
+    ("", "1 buy"),
+    ("1 whole chicken (3 3/4 lb)", "1 have"),
+    ("1 whole chicken (3 lb)", "have; 4 lb is left out"),
+    ("2 whole chickens (6 lb)", "have; 4 lb is left out"),
+  ] {
+    tab = open_with(week_of(kitchen, ["1 whole chicken (4 lb)\n2 leeks (1 lb)"]))
+    expect tab.texts(css(".recipe .note")).join("; ")
+      == "🍗 whole chicken {notes}; 🌱 leeks buy; 1 lb is left out"
+    tab.close()
+  }
+}
+
 test "the kitchen's margin shows the amount that's counted on, as the recipe changes" {
   tab = open_with(week_of("6 chicken thighs (3 lb)", ["1 lb chicken thighs"]))
   expect tab.texts(css(".kitchen .note")) == ["🍗 chicken thighs 3 lb by about Tue"]

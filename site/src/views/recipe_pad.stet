@@ -52,7 +52,7 @@ pub view RecipePad(night: Night, dinner: Dinner) {
         servings = state.servings.filter(it => it.want.night == night and it.want.line == line)
         for i, serving in servings key i {
           <IngredientNote serving={serving}/>
-          if serving.want.left_out is some(weight) {
+          if serving.weight_left_out() is some(weight) {
             <ProblemNote text="{describe(weight)} is left out"/>
           }
         }
