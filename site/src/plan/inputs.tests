@@ -13,6 +13,19 @@ test "a brand doesn't take a food's date" {
   expect spoils(week).has("1 tub sour cream on day -8")
 }
 
+test "raw meat doesn't keep until the date of what's listed after it" {
+  entry = each("1 lb chicken thighs, hummus exp 3/20", "1 lb chicken thighs, Perdue, by Friday")
+  week = week_of(entry, on_friday("1 lb chicken thighs"))
+  expect list_for(week) == ["chicken thighs: 1 package (1½ lb)"]
+  expect spoils(week).has("1 lb chicken thighs on day 2")
+  expect read_week(week).supplies[0].is_date_guessed
+}
+
+test "a date straight after a food is its own, however late" {
+  entry = each("1 lb chicken thighs, by Friday", "1 lb chicken thighs, by Friday, Perdue")
+  expect list_for(week_of(entry, on_friday("1 lb chicken thighs"))).is_empty()
+}
+
 test "milk that goes bad on Tuesday isn't served on Friday" {
   date = each("goes bad Tuesday", "goes off Tuesday", "good for 2 more days")
   week = week_of("1 quart milk, {date}", on_friday("2 cups milk"))
