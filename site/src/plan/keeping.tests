@@ -1,0 +1,54 @@
+// How long the plan takes a food in the kitchen to keep.
+import ./helpers { week_of }
+import ./inputs { read_week }
+
+type Days = Int where -9 <= it <= 40
+type Letter = Int where 0 <= it < 26
+
+const foods: List<Str> = [
+  "1 lb chicken thighs",
+  "ham",
+  "1 tub sour cream",
+  "6 eggs, bought Feb 5",
+  "1 lb salmon, use by Mar 4",
+  "1 bag rice",
+  "1 lb frozen shrimp",
+  "2 persimmons",
+  "milk and eggs",
+]
+
+table Aside      | before: Str     | after: Str {
+  own_part       | ", "            | " "
+  between_commas | ", "            | ", "
+  after_a_brand  | ", Costco, "    | ", "
+  after_a_place  | ", top shelf, " | " "
+  brackets       | " ("            | "), "
+  dashes         | " - "           | " - "
+  slash          | " / "           | " "
+  from_a_shop    | " from "        | ", "
+}
+
+// The first food's last day, counted from Sunday, and whether that's a guess.
+fn keeping(entry: Str) -> (Int, Bool) {
+  week = week_of(entry, [])
+  supply = read_week(week).supplies[0]
+  (supply.use_by - week.day_of(0), supply.is_date_guessed)
+}
+
+fn date_in(days: Days) -> Text {
+  date = helpers.sunday.plus_days(days) else panic("no such day")
+  "exp {date.month}/{date.day}"
+}
+
+test "a date after an unknown word counts only if it's earlier than the food's would be" (
+  letters: List<Letter>,
+  aside: Aside,
+  days: Days,
+) {
+  word = "zz" + letters.first_items(8).map(it => "{Char(u8(97 + it))}").join("")
+  for food in foods {
+    alone = keeping(food)
+    expect keeping("{food}{aside.before}{word}{aside.after}{date_in(days)}")
+      == if days < alone.0 { (days, false) } else { alone }
+  }
+}
