@@ -173,15 +173,33 @@ fn supply_from(take item: Item, food: Food, week: Week) -> Supply {
 
   answer = week.answers.get(item.key)
   guess = guessed_date(item, food, week.calendar.today.day_number())
+  written = trusted_date(item.dates.use_by, item.has_own_date, guess)
   Supply {
     item,
     food,
     amount: answer?.amount else item.amount,
     both: if answer is none and item.amount is not none { both } else { none },
     is_open: if answer is some(given) { not given.is_exact } else { item.amount is none },
-    use_by: item.dates.use_by else guess else no_date,
-    is_date_guessed: item.dates.use_by is none and guess is not none,
+    use_by: written else guess else no_date,
+    is_date_guessed: written is none and guess is not none,
   }
+}
+
+// A date that may be another food's can only bring a guess forward.
+fn trusted_date(written: Day?, is_own: Bool, guess: Day?) -> Day? {
+  claim result is none or result == written
+  claim if is_own or guess is none { result == written }
+
+  // The food then keeps no longer than the guess, and no longer than the date.
+  claim if not is_own and guess is some(guessed) and written is some(day) {
+    (result else guessed) == min(day, guessed)
+  }
+
+  if not is_own and guess is some(guessed) and written is some(day) and guessed <= day {
+    return none
+  }
+
+  written
 }
 
 // Fresh food with no date is given as long as it usually keeps.

@@ -40,6 +40,24 @@ fn date_in(days: Days) -> Text {
   "exp {date.month}/{date.day}"
 }
 
+test keeping {
+  "ham, kefir, by Friday"                               => (5, true)
+  "ham, kefir, by Thursday"                             => (4, false)
+  "ham, kefir, by Saturday"                             => (5, true)
+  "ham by Saturday, kefir, by Mar 20"                   => (6, false)
+  "ham and eggs and kefir by Saturday"                  => (5, true)
+  "ham and eggs by Saturday"                            => (6, false)
+  "ham, Fred, by Saturday"                              => (5, true)
+  "ham, hummus bought Feb 25 exp 3/20"                  => (2, true)
+  "(Perdue) chicken thighs, by Friday"                  => (5, false)
+  "chicken thighs, by Friday (Perdue)"                  => (5, false)
+  "chicken thighs, by Friday at the latest"             => (5, false)
+  "chicken thighs, Perdue, by Friday at the latest"     => (2, true)
+  "by Friday, 1 lb chicken thighs"                      => (5, false)
+  "chicken thighs (at least 2 lb), boneless, by Friday" => (5, false)
+  "chicken thighs (6 pieces, half used), bought Sat, top shelf, by Friday" => (5, false)
+}
+
 test "a date after an unknown word counts only if it's earlier than the food's would be" (
   letters: List<Letter>,
   aside: Aside,

@@ -65,6 +65,18 @@ pub fn take_dates(words: [Text], calendar: Calendar) -> (Dates, List<Text>) {
   (dates, rest)
 }
 
+// The words that come before the line's first use-by date, without any other dates.
+pub fn before_use_by(words: [Text], calendar: Calendar) -> List<Text>? {
+  var cursor = Cursor { words }, dates = Dates {}
+  while cursor.at < words.size {
+    start = copy cursor.at
+    if not read_dating(edit cursor, calendar, edit dates) { cursor.at += 1 }
+    if dates.use_by is not none { return take_dates(words[..start], calendar).1 }
+  }
+
+  none
+}
+
 // Reads a phrase such as "use by Tue" or "bought Jan 3", and returns false if there's none here.
 fn read_dating(edit cursor: Cursor, calendar: Calendar, edit dates: Dates) -> Bool {
   var ahead = copy cursor

@@ -2,19 +2,21 @@
 import ../foods/food { Food }
 import ../rules/amounts { Amount, whole }
 import ./counts { take_later_count }
-import ./dates { Calendar, Dates, take_dates }
+import ./dates { Calendar, Dates, before_use_by, take_dates }
 import ./mentions { Mention, read_mentions, without_brackets }
 import ./places { is_place, names_other_place }
 import ./quantities { Quantity, take_quantity }
 import ./remarks {
-  has_remark, is_doubtful_heading, is_more_than_a_name, is_only_a_state, without_chatter,
+  has_remark, has_unknown_word_after, is_doubtful_heading, is_more_than_a_name, is_only_a_state,
+  without_chatter,
 }
 import ./weighing { least_meant }
 import ./words { is_punctuation, split }
 
 // `amount` is none if the list doesn't say how much there is. `key` stays the same when other
 // lines are edited, so that an answer about this item can be kept under it. If it
-// `is_rest_of_more`, a weight after its count may be that of all that was bought.
+// `is_rest_of_more`, a weight after its count may be that of all that was bought. Unless it
+// `has_own_date`, any use-by date came after an unknown word, and may be another food's.
 pub data Item {
   key: Text,
   line: Size,
@@ -22,6 +24,7 @@ pub data Item {
   amount: Amount?,
   is_rest_of_more: Bool,
   dates: Dates,
+  has_own_date: Bool,
   is_frozen: Bool,
 }
 
@@ -32,9 +35,11 @@ pub data Kitchen { items: List<Item> = [], left_out: List<(Size, Problem)> = [] 
 
 // One food's share of a line, with its `dates` taken out of its `words`. `is_elsewhere` is for one
 // that names a place other than the freezer, and `is_doubted` for one with a remark in an aside.
+// `before_date` has the words before its use-by date, unless that comes after an aside's name.
 data Entry {
   words: List<Text>,
   dates: Dates,
+  before_date: List<Text>?,
   is_thawed: Bool,
   is_elsewhere: Bool,
   is_doubted: Bool = false,
@@ -83,6 +88,7 @@ fn entries(line: [Text], calendar: Calendar) -> List<Entry> {
     Entry {
       words,
       dates,
+      before_date: if dates.use_by is none { none } else { before_use_by(group, calendar) },
       is_thawed: places.is_thawed(words),
       is_elsewhere: names_other_place(words),
     }
@@ -96,6 +102,14 @@ fn entries(line: [Text], calendar: Calendar) -> List<Entry> {
     names = read_mentions(without_chatter(aside.words)).map(it => it.name)
     edit before = found[at - 1]
     before.dates = before.dates.with_earlier(aside.dates)
+
+    // In "ham, by Friday at the latest", the date still comes straight after the ham.
+    if before.before_date is none
+        and aside.before_date is some(lead)
+        and not names_food(lead, calendar) {
+      before.before_date = before.words + lead
+    }
+
     before.is_thawed = before.is_thawed or aside.is_thawed
     before.is_elsewhere = before.is_elsewhere or aside.is_elsewhere
     before.is_doubted = aside.is_doubted or is_more_than_a_name(aside.words, names)
@@ -146,7 +160,7 @@ fn foods_in(words: [Text], calendar: Calendar) -> List<Mention> {
 }
 
 fn Kitchen.add(edit self, entry: Entry, line: Size, heading: [Text]) {
-  Entry { words, dates, is_thawed, is_elsewhere, is_doubted } = entry
+  Entry { words, dates, before_date, is_thawed, is_elsewhere, is_doubted } = entry
   is_in_freezer = (places.freezes(heading) or words.has("freezer")) and not is_elsewhere
   is_frozen = (is_in_freezer or words.has("frozen")) and not is_thawed
   var mentions = read_mentions(without_chatter(words) + if is_frozen { ["frozen"] } else { [] })
@@ -157,6 +171,7 @@ fn Kitchen.add(edit self, entry: Entry, line: Size, heading: [Text]) {
   // The count in "3 lb chicken thighs (6)" is no remark.
   uncounted = if mentions.size == 1 { take_later_count(words, edit mentions[0]) } else { none }
   names = mentions.map(it => it.name)
+  known = mentions.filter(it => it.food.is_known()).map(it => it.name)
   is_sure =
     not (is_doubted or is_doubtful_heading(heading) or has_remark(uncounted else words, names))
   for mention in mentions {
@@ -170,7 +185,18 @@ fn Kitchen.add(edit self, entry: Entry, line: Size, heading: [Text]) {
     }
 
     is_rest_of_more = mention.quantity?.count is none and remarks.is_rest_of_more(words)
-    @items.push(Item { key, line, mention, amount, is_rest_of_more, dates, is_frozen })
+    has_own_date =
+      before_date is some(before) and not has_unknown_word_after(mention.name, before, known)
+    @items.push(Item {
+      key,
+      line,
+      mention,
+      amount,
+      is_rest_of_more,
+      dates,
+      has_own_date,
+      is_frozen,
+    })
   }
 }
 

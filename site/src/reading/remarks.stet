@@ -81,6 +81,21 @@ pub fn is_more_than_a_name(aside: [Text], names: [Text]) -> Bool {
   has_other_word(without_vague_start(aside), stems_of(names))
 }
 
+// Whether a word that may be a brand or another food follows `name`. The `known` names don't count.
+pub fn has_unknown_word_after(name: Text, words: [Text], known: [Text]) -> Bool {
+  own = stems_of([name])
+  start = words.find_where(word => is_in_name(word, own)) else return false
+  stems = own + stems_of(known)
+  telling_words(without_chatter(words[start..])).any(word => {
+    is_amount = unit_named(word) is not none or take_quantity([word]).0 is not none
+    is_plain = is_harmless(word)
+      or states.has(word)
+      or word is "for" | "to" | "with"
+      or harmless_phrases.any(phrase => phrase.has(word))
+    not (is_amount or is_plain or is_in_name(word, stems))
+  })
+}
+
 fn has_remark_on_one(words: [Text], stems: [Text]) -> Bool {
   (quantity, rest) = take_quantity(words)
 
