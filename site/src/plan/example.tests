@@ -1,4 +1,4 @@
-import ./helpers { accounts_of, sunday, week_of }
+import ./helpers { accounts_of, on_friday, sunday, week_of }
 import ./holdings { holdings }
 import ./inputs { read_week }
 import ./lookalikes { lookalikes }
@@ -9,6 +9,7 @@ import ./servings { servings }
 import ./shopping { shopping_list }
 import ./swaps { swaps }
 import ./trades { best_trade }
+import ./week { Batch }
 
 test "the example has every kind of decision, whichever day it's opened on" {
   calendar = Calendar { today: sunday.plus_days(each(0..7)) else panic("no such day") }
@@ -25,7 +26,7 @@ const vocabulary: List<Str> = [
   "\n", "\n", "cups", "gallons", "kg", "can", "bag", "cloves", "each", "rice", "garlic", "mince",
   "ground pork", "sumac", "ground sumac", "water", "by", "Tue", "1/14/9999", "bought",
   "9999 days ago", "Freezer", "+", "for", "total", "good for", "weeks", "opened", "Daisy", "Fridge",
-  "eggs", "oz", "dozen", "/",
+  "eggs", "oz", "dozen", "/", "lb", "leeks", "head", "steaks", "large", "pieces", "of", "left",
 ]
 
 fn jumble(picks: [u8]) -> Text {
@@ -34,10 +35,32 @@ fn jumble(picks: [u8]) -> Text {
 
 // The lists are saved as they're typed, so a panic here would blank the page for good.
 test "no jumble of words breaks the plan" (kitchen: List<u8>, first: List<u8>, second: List<u8>) {
-  week = week_of(jumble(kitchen), [jumble(first), "", "", "", jumble(second)])
+  plan_all_of(week_of(jumble(kitchen), [jumble(first), "", "", "", jumble(second)]))
+}
+
+test "nor do the largest and smallest counts and weights" {
+  lines: List<Str> = [
+    "1000 whole chickens (100000 g)",
+    "1000 (100 g) whole chickens",
+    "0.001 whole chickens (100 kg)",
+    "1000 whole chickens (0 g)",
+    "0-1 whole chickens (0.001 g)",
+    "100 kg whole chicken (1000)",
+  ]
+
+  var week = week_of("Freezer: {lines[each(0..6)]}", on_friday(lines[each(0..6)]))
+  week.dinners[5].batch = each(Batch.half, Batch.triple)
+  plan_all_of(week)
+}
+
+fn plan_all_of(week: Week) {
   (inputs, accounts) = (read_week(week), accounts_of(week))
   purchases = shopping_list(accounts)
   expect purchases.all(it => it.count > 0 and not it.describe().is_empty())
+  _ = (
+    purchases.map(it => it.describe_weights()),
+    servings(accounts).map(it => it.weight_left_out()),
+  )
   _ = (questions(accounts), swaps(inputs, accounts, Set()), lookalikes(inputs, accounts, Set()))
   _ = (
     best_trade(week, inputs, accounts),
