@@ -7,7 +7,7 @@ import ../reading/kitchen { Item, Kitchen, read_kitchen }
 import ../reading/mentions { Mention }
 import ../reading/recipe { Ingredient, Recipe, read_recipe }
 import ../reading/weighing {
-  is_count_taken, both_in, weights_in, least_meant, most_meant, weight_left_out, weight_of_count,
+  both_in, is_count_taken, least_meant, most_meant, weight_left_out, weight_of_count, weights_in,
 }
 import ../reading/words { split }
 import ../rules/amounts { Amount }

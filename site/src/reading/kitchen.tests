@@ -155,7 +155,9 @@ fn with_date(words: Str, date: Dated?) -> Text {
   "{words}, {lead} {when}"
 }
 
-test "each food has the earliest date that's written before the next food" (line: List<Listed>) {
+test "each food is read with the earliest date that's written before the next food" (
+  line: List<Listed>,
+) {
   foods: List<Str> = ["1 tub sour cream", "milk", "some ham", "6 eggs", "2 persimmons"]
   asides: List<Str> = ["Daisy", "blue lid", "from Costco", "organic", "top shelf", "kefir"]
 

@@ -21,6 +21,7 @@ pub fn Both.counted_for(self, ways: [Way], measures: Measures) -> Amount {
   claim every way in ways {
     if way != :weight and counted.basis == pieces.basis { counted.size <= pieces.size }
   }
+
   claim every way in ways {
     if way != :count and counted.basis == weighed.basis { counted.size <= weighed.size }
   }
