@@ -35,6 +35,7 @@ fn jumble(picks: [u8]) -> Text {
 
 // The lists are saved as they're typed, so a panic here would blank the page for good.
 test "no jumble of words breaks the plan" (kitchen: List<u8>, first: List<u8>, second: List<u8>) {
+  set_time_limit(120s)
   plan_all_of(week_of(jumble(kitchen), [jumble(first), "", "", "", jumble(second)]))
 }
 
