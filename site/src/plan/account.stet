@@ -30,6 +30,17 @@ pub type Account {
     @ledger.shop.package == @food.measures.measure(named.contents).size
   }
   claim every i, lot in @ledger.lots { (lot.source == :kitchen) == (i < @supplies.size) }
+  // A purchase has the food's own shelf life. If that isn't known, it's taken to last the week.
+  claim @ledger.shop.keeps == (@food.keeps else night_count)
+  claim @ledger.shop.can_freeze == (@food.aisle is :meat | :bakery)
+  // So no dinner gets bought food that's older than it keeps, apart from meat and bread. Those have
+  // to be frozen, which reminders.stet sees to.
+  claim every draw in @ledger.draws {
+    if @ledger.lots[draw.lot].source is :bought(_, day) and @food.keeps is some(days) {
+      spec age = @ledger.shop.day + @wants[draw.need].night - day
+      0 <= age and (age <= days or @food.aisle is :meat | :bakery)
+    }
+  }
 
 // Each want and each supply goes in exactly one account, except for water from the tap.
 pub fn settle(wants: [Want], supplies: [Supply], shop_day: Day) -> List<Account> {

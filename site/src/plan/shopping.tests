@@ -43,6 +43,11 @@ test "what wouldn't last from the shopping day is bought on the day" {
     == ["avocados: 1", "avocados: 2 on day 5"]
 }
 
+test "a purchase is good on the last day of its life, and one of unknown life lasts the week" {
+  expect list("", ["", "", "", "1 avocado"]) == ["avocados: 1"]
+  expect list("", ["", "", "", "", "", "1 persimmon"]) == ["persimmon: 1"]
+}
+
 test "with no factor, a weight in the kitchen isn't set against spoonfuls" {
   expect list("200 g sumac", ["2 tbsp sumac"]) == ["sumac: 1 package (at least 2 tbsp)"]
   expect list("200 g sumac", ["50 g sumac", "2 tbsp sumac"])

@@ -59,6 +59,20 @@ pub type Ledger {
       lot.size == packages * @shop.package and @left[i] < @shop.package
     }
   }
+  // A purchase keeps for the shop's number of days, unless it's frozen on the shopping day.
+  claim every lot in @lots {
+    if lot.source is :bought(_, day) {
+      if @shop.can_freeze {
+        day == @shop.day and lot.use_by == no_date
+      } else {
+        lot.use_by == day + @shop.keeps
+      }
+    }
+  }
+  // There's only a second trip for what wouldn't have lasted from the shopping day.
+  claim every lot in @lots {
+    if lot.source is :bought(_, day) { day == @shop.day or day > @shop.day + @shop.keeps }
+  }
 
 spec fn drawn_from(draws: [Draw], lot: Int) -> Int {
   draws.sum(draw => if draw.lot == lot { Int(draw.size) } else { 0 })
