@@ -77,5 +77,8 @@ pub fn Amount.in_proportion(self, part: Amount, all: Amount) -> Amount {
 
 // Rounds up, so that a halved recipe never asks for too little.
 pub fn Amount.times(self, parts: Size) -> Amount {
+  claim result.unit == @unit
+  claim (result.parts - 1) * whole < @parts * parts <= result.parts * whole
+
   Amount { ..self, parts: (@parts * parts).ceil_div(whole) }
 }

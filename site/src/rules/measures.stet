@@ -53,11 +53,32 @@ fn unit_size(unit: Unit, weights: Weights) -> Measured {
 
 // Measures an amount of this food. Half a bag is half of what its usual bag holds.
 pub fn Measures.measure(self, amount: Amount) -> Measured {
-  if @package is some(package) and (amount.unit == :package or amount.unit == package.container) {
+  // Only a container stands for what's in it. Cups, weights and pieces go by the factors alone.
+  claim if amount.unit.kind != :containers or @package is none {
+    result == convert(amount, @weights)
+  }
+
+  claim if @package is some(package) and amount.unit.kind == :containers {
+    if amount.unit == :package or amount.unit == package.container {
+      result == convert(package.contents.times(amount.parts), @weights)
+    } else {
+      result == convert(amount, @weights)
+    }
+  }
+
+  // With no weight for a cup, a volume never meets a weight.
+  claim if amount.unit.kind == :weight { result.basis == :gram }
+  claim if amount.unit.kind == :volume and not @weights.has(:cup) { result.basis == :cup }
+
+  if @package is some(package) and package.comes_in(amount.unit) {
     return convert(package.contents.times(amount.parts), @weights)
   }
 
   convert(amount, @weights)
+}
+
+fn Package.comes_in(self, unit: Unit) -> Bool {
+  unit.kind == :containers and (unit == :package or unit == @container)
 }
 
 // Whether the shop sells these one at a time, as it does onions, heads and bunches. What weighs no
@@ -84,6 +105,10 @@ pub fn Measures.is_more(self, amount: Amount, other: Amount) -> Bool {
 
 // The reverse of `measure`: how many of `unit` make up `size`, rounded up to the next part.
 pub fn Measures.express(self, size: Size, unit: Unit) -> Amount {
+  spec each = @measure(Amount.whole(1, unit)).size
+  claim result.unit == unit
+  claim (result.parts - 1) * each < size * amounts.whole <= result.parts * each
+
   one = @measure(Amount.whole(1, unit)).size
   parts = size / one * amounts.whole + (size % one * amounts.whole).ceil_div(one)
   Amount { parts, unit }

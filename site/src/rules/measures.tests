@@ -31,6 +31,11 @@ test "half a bag is half of the usual bag, but a box is of no known size" {
   expect rice().measure(Amount.whole(1, :box)).basis == :box
 }
 
+test "a package can't stand in for a cup's factor" {
+  yogurt = Measures { package: Package { contents: Amount.whole(6, :ounce), container: :cup } }
+  expect yogurt.measure(Amount.whole(1, :cup)).basis == :cup
+}
+
 test "an amount that's measured and expressed again is unchanged" (parts: u16, unit: Unit) {
   amount = Amount { parts, unit }
   expect rice().express(rice().measure(amount).size, unit) == amount
