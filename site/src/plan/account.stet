@@ -3,7 +3,7 @@
 import ../foods/food { Food }
 import ../rules/amounts { Amount, Unit }
 import ../rules/ledger { Day, Draw, Ledger, Need, Portion, Shop, Stock, draw_down }
-import ../rules/measures { Package }
+import ../rules/measures { Package, basis_is_settled }
 import ./inputs { Supply, Want }
 import ./week { Night, night_count }
 
@@ -19,6 +19,17 @@ pub type Account {
   pub readonly unmeasured: List<Want>,
   pub readonly ledger: Ledger,
 }
+  // All of it is in one measure, so a weight is never set against a volume without a factor.
+  claim @food.measures.basis_of(@basis) == @basis
+  claim every want in @wants { is_in(@basis, want.amount, @food) }
+  claim every supply in @supplies { fits(@basis, supply, @food) }
+  claim is_in(@basis, @package?.contents, @food)
+  // Only a pinch stays out of the ledger, and only if there's some of the food in date that night.
+  claim every want in @unmeasured {
+    want.amount is none and any supply in @supplies {
+      supply.is_open and @ledger.shop.day + want.night <= supply.use_by
+    }
+  }
   // The ledger is given each dinner's own night and amount, and each supply's own date and amount.
   claim @ledger.needs.size == @wants.size and @ledger.lots.size >= @supplies.size
   claim every i, want in @wants { @ledger.needs[i].day == @ledger.shop.day + want.night }
@@ -41,6 +52,16 @@ pub type Account {
       0 <= age and (age <= days or @food.aisle is :meat | :bakery)
     }
   }
+
+// A line with no amount can go in any measure.
+spec fn is_in(basis: Unit, amount: Amount?, food: Food) -> Bool {
+  if amount is some(given) { food.measures.basis_of(given.unit) == basis } else { true }
+}
+
+// So can a supply that has run out.
+spec fn fits(basis: Unit, supply: Supply, food: Food) -> Bool {
+  supply.amount?.parts == 0 or is_in(basis, supply.amount, food)
+}
 
 // Each want and each supply goes in exactly one account, except for water from the tap.
 pub fn settle(wants: [Want], supplies: [Supply], shop_day: Day) -> List<Account> {
@@ -67,7 +88,7 @@ fn settle_food(food: Food, wants: [Want], supplies: [Supply], shop_day: Day) -> 
       wants.filter(want => home_of(want.amount, food, bases) == basis),
       supplies
         .filter(it => home_of(it.amount, food, bases) == basis)
-        .map(it => as_seen_from(basis, it)),
+        .map(it => as_seen_from(basis, it, food)),
       shop_day,
     )
   )
@@ -75,6 +96,16 @@ fn settle_food(food: Food, wants: [Want], supplies: [Supply], shop_day: Day) -> 
 
 // The dinners decide which accounts there are. The first takes whatever fits in no other.
 fn bases_in_use(food: Food, wants: [Want], supplies: [Supply]) -> List<Unit> {
+  claim result.size > 0
+  claim every later in 0..result.size {
+    every earlier in 0..later { result[earlier] != result[later] }
+  }
+
+  claim every basis in result { food.measures.basis_of(basis) == basis }
+  claim every want in wants {
+    if want.amount is some(amount) { result.has(food.measures.basis_of(amount.unit)) }
+  }
+
   var amounts = wants.filter_map(want => want.amount)
   if amounts.is_empty() {
     amounts = supplies.filter_map(it => it.amount).filter(it => it.parts > 0).first_items(1).list()
@@ -85,6 +116,7 @@ fn bases_in_use(food: Food, wants: [Want], supplies: [Supply]) -> List<Unit> {
   var bases = List<Unit>()
   for amount in amounts {
     basis = food.measures.measure(amount).basis
+    proof basis_is_settled(food.measures, amount.unit)
     if not bases.has(basis) { bases.push(basis) }
   }
 
@@ -97,9 +129,9 @@ fn home_of(amount: Amount?, food: Food, bases: [Unit]) -> Unit {
 }
 
 // With no factor, 200 g in the kitchen is an unknown number of spoonfuls.
-fn as_seen_from(basis: Unit, take supply: Supply) -> Supply {
+fn as_seen_from(basis: Unit, take supply: Supply, food: Food) -> Supply {
   amount = supply.amount else return supply
-  if amount.parts == 0 or supply.food.measures.measure(amount).basis == basis { return supply }
+  if amount.parts == 0 or food.measures.measure(amount).basis == basis { return supply }
   Supply { ..supply, amount: none, is_open: true }
 }
 
@@ -110,6 +142,10 @@ pub fn Account.new(
   held: [Supply],
   shop_day: Day,
 ) -> Account {
+  proved require food.measures.basis_of(basis) == basis
+  proved require every want in wanted { is_in(basis, want.amount, food) }
+  proved require every supply in held { fits(basis, supply, food) }
+
   supplies = held.sorted_by(supply => supply.use_by)
   wants = wanted.filter(want => not is_trusted(want, held, shop_day)).sorted_by(want => want.night)
   unmeasured = wanted.filter(want => is_trusted(want, held, shop_day))
@@ -140,6 +176,8 @@ fn is_trusted(want: Want, supplies: [Supply], shop_day: Day) -> Bool {
 }
 
 fn size_of(amount: Amount?, food: Food) -> Size {
+  claim result == if amount is some(given) { food.measures.measure(given).size } else { 0 }
+
   amount.map(it => food.measures.measure(it).size) else 0
 }
 
@@ -167,6 +205,8 @@ fn package_size(package: Package?, food: Food, stock: [Stock], needs: [Need], da
 pub fn Account.with_plenty(self, is_chosen: fn(Supply) -> Bool) -> Account {
   var supplies = copy @supplies
   for lot, supply in @supplies {
+    invariant every held in supplies { fits(@basis, held, @food) }
+
     plenty = @ledger.lots[lot].size + @ledger.needs.sum(need => Int(need.size))
     if supply.is_open and is_chosen(supply) { supplies[lot].amount = @amount(plenty) }
   }
@@ -182,6 +222,8 @@ pub fn Account.nights_of(self, draws: [Draw]) -> List<Night> {
 
 // The unit that this food's figures are given in, which is the one that a recipe used.
 pub fn Account.unit(self) -> Unit {
+  claim @food.measures.basis_of(result) == @basis
+
   amounts = @wants.filter_map(it => it.amount) + @supplies.filter_map(it => it.amount)
   amounts.first_where(it => it.parts > 0)?.unit else @package?.contents.unit else @basis
 }

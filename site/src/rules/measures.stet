@@ -51,8 +51,23 @@ fn unit_size(unit: Unit, weights: Weights) -> Measured {
   Measured { basis, size: unit.size() }
 }
 
+// The measure that amounts of this food in `unit` are compared in, whatever their size.
+pub spec fn Measures.basis_of(self, unit: Unit) -> Unit {
+  opaque
+
+  is_opened = unit.kind == :containers and (unit == :package or unit == @package?.container)
+  inside = if is_opened and @package is some(package) { package.contents.unit } else { unit }
+  if @weights.has(inside.basis()) { :gram } else { inside.basis() }
+}
+
+pub proof fn basis_is_settled(measures: Measures, unit: Unit) {
+  claim measures.basis_of(measures.basis_of(unit)) == measures.basis_of(unit)
+}
+
 // Measures an amount of this food. Half a bag is half of what its usual bag holds.
 pub fn Measures.measure(self, amount: Amount) -> Measured {
+  claim result.basis == @basis_of(amount.unit)
+
   // Only a container stands for what's in it. Cups, weights and pieces go by the factors alone.
   claim if amount.unit.kind != :containers or @package is none {
     result == convert(amount, @weights)
