@@ -63,35 +63,80 @@ spec fn fits(basis: Unit, supply: Supply, food: Food) -> Bool {
   supply.amount?.parts == 0 or is_in(basis, supply.amount, food)
 }
 
-// Each want and each supply goes in exactly one account, except for water from the tap.
+pub spec fn Account.all_wants(self) -> [Want] { @wants + @unmeasured }
+
+// How many times these accounts have this want.
+spec fn times_wanted(accounts: [Account], want: Want) -> Int {
+  accounts.sum(account => account.wants.count_of(want) + account.unmeasured.count_of(want))
+}
+
 pub fn settle(wants: [Want], supplies: [Supply], shop_day: Day) -> List<Account> {
-  var foods = Map<Text, Food>()
-  for food in wants.map(it => it.food) + supplies.map(it => it.food) {
-    if food.aisle != :tap and not foods.has(food.id) { foods[food.id] = food }
+  // No ingredient is lost, repeated or made up. Only water from the tap is left out.
+  claim every want: Want {
+    if want.food.aisle != :tap { times_wanted(result, want) == wants.count_of(want) }
   }
 
-  foods.values().flat_map(food => {
+  claim every account in result {
+    account.ledger.shop.day == shop_day
+      and every want in account.all_wants() { want.food.id == account.food.id }
+  }
+
+  foods = wants.map(it => it.food) + supplies.map(it => it.food)
+  var accounts = List<Account>(), settled = Set<Text>()
+  for at, food in foods {
+    invariant every done in foods[..at] { done.aisle == :tap or settled.has(done.id) }
+    invariant every want: Want {
+      times_wanted(accounts, want)
+        == if settled.has(want.food.id) { wants.count_of(want) } else { 0 }
+    }
+
+    invariant every account in accounts {
+      account.ledger.shop.day == shop_day
+        and every want in account.all_wants() { want.food.id == account.food.id }
+    }
+
+    if food.aisle == :tap or settled.has(food.id) { continue }
+    settled.add(food.id)
     wanted = wants.filter(it => it.food.id == food.id)
 
     // An offer is tried with other wants than the week's, which may change what an entry counts as.
     held = supplies.filter(it => it.food.id == food.id).map(it => it.counted_for(wanted))
-    settle_food(food, wanted, held, shop_day)
-  })
+    accounts.append(settle_food(food, wanted, held, shop_day))
+  }
+
+  accounts
 }
 
 fn settle_food(food: Food, wants: [Want], supplies: [Supply], shop_day: Day) -> List<Account> {
+  claim every want: Want { times_wanted(result, want) == wants.count_of(want) }
+  claim every account in result {
+    identical(account.food, food)
+      and account.ledger.shop.day == shop_day
+      and every want in account.all_wants() { wants.count_of(want) > 0 }
+  }
+
   bases = bases_in_use(food, wants, supplies)
-  bases.map(
-    basis => Account(
-      food,
-      basis,
-      wants.filter(want => home_of(want.amount, food, bases) == basis),
-      supplies
-        .filter(it => home_of(it.amount, food, bases) == basis)
-        .map(it => as_seen_from(basis, it, food)),
-      shop_day,
+  var accounts = List<Account>()
+  for at, basis in bases {
+    invariant every want: Want {
+      times_wanted(accounts, want)
+        == if bases[..at].has(home_of(want.amount, food, bases)) { wants.count_of(want) } else { 0 }
+    }
+
+    invariant every account in accounts {
+      identical(account.food, food)
+        and account.ledger.shop.day == shop_day
+        and every want in account.all_wants() { wants.count_of(want) > 0 }
+    }
+
+    wanted = wants.filter(it => home_of(it.amount, food, bases) == basis)
+    held = supplies.filter(it => home_of(it.amount, food, bases) == basis)
+    accounts.push(
+      Account(food, basis, wanted, held.map(it => as_seen_from(basis, it, food)), shop_day)
     )
-  )
+  }
+
+  accounts
 }
 
 // The dinners decide which accounts there are. The first takes whatever fits in no other.
@@ -145,6 +190,10 @@ pub fn Account.new(
   proved require food.measures.basis_of(basis) == basis
   proved require every want in wanted { is_in(basis, want.amount, food) }
   proved require every supply in held { fits(basis, supply, food) }
+  claim identical(result.food, food) and result.basis == basis
+  claim result.ledger.shop.day == shop_day
+  claim is_permutation(result.all_wants(), wanted)
+  claim is_permutation(result.supplies, held)
 
   supplies = held.sorted_by(supply => supply.use_by)
   wants = wanted.filter(want => not is_trusted(want, held, shop_day)).sorted_by(want => want.night)
