@@ -5,7 +5,6 @@ import storage
 import time
 import extra/undo
 import ./foods/food { Food }
-import ./plan/account { settle }
 import ./plan/example { example_week }
 import ./plan/holdings
 import ./plan/inputs { read_week }
@@ -13,6 +12,7 @@ import ./plan/lookalikes
 import ./plan/questions
 import ./plan/reminders
 import ./plan/servings
+import ./plan/settle { settle }
 import ./plan/shopping { shopping_list }
 import ./plan/swaps
 import ./plan/trades { best_trade }

@@ -1,9 +1,10 @@
 import time { Date }
 import ../reading/dates { Calendar }
 import ../rules/wording { describe }
-import ./account { Account, settle }
+import ./account { Account }
 import ./holdings { holdings, spoiling }
 import ./inputs { read_week }
+import ./settle { settle }
 import ./shopping { shopping_list }
 import ./week { Week }
 

@@ -1,8 +1,9 @@
 // Asks whether something on the shopping list is already in the kitchen under another name.
 import ../foods/food { Food }
 import ../foods/likeness { are_alike }
-import ./account { Account, settle }
+import ./account { Account }
 import ./inputs { Inputs, Supply }
+import ./settle { settle }
 import ./shopping { least_packages }
 import ./week { Week }
 

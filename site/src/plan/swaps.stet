@@ -1,8 +1,9 @@
 // Offers of something in the kitchen in place of something on the shopping list.
 import ../foods/food { Food }
 import ../foods/substitutes { can_replace }
-import ./account { Account, settle }
+import ./account { Account }
 import ./inputs { Inputs, Want }
+import ./settle { settle }
 import ./shopping { least_packages }
 import ./week { Week, swap_key }
 

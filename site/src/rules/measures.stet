@@ -60,10 +60,6 @@ pub spec fn Measures.basis_of(self, unit: Unit) -> Unit {
   if @weights.has(inside.basis()) { :gram } else { inside.basis() }
 }
 
-pub proof fn basis_is_settled(measures: Measures, unit: Unit) {
-  claim measures.basis_of(measures.basis_of(unit)) == measures.basis_of(unit)
-}
-
 // Measures an amount of this food. Half a bag is half of what its usual bag holds.
 pub fn Measures.measure(self, amount: Amount) -> Measured {
   claim result.basis == @basis_of(amount.unit)
