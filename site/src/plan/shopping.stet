@@ -30,26 +30,146 @@ pub fn Purchase.key(self) -> Text {
 }
 
 pub fn shopping_list(accounts: [Account]) -> List<Purchase> {
-  accounts.flat_map(purchases)
-    .sorted_by(it => (it.day, Int(it.food.aisle), it.food.name.lower_ascii()))
+  // For each food, package and day, the list has just as many as the ledgers count on.
+  claim every id: Text, package: Package?, day: Day {
+    times_listed(result, id, package, day) == times_bought(accounts, id, package, day)
+  }
+
+  // Each row is all that one account buys on one day, and each such purchase has its row.
+  claim every row in result { is_row_of_any(row, accounts) }
+  claim every account in accounts { has_rows_for(result, account) }
+
+  var rows = List<Purchase>()
+  for at, account in accounts {
+    invariant every id: Text, package: Package?, day: Day {
+      times_listed(rows, id, package, day) == times_bought(accounts[..at], id, package, day)
+    }
+
+    invariant every row in rows { is_row_of_any(row, accounts) }
+    invariant every listed in accounts[..at] { has_rows_for(rows, listed) }
+
+    rows.append(purchases(account))
+  }
+
+  spec unsorted = rows
+  sorted = rows.sorted_by(it => (it.day, Int(it.food.aisle), it.food.name.lower_ascii()))
+  proof stays_listed(unsorted, sorted, accounts)
+
+  sorted
+}
+
+spec fn times_listed(rows: [Purchase], id: Text, package: Package?, day: Day) -> Int {
+  rows.sum(it => if it.food.id == id and it.package == package and it.day == day {
+    it.count
+  } else {
+    0
+  })
+}
+
+spec fn times_bought(accounts: [Account], id: Text, package: Package?, day: Day) -> Int {
+  accounts.sum(it => if it.food.id == id and it.package == package {
+    bought_on(day, it.ledger.lots)
+  } else {
+    0
+  })
+}
+
+spec fn bought_on(day: Day, lots: [Lot]) -> Int {
+  lots.sum(lot => if lot.source is :bought(count, on) and on == day { Int(count) } else { 0 })
+}
+
+spec fn is_row_of_any(row: Purchase, accounts: [Account]) -> Bool {
+  opaque
+
+  any account in accounts { is_row_of(row, account) }
+}
+
+spec fn is_row_of(row: Purchase, account: Account) -> Bool {
+  opaque
+
+  identical(row.food, account.food)
+    and row.package == account.package
+    and 0 < row.count == bought_on(row.day, account.ledger.lots)
+    and gives_shortfall(row, account)
+}
+
+// With no known package, the shopper goes by this amount, so it's never less than the dinners take.
+spec fn gives_shortfall(row: Purchase, account: Account) -> Bool {
+  opaque
+
+  taken = taken_from(row.day, account)
+  short = row.short else return taken == 0
+  measures = account.food.measures
+  measures.basis_of(short.unit) == account.basis and measures.covers(short, taken)
+}
+
+spec fn taken_from(day: Day, account: Account) -> Int {
+  account.ledger.draws.sum(draw => {
+    is_bought = account.ledger.lots[draw.lot].source is :bought(_, on) and on == day
+    if is_bought and account.wants[draw.need].amount is not none { Int(draw.size) } else { 0 }
+  })
+}
+
+spec fn has_rows_for(rows: [Purchase], account: Account) -> Bool {
+  every lot in account.ledger.lots {
+    if lot.source is :bought(_, day) {
+      any row in rows { row.day == day and is_row_of(row, account) }
+    }
+  }
+}
+
+proof fn stays_listed(rows: [Purchase], sorted: [Purchase], accounts: [Account]) {
+  require is_permutation(rows, sorted)
+  require every row in rows { is_row_of_any(row, accounts) }
+  require every account in accounts { has_rows_for(rows, account) }
+  claim every row in sorted { is_row_of_any(row, accounts) }
+  claim every account in accounts { has_rows_for(sorted, account) }
+
+  permutation_has_same_items(rows, sorted)
 }
 
 pub fn purchases(account: Account) -> List<Purchase> {
-  ledger = account.ledger
-  packages_by_day(ledger.lots).map((day, count) => {
-    draws = ledger.draws.filter(draw => packages_on(day, ledger.lots[draw.lot]) > 0)
-    measured = draws.filter(draw => account.wants[draw.need].amount is not none)
-    short = measured.sum(draw => Int(draw.size))
-    Purchase {
-      food: account.food,
-      day,
-      count,
-      package: account.package,
-      short: if short == 0 { none } else { account.amount(short) },
-      nights: account.nights_of(draws),
-      weights: stated_weights(Set.of(measured.map(draw => draw.need)).keys(), count, account),
+  claim every id: Text, package: Package?, day: Day {
+    times_listed(result, id, package, day) == times_bought([account], id, package, day)
+  }
+
+  claim every row in result { is_row_of(row, account) }
+  claim has_rows_for(result, account)
+
+  var rows = List<Purchase>()
+  counts = packages_by_day(account.ledger.lots)
+  for day, count in counts {
+    invariant every id: Text, package: Package?, on: Day {
+      spec is_listed = id == account.food.id and package == account.package and not _rest.has(on)
+      times_listed(rows, id, package, on) == if is_listed { counts.get(on) else 0 } else { 0 }
     }
-  })
+
+    rows.push(purchase(account, day, count))
+  }
+
+  rows
+}
+
+fn purchase(account: Account, day: Day, count: Int) -> Purchase {
+  claim identical(result.food, account.food) and result.package == account.package
+  claim result.day == day and result.count == count
+  claim gives_shortfall(result, account)
+
+  ledger = account.ledger
+  draws = ledger.draws.filter(draw => packages_on(day, ledger.lots[draw.lot]) > 0)
+  measured = draws.filter(draw => account.wants[draw.need].amount is not none)
+  short = measured.sum(draw => Int(draw.size))
+  prove short == taken_from(day, account)
+
+  Purchase {
+    food: account.food,
+    day,
+    count,
+    package: account.package,
+    short: if short == 0 { none } else { account.amount(short) },
+    nights: account.nights_of(draws),
+    weights: stated_weights(Set.of(measured.map(draw => draw.need)).keys(), count, account),
+  }
 }
 
 // The kitchen may give some of what a recipe weighs, and another recipe may give no weight.
@@ -66,8 +186,10 @@ fn stated_weights(needs: [Size], packages: Int, account: Account) -> List<Stated
 
 // Every package that the ledger counts on is on the list for its day, and no other is.
 pub fn packages_by_day(lots: [Lot]) -> Map<Day, Int> {
-  claim every day: Day {
-    (result.get(day) else 0) == lots.sum(lot => packages_on(day, lot))
+  claim every day: Day { (result.get(day) else 0) == bought_on(day, lots) }
+  claim every _, count in result { count > 0 }
+  claim every lot in lots {
+    if lot.source is :bought(_, day) { result.has(day) }
   }
 
   var counts = Map<Day, Int>()
@@ -79,7 +201,7 @@ pub fn packages_by_day(lots: [Lot]) -> Map<Day, Int> {
 }
 
 fn packages_on(day: Day, lot: Lot) -> Size {
-  if lot.source is :bought(packages, bought_on) and bought_on == day { packages } else { 0 }
+  if lot.source is :bought(packages, on) and on == day { packages } else { 0 }
 }
 
 pub fn package_count(accounts: [Account]) -> Int {

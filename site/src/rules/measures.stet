@@ -114,11 +114,18 @@ pub fn Measures.is_more(self, amount: Amount, other: Amount) -> Bool {
   first.basis == second.basis and first.size > second.size
 }
 
+// Whether that many of the amount's unit come to at least `size`.
+pub spec fn Measures.covers(self, amount: Amount, size: Int) -> Bool {
+  opaque
+
+  size * amounts.whole <= amount.parts * @measure(Amount.whole(1, amount.unit)).size
+}
+
 // The reverse of `measure`: how many of `unit` make up `size`, rounded up to the next part.
 pub fn Measures.express(self, size: Size, unit: Unit) -> Amount {
   spec each = @measure(Amount.whole(1, unit)).size
-  claim result.unit == unit
-  claim (result.parts - 1) * each < size * amounts.whole <= result.parts * each
+  claim result.unit == unit and @covers(result, size)
+  claim (result.parts - 1) * each < size * amounts.whole
 
   one = @measure(Amount.whole(1, unit)).size
   parts = size / one * amounts.whole + (size % one * amounts.whole).ceil_div(one)
