@@ -49,14 +49,11 @@ fn freezer_chores(serving: Serving, shop_day: Day) -> List<Reminder> {
   if not to_thaw.is_empty() {
     amount = total(to_thaw)
     start = dinner_day - days_to_thaw(amount, serving.want)
-    chore: Chore = if start < shop_day { :thaw_quickly } else { :thaw }
-    found.push(Reminder {
-      day: if start < shop_day { dinner_day } else { start },
-      chore,
-      food,
-      amount,
-      night,
-    })
+
+    // What came out on the day that it went in would never have frozen.
+    has_time = if to_freeze.is_empty() { start >= shop_day } else { start > shop_day }
+    (day, chore): (Day, Chore) = if has_time { (start, :thaw) } else { (dinner_day, :thaw_quickly) }
+    found.push(Reminder { day, chore, food, amount, night })
   }
 
   found

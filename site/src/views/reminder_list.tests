@@ -33,6 +33,18 @@ test "a large joint takes longer, and cold water is for when there's no time" {
     == ["Mon: Thaw 6 lb of stewing beef in cold water"]
 }
 
+test "meat isn't taken out of the freezer on the day that it goes in" {
+  // Chicken keeps for two days, so three in the fridge from Sunday would be too many.
+  expect reminders_for("", ["", "", "3 whole chickens"]) == [
+    "Sun: Freeze 3 × whole chicken when you get home",
+    "Wed: Thaw 3 × whole chicken in cold water",
+  ]
+
+  // These were frozen through before the week began.
+  expect reminders_for("Freezer: 3 whole chickens", ["", "", "3 whole chickens"])
+    == ["Sun: Move 3 × whole chicken from the freezer to the fridge"]
+}
+
 test "a heavy chicken is given time to thaw by the recipe's weight" {
   for (line, day) in [("1 whole chicken (4 lb)", "Thu"), ("1 whole chicken (6 lb)", "Wed")] {
     expect reminders_for("Freezer: 1 whole chicken", ["", "", "", "", line])
