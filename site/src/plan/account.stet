@@ -32,13 +32,13 @@ pub type Account {
   // The ledger is given each dinner's own night and amount, and each supply's own date and amount.
   claim @ledger.needs.size == @wants.size and @ledger.lots.size >= @supplies.size
   claim every i, want in @wants { @ledger.needs[i].day == @ledger.shop.day + want.night }
-  claim every i, want in @wants { @ledger.needs[i].size == max(1, size_of(want.amount, @food)) }
-  claim every i, supply in @supplies { @ledger.lots[i].use_by == supply.use_by }
-  claim every i, supply in @supplies { @ledger.lots[i].size == size_of(supply.amount, @food) }
-  // The package that the list names is the one that the ledger bought.
-  claim if @package is some(named) {
-    @ledger.shop.package == @food.measures.measure(named.contents).size
+  claim every i, want in @wants {
+    @ledger.needs[i].size == max(1, measured(want.amount, @food))
   }
+  claim every i, supply in @supplies { @ledger.lots[i].use_by == supply.use_by }
+  claim every i, supply in @supplies { @ledger.lots[i].size == measured(supply.amount, @food) }
+  // The package that the list names is the one that the ledger bought.
+  claim @package is none or @ledger.shop.package == measured(@package?.contents, @food)
   claim every i, lot in @ledger.lots { (lot.source == :kitchen) == (i < @supplies.size) }
   // A purchase has the food's own shelf life. If that isn't known, it's taken to last the week.
   claim @ledger.shop.keeps == (@food.keeps else night_count)
@@ -52,6 +52,10 @@ pub type Account {
     }
   }
 
+spec fn measured(amount: Amount?, food: Food) -> Int {
+  if amount is some(given) { food.measures.size_of(given.parts, given.unit) } else { 0 }
+}
+
 // A line with no amount can go in any measure.
 pub spec fn is_in(basis: Unit, amount: Amount?, food: Food) -> Bool {
   if amount is some(given) { food.measures.basis_of(given.unit) == basis } else { true }
@@ -63,6 +67,17 @@ pub spec fn fits(basis: Unit, supply: Supply, food: Food) -> Bool {
 }
 
 pub spec fn Account.all_wants(self) -> [Want] { @wants + @unmeasured }
+
+// How much of what one want takes is bought.
+pub spec fn Account.bought_for(self, need: Int) -> Int { @bought_in(@ledger.draws, need) }
+
+pub spec fn Account.bought_in(self, draws: [Draw], need: Int) -> Int {
+  draws.sum(draw => if draw.need == need and draw.lot >= @supplies.size {
+    Int(draw.size)
+  } else {
+    0
+  })
+}
 
 pub fn Account.new(
   food: Food,
@@ -109,7 +124,7 @@ fn is_trusted(want: Want, supplies: [Supply], shop_day: Day) -> Bool {
 }
 
 fn size_of(amount: Amount?, food: Food) -> Size {
-  claim result == if amount is some(given) { food.measures.measure(given).size } else { 0 }
+  claim result == measured(amount, food)
 
   amount.map(it => food.measures.measure(it).size) else 0
 }

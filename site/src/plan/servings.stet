@@ -1,6 +1,7 @@
 // The plan as the cook sees it: for each ingredient of each dinner, where it comes from.
+import ../foods/food { Food }
 import ../reading/weighing { is_lighter }
-import ../rules/amounts { Amount }
+import ../rules/amounts { Amount, whole }
 import ../rules/ledger { Day, Draw }
 import ./account { Account }
 import ./inputs { Supply, Want }
@@ -10,7 +11,8 @@ pub type Origin = kitchen(Supply) | shop(day: Day)
 // `amount` is in the recipe's own unit, and is none for a pinch.
 pub data Share { origin: Origin, amount: Amount? }
 
-pub data Serving { want: Want, shares: List<Share> }
+// `food` is the account's, whose shelf life the ledger went by.
+pub data Serving { food: Food, want: Want, shares: List<Share> }
 
 pub table Standing | label: Str {
   have             | "have"
@@ -39,30 +41,126 @@ pub fn Serving.weight_left_out(self) -> Amount? {
 
 // In the order of the nights, and of each recipe's lines.
 pub fn servings(accounts: [Account]) -> List<Serving> {
-  accounts.flat_map(servings_from).sorted_by(it => (it.want.night, it.want.line))
+  claim every account in accounts { are_served(account, result) }
+
+  var found = List<Serving>()
+  for at, account in accounts {
+    invariant every done in accounts[..at] { are_served(done, found) }
+
+    added = servings_from(account)
+    prove every done in accounts[..at + 1] { are_served(done, found + added) } by {
+      stay_served(done, found, added)
+    }
+
+    found.append(added)
+  }
+
+  spec unsorted = found
+  sorted = found.sorted_by(it => (it.want.night, it.want.line))
+  prove every account in accounts { are_served(account, sorted) } by {
+    stay_served_when_sorted(account, unsorted, sorted)
+  }
+
+  sorted
+}
+
+proof fn stay_served(account: Account, first: [Serving], second: [Serving]) {
+  require are_served(account, first) or are_served(account, second)
+  claim are_served(account, first + second)
+}
+
+proof fn stay_served_when_sorted(account: Account, unsorted: [Serving], sorted: [Serving]) {
+  require are_served(account, unsorted) and is_permutation(unsorted, sorted)
+  claim are_served(account, sorted)
+
+  permutation_has_same_items(unsorted, sorted)
+}
+
+pub spec fn are_served(account: Account, servings: [Serving]) -> Bool {
+  opaque
+
+  every need in 0..account.wants.size {
+    any serving in servings { is_serving_of(serving, account, need) }
+  }
+}
+
+// It has a share from wherever the ledger draws for that need, and covers all that's bought for it.
+pub spec fn is_serving_of(serving: Serving, account: Account, need: Int) -> Bool {
+  opaque
+
+  want = account.wants.get(need) else return false
+  identical(serving.food, account.food)
+    and identical(serving.want, want)
+    and (every share in serving.shares { share.amount?.unit == want.amount?.unit })
+    and (every draw in account.ledger.draws {
+      draw.need != need or any share in serving.shares { is_from(share, draw.lot, account) }
+    })
+    and if want.amount is some(wanted) {
+      account.bought_for(need) * whole
+        <= bought_parts(serving.shares) * account.food.measures.size_of_one(wanted.unit)
+    } else {
+      true
+    }
+}
+
+pub spec fn is_from(share: Share, lot: Int, account: Account) -> Bool {
+  match share.origin {
+    :kitchen(supply) => identical(account.supplies.get(lot), some(supply))
+    :shop(day) => account.ledger.lots.get(lot)?.source is some(:bought(_, on)) and on == day
+  }
+}
+
+pub spec fn bought_parts(shares: [Share]) -> Int {
+  shares.sum(share => if share.origin is :shop(_) { Int(share.amount?.parts else 0) } else { 0 })
 }
 
 fn servings_from(account: Account) -> List<Serving> {
+  claim are_served(account, result)
+
   var found = List<Serving>()
-  for need, want in account.wants {
-    draws = account.ledger.draws.filter(draw => draw.need == need)
-    found.push(Serving { want, shares: draws.map(draw => share_of(draw, account)) })
+  for need in 0..account.wants.size {
+    invariant found.size == need
+      and every i, serving in found { is_serving_of(serving, account, i) }
+
+    found.push(serving_of(need, account))
   }
 
   for want in account.unmeasured {
+    invariant found.size >= account.wants.size
+    invariant every i in 0..account.wants.size { is_serving_of(found[i], account, i) }
+
     day = account.ledger.shop.day + want.night
     supply = account.supplies.first_where(it => it.is_open and day <= it.use_by)
       else panic("an unmeasured want has no supply")
-    found.push(Serving { want, shares: [Share { origin: :kitchen(supply), amount: none }] })
+    shares: List<Share> = [Share { origin: :kitchen(supply), amount: none }]
+    found.push(Serving { food: account.food, want, shares })
   }
 
   found
 }
 
-fn share_of(draw: Draw, account: Account) -> Share {
-  wanted = account.wants[draw.need].amount
-  amount = wanted.map(it => account.food.measures.express(draw.size, it.unit))
-  Share { origin: origin_of(draw.lot, account), amount }
+fn serving_of(need: Size, account: Account) -> Serving {
+  claim is_serving_of(result, account, need)
+
+  want = account.wants[need]
+  var shares = List<Share>()
+  for at, draw in account.ledger.draws {
+    invariant every share in shares { share.amount?.unit == want.amount?.unit }
+    invariant every done in account.ledger.draws[..at] {
+      done.need != need or any share in shares { is_from(share, done.lot, account) }
+    }
+
+    invariant if want.amount is some(wanted) {
+      account.bought_in(account.ledger.draws[..at], need) * whole
+        <= bought_parts(shares) * account.food.measures.size_of_one(wanted.unit)
+    }
+
+    if draw.need != need { continue }
+    amount = want.amount.map(it => account.food.measures.express(draw.size, it.unit))
+    shares.push(Share { origin: origin_of(draw.lot, account), amount })
+  }
+
+  Serving { food: account.food, want, shares }
 }
 
 pub fn origin_of(lot: Size, account: Account) -> Origin {

@@ -60,9 +60,29 @@ pub spec fn Measures.basis_of(self, unit: Unit) -> Unit {
   if @weights.has(inside.basis()) { :gram } else { inside.basis() }
 }
 
+// What so many parts of `unit` come to in that measure. Unlike `measure`, this can't overflow.
+pub spec fn Measures.size_of(self, parts: Int, unit: Unit) -> Int {
+  opaque
+
+  is_opened = unit.kind == :containers and (unit == :package or unit == @package?.container)
+  if is_opened and @package is some(Package { contents, .. }) {
+    return (contents.parts * parts).ceil_div(amounts.whole) * @part_size(contents.unit)
+  }
+
+  parts * @part_size(unit)
+}
+
+spec fn Measures.part_size(self, unit: Unit) -> Int {
+  basis = unit.basis()
+  factor = @weights.get(basis) else return unit.step * unit.steps
+  if basis == :gram { return unit.step * unit.steps }
+  (unit.step * factor).ceil_div(basis.step * basis.steps) * unit.steps
+}
+
 // Measures an amount of this food. Half a bag is half of what its usual bag holds.
 pub fn Measures.measure(self, amount: Amount) -> Measured {
   claim result.basis == @basis_of(amount.unit)
+  claim result.size == @size_of(amount.parts, amount.unit)
 
   // Only a container stands for what's in it. Cups, weights and pieces go by the factors alone.
   claim if amount.unit.kind != :containers or @package is none {
@@ -118,14 +138,15 @@ pub fn Measures.is_more(self, amount: Amount, other: Amount) -> Bool {
 pub spec fn Measures.covers(self, amount: Amount, size: Int) -> Bool {
   opaque
 
-  size * amounts.whole <= amount.parts * @measure(Amount.whole(1, amount.unit)).size
+  size * amounts.whole <= amount.parts * @size_of_one(amount.unit)
 }
+
+pub spec fn Measures.size_of_one(self, unit: Unit) -> Int { @size_of(amounts.whole, unit) }
 
 // The reverse of `measure`: how many of `unit` make up `size`, rounded up to the next part.
 pub fn Measures.express(self, size: Size, unit: Unit) -> Amount {
-  spec each = @measure(Amount.whole(1, unit)).size
   claim result.unit == unit and @covers(result, size)
-  claim (result.parts - 1) * each < size * amounts.whole
+  claim (result.parts - 1) * @size_of_one(unit) < size * amounts.whole
 
   one = @measure(Amount.whole(1, unit)).size
   parts = size / one * amounts.whole + (size % one * amounts.whole).ceil_div(one)
