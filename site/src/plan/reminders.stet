@@ -3,9 +3,11 @@ import ../foods/food { Food }
 import ../rules/amounts { Amount, whole }
 import ../rules/ledger { Day }
 import ./inputs { Want }
-import ./servings { Serving, Share }
+import ./servings { Serving, Share, bought_parts }
 import ./shopping { Purchase }
 import ./week { Night }
+
+part proofs/reminders
 
 // `thaw_quickly` is for when there's no longer time to thaw in the fridge.
 pub type Chore = freeze | buy | thaw_quickly | thaw
@@ -17,9 +19,89 @@ pub data Reminder { day: Day, chore: Chore, food: Food, amount: Amount?, night: 
 const thawed_in_a_day = Amount { parts: 4 * whole, unit: :pound }
 
 pub fn reminders(servings: [Serving], purchases: [Purchase], shop_day: Day) -> List<Reminder> {
-  var found = servings.flat_map(serving => freezer_chores(serving, shop_day))
-  for purchase in purchases.filter(it => it.day > shop_day) {
+  claim every serving in servings { has_chores(serving, shop_day, result) }
+  claim every purchase in purchases { has_trip(purchase, shop_day, result) }
+
+  var found = List<Reminder>()
+  for at, serving in servings {
+    invariant every done in servings[..at] { has_chores(done, shop_day, found) }
+
+    added = freezer_chores(serving, shop_day)
+    prove every done in servings[..at + 1] { has_chores(done, shop_day, found + added) } by {
+      chores_stay(done, shop_day, found, found + added)
+      chores_stay(done, shop_day, added, found + added)
+    }
+
+    found.append(added)
+  }
+
+  trips = trips_for(purchases, shop_day)
+  spec (chores, buying) = (found, trips)
+  sorted = (found + trips).sorted_by(it => (it.day, Int(it.chore)))
+  prove is_among(chores, sorted) and is_among(buying, sorted)
+  prove every serving in servings { has_chores(serving, shop_day, sorted) } by {
+    chores_stay(serving, shop_day, chores, sorted)
+  }
+
+  sorted
+}
+
+// Meat or bread that wouldn't last is frozen, and whatever is frozen is thawed, apart from peas and
+// the like.
+pub spec fn has_chores(serving: Serving, shop_day: Day, reminders: [Reminder]) -> Bool {
+  opaque
+
+  (food, want) = (serving.food, serving.want)
+  is_too_early = food.aisle is :meat | :bakery and food.keeps is some(days) and want.night > days
+  must_freeze = is_too_early and any share in serving.shares { share.origin is :shop(_) }
+  must_thaw = food.aisle is not (:frozen | :produce)
+    and any share in serving.shares { share.origin is :kitchen(supply) and supply.item.is_frozen }
+
+  bought = bought_parts(serving.shares)
+  is_frozen = any it in reminders { it.freezes(want, shop_day) and it.has_at_least(bought, want) }
+  is_thawed_later = any it in reminders {
+    it.thaws(want, shop_day, shop_day + 1) and it.has_at_least(bought, want)
+  }
+
+  is_thawed = any it in reminders { it.thaws(want, shop_day, shop_day) }
+  (not must_freeze or (is_frozen and is_thawed_later)) and (not must_thaw or is_thawed)
+}
+
+spec fn has_trip(purchase: Purchase, shop_day: Day, reminders: [Reminder]) -> Bool {
+  purchase.day <= shop_day or any it in reminders { it.buys(purchase.food, purchase.day) }
+}
+
+spec fn Reminder.is_for(self, want: Want) -> Bool {
+  @food.id == want.food.id and @night == want.night
+}
+
+pub spec fn Reminder.freezes(self, want: Want, shop_day: Day) -> Bool {
+  @is_for(want) and @chore == :freeze and @day == shop_day
+}
+
+// That's in the fridge, from `earliest` on but before the dinner's day, or in cold water on the
+// day.
+pub spec fn Reminder.thaws(self, want: Want, shop_day: Day, earliest: Int) -> Bool {
+  dinner_day = shop_day + want.night
+  is_slow = @chore == :thaw and earliest <= @day < dinner_day
+  @is_for(want) and (is_slow or (@chore == :thaw_quickly and @day == dinner_day))
+}
+
+pub spec fn Reminder.buys(self, food: Food, day: Day) -> Bool {
+  @chore == :buy and @food.id == food.id and @day == day
+}
+
+spec fn Reminder.has_at_least(self, parts: Int, want: Want) -> Bool {
+  @amount?.unit == want.amount?.unit and (@amount?.parts else 0) >= parts
+}
+
+fn trips_for(purchases: [Purchase], shop_day: Day) -> List<Reminder> {
+  claim every purchase in purchases { has_trip(purchase, shop_day, result) }
+
+  var found = List<Reminder>()
+  for purchase in purchases {
     (day, food) = (purchase.day, purchase.food)
+    if day <= shop_day { continue }
     found.push(Reminder {
       day,
       chore: :buy,
@@ -29,25 +111,33 @@ pub fn reminders(servings: [Serving], purchases: [Purchase], shop_day: Day) -> L
     })
   }
 
-  found.sorted_by(it => (it.day, Int(it.chore)))
+  found
 }
 
 fn freezer_chores(serving: Serving, shop_day: Day) -> List<Reminder> {
+  claim has_chores(serving, shop_day, result)
+
   (food, night) = (serving.want.food, serving.want.night)
   dinner_day = shop_day + night
-  is_too_early = food.can_freeze() and food.keeps is some(days) and night > days
+  is_too_early = serving.food.can_freeze() and serving.food.keeps is some(days) and night > days
   to_freeze = serving.shares.filter(share => is_too_early and share.origin is :shop(_))
   frozen =
     serving.shares.filter(share => share.origin is :kitchen(supply) and supply.item.is_frozen)
-  to_thaw = if food.needs_thawing() { frozen + to_freeze } else { [] }
+  to_thaw = if serving.food.needs_thawing() { frozen + to_freeze } else { [] }
 
   var found = List<Reminder>()
   if not to_freeze.is_empty() {
-    found.push(Reminder { day: shop_day, chore: :freeze, food, amount: total(to_freeze), night })
+    found.push(Reminder {
+      day: shop_day,
+      chore: :freeze,
+      food,
+      amount: total(to_freeze, serving.want),
+      night,
+    })
   }
 
   if not to_thaw.is_empty() {
-    amount = total(to_thaw)
+    amount = total(to_thaw, serving.want)
     start = dinner_day - days_to_thaw(amount, serving.want)
 
     // What came out on the day that it went in would never have frozen.
@@ -59,14 +149,15 @@ fn freezer_chores(serving: Serving, shop_day: Day) -> List<Reminder> {
   found
 }
 
-// The shares of one serving are all in the same unit.
-fn total(shares: [Share]) -> Amount? {
-  first = try shares.first()?.amount
-  Amount { ..first, parts: shares.filter_map(share => share.amount).sum(it => Int(it.parts)) }
+// The shares of one serving are all in its recipe's unit.
+fn total(shares: [Share], want: Want) -> Amount? {
+  Amount { ..try want.amount, parts: shares.sum(share => Int(share.amount?.parts else 0)) }
 }
 
 // One chicken may be far heavier than the usual one, if the recipe says so.
 fn days_to_thaw(amount: Amount?, want: Want) -> Int {
+  claim result >= 1
+
   (some(frozen), some(wanted)) = (amount, want.amount) else return 1
   measured = want.food.measures.measure(frozen)
   usual = if measured.basis == :gram { measured.size } else { 0 }

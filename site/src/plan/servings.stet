@@ -12,7 +12,12 @@ pub type Origin = kitchen(Supply) | shop(day: Day)
 pub data Share { origin: Origin, amount: Amount? }
 
 // `food` is the account's, whose shelf life the ledger went by.
-pub data Serving { food: Food, want: Want, shares: List<Share> }
+pub type Serving {
+  pub readonly food: Food,
+  pub readonly want: Want,
+  pub readonly shares: List<Share>,
+}
+  claim every share in @shares { share.amount?.unit == @want.amount?.unit }
 
 pub table Standing | label: Str {
   have             | "have"
@@ -91,7 +96,6 @@ pub spec fn is_serving_of(serving: Serving, account: Account, need: Int) -> Bool
   want = account.wants.get(need) else return false
   identical(serving.food, account.food)
     and identical(serving.want, want)
-    and (every share in serving.shares { share.amount?.unit == want.amount?.unit })
     and (every draw in account.ledger.draws {
       draw.need != need or any share in serving.shares { is_from(share, draw.lot, account) }
     })
