@@ -9,11 +9,8 @@ import ./plan/example { example_week }
 import ./plan/holdings
 import ./plan/inputs { read_week }
 import ./plan/lookalikes
+import ./plan/plan { Plan }
 import ./plan/questions
-import ./plan/reminders
-import ./plan/servings
-import ./plan/settle { settle }
-import ./plan/shopping { shopping_list }
 import ./plan/swaps
 import ./plan/trades { best_trade }
 import ./plan/week { Week }
@@ -30,9 +27,10 @@ live store = storage.slot("week", @first_week, on.outside_change: forget_history
 
 pub live week = @store.value
 pub live inputs = read_week(@week)
-pub live accounts = settle(@inputs.wants, @inputs.supplies, @inputs.shop_day)
-pub live servings = servings.servings(@accounts)
-pub live purchases = shopping_list(@accounts)
+live plan = Plan(@inputs)
+pub live accounts = @plan.accounts
+pub live servings = @plan.servings
+pub live purchases = @plan.purchases
 pub live questions = questions.questions(@accounts)
 pub live swaps = swaps.swaps(@inputs, @accounts, @week.declined)
 pub live lookalikes = lookalikes.lookalikes(@inputs, @accounts, @week.declined)
@@ -43,7 +41,7 @@ pub live decision_count = @lookalikes.size
   + @swaps.size
   + if @trade is none { 0 } else { 1 }
 
-pub live reminders = reminders.reminders(@servings, @purchases, @inputs.shop_day)
+pub live reminders = @plan.reminders
 pub live holdings = holdings.holdings(@accounts)
 pub live spoiling = holdings.spoiling(@holdings, @week.last_day())
 pub live can_undo = @history.can_undo()

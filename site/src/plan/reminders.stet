@@ -67,7 +67,7 @@ pub spec fn has_chores(serving: Serving, shop_day: Day, reminders: [Reminder]) -
   (not must_freeze or (is_frozen and is_thawed_later)) and (not must_thaw or is_thawed)
 }
 
-spec fn has_trip(purchase: Purchase, shop_day: Day, reminders: [Reminder]) -> Bool {
+pub spec fn has_trip(purchase: Purchase, shop_day: Day, reminders: [Reminder]) -> Bool {
   purchase.day <= shop_day or any it in reminders { it.buys(purchase.food, purchase.day) }
 }
 

@@ -110,7 +110,7 @@ spec fn taken_from(day: Day, account: Account) -> Int {
   })
 }
 
-spec fn has_rows_for(rows: [Purchase], account: Account) -> Bool {
+pub spec fn has_rows_for(rows: [Purchase], account: Account) -> Bool {
   every lot in account.ledger.lots {
     if lot.source is :bought(_, day) {
       any row in rows { row.day == day and is_row_of(row, account) }

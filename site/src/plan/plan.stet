@@ -1,0 +1,82 @@
+// Puts the week's plan together. The ledger takes bought meat to keep all week, which is only true
+// if the reminders have it frozen, so the claims that join the parts are here.
+import ../rules/ledger { Draw }
+import ./account { Account }
+import ./inputs { Inputs }
+import ./reminders { Reminder, has_chores, has_trip, reminders }
+import ./servings { Serving, are_served, is_serving_of, servings }
+import ./settle { settle }
+import ./shopping { Purchase, has_rows_for, shopping_list }
+import ./week { night_count }
+
+part proofs/plan
+
+pub type Plan {
+  pub readonly accounts: List<Account>,
+  pub readonly servings: List<Serving>,
+  pub readonly purchases: List<Purchase>,
+  pub readonly reminders: List<Reminder>,
+}
+  claim every account in @accounts { has_rows_for(@purchases, account) }
+  claim every account in @accounts { is_kept_safe(account, @reminders) }
+  claim every account in @accounts { is_fetched(account, @reminders) }
+
+pub fn Plan.new(inputs: Inputs) -> Plan {
+  accounts = settle(inputs.wants, inputs.supplies, inputs.shop_day)
+  served = servings(accounts)
+  purchases = shopping_list(accounts)
+  chores = reminders(served, purchases, inputs.shop_day)
+  prove every account in accounts {
+    is_kept_safe(account, chores) and is_fetched(account, chores)
+  } by {
+    prove account.ledger.shop.day == inputs.shop_day
+    servings_keep_it_safe(account, served, chores)
+    trips_fetch_it(account, purchases, chores)
+  }
+
+  Plan { accounts, servings: served, purchases, reminders: chores }
+}
+
+// What isn't bought on the shopping day has a reminder on its own day.
+spec fn is_fetched(account: Account, chores: [Reminder]) -> Bool {
+  opaque
+
+  every lot in account.ledger.lots {
+    if lot.source is :bought(_, day) and day != account.ledger.shop.day {
+      any it in chores { it.buys(account.food, day) }
+    }
+  }
+}
+
+spec fn is_kept_safe(account: Account, chores: [Reminder]) -> Bool {
+  opaque
+
+  every draw in account.ledger.draws { is_seen_to(draw, account, chores) }
+}
+
+// Food that's bought is either eaten within its life, or frozen on the shopping day and thawed on a
+// later one. Food from the kitchen's freezer is thawed, apart from peas and the like.
+spec fn is_seen_to(draw: Draw, account: Account, chores: [Reminder]) -> Bool {
+  opaque
+
+  (food, want, shop_day) = (account.food, account.wants[draw.need], account.ledger.shop.day)
+  if account.ledger.lots[draw.lot].source is :bought(_, day) {
+    is_fresh = shop_day + want.night - day <= (food.keeps else night_count)
+    is_frozen = any it in chores { it.freezes(want, shop_day) and is_for_all(it, draw, account) }
+    is_thawed = any it in chores {
+      it.thaws(want, shop_day, shop_day + 1) and is_for_all(it, draw, account)
+    }
+
+    return is_fresh or (day == shop_day and is_frozen and is_thawed)
+  }
+
+  must_thaw = account.supplies[draw.lot].item.is_frozen and food.aisle is not (:frozen | :produce)
+  not must_thaw or any it in chores { it.thaws(want, shop_day, shop_day) }
+}
+
+// The reminder's amount covers all that's bought for that ingredient. A pinch has no amount.
+spec fn is_for_all(reminder: Reminder, draw: Draw, account: Account) -> Bool {
+  wanted = account.wants[draw.need].amount else return true
+  amount = reminder.amount else return false
+  amount.unit == wanted.unit and account.food.measures.covers(amount, account.bought_for(draw.need))
+}
