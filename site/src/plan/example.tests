@@ -1,3 +1,5 @@
+import ../foods/food { Food }
+import ../rules/measures { Measures }
 import ./helpers { accounts_of, on_friday, sunday, week_of }
 import ./holdings { holdings }
 import ./inputs { read_week }
@@ -54,6 +56,20 @@ test "nor do the largest and smallest counts and weights" {
   plan_all_of(week)
 }
 
+test "lines that are worded differently agree about their food" {
+  var week = week_of("1 tin tomatoes\n1 lb chicken\n2 persimmons", [
+    "1 (15 oz) can diced tomatoes\n1 persimmon",
+    "400 g tin tomatoes\n1 lb ground pork\n1 lb ground beef\n2 chicken thighs",
+  ])
+  week.pairings[read_week(week).supplies[1].item.mention.wording()] = "chicken thighs"
+  week.swaps["2 ground pork"] = "ground beef"
+  week.measures["ground beef"] = Measures {}
+  week.measures["chicken thighs"] = Measures {}
+  expect accounts_of(week)
+    .all(it => it.food.id != "ground pork" and it.food.id != "chicken breasts")
+  plan_all_of(week)
+}
+
 fn plan_all_of(week: Week) {
   (inputs, accounts) = (read_week(week), accounts_of(week))
   purchases = shopping_list(accounts)
@@ -67,5 +83,13 @@ fn plan_all_of(week: Week) {
     best_trade(week, inputs, accounts),
     reminders(servings(accounts), purchases, inputs.shop_day),
   )
+
+  // An account goes by the first line's food, so the other lines have to agree with it.
+  for account in accounts {
+    for food in inputs.foods().filter(it => it.id == account.food.id) {
+      expect Food { ..food, name: account.food.name } == account.food
+    }
+  }
+
   _ = read_week(next_week(week, holdings(accounts), week.calendar))
 }
