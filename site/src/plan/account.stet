@@ -40,6 +40,13 @@ pub type Account {
   // The package that the list names is the one that the ledger bought.
   claim @package is none or @ledger.shop.package == measured(@package?.contents, @food)
   claim every i, lot in @ledger.lots { (lot.source == :kitchen) == (i < @supplies.size) }
+  // The earliest dinners are served first, and from the oldest food.
+  claim every later in 0..@wants.size {
+    every earlier in 0..later { @wants[earlier].night <= @wants[later].night }
+  }
+  claim every later in 0..@supplies.size {
+    every earlier in 0..later { @supplies[earlier].use_by <= @supplies[later].use_by }
+  }
   // A purchase has the food's own shelf life. If that isn't known, it's taken to last the week.
   claim @ledger.shop.keeps == (@food.keeps else night_count)
   claim @ledger.shop.can_freeze == (@food.aisle is :meat | :bakery)

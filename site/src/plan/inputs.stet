@@ -107,6 +107,17 @@ pub fn Inputs.foods(self) -> List<Food> { @wants.map(it => it.food) + @supplies.
 pub const long_life = 365
 
 pub fn read_week(week: Week) -> Inputs {
+  // Each ingredient that was read is wanted on its own night, and nothing else is.
+  claim result.recipes.size == week.dinners.size
+  claim result.wants.size == result.recipes.sum(recipe => Int(recipe.ingredients.size))
+  claim every night, recipe in result.recipes {
+    every ingredient in recipe.ingredients { is_wanted(ingredient, night, result.wants) }
+  }
+
+  // Each entry in the kitchen is one supply.
+  claim result.supplies.size == result.kitchen.items.size
+  claim every i, item in result.kitchen.items { is_supplied_as(item, result.supplies[i]) }
+
   recipes = week.dinners.map(dinner => read_recipe(dinner.ingredients))
   kitchen = read_kitchen(week.kitchen, week.calendar)
   mentions = recipes.flat_map(recipe => recipe.ingredients.map(it => it.mention))
@@ -116,6 +127,12 @@ pub fn read_week(week: Week) -> Inputs {
 
   var wants = List<Want>()
   for night, dinner in week.dinners {
+    // The prover can find these itself, but it takes a long search.
+    invariant wants.size == recipes[..night].sum(recipe => Int(recipe.ingredients.size))
+    invariant every past in 0..night {
+      every ingredient in recipes[past].ingredients { is_wanted(ingredient, past, wants) }
+    }
+
     for ingredient in recipes[night].ingredients {
       Ingredient { line, mention } = ingredient
       written = Want { night, line, mention, food: mention.food, batch: dinner.batch }
@@ -138,6 +155,22 @@ pub fn read_week(week: Week) -> Inputs {
   })
 
   Inputs { shop_day: week.day_of(0), recipes, kitchen, wants, supplies }
+}
+
+spec fn is_wanted(ingredient: Ingredient, night: Int, wants: [Want]) -> Bool {
+  any want in wants {
+    want.night == night
+      and want.line == ingredient.line
+      and identical(want.mention, ingredient.mention)
+  }
+}
+
+// A date that's the entry's own is the one that the ledger gets.
+spec fn is_supplied_as(item: Item, supply: Supply) -> Bool {
+  opaque
+
+  identical(supply.item, Item { ..item, amount: supply.item.amount })
+    and (not item.has_own_date or item.dates.use_by is none or item.dates.use_by == supply.use_by)
 }
 
 pub fn meant_by(mention: Mention, week: Week) -> Food {
@@ -165,6 +198,15 @@ fn is_usual_size(stated: Package, food: Food) -> Bool {
 }
 
 fn supply_from(take item: Item, food: Food, week: Week) -> Supply {
+  spec listed = old item
+  claim is_supplied_as(listed, result)
+
+  // Fresh food keeps no longer than usual from when it was listed, unless it has a date of its own.
+  claim if food.keeps is some(days) and days < long_life and not listed.is_frozen {
+    (listed.has_own_date and listed.dates.use_by is not none)
+      or result.use_by <= week.calendar.today.day_number() + days
+  }
+
   var both: Both? = none
   if item.amount is some(sure) and item.mention.quantity is some(quantity) {
     if not item.is_rest_of_more { both = both_in(sure, quantity, food.measures) }

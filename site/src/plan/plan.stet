@@ -22,6 +22,10 @@ pub type Plan {
   claim every account in @accounts { is_fetched(account, @reminders) }
 
 pub fn Plan.new(inputs: Inputs) -> Plan {
+  // So what's claimed of those two holds of the page's plan.
+  claim identical(result.accounts, settle(inputs.wants, inputs.supplies, inputs.shop_day))
+  claim identical(result.purchases, shopping_list(result.accounts))
+
   accounts = settle(inputs.wants, inputs.supplies, inputs.shop_day)
   served = servings(accounts)
   purchases = shopping_list(accounts)
