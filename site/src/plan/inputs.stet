@@ -14,7 +14,7 @@ import ../rules/amounts { Amount }
 import ../rules/both { Both, Way }
 import ../rules/ledger { Day, no_date }
 import ../rules/measures { Package }
-import ./week { Batch, Night, Week, swap_key }
+import ./week { Batch, Dinner, Night, Week, swap_key }
 
 // One ingredient of one dinner. It has no amount if it's only "to taste". If the amount is a count
 // that was taken as it stands, `weight` is what the recipe says that it all weighs. `left_out` is a
@@ -111,7 +111,7 @@ pub fn read_week(week: Week) -> Inputs {
   claim result.recipes.size == week.dinners.size
   claim result.wants.size == result.recipes.sum(recipe => Int(recipe.ingredients.size))
   claim every night, recipe in result.recipes {
-    every ingredient in recipe.ingredients { is_wanted(ingredient, night, result.wants) }
+    are_wanted(recipe.ingredients, night, result.wants)
   }
 
   // Each entry in the kitchen is one supply.
@@ -127,26 +127,10 @@ pub fn read_week(week: Week) -> Inputs {
 
   var wants = List<Want>()
   for night, dinner in week.dinners {
-    // The prover can find these itself, but it takes a long search.
     invariant wants.size == recipes[..night].sum(recipe => Int(recipe.ingredients.size))
-    invariant every past in 0..night {
-      every ingredient in recipes[past].ingredients { is_wanted(ingredient, past, wants) }
-    }
+    invariant every past in 0..night { are_wanted(recipes[past].ingredients, past, wants) }
 
-    for ingredient in recipes[night].ingredients {
-      Ingredient { line, mention } = ingredient
-      written = Want { night, line, mention, food: mention.food, batch: dinner.batch }
-      want = written.read_as(as_sold(meant_by(mention, week), stated, week))
-
-      stand_in = week.swaps.get(swap_key(dinner, want.food)).map(id => catalog.with_id(id))
-      swapped = if stand_in is some(some(other)) {
-        want.replaced_by(as_sold(other, stated, week))
-      } else {
-        none
-      }
-
-      wants.push(swapped else want)
-    }
+    wants.append(wants_of(night, dinner, recipes[night], stated, week))
   }
 
   supplies = kitchen.items.map(item => {
@@ -157,11 +141,43 @@ pub fn read_week(week: Week) -> Inputs {
   Inputs { shop_day: week.day_of(0), recipes, kitchen, wants, supplies }
 }
 
-spec fn is_wanted(ingredient: Ingredient, night: Int, wants: [Want]) -> Bool {
-  any want in wants {
-    want.night == night
-      and want.line == ingredient.line
-      and identical(want.mention, ingredient.mention)
+fn wants_of(
+  night: Night,
+  dinner: Dinner,
+  recipe: Recipe,
+  stated: [(Text, Package)],
+  week: Week,
+) -> List<Want> {
+  claim result.size == recipe.ingredients.size and are_wanted(recipe.ingredients, night, result)
+
+  var wants = List<Want>()
+  for ingredient in recipe.ingredients {
+    Ingredient { line, mention } = ingredient
+    written = Want { night, line, mention, food: mention.food, batch: dinner.batch }
+    want = written.read_as(as_sold(meant_by(mention, week), stated, week))
+
+    stand_in = week.swaps.get(swap_key(dinner, want.food)).map(id => catalog.with_id(id))
+    swapped = if stand_in is some(some(other)) {
+      want.replaced_by(as_sold(other, stated, week))
+    } else {
+      none
+    }
+
+    wants.push(swapped else want)
+  }
+
+  wants
+}
+
+spec fn are_wanted(ingredients: [Ingredient], night: Int, wants: [Want]) -> Bool {
+  opaque
+
+  every ingredient in ingredients {
+    any want in wants {
+      want.night == night
+        and want.line == ingredient.line
+        and identical(want.mention, ingredient.mention)
+    }
   }
 }
 

@@ -33,7 +33,6 @@ pub fn Plan.new(inputs: Inputs) -> Plan {
   prove every account in accounts {
     is_kept_safe(account, chores) and is_fetched(account, chores)
   } by {
-    prove account.ledger.shop.day == inputs.shop_day
     servings_keep_it_safe(account, served, chores)
     trips_fetch_it(account, purchases, chores)
   }

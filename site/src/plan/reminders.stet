@@ -7,8 +7,6 @@ import ./servings { Serving, Share, bought_parts }
 import ./shopping { Purchase }
 import ./week { Night }
 
-part proofs/reminders
-
 // `thaw_quickly` is for when there's no longer time to thaw in the fridge.
 pub type Chore = freeze | buy | thaw_quickly | thaw
 
@@ -26,24 +24,11 @@ pub fn reminders(servings: [Serving], purchases: [Purchase], shop_day: Day) -> L
   for at, serving in servings {
     invariant every done in servings[..at] { has_chores(done, shop_day, found) }
 
-    added = freezer_chores(serving, shop_day)
-    prove every done in servings[..at + 1] { has_chores(done, shop_day, found + added) } by {
-      chores_stay(done, shop_day, found, found + added)
-      chores_stay(done, shop_day, added, found + added)
-    }
-
-    found.append(added)
+    found.append(freezer_chores(serving, shop_day))
   }
 
-  trips = trips_for(purchases, shop_day)
-  spec (chores, buying) = (found, trips)
-  sorted = (found + trips).sorted_by(it => (it.day, Int(it.chore)))
-  prove is_among(chores, sorted) and is_among(buying, sorted)
-  prove every serving in servings { has_chores(serving, shop_day, sorted) } by {
-    chores_stay(serving, shop_day, chores, sorted)
-  }
-
-  sorted
+  found.append(trips_for(purchases, shop_day))
+  found.sorted_by(it => (it.day, Int(it.chore)))
 }
 
 // Meat or bread that wouldn't last is frozen, and whatever is frozen is thawed, apart from peas and

@@ -48,37 +48,7 @@ pub fn Serving.weight_left_out(self) -> Amount? {
 pub fn servings(accounts: [Account]) -> List<Serving> {
   claim every account in accounts { are_served(account, result) }
 
-  var found = List<Serving>()
-  for at, account in accounts {
-    invariant every done in accounts[..at] { are_served(done, found) }
-
-    added = servings_from(account)
-    prove every done in accounts[..at + 1] { are_served(done, found + added) } by {
-      stay_served(done, found, added)
-    }
-
-    found.append(added)
-  }
-
-  spec unsorted = found
-  sorted = found.sorted_by(it => (it.want.night, it.want.line))
-  prove every account in accounts { are_served(account, sorted) } by {
-    stay_served_when_sorted(account, unsorted, sorted)
-  }
-
-  sorted
-}
-
-proof fn stay_served(account: Account, first: [Serving], second: [Serving]) {
-  require are_served(account, first) or are_served(account, second)
-  claim are_served(account, first + second)
-}
-
-proof fn stay_served_when_sorted(account: Account, unsorted: [Serving], sorted: [Serving]) {
-  require are_served(account, unsorted) and is_permutation(unsorted, sorted)
-  claim are_served(account, sorted)
-
-  permutation_has_same_items(unsorted, sorted)
+  accounts.flat_map(servings_from).sorted_by(it => (it.want.night, it.want.line))
 }
 
 pub spec fn are_served(account: Account, servings: [Serving]) -> Bool {
@@ -130,9 +100,6 @@ fn servings_from(account: Account) -> List<Serving> {
   }
 
   for want in account.unmeasured {
-    invariant found.size >= account.wants.size
-    invariant every i in 0..account.wants.size { is_serving_of(found[i], account, i) }
-
     day = account.ledger.shop.day + want.night
     supply = account.supplies.first_where(it => it.is_open and day <= it.use_by)
       else panic("an unmeasured want has no supply")
@@ -149,11 +116,6 @@ fn serving_of(need: Size, account: Account) -> Serving {
   want = account.wants[need]
   var shares = List<Share>()
   for at, draw in account.ledger.draws {
-    invariant every share in shares { share.amount?.unit == want.amount?.unit }
-    invariant every done in account.ledger.draws[..at] {
-      done.need != need or any share in shares { is_from(share, done.lot, account) }
-    }
-
     invariant if want.amount is some(wanted) {
       account.bought_in(account.ledger.draws[..at], need) * whole
         <= bought_parts(shares) * account.food.measures.size_of_one(wanted.unit)

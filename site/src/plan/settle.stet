@@ -239,8 +239,7 @@ fn bases_in_use(food: Food, wants: [Want], supplies: [Supply]) -> List<Unit> {
   }
 
   var bases = List<Unit>()
-  for at, amount in amounts {
-    invariant every done in amounts[..at] { bases.has(food.measures.basis_of(done.unit)) }
+  for amount in amounts {
     invariant every basis in bases { food.measures.basis_of(basis) == basis }
 
     basis = food.measures.measure(amount).basis

@@ -40,22 +40,9 @@ pub fn shopping_list(accounts: [Account]) -> List<Purchase> {
   claim every account in accounts { has_rows_for(result, account) }
 
   var rows = List<Purchase>()
-  for at, account in accounts {
-    invariant every id: Text, package: Package?, day: Day {
-      times_listed(rows, id, package, day) == times_bought(accounts[..at], id, package, day)
-    }
+  for account in accounts { rows.append(purchases(account)) }
 
-    invariant every row in rows { is_row_of_any(row, accounts) }
-    invariant every listed in accounts[..at] { has_rows_for(rows, listed) }
-
-    rows.append(purchases(account))
-  }
-
-  spec unsorted = rows
-  sorted = rows.sorted_by(it => (it.day, Int(it.food.aisle), it.food.name.lower_ascii()))
-  proof stays_listed(unsorted, sorted, accounts)
-
-  sorted
+  rows.sorted_by(it => (it.day, Int(it.food.aisle), it.food.name.lower_ascii()))
 }
 
 spec fn times_listed(rows: [Purchase], id: Text, package: Package?, day: Day) -> Int {
@@ -116,16 +103,6 @@ pub spec fn has_rows_for(rows: [Purchase], account: Account) -> Bool {
       any row in rows { row.day == day and is_row_of(row, account) }
     }
   }
-}
-
-proof fn stays_listed(rows: [Purchase], sorted: [Purchase], accounts: [Account]) {
-  require is_permutation(rows, sorted)
-  require every row in rows { is_row_of_any(row, accounts) }
-  require every account in accounts { has_rows_for(rows, account) }
-  claim every row in sorted { is_row_of_any(row, accounts) }
-  claim every account in accounts { has_rows_for(sorted, account) }
-
-  permutation_has_same_items(rows, sorted)
 }
 
 pub fn purchases(account: Account) -> List<Purchase> {

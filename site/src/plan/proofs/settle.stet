@@ -85,16 +85,4 @@ proof fn belongs_to_the_week(
   }
 
   claim is_drawn_up_from(account, wants, supplies, shop_day)
-
-  prove every held in account.supplies {
-    held.food.id == food.id and any given in supplies { is_held_as(held, given, food, wants) }
-  } by {
-    prove every supply in counted {
-      if is_kept(held, supply, food, wanted) {
-        held.food.id == food.id and any given in supplies { is_held_as(held, given, food, wants) }
-      }
-    } by {
-      prove is_kept(held, supply, food, wants)
-    }
-  }
 }
