@@ -116,7 +116,7 @@ pub fn read_week(week: Week) -> Inputs {
 
   // Each entry in the kitchen is one supply.
   claim result.supplies.size == result.kitchen.items.size
-  claim every i, item in result.kitchen.items { is_supplied_as(item, result.supplies[i]) }
+  claim every i, item in result.kitchen.items { is_supplied_as(item, result.supplies[i], week) }
 
   recipes = week.dinners.map(dinner => read_recipe(dinner.ingredients))
   kitchen = read_kitchen(week.kitchen, week.calendar)
@@ -181,12 +181,15 @@ spec fn are_wanted(ingredients: [Ingredient], night: Int, wants: [Want]) -> Bool
   }
 }
 
-// A date that's the entry's own is the one that the ledger gets.
-spec fn is_supplied_as(item: Item, supply: Supply) -> Bool {
+// The supply has the entry's own date. Fresh food with none keeps no longer than usual from when it
+// was listed.
+spec fn is_supplied_as(item: Item, supply: Supply, week: Week) -> Bool {
   opaque
 
-  identical(supply.item, Item { ..item, amount: supply.item.amount })
-    and (not item.has_own_date or item.dates.use_by is none or item.dates.use_by == supply.use_by)
+  if not identical(supply.item, Item { ..item, amount: supply.item.amount }) { return false }
+  if item.has_own_date and item.dates.use_by is some(day) { return supply.use_by == day }
+  days = supply.food.keeps else return true
+  item.is_frozen or days >= long_life or supply.use_by <= week.calendar.today.day_number() + days
 }
 
 pub fn meant_by(mention: Mention, week: Week) -> Food {
@@ -214,14 +217,7 @@ fn is_usual_size(stated: Package, food: Food) -> Bool {
 }
 
 fn supply_from(take item: Item, food: Food, week: Week) -> Supply {
-  spec listed = old item
-  claim is_supplied_as(listed, result)
-
-  // Fresh food keeps no longer than usual from when it was listed, unless it has a date of its own.
-  claim if food.keeps is some(days) and days < long_life and not listed.is_frozen {
-    (listed.has_own_date and listed.dates.use_by is not none)
-      or result.use_by <= week.calendar.today.day_number() + days
-  }
+  claim is_supplied_as(old item, result, week)
 
   var both: Both? = none
   if item.amount is some(sure) and item.mention.quantity is some(quantity) {
