@@ -1,5 +1,5 @@
 // How long the plan takes a food in the kitchen to keep.
-import ./helpers { week_of }
+import ./helpers { list_for, on_friday, week_of }
 import ./inputs { read_week }
 
 type Days = Int where -9 <= it <= 40
@@ -69,4 +69,15 @@ test "a date after an unknown word counts only if it's earlier than the food's w
     expect keeping("{food}{aside.before}{word}{aside.after}{date_in(days)}")
       == if days < alone.0 { (days, false) } else { alone }
   }
+}
+
+test "chicken that was thawed or bought days ago isn't served" {
+  past = each("thawed Thursday", "defrosted Friday", "bought a week ago", "5 days old")
+  expect list_for(week_of("1 lb chicken thighs, {past}", ["1 lb chicken thighs"]))
+    == ["chicken thighs: 1 package (1½ lb)"]
+}
+
+test "the day that it was frozen isn't its use-by date" {
+  week = week_of("1 lb chicken thighs, frozen Jan 3", on_friday("1 lb chicken thighs"))
+  expect list_for(week).is_empty()
 }
