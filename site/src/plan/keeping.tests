@@ -81,3 +81,49 @@ test "the day that it was frozen isn't its use-by date" {
   week = week_of("1 lb chicken thighs, frozen Jan 3", on_friday("1 lb chicken thighs"))
   expect list_for(week).is_empty()
 }
+
+type Age = Int where 1 <= it <= 6
+
+const weekdays: List<Str> = ["Sunday", "Mon", "Tuesday", "Wed", "Thursday", "Fri", "Saturday"]
+
+// Each of the ways to name the day that was so many days before Sunday.
+fn days_back(age: Age) -> List<Text> {
+  spelled = ["one", "two", "three", "four", "five", "six"][age - 1]
+  [
+    "{weekdays[7 - age]}",
+    "on {weekdays[7 - age]}",
+    "last {weekdays[7 - age]}",
+    "Feb {28 - age}",
+    "2/{28 - age}",
+    "{age} days ago",
+    "{spelled} days ago",
+    "about 0-{age} days ago",
+  ]
+}
+
+test "a food's usual life counts from the day that it was bought, opened, thawed or cooked" (
+  age: Age,
+  aside: Aside,
+) {
+  events: List<Str> = [
+    "bought", "bought at Costco", "purchased", "got", "packed", "opened", "open", "thawed",
+    "defrosted", "cooked", "made",
+  ]
+
+  for (food, keeps) in [("1 lb chicken thighs", 2), ("milk", 7)] {
+    for said in events.flat_map(event => days_back(age).map(day => "{event} {day}")) {
+      expect keeping("{food}{aside.before}{said}") == (keeps - age, true)
+    }
+
+    expect keeping("{food}{aside.before}{age} days old") == (keeps - age, true)
+    expect keeping("{food}{aside.before}bought {age} weeks ago") == (keeps - 7 * age, true)
+  }
+}
+
+test "a day that isn't said to be a use-by date never lengthens a food's life" (age: Age) {
+  for words in ["for", "cook", "had", "in the fridge", "marinated", "trimmed", "still sealed"] {
+    for day in ["{weekdays[age]}", "Mar {age}", "{age} days", "1-{age} days"] {
+      expect keeping("1 lb chicken thighs, {words} {day}").0 <= 2
+    }
+  }
+}
