@@ -127,3 +127,8 @@ test "a day that isn't said to be a use-by date never lengthens a food's life" (
     }
   }
 }
+
+test "what was cooked or thawed keeps for a week at most, whatever it is" {
+  entry = each("lasagna, made", "2 cups rice, cooked", "1 box frozen spinach, thawed")
+  expect keeping("{entry} Thursday").0 == 4
+}

@@ -4,6 +4,7 @@ import time { Date }
 import ../rules/amounts { whole }
 import ../rules/ledger { Day }
 import ./numbers { fraction, read_number }
+import ./remarks { is_no_name }
 import ./words { Cursor, is_punctuation }
 
 // `today` is the day that the list was written, which "Tue" and "tomorrow" count from.
@@ -23,6 +24,9 @@ pub fn Dates.with_earlier(self, other: Dates) -> Dates {
 fn earlier(first: Day?, second: Day?) -> Day? { [first, second].filter_map(day => day).min() }
 
 type Direction = ahead | back
+
+// A `bare` date has no word to say what it is, as in "milk, Tue", and is taken as a use-by date.
+type Dating = deadline | bare | past
 
 const weekdays: List<Str> = [
   "monday", "tuesday", "wednesday", "thursday", "friday", "saturday", "sunday",
@@ -49,41 +53,57 @@ const deadline_phrases: List<List<Text>> = [
   ["used", "by"],
 ]
 
+// A food's usual life counts from the day that follows one of these.
+const arrivals: List<Str> = ["bought", "purchased", "got", "packed", "made", "from", "since"]
+
+// These say how the food is now, as well as since when.
+const changes: List<Str> = ["opened", "open", "thawed", "defrosted", "cooked", "frozen"]
+
 // Returns the line's dates, and the words that are left without them.
 pub fn take_dates(words: [Text], calendar: Calendar) -> (Dates, List<Text>) {
   var cursor = Cursor { words }, dates = Dates {}, rest = List<Text>()
   while cursor.at < words.size {
     word = words[cursor.at]
-    if not read_dating(edit cursor, calendar, edit dates) {
+    if read_dating(edit cursor, calendar, edit dates) is none {
       rest.push(word)
       cursor.at += 1
-    } else if word == "opened" {
-      rest.push(word)  // "Opened Tuesday" is about the amount too.
+    } else if changes.has(word) {
+      rest.push(word)
     }
   }
 
   (dates, rest)
 }
 
-// The words that come before the line's first use-by date, without any other dates.
+// The words that come before the line's first sure use-by date, without any other dates. That of
+// "for Friday" or "5 days" may be something else, such as a plan or an age.
 pub fn before_use_by(words: [Text], calendar: Calendar) -> List<Text>? {
-  var cursor = Cursor { words }, dates = Dates {}
+  var cursor = Cursor { words }
   while cursor.at < words.size {
     start = copy cursor.at
-    if not read_dating(edit cursor, calendar, edit dates) { cursor.at += 1 }
-    if dates.use_by is not none { return take_dates(words[..start], calendar).1 }
+    var dates = Dates {}
+    dating = read_dating(edit cursor, calendar, edit dates) else {
+      cursor.at += 1
+      continue
+    }
+
+    is_span = days_in(words[cursor.at - 1]) is not none and words[start] != "in"
+    is_unsure = dating == :bare and (is_span or (start > 0 and is_no_name(words[start - 1])))
+    if dates.use_by is not none and dating != :past and not is_unsure {
+      return take_dates(words[..start], calendar).1
+    }
   }
 
   none
 }
 
-// Reads a phrase such as "use by Tue" or "bought Jan 3", and returns false if there's none here.
-fn read_dating(edit cursor: Cursor, calendar: Calendar, edit dates: Dates) -> Bool {
-  var ahead = copy cursor
+// Reads a phrase such as "use by Tue" or "bought Jan 3". The cursor only moves if there's one here.
+fn read_dating(edit cursor: Cursor, calendar: Calendar, edit dates: Dates) -> Dating? {
+  var ahead = copy cursor, dating = Dating.deadline
   has_phrase = deadline_phrases.any(phrase => ahead.skip_phrase(phrase))
   has_lead = ahead.skip(lead_words)
   if ahead.skip(deadline_words) or has_phrase {
-    match read_date(edit ahead, calendar, :ahead) else read_days_to_come(edit ahead, calendar) {
+    match read_date(edit ahead, calendar, :ahead) {
       some(day) => dates.expire(day)
       none => dates.is_unreadable = true
     }
@@ -91,61 +111,128 @@ fn read_dating(edit cursor: Cursor, calendar: Calendar, edit dates: Dates) -> Bo
       or ahead.skip_phrase(["out", "of", "date"]) {
     yesterday = calendar.today.day_number() - 1
     dates.expire(min(read_date(edit ahead, calendar, :back) else yesterday, yesterday))
-  } else if ahead.skip(["bought", "from", "since", "opened"]) {
-    day = read_date(edit ahead, calendar, :back) else return false
-    dates.bought = earlier(dates.bought, day)
+  } else if (read_event(edit ahead, calendar) else read_age(edit ahead, calendar)) is some(day) {
+    // Food doesn't age in the freezer. Once it's cooked or thawed, none keeps for over a week.
+    if cursor.peek() != "frozen" { dates.bought = earlier(dates.bought, day) }
+    if cursor.peek() is "made" | "cooked" | "thawed" | "defrosted" { dates.expire(day + 7) }
+    dating = :past
   } else {
     // A date with no such word has to end its clause, unlike the "sun" of sun-dried tomatoes.
-    if fraction(ahead.peek()) is not none or ahead.peek().has('.') { return false }
-    day = read_date(edit ahead, calendar, :ahead) else return false
-    if not has_lead and ahead.peek() != "" and not is_punctuation(ahead.peek()) { return false }
+    if could_be_amount(ahead.peek()) { return none }
+    day = try read_date(edit ahead, calendar, :ahead)
+    if not has_lead and not ends_clause(ahead) { return none }
     dates.expire(day)
+    if not has_lead { dating = :bare }
   }
 
   cursor.at = ahead.at
-  true
+  dating
+}
+
+fn could_be_amount(word: Str) -> Bool { fraction(word) is not none or word.has('.') }
+
+fn ends_clause(cursor: Cursor) -> Bool { cursor.peek() == "" or is_punctuation(cursor.peek()) }
+
+// Reads "thawed Thursday" or "bought at Costco on Jan 3". The cursor only moves if it's one of
+// those.
+fn read_event(edit cursor: Cursor, calendar: Calendar) -> Day? {
+  var ahead = copy cursor
+  if not ahead.skip(arrivals) and not ahead.skip(changes) { return none }
+  if ahead.peek() == "sun" and ahead.peek(1) == "dried" { return none }
+
+  // Other words may come before an amount or a use-by date, as in "got 1/2 lb" or "open 3/20".
+  is_plain = cursor.peek() is "bought" | "from" | "since" | "opened"
+  if not is_plain and could_be_amount(ahead.peek()) { return none }
+  day = try (read_date(edit ahead, calendar, :back) else read_date_after_shop(edit ahead, calendar))
+  if not is_plain and day > calendar.today.day_number() { return none }
+  cursor.at = ahead.at
+  day
+}
+
+// Reads "at Trader Joe's on Friday".
+fn read_date_after_shop(edit cursor: Cursor, calendar: Calendar) -> Day? {
+  if not cursor.skip(["at", "from"]) { return none }
+  for _ in 0..3 {
+    word = cursor.peek()
+    is_deadline = lead_words.has(word) or deadline_words.has(word) or word is "go" | "expired"
+    if is_deadline or ends_clause(cursor) { return none }
+    cursor.at += 1
+    if read_date(edit cursor, calendar, :back) is some(day) { return day }
+  }
+
+  none
+}
+
+// Reads "a week old". The cursor only moves if that ends its clause, unlike "2 day-old rolls".
+fn read_age(edit cursor: Cursor, calendar: Calendar) -> Day? {
+  var ahead = copy cursor
+  span = try read_span(edit ahead)
+  if not ahead.skip(["old"]) or not ends_clause(ahead) { return none }
+  cursor.at = ahead.at
+  calendar.today.day_number() - span.most
 }
 
 fn Dates.expire(edit self, day: Day) { @use_by = earlier(@use_by, day) }
 
-// Reads "2 more days" or "another week". The cursor only moves if it's one of those.
-fn read_days_to_come(edit cursor: Cursor, calendar: Calendar) -> Day? {
+// In days. The two differ for a range.
+data Span { least: Int, most: Int }
+
+// Reads "2 more days", "1-2 weeks" or "another day". The cursor only moves if it's one of those.
+fn read_span(edit cursor: Cursor) -> Span? {
   var ahead = copy cursor
-  while ahead.skip([":", "in", "about"]) {}
+  ahead.skip(["about"])
   is_another = ahead.skip(["another"])
-  count = read_number(edit ahead) else if is_another { whole } else { return none }
+  least = read_number(edit ahead) else if is_another { whole } else { return none }
+  most = if ahead.skip(["-", "to", "or"]) { try read_number(edit ahead) } else { least }
   ahead.skip(["more"])
-  days = if ahead.skip(["week", "weeks"]) { 7 } else { 1 }
-  if days == 1 and not ahead.skip(["day", "days"]) { return none }
-  cursor.at = ahead.at
-  calendar.today.day_number() + count * days / whole
+  days = try days_in(ahead.peek())
+  if most < least { return none }
+  cursor.at = ahead.at + 1
+  Span { least: least * days / whole, most: (most * days).ceil_div(whole) }
+}
+
+table days_in(word: Str) -> Int? {
+  "day" or "days"     => 1
+  "week" or "weeks"   => 7
+  "month" or "months" => 30
+  else                => none
 }
 
 // The cursor only moves if there's a date.
 fn read_date(edit cursor: Cursor, calendar: Calendar, direction: Direction) -> Day? {
   var ahead = copy cursor
   while ahead.skip(["on", "date", "this", "the"]) or (ahead.at > 0 and ahead.skip([":"])) {}
-  day = try (read_relative(edit ahead, calendar, direction)
+  day = try (read_days_away(edit ahead, calendar, direction)
+    else read_relative(edit ahead, calendar, direction)
     else read_calendar_date(edit ahead, calendar)
     else read_day_of_month(edit ahead, calendar))
   cursor.at = ahead.at
   day
 }
 
+// Reads "in 4 days", "3 days left" or "a week ago". The cursor only moves if it's one of those.
+fn read_days_away(edit cursor: Cursor, calendar: Calendar, direction: Direction) -> Day? {
+  var ahead = copy cursor
+  is_to_come = ahead.skip(["in"])
+  span = try read_span(edit ahead)
+  is_past =
+    ahead.skip(["ago", "old"]) or not (ahead.skip(["left"]) or is_to_come or direction == :ahead)
+  cursor.at = ahead.at
+  calendar.today.day_number() + if is_past { -span.most } else { span.least }
+}
+
 fn read_relative(edit cursor: Cursor, calendar: Calendar, direction: Direction) -> Day? {
   today: Day = calendar.today.day_number()
-  (day, length) = match (cursor.peek(), cursor.peek(1), cursor.peek(2)) {
-    ("today" | "tonight", _, _) => (today, 1)
-    ("tomorrow", _, _) => (today + 1, 1)
-    ("yesterday", _, _) => (today - 1, 1)
-    ("last", "week", _) => (today - 7, 2)
-    ("in", count, "day" | "days") => (today + try small_number(count), 3)
-    (count, "day" | "days", "ago") => (today - try small_number(count), 3)
-    (count, "day" | "days", "left") => (today + try small_number(count), 3)
-    (count, "day" | "days", _) if direction == :ahead => (today + try small_number(count), 2)
-    ("next", name, _) => (try weekday_from(today + 1, name, :ahead), 2)
-    ("last", name, _) => (try weekday_from(today - 1, name, :back), 2)
-    (name, _, _) => (try weekday_from(today, name, direction), 1)
+  (day, length) = match (cursor.peek(), cursor.peek(1)) {
+    ("today" | "tonight", _) => (today, 1)
+    ("tomorrow", _) => (today + 1, 1)
+    ("yesterday", _) => (today - 1, 1)
+    ("last", "night") => (today - 1, 2)
+    ("last", "week") => (today - 7, 2)
+    ("last", "month") => (today - 30, 2)
+    ("next", name) => (try weekday_from(today + 1, name, :ahead), 2)
+    ("last", name) => (try weekday_from(today - 1, name, :back), 2)
+    (name, _) => (try weekday_from(today, name, direction), 1)
   }
 
   // In "Tue Jan 19", the date says which Tuesday.

@@ -56,6 +56,12 @@ pub fn is_only_a_state(name: Str) -> Bool {
   })
 }
 
+// Whether a word says how food is, or what's to be done with it, and so doesn't end its name.
+pub fn is_no_name(word: Text) -> Bool {
+  is_plain = is_only_a_state(word) or chatter.has(word) or word is "for" | "to"
+  is_plain and not is_punctuation(word)
+}
+
 // Whether a heading such as "Running low:" casts doubt on all that's under it.
 pub fn is_doubtful_heading(heading: [Text]) -> Bool {
   heading.any(word => word is "low" | "empty" | "open" | "opened" | "started" | "used" | "half")
