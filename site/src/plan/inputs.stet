@@ -181,15 +181,18 @@ spec fn are_wanted(ingredients: [Ingredient], night: Int, wants: [Want]) -> Bool
   }
 }
 
-// The supply has the entry's own date. Fresh food with none keeps no longer than usual from when it
-// was listed.
+// The supply has the entry's own date, and never outlasts one that may be another food's. Fresh
+// food with none keeps no longer than usual from when it was listed, or from when it was bought.
 spec fn is_supplied_as(item: Item, supply: Supply, week: Week) -> Bool {
   opaque
 
   if not identical(supply.item, Item { ..item, amount: supply.item.amount }) { return false }
+  if item.dates.use_by is some(day) and supply.use_by > day { return false }
   if item.has_own_date and item.dates.use_by is some(day) { return supply.use_by == day }
   days = supply.food.keeps else return true
-  item.is_frozen or days >= long_life or supply.use_by <= week.calendar.today.day_number() + days
+  if item.is_frozen { return true }
+  if item.dates.bought is some(day) and supply.use_by > day + days { return false }
+  days >= long_life or supply.use_by <= week.calendar.today.day_number() + days
 }
 
 pub fn meant_by(mention: Mention, week: Week) -> Food {
