@@ -132,3 +132,12 @@ test "what was cooked or thawed keeps for a week at most, whatever it is" {
   entry = each("lasagna, made", "2 cups rice, cooked", "1 box frozen spinach, thawed")
   expect keeping("{entry} Thursday").0 == 4
 }
+
+test "raw chicken isn't frozen by what's beside it" {
+  entry = each(
+    "1 lb chicken thighs and 1 bag frozen peas",
+    "Freezer: 1 bag peas; Fridge: 6 eggs, 1 lb chicken thighs",
+  )
+  expect list_for(week_of(entry, on_friday("1 lb chicken thighs")))
+    == ["chicken thighs: 1 package (1½ lb)"]
+}
