@@ -1,0 +1,51 @@
+// Which of the foods on one line are frozen.
+import time { Date }
+import ./dates { Calendar }
+import ./kitchen { read_kitchen }
+
+type Sample = chicken | salmon | ham | spinach | peas
+type Samples = List<(Sample, Marking)> where 1 <= it.size <= 4
+
+table Marking | before: Str | after: Str   | is_frozen: Bool {
+  unmarked    | ""          | ""           | false
+  named       | "frozen "   | ""           | true
+  bracketed   | ""          | " (frozen)"  | true
+  placed      | ""          | " (freezer)" | true
+}
+
+table Heading | text: Str  | is_freezer: Bool {
+  fridge      | "Fridge:"  | false
+  freezer     | "Freezer:" | true
+  frozen      | "Frozen:"  | true
+  pantry      | "Pantry:"  | false
+}
+
+type Sections = List<(Heading, Samples)> where 1 <= it.size <= 3
+
+fn frozen_in(text: Str) -> List<Bool> {
+  calendar = Calendar { today: Date { year: 2027, month: 1, day: 10 } }
+  read_kitchen(text, calendar).items.map(it => it.is_frozen)
+}
+
+fn listed(samples: Samples, joiner: Str) -> Text {
+  samples.map(((food, marking)) => "1 lb {marking.before}{food.name}{marking.after}").join(joiner)
+}
+
+test "a food on a line with others is frozen just if it or its heading says so" (
+  sections: Sections,
+) {
+  expected = sections.flat_map(((heading, samples)) => {
+    samples.map(it => heading.is_freezer or it.1.is_frozen)
+  })
+
+  for (joiner, stop) in [(", ", "; "), (" and ", ". ")] {
+    line = sections.map(((heading, samples)) => "{heading.text} {listed(samples, joiner)}")
+    expect frozen_in(line.join(stop)) == expected
+  }
+}
+
+test "the freezer at either end of a list goes for all of it" {
+  expect frozen_in("chicken and salmon in the freezer") == [true, true]
+  expect frozen_in("in the freezer we have chicken and salmon") == [true, true]
+  expect frozen_in("chicken in the freezer and salmon") == [true, false]
+}
