@@ -48,23 +48,44 @@ data Entry {
 pub fn read_kitchen(text: Str, calendar: Calendar) -> Kitchen {
   var kitchen = Kitchen {}, heading = List<Text>(), has_foods = false
   for line, written in text.lines() {
-    var words = split(written)
-    if words.is_empty() and has_foods { heading = [] }
-    if take_heading(edit words, calendar) is some(next) {
-      (heading, has_foods) = (next, false)
-    } else if names_other_place(words.first_items(1))
-        or (names_other_place(words) and could_be_aside(words)) {
-      // "Fridge - milk" and "Garage fridge" are read as foods, but may well be headings.
-      heading = []
-    }
+    for section in split_at_headings(split(written), calendar) {
+      var words = copy section
+      if words.is_empty() and has_foods { heading = [] }
+      if take_heading(edit words, calendar) is some(next) {
+        (heading, has_foods) = (next, false)
+      } else if names_other_place(words.first_items(1))
+          or (names_other_place(words) and could_be_aside(words)) {
+        // "Fridge - milk" and "Garage fridge" are read as foods, but may well be headings.
+        heading = []
+      }
 
-    for entry in entries(words, calendar) {
-      kitchen.add(entry, line, heading)
-      has_foods = true
+      for entry in entries(words, calendar) {
+        kitchen.add(entry, line, heading)
+        has_foods = true
+      }
     }
   }
 
   kitchen
+}
+
+// A line that begins with one heading may go on to another, as "Freezer: peas; Fridge: ham" does.
+fn split_at_headings(words: [Text], calendar: Calendar) -> List<List<Text>> {
+  var sections = List<List<Text>>(), start = 0
+  for at in 1..words.size {
+    is_heading = is_place(words[at])
+      and words.get(at + 1) == ":"
+      and words[start..at].has(":")
+      and words[at - 1] is not ("and" | "or" | "/")
+      and not places.is_thawed(words[start..at + 1])
+      and names_food(words[at + 2..], calendar)
+    if is_heading {
+      sections.push(words[start..at].list())
+      start = at
+    }
+  }
+
+  sections + [words[start..].list()]
 }
 
 // Takes "Fridge" or "Fridge:" off the front of a line, but not the "rice:" of "rice: 2 cups".
@@ -160,10 +181,13 @@ fn foods_in(words: [Text], calendar: Calendar) -> List<Mention> {
 }
 
 fn Kitchen.add(edit self, entry: Entry, line: Size, heading: [Text]) {
-  Entry { words, dates, before_date, is_thawed, is_elsewhere, is_doubted } = entry
-  is_in_freezer = (places.freezes(heading) or words.has("freezer")) and not is_elsewhere
-  is_frozen = (is_in_freezer or words.has("frozen")) and not is_thawed
-  var mentions = read_mentions(without_chatter(words) + if is_frozen { ["frozen"] } else { [] })
+  Entry { words, dates, before_date, is_doubted, .. } = entry
+  var mentions = read_mentions(without_chatter(words))
+  frozen = entry.which_are_frozen(mentions, heading)
+  if frozen.last() == true {
+    mentions = read_mentions(without_chatter(words) + ["frozen"])
+  }
+
   if problem_with(words, dates, mentions) is some(problem) {
     return @left_out.push((line, problem))
   }
@@ -174,7 +198,8 @@ fn Kitchen.add(edit self, entry: Entry, line: Size, heading: [Text]) {
   known = mentions.filter(it => it.food.is_known()).map(it => it.name)
   is_sure =
     not (is_doubted or is_doubtful_heading(heading) or has_remark(uncounted else words, names))
-  for mention in mentions {
+  for at, mention in mentions {
+    is_frozen = frozen.get(at) == true
     said = words.filter(word => not is_punctuation(word)).join(" ")
     wording = "{mention.food.id}: {said} {dates.use_by else 0} {is_frozen} #"
     key = "{wording}{@items.count(item => item.key.starts_with(wording))}"
@@ -198,6 +223,37 @@ fn Kitchen.add(edit self, entry: Entry, line: Size, heading: [Text]) {
       is_frozen,
     })
   }
+}
+
+// Of foods that are joined by "and", each is frozen only by its own words, or by a "freezer" that
+// begins or ends them all.
+fn Entry.which_are_frozen(self, mentions: [Mention], heading: [Text]) -> List<Bool> {
+  parts = @words.split_where(word => word == "and")
+  lead = @words[..@words.find("freezer") else @words.size]
+  is_shared = places.freezes(heading)
+    or (lead.size < @words.size and read_mentions(without_chatter(lead)).is_empty())
+    or without_brackets(parts.last() else []).has("freezer")
+
+  var found = List<Bool>(), next = 0
+  for mention in mentions {
+    at = parts[next..].find_where(part => {
+      read_mentions(without_chatter(part)).any(it => it.name == mention.name)
+    })
+
+    own: [Text] = if mentions.size == 1 {
+      @words
+    } else if at is some(gap) {
+      parts[next + gap]
+    } else {
+      []
+    }
+
+    next += at.map(gap => gap + 1) else 0
+    is_in_freezer = (is_shared or own.has("freezer")) and not @is_elsewhere
+    found.push((is_in_freezer or own.has("frozen")) and not @is_thawed)
+  }
+
+  found
 }
 
 fn problem_with(words: [Text], dates: Dates, mentions: [Mention]) -> Problem? {
