@@ -141,3 +141,13 @@ test "raw chicken isn't frozen by what's beside it" {
   expect list_for(week_of(entry, on_friday("1 lb chicken thighs")))
     == ["chicken thighs: 1 package (1½ lb)"]
 }
+
+test "food that the list says is past its date isn't served" {
+  entry = each(
+    "1 quart milk, past its date",
+    "Expired:\n1 quart milk",
+    "Use by Monday:\n6 eggs\n1 quart milk",
+    "Use by Monday: 6 eggs, 1 quart milk",
+  )
+  expect list_for(week_of(entry, on_friday("1 cup milk"))) == ["milk: 1 carton (½ gallon)"]
+}
