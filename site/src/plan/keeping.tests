@@ -1,4 +1,5 @@
 // How long the plan takes a food in the kitchen to keep.
+import ../rules/ledger { no_date }
 import ./helpers { list_for, on_friday, week_of }
 import ./inputs { read_week }
 
@@ -150,4 +151,51 @@ test "food that the list says is past its date isn't served" {
     "Use by Monday: 6 eggs, 1 quart milk",
   )
   expect list_for(week_of(entry, on_friday("1 cup milk"))) == ["milk: 1 carton (½ gallon)"]
+}
+
+test "a heading's date shortens the life of each food under it, and of no other" (
+  days: Days,
+  place: u8,
+) {
+  label = ["", "Fridge, ", "Leftovers, "][Int(place) % 3]
+  for food in foods {
+    alone = keeping(food)
+    expected = min(days, alone.0)
+    for list in [
+      "{label}{date_in(days)}:\n{food}",
+      "{label}{date_in(days)}:\n1 lemon\n{food}",
+      "{date_in(days)}: 1 lemon, {food}",
+    ] {
+      week = week_of("{list}\n\n1 bag flour", [])
+      kept = read_week(week).supplies.filter(it => it.food.id != "lemons")
+      expect kept[0].use_by - week.day_of(0) == expected
+      expect kept.last()?.use_by == no_date
+    }
+  }
+}
+
+test "a heading that's only a day, such as the list's own, dates nothing" {
+  expect keeping("{each("Feb 20", "Saturday", "Fridge as of Feb 20", "Expiring soon")}:\nmilk")
+    == (7, true)
+}
+
+test "food that's said to have spoiled is past its date, wherever that's said" (aside: Aside) {
+  for said in [
+    "expired",
+    "out of date",
+    "past its date",
+    "past date",
+    "past their date",
+    "2 days past its date",
+    "gone off",
+    "gone bad",
+    "went off",
+    "went bad",
+    "rotten",
+    "smells off",
+  ] {
+    for food in foods {
+      expect keeping("{food}{aside.before}{said}").0 < 0 and keeping("{said}:\n{food}").0 < 0
+    }
+  }
 }
