@@ -5,7 +5,7 @@ import ../rules/amounts { whole }
 import ../rules/ledger { Day }
 import ./numbers { fraction, read_number }
 import ./remarks { is_no_name }
-import ./words { Cursor, is_punctuation }
+import ./words { Cursor, is_punctuation, split }
 
 // `today` is the day that the list was written, which "Tue" and "tomorrow" count from.
 pub data Calendar { today: Date, is_month_first: Bool = true }
@@ -53,6 +53,11 @@ const deadline_phrases: List<List<Text>> = [
   ["used", "by"],
 ]
 
+const spoiled_phrases: List<List<Text>> = [
+  "expired", "spoiled", "moldy", "mouldy", "rotten", "out of date", "gone off", "gone bad",
+  "went off", "went bad", "smells off", "smells bad",
+].map(phrase => split(phrase))
+
 // A food's usual life counts from the day that follows one of these.
 const arrivals: List<Str> = ["bought", "purchased", "got", "packed", "made", "from", "since"]
 
@@ -73,6 +78,21 @@ pub fn take_dates(words: [Text], calendar: Calendar) -> (Dates, List<Text>) {
   }
 
   (dates, rest)
+}
+
+// The dates that a heading gives to all that's under it. A bare one may be the list's own.
+pub fn dates_of_heading(heading: [Text], calendar: Calendar) -> Dates {
+  var cursor = Cursor { words: heading }, found = Dates {}
+  while cursor.at < heading.size {
+    var dates = Dates {}
+    match read_dating(edit cursor, calendar, edit dates) {
+      some(:deadline | :past) => found = found.with_earlier(Dates { ..dates, is_unreadable: false })
+      some(:bare) => {}
+      none => cursor.at += 1
+    }
+  }
+
+  found
 }
 
 // The words that come before the line's first sure use-by date, without any other dates. That of
@@ -107,8 +127,7 @@ fn read_dating(edit cursor: Cursor, calendar: Calendar, edit dates: Dates) -> Da
       some(day) => dates.expire(day)
       none => dates.is_unreadable = true
     }
-  } else if ahead.skip(["expired", "spoiled", "moldy", "mouldy"])
-      or ahead.skip_phrase(["out", "of", "date"]) {
+  } else if skip_spoiled(edit ahead) {
     yesterday = calendar.today.day_number() - 1
     dates.expire(min(read_date(edit ahead, calendar, :back) else yesterday, yesterday))
   } else if (read_event(edit ahead, calendar) else read_age(edit ahead, calendar)) is some(day) {
@@ -127,6 +146,19 @@ fn read_dating(edit cursor: Cursor, calendar: Calendar, edit dates: Dates) -> Da
 
   cursor.at = ahead.at
   dating
+}
+
+// Moves past "gone off" or "2 days past its date", if that's next.
+fn skip_spoiled(edit cursor: Cursor) -> Bool {
+  if spoiled_phrases.any(phrase => cursor.skip_phrase(phrase)) { return true }
+
+  var ahead = copy cursor
+  _ = read_span(edit ahead)
+  if not ahead.skip(["past"]) { return false }
+  ahead.skip(["its", "it's", "their", "the"])
+  if not ahead.skip(["date", "dates"]) and not ends_clause(ahead) { return false }
+  cursor.at = ahead.at
+  true
 }
 
 fn could_be_amount(word: Str) -> Bool { fraction(word) is not none or word.has('.') }

@@ -2,7 +2,7 @@
 import ../foods/food { Food }
 import ../rules/amounts { Amount, whole }
 import ./counts { take_later_count }
-import ./dates { Calendar, Dates, before_use_by, take_dates }
+import ./dates { Calendar, Dates, before_use_by, dates_of_heading, take_dates }
 import ./mentions { Mention, read_mentions, without_brackets }
 import ./places { is_place, names_other_place }
 import ./quantities { Quantity, take_quantity }
@@ -59,8 +59,10 @@ pub fn read_kitchen(text: Str, calendar: Calendar) -> Kitchen {
         heading = []
       }
 
+      dates = dates_of_heading(heading, calendar)
+        .with_earlier(dates_of_heading(label_of(words, calendar), calendar))
       for entry in entries(words, calendar) {
-        kitchen.add(entry, line, heading)
+        kitchen.add(Entry { ..entry, dates: entry.dates.with_earlier(dates) }, line, heading)
         has_foods = true
       }
     }
@@ -100,6 +102,12 @@ fn take_heading(edit words: List<Text>, calendar: Calendar) -> List<Text>? {
   if not rest.is_empty() and is_entry { return none }
   words = rest
   heading
+}
+
+// The start of "Use by Monday: eggs, milk", which is about that line alone.
+fn label_of(words: [Text], calendar: Calendar) -> List<Text> {
+  label = words[..words.find(":") else return []]
+  if names_food(label, calendar) { [] } else { label.list() }
 }
 
 fn entries(line: [Text], calendar: Calendar) -> List<Entry> {
