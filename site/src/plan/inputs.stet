@@ -259,9 +259,13 @@ fn trusted_date(written: Day?, is_own: Bool, guess: Day?) -> Day? {
   written
 }
 
-// Fresh food with no date is given as long as it usually keeps.
+// Fresh food with no date is given as long as it usually keeps. Whatever it is, it has no more than
+// a week once it's cooked or thawed.
 fn guessed_date(item: Item, food: Food, listed_on: Day) -> Day? {
-  keeps = try food.keeps
-  if item.is_frozen or (keeps >= long_life and item.dates.bought is none) { return none }
-  min(item.dates.bought else listed_on, listed_on) + keeps
+  if item.is_frozen { return none }
+  limit = item.dates.cooked.map(day => day + 7)
+  keeps = food.keeps else return limit
+  if keeps >= long_life and item.dates.bought is none { return limit }
+  usual = min(item.dates.bought else listed_on, listed_on) + keeps
+  min(usual, limit else usual)
 }

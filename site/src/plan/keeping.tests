@@ -131,7 +131,12 @@ test "a day that isn't said to be a use-by date never lengthens a food's life" (
 
 test "what was cooked or thawed keeps for a week at most, whatever it is" {
   entry = each("lasagna, made", "2 cups rice, cooked", "1 box frozen spinach, thawed")
-  expect keeping("{entry} Thursday").0 == 4
+  expect keeping("{entry} Thursday") == (4, true)
+}
+
+test "what was cooked and then frozen doesn't spoil" {
+  week = week_of("Freezer\nlasagna, made Jan 3", [])
+  expect read_week(week).supplies[0].use_by == no_date
 }
 
 test "raw chicken isn't frozen by what's beside it" {

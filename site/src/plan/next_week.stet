@@ -63,7 +63,7 @@ fn dating(holding: Holding, today: Date) -> Text? {
     return "by {written(holding.fresh_until, today)}"
   }
 
-  keeps = try holding.food.keeps
+  keeps = holding.food.keeps else return "by {written(holding.fresh_until, today)}"
   if keeps >= long_life and holding.origin is :shop(_) { return none }
   "bought {written(holding.fresh_until - keeps, today)}"
 }

@@ -53,3 +53,7 @@ test "every known food is read back as itself, in the same amount" {
     expect read_week(after(week)).supplies.map(it => (it.food.id, it.amount, it.use_by)) == before
   }
 }
+
+test "a cooked dish that the page doesn't know keeps its last day" {
+  expect after(week_of("2 cups dal, made today", [])).kitchen == "Cupboard\n2 cups dal, by Mar 7"
+}

@@ -10,13 +10,21 @@ import ./words { Cursor, is_punctuation, split }
 // `today` is the day that the list was written, which "Tue" and "tomorrow" count from.
 pub data Calendar { today: Date, is_month_first: Bool = true }
 
-pub data Dates { use_by: Day? = none, bought: Day? = none, is_unreadable: Bool = false }
+// `bought` is the day that a food's usual life counts from. `cooked` is also for one that was
+// thawed.
+pub data Dates {
+  use_by: Day? = none,
+  bought: Day? = none,
+  cooked: Day? = none,
+  is_unreadable: Bool = false,
+}
 
 // Of two dates of one kind, the earlier counts.
 pub fn Dates.with_earlier(self, other: Dates) -> Dates {
   Dates {
     use_by: earlier(@use_by, other.use_by),
     bought: earlier(@bought, other.bought),
+    cooked: earlier(@cooked, other.cooked),
     is_unreadable: @is_unreadable or other.is_unreadable,
   }
 }
@@ -109,9 +117,7 @@ pub fn before_use_by(words: [Text], calendar: Calendar) -> List<Text>? {
 
     is_span = days_in(words[cursor.at - 1]) is not none and words[start] != "in"
     is_unsure = dating == :bare and (is_span or (start > 0 and is_no_name(words[start - 1])))
-    if dates.use_by is not none and dating != :past and not is_unsure {
-      return take_dates(words[..start], calendar).1
-    }
+    if dates.use_by is not none and not is_unsure { return take_dates(words[..start], calendar).1 }
   }
 
   none
@@ -131,9 +137,12 @@ fn read_dating(edit cursor: Cursor, calendar: Calendar, edit dates: Dates) -> Da
     yesterday = calendar.today.day_number() - 1
     dates.expire(min(read_date(edit ahead, calendar, :back) else yesterday, yesterday))
   } else if (read_event(edit ahead, calendar) else read_age(edit ahead, calendar)) is some(day) {
-    // Food doesn't age in the freezer. Once it's cooked or thawed, none keeps for over a week.
+    // Food doesn't age in the freezer.
     if cursor.peek() != "frozen" { dates.bought = earlier(dates.bought, day) }
-    if cursor.peek() is "made" | "cooked" | "thawed" | "defrosted" { dates.expire(day + 7) }
+    if cursor.peek() is "made" | "cooked" | "thawed" | "defrosted" {
+      dates.cooked = earlier(dates.cooked, day)
+    }
+
     dating = :past
   } else {
     // A date with no such word has to end its clause, unlike the "sun" of sun-dried tomatoes.
