@@ -1,6 +1,6 @@
 // How long the plan takes a food in the kitchen to keep.
 import ../rules/ledger { no_date }
-import ./helpers { list_for, on_friday, week_of }
+import ./helpers { list_for, on_friday, spoils, week_of }
 import ./inputs { read_week }
 
 type Days = Int where -9 <= it <= 40
@@ -203,4 +203,10 @@ test "food that's said to have spoiled is past its date, wherever that's said" (
       expect keeping("{food}{aside.before}{said}").0 < 0 and keeping("{said}:\n{food}").0 < 0
     }
   }
+}
+
+test "raw meat that isn't in the catalog isn't served after five days in the fridge" {
+  line = each("2 lb chicken wings", "1 lb ground lamb", "1 lb fresh tuna")
+  week = week_of(line, on_friday(line))
+  expect list_for(week).size == 1 and spoils(week)[0].ends_with("on day 2")
 }
