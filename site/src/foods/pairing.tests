@@ -42,3 +42,29 @@ test "every factor of a known food can be set against its package" {
     expect measures.weights.is_empty() or measures.measure(package.contents).basis == :gram
   }
 }
+
+fn is_raw_meat(text: Str) -> Bool {
+  food = food_named(split(text)) else panic("no food in {text}")
+  food.can_freeze() and food.keeps is some(days) and days <= 3
+}
+
+test "any cut of any animal spoils in a few days, and can be frozen" {
+  for animal in ["chicken", "turkey", "duck", "beef", "veal", "lamb", "pork", "trout", "halibut"] {
+    for cut in ["", "wings", "shoulder", "shanks", "fillets", "cutlets", "belly", "steaks"] {
+      for lead in ["", "ground", "fresh", "Costco"] { expect is_raw_meat("{lead} {animal} {cut}") }
+    }
+  }
+
+  for name in ["short ribs", "brisket", "scallops", "mussels", "raw tuna", "tuna fillets"] {
+    expect is_raw_meat(name)
+  }
+}
+
+test "what's only made from meat, or named after it, doesn't" {
+  for name in [
+    "chicken bouillon cubes", "turkey stock", "oyster sauce", "oyster mushrooms", "canned crab",
+    "beef jerky", "steak seasoning", "duck eggs", "clam juice", "lamb's lettuce", "tuna",
+  ] {
+    expect not is_raw_meat(name)
+  }
+}

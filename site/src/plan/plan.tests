@@ -16,6 +16,9 @@ table Sample | food: Str        | unit: Str | package: Int | keeps: Int {
   avocados   | "avocados"       | ""        | 1            | 4
   eggs       | "eggs"           | ""        | 12           | 28
   spinach    | "spinach"        | "cups"    | 0            | 5
+  lamb       | "lamb shoulder"  | "lb"      | 0            | 2
+  wings      | "chicken wings"  | ""        | 1            | 2
+  tuna       | "fresh tuna"     | "oz"      | 12           | 2
   sumac      | "sumac"          | "cups"    | 0            | 7
 }
 
@@ -124,6 +127,6 @@ test "a cook who follows the list and the reminders has every dinner in date" (
 }
 
 test "so does one with a single large dinner, whichever night it's on" {
-  (sample, count, night) = (Sample.all[each(0..8)], each(1, 3, 9, 15), each(0..7))
+  (sample, count, night) = (Sample.all[each(0..11)], each(1, 3, 9, 15), each(0..7))
   cook(sample, [], [(count, night)])
 }
