@@ -25,7 +25,8 @@ pub data Food {
   measures: Measures = Measures {},
 }
 
-pub fn Food.is_known(self) -> Bool { @aisle != :other }
+// The id of a food that isn't in foods.txt begins with "?".
+pub fn Food.is_known(self) -> Bool { not @id.starts_with("?") }
 
 pub fn Food.can_freeze(self) -> Bool { @aisle is :meat | :bakery }
 

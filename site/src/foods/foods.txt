@@ -73,6 +73,7 @@
 🌭 sausages, italian sausages, pork sausages, sausage links | 1 lb package | 2 | piece 90
 🦐 shrimp, prawns | 1 lb bag | 2 |
 🥩 steak, flank steak, sirloin, sirloin steak, skirt steak | 1 lb package | 3 |
+🐟 tuna steaks, fresh tuna, raw tuna, frozen tuna, tuna fillets | 12 oz package | 2 | piece 170
 
 # dairy
 🧈 butter | 1 lb box | 60 | stick 113.4, cup 226.8

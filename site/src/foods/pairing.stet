@@ -5,6 +5,7 @@ import text_search
 import ../reading/words { is_punctuation, split }
 import ./catalog
 import ./food { Food }
+import ./meats { is_meat }
 
 // These say how a food is cut, or how big or how good it is, and not which food it is.
 const descriptors = Set.of(split("""
@@ -50,7 +51,9 @@ pub fn known_food(words: [Text]) -> Food? {
 pub fn food_named(words: [Text]) -> Food? {
   if known_food(words) is some(food) { return food }
   name = telling_words(words).join(" ")
-  if name.is_empty() { none } else { Food { id: "?{core(words)}", name } }
+  if name.is_empty() { return none }
+  food = Food { id: "?{core(words)}", name }
+  if is_meat(words.map(stem)) { Food { ..food, icon: "🥩", aisle: :meat, keeps: 2 } } else { food }
 }
 
 // What's left of a wording once all that doesn't matter has gone.

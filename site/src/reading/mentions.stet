@@ -140,5 +140,9 @@ fn food_as_packed(name: [Text], unit: Unit?) -> Food? {
   is_fresh = is_chopped_by_hand
     or name.has("peppers")
     or unit is some(:piece | :sprig | :bunch | :leaf | :handful)
-  food_named(if is_fresh { name + ["fresh"] } else { name.list() })
+  if is_fresh and known_food(name + ["fresh"]) is some(food) and food.aisle == :produce {
+    return food
+  }
+
+  food_named(name)
 }

@@ -21,6 +21,8 @@ test "lines from real recipes" {
     ("1 (14.5 oz) can diced tomatoes, with their juices", "14½ oz | canned tomatoes"),
     ("2 cans tomatoes", "2 cans | canned tomatoes"),
     ("2 diced tomatoes", "2 | tomatoes"),
+    ("1 cup tuna", "1 cup | tuna"),
+    ("2 cans tuna fillets", "2 cans | tuna"),
     ("1 can salmon", "1 can | canned salmon"),
     ("15 oz canned chickpeas, drained and rinsed", "15 oz | chickpeas"),
     ("4 cups low-sodium chicken or vegetable broth", "4 cups | chicken broth"),
