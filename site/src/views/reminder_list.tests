@@ -45,6 +45,12 @@ test "meat isn't taken out of the freezer on the day that it goes in" {
     == ["Sun: Move 3 × whole chicken from the freezer to the fridge"]
 }
 
+test "a large batch isn't left to thaw in the fridge until it spoils" {
+  // Each would have thawed in a day, and keeps for two more.
+  expect reminders_for("Freezer: 5 whole chickens", ["", "", "", "", "", "5 whole chickens"])
+    == ["Sat: Thaw 5 × whole chicken in cold water"]
+}
+
 test "a heavy chicken is given time to thaw by the recipe's weight" {
   for (line, day) in [("1 whole chicken (4 lb)", "Thu"), ("1 whole chicken (6 lb)", "Wed")] {
     expect reminders_for("Freezer: 1 whole chicken", ["", "", "", "", line])
