@@ -67,14 +67,14 @@ spec fn is_seen_to(draw: Draw, account: Account, chores: [Reminder]) -> Bool {
     is_fresh = shop_day + want.night - day <= (food.keeps else night_count)
     is_frozen = any it in chores { it.freezes(want, shop_day) and is_for_all(it, draw, account) }
     is_thawed = any it in chores {
-      it.thaws(want, shop_day, shop_day + 1) and is_for_all(it, draw, account)
+      it.thaws(want, food, shop_day, shop_day + 1) and is_for_all(it, draw, account)
     }
 
     return is_fresh or (day == shop_day and is_frozen and is_thawed)
   }
 
   must_thaw = account.supplies[draw.lot].item.is_frozen and food.aisle is not (:frozen | :produce)
-  not must_thaw or any it in chores { it.thaws(want, shop_day, shop_day) }
+  not must_thaw or any it in chores { it.thaws(want, food, shop_day, shop_day) }
 }
 
 // The reminder's amount covers all that's bought for that ingredient. A pinch has no amount.

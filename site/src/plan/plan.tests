@@ -95,6 +95,9 @@ fn cook(sample: Sample, entries: Entries, lines: Lines) {
         freezing += size
       } else {
         expect if it.chore == :thaw { night < it.night } else { night == it.night }
+
+        // It may be in small packages, which thaw in a day.
+        expect it.night - night <= 1 + sample.keeps
         home.freezer -= size
         home.thawing[it.night] += size
       }

@@ -5,7 +5,7 @@ import ../rules/ledger { Day }
 import ./inputs { Want }
 import ./servings { Serving, Share, bought_parts }
 import ./shopping { Purchase }
-import ./week { Night }
+import ./week { Night, night_count }
 
 // `thaw_quickly` is for when there's no longer time to thaw in the fridge.
 pub type Chore = freeze | buy | thaw_quickly | thaw
@@ -45,10 +45,10 @@ pub spec fn has_chores(serving: Serving, shop_day: Day, reminders: [Reminder]) -
   bought = bought_parts(serving.shares)
   is_frozen = any it in reminders { it.freezes(want, shop_day) and it.has_at_least(bought, want) }
   is_thawed_later = any it in reminders {
-    it.thaws(want, shop_day, shop_day + 1) and it.has_at_least(bought, want)
+    it.thaws(want, food, shop_day, shop_day + 1) and it.has_at_least(bought, want)
   }
 
-  is_thawed = any it in reminders { it.thaws(want, shop_day, shop_day) }
+  is_thawed = any it in reminders { it.thaws(want, food, shop_day, shop_day) }
   (not must_freeze or (is_frozen and is_thawed_later)) and (not must_thaw or is_thawed)
 }
 
@@ -65,10 +65,11 @@ pub spec fn Reminder.freezes(self, want: Want, shop_day: Day) -> Bool {
 }
 
 // That's in the fridge, from `earliest` on but before the dinner's day, or in cold water on the
-// day.
-pub spec fn Reminder.thaws(self, want: Want, shop_day: Day, earliest: Int) -> Bool {
+// day. A small package thaws in one day, and then keeps no longer than fresh food does.
+pub spec fn Reminder.thaws(self, want: Want, food: Food, shop_day: Day, earliest: Int) -> Bool {
   dinner_day = shop_day + want.night
-  is_slow = @chore == :thaw and earliest <= @day < dinner_day
+  is_in_date = dinner_day - @day <= 1 + (food.keeps else night_count)
+  is_slow = @chore == :thaw and earliest <= @day < dinner_day and is_in_date
   @is_for(want) and (is_slow or (@chore == :thaw_quickly and @day == dinner_day))
 }
 
