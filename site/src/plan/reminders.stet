@@ -7,7 +7,7 @@ import ./servings { Serving, Share, bought_parts }
 import ./shopping { Purchase }
 import ./week { Night, night_count }
 
-// `thaw_quickly` is for when there's no longer time to thaw in the fridge.
+// `thaw_quickly` is for when there's no time to thaw in the fridge, or it would take too long.
 pub type Chore = freeze | buy | thaw_quickly | thaw
 
 // This is to be done on `day`, for the dinner of `night`.
@@ -128,7 +128,11 @@ fn freezer_chores(serving: Serving, shop_day: Day) -> List<Reminder> {
 
     // What came out on the day that it went in would never have frozen.
     has_time = if to_freeze.is_empty() { start >= shop_day } else { start > shop_day }
-    (day, chore): (Day, Chore) = if has_time { (start, :thaw) } else { (dinner_day, :thaw_quickly) }
+
+    // There's no telling one large joint from small packages, which would thaw in a day.
+    would_keep = dinner_day - start <= 1 + (serving.food.keeps else night_count)
+    (day, chore): (Day, Chore) =
+      if has_time and would_keep { (start, :thaw) } else { (dinner_day, :thaw_quickly) }
     found.push(Reminder { day, chore, food, amount, night })
   }
 
