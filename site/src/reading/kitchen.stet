@@ -3,6 +3,7 @@ import ../foods/food { Food }
 import ../rules/amounts { Amount, whole }
 import ./counts { take_later_count }
 import ./dates { Calendar, Dates, before_use_by, dates_of_heading, take_dates }
+import ./lacking { begins_with_lack, ends_with_lack, is_only_a_lack }
 import ./mentions { Mention, read_mentions, without_brackets }
 import ./places { is_place, names_other_place }
 import ./quantities { Quantity, take_quantity }
@@ -43,6 +44,7 @@ data Entry {
   is_thawed: Bool,
   is_elsewhere: Bool,
   is_doubted: Bool = false,
+  is_lacking: Bool = false,
 }
 
 pub fn read_kitchen(text: Str, calendar: Calendar) -> Kitchen {
@@ -96,9 +98,13 @@ fn take_heading(edit words: List<Text>, calendar: Calendar) -> List<Text>? {
   has_place =
     words.any(word => is_place(word) and (word != "frozen" or take_quantity(words).0 is none))
   is_bare_place = has_place and not names_food(words, calendar)
-  colon = words.find(":") else if is_bare_place { words.size - 1 } else { return none }
+  is_bare_lack = is_only_a_lack(words) and words.last() is some("need" | "buy" | "list" | "of")
+  colon = words.find(":")
+    else if is_bare_place or is_bare_lack { words.size - 1 } else { return none }
   (heading, rest) = (words[..colon + 1].list(), words[colon + 1..].list())
-  is_entry = not names_food(rest, calendar) or take_dates(heading, calendar).0 != Dates {}
+  is_entry = not names_food(rest, calendar)
+    or take_dates(heading, calendar).0 != Dates {}
+    or is_only_a_lack(heading)
   if not rest.is_empty() and is_entry { return none }
   words = rest
   heading
@@ -144,7 +150,21 @@ fn entries(line: [Text], calendar: Calendar) -> List<Entry> {
     before.is_doubted = aside.is_doubted or is_more_than_a_name(aside.words, names)
   }
 
+  mark_lacking(edit found, line)
   found
+}
+
+// "Out of" goes on to each bare name that follows, and "Out of:" to all of its line.
+fn mark_lacking(edit found: List<Entry>, line: [Text]) {
+  is_labeled = line.find(":") is some(colon) and is_only_a_lack(line[..colon])
+  var is_listing = false
+  for edit entry in found {
+    words = copy entry.words
+    has_amount = take_quantity(words).0 is not none
+    is_bare = not has_amount and entry.dates == Dates {} and without_chatter(words) == words
+    is_listing = begins_with_lack(words) or (is_listing and is_bare)
+    entry.is_lacking = is_labeled or is_listing or (not has_amount and ends_with_lack(words))
+  }
 }
 
 // Only the words that began the entry count, so the "8 oz" of "Daisy, 8 oz" doesn't make it a food.
@@ -165,6 +185,7 @@ fn split_at_foods(words: [Text], calendar: Calendar) -> List<List<Text>> {
     start = at + 1
     if edit found.last() is some(last)
         and (foods_in(part, calendar).all(it => is_only_a_state(it.name))
+          or is_only_a_lack(part)
           or not names_food(last, calendar)) {
       last.push(",")
       last.extend(part)
@@ -196,7 +217,8 @@ fn Kitchen.add(edit self, entry: Entry, line: Size, heading: [Text]) {
     mentions = read_mentions(without_chatter(words) + ["frozen"])
   }
 
-  if problem_with(words, dates, mentions) is some(problem) {
+  is_lacking = entry.is_lacking or is_only_a_lack(heading)
+  if problem_with(words, dates, mentions, is_lacking) is some(problem) {
     return @left_out.push((line, problem))
   }
 
@@ -264,9 +286,9 @@ fn Entry.which_are_frozen(self, mentions: [Mention], heading: [Text]) -> List<Bo
   found
 }
 
-fn problem_with(words: [Text], dates: Dates, mentions: [Mention]) -> Problem? {
+fn problem_with(words: [Text], dates: Dates, mentions: [Mention], is_lacking: Bool) -> Problem? {
   amounts = mentions.filter_map(mention => mention.quantity?.most)
-  is_none = words.first_where(word => word != "-") is some("no" | "out") or words.has("none")
+  is_none = is_lacking or words.has("none")
   is_gone = words.has("gone")
     and amounts.is_empty()
     and not words.any(word => word is "almost" | "nearly" | "mostly")
