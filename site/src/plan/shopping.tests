@@ -114,3 +114,9 @@ test "not even a pinch is taken after its date" {
 test "a package of unknown size is never described as less than the shortfall" {
   expect list("", ["1 cup sumac", "1 tsp sumac"]) == ["sumac: 1 package (at least 1¼ cups)"]
 }
+
+test "a 4-pack isn't four packages, and 2-15 oz cans aren't one can" {
+  expect list("4-pack chicken breasts", ["4 chicken breasts", "3 chicken breasts"])
+    == ["chicken breasts: 1 package (1½ lb)"]
+  expect list("", ["2-15 oz cans black beans"]) == ["black beans: 2 cans (15 oz each)"]
+}
