@@ -70,3 +70,32 @@ test "a huge amount is read, but not believed" {
     expect take_quantity(split(line)).0 is some(quantity) and not is_believable(quantity.most)
   }
 }
+
+type Few = Int where 1 <= it <= 6
+type Ounces = Int where 12 <= it <= 32
+
+test "so many cans of a size come to their product, however the two are parted" (
+  count: Few,
+  size: Ounces,
+) {
+  for gap in [" ", " x ", "-", " - ", "–"] {
+    for can in [" oz cans", "-ounce can", " oz. jars"] {
+      expect read("{count}{gap}{size}{can} beans") == "{count * size} ounce: beans"
+    }
+  }
+
+  // A can's size may be a range, and so may a weight with no can.
+  expect read("{size}-{size + count} oz can beans") == "{size} to {size + count} ounce: beans"
+  expect read("{count}-{size} oz beans") == "{count} to {size} ounce: beans"
+}
+
+test "a pack of so many is that many pieces, and so many packs are packages" (size: Ounces) {
+  for pack in ["{size} pack", "{size}-pack", "{size}pk", "a {size} pack", "one {size}-pack"] {
+    expect read("{pack} eggs") == "{size} piece: eggs"
+  }
+
+  expect read("2 {size}-packs eggs") == "{2 * size} piece: eggs"
+  expect read("{size} packs eggs") == "{size} package: eggs"
+  expect read("1 pack eggs") == "1 package: eggs"
+  expect read("half a pack eggs") == "0.5 package: eggs"
+}
