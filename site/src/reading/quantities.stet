@@ -78,6 +78,11 @@ pub fn is_believable(amount: Amount) -> Bool {
 pub fn read_quantity(edit cursor: Cursor) -> Quantity? {
   cursor.skip(["x"])
   least = try read_number(edit cursor)
+  if read_packs(edit cursor, least) is some(pieces) {
+    return Quantity { least: pieces, most: pieces }
+  }
+
+  if counts_containers(cursor, least) { cursor.skip(["-"]) }
   most = read_upper_end(edit cursor) else least
   if cursor.peek() is "pinch" | "pinches" | "dash" | "dashes" { return none }
   cursor.skip(["x"])
@@ -93,6 +98,26 @@ pub fn read_quantity(edit cursor: Cursor) -> Quantity? {
   size = size_before
     else if unit.kind == :containers { read_size_of_each(edit cursor) } else { none }
   if size is some(each) { sized(counted, each) } else { counted }
+}
+
+// Reads the rest of "12-pack" or "2 12-packs", after their first `number`.
+fn read_packs(edit cursor: Cursor, number: Size) -> Amount? {
+  var ahead = copy cursor
+  ahead.skip(["x"])
+  each = read_number(edit ahead)
+  ahead.skip(["-"])
+  is_pack = ahead.skip(["pack", "pk"]) or (each is not none and ahead.skip(["packs"]))
+  if not is_pack or not (2 * whole <= (each else number) <= 1000 * whole) { return none }
+  cursor.at = ahead.at
+  Amount { parts: number * (each else whole) / whole, unit: :piece }
+}
+
+// "2-15 oz cans" are two cans, but "14-16 oz can" is near enough to be a range of sizes.
+fn counts_containers(cursor: Cursor, number: Size) -> Bool {
+  var ahead = copy cursor
+  if not ahead.skip(["-"]) { return false }
+  size = read_size(edit ahead) else return false
+  unit_named(ahead.peek())?.kind == :containers and not (number < size.parts <= 2 * number)
 }
 
 fn read_upper_end(edit cursor: Cursor) -> Size? {

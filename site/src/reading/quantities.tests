@@ -72,7 +72,7 @@ test "a huge amount is read, but not believed" {
 }
 
 type Few = Int where 1 <= it <= 6
-type Ounces = Int where 12 <= it <= 32
+type Ounces = Int where 13 <= it <= 32
 
 test "so many cans of a size come to their product, however the two are parted" (
   count: Few,
@@ -87,6 +87,11 @@ test "so many cans of a size come to their product, however the two are parted" 
   // A can's size may be a range, and so may a weight with no can.
   expect read("{size}-{size + count} oz can beans") == "{size} to {size + count} ounce: beans"
   expect read("{count}-{size} oz beans") == "{count} to {size} ounce: beans"
+}
+
+test "a size of up to twice the first number is the end of a range" {
+  expect read("5-10 lb bag rice") == "5 to 10 pound: rice"
+  expect read("6-12 oz bag rice") == "6 to 12 ounce: rice"
 }
 
 test "a pack of so many is that many pieces, and so many packs are packages" (size: Ounces) {
