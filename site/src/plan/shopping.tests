@@ -120,3 +120,9 @@ test "a 4-pack isn't four packages, and 2-15 oz cans aren't one can" {
     == ["chicken breasts: 1 package (1½ lb)"]
   expect list("", ["2-15 oz cans black beans"]) == ["black beans: 2 cans (15 oz each)"]
 }
+
+test "a line's number and a price aren't amounts" {
+  expect list("", ["1. 3 onions\n2. 1 lb ground beef\nfreshly cracked pepper ($0.05)"])
+    == ["onions: 3", "ground beef: 1 package (1 lb)", "black pepper: 1 jar (3 oz)"]
+  expect list("12. eggs", ["6 eggs"]) == ["eggs: 1 carton of 12"]
+}
