@@ -42,6 +42,8 @@ pub fn take_quantity(words: [Text]) -> (Quantity?, List<Text>) {
     var cursor = Cursor { words, at: start }
     quantity = read_quantity(edit cursor) else continue
 
+    if start > 0 and counts_something_else(words[start - 1], quantity, cursor) { continue }
+
     // Further along a line, these are only prose, as in "for a topping" or "in 1 inch cubes".
     is_article = word is "a" | "an" and cursor.at == start + 1
     is_prose = is_article or quantity.most.unit == :inch
@@ -53,6 +55,13 @@ pub fn take_quantity(words: [Text]) -> (Quantity?, List<Text>) {
   }
 
   (none, words.list())
+}
+
+// As in "cut into 8 wedges", "see note 2" or "rice, for 4". The quantity ends at `after`.
+fn counts_something_else(word_before: Str, quantity: Quantity, after: Cursor) -> Bool {
+  is_last = after.peek() == "" or is_punctuation(after.peek())
+  is_for_people = word_before is "for" | "serve" and is_last and quantity.most.unit == :piece
+  word_before is "into" | "note" or is_for_people
 }
 
 // Drops each weight, volume and length.

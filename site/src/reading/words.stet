@@ -38,11 +38,32 @@ pub fn split(line: Str) -> List<Text> {
   var words = List<Text>(), at = 0
   while at < chars.size {
     end = token_end(chars, at)
-    if end > at { words.push(spell(chars[at..end])) }
+    is_number = is_digit_at(chars, end - 1)
+    if is_number and words.is_empty() and is_list_mark(chars, at, end) {
+      at = end + 1
+      continue
+    }
+
+    is_price = is_number and chars.get(at - 1) is some('$' | '£' | '€')
+    if end > at and not is_price { words.push(spell(chars[at..end])) }
+    if end > at and is_number and is_inch_mark(chars, at, end) { words.push("inch") }
     at = max(end, at + 1)
   }
 
   join_names(words)
+}
+
+// Whether the number from `start` to `end` is like the "2." of "2. onions".
+fn is_list_mark(chars: [Char], start: Size, end: Int) -> Bool {
+  end > start
+    and chars[start..end].all(char => char.is_digit())
+    and chars.get(end) is some('.' | ')')
+    and chars.get(end + 1) is some(' ' | '\t' | '\u{a0}')
+}
+
+// The mark after 8" is one, unlike that of "00" flour.
+fn is_inch_mark(chars: [Char], start: Size, end: Int) -> Bool {
+  chars.get(end) is some('"' | '”' | '\u{2033}') and chars.get(start - 1) is not some('"' | '“')
 }
 
 // Returns where the token that begins at `start` ends, which is `start` itself if none does.
