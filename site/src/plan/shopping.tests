@@ -126,3 +126,10 @@ test "a line's number and a price aren't amounts" {
     == ["onions: 3", "ground beef: 1 package (1 lb)", "black pepper: 1 jar (3 oz)"]
   expect list("12. eggs", ["6 eggs"]) == ["eggs: 1 carton of 12"]
 }
+
+test "a second ingredient on a line is bought too" {
+  expect list("1 lb ground beef", ["1 lb ground beef, 1 lb ground lamb"])
+    == ["ground lamb: 1 package (at least 1 lb)"]
+  expect list("", ["1 cup cold water, mixed with 2 tbsp cornstarch"])
+    == ["cornstarch: 1 box (16 oz)"]
+}
