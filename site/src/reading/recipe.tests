@@ -136,3 +136,38 @@ test "every amount after a plus is wanted, of its own food or else of the one be
 
   expect found.size == expected.size and expected.all((key, size) => found.get(key) == size)
 }
+
+type Listable = onions | carrots | cornstarch | parsnips | lamb | sumac
+type Listed = List<(Count, Measure?, Listable, u8)> where 1 <= it.size <= 4
+
+test "each food with an amount is wanted, whether or not the page knows it" (listed: Listed) {
+  var line = "1 cup milk", expected: List<Text> = ["1 cup | milk"]
+  for (count, measure, food, joiner) in listed {
+    term = "{count} {measure?.name else ""} {food.name}"
+    line += pick([", ", " and ", ", and ", "; ", " with ", " / ", ", chopped, "], joiner) + term
+    expected.push(read(term))
+  }
+
+  expect read(line) == expected.join("; ")
+}
+
+test "an amount for each goes for unknown foods too" {
+  expect read("1 tsp each cumin, sumac and za'atar")
+    == "1 tsp | cumin; 1 tsp | sumac; 1 tsp | za'atar"
+}
+
+test "a later amount that divides a food, measures it or replaces it adds nothing" {
+  for (line, rest) in [
+    ("2 onions", ", 1 red and 1 white"),
+    ("2 lemons", ", 1 juiced and 1 cut into wedges"),
+    ("3 eggs", ", 2 whole and 1 yolk"),
+    ("4 eggs", ", 2 separated"),
+    ("1 lb chicken", ", 2 large breasts"),
+    ("1 lb shrimp", ", 16 to 20 per pound"),
+    ("1 lb carrots", ", 1 inch coins"),
+    ("1 cup buttermilk", ", or 1 cup milk with 1 tbsp vinegar"),
+    ("1 cup buttermilk", " (or 1 cup milk and 1 tbsp vinegar)"),
+  ] {
+    expect read(line + rest) == read(line)
+  }
+}
