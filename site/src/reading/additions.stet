@@ -3,6 +3,7 @@ import ../foods/pairing { core, known_food, telling_words }
 import ./mentions { Mention, read_mentions, without_brackets }
 import ./numbers { vague_amounts }
 import ./quantities { take_quantity, unit_named }
+import ./remarks { is_only_a_state }
 import ./words { split }
 
 // `left_out` has the name of anything after a plus that isn't one of the mentions.
@@ -13,7 +14,11 @@ const lead_words: List<Str> = [
   "a", "an", "another", "additional", "extra", "further", "more", "up", "to",
 ]
 
-pub fn read_sum(words: [Text]) -> Sum {
+// These name no food by themselves, as in "2 onions, 1 red and 1 white" or "16 per pound".
+const not_foods: List<Str> = ["red", "green", "yellow", "white", "brown", "per", "by"]
+
+pub fn read_sum(line: [Text]) -> Sum {
+  words = with_plus_between_foods(line)
   if not words.has("plus") { return Sum { mentions: read_mentions(words), left_out: [] } }
 
   var terms = List<List<Text>>(), joined = List<Text>()
@@ -31,6 +36,40 @@ pub fn read_sum(words: [Text]) -> Sum {
   mentions = read_terms(terms)
   named = mentions.flat_map(it => split("{it.name} {it.food.name}")).map(word => core([word]))
   Sum { mentions, left_out: joined.filter(word => not named.has(core([word]))) }
+}
+
+// A comma, an "and" or a "with" is as good as a plus, if an amount of another food follows it.
+fn with_plus_between_foods(words: [Text]) -> List<Text> {
+  var joined = words.list(), start = 0, depth = 0
+  for at, word in words {
+    if word == "(" { depth += 1 } else if word == ")" { depth -= 1 }
+    (term, rest) = (words[start..at], words[at + 1..])
+    if depth > 0 or not is_joiner(word) or not begins_number(rest) { continue }
+
+    // All that comes after ", or 1 cup milk" is about a stand-in.
+    if word == "or" and not name_of(term).is_empty() { break }
+    if word == "plus" or (word != "or" and is_another_food(rest, term)) {
+      (joined[at], start) = ("plus", at + 1)
+    }
+  }
+
+  joined
+}
+
+fn is_joiner(word: Str) -> Bool { word is "," | "and" | "with" | "/" | "plus" | "or" }
+
+// Whether the amount that `rest` begins with is of some other food than the `term` before it.
+fn is_another_food(rest: [Text], term: [Text]) -> Bool {
+  before = read_mentions(term).last() else return false
+  (some(quantity), after) = take_quantity(rest) else return false
+  end = after.find_where(word => is_joiner(word) or word == "cut") else after.size
+  clause = rest[..rest.size - after.size + end]
+  name = name_of(clause).filter(word => not not_foods.has(word))
+  before.quantity is not none
+    and quantity.most.unit != :inch
+    and not clause.has("reserved")
+    and not is_only_a_state(name.join(" "))
+    and not is_more_of(before, clause)
 }
 
 // Whether `part` is an ingredient of its own, and not just the rest of `last`.

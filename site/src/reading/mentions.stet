@@ -29,7 +29,7 @@ pub fn read_mentions(words: [Text]) -> List<Mention> {
     []
   }
 
-  if parts.count(part => part.food.is_known()) < 2 {
+  if parts.count(part => part.food.is_known()) < 2 and not (parts.size > 1 and is_for_each(words)) {
     return if read_mention(words) is some(only) { [only] } else { [] }
   }
 
@@ -40,6 +40,12 @@ pub fn read_mentions(words: [Text]) -> List<Mention> {
   }
 
   parts
+}
+
+// What follows "1 tsp each" is a list, even of foods that aren't known.
+fn is_for_each(words: [Text]) -> Bool {
+  (quantity, rest) = take_quantity(words)
+  quantity?.most.unit.is_counted() == false and rest.first() == "each"
 }
 
 fn list_parts(words: [Text]) -> List<List<Text>> {

@@ -162,6 +162,7 @@ test "a later amount that divides a food, measures it or replaces it adds nothin
     ("2 lemons", ", 1 juiced and 1 cut into wedges"),
     ("3 eggs", ", 2 whole and 1 yolk"),
     ("4 eggs", ", 2 separated"),
+    ("1 lb pasta", ", 1/4 cup liquid reserved"),
     ("1 lb chicken", ", 2 large breasts"),
     ("1 lb shrimp", ", 16 to 20 per pound"),
     ("1 lb carrots", ", 1 inch coins"),
