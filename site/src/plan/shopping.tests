@@ -133,3 +133,8 @@ test "a second ingredient on a line is bought too" {
   expect list("", ["1 cup cold water, mixed with 2 tbsp cornstarch"])
     == ["cornstarch: 1 box (16 oz)"]
 }
+
+test "a can isn't only as large as what's reserved from it" {
+  line = "1 can chickpeas, drained, 1/4 cup liquid reserved"
+  expect list("1 can chickpeas", [line, line]) == ["chickpeas: 1 can (15 oz)"]
+}
