@@ -104,3 +104,22 @@ test "a pack of so many is that many pieces, and so many packs are packages" (si
   expect read("1 pack eggs") == "1 package: eggs"
   expect read("half a pack eggs") == "0.5 package: eggs"
 }
+
+test "a later amount is a container's size only if it isn't a part or a stand-in" (count: Few) {
+  for unit in ["tbsp", "cups", "oz"] {
+    for rest in [
+      ", {count} {unit} liquid reserved",
+      " (reserve {count} {unit})",
+      ", {count} {unit} set aside",
+      ", reserving {count} {unit} of the juice",
+      " or {count} {unit} homemade",
+      " (or about {count} {unit})",
+    ] {
+      expect read("1 can beans{rest}").starts_with("1 can:")
+    }
+
+    for rest in [" ({count} {unit})", ", about {count} {unit}, drained", " ({count} {unit} Goya)"] {
+      expect read("1 can beans{rest}").cut(':').0 == read("{count} {unit}").cut(':').0
+    }
+  }
+}
