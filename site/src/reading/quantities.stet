@@ -211,9 +211,17 @@ fn sum(first: Amount, second: Amount) -> Amount {
 // Finds the size in "1 can tomatoes (28 oz)". For several cans, it has to say "each".
 fn with_later_size(quantity: Quantity, rest: [Text]) -> Quantity {
   if not is_sized_later(quantity, rest) { return quantity }
-  for at in 0..rest.size {
-    var cursor = Cursor { words: rest, at }
-    if read_size(edit cursor) is some(each) { return sized(quantity, each) }
+  for clause in rest.split_where(word => word is "," | "(" | ")") {
+    // These are only a part of it, as in "1/4 cup liquid reserved".
+    if clause.any(word => word.starts_with("reserv") or word is "aside" | "save" | "liquid") {
+      continue
+    }
+
+    // What follows an "or" is a stand-in.
+    for at in 0..(clause.find("or") else clause.size) {
+      var cursor = Cursor { words: clause, at }
+      if read_size(edit cursor) is some(each) { return sized(quantity, each) }
+    }
   }
 
   quantity
