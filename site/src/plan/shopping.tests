@@ -138,3 +138,9 @@ test "a can isn't only as large as what's reserved from it" {
   line = "1 can chickpeas, drained, 1/4 cup liquid reserved"
   expect list("1 can chickpeas", [line, line]) == ["chickpeas: 1 can (15 oz)"]
 }
+
+test "an ingredient that shares its line with a label is bought" {
+  for line in ["Marinade: 2 tbsp soy sauce", "Serves 4: 2 tbsp soy sauce"] {
+    expect list("", [line]) == ["soy sauce: 1 bottle (10 fl oz)"]
+  }
+}
