@@ -172,3 +172,27 @@ test "a later amount that divides a food, measures it or replaces it adds nothin
     expect read(line + rest) == read(line)
   }
 }
+
+test "a label never hides an ingredient, which is either read or reported" {
+  for label in [
+    "Sauce", "Marinade", "Ingredients", "Chicken", "Spice mix", "For the sauce", "Serves 4",
+  ] {
+    for line in ["1 cup cream", "2 tbsp soy sauce, divided", "1 onion, 2 parsnips"] {
+      expect read("{label}: {line}") == read(line)
+    }
+  }
+
+  for line in ["For the sauce - 1 cup cream", "For the sauce 1 cup cream", "1 lb ground beef:"] {
+    expect read_recipe(line).unread == [0]
+  }
+
+  expect read("Topping: 2 tbsp dukkah") == "2 tbsp | dukkah"
+}
+
+test "a food before a colon is no label, and a heading's own number is no ingredient" {
+  expect read("Rice: 2 cups, rinsed") == "2 cups | rice"
+  expect read("Sumac: 2 tbsp, toasted") == "2 tbsp | sumac"
+  expect read("2 lb chicken: breasts or thighs") == "2 lb | chicken breasts"
+  expect read_recipe("Makes 12 muffins\nServes: 4 people\nFor the sauce (makes 2 cups):\nDay 1:")
+    == Recipe {}
+}
