@@ -1,6 +1,7 @@
 // Reads a pasted list of ingredients.
+import ../foods/pairing { known_food }
 import ./additions { read_sum }
-import ./mentions { Mention }
+import ./mentions { Mention, read_mentions, without_brackets }
 import ./quantities { take_quantity, unit_named }
 import ./words { split }
 
@@ -19,7 +20,10 @@ pub fn read_recipe(text: Str) -> Recipe {
   var recipe = Recipe {}
   for line, written in text.lines() {
     words = without_label(split(written))
-    if is_heading(words) { continue }
+    if is_heading(words) {
+      if may_hide_ingredient(words) { recipe.unread.push(line) }
+      continue
+    }
 
     sum = read_sum(with_count(words))
     found = sum.mentions
@@ -40,17 +44,40 @@ pub fn read_recipe(text: Str) -> Recipe {
 
 fn is_heading(words: [Text]) -> Bool {
   match words {
-    [] | ["ingredients"] | ["serves" | "servings" | "makes" | "yield", ..] => true
-    ["for", "the", ..] => true
-    else => words.last() == ":"
+    [] | ["ingredients"] | ["for", "the", ..] => true
+    else => is_yield(words) or words.last() == ":"
   }
 }
 
+fn is_yield(words: [Text]) -> Bool {
+  words.first() is some("serves" | "servings" | "makes" | "yield")
+}
+
+// "For the sauce - 1 cup cream" does, since something follows its amount. "Day 1:" doesn't.
+fn may_hide_ingredient(heading: [Text]) -> Bool {
+  words = without_brackets(heading).filter(word => word != ":")
+  not is_yield(words) and take_quantity(words.first_items(max(0, words.size - 1))).0 is not none
+}
+
 // Drops the start of "For the sauce: 1 cup cream" or "Optional: lime wedges".
-fn without_label(take words: List<Text>) -> List<Text> {
-  is_labeled = words.first() is some("for" | "to" | "optional" | "toppings" | "garnish")
-  if is_labeled and words.find(":") is some(colon) { words.remove_range(0, colon + 1) }
-  words
+fn without_label(words: [Text]) -> List<Text> {
+  colon = words.find(":") else return words.list()
+  (label, rest) = (words[..colon], words[colon + 1..])
+  if is_label(label, rest) { rest.list() } else { words.list() }
+}
+
+// The start of "Rice: 2 cups" or "Broth: 4 cups chicken" is no label, since it's the food's name.
+fn is_label(start: [Text], rest: [Text]) -> Bool {
+  if start.first() is some("for" | "to" | "optional" | "toppings" | "garnish") { return true }
+  end = rest.find_where(word => word is "," | "for") else rest.size
+  mention = read_mentions(rest[..end]).first() else return false
+  if is_yield(start) { return mention.food.is_known() }
+  if take_quantity(start).0 is not none { return false }
+  if not mention.food.is_known() {
+    return mention.quantity is not none and known_food(start) is none
+  }
+
+  start == ["sauce"] or known_food(split(mention.name) + start) is none
 }
 
 // In a recipe, "can of tomatoes" means one can.

@@ -192,6 +192,8 @@ test "a label never hides an ingredient, which is either read or reported" {
 test "a food before a colon is no label, and a heading's own number is no ingredient" {
   expect read("Rice: 2 cups, rinsed") == "2 cups | rice"
   expect read("Sumac: 2 tbsp, toasted") == "2 tbsp | sumac"
+  expect read("Salt: 1 tsp for the pasta") == "1 tsp | salt"
+  expect read("Oil: 2 tbsp olive") == "2 tbsp | vegetable oil"
   expect read("2 lb chicken: breasts or thighs") == "2 lb | chicken breasts"
   expect read_recipe("Makes 12 muffins\nServes: 4 people\nFor the sauce (makes 2 cups):\nDay 1:")
     == Recipe {}
