@@ -149,6 +149,10 @@ fn read_dating(edit cursor: Cursor, calendar: Calendar, edit dates: Dates) -> Da
     if could_be_amount(ahead.peek()) { return none }
     day = try read_date(edit ahead, calendar, :ahead)
     if not has_lead and not ends_clause(ahead) { return none }
+
+    // Nor is "aged 12 months" or "enough for a week" one.
+    is_long = days_in(ahead.words[ahead.at - 1]) is some(days) and days > 1
+    if is_long and not has_lead and cursor.peek() is not ("in" | "last") { return none }
     dates.expire(day)
     if not has_lead { dating = :bare }
   }
@@ -198,7 +202,8 @@ fn read_date_after_shop(edit cursor: Cursor, calendar: Calendar) -> Day? {
     is_deadline = lead_words.has(word) or deadline_words.has(word) or word is "go" | "expired"
     if is_deadline or ends_clause(cursor) { return none }
     cursor.at += 1
-    if read_date(edit cursor, calendar, :back) is some(day) { return day }
+    day = read_date(edit cursor, calendar, :back) else continue
+    return if day <= calendar.today.day_number() { day } else { none }
   }
 
   none

@@ -33,6 +33,10 @@ test "a date that has passed stays in the past" {
   expect shown(take_dates(split("ham bought Tue"), calendar).0.bought) == "2027-01-05"
 }
 
+test "a day that's still to come isn't when a food was got" {
+  expect use_by("milk, {each("bought at Aldi", "packed", "open")} 1/14") == "2027-01-14"
+}
+
 test "of two use-by dates, the earlier counts" {
   expect use_by("milk, sell by Tue, use by Fri") == "2027-01-12"
 }
@@ -46,6 +50,7 @@ test "1/2 after a marker follows the reader's own order" {
 test "amounts and names aren't dates" {
   for line in [
     "milk 1/2", "sun dried tomatoes", "beef 80/20", "eggs 1.5", "2 marinara", "rice: 2 cups",
+    "cheddar, aged 12 months", "rice, enough for a week",
   ] {
     expect take_dates(split(line), calendar) == (Dates {}, split(line))
   }
