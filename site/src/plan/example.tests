@@ -29,6 +29,8 @@ const vocabulary: List<Str> = [
   "ground pork", "sumac", "ground sumac", "water", "by", "Tue", "1/14/9999", "bought",
   "9999 days ago", "Freezer", "+", "for", "total", "good for", "weeks", "opened", "Daisy", "Fridge",
   "eggs", "oz", "dozen", "/", "lb", "leeks", "head", "steaks", "large", "pieces", "of", "left",
+  "thawed", "frozen", "at", "old", "months", "past", "need", "out", "pack", "with", "reserved",
+  "$", "2.", "lamb", "Sauce",
 ]
 
 fn jumble(picks: [u8]) -> Text {
