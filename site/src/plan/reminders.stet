@@ -131,8 +131,12 @@ fn freezer_chores(serving: Serving, shop_day: Day) -> List<Reminder> {
 
     // There's no telling one large joint from small packages, which would thaw in a day.
     would_keep = dinner_day - start <= 1 + (serving.food.keeps else night_count)
-    (day, chore): (Day, Chore) =
-      if has_time and would_keep { (start, :thaw) } else { (dinner_day, :thaw_quickly) }
+    (day, chore): (Day, Chore) = if has_time and would_keep {
+      (start, :thaw)
+    } else {
+      (dinner_day, :thaw_quickly)
+    }
+
     found.push(Reminder { day, chore, food, amount, night })
   }
 

@@ -36,7 +36,8 @@ pub data Kitchen { items: List<Item> = [], left_out: List<(Size, Problem)> = [] 
 
 // One food's share of a line, with its `dates` taken out of its `words`. `is_elsewhere` is for one
 // that names a place other than the freezer, and `is_doubted` for one with a remark in an aside.
-// `before_date` has the words before its use-by date, unless that comes after an aside's name.
+// `before_date` has the words before its use-by date, unless that comes after an aside's name. If
+// it `is_lacking`, the list only names it to say that there's none.
 data Entry {
   words: List<Text>,
   dates: Dates,
@@ -255,35 +256,34 @@ fn Kitchen.add(edit self, entry: Entry, line: Size, heading: [Text]) {
   }
 }
 
-// Of foods that are joined by "and", each is frozen only by its own words, or by a "freezer" that
-// begins or ends them all.
+// Of foods that are joined by "and", each goes by its own part of the entry.
 fn Entry.which_are_frozen(self, mentions: [Mention], heading: [Text]) -> List<Bool> {
-  parts = @words.split_where(word => word == "and")
-  lead = @words[..@words.find("freezer") else @words.size]
-  is_shared = places.freezes(heading)
-    or (lead.size < @words.size and read_mentions(without_chatter(lead)).is_empty())
-    or without_brackets(parts.last() else []).has("freezer")
+  if mentions.size == 1 { return [@is_frozen_by(@words, heading)] }
 
-  var found = List<Bool>(), next = 0
+  var found = List<Bool>(), parts = @words.split_where(word => word == "and")
   for mention in mentions {
-    at = parts[next..].find_where(part => {
+    at = parts.find_where(part => {
       read_mentions(without_chatter(part)).any(it => it.name == mention.name)
     })
 
-    own: [Text] = if mentions.size == 1 {
-      @words
-    } else if at is some(gap) {
-      parts[next + gap]
-    } else {
-      []
-    }
-
-    next += at.map(gap => gap + 1) else 0
-    is_in_freezer = (is_shared or own.has("freezer")) and not @is_elsewhere
-    found.push((is_in_freezer or own.has("frozen")) and not @is_thawed)
+    found.push(@is_frozen_by(if at is some(own) { parts[own] } else { [] }, heading))
+    if at is some(own) { parts.remove_range(0, own + 1) }
   }
 
   found
+}
+
+fn Entry.is_frozen_by(self, own: [Text], heading: [Text]) -> Bool {
+  is_in_freezer = places.freezes(heading) or own.has("freezer") or is_all_in_freezer(@words)
+  ((is_in_freezer and not @is_elsewhere) or own.has("frozen")) and not @is_thawed
+}
+
+// A "freezer" before all of an entry's foods, or after them, goes for each.
+fn is_all_in_freezer(words: [Text]) -> Bool {
+  at = words.find("freezer") else return false
+  last_part = words[(words.find_last_where(word => word == "and") else 0)..]
+  read_mentions(without_chatter(words[..at])).is_empty()
+    or without_brackets(last_part).has("freezer")
 }
 
 fn problem_with(words: [Text], dates: Dates, mentions: [Mention], is_lacking: Bool) -> Problem? {
