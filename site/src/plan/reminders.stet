@@ -1,6 +1,6 @@
 // What has to be done ahead of each dinner: thawing, freezing, and shopping on the day.
 import ../foods/food { Food }
-import ../rules/amounts { Amount, whole }
+import ../rules/amounts { Amount, Unit, whole }
 import ../rules/ledger { Day }
 import ./inputs { Want }
 import ./servings { Serving, Share, bought_parts }
@@ -19,10 +19,12 @@ const thawed_in_a_day = Amount { parts: 4 * whole, unit: :pound }
 pub fn reminders(servings: [Serving], purchases: [Purchase], shop_day: Day) -> List<Reminder> {
   claim every serving in servings { has_chores(serving, shop_day, result) }
   claim every purchase in purchases { has_trip(purchase, shop_day, result) }
+  claim every reminder in result { reminder.has_time(shop_day) }
 
   var found = List<Reminder>()
   for at, serving in servings {
     invariant every done in servings[..at] { has_chores(done, shop_day, found) }
+    invariant every reminder in found { reminder.has_time(shop_day) }
 
     found.append(freezer_chores(serving, shop_day))
   }
@@ -77,12 +79,23 @@ pub spec fn Reminder.buys(self, food: Food, day: Day) -> Bool {
   @chore == :buy and @food.id == food.id and @day == day
 }
 
+// The fridge gets a day for each 4 lb. That's written out here, so that it checks `thawed_in_a_day`.
+spec fn Reminder.has_time(self, shop_day: Day) -> Bool {
+  opaque
+
+  amount = @amount else return true
+  if @chore != :thaw or @food.measures.basis_of(amount.unit) != :gram { return true }
+  days = shop_day + @night - @day
+  @food.measures.size_of(amount.parts, amount.unit) <= days * 4 * whole * Unit.pound.size()
+}
+
 spec fn Reminder.has_at_least(self, parts: Int, want: Want) -> Bool {
   @amount?.unit == want.amount?.unit and (@amount?.parts else 0) >= parts
 }
 
 fn trips_for(purchases: [Purchase], shop_day: Day) -> List<Reminder> {
   claim every purchase in purchases { has_trip(purchase, shop_day, result) }
+  claim every reminder in result { reminder.chore == :buy }
 
   var found = List<Reminder>()
   for purchase in purchases {
@@ -102,6 +115,7 @@ fn trips_for(purchases: [Purchase], shop_day: Day) -> List<Reminder> {
 
 fn freezer_chores(serving: Serving, shop_day: Day) -> List<Reminder> {
   claim has_chores(serving, shop_day, result)
+  claim every reminder in result { reminder.has_time(shop_day) }
 
   (food, night) = (serving.want.food, serving.want.night)
   dinner_day = shop_day + night

@@ -75,3 +75,11 @@ test "the reminders can be put in a calendar" {
     `SUMMARY:Move 1 lb of white fish from the freezer to the fridge\, for Tuesday's Fish\; chips`
   )
 }
+
+test "the fridge gets a day for each 4 lb" {
+  for (beef, day) in [("4 lb", "Thu"), ("5 lb", "Wed"), ("8 lb", "Wed"), ("9 lb", "Tue")] {
+    dinners: List<Str> = ["", "", "", "", "{beef} ground beef"]
+    expect reminders_for("Freezer: 9 lb ground beef", dinners)
+      == ["{day}: Move {beef} of ground beef from the freezer to the fridge"]
+  }
+}
