@@ -1,5 +1,5 @@
 import test_tabs { css }
-import ../plan/helpers { week_of }
+import ../plan/helpers { on_friday, week_of }
 import ./browsing { go_to, open_with }
 
 with test_tabs
@@ -82,4 +82,22 @@ test "the fridge gets a day for each 4 lb" {
     expect reminders_for("Freezer: 9 lb ground beef", dinners)
       == ["{day}: Move {beef} of ground beef from the freezer to the fridge"]
   }
+}
+
+test "bread is taken out of the freezer, and only the meat goes in cold water" {
+  var week = week_of("Freezer\n1 loaf bread\n6 lb ground beef", on_friday("5 lb ground beef"))
+  week.dinners[0].ingredients = "4 slices bread\n1 lb ground beef"
+  tab = open_with(week)
+  go_to(tab, "Cook")
+  expect tab.texts(css(".reminders .when")) == ["Sun", "Sun", "Wed"]
+  expect tab.texts(css(".reminders b")) == [
+    "Thaw 1 lb of ground beef in cold water",
+    "Take 4 slices of bread out of the freezer",
+    "Move 5 lb of ground beef from the freezer to the fridge",
+  ]
+
+  tab.click("Add to calendar")
+  lines = tab.downloads()[0].text().replace("\r\n ", "").lines()
+  expect lines.filter(line => line.starts_with("SUMMARY") and line.contains("bread"))
+    == [`SUMMARY:Take 4 slices of bread out of the freezer\, for Sunday's Untitled dinner`]
 }
