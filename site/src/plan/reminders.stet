@@ -19,12 +19,12 @@ const thawed_in_a_day = Amount { parts: 4 * whole, unit: :pound }
 pub fn reminders(servings: [Serving], purchases: [Purchase], shop_day: Day) -> List<Reminder> {
   claim every serving in servings { has_chores(serving, shop_day, result) }
   claim every purchase in purchases { has_trip(purchase, shop_day, result) }
-  claim every reminder in result { reminder.has_time(shop_day) }
+  claim every reminder in result { reminder.has_time(shop_day) and reminder.suits_its_food() }
 
   var found = List<Reminder>()
   for at, serving in servings {
     invariant every done in servings[..at] { has_chores(done, shop_day, found) }
-    invariant every reminder in found { reminder.has_time(shop_day) }
+    invariant every reminder in found { reminder.has_time(shop_day) and reminder.suits_its_food() }
 
     found.append(freezer_chores(serving, shop_day))
   }
@@ -79,7 +79,8 @@ pub spec fn Reminder.buys(self, food: Food, day: Day) -> Bool {
   @chore == :buy and @food.id == food.id and @day == day
 }
 
-// The fridge gets a day for each 4 lb. That's written out here, so that it checks `thawed_in_a_day`.
+// The fridge gets a day for each 4 lb. That's written out here, so that it checks
+// `thawed_in_a_day`.
 spec fn Reminder.has_time(self, shop_day: Day) -> Bool {
   opaque
 
@@ -88,6 +89,9 @@ spec fn Reminder.has_time(self, shop_day: Day) -> Bool {
   days = shop_day + @night - @day
   @food.measures.size_of(amount.parts, amount.unit) <= days * 4 * whole * Unit.pound.size()
 }
+
+// Only meat and fish go in cold water.
+spec fn Reminder.suits_its_food(self) -> Bool { @chore != :thaw_quickly or @food.aisle == :meat }
 
 spec fn Reminder.has_at_least(self, parts: Int, want: Want) -> Bool {
   @amount?.unit == want.amount?.unit and (@amount?.parts else 0) >= parts
@@ -115,7 +119,7 @@ fn trips_for(purchases: [Purchase], shop_day: Day) -> List<Reminder> {
 
 fn freezer_chores(serving: Serving, shop_day: Day) -> List<Reminder> {
   claim has_chores(serving, shop_day, result)
-  claim every reminder in result { reminder.has_time(shop_day) }
+  claim every reminder in result { reminder.has_time(shop_day) and reminder.suits_its_food() }
 
   (food, night) = (serving.want.food, serving.want.night)
   dinner_day = shop_day + night
