@@ -8,7 +8,8 @@ import ./shopping { Purchase }
 import ./week { Night, night_count }
 
 // `thaw_quickly` is for when there's no time to thaw in the fridge, or it would take too long.
-pub type Chore = freeze | buy | thaw_quickly | thaw
+// `take_out` is for then too, if it isn't meat or fish.
+pub type Chore = freeze | buy | thaw_quickly | take_out | thaw
 
 // This is to be done on `day`, for the dinner of `night`.
 pub data Reminder { day: Day, chore: Chore, food: Food, amount: Amount?, night: Night }
@@ -66,13 +67,13 @@ pub spec fn Reminder.freezes(self, want: Want, shop_day: Day) -> Bool {
   @is_for(want) and @chore == :freeze and @day == shop_day
 }
 
-// That's in the fridge, from `earliest` on but before the dinner's day, or in cold water on the
-// day. A small package thaws in one day, and then keeps no longer than fresh food does.
+// That's in the fridge, from `earliest` on but before the dinner's day, or out of it on the day. A
+// small package thaws in one day, and then keeps no longer than fresh food does.
 pub spec fn Reminder.thaws(self, want: Want, food: Food, shop_day: Day, earliest: Int) -> Bool {
   dinner_day = shop_day + want.night
   is_in_date = dinner_day - @day <= 1 + (food.keeps else night_count)
   is_slow = @chore == :thaw and earliest <= @day < dinner_day and is_in_date
-  @is_for(want) and (is_slow or (@chore == :thaw_quickly and @day == dinner_day))
+  @is_for(want) and (is_slow or (@chore is :thaw_quickly | :take_out and @day == dinner_day))
 }
 
 pub spec fn Reminder.buys(self, food: Food, day: Day) -> Bool {
@@ -90,8 +91,10 @@ spec fn Reminder.has_time(self, shop_day: Day) -> Bool {
   @food.measures.size_of(amount.parts, amount.unit) <= days * 4 * whole * Unit.pound.size()
 }
 
-// Only meat and fish go in cold water.
-spec fn Reminder.suits_its_food(self) -> Bool { @chore != :thaw_quickly or @food.aisle == :meat }
+// Only meat and fish go in cold water, and they're never just left out.
+spec fn Reminder.suits_its_food(self) -> Bool {
+  if @food.aisle == :meat { @chore != :take_out } else { @chore != :thaw_quickly }
+}
 
 spec fn Reminder.has_at_least(self, parts: Int, want: Want) -> Bool {
   @amount?.unit == want.amount?.unit and (@amount?.parts else 0) >= parts
@@ -152,7 +155,7 @@ fn freezer_chores(serving: Serving, shop_day: Day) -> List<Reminder> {
     (day, chore): (Day, Chore) = if has_time and would_keep {
       (start, :thaw)
     } else {
-      (dinner_day, :thaw_quickly)
+      (dinner_day, if food.aisle == :meat { :thaw_quickly } else { :take_out })
     }
 
     found.push(Reminder { day, chore, food, amount, night })

@@ -42,6 +42,7 @@ fn instruction(reminder: Reminder) -> Text {
     :freeze => "Freeze {what} when you get home"
     :buy => "Buy the {reminder.food.name} fresh"
     :thaw_quickly => "Thaw {what} in cold water"
+    :take_out => "Take {what} out of the freezer"
     :thaw => "Move {what} from the freezer to the fridge"
   }
 }
