@@ -46,6 +46,25 @@ test "a blank line ends the freezer, once it has had a food" {
   expect thawed.map(it => (it.chore, it.day)) == [(:thaw, week.day_of(4))]
 }
 
+test "a second freezer needs no colon" {
+  heading = each("Garage freezer", "Chest freezer")
+  week = week_of("{heading}\n1 lb chicken thighs", on_friday("1 lb chicken thighs"))
+  expect list_for(week).is_empty()
+  expect read_week(week).supplies.map(it => it.food.name) == ["chicken thighs"]
+  expect reminders(servings(accounts_of(week)), [], week.day_of(0)).map(it => (it.chore, it.day))
+    == [(:thaw, week.day_of(4))]
+}
+
+test "the meat drawer ends the freezer, and pierogi don't" {
+  kitchen = "Freezer\n1 bag peas\nMeat drawer\n1 lb chicken thighs"
+  week = week_of(kitchen, on_friday("1 lb chicken thighs"))
+  expect list_for(week) == ["chicken thighs: 1 package (1½ lb)"]
+  expect spoils(week).has("1 lb chicken thighs on day 2")
+  expect read_week(week_of("Pierogi in the freezer\nham", [])).supplies
+      .map(it => (it.food.name, it.item.is_frozen))
+    == [("pierogi", true), ("ham", false)]
+}
+
 test "a heading that names the fridge too freezes nothing" {
   expect list_for(week_of("Fridge and freezer\n1 lb chicken thighs", beef_and_thighs))
     == ["chicken thighs: 1 package (1½ lb)", "ground beef: 1 package (1 lb)"]
