@@ -49,3 +49,26 @@ test "the freezer at either end of a list goes for all of it" {
   expect frozen_in("in the freezer we have chicken and salmon") == [true, true]
   expect frozen_in("chicken in the freezer and salmon") == [true, false]
 }
+
+// These are README.md's.
+const places: List<Str> = [
+  "fridge", "refrigerator", "freezer", "frozen", "cupboard", "pantry", "larder", "cabinet",
+  "counter", "spices", "drawer", "shelf", "door", "crisper", "garage", "basement", "cellar",
+]
+
+test "a line that's just two places is read as it would be with a colon" {
+  var headings: List<Text> = ["Chest freezer", "Meat drawer", "- MEAT DRAWER"]
+  for first in places {
+    for second in places {
+      headings.extend(["{first} {second}", "{first} ({second})", "{first} and {second}"])
+    }
+  }
+
+  calendar = Calendar { today: Date { year: 2027, month: 1, day: 10 } }
+  for heading in headings {
+    for before in ["Fridge\nmilk", "Freezer\npeas"] {
+      expect read_kitchen("{before}\n{heading}\nham", calendar)
+        == read_kitchen("{before}\n{heading}:\nham", calendar)
+    }
+  }
+}
