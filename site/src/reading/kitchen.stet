@@ -5,7 +5,7 @@ import ./counts { take_later_count }
 import ./dates { Calendar, Dates, before_use_by, dates_of_heading, take_dates }
 import ./lacking { begins_with_lack, ends_with_lack, is_only_a_lack }
 import ./mentions { Mention, read_mentions, without_brackets }
-import ./places { is_place, names_other_place }
+import ./places { is_place, is_two_places, names_other_place }
 import ./quantities { Quantity, take_quantity }
 import ./remarks {
   has_remark, has_unknown_word_after, is_doubtful_heading, is_more_than_a_name, is_only_a_state,
@@ -58,7 +58,7 @@ pub fn read_kitchen(text: Str, calendar: Calendar) -> Kitchen {
         (heading, has_foods) = (next, false)
       } else if names_other_place(words.first_items(1))
           or (names_other_place(words) and could_be_aside(words)) {
-        // "Fridge - milk" and "Garage fridge" are read as foods, but may well be headings.
+        // "Fridge - milk" and "Beer fridge" are read as foods, but may well be headings.
         heading = []
       }
 
@@ -98,7 +98,7 @@ fn take_heading(edit words: List<Text>, calendar: Calendar) -> List<Text>? {
   // "4 frozen fillets" names no food either, but it's no heading.
   has_place =
     words.any(word => is_place(word) and (word != "frozen" or take_quantity(words).0 is none))
-  is_bare_place = has_place and not names_food(words, calendar)
+  is_bare_place = is_two_places(words) or (has_place and not names_food(words, calendar))
   is_bare_lack = is_only_a_lack(words) and words.last() is some("need" | "buy" | "list" | "of")
   colon = words.find(":")
     else if is_bare_place or is_bare_lack { words.size - 1 } else { return none }

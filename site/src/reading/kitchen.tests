@@ -188,7 +188,7 @@ fn Row.text(self) -> Text {
       [
         "Fridge", "Fridge and freezer", "Freezer/pantry:", "Fresh & frozen", "Not frozen:",
         "Freezer and meat drawer:", "Out of the freezer:", "Garage fridge", "Other:",
-        "Fridge - milk",
+        "Fridge - milk", "Beer fridge",
       ],
       choice,
     )

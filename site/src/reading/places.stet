@@ -1,4 +1,5 @@
 // What a heading, or an entry's own words, say about where food is.
+import ./words { is_punctuation }
 
 const freezer_words: List<Str> = ["freezer", "frozen"]
 
@@ -13,6 +14,15 @@ pub const spots: List<Str> = ["drawer", "shelf", "door", "crisper", "garage", "b
 pub fn is_place(word: Str) -> Bool { freezer_words.has(word) or other_places.has(word) }
 
 pub fn names_other_place(words: [Text]) -> Bool { words.any(word => other_places.has(word)) }
+
+// Whether a line is like "Garage freezer", which is a heading even with no colon.
+pub fn is_two_places(line: [Text]) -> Bool {
+  match line.filter(word => not is_punctuation(word) and word != "and")[..] {
+    ["chest", "freezer"] | ["meat", "drawer"] => true
+    [first, second] => [first, second].all(word => is_place(word) or spots.has(word))
+    else => false
+  }
+}
 
 // Whether a heading names the freezer, and nowhere else.
 pub fn freezes(heading: [Text]) -> Bool {
