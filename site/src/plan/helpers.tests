@@ -40,3 +40,15 @@ pub fn spoils(week: Week) -> List<Text> {
 
 // The dinners of a week in which only Friday has one.
 pub fn on_friday(ingredients: Str) -> List<Str> { ["", "", "", "", ingredients] }
+
+// The first food's last day, counted from Sunday, and whether that's a guess.
+pub fn keeping(entry: Str) -> (Int, Bool) {
+  week = week_of(entry, [])
+  supply = read_week(week).supplies[0]
+  (supply.use_by - week.day_of(0), supply.is_date_guessed)
+}
+
+pub fn date_in(days: Int) -> Text {
+  date = sunday.plus_days(days) else panic("no such day")
+  "exp {date.month}/{date.day}"
+}

@@ -1,6 +1,6 @@
 // How long the plan takes a food in the kitchen to keep.
 import ../rules/ledger { no_date }
-import ./helpers { list_for, on_friday, spoils, week_of }
+import ./helpers { date_in, keeping, list_for, on_friday, spoils, week_of }
 import ./inputs { read_week }
 
 type Days = Int where -9 <= it <= 40
@@ -27,18 +27,6 @@ table Aside      | before: Str     | after: Str {
   dashes         | " - "           | " - "
   slash          | " / "           | " "
   from_a_shop    | " from "        | ", "
-}
-
-// The first food's last day, counted from Sunday, and whether that's a guess.
-fn keeping(entry: Str) -> (Int, Bool) {
-  week = week_of(entry, [])
-  supply = read_week(week).supplies[0]
-  (supply.use_by - week.day_of(0), supply.is_date_guessed)
-}
-
-fn date_in(days: Days) -> Text {
-  date = helpers.sunday.plus_days(days) else panic("no such day")
-  "exp {date.month}/{date.day}"
 }
 
 test keeping {
