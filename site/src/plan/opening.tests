@@ -1,5 +1,5 @@
 // How long food keeps once it's thawed or opened.
-import ./helpers { accounts_of, keeping, list_for, week_of }
+import ./helpers { accounts_of, date_in, keeping, list_for, week_of }
 import ./questions { questions }
 
 test "thawed beef doesn't keep until its freezer label's date" {
@@ -17,4 +17,80 @@ test "opened ham and milk don't keep until their labels' dates" {
   week = week_of("8 oz ham, opened Feb 1, use by Mar 20", ["8 oz ham"])
   expect questions(accounts_of(week)).is_empty() and list_for(week) == ["ham: 1 package (8 oz)"]
   expect keeping("Milk, opened Feb 25, exp 3/20") == (4, true)
+}
+
+// The days that each keeps are written out here. 0 is for one that opening doesn't shorten.
+table Sample | entry: Str             | opened: Int | thawed: Int {
+  beef       | "1 lb ground beef"     | 2           | 2
+  lamb       | "1 lb lamb shoulder"   | 2           | 2
+  ham        | "8 oz ham"             | 5           | 5
+  cheddar    | "1 block cheddar"      | 28          | 7
+  spinach    | "1 box frozen spinach" | 0           | 7
+  soy_sauce  | "1 bottle soy sauce"   | 0           | 7
+  lasagna    | "1 lasagna"            | 0           | 7
+}
+
+type Age = Int where 0 <= it <= 12
+type Label = Int where -9 <= it <= 120
+
+// Ways to say that it was done so many days before Sunday.
+fn ways_to_say(done: [Str], age: Age) -> List<Text> {
+  days: List<Text> = [" Feb {28 - age}", " {age} days ago", " since 2/{28 - age}"]
+  done.flat_map(word => (if age == 0 { days + [""] } else { days }).map(day => "{word}{day}"))
+}
+
+// Places to say it, for an entry that has a label.
+fn lists_with(said: Str, entry: Str, label: Str) -> List<Text> {
+  [
+    "{entry}, {label}, {said}",
+    "{entry}, {label} ({said})",
+    "{entry}, {label}, Costco, {said}",
+    "{said}:\n{entry}, {label}",
+    "{said}: {entry}, {label}",
+  ]
+}
+
+test "no label makes thawed or opened food keep longer, and an earlier one wins" (
+  sample: Sample,
+  age: Age,
+  label: Label,
+) {
+  for (done, life) in [
+    (ways_to_say(["thawed", "defrosted"], age), sample.thawed),
+    (ways_to_say(["opened", "open"], age), sample.opened),
+  ] {
+    for said in done {
+      // A line that says "frozen" is frozen under any heading.
+      lists = lists_with(said, sample.entry, date_in(label))
+      for list in lists.first_items(if sample == :spinach { 3 } else { 5 }) {
+        is_cut_short = life > 0 and life - age < label
+        expect keeping(list) == if is_cut_short { (life - age, true) } else { (label, false) }
+      }
+    }
+  }
+}
+
+test "a label stands for what's still frozen, or is said not to be opened or thawed" {
+  for sample in Sample.all {
+    expect keeping("Freezer\n{sample.entry}, use by Jun 1, opened Feb 1") == (93, false)
+    for said in [
+      "unopened", "un-opened", "not opened", "not yet opened", "never been opened", "not frozen",
+      "never frozen", "not thawed", "needs thawing", "to be defrosted", "bought Feb 1",
+    ] {
+      expect keeping("{sample.entry}, use by Jun 1, {said}") == (93, false)
+    }
+  }
+}
+
+test keeping {
+  "1 box frozen spinach, thawed"                         => (7, true)
+  "thawed ground beef, use by Jun 1"                     => (2, true)
+  "ground beef, use by Jun 1, previously frozen"         => (2, true)
+  "ground beef, use by Jun 1, thawing since Friday"      => (0, true)
+  "ground beef, use by Jun 1, out of the freezer"        => (2, true)
+  "an open tub of yogurt, use by Jun 1"                  => (10, true)
+  "ham, bought Feb 1, opened Saturday, use by Mar 20"    => (4, true)
+  "ham, bought Feb 1, opened, use by Mar 20"             => (5, true)
+  "ham, opened Mar 10, use by Mar 20"                    => (5, true)
+  "cheddar, opened Feb 1, thawed Saturday, use by Jun 1" => (1, true)
 }
