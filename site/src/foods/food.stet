@@ -25,6 +25,16 @@ pub data Food {
   measures: Measures = Measures {},
 }
 
+// Food that keeps this long isn't given a date unless the list says when it was bought.
+pub const long_life = 365
+
+// This is none if opening it makes no difference.
+pub fn Food.keeps_opened(self) -> Size? {
+  if @keeps is some(days) and days < long_life { days } else { none }
+}
+
+pub fn Food.keeps_thawed(self) -> Size { min(@keeps else 7, 7) }
+
 // The id of a food that isn't in foods.txt begins with "?".
 pub fn Food.is_known(self) -> Bool { not @id.starts_with("?") }
 

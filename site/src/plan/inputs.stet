@@ -1,8 +1,9 @@
 // Turns a week's lists into what its dinners want and what its kitchen can supply.
 import ../foods/catalog
-import ../foods/food { Food }
+import ../foods/food { Food, long_life }
 import ../foods/pairing { food_named }
 import ../foods/substitutes { replacement_amount }
+import ../reading/dates { earlier }
 import ../reading/kitchen { Item, Kitchen, read_kitchen }
 import ../reading/mentions { Mention }
 import ../reading/recipe { Ingredient, Recipe, read_recipe }
@@ -103,9 +104,6 @@ pub data Inputs {
 // Each food that the lists name, as often as they name it.
 pub fn Inputs.foods(self) -> List<Food> { @wants.map(it => it.food) + @supplies.map(it => it.food) }
 
-// Food that keeps this long isn't given a date unless the list says when it was bought.
-pub const long_life = 365
-
 pub fn read_week(week: Week) -> Inputs {
   // Each ingredient that was read is wanted on its own night, and nothing else is.
   claim result.recipes.size == week.dinners.size
@@ -181,18 +179,34 @@ spec fn are_wanted(ingredients: [Ingredient], night: Int, wants: [Want]) -> Bool
   }
 }
 
-// The supply has the entry's own date, and never outlasts one that may be another food's. Fresh
-// food with none keeps no longer than usual from when it was listed, or from when it was bought.
+// The supply has the entry's own date, unless it's been thawed or opened, and never outlasts one
+// that may be another food's. Fresh food with none keeps no longer than usual from when it was
+// listed, or from when it was bought.
 spec fn is_supplied_as(item: Item, supply: Supply, week: Week) -> Bool {
   opaque
 
   if not identical(supply.item, Item { ..item, amount: supply.item.amount }) { return false }
   if item.dates.use_by is some(day) and supply.use_by > day { return false }
-  if item.has_own_date and item.dates.use_by is some(day) { return supply.use_by == day }
+  limits = limits_on(supply)
+  if any limit in limits { supply.use_by > limit } { return false }
+  if item.has_own_date and item.dates.use_by is some(day) {
+    return supply.use_by == day or (supply.is_date_guessed and limits.has(supply.use_by))
+  }
+
   days = supply.food.keeps else return true
   if item.is_frozen { return true }
   if item.dates.bought is some(day) and supply.use_by > day + days { return false }
   days >= long_life or supply.use_by <= week.calendar.today.day_number() + days
+}
+
+// The days that no label can make it outlast. There are none for what's still frozen.
+spec fn limits_on(supply: Supply) -> [Int] {
+  (dates, food) = (supply.item.dates, supply.food)
+  if supply.item.is_frozen { return [] }
+  usual = food.keeps else long_life
+  thawed: [Int] = if dates.thawed is some(day) { [day + usual, day + 7] } else { [] }
+  opened: [Int] = if dates.opened is some(day) and usual < long_life { [day + usual] } else { [] }
+  thawed + opened
 }
 
 pub fn meant_by(mention: Mention, week: Week) -> Food {
@@ -231,14 +245,16 @@ fn supply_from(take item: Item, food: Food, week: Week) -> Supply {
   answer = week.answers.get(item.key)
   guess = guessed_date(item, food, week.calendar.today.day_number())
   written = trusted_date(item.dates.use_by, item.has_own_date, guess)
+  untouched = written else guess else no_date
+  use_by = min(untouched, last_safe_day(item, food) else untouched)
   Supply {
     item,
     food,
     amount: answer?.amount else item.amount,
     both: if answer is none and item.amount is not none { both } else { none },
     is_open: if answer is some(given) { not given.is_exact } else { item.amount is none },
-    use_by: written else guess else no_date,
-    is_date_guessed: written is none and guess is not none,
+    use_by,
+    is_date_guessed: use_by < untouched or (written is none and guess is not none),
   }
 }
 
@@ -268,4 +284,11 @@ fn guessed_date(item: Item, food: Food, listed_on: Day) -> Day? {
   if keeps >= long_life and item.dates.bought is none { return limit }
   usual = min(item.dates.bought else listed_on, listed_on) + keeps
   min(usual, limit else usual)
+}
+
+// A label is about food that's still sealed, or still frozen.
+fn last_safe_day(item: Item, food: Food) -> Day? {
+  if item.is_frozen { return none }
+  opened = item.dates.opened.map(day => food.keeps_opened().map(days => day + days)) else none
+  earlier(opened, item.dates.thawed.map(day => day + food.keeps_thawed()))
 }

@@ -1,11 +1,11 @@
 // Begins the following week, with a kitchen list that's written from what this one leaves.
 import time { Date }
+import ../foods/food { long_life }
 import ../reading/dates { Calendar }
 import ../rules/amounts { Amount }
 import ../rules/ledger { Day, no_date }
 import ../rules/wording { describe, tidy }
 import ./holdings { Holding }
-import ./inputs { long_life }
 import ./week { Week, night_count }
 
 // This takes it that the whole list was bought, and every dinner cooked.

@@ -3,6 +3,7 @@
 import time { Date }
 import ../rules/amounts { whole }
 import ../rules/ledger { Day }
+import ./handling { says_opened, says_thawed }
 import ./numbers { fraction, read_number }
 import ./remarks { is_no_name }
 import ./words { Cursor, is_punctuation, split }
@@ -11,11 +12,13 @@ import ./words { Cursor, is_punctuation, split }
 pub data Calendar { today: Date, is_month_first: Bool = true }
 
 // `bought` is the day that a food's usual life counts from. `cooked` is also for one that was
-// thawed.
+// thawed. `opened` and `thawed` cut its life short, whatever its `use_by` is.
 pub data Dates {
   use_by: Day? = none,
   bought: Day? = none,
   cooked: Day? = none,
+  opened: Day? = none,
+  thawed: Day? = none,
   is_unreadable: Bool = false,
 }
 
@@ -25,11 +28,24 @@ pub fn Dates.with_earlier(self, other: Dates) -> Dates {
     use_by: earlier(@use_by, other.use_by),
     bought: earlier(@bought, other.bought),
     cooked: earlier(@cooked, other.cooked),
+    opened: earlier(@opened, other.opened),
+    thawed: earlier(@thawed, other.thawed),
     is_unreadable: @is_unreadable or other.is_unreadable,
   }
 }
 
-fn earlier(first: Day?, second: Day?) -> Day? { [first, second].filter_map(day => day).min() }
+// If the words say that the food was opened or thawed, that was on `day` at the latest.
+pub fn Dates.handled_by(take self, day: Day, words: [Text]) -> Dates {
+  if says_opened(words) { @opened = earlier(@opened, day) }
+  if says_thawed(words) { @thawed = earlier(@thawed, day) }
+  self
+}
+
+pub fn Dates.has_any_written(self) -> Bool {
+  @use_by is not none or @bought is not none or @is_unreadable
+}
+
+pub fn earlier(first: Day?, second: Day?) -> Day? { [first, second].filter_map(day => day).min() }
 
 type Direction = ahead | back
 
@@ -100,7 +116,7 @@ pub fn dates_of_heading(heading: [Text], calendar: Calendar) -> Dates {
     }
   }
 
-  found
+  found.handled_by(calendar.today.day_number(), heading)
 }
 
 // The words that come before the line's first sure use-by date, without any other dates. That of
@@ -143,6 +159,9 @@ fn read_dating(edit cursor: Cursor, calendar: Calendar, edit dates: Dates) -> Da
       dates.cooked = earlier(dates.cooked, day)
     }
 
+    // In "open since Monday", it's the words before that say what was done.
+    start = if cursor.peek() == "since" { 0 } else { cursor.at }
+    dates = dates.handled_by(day, cursor.words[start..cursor.at + 1])
     dating = :past
   } else {
     // A date with no such word has to end its clause, unlike the "sun" of sun-dried tomatoes.

@@ -123,7 +123,7 @@ fn entries(line: [Text], calendar: Calendar) -> List<Entry> {
     (dates, words) = take_dates(group, calendar)
     Entry {
       words,
-      dates,
+      dates: dates.handled_by(calendar.today.day_number(), words),
       before_date: if dates.use_by is none { none } else { before_use_by(group, calendar) },
       is_thawed: places.is_thawed(words),
       is_elsewhere: names_other_place(words),
@@ -162,7 +162,8 @@ fn mark_lacking(edit found: List<Entry>, line: [Text]) {
   for edit entry in found {
     words = copy entry.words
     has_amount = take_quantity(words).0 is not none
-    is_bare = not has_amount and entry.dates == Dates {} and without_chatter(words) == words
+    is_bare =
+      not has_amount and not entry.dates.has_any_written() and without_chatter(words) == words
     is_listing = begins_with_lack(words) or (is_listing and is_bare)
     entry.is_lacking = is_labeled or is_listing or (not has_amount and ends_with_lack(words))
   }

@@ -1,0 +1,38 @@
+// Tells what some words say has been done to a food, whether or not they say when.
+
+pub fn says_opened(words: [Text]) -> Bool { affirms(words, ["opened", "open"]) }
+
+// Unlike `places.is_thawed`, this is false of "never frozen" and "needs thawing".
+pub fn says_thawed(words: [Text]) -> Bool {
+  affirms(words, ["thawed", "thawing", "defrosted", "defrosting"])
+    or follows(words, ["previously", "was", "out"], ["frozen", "freezer"])
+}
+
+// After one of these, it hasn't been done yet.
+const denials: List<Str> = [
+  "not", "never", "un", "isn't", "aren't", "hasn't", "haven't", "to", "need", "needs", "must",
+  "should", "once", "when", "until", "if",
+]
+
+// These change nothing, as in "not yet been opened" and "out of the freezer".
+const links: List<Str> = ["yet", "be", "been", "in", "of", "the"]
+
+fn affirms(words: [Text], choices: [Str]) -> Bool {
+  for at, word in words {
+    if choices.has(word) and not denials.has(word_before(words, at)) { return true }
+  }
+
+  false
+}
+
+fn follows(words: [Text], leads: [Str], choices: [Str]) -> Bool {
+  for at, word in words {
+    if choices.has(word) and leads.has(word_before(words, at)) { return true }
+  }
+
+  false
+}
+
+fn word_before(words: [Text], at: Int) -> Text {
+  words[..at].last_where(word => not links.has(word)) else ""
+}
