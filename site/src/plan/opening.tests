@@ -1,5 +1,7 @@
 // How long food keeps once it's thawed or opened.
-import ./helpers { accounts_of, date_in, keeping, list_for, week_of }
+import ../rules/ledger { no_date }
+import ./helpers { accounts_of, date_in, keeping, list_for, on_friday, spoils, week_of }
+import ./inputs { read_week }
 import ./questions { questions }
 
 test "thawed beef doesn't keep until its freezer label's date" {
@@ -93,4 +95,25 @@ test keeping {
   "ham, bought Feb 1, opened, use by Mar 20"             => (5, true)
   "ham, opened Mar 10, use by Mar 20"                    => (5, true)
   "cheddar, opened Feb 1, thawed Saturday, use by Jun 1" => (1, true)
+}
+
+test "broth that was opened a month ago isn't asked about" {
+  kitchen = "8 oz ham, opened Feb 1, use by Mar 20\n2 cups chicken broth, opened Feb 1"
+  week = week_of(kitchen, ["8 oz ham\n2 cups chicken broth"])
+  expect questions(accounts_of(week)).is_empty()
+  expect list_for(week) == ["ham: 1 package (8 oz)", "chicken broth: 1 carton (1 quart)"]
+  expect spoils(week) == ["some ham on day -22", "some chicken broth on day -22"]
+}
+
+fn has_no_date(entry: Str) -> Bool { read_week(week_of(entry, [])).supplies[0].use_by == no_date }
+
+test "half a can keeps for five days, unless it's frozen" {
+  (half, wanted) = ("half a can of coconut milk", "1/2 cup coconut milk")
+  saturday: List<Str> = ["", "", "", "", "", wanted]
+  expect keeping(half) == (5, true) and list_for(week_of(half, on_friday(wanted))).is_empty()
+  expect list_for(week_of(half, saturday)) == ["coconut milk: 1 can (13½ oz)"]
+  expect spoils(week_of(half, saturday)) == ["½ can coconut milk on day 5"]
+  expect list_for(week_of("1 can coconut milk", saturday)).is_empty()
+  expect list_for(week_of("Freezer\n{half}", saturday)).is_empty()
+  expect has_no_date("Half a bottle of soy sauce")
 }
