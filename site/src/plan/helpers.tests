@@ -52,3 +52,10 @@ pub fn date_in(days: Int) -> Text {
   date = sunday.plus_days(days) else panic("no such day")
   "exp {date.month}/{date.day}"
 }
+
+// All that keeps for five days once it's opened. It's written out, and not taken from foods.txt.
+pub const five_day_foods: List<Str> = [
+  "black beans", "beef broth", "canned tomatoes", "chicken broth", "chickpeas", "coconut milk",
+  "canned corn", "kidney beans", "marinara", "pesto", "pinto beans", "salsa", "tomato paste",
+  "tomato sauce", "tuna", "vegetable broth", "white beans",
+]

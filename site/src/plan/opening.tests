@@ -1,8 +1,13 @@
 // How long food keeps once it's thawed or opened.
+import ../foods/catalog
+import ../rules/amounts { Amount, whole }
 import ../rules/ledger { no_date }
-import ./helpers { accounts_of, date_in, keeping, list_for, on_friday, spoils, week_of }
+import ./helpers {
+  accounts_of, date_in, five_day_foods, keeping, list_for, on_friday, spoils, week_of,
+}
 import ./inputs { read_week }
 import ./questions { questions }
+import ./week { Answer }
 
 test "thawed beef doesn't keep until its freezer label's date" {
   beef = "1 lb ground beef"
@@ -27,6 +32,8 @@ table Sample | entry: Str             | opened: Int | thawed: Int {
   lamb       | "1 lb lamb shoulder"   | 2           | 2
   ham        | "8 oz ham"             | 5           | 5
   cheddar    | "1 block cheddar"      | 28          | 7
+  broth      | "1 carton beef broth"  | 5           | 7
+  pesto      | "1 jar pesto"          | 5           | 7
   spinach    | "1 box frozen spinach" | 0           | 7
   soy_sauce  | "1 bottle soy sauce"   | 0           | 7
   lasagna    | "1 lasagna"            | 0           | 7
@@ -116,4 +123,49 @@ test "half a can keeps for five days, unless it's frozen" {
   expect list_for(week_of("1 can coconut milk", saturday)).is_empty()
   expect list_for(week_of("Freezer\n{half}", saturday)).is_empty()
   expect has_no_date("Half a bottle of soy sauce")
+}
+
+test "an opened can, or a fraction of one, keeps five days, and no other fraction changes a date" {
+  for entry in catalog.entries {
+    (food, container) = (entry.food, entry.food.measures.package?.container?.one else "package")
+    (name, is_five_day) = (food.name, five_day_foods.has(food.id))
+    sealed = keeping("1 {container} {name}")
+    for part in [
+      "half a {container} of {name}",
+      "0.75 {container} {name}",
+      "1 1/2 {container} {name}",
+      "half a (28 oz) {container} of {name}",
+      "{name}, 1/3 full",
+      "1 {container} {name}, half used",
+    ] {
+      expect keeping(part) == if is_five_day { (5, true) } else { sealed }
+    }
+
+    expect keeping("1 {container} {name}, opened") == if is_five_day { (5, true) } else { sealed }
+    for unopened in ["2 (14.5 oz) {container} {name}", "1 1/2 lb {name}", "half a dozen {name}"] {
+      expect not is_five_day or has_no_date(unopened)
+    }
+  }
+}
+
+test keeping {
+  "half a can of tuna, use by Jun 1"                 => (5, true)
+  "half a can of tuna, by Tuesday"                   => (2, false)
+  "half a can of tuna, opened Friday"                => (3, true)
+  "half a can of tuna and 1 bag rice"                => (5, true)
+  "2 cans tuna and half a bag of rice, use by Jun 1" => (93, false)
+  "2 cans tuna, use by 3/4"                          => (4, false)
+}
+
+test "a can is opened if the answer is that there's just a fraction of one" {
+  var week = week_of("some coconut milk", [])
+  key = read_week(week).supplies[0].item.key
+  for (parts, is_exact, day) in [
+    (whole / 2, true, week.day_of(5)),
+    (whole / 2, false, no_date),
+    (whole, true, no_date),
+  ] {
+    week.answers[key] = Answer { amount: Amount { parts, unit: :can }, is_exact }
+    expect read_week(week).supplies[0].use_by == day
+  }
 }
