@@ -31,13 +31,16 @@ fn read_entry(line: Str, aisle: Aisle) -> Entry? {
   [title, package, keeps, weights] = line.split('|').list() else return none
   (icon, some(listed)) = title.cut(' ') else return none
   names: List<Text> = listed.split(',').list().map(name => "{name.trim()}")
+  (id, sold) = (names[0].lower_ascii(), try read_package(package))
   food = Food {
-    id: names[0].lower_ascii(),
+    id,
     name: names[0],
     icon,
     aisle,
     keeps: try Size.of(try keeps.trim().to_int()),
-    measures: Measures { weights: try read_weights(weights), package: try read_package(package) },
+    spoils_once_opened: (aisle == :cans and sold.container is some(:can | :carton))
+      or id is "marinara" | "pesto" | "salsa",
+    measures: Measures { weights: try read_weights(weights), package: sold },
   }
 
   Entry { food, names }

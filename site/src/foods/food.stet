@@ -15,13 +15,15 @@ pub table Aisle | label: Str {
   tap           | "From the tap"
 }
 
-// `keeps` is how many days it's good for after it's bought, if that's known.
+// `keeps` is how many days it's good for after it's bought, if that's known. If it
+// `spoils_once_opened`, that's only so while its can, carton or jar is sealed.
 pub data Food {
   id: Text,
   name: Text,
   icon: Text = "🍽️",
   aisle: Aisle = :other,
   keeps: Size? = none,
+  spoils_once_opened: Bool = false,
   measures: Measures = Measures {},
 }
 
@@ -30,6 +32,7 @@ pub const long_life = 365
 
 // This is none if opening it makes no difference.
 pub fn Food.keeps_opened(self) -> Size? {
+  if @spoils_once_opened { return 5 }
   if @keeps is some(days) and days < long_life { days } else { none }
 }
 

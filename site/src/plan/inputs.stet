@@ -64,13 +64,15 @@ pub fn Want.replaced_by(self, other: Food) -> Want? {
 }
 
 // One thing in the kitchen. `amount` is what can be counted on, and if `is_open`, there may be
-// more. If it has `both` a count and a weight, the amount is one of those.
+// more. If it has `both` a count and a weight, the amount is one of those. `opened` is the
+// day that its package was opened, if it's known to have been.
 pub data Supply {
   item: Item,
   food: Food,
   amount: Amount?,
   both: Both?,
   is_open: Bool,
+  opened: Day?,
   use_by: Day,
   is_date_guessed: Bool,
 }
@@ -187,6 +189,9 @@ spec fn is_supplied_as(item: Item, supply: Supply, week: Week) -> Bool {
 
   if not identical(supply.item, Item { ..item, amount: supply.item.amount }) { return false }
   if item.dates.use_by is some(day) and supply.use_by > day { return false }
+  if item.dates.opened is not none and supply.opened != item.dates.opened { return false }
+  is_part_used = item.has_fraction and supply.food.spoils_once_opened
+  if is_part_used and supply.opened is none { return false }
   limits = limits_on(supply)
   if any limit in limits { supply.use_by > limit } { return false }
   if item.has_own_date and item.dates.use_by is some(day) {
@@ -205,7 +210,8 @@ spec fn limits_on(supply: Supply) -> [Int] {
   if supply.item.is_frozen { return [] }
   usual = food.keeps else long_life
   thawed: [Int] = if dates.thawed is some(day) { [day + usual, day + 7] } else { [] }
-  opened: [Int] = if dates.opened is some(day) and usual < long_life { [day + usual] } else { [] }
+  life = if food.spoils_once_opened { 5 } else { usual }
+  opened: [Int] = if supply.opened is some(day) and life < long_life { [day + life] } else { [] }
   thawed + opened
 }
 
@@ -243,16 +249,23 @@ fn supply_from(take item: Item, food: Food, week: Week) -> Supply {
   }
 
   answer = week.answers.get(item.key)
-  guess = guessed_date(item, food, week.calendar.today.day_number())
+  listed_on = week.calendar.today.day_number()
+  is_part_used = item.has_fraction
+    or (answer is some(left) and left.is_exact and left.amount.is_fraction_of_one())
+  opened: Day? = item.dates.opened
+    else if is_part_used and food.spoils_once_opened { listed_on } else { none }
+
+  guess = guessed_date(item, food, listed_on)
   written = trusted_date(item.dates.use_by, item.has_own_date, guess)
   untouched = written else guess else no_date
-  use_by = min(untouched, last_safe_day(item, food) else untouched)
+  use_by = min(untouched, last_safe_day(item, food, opened) else untouched)
   Supply {
     item,
     food,
     amount: answer?.amount else item.amount,
     both: if answer is none and item.amount is not none { both } else { none },
     is_open: if answer is some(given) { not given.is_exact } else { item.amount is none },
+    opened,
     use_by,
     is_date_guessed: use_by < untouched or (written is none and guess is not none),
   }
@@ -287,8 +300,9 @@ fn guessed_date(item: Item, food: Food, listed_on: Day) -> Day? {
 }
 
 // A label is about food that's still sealed, or still frozen.
-fn last_safe_day(item: Item, food: Food) -> Day? {
+fn last_safe_day(item: Item, food: Food, opened: Day?) -> Day? {
   if item.is_frozen { return none }
-  opened = item.dates.opened.map(day => food.keeps_opened().map(days => day + days)) else none
-  earlier(opened, item.dates.thawed.map(day => day + food.keeps_thawed()))
+  once_thawed = item.dates.thawed.map(day => day + food.keeps_thawed())
+  (some(day), some(days)) = (opened, food.keeps_opened()) else return once_thawed
+  earlier(day + days, once_thawed)
 }

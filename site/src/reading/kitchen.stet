@@ -6,7 +6,7 @@ import ./dates { Calendar, Dates, before_use_by, dates_of_heading, take_dates }
 import ./lacking { begins_with_lack, ends_with_lack, is_only_a_lack }
 import ./mentions { Mention, read_mentions, without_brackets }
 import ./places { is_place, is_two_places, names_other_place }
-import ./quantities { Quantity, take_quantity }
+import ./quantities { Quantity, has_fraction_of_one, take_quantity }
 import ./remarks {
   has_remark, has_unknown_word_after, is_doubtful_heading, is_more_than_a_name, is_only_a_state,
   without_chatter,
@@ -17,13 +17,15 @@ import ./words { is_punctuation, split }
 // `amount` is none if the list doesn't say how much there is. `key` stays the same when other
 // lines are edited, so that an answer about this item can be kept under it. If it
 // `is_rest_of_more`, a weight after its count may be that of all that was bought. Unless it
-// `has_own_date`, any use-by date came after an unknown word, and may be another food's.
+// `has_own_date`, any use-by date came after an unknown word, and may be another food's. If it
+// `has_fraction`, it's like "half a can", whether or not that amount is sure.
 pub data Item {
   key: Text,
   line: Size,
   mention: Mention,
   amount: Amount?,
   is_rest_of_more: Bool,
+  has_fraction: Bool,
   dates: Dates,
   has_own_date: Bool,
   is_frozen: Bool,
@@ -214,7 +216,8 @@ fn foods_in(words: [Text], calendar: Calendar) -> List<Mention> {
 fn Kitchen.add(edit self, entry: Entry, line: Size, heading: [Text]) {
   Entry { words, dates, before_date, is_doubted, .. } = entry
   var mentions = read_mentions(without_chatter(words))
-  frozen = entry.which_are_frozen(mentions, heading)
+  parts = own_parts(words, mentions)
+  frozen = parts.map(own => entry.is_frozen_by(own, heading))
   if frozen.last() == true {
     mentions = read_mentions(without_chatter(words) + ["frozen"])
   }
@@ -250,6 +253,7 @@ fn Kitchen.add(edit self, entry: Entry, line: Size, heading: [Text]) {
       mention,
       amount,
       is_rest_of_more,
+      has_fraction: has_fraction_of_one(parts.get(at) else words),
       dates,
       has_own_date,
       is_frozen,
@@ -258,16 +262,16 @@ fn Kitchen.add(edit self, entry: Entry, line: Size, heading: [Text]) {
 }
 
 // Of foods that are joined by "and", each goes by its own part of the entry.
-fn Entry.which_are_frozen(self, mentions: [Mention], heading: [Text]) -> List<Bool> {
-  if mentions.size == 1 { return [@is_frozen_by(@words, heading)] }
+fn own_parts(words: [Text], mentions: [Mention]) -> List<List<Text>> {
+  if mentions.size == 1 { return [words.list()] }
 
-  var found = List<Bool>(), parts = @words.split_where(word => word == "and")
+  var found = List<List<Text>>(), parts = words.split_where(word => word == "and")
   for mention in mentions {
     at = parts.find_where(part => {
       read_mentions(without_chatter(part)).any(it => it.name == mention.name)
     })
 
-    found.push(@is_frozen_by(if at is some(own) { parts[own] } else { [] }, heading))
+    found.push(if at is some(own) { parts[own].list() } else { [] })
     if at is some(own) { parts.remove_range(0, own + 1) }
   }
 

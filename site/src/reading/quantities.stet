@@ -78,6 +78,23 @@ pub fn without_sizes(words: [Text]) -> List<Text> {
   kept
 }
 
+// Whether any count is a fraction, as in "half a can" or "1/3 full". The "14.5 oz" of a can isn't.
+pub fn has_fraction_of_one(words: [Text]) -> Bool {
+  var cursor = Cursor { words }
+  while cursor.at < words.size {
+    least = read_number(edit cursor) else {
+      cursor.at += 1
+      continue
+    }
+
+    most = read_upper_end(edit cursor) else least
+    unit = read_unit(edit cursor) else :piece
+    if [least, most].any(parts => Amount { parts, unit }.is_fraction_of_one()) { return true }
+  }
+
+  false
+}
+
 // Nobody has more than 100 kg, 100 liters or 1,000 pieces of anything, so that's a slip.
 pub fn is_believable(amount: Amount) -> Bool {
   limit = if amount.unit.is_counted() { 1000 } else { 100_000_000 }

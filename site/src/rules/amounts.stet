@@ -70,6 +70,9 @@ pub fn Amount.whole(count: Size, unit: Unit) -> Amount { Amount { parts: count *
 // How much this is, in a measure that all units of its basis share.
 pub fn Amount.size(self) -> Int { @parts * @unit.size() }
 
+// Whether it's like "half a can" or "1½ cans".
+pub fn Amount.is_fraction_of_one(self) -> Bool { @unit.is_counted() and @parts % whole != 0 }
+
 // The same share of this that `part` is of `all`, which are in one unit. It's rounded down.
 pub fn Amount.in_proportion(self, part: Amount, all: Amount) -> Amount {
   Amount { ..self, parts: @parts * part.parts / all.parts }
