@@ -1,5 +1,5 @@
 import ../foods/catalog
-import ./helpers { accounts_of, sunday, week_of }
+import ./helpers { accounts_of, list_for, sunday, week_of }
 import ./holdings { holdings }
 import ./inputs { read_week }
 
@@ -56,4 +56,11 @@ test "every known food is read back as itself, in the same amount" {
 
 test "a cooked dish that the page doesn't know keeps its last day" {
   expect after(week_of("2 cups dal, made today", [])).kitchen == "Cupboard\n2 cups dal, by Mar 7"
+}
+
+test "an open carton of broth isn't carried over, and nor is half a can of beans" {
+  monday = "1 1/2 cans black beans\n1 cup chicken broth\n1 cup rice"
+  week = week_of("3 cans black beans", [monday, "", "", "", "", "1 cup chicken broth"])
+  expect list_for(week) == ["chicken broth: 1 carton (1 quart)", "rice: 1 bag (2 lb)"]
+  expect after(week).kitchen == "Cupboard\n1 can black beans\n25 oz rice"
 }
