@@ -1,5 +1,5 @@
 import ../foods/catalog
-import ./helpers { accounts_of, list_for, sunday, week_of }
+import ./helpers { accounts_of, five_day_foods, list_for, sunday, week_of }
 import ./holdings { holdings }
 import ./inputs { read_week }
 
@@ -63,4 +63,51 @@ test "an open carton of broth isn't carried over, and nor is half a can of beans
   week = week_of("3 cans black beans", [monday, "", "", "", "", "1 cup chicken broth"])
   expect list_for(week) == ["chicken broth: 1 carton (1 quart)", "rice: 1 bag (2 lb)"]
   expect after(week).kitchen == "Cupboard\n1 can black beans\n25 oz rice"
+}
+
+type Quarters = Int where 0 <= it <= 20
+type Cans = Int where 0 <= it <= 4
+
+// How many quarters of the kitchen's cans each of two weeks takes.
+test "just the cans that no dinner opened are carried over, week after week" (
+  food: u8,
+  cans: Cans,
+  is_sized: Bool,
+  weeks: (Quarters, Quarters),
+) {
+  name = five_day_foods[Int(food) % five_day_foods.size]
+  size = if is_sized { "(40 oz) " } else { "" }
+  var week = week_of("{cans} {size}packages {name}", []), sealed: Int = cans
+  for at, quarters in [weeks.0, weeks.1] {
+    wanted = if is_sized { "{quarters * 10} oz" } else { "{F64(quarters) / 4.0} packages" }
+    week.dinners[1].ingredients = "{wanted} {name}"
+    week = after(week, days: 7 * (at + 1))
+    sealed = max(0, sealed - Int(quarters).ceil_div(4))
+    expect amounts_in(week.kitchen) == amounts_in("{sealed} {size}packages {name}")
+  }
+}
+
+fn amounts_in(kitchen: Str) -> List<(Text, Amount?, Day)> {
+  read_week(week_of(kitchen, [])).supplies.map(it => (it.food.id, it.amount, it.use_by))
+}
+
+fn carried(kitchen: Str, dinner: Str) -> Text { after(week_of(kitchen, [dinner])).kitchen }
+
+test carried {
+  "2 quarts chicken broth", "1 cup chicken broth"   => "Cupboard\n1 quart chicken broth"
+  "2 cups chicken broth", "1 cup chicken broth"     => ""
+  "2 cups chicken broth", ""                        => "Cupboard\n2 cups chicken broth"
+  "2 jars salsa", "salsa, to serve"                 => "Cupboard\n1 jar salsa"
+  "some salsa", "salsa, to serve"                   => ""
+  "some salsa", ""                                  => "Cupboard\nsome salsa"
+  "", "1 cup tuna"                                  => ""
+  "1 bottle soy sauce", "1/2 bottle soy sauce"      => "Cupboard\n½ bottle soy sauce"
+  "Freezer: half a can of tuna", ""                 => "Freezer\n½ can tuna"
+  "Freezer: 1 quart beef broth", "1 cup beef broth" => "Freezer\n3 cups beef broth"
+}
+
+test "an opened can isn't carried over even if its five days aren't up" {
+  var week = week_of("half a can of tuna", [])
+  week.calendar.today = sunday.plus_days(5) else panic("no such day")
+  expect after(week).kitchen == ""
 }
