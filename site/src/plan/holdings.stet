@@ -9,7 +9,7 @@ import ./week { Night, night_count }
 
 // `taken` and `percent_left` have an entry for each night. `start` and `left` are in the lot's own
 // unit, and `taken` is in the recipes'. `fresh_until` is when the lot would spoil if nobody froze
-// it.
+// it. `size_left` is `left` in the ledger's measure, with no rounding.
 pub data Holding {
   food: Food,
   origin: Origin,
@@ -18,6 +18,8 @@ pub data Holding {
   taken: List<Amount>,
   percent_left: List<Int>,
   left: Amount,
+  size_left: Size,
+  is_used: Bool,  // Some dinner takes from it, if only a pinch.
   fresh_until: Day,
   wanted_on: List<Night>,
 }
@@ -26,6 +28,8 @@ pub data Holding {
 pub fn Holding.as_listed(self) -> Amount? {
   if @origin is :kitchen(supply) and supply.amount is none { supply.item.amount } else { none }
 }
+
+pub fn Holding.is_frozen(self) -> Bool { @origin is :kitchen(supply) and supply.item.is_frozen }
 
 // A crumb that would round to nothing doesn't count.
 pub fn Holding.has_leftovers(self) -> Bool { @is_open or tidy(@left).parts > 0 }
@@ -68,6 +72,8 @@ fn holding(lots: [Size], account: Account) -> Holding {
     draws.filter(draw => account.wants[draw.need].night == night).sum(draw => Int(draw.size))
   })
 
+  size_left = lots.sum(lot => Int(ledger.left[lot]))
+  may_give_pinch = origin is :kitchen(supply) and supply.is_open and not account.unmeasured.is_empty()
   Holding {
     food,
     origin,
@@ -78,7 +84,9 @@ fn holding(lots: [Size], account: Account) -> Holding {
       night_count,
       night => (size - taken[..night + 1].sum()) * 100 / max(1, size),
     ),
-    left: food.measures.express(lots.sum(lot => Int(ledger.left[lot])), unit),
+    left: food.measures.express(size_left, unit),
+    size_left,
+    is_used: not draws.is_empty() or may_give_pinch,
     fresh_until,
     wanted_on: Set.of((account.wants + account.unmeasured).map(want => want.night)).keys().sorted(),
   }

@@ -2,8 +2,9 @@
 import time { Date }
 import ../foods/food { long_life }
 import ../reading/dates { Calendar }
-import ../rules/amounts { Amount }
+import ../rules/amounts { Amount, whole }
 import ../rules/ledger { Day, no_date }
+import ../rules/measures { Package }
 import ../rules/wording { describe, tidy }
 import ./holdings { Holding }
 import ./week { Week, night_count }
@@ -23,19 +24,55 @@ pub fn next_week(week: Week, holdings: [Holding], calendar: Calendar) -> Week {
 }
 
 fn place_of(holding: Holding) -> Str {
-  is_frozen = holding.origin is :kitchen(supply) and supply.item.is_frozen
-  if is_frozen or holding.food.aisle == :frozen { return "Freezer" }
+  if holding.is_frozen() or holding.food.aisle == :frozen { return "Freezer" }
   if holding.food.aisle is :produce | :meat | :dairy { "Fridge" } else { "Cupboard" }
 }
 
 fn line_for(holding: Holding, today: Date) -> Text? {
-  line = if both_left(holding) is some((count, weight)) {
-    "{describe(count)} {holding.food.name} ({describe(weight)})"
-  } else {
-    "{try amount_of(holding)} {holding.food.name}"
+  must_be_sealed = holding.food.spoils_once_opened and not holding.is_frozen()
+  line = try if must_be_sealed { unopened(holding) } else { all_left(holding) }
+  if dating(holding, today) is some(date) { "{line}, {date}" } else { line }
+}
+
+fn all_left(holding: Holding) -> Text? {
+  name = holding.food.name
+  (count, weight) = both_left(holding) else return "{try amount_of(holding)} {name}"
+  "{describe(count)} {name} ({describe(weight)})"
+}
+
+// The whole containers that are left. A purchase never leaves one.
+fn unopened(holding: Holding) -> Text? {
+  :kitchen(supply) = holding.origin else return none
+  if supply.opened is not none { return none }
+
+  // A stated size is written again, so that next week can tell how much a dinner opens.
+  stated = supply.item.mention.quantity?.package
+  if stated is some(Package { contents, container: some(container) }) and not holding.is_open {
+    count = try whole_ones_left(contents, holding)
+    noun = if count > 1 { container.many } else { container.one }
+    return "{count} ({describe(contents)}) {noun} {holding.food.name}"
   }
 
-  if dating(holding, today) is some(date) { "{line}, {date}" } else { line }
+  if not holding.is_used { return all_left(holding) }
+  unit = holding.left.unit
+  one = if unit.is_counted() {
+    Amount.whole(1, unit)
+  } else {
+    try holding.food.measures.package?.contents
+  }
+
+  "{describe(one.times(try whole_ones_left(one, holding) * whole))} {holding.food.name}"
+}
+
+// This is none if there isn't one, or if there's no telling.
+fn whole_ones_left(one: Amount, holding: Holding) -> Size? {
+  measures = holding.food.measures
+  each = measures.measure(one)
+  if each.basis != measures.measure(holding.left).basis or holding.size_left < each.size {
+    return none
+  }
+
+  holding.size_left / each.size
 }
 
 // Either one alone would be taken for pieces of the usual size, which may be more than there is.

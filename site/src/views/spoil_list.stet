@@ -53,8 +53,7 @@ fn remarks(holding: Holding) -> List<Text> {
     said.push(if in_time is none { "No dinner uses it." } else { "The dinners don't use it all." })
   }
 
-  is_frozen = holding.origin is :kitchen(supply) and supply.item.is_frozen
-  if holding.food.can_freeze() and not is_frozen { said.push("It can be frozen.") }
+  if holding.food.can_freeze() and not holding.is_frozen() { said.push("It can be frozen.") }
   if holding.origin is :kitchen(supply) and supply.is_date_guessed {
     said.push("The date is a guess.")
   }
