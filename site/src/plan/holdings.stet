@@ -73,7 +73,8 @@ fn holding(lots: [Size], account: Account) -> Holding {
   })
 
   size_left = lots.sum(lot => Int(ledger.left[lot]))
-  may_give_pinch = origin is :kitchen(supply) and supply.is_open and not account.unmeasured.is_empty()
+  may_give_pinch =
+    origin is :kitchen(supply) and supply.is_open and not account.unmeasured.is_empty()
   Holding {
     food,
     origin,

@@ -183,7 +183,7 @@ spec fn are_wanted(ingredients: [Ingredient], night: Int, wants: [Want]) -> Bool
 
 // The supply has the entry's own date, unless it's been thawed or opened, and never outlasts one
 // that may be another food's. Fresh food with none keeps no longer than usual from when it was
-// listed, or from when it was bought.
+// listed, or from when it was bought, and leftovers keep four days.
 spec fn is_supplied_as(item: Item, supply: Supply, week: Week) -> Bool {
   opaque
 
@@ -198,8 +198,10 @@ spec fn is_supplied_as(item: Item, supply: Supply, week: Week) -> Bool {
     return supply.use_by == day or (supply.is_date_guessed and limits.has(supply.use_by))
   }
 
-  days = supply.food.keeps else return true
   if item.is_frozen { return true }
+  made = item.dates.cooked else week.calendar.today.day_number()
+  if item.is_leftover and supply.use_by > made + 4 { return false }
+  days = supply.food.keeps else return true
   if item.dates.bought is some(day) and supply.use_by > day + days { return false }
   days >= long_life or supply.use_by <= week.calendar.today.day_number() + days
 }
@@ -289,10 +291,11 @@ fn trusted_date(written: Day?, is_own: Bool, guess: Day?) -> Day? {
 }
 
 // Fresh food with no date is given as long as it usually keeps. Whatever it is, it has no more than
-// a week once it's cooked or thawed.
+// a week once it's cooked or thawed, and leftovers have four days.
 fn guessed_date(item: Item, food: Food, listed_on: Day) -> Day? {
   if item.is_frozen { return none }
-  limit = item.dates.cooked.map(day => day + 7)
+  made = min(item.dates.cooked else item.dates.bought else listed_on, listed_on)
+  limit: Day? = if item.is_leftover { made + 4 } else { item.dates.cooked.map(day => day + 7) }
   keeps = food.keeps else return limit
   if keeps >= long_life and item.dates.bought is none { return limit }
   usual = min(item.dates.bought else listed_on, listed_on) + keeps

@@ -101,7 +101,8 @@ test "a food's usual life counts from the day that it was bought, opened, thawed
 
   for (food, keeps) in [("1 lb chicken thighs", 2), ("milk", 7)] {
     for said in events.flat_map(event => days_back(age).map(day => "{event} {day}")) {
-      expect keeping("{food}{aside.before}{said}") == (keeps - age, true)
+      life = if said.starts_with("cooked") { min(keeps, 4) } else { keeps }
+      expect keeping("{food}{aside.before}{said}") == (life - age, true)
     }
 
     expect keeping("{food}{aside.before}{age} days old") == (keeps - age, true)
@@ -117,9 +118,10 @@ test "a day that isn't said to be a use-by date never lengthens a food's life" (
   }
 }
 
-test "what was cooked or thawed keeps for a week at most, whatever it is" {
-  entry = each("lasagna, made", "2 cups rice, cooked", "1 box frozen spinach, thawed")
+test "what was made or thawed keeps for a week at most, and what was cooked four days" {
+  entry = each("lasagna, made", "1 box frozen spinach, thawed")
   expect keeping("{entry} Thursday") == (4, true)
+  expect keeping("2 cups rice, cooked Thursday") == (1, true)
 }
 
 test "what was cooked and then frozen doesn't spoil" {

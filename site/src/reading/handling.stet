@@ -1,4 +1,6 @@
 // Tells what some words say has been done to a food, whether or not they say when.
+import ../foods/pairing { food_named }
+import ./words { split }
 
 pub fn says_opened(words: [Text]) -> Bool { affirms(words, ["opened", "open"]) }
 
@@ -6,6 +8,18 @@ pub fn says_opened(words: [Text]) -> Bool { affirms(words, ["opened", "open"]) }
 pub fn says_thawed(words: [Text]) -> Bool {
   affirms(words, ["thawed", "thawing", "defrosted", "defrosting"])
     or follows(words, ["previously", "was", "out"], ["frozen", "freezer"])
+}
+
+pub fn says_cooked(words: [Text]) -> Bool { affirms(words, ["cooked"]) or says_leftover(words) }
+
+fn says_leftover(words: [Text]) -> Bool {
+  affirms(words, ["leftover", "leftovers"]) or follows(words, ["left"], ["over", "overs"])
+}
+
+// "Leftover chili" and "cooked rice" are dishes, but "cooked earlier" may be about another food.
+pub fn is_dish(name: Text) -> Bool {
+  words = split(name)
+  says_leftover(words) or food_named(words.filter(word => word != "cooked"))?.keeps is not none
 }
 
 // After one of these, it hasn't been done yet.

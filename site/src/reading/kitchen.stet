@@ -3,6 +3,7 @@ import ../foods/food { Food }
 import ../rules/amounts { Amount, whole }
 import ./counts { take_later_count }
 import ./dates { Calendar, Dates, before_use_by, dates_of_heading, take_dates }
+import ./handling { is_dish, says_cooked }
 import ./lacking { begins_with_lack, ends_with_lack, is_only_a_lack }
 import ./mentions { Mention, read_mentions, without_brackets }
 import ./places { is_place, is_two_places, names_other_place }
@@ -18,7 +19,8 @@ import ./words { is_punctuation, split }
 // lines are edited, so that an answer about this item can be kept under it. If it
 // `is_rest_of_more`, a weight after its count may be that of all that was bought. Unless it
 // `has_own_date`, any use-by date came after an unknown word, and may be another food's. If it
-// `has_fraction`, it's like "half a can", whether or not that amount is sure.
+// `has_fraction`, it's like "half a can", whether or not that amount is sure. If it `is_leftover`,
+// it's called cooked or leftover, and has no use-by date to go by instead.
 pub data Item {
   key: Text,
   line: Size,
@@ -29,6 +31,7 @@ pub data Item {
   dates: Dates,
   has_own_date: Bool,
   is_frozen: Bool,
+  is_leftover: Bool,
 }
 
 pub type Problem = no_food | too_much | bad_date | all_gone
@@ -39,7 +42,8 @@ pub data Kitchen { items: List<Item> = [], left_out: List<(Size, Problem)> = [] 
 // One food's share of a line, with its `dates` taken out of its `words`. `is_elsewhere` is for one
 // that names a place other than the freezer, and `is_doubted` for one with a remark in an aside.
 // `before_date` has the words before its use-by date, unless that comes after an aside's name. If
-// it `is_lacking`, the list only names it to say that there's none.
+// it `is_lacking`, the list only names it to say that there's none. `is_cooked` is for one
+// that's called so by an aside or a heading.
 data Entry {
   words: List<Text>,
   dates: Dates,
@@ -48,6 +52,7 @@ data Entry {
   is_elsewhere: Bool,
   is_doubted: Bool = false,
   is_lacking: Bool = false,
+  is_cooked: Bool = false,
 }
 
 pub fn read_kitchen(text: Str, calendar: Calendar) -> Kitchen {
@@ -66,8 +71,10 @@ pub fn read_kitchen(text: Str, calendar: Calendar) -> Kitchen {
 
       dates = dates_of_heading(heading, calendar)
         .with_earlier(dates_of_heading(label_of(words, calendar), calendar))
+      are_cooked = says_cooked(heading) and dates.use_by is none
       for entry in entries(words, calendar) {
-        kitchen.add(Entry { ..entry, dates: entry.dates.with_earlier(dates) }, line, heading)
+        (dated, is_cooked) = (entry.dates.with_earlier(dates), entry.is_cooked or are_cooked)
+        kitchen.add(Entry { ..entry, dates: dated, is_cooked }, line, heading)
         has_foods = true
       }
     }
@@ -149,6 +156,7 @@ fn entries(line: [Text], calendar: Calendar) -> List<Entry> {
     }
 
     before.is_thawed = before.is_thawed or aside.is_thawed
+    before.is_cooked = aside.is_cooked or (says_cooked(aside.words) and not names.any(is_dish))
     before.is_elsewhere = before.is_elsewhere or aside.is_elsewhere
     before.is_doubted = aside.is_doubted or is_more_than_a_name(aside.words, names)
   }
@@ -214,7 +222,7 @@ fn foods_in(words: [Text], calendar: Calendar) -> List<Mention> {
 }
 
 fn Kitchen.add(edit self, entry: Entry, line: Size, heading: [Text]) {
-  Entry { words, dates, before_date, is_doubted, .. } = entry
+  Entry { words, dates, is_doubted, .. } = entry
   var mentions = read_mentions(without_chatter(words))
   parts = own_parts(words, mentions)
   frozen = parts.map(own => entry.is_frozen_by(own, heading))
@@ -245,20 +253,29 @@ fn Kitchen.add(edit self, entry: Entry, line: Size, heading: [Text]) {
     }
 
     is_rest_of_more = mention.quantity?.count is none and remarks.is_rest_of_more(words)
-    has_own_date =
-      before_date is some(before) and not has_unknown_word_after(mention.name, before, known)
+    own = parts.get(at) else words
+
+    // The date of "rice, cooked, by Friday" is one to go by, though "cooked" is an unknown word.
+    is_leftover =
+      (entry.is_cooked or says_cooked(own)) and not entry.has_date_for(mention, known + ["cooked"])
     @items.push(Item {
       key,
       line,
       mention,
       amount,
       is_rest_of_more,
-      has_fraction: has_fraction_of_one(parts.get(at) else words),
+      has_fraction: has_fraction_of_one(own),
       dates,
-      has_own_date,
+      has_own_date: entry.has_date_for(mention, known),
       is_frozen,
+      is_leftover,
     })
   }
+}
+
+// Whether its use-by date comes after the mention with nothing between but the `known` names.
+fn Entry.has_date_for(self, mention: Mention, known: [Text]) -> Bool {
+  @before_date is some(before) and not has_unknown_word_after(mention.name, before, known)
 }
 
 // Of foods that are joined by "and", each goes by its own part of the entry.
