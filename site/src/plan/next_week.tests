@@ -111,3 +111,9 @@ test "an opened can isn't carried over even if its five days aren't up" {
   week.calendar.today = sunday.plus_days(5) else panic("no such day")
   expect after(week).kitchen == ""
 }
+
+test "thawed spinach doesn't go back in the freezer, and cooked rice doesn't start afresh" {
+  expect carried("1 box frozen spinach, thawed today", "")
+    == "Fridge\n1 box frozen spinach, thawed Feb 28"
+  expect carried("", "2 cups cooked rice") == ""
+}
