@@ -117,3 +117,34 @@ test "thawed spinach doesn't go back in the freezer, and cooked rice doesn't sta
     == "Fridge\n1 box frozen spinach, thawed Feb 28"
   expect carried("", "2 cups cooked rice") == ""
 }
+
+type Gap = Int where 0 <= it <= 6
+
+// The list may be begun after the shopping day, and "New week" pressed before the week is over.
+test "carrying a week over never makes a food keep longer" (food: u8, begun: Gap, wait: Gap) {
+  names = catalog.entries.map(it => it.food.name) + ["dal", "cooked dal", "lamb"]
+  for name in [names[Int(food) % names.size], "peas", "cooked dal", "scallions"] {
+    for said in [
+      "", "thawed", "thawed yesterday", "opened", "opened yesterday", "cooked", "made today",
+      "bought Jan 3", "frozen", "frozen Jan 3", "Costco, by Mar 9",
+    ] {
+      for label in ["", ", use by Jun 1"] {
+        var week = week_of("2 packages {name}{label}, {said}", [])
+        week.calendar.today = sunday.plus_days(begun) else panic("no such day")
+
+        // The name that's written for scallions is then read as a food that keeps longer.
+        week.pairings["green onions: green onion"] = "onions"
+        last_day = read_week(week).supplies[0].use_by
+        expect read_week(after(week, days: begun + wait)).supplies.all(it => it.use_by <= last_day)
+      }
+    }
+  }
+}
+
+test "what's thawed, opened or left over keeps its last day, as a guess" {
+  entry = each("lasagna, thawed", "milk, exp 3/20, opened", "cooked dal", "cheddar, thawed")
+  var week = week_of(entry, [])
+  week.calendar.today = sunday.plus_days(4) else panic("no such day")
+  expect read_week(after(week)).supplies.map(it => (it.use_by, it.is_date_guessed))
+    == [(read_week(week).supplies[0].use_by, true)]
+}
