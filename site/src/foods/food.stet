@@ -30,6 +30,9 @@ pub data Food {
 // Food that keeps this long isn't given a date unless the list says when it was bought.
 pub const long_life = 365
 
+// The most that cooked food and leftovers keep.
+pub const leftover_life = 4
+
 // This is none if opening it makes no difference.
 pub fn Food.keeps_opened(self) -> Size? {
   if @spoils_once_opened { return 5 }

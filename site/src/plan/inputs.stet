@@ -1,6 +1,6 @@
 // Turns a week's lists into what its dinners want and what its kitchen can supply.
 import ../foods/catalog
-import ../foods/food { Food, long_life }
+import ../foods/food { Food, leftover_life, long_life }
 import ../foods/pairing { food_named }
 import ../foods/substitutes { replacement_amount }
 import ../reading/dates { earlier }
@@ -295,7 +295,7 @@ fn trusted_date(written: Day?, is_own: Bool, guess: Day?) -> Day? {
 fn guessed_date(item: Item, food: Food, listed_on: Day) -> Day? {
   if item.is_frozen { return none }
   made = min(item.dates.cooked else item.dates.bought else listed_on, listed_on)
-  limit: Day? = if item.is_leftover { made + 4 } else { item.dates.cooked.map(day => day + 7) }
+  limit: Day? = if item.is_leftover { made + leftover_life } else { item.dates.cooked.map(day => day + 7) }
   keeps = food.keeps else return limit
   if keeps >= long_life and item.dates.bought is none { return limit }
   usual = min(item.dates.bought else listed_on, listed_on) + keeps

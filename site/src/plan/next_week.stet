@@ -1,37 +1,57 @@
 // Begins the following week, with a kitchen list that's written from what this one leaves.
 import time { Date }
-import ../foods/food { long_life }
+import ../foods/food { leftover_life, long_life }
 import ../reading/dates { Calendar }
+import ../reading/handling { says_cooked }
+import ../reading/words { split }
 import ../rules/amounts { Amount, whole }
 import ../rules/ledger { Day, no_date }
 import ../rules/measures { Package }
 import ../rules/wording { describe, tidy }
 import ./holdings { Holding }
+import ./inputs { read_week }
 import ./week { Week, night_count }
 
 // This takes it that the whole list was bought, and every dinner cooked.
 pub fn next_week(week: Week, holdings: [Holding], calendar: Calendar) -> Week {
   shop_on = max(week.shop_on.plus_days(night_count) else week.shop_on, calendar.today)
-  kept = holdings.filter(it => it.has_leftovers() and it.fresh_until >= shop_on.day_number())
+  kept = holdings.filter(it => it.has_leftovers() and is_good_on(shop_on.day_number(), it))
+  next = Week { ..week.cleared(calendar), shop_on }
 
   var sections = List<Text>()
   for place in ["Fridge", "Freezer", "Cupboard"] {
-    lines = kept.filter(it => place_of(it) == place).filter_map(it => line_for(it, calendar.today))
+    lines = kept.filter(it => place_of(it) == place).filter_map(it => line_for(it, next))
     if not lines.is_empty() { sections.push("{place}\n{lines.join("\n")}") }
   }
 
-  Week { ..week.cleared(calendar), shop_on, kitchen: sections.join("\n\n") }
+  Week { ..next, kitchen: sections.join("\n\n") }
+}
+
+// What's bought cooked is a leftover once it's in the kitchen.
+fn is_good_on(day: Day, holding: Holding) -> Bool {
+  if holding.origin is :shop(bought_on) and says_cooked(split(holding.food.name)) {
+    return day <= min(holding.fresh_until, bought_on + leftover_life)
+  }
+
+  day <= holding.fresh_until
+}
+
+fn is_thawed(holding: Holding) -> Bool {
+  holding.origin is :kitchen(supply)
+    and supply.item.dates.thawed is not none
+    and not supply.item.is_frozen
 }
 
 fn place_of(holding: Holding) -> Str {
+  if is_thawed(holding) { return "Fridge" }
   if holding.is_frozen() or holding.food.aisle == :frozen { return "Freezer" }
   if holding.food.aisle is :produce | :meat | :dairy { "Fridge" } else { "Cupboard" }
 }
 
-fn line_for(holding: Holding, today: Date) -> Text? {
+fn line_for(holding: Holding, next: Week) -> Text? {
   must_be_sealed = holding.food.spoils_once_opened and not holding.is_frozen()
   line = try if must_be_sealed { unopened(holding) } else { all_left(holding) }
-  if dating(holding, today) is some(date) { "{line}, {date}" } else { line }
+  dated(line, holding, next)
 }
 
 fn all_left(holding: Holding) -> Text? {
@@ -92,17 +112,29 @@ fn amount_of(holding: Holding) -> Text? {
   if left.parts == 0 { none } else { describe(left) }
 }
 
-// A date is written out, so that it can't slip a week. A guessed one is kept as a guess, by giving
-// the day that it was counted from.
-fn dating(holding: Holding, today: Date) -> Text? {
-  if holding.fresh_until == no_date { return none }
-  if holding.origin is :kitchen(supply) and not supply.is_date_guessed {
-    return "by {written(holding.fresh_until, today)}"
+// A date is written out, so that it can't slip a week. A guessed one is kept as a guess, unless the
+// `next` week would read that as a later date, as it would for peas in the freezer.
+fn dated(line: Text, holding: Holding, next: Week) -> Text {
+  (last_day, today) = (holding.fresh_until, next.calendar.today)
+  is_staple = holding.origin is :shop(_) and holding.food.keeps is some(days) and days >= long_life
+  if last_day == no_date or is_staple { return line }
+
+  if counted_from(holding) is some((event, day)) {
+    guessed = "{line}, {event} {written(day, today)}"
+    read_back = read_week(Week { ..next, kitchen: "{place_of(holding)}\n{guessed}" })
+    if read_back.supplies.all(it => it.use_by <= last_day) { return guessed }
   }
 
-  keeps = holding.food.keeps else return "by {written(holding.fresh_until, today)}"
-  if keeps >= long_life and holding.origin is :shop(_) { return none }
-  "bought {written(holding.fresh_until - keeps, today)}"
+  "{line}, by {written(last_day, today)}"
+}
+
+// What a guessed date may have been counted from, and when that was.
+fn counted_from(holding: Holding) -> (Str, Day)? {
+  (food, last_day) = (holding.food, holding.fresh_until)
+  if holding.origin is :kitchen(supply) and not supply.is_date_guessed { return none }
+  if is_thawed(holding) { return ("thawed", last_day - food.keeps_thawed()) }
+  if food.keeps is some(days) { return ("bought", last_day - days) }
+  if says_cooked(split(food.name)) { ("made", last_day - leftover_life) } else { none }
 }
 
 fn written(day: Day, today: Date) -> Text {
