@@ -101,7 +101,9 @@ pub fn Account.new(
   claim is_permutation(result.all_wants(), wanted)
   claim is_permutation(result.supplies, held)
 
-  supplies = held.sorted_by(supply => supply.use_by)
+  // Of entries with one date, that which the dinners were fitted to goes first.
+  entry = wanted.first()?.entry
+  supplies = held.sorted_by(supply => (supply.use_by, entry != supply.item.key))
   wants = wanted.filter(want => not is_trusted(want, held, shop_day)).sorted_by(want => want.night)
   unmeasured = wanted.filter(want => is_trusted(want, held, shop_day))
 

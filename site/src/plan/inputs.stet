@@ -15,11 +15,13 @@ import ../rules/amounts { Amount }
 import ../rules/both { Both, Way }
 import ../rules/ledger { Day, no_date }
 import ../rules/measures { Package }
+import ./sharing { fitted }
 import ./week { Batch, Dinner, Night, Week, swap_key }
 
 // One ingredient of one dinner. It has no amount if it's only "to taste". If the amount is a count
 // that was taken as it stands, `weight` is what the recipe says that it all weighs. `left_out` is a
-// weight as the recipe states it, if the amount may not cover it.
+// weight as the recipe states it, if the amount may not cover it. If the amount is a share of one
+// entry in the kitchen, `entry` is that one's key.
 pub data Want {
   night: Night,
   line: Size,
@@ -30,6 +32,7 @@ pub data Want {
   weight: Amount? = none,
   left_out: Amount? = none,
   replaces: Food? = none,
+  entry: Text? = none,
 }
 
 // How much a line takes depends on how its food is sold, and on what a piece of it weighs.
@@ -41,6 +44,7 @@ pub fn Want.read_as(take self, food: Food) -> Want {
     amount: most_meant(quantity, food.measures).times(@batch.parts),
     weight: weight_of_count(quantity, food.measures).map(it => it.times(@batch.parts)),
     left_out: weight_left_out(quantity, food.measures),
+    entry: none,
   }
 }
 
@@ -133,12 +137,19 @@ pub fn read_week(week: Week) -> Inputs {
     wants.append(wants_of(night, dinner, recipes[night], stated, week))
   }
 
-  supplies = kitchen.items.map(item => {
-    food = as_sold(meant_by(item.mention, week), stated, week)
-    supply_from(item, food, week).counted_for(wants)
+  listed = kitchen.items.map(item => {
+    supply_from(item, as_sold(meant_by(item.mention, week), stated, week), week)
   })
 
-  Inputs { shop_day: week.day_of(0), recipes, kitchen, wants, supplies }
+  shop_day = week.day_of(0)
+  taken = fitted(wants, listed, shop_day)
+  Inputs {
+    shop_day,
+    recipes,
+    kitchen,
+    wants: taken,
+    supplies: listed.map(it => it.counted_for(taken)),
+  }
 }
 
 fn wants_of(
@@ -295,7 +306,12 @@ fn trusted_date(written: Day?, is_own: Bool, guess: Day?) -> Day? {
 fn guessed_date(item: Item, food: Food, listed_on: Day) -> Day? {
   if item.is_frozen { return none }
   made = min(item.dates.cooked else item.dates.bought else listed_on, listed_on)
-  limit: Day? = if item.is_leftover { made + leftover_life } else { item.dates.cooked.map(day => day + 7) }
+  limit: Day? = if item.is_leftover {
+    made + leftover_life
+  } else {
+    item.dates.cooked.map(day => day + 7)
+  }
+
   keeps = food.keeps else return limit
   if keeps >= long_life and item.dates.bought is none { return limit }
   usual = min(item.dates.bought else listed_on, listed_on) + keeps

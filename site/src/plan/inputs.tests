@@ -129,7 +129,7 @@ test "dinners get all that a line could mean, and the kitchen gives no more than
   (inputs, unused) = (read_week(week_of(line, [line])), read_week(week_of(line, [])))
   expect inputs.wants.size == 1 and inputs.supplies.size == 1
 
-  (want, supply) = (inputs.wants[0], unused.supplies[0])
+  (want, supply) = (read_week(week_of("", [line])).wants[0], unused.supplies[0])
   (fewest_weighed, most_weighed) = if weighing.is_each { (count, most) } else { (1, 1) }
   expect weight_of(want.amount, want.food)
     == max(most * pieces.grams * 1000, most_weighed * heaviest * 28_350)

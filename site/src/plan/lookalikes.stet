@@ -4,6 +4,7 @@ import ../foods/likeness { are_alike }
 import ./account { Account }
 import ./inputs { Inputs, Supply }
 import ./settle { settle }
+import ./sharing { fitted }
 import ./shopping { least_packages }
 import ./week { Week }
 
@@ -58,5 +59,6 @@ fn saves_shopping(pair: Lookalike, inputs: Inputs) -> Bool {
   }
 
   for edit supply in supplies { supply.food = food }
-  least_packages(settle(wants, supplies, inputs.shop_day)) < least_packages(apart)
+  together = settle(fitted(wants, supplies, inputs.shop_day), supplies, inputs.shop_day)
+  least_packages(together) < least_packages(apart)
 }

@@ -4,6 +4,7 @@ import ../foods/substitutes { can_replace }
 import ./account { Account }
 import ./inputs { Inputs, Want }
 import ./settle { settle }
+import ./sharing { fitted }
 import ./shopping { least_packages }
 import ./week { Week, swap_key }
 
@@ -65,6 +66,6 @@ fn saves_shopping(swap: Swap, inputs: Inputs) -> Bool {
 
 fn least_to_buy(food: Food, wants: [Want], inputs: Inputs) -> Int {
   supplies = inputs.supplies.filter(supply => supply.food.id == food.id)
-  accounts = settle(wants.filter(want => want.food.id == food.id), supplies, inputs.shop_day)
-  least_packages(accounts)
+  wanted = fitted(wants.filter(want => want.food.id == food.id), supplies, inputs.shop_day)
+  least_packages(settle(wanted, supplies, inputs.shop_day))
 }

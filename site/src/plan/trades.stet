@@ -1,7 +1,10 @@
 // Looks for two dinners that could trade nights, so that food is eaten before its date.
 import ../foods/food { Food }
+import ../rules/ledger { Day }
 import ./account { Account }
 import ./inputs { Inputs, Want }
+import ./settle { settle }
+import ./sharing { fitted }
 import ./shopping { package_count }
 import ./week { Night, Week, night_count }
 
@@ -12,7 +15,8 @@ pub fn Trade.accept(self, edit week: Week) { week.dinners.swap(@first, @second) 
 
 // Nights with no dinner are left alone, since the family may well be out.
 pub fn best_trade(week: Week, inputs: Inputs, accounts: [Account]) -> Trade? {
-  dated = accounts.filter(account => depends_on_nights(account, week))
+  by_food = accounts.group_by(account => account.food.id).values()
+  dated = by_food.filter(group => group.any(account => depends_on_nights(account, week)))
   var trades = List<Trade>()
   for second in 0..night_count {
     for first in 0..second {
@@ -22,7 +26,7 @@ pub fn best_trade(week: Week, inputs: Inputs, accounts: [Account]) -> Trade? {
       if not are_planned or week.declined.has(key) { continue }
 
       var trade = Trade { key, first, second, spared: [], saving: 0 }
-      for account in dated { trade.add_effect_on(account, inputs) }
+      for group in dated { trade.add_effect_on(group, inputs.shop_day) }
       if trade.saving > 0 { trades.push(trade) }
     }
   }
@@ -35,12 +39,16 @@ fn depends_on_nights(account: Account, week: Week) -> Bool {
   is_perishable or account.supplies.any(supply => supply.use_by < week.last_day())
 }
 
-fn Trade.add_effect_on(edit self, account: Account, inputs: Inputs) {
-  wants = (account.wants + account.unmeasured).map(want => @moved(want))
-  after = Account(account.food, account.basis, wants, account.supplies, inputs.shop_day)
-  saving = package_count([account]) - package_count([after])
+// The accounts are all those of one food.
+fn Trade.add_effect_on(edit self, accounts: [Account], shop_day: Day) {
+  wants = accounts.flat_map(it => it.wants + it.unmeasured)
+  if not wants.any(want => want.night == @first or want.night == @second) { return }
+
+  supplies = accounts.flat_map(it => it.supplies)
+  after = settle(fitted(wants.map(want => @moved(want)), supplies, shop_day), supplies, shop_day)
+  saving = package_count(accounts) - package_count(after)
   @saving += saving
-  if saving > 0 { @spared.push(account.food) }
+  if saving > 0 { @spared.push(accounts[0].food) }
 }
 
 fn Trade.moved(self, want: Want) -> Want {

@@ -239,6 +239,9 @@ fn Kitchen.add(edit self, entry: Entry, line: Size, heading: [Text]) {
   uncounted = if mentions.size == 1 { take_later_count(words, edit mentions[0]) } else { none }
   names = mentions.map(it => it.name)
   known = mentions.filter(it => it.food.is_known()).map(it => it.name)
+
+  // The date of "rice, cooked, by Friday" is one to go by, though "cooked" is an unknown word.
+  known_or_cooked = known + ["cooked"]
   is_sure =
     not (is_doubted or is_doubtful_heading(heading) or has_remark(uncounted else words, names))
   for at, mention in mentions {
@@ -254,10 +257,8 @@ fn Kitchen.add(edit self, entry: Entry, line: Size, heading: [Text]) {
 
     is_rest_of_more = mention.quantity?.count is none and remarks.is_rest_of_more(words)
     own = parts.get(at) else words
-
-    // The date of "rice, cooked, by Friday" is one to go by, though "cooked" is an unknown word.
     is_leftover =
-      (entry.is_cooked or says_cooked(own)) and not entry.has_date_for(mention, known + ["cooked"])
+      (entry.is_cooked or says_cooked(own)) and not entry.has_date_for(mention, known_or_cooked)
     @items.push(Item {
       key,
       line,

@@ -83,4 +83,4 @@ pub fn weights_in(quantity: Quantity) -> List<Amount> {
 }
 
 // Within a tenth, it's the same amount in other units, as in "1 lb (500 g)".
-fn falls_short(size: i128, of: i128) -> Bool { size < of - of / 10 }
+pub fn falls_short(size: i128, of: i128) -> Bool { size < of - of / 10 }

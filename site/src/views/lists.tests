@@ -116,3 +116,16 @@ test "Undo doesn't erase what another tab wrote" {
   expect first.value("What's in the kitchen") == "rice" and second.value("Ingredients") == "1 egg"
   expect first.is_disabled("Undo")
 }
+
+test "the margin shows what a line takes of an entry that has its count and weight" {
+  tab = open_with(week_of("4 chicken breasts (1 lb)", ["4 chicken breasts (12 oz)"]))
+  expect tab.texts(css(".recipe .note")) == ["🍗 chicken breasts 1 lb have"]
+  tab.type("Ingredients", "5 chicken breasts (1 lb)")
+  expect tab.texts(css(".recipe .note")) == ["🍗 chicken breasts 5 top up"]
+}
+
+test "a date from thawing, opening or cooking is marked as a guess" {
+  kitchen = "ground beef, thawed Saturday, use by Jun 1\nhalf a can of tuna\ncooked rice"
+  expect open_with(week_of(kitchen, [])).texts(css(".kitchen .tag"))
+    == ["by about Mon", "by about Fri", "by about Thu"]
+}
