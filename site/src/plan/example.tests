@@ -30,7 +30,7 @@ const vocabulary: List<Str> = [
   "9999 days ago", "Freezer", "+", "for", "total", "good for", "weeks", "opened", "Daisy", "Fridge",
   "eggs", "oz", "dozen", "/", "lb", "leeks", "head", "steaks", "large", "pieces", "of", "left",
   "thawed", "frozen", "at", "old", "months", "past", "need", "out", "pack", "with", "reserved",
-  "$", "2.", "lamb", "Sauce",
+  "$", "2.", "lamb", "Sauce", "cooked", "leftover", "since", "not", "drawer", "tuna", "salsa",
 ]
 
 fn jumble(picks: [u8]) -> Text {
