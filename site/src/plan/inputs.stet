@@ -200,9 +200,10 @@ spec fn is_supplied_as(item: Item, supply: Supply, week: Week) -> Bool {
 
   if not identical(supply.item, Item { ..item, amount: supply.item.amount }) { return false }
   if item.dates.use_by is some(day) and supply.use_by > day { return false }
-  if item.dates.opened is not none and supply.opened != item.dates.opened { return false }
-  is_part_used = item.has_fraction and supply.food.spoils_once_opened
-  if is_part_used and supply.opened is none { return false }
+  listed_on = week.calendar.today.day_number()
+  is_opened =
+    item.dates.opened is not none or (item.has_fraction and supply.food.spoils_once_opened)
+  if is_opened and supply.opened != (item.dates.opened else listed_on) { return false }
   limits = limits_on(supply)
   if any limit in limits { supply.use_by > limit } { return false }
   if item.has_own_date and item.dates.use_by is some(day) {
@@ -210,11 +211,11 @@ spec fn is_supplied_as(item: Item, supply: Supply, week: Week) -> Bool {
   }
 
   if item.is_frozen { return true }
-  made = item.dates.cooked else week.calendar.today.day_number()
+  made = item.dates.cooked else listed_on
   if item.is_leftover and supply.use_by > made + 4 { return false }
   days = supply.food.keeps else return true
   if item.dates.bought is some(day) and supply.use_by > day + days { return false }
-  days >= long_life or supply.use_by <= week.calendar.today.day_number() + days
+  days >= long_life or supply.use_by <= listed_on + days
 }
 
 // The days that no label can make it outlast. There are none for what's still frozen.
