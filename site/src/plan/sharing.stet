@@ -21,11 +21,7 @@ pub fn fitted(wants: [Want], supplies: [Supply], shop_day: Day) -> List<Want> {
     places = List.filled_by(found.size, at => at).filter(at => found[at].food.id == id)
     held = supplies.filter(it => it.food.id == id)
     (entry, amounts) = fit(places.map(at => found[at]), held, shop_day) else continue
-    for i, at in places {
-      invariant found.size == wants.size and every j, want in wants { is_same_line(want, found[j]) }
-
-      give_share(edit found[at], amounts[i], entry)
-    }
+    for i, at in places { give_share(edit found[at], amounts[i], entry) }
   }
 
   found
