@@ -53,7 +53,9 @@ test "nor do the largest and smallest counts and weights" {
     "100 kg whole chicken (1000)",
   ]
 
-  var week = week_of("Freezer: {lines[each(0..6)]}", on_friday(lines[each(0..6)]))
+  food = each("whole chicken", "chicken breast", "steak")
+  worded = lines.map(line => line.replace("whole chicken", food))
+  var week = week_of("Freezer: {worded[each(0..6)]}", on_friday(worded[each(0..6)]))
   week.dinners[5].batch = each(Batch.half, Batch.triple)
   plan_all_of(week)
 }
