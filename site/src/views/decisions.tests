@@ -110,3 +110,9 @@ test "an answer isn't carried over to a kitchen list that's begun afresh" {
   tab.type("What's in the kitchen", "some rice")
   expect tab.texts(css(".recipe .tag")) == ["check"]
 }
+
+test "a dinner with no title is just that night's dinner" {
+  tab = open_with(week_of("2 lemons", ["2 tbsp lime juice"]))
+  go_to(tab, "Shop")
+  expect tab.has_text(css(".decision p"), "in Monday's dinner.")
+}

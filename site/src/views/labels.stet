@@ -27,6 +27,12 @@ pub fn night_name(night: Night, is_short: Bool = false) -> Text {
   day_name(state.week.day_of(night), is_short: is_short)
 }
 
+// Gives "Tuesday's Tacos", or "Tuesday's dinner" if it has no title.
+pub fn dinner_on(night: Night) -> Text {
+  dinner = state.week.dinners[night]
+  "{night_name(night)}'s {if dinner.title.is_blank() { "dinner" } else { dinner.name() }}"
+}
+
 // Gives "by Tue", or "by about Tue" for a guess. A guess beyond this week isn't worth showing.
 pub fn use_by(supply: Supply) -> Text? {
   is_far_off = supply.is_date_guessed and supply.use_by > state.week.last_day()

@@ -129,3 +129,15 @@ test "a date from thawing, opening or cooking is marked as a guess" {
   expect open_with(week_of(kitchen, [])).texts(css(".kitchen .tag"))
     == ["by about Mon", "by about Fri", "by about Thu"]
 }
+
+test "a phone's margin shows each amount, within its line" {
+  tab = open_with(week_of("1 1/2 lb chicken thighs", ["2 tbsp lime juice"]))
+  tab.resize(390, 800)
+  expect tab.texts(css(".note .muted")) == ["2 tbsp", "1½ lb"]
+  for pad in [".recipe", ".kitchen"] {
+    (margin, amount) =
+      (tab.bounding_box(css("{pad} .margin")), tab.bounding_box(css("{pad} .note .muted")))
+    expect amount.width > 20.0 and amount.x + amount.width <= margin.x + margin.width
+    expect amount.y + amount.height <= margin.y + margin.height
+  }
+}

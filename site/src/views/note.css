@@ -24,6 +24,21 @@
 .note:first-child:has(+ .problem:last-child) { flex-shrink: 1; min-width: 0; }
 .problem:nth-child(2):last-child { flex: 1 0 3.25rem; }
 
+/* A phone has no room for them side by side, so the amount and the tag go under the name. */
 @media (max-width: 40rem) {
-  .note :is(.muted, .food-icon) { display: none; }
+  .note:not(.problem) {
+    display: grid;
+    grid-template-columns: auto auto;
+    align-content: center;
+    justify-content: space-between;
+    gap: 0 0.35rem;
+    line-height: 1.05rem;
+    text-align: start;
+  }
+
+  .note .food-icon { display: none; }
+  .note b { grid-column: span 2; }
+  .note .muted, .note:not(:only-child) .muted { display: block; }
+  .note :global(.tag) { grid-column: 2; overflow: hidden; max-width: 100%; line-height: inherit; text-overflow: ellipsis; }
+  .note:first-child:has(+ .problem:last-child) { min-width: 5rem; }
 }

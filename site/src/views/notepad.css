@@ -76,7 +76,7 @@ li {
 
 @media (max-width: 40rem) {
   /* A phone zooms in on a field whose text is any smaller. */
-  .notepad { font-size: 1rem; }
+  .notepad { --line: 2.375rem; font-size: 1rem; }
   textarea, .shadow { padding-left: 0.75rem; }
   .margin { padding: 0 0.5rem; }
 }

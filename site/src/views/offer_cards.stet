@@ -6,7 +6,7 @@ import ../plan/trades { Trade }
 import ../rules/wording { describe }
 import ../state
 import ./card { Card }
-import ./labels { night_name }
+import ./labels { dinner_on, night_name }
 
 pub view SwapCard(swap: Swap) {
   fn accept() {
@@ -16,7 +16,7 @@ pub view SwapCard(swap: Swap) {
 
   uses = swap.wants.map(want => {
     amount = want.amount.map(describe) else "a little"
-    "{amount} in {night_name(want.night)}'s {state.week.dinners[want.night].name()}"
+    "{amount} in {dinner_on(want.night)}"
   })
 
   <Card

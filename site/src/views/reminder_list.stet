@@ -4,7 +4,7 @@ import icons { Icon }
 import ../plan/calendar_file { Event, calendar_file }
 import ../plan/reminders { Reminder }
 import ../state
-import ./labels { date_of, day_name, night_name, quantity_of }
+import ./labels { date_of, day_name, dinner_on, quantity_of }
 
 pub view ReminderList() {
   <section class="sheet reminders" aria-label="Reminders">
@@ -47,9 +47,7 @@ fn instruction(reminder: Reminder) -> Text {
   }
 }
 
-fn occasion(reminder: Reminder) -> Text {
-  "for {night_name(reminder.night)}'s {state.week.dinners[reminder.night].name()}"
-}
+fn occasion(reminder: Reminder) -> Text { "for {dinner_on(reminder.night)}" }
 
 fn download() {
   events = state.reminders.map(reminder => Event {

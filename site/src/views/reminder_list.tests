@@ -99,5 +99,5 @@ test "bread is taken out of the freezer, and only the meat goes in cold water" {
   tab.click("Add to calendar")
   lines = tab.downloads()[0].text().replace("\r\n ", "").lines()
   expect lines.filter(line => line.starts_with("SUMMARY") and line.contains("bread"))
-    == [`SUMMARY:Take 4 slices of bread out of the freezer\, for Sunday's Untitled dinner`]
+    == [`SUMMARY:Take 4 slices of bread out of the freezer\, for Sunday's dinner`]
 }
