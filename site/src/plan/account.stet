@@ -4,6 +4,7 @@ import ../rules/amounts { Amount, Unit }
 import ../rules/ledger { Day, Draw, Ledger, Need, Portion, Shop, Stock, draw_down }
 import ../rules/measures { Package }
 import ./inputs { Supply, Want }
+import ./progress { Progress }
 import ./week { Night, night_count }
 
 // `supplies` are the ledger's first lots, and `wants` are its needs. `unmeasured` are the wants
@@ -16,8 +17,10 @@ pub type Account {
   pub readonly supplies: List<Supply>,
   pub readonly wants: List<Want>,
   pub readonly unmeasured: List<Want>,
+  pub readonly progress: Progress,
   pub readonly ledger: Ledger,
 }
+  claim @ledger.shop.day == @progress.buy_day
   // All of it is in one measure, so a weight is never set against a volume without a factor.
   claim @food.measures.basis_of(@basis) == @basis
   claim every want in @wants { is_in(@basis, want.amount, @food) }
@@ -26,16 +29,17 @@ pub type Account {
   // Only a pinch stays out of the ledger, and only if there's some of the food in date that night.
   claim every want in @unmeasured {
     want.amount is none and any supply in @supplies {
-      supply.is_open and @ledger.shop.day + want.night <= supply.use_by
+      supply.is_open and supply.since <= @progress.shop_day + want.night <= supply.use_by
     }
   }
   // The ledger is given each dinner's own night and amount, and each supply's own date and amount.
   claim @ledger.needs.size == @wants.size and @ledger.lots.size >= @supplies.size
-  claim every i, want in @wants { @ledger.needs[i].day == @ledger.shop.day + want.night }
+  claim every i, want in @wants { @ledger.needs[i].day == @progress.shop_day + want.night }
   claim every i, want in @wants {
     @ledger.needs[i].size == max(1, measured(want.amount, @food))
   }
   claim every i, supply in @supplies { @ledger.lots[i].use_by == supply.use_by }
+  claim every i, supply in @supplies { @ledger.lots[i].since == supply.since }
   claim every i, supply in @supplies { @ledger.lots[i].size == measured(supply.amount, @food) }
   // The package that the list names is the one that the ledger bought.
   claim @package is none or @ledger.shop.package == measured(@package?.contents, @food)
@@ -54,7 +58,7 @@ pub type Account {
   // to be frozen, which reminders.stet sees to.
   claim every draw in @ledger.draws {
     if @ledger.lots[draw.lot].source is :bought(_, day) and @food.keeps is some(days) {
-      spec age = @ledger.shop.day + @wants[draw.need].night - day
+      spec age = @progress.shop_day + @wants[draw.need].night - day
       0 <= age and (age <= days or @food.aisle is :meat | :bakery)
     }
   }
@@ -71,6 +75,10 @@ pub spec fn is_in(basis: Unit, amount: Amount?, food: Food) -> Bool {
 // So can a supply that has run out.
 pub spec fn fits(basis: Unit, supply: Supply, food: Food) -> Bool {
   supply.amount?.parts == 0 or is_in(basis, supply.amount, food)
+}
+
+pub spec fn Account.keeps_to(self, progress: Progress) -> Bool {
+  @progress.shop_day == progress.shop_day and @progress.buy_day == progress.buy_day
 }
 
 pub spec fn Account.all_wants(self) -> [Want] { @wants + @unmeasured }
@@ -91,15 +99,17 @@ pub fn Account.new(
   basis: Unit,
   wanted: [Want],
   held: [Supply],
-  shop_day: Day,
+  progress: Progress,
 ) -> Account {
   proved require food.measures.basis_of(basis) == basis
   proved require every want in wanted { is_in(basis, want.amount, food) }
   proved require every supply in held { fits(basis, supply, food) }
   claim identical(result.food, food) and result.basis == basis
-  claim result.ledger.shop.day == shop_day
+  claim result.keeps_to(progress)
   claim is_permutation(result.all_wants(), wanted)
   claim is_permutation(result.supplies, held)
+
+  shop_day = progress.shop_day
 
   // Of entries with one date, that which the dinners were fitted to goes first.
   entry = wanted.first()?.entry
@@ -107,12 +117,13 @@ pub fn Account.new(
   wants = wanted.filter(want => not is_trusted(want, held, shop_day)).sorted_by(want => want.night)
   unmeasured = wanted.filter(want => is_trusted(want, held, shop_day))
 
-  stock = supplies.map(it => Stock { size: size_of(it.amount, food), use_by: it.use_by })
+  stock =
+    supplies.map(it => Stock { size: size_of(it.amount, food), use_by: it.use_by, since: it.since })
   needs = wants.map(it => Need { size: max(1, size_of(it.amount, food)), day: shop_day + it.night })
   package = package_in(basis, food)
   shop = Shop {
-    package: package_size(package, food, stock, needs, shop_day),
-    day: shop_day,
+    package: package_size(package, food, stock, needs, progress.buy_day),
+    day: progress.buy_day,
     keeps: food.keeps else night_count,
     can_freeze: food.can_freeze(),
   }
@@ -124,12 +135,13 @@ pub fn Account.new(
     supplies,
     wants,
     unmeasured,
+    progress,
     ledger: draw_down(stock, needs, shop),
   }
 }
 
 fn is_trusted(want: Want, supplies: [Supply], shop_day: Day) -> Bool {
-  want.amount is none and supplies.any(it => it.is_open and shop_day + want.night <= it.use_by)
+  want.amount is none and supplies.any(it => it.is_open and it.is_good_on(shop_day + want.night))
 }
 
 fn size_of(amount: Amount?, food: Food) -> Size {
@@ -166,7 +178,7 @@ pub fn Account.with_plenty(self, is_chosen: fn(Supply) -> Bool) -> Account {
     if supply.is_open and is_chosen(supply) { supplies[lot].amount = @amount(plenty) }
   }
 
-  Account(@food, @basis, @wants + @unmeasured, supplies, @ledger.shop.day)
+  Account(@food, @basis, @wants + @unmeasured, supplies, @progress)
 }
 
 pub fn Account.is_bought(self, draw: Draw) -> Bool { draw.lot >= @supplies.size }
@@ -185,7 +197,13 @@ pub fn Account.unit(self) -> Unit {
 
 pub fn Account.amount(self, size: Size) -> Amount { @food.measures.express(size, @unit()) }
 
-// How much the dinners take beyond what the kitchen has.
+// How much of what the dinners take is still to be bought.
 pub fn Account.shortfall(self) -> Size {
   @ledger.draws.sum(draw => if @is_bought(draw) { Int(draw.size) } else { 0 })
+}
+
+// That, and what past dinners went without.
+pub fn Account.lack(self) -> Size {
+  drawn = @ledger.draws.sum(draw => Int(draw.size))
+  @shortfall() + @ledger.needs.sum(need => Int(need.size)) - drawn
 }

@@ -85,7 +85,7 @@ fn plan_all_of(week: Week) {
   _ = (questions(accounts), swaps(inputs, accounts, Set()), lookalikes(inputs, accounts, Set()))
   _ = (
     best_trade(week, inputs, accounts),
-    reminders(servings(accounts), purchases, inputs.shop_day),
+    reminders(servings(accounts), purchases, inputs.progress),
   )
 
   // An account goes by the first line's food, so the other lines have to agree with it.

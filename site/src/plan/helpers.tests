@@ -20,7 +20,7 @@ pub fn week_of(kitchen: Str, dinners: [Str]) -> Week {
 
 pub fn accounts_of(week: Week) -> List<Account> {
   inputs = read_week(week)
-  settle(inputs.wants, inputs.supplies, inputs.shop_day)
+  settle(inputs.wants, inputs.supplies, inputs.progress)
 }
 
 pub fn list_for(week: Week) -> List<Text> {

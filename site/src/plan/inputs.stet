@@ -13,8 +13,9 @@ import ../reading/weighing {
 import ../reading/words { split }
 import ../rules/amounts { Amount }
 import ../rules/both { Both, Way }
-import ../rules/ledger { Day, no_date }
+import ../rules/ledger { Day, long_ago, no_date }
 import ../rules/measures { Package }
+import ./progress { Progress }
 import ./sharing { fitted }
 import ./week { Batch, Dinner, Night, Week, swap_key }
 
@@ -69,7 +70,8 @@ pub fn Want.replaced_by(self, other: Food) -> Want? {
 
 // One thing in the kitchen. `amount` is what can be counted on, and if `is_open`, there may be
 // more. If it has `both` a count and a weight, the amount is one of those. `opened` is the
-// day that its package was opened, if it's known to have been.
+// day that its package was opened, if it's known to have been. No dinner before `since` can have
+// it.
 pub data Supply {
   item: Item,
   food: Food,
@@ -79,7 +81,10 @@ pub data Supply {
   opened: Day?,
   use_by: Day,
   is_date_guessed: Bool,
+  since: Day = long_ago,
 }
+
+pub fn Supply.is_good_on(self, day: Day) -> Bool { @since <= day <= @use_by }
 
 // Whether it's the count or the weight that's counted on depends on the dinners.
 pub fn Supply.counted_for(take self, wants: [Want]) -> Supply {
@@ -100,7 +105,7 @@ fn way_of(want: Want, both: Both) -> Way? {
 }
 
 pub data Inputs {
-  shop_day: Day,
+  progress: Progress,
   recipes: List<Recipe>,
   kitchen: Kitchen,
   wants: List<Want>,
@@ -141,10 +146,10 @@ pub fn read_week(week: Week) -> Inputs {
     supply_from(item, as_sold(meant_by(item.mention, week), stated, week), week)
   })
 
-  shop_day = week.day_of(0)
-  taken = fitted(wants, listed, shop_day)
+  progress = Progress.before_shopping(week.day_of(0))
+  taken = fitted(wants, listed, progress)
   Inputs {
-    shop_day,
+    progress,
     recipes,
     kitchen,
     wants: taken,

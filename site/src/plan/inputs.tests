@@ -41,7 +41,7 @@ test "a blank line ends the freezer, once it has had a food" {
   expect list_for(week) == ["chicken thighs: 1 package (1½ lb)"]
   expect spoils(week).has("1 lb chicken thighs on day 2")
 
-  thawed = reminders(servings(accounts_of(week)), [], week.day_of(0))
+  thawed = reminders(servings(accounts_of(week)), [], read_week(week).progress)
     .filter(it => it.food.id == "ground beef")
   expect thawed.map(it => (it.chore, it.day)) == [(:thaw, week.day_of(4))]
 }
@@ -51,7 +51,8 @@ test "a second freezer needs no colon" {
   week = week_of("{heading}\n1 lb chicken thighs", on_friday("1 lb chicken thighs"))
   expect list_for(week).is_empty()
   expect read_week(week).supplies.map(it => it.food.name) == ["chicken thighs"]
-  expect reminders(servings(accounts_of(week)), [], week.day_of(0)).map(it => (it.chore, it.day))
+  expect reminders(servings(accounts_of(week)), [], read_week(week).progress)
+      .map(it => (it.chore, it.day))
     == [(:thaw, week.day_of(4))]
 }
 

@@ -51,7 +51,7 @@ fn saves_shopping(pair: Lookalike, inputs: Inputs) -> Bool {
   ids = [pair.wanted.id, pair.held.id]
   var wants = inputs.wants.filter(it => ids.has(it.food.id))
   var supplies = inputs.supplies.filter(it => ids.has(it.food.id))
-  apart = settle(wants, supplies, inputs.shop_day)
+  apart = settle(wants, supplies, inputs.progress)
 
   food = pair.alias_and_food().1
   for edit want in wants {
@@ -59,6 +59,6 @@ fn saves_shopping(pair: Lookalike, inputs: Inputs) -> Bool {
   }
 
   for edit supply in supplies { supply.food = food }
-  together = settle(fitted(wants, supplies, inputs.shop_day), supplies, inputs.shop_day)
+  together = settle(fitted(wants, supplies, inputs.progress), supplies, inputs.progress)
   least_packages(together) < least_packages(apart)
 }

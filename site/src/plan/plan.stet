@@ -23,13 +23,13 @@ pub type Plan {
 
 pub fn Plan.new(inputs: Inputs) -> Plan {
   // So what's claimed of those two holds of the page's plan.
-  claim identical(result.accounts, settle(inputs.wants, inputs.supplies, inputs.shop_day))
+  claim identical(result.accounts, settle(inputs.wants, inputs.supplies, inputs.progress))
   claim identical(result.purchases, shopping_list(result.accounts))
 
-  accounts = settle(inputs.wants, inputs.supplies, inputs.shop_day)
+  accounts = settle(inputs.wants, inputs.supplies, inputs.progress)
   served = servings(accounts)
   purchases = shopping_list(accounts)
-  chores = reminders(served, purchases, inputs.shop_day)
+  chores = reminders(served, purchases, inputs.progress)
   prove every account in accounts {
     is_kept_safe(account, chores) and is_fetched(account, chores)
   } by {
@@ -45,7 +45,7 @@ spec fn is_fetched(account: Account, chores: [Reminder]) -> Bool {
   opaque
 
   every lot in account.ledger.lots {
-    if lot.source is :bought(_, day) and day != account.ledger.shop.day {
+    if lot.source is :bought(_, day) and day != account.progress.buy_day {
       any it in chores { it.buys(account.food, day) }
     }
   }
@@ -58,23 +58,27 @@ spec fn is_kept_safe(account: Account, chores: [Reminder]) -> Bool {
 }
 
 // Food that's bought is either eaten within its life, or frozen on the shopping day and thawed on a
-// later one. Food from the kitchen's freezer is thawed, apart from peas and the like.
+// later one. Food from the kitchen's freezer is thawed for any dinner that's still to come, apart
+// from peas and the like.
 spec fn is_seen_to(draw: Draw, account: Account, chores: [Reminder]) -> Bool {
   opaque
 
-  (food, want, shop_day) = (account.food, account.wants[draw.need], account.ledger.shop.day)
+  (food, want, progress) = (account.food, account.wants[draw.need], account.progress)
+  (buy_day, dinner_day) = (progress.buy_day, progress.shop_day + want.night)
   if account.ledger.lots[draw.lot].source is :bought(_, day) {
-    is_fresh = shop_day + want.night - day <= (food.keeps else night_count)
-    is_frozen = any it in chores { it.freezes(want, shop_day) and is_for_all(it, draw, account) }
+    is_fresh = dinner_day - day <= (food.keeps else night_count)
+    is_frozen = any it in chores { it.freezes(want, progress) and is_for_all(it, draw, account) }
     is_thawed = any it in chores {
-      it.thaws(want, food, shop_day, shop_day + 1) and is_for_all(it, draw, account)
+      it.thaws(want, food, progress, buy_day + 1) and is_for_all(it, draw, account)
     }
 
-    return is_fresh or (day == shop_day and is_frozen and is_thawed)
+    return is_fresh or (day == buy_day and is_frozen and is_thawed)
   }
 
   must_thaw = account.supplies[draw.lot].item.is_frozen and food.aisle is not (:frozen | :produce)
-  not must_thaw or any it in chores { it.thaws(want, food, shop_day, shop_day) }
+  not must_thaw
+    or dinner_day < buy_day
+    or any it in chores { it.thaws(want, food, progress, buy_day) }
 }
 
 // The reminder's amount covers all that's bought for that ingredient. A pinch has no amount.

@@ -4,6 +4,7 @@ import ../rules/amounts { whole }
 import ../rules/measures { Measures }
 import ./helpers { week_of }
 import ./inputs { read_week }
+import ./progress { Progress }
 import ./week { Night, Week }
 
 // The figures are written out here, and not taken from foods.txt. `package` is in the unit. It's 0
@@ -132,4 +133,15 @@ test "a cook who follows the list and the reminders has every dinner in date" (
 test "so does one with a single large dinner, whichever night it's on" {
   (sample, count, night) = (Sample.all[each(0..11)], each(1, 3, 9, 15), each(0..7))
   cook(sample, [], [(count, night)])
+}
+
+test "a later day takes the shopping day's place, and the dinners keep their dates" {
+  week = week_of("", ["1 cup rice", "", "1 lb ground beef", "", "1 lb ground beef\n1 avocado"])
+  inputs = read_week(week)
+  plan =
+    Plan(Inputs { ..inputs, progress: Progress { ..inputs.progress, buy_day: week.day_of(2) } })
+  expect plan.purchases.map(it => (it.food.name, it.count, it.day))
+    == [("avocados", 1, week.day_of(2)), ("ground beef", 2, week.day_of(2))]
+  expect plan.reminders.map(it => (it.chore, it.day, it.night))
+    == [(:freeze, week.day_of(2), 5), (:thaw, week.day_of(4), 5)]
 }

@@ -22,8 +22,7 @@ pub fn questions(accounts: [Account]) -> List<Question> {
 }
 
 fn question_about(lot: Size, account: Account) -> Question? {
-  shortfall = account.shortfall()
-  if shortfall == 0 { return none }
+  if account.shortfall() == 0 { return none }
 
   sure = account.ledger.lots[lot].size
   plenty = account.with_plenty(supply => supply.item.key == account.supplies[lot].item.key)
@@ -31,7 +30,7 @@ fn question_about(lot: Size, account: Account) -> Question? {
 
   Question {
     supply: account.supplies[lot],
-    enough: tidy(account.amount(sure + shortfall - plenty.shortfall()), rounding: :up),
+    enough: tidy(account.amount(sure + account.lack() - plenty.lack()), rounding: :up),
     nights: plenty.nights_of(plenty.ledger.draws.filter(draw => draw.lot == lot)),
   }
 }

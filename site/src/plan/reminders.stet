@@ -3,6 +3,7 @@ import ../foods/food { Food }
 import ../rules/amounts { Amount, Unit, whole }
 import ../rules/ledger { Day }
 import ./inputs { Want }
+import ./progress { Progress }
 import ./servings { Serving, Share, bought_parts }
 import ./shopping { Purchase }
 import ./week { Night, night_count }
@@ -17,60 +18,68 @@ pub data Reminder { day: Day, chore: Chore, food: Food, amount: Amount?, night: 
 // A fridge thaws about this much in a day.
 const thawed_in_a_day = Amount { parts: 4 * whole, unit: :pound }
 
-pub fn reminders(servings: [Serving], purchases: [Purchase], shop_day: Day) -> List<Reminder> {
-  claim every serving in servings { has_chores(serving, shop_day, result) }
-  claim every purchase in purchases { has_trip(purchase, shop_day, result) }
-  claim every reminder in result { reminder.has_time(shop_day) and reminder.suits_its_food() }
+pub fn reminders(servings: [Serving], purchases: [Purchase], progress: Progress) -> List<Reminder> {
+  claim every serving in servings { has_chores(serving, progress, result) }
+  claim every purchase in purchases { has_trip(purchase, progress, result) }
+  claim every reminder in result { reminder.has_time(progress) and reminder.suits_its_food() }
 
   var found = List<Reminder>()
   for at, serving in servings {
-    invariant every done in servings[..at] { has_chores(done, shop_day, found) }
-    invariant every reminder in found { reminder.has_time(shop_day) and reminder.suits_its_food() }
+    invariant every done in servings[..at] { has_chores(done, progress, found) }
+    invariant every reminder in found { reminder.has_time(progress) and reminder.suits_its_food() }
 
-    found.append(freezer_chores(serving, shop_day))
+    found.append(freezer_chores(serving, progress))
   }
 
-  found.append(trips_for(purchases, shop_day))
+  found.append(trips_for(purchases, progress))
   found.sorted_by(it => (it.day, Int(it.chore)))
 }
 
 // Meat or bread that wouldn't last is frozen, and whatever is frozen is thawed, apart from peas and
-// the like.
-pub spec fn has_chores(serving: Serving, shop_day: Day, reminders: [Reminder]) -> Bool {
+// the like. There's nothing to do for a dinner that's past.
+pub spec fn has_chores(serving: Serving, progress: Progress, reminders: [Reminder]) -> Bool {
   opaque
 
   (food, want) = (serving.food, serving.want)
-  is_too_early = food.aisle is :meat | :bakery and food.keeps is some(days) and want.night > days
+  wait = progress.shop_day + want.night - progress.buy_day
+  if wait < 0 { return true }
+  is_too_early = food.aisle is :meat | :bakery and food.keeps is some(days) and wait > days
   must_freeze = is_too_early and any share in serving.shares { share.origin is :shop(_) }
   must_thaw = food.aisle is not (:frozen | :produce)
     and any share in serving.shares { share.origin is :kitchen(supply) and supply.item.is_frozen }
 
   bought = bought_parts(serving.shares)
-  is_frozen = any it in reminders { it.freezes(want, shop_day) and it.has_at_least(bought, want) }
+  is_frozen = any it in reminders { it.freezes(want, progress) and it.has_at_least(bought, want) }
   is_thawed_later = any it in reminders {
-    it.thaws(want, food, shop_day, shop_day + 1) and it.has_at_least(bought, want)
+    it.thaws(want, food, progress, progress.buy_day + 1) and it.has_at_least(bought, want)
   }
 
-  is_thawed = any it in reminders { it.thaws(want, food, shop_day, shop_day) }
+  is_thawed = any it in reminders { it.thaws(want, food, progress, progress.buy_day) }
   (not must_freeze or (is_frozen and is_thawed_later)) and (not must_thaw or is_thawed)
 }
 
-pub spec fn has_trip(purchase: Purchase, shop_day: Day, reminders: [Reminder]) -> Bool {
-  purchase.day <= shop_day or any it in reminders { it.buys(purchase.food, purchase.day) }
+pub spec fn has_trip(purchase: Purchase, progress: Progress, reminders: [Reminder]) -> Bool {
+  purchase.day <= progress.buy_day or any it in reminders { it.buys(purchase.food, purchase.day) }
 }
 
 spec fn Reminder.is_for(self, want: Want) -> Bool {
   @food.id == want.food.id and @night == want.night
 }
 
-pub spec fn Reminder.freezes(self, want: Want, shop_day: Day) -> Bool {
-  @is_for(want) and @chore == :freeze and @day == shop_day
+pub spec fn Reminder.freezes(self, want: Want, progress: Progress) -> Bool {
+  @is_for(want) and @chore == :freeze and @day == progress.buy_day
 }
 
 // That's in the fridge, from `earliest` on but before the dinner's day, or out of it on the day. A
 // small package thaws in one day, and then keeps no longer than fresh food does.
-pub spec fn Reminder.thaws(self, want: Want, food: Food, shop_day: Day, earliest: Int) -> Bool {
-  dinner_day = shop_day + want.night
+pub spec fn Reminder.thaws(
+  self,
+  want: Want,
+  food: Food,
+  progress: Progress,
+  earliest: Int,
+) -> Bool {
+  dinner_day = progress.shop_day + want.night
   is_in_date = dinner_day - @day <= 1 + (food.keeps else night_count)
   is_slow = @chore == :thaw and earliest <= @day < dinner_day and is_in_date
   @is_for(want) and (is_slow or (@chore is :thaw_quickly | :take_out and @day == dinner_day))
@@ -82,12 +91,12 @@ pub spec fn Reminder.buys(self, food: Food, day: Day) -> Bool {
 
 // The fridge gets a day for each 4 lb. That's written out here, so that it checks
 // `thawed_in_a_day`.
-spec fn Reminder.has_time(self, shop_day: Day) -> Bool {
+spec fn Reminder.has_time(self, progress: Progress) -> Bool {
   opaque
 
   amount = @amount else return true
   if @chore != :thaw or @food.measures.basis_of(amount.unit) != :gram { return true }
-  days = shop_day + @night - @day
+  days = progress.shop_day + @night - @day
   @food.measures.size_of(amount.parts, amount.unit) <= days * 4 * whole * Unit.pound.size()
 }
 
@@ -100,14 +109,14 @@ spec fn Reminder.has_at_least(self, parts: Int, want: Want) -> Bool {
   @amount?.unit == want.amount?.unit and (@amount?.parts else 0) >= parts
 }
 
-fn trips_for(purchases: [Purchase], shop_day: Day) -> List<Reminder> {
-  claim every purchase in purchases { has_trip(purchase, shop_day, result) }
+fn trips_for(purchases: [Purchase], progress: Progress) -> List<Reminder> {
+  claim every purchase in purchases { has_trip(purchase, progress, result) }
   claim every reminder in result { reminder.chore == :buy }
 
   var found = List<Reminder>()
   for purchase in purchases {
     (day, food) = (purchase.day, purchase.food)
-    if day <= shop_day { continue }
+    if day <= progress.buy_day { continue }
     found.push(Reminder {
       day,
       chore: :buy,
@@ -120,13 +129,16 @@ fn trips_for(purchases: [Purchase], shop_day: Day) -> List<Reminder> {
   found
 }
 
-fn freezer_chores(serving: Serving, shop_day: Day) -> List<Reminder> {
-  claim has_chores(serving, shop_day, result)
-  claim every reminder in result { reminder.has_time(shop_day) and reminder.suits_its_food() }
+fn freezer_chores(serving: Serving, progress: Progress) -> List<Reminder> {
+  claim has_chores(serving, progress, result)
+  claim every reminder in result { reminder.has_time(progress) and reminder.suits_its_food() }
 
   (food, night) = (serving.want.food, serving.want.night)
-  dinner_day = shop_day + night
-  is_too_early = serving.food.can_freeze() and serving.food.keeps is some(days) and night > days
+  (buy_day, dinner_day) = (progress.buy_day, progress.shop_day + night)
+  if progress.is_past(night) { return [] }
+
+  is_too_early =
+    serving.food.can_freeze() and serving.food.keeps is some(days) and dinner_day > buy_day + days
   to_freeze = serving.shares.filter(share => is_too_early and share.origin is :shop(_))
   frozen =
     serving.shares.filter(share => share.origin is :kitchen(supply) and supply.item.is_frozen)
@@ -135,7 +147,7 @@ fn freezer_chores(serving: Serving, shop_day: Day) -> List<Reminder> {
   var found = List<Reminder>()
   if not to_freeze.is_empty() {
     found.push(Reminder {
-      day: shop_day,
+      day: buy_day,
       chore: :freeze,
       food,
       amount: total(to_freeze, serving.want),
@@ -148,7 +160,7 @@ fn freezer_chores(serving: Serving, shop_day: Day) -> List<Reminder> {
     start = dinner_day - days_to_thaw(amount, serving.want)
 
     // What came out on the day that it went in would never have frozen.
-    has_time = if to_freeze.is_empty() { start >= shop_day } else { start > shop_day }
+    has_time = if to_freeze.is_empty() { start >= buy_day } else { start > buy_day }
 
     // There's no telling one large joint from small packages, which would thaw in a day.
     would_keep = dinner_day - start <= 1 + (serving.food.keeps else night_count)

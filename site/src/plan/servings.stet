@@ -100,8 +100,8 @@ fn servings_from(account: Account) -> List<Serving> {
   }
 
   for want in account.unmeasured {
-    day = account.ledger.shop.day + want.night
-    supply = account.supplies.first_where(it => it.is_open and day <= it.use_by)
+    day = account.progress.shop_day + want.night
+    supply = account.supplies.first_where(it => it.is_open and it.is_good_on(day))
       else panic("an unmeasured want has no supply")
     shares: List<Share> = [Share { origin: :kitchen(supply), amount: none }]
     found.push(Serving { food: account.food, want, shares })

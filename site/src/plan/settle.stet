@@ -2,13 +2,13 @@
 // that no known factor connects go in separate accounts, so they're never added or compared.
 import ../foods/food { Food }
 import ../rules/amounts { Amount, Unit }
-import ../rules/ledger { Day }
 import ./account { Account, fits, is_in }
 import ./inputs { Supply, Want }
+import ./progress { Progress }
 
 part proofs/settle
 
-pub fn settle(wants: [Want], supplies: [Supply], shop_day: Day) -> List<Account> {
+pub fn settle(wants: [Want], supplies: [Supply], progress: Progress) -> List<Account> {
   // No ingredient is lost, repeated or made up. Only water from the tap is left out.
   claim every want: Want {
     if want.food.aisle != :tap { times_wanted(result, want) == wants.count_of(want) }
@@ -20,7 +20,7 @@ pub fn settle(wants: [Want], supplies: [Supply], shop_day: Day) -> List<Account>
     if entry.food.aisle != :tap { times_held(result, entry) == times_listed(supplies, entry) }
   }
 
-  claim every account in result { is_drawn_up_from(account, wants, supplies, shop_day) }
+  claim every account in result { is_drawn_up_from(account, wants, supplies, progress) }
 
   // A food has one account in each measure, so its supplies are with the dinners that they suit.
   claim every later in 0..result.size {
@@ -42,7 +42,7 @@ pub fn settle(wants: [Want], supplies: [Supply], shop_day: Day) -> List<Account>
     }
 
     invariant every account in accounts { settled.has(account.food.id) }
-    invariant every account in accounts { is_drawn_up_from(account, wants, supplies, shop_day) }
+    invariant every account in accounts { is_drawn_up_from(account, wants, supplies, progress) }
     invariant every later in 0..accounts.size {
       every earlier in 0..later { are_apart(accounts[earlier], accounts[later]) }
     }
@@ -51,9 +51,9 @@ pub fn settle(wants: [Want], supplies: [Supply], shop_day: Day) -> List<Account>
     settled.add(food.id)
     wanted = wants.filter(it => it.food.id == food.id)
     held = supplies_of(food, supplies, wanted)
-    added = settle_food(food, wanted, held, shop_day)
-    prove every account in added { is_drawn_up_from(account, wants, supplies, shop_day) } by {
-      belongs_to_the_week(account, food, wants, supplies, held, shop_day)
+    added = settle_food(food, wanted, held, progress)
+    prove every account in added { is_drawn_up_from(account, wants, supplies, progress) } by {
+      belongs_to_the_week(account, food, wants, supplies, held, progress)
     }
 
     accounts.append(added)
@@ -87,12 +87,12 @@ spec fn is_drawn_up_from(
   account: Account,
   wants: [Want],
   supplies: [Supply],
-  shop_day: Day,
+  progress: Progress,
 ) -> Bool {
   opaque
 
   food = account.food
-  account.ledger.shop.day == shop_day
+  account.keeps_to(progress)
     and is_listed(food, wants, supplies)
     and (every want in account.all_wants() { want.food.id == food.id })
     and every held in account.supplies {
@@ -147,10 +147,10 @@ fn supplies_of(food: Food, supplies: [Supply], wanted: [Want]) -> List<Supply> {
   counted
 }
 
-fn settle_food(food: Food, wants: [Want], supplies: [Supply], shop_day: Day) -> List<Account> {
+fn settle_food(food: Food, wants: [Want], supplies: [Supply], progress: Progress) -> List<Account> {
   claim every want: Want { times_wanted(result, want) == wants.count_of(want) }
   claim every entry: Supply { times_held(result, entry) == times_listed(supplies, entry) }
-  claim every account in result { is_made_of(account, food, wants, supplies, shop_day) }
+  claim every account in result { is_made_of(account, food, wants, supplies, progress) }
   claim every later in 0..result.size {
     every earlier in 0..later { result[earlier].basis != result[later].basis }
   }
@@ -168,7 +168,7 @@ fn settle_food(food: Food, wants: [Want], supplies: [Supply], shop_day: Day) -> 
       times_held(accounts, entry) == times_at(bases[..at], supplies, entry, food, bases)
     }
 
-    accounts.push(account_in(basis, bases, food, wants, supplies, shop_day))
+    accounts.push(account_in(basis, bases, food, wants, supplies, progress))
     prove every entry: Supply {
       times_held(accounts, entry) == times_at(bases[..at + 1], supplies, entry, food, bases)
     } by {
@@ -185,10 +185,10 @@ fn account_in(
   food: Food,
   wants: [Want],
   supplies: [Supply],
-  shop_day: Day,
+  progress: Progress,
 ) -> Account {
   proved require bases.has(basis) and are_bases_for(bases, food, wants)
-  claim result.basis == basis and is_made_of(result, food, wants, supplies, shop_day)
+  claim result.basis == basis and is_made_of(result, food, wants, supplies, progress)
   claim every want: Want {
     result.wants.count_of(want) + result.unmeasured.count_of(want)
       == if home(want.amount, food, bases) == basis { wants.count_of(want) } else { 0 }
@@ -216,7 +216,7 @@ fn account_in(
     held.push(seen)
   }
 
-  Account(food, basis, wanted, held, shop_day)
+  Account(food, basis, wanted, held, progress)
 }
 
 // The dinners decide which accounts there are. The first takes whatever fits in no other.

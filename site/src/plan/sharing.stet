@@ -3,13 +3,14 @@
 import ../reading/weighing { falls_short, weights_in }
 import ../rules/amounts { Amount }
 import ../rules/both { Sizes, shares_of }
-import ../rules/ledger { Day, Portion }
+import ../rules/ledger { Portion }
 import ../rules/measures { Measures }
 import ./inputs { Supply, Want }
+import ./progress { Progress }
 import ./settle { settle }
 
 // Any earlier fit is undone, since an offer may have changed the dinners or their nights.
-pub fn fitted(wants: [Want], supplies: [Supply], shop_day: Day) -> List<Want> {
+pub fn fitted(wants: [Want], supplies: [Supply], progress: Progress) -> List<Want> {
   claim result.size == wants.size
   claim every i, want in wants { is_same_line(want, result[i]) }
 
@@ -20,7 +21,7 @@ pub fn fitted(wants: [Want], supplies: [Supply], shop_day: Day) -> List<Want> {
 
     places = List.filled_by(found.size, at => at).filter(at => found[at].food.id == id)
     held = supplies.filter(it => it.food.id == id)
-    (entry, amounts) = fit(places.map(at => found[at]), held, shop_day) else continue
+    (entry, amounts) = fit(places.map(at => found[at]), held, progress) else continue
     for i, at in places { give_share(edit found[at], amounts[i], entry) }
   }
 
@@ -32,8 +33,8 @@ spec fn is_same_line(one: Want, other: Want) -> Bool {
 }
 
 // The key of the oldest entry that has enough for all of one food's wants, and what each takes.
-fn fit(wants: [Want], supplies: [Supply], shop_day: Day) -> (Text, List<Amount>)? {
-  days = wants.map(want => shop_day + want.night)
+fn fit(wants: [Want], supplies: [Supply], progress: Progress) -> (Text, List<Amount>)? {
+  days = wants.map(want => progress.shop_day + want.night)
   (first_day, last_day) = (try days.min(), try days.max())
   for supply in supplies.filter(it => it.use_by >= last_day).sorted_by(it => it.use_by) {
     amounts = shares_in(supply, wants) else continue
@@ -41,9 +42,7 @@ fn fit(wants: [Want], supplies: [Supply], shop_day: Day) -> (Text, List<Amount>)
     // Older food goes first, and its pieces may be any size. So then it's only to spare a purchase.
     older = supplies.filter(it => first_day <= it.use_by < supply.use_by)
     has_older = older.any(it => (it.amount?.parts else 0) > 0)
-    if has_older and settle(wants, supplies, shop_day).all(it => it.shortfall() == 0) {
-      return none
-    }
+    if has_older and settle(wants, supplies, progress).all(it => it.lack() == 0) { return none }
 
     return (supply.item.key, amounts)
   }

@@ -66,6 +66,6 @@ fn saves_shopping(swap: Swap, inputs: Inputs) -> Bool {
 
 fn least_to_buy(food: Food, wants: [Want], inputs: Inputs) -> Int {
   supplies = inputs.supplies.filter(supply => supply.food.id == food.id)
-  wanted = fitted(wants.filter(want => want.food.id == food.id), supplies, inputs.shop_day)
-  least_packages(settle(wanted, supplies, inputs.shop_day))
+  wanted = fitted(wants.filter(want => want.food.id == food.id), supplies, inputs.progress)
+  least_packages(settle(wanted, supplies, inputs.progress))
 }

@@ -1,8 +1,8 @@
 // Looks for two dinners that could trade nights, so that food is eaten before its date.
 import ../foods/food { Food }
-import ../rules/ledger { Day }
 import ./account { Account }
 import ./inputs { Inputs, Want }
+import ./progress { Progress }
 import ./settle { settle }
 import ./sharing { fitted }
 import ./shopping { package_count }
@@ -26,7 +26,7 @@ pub fn best_trade(week: Week, inputs: Inputs, accounts: [Account]) -> Trade? {
       if not are_planned or week.declined.has(key) { continue }
 
       var trade = Trade { key, first, second, spared: [], saving: 0 }
-      for group in dated { trade.add_effect_on(group, inputs.shop_day) }
+      for group in dated { trade.add_effect_on(group, inputs.progress) }
       if trade.saving > 0 { trades.push(trade) }
     }
   }
@@ -40,12 +40,12 @@ fn depends_on_nights(account: Account, week: Week) -> Bool {
 }
 
 // The accounts are all those of one food.
-fn Trade.add_effect_on(edit self, accounts: [Account], shop_day: Day) {
+fn Trade.add_effect_on(edit self, accounts: [Account], progress: Progress) {
   wants = accounts.flat_map(it => it.wants + it.unmeasured)
   if not wants.any(want => want.night == @first or want.night == @second) { return }
 
   supplies = accounts.flat_map(it => it.supplies)
-  after = settle(fitted(wants.map(want => @moved(want)), supplies, shop_day), supplies, shop_day)
+  after = settle(fitted(wants.map(want => @moved(want)), supplies, progress), supplies, progress)
   saving = package_count(accounts) - package_count(after)
   @saving += saving
   if saving > 0 { @spared.push(accounts[0].food) }

@@ -7,27 +7,29 @@ pub type Day = Int
 // The use-by day of food that doesn't spoil, which is later than any date.
 pub const no_date: Day = 3_000_000
 
+// Food that was in the kitchen before the week has been there since this day.
+pub const long_ago: Day = -no_date
+
 pub type Portion = Size where it > 0
 
-// Some food that's in the kitchen.
-pub data Stock { size: Size, use_by: Day }
+// Some food that's in the kitchen. No dinner before `since` can have it.
+pub data Stock { size: Size, use_by: Day, since: Day = long_ago }
 
 // What one line of a recipe takes.
 pub data Need { size: Portion, day: Day }
 
-// What can be bought. A package keeps for `keeps` days, or for good if it goes in the freezer.
+// What can be bought, from `day` on. A package keeps for `keeps` days, or for good if it goes in
+// the freezer.
 pub data Shop { package: Portion, day: Day, keeps: Size, can_freeze: Bool }
 
 pub type Source = kitchen | bought(packages: Portion, day: Day)
 
-pub data Lot { size: Size, use_by: Day, source: Source }
+pub data Lot { size: Size, since: Day, use_by: Day, source: Source }
 
 // So much of one lot is promised to one need. Both are given by their places in the ledger.
 pub data Draw { need: Size, lot: Size, size: Portion }
 
-pub fn Lot.is_good_on(self, day: Day) -> Bool {
-  day <= @use_by and (not (@source is :bought(_, bought_on) and day < bought_on))
-}
+pub fn Lot.is_good_on(self, day: Day) -> Bool { @since <= day <= @use_by }
 
 pub type Ledger {
   pub readonly shop: Shop,
@@ -40,12 +42,15 @@ pub type Ledger {
   claim every draw in @draws { draw.need < @needs.size and draw.lot < @lots.size }
   // No food is promised beyond the amount on hand. What's promised and what's left make up the lot.
   claim every i, lot in @lots { drawn_from(@draws, i) + @left[i] == lot.size }
-  // Every need is met exactly, so the purchases cover the whole shortfall.
-  claim every i, need in @needs { drawn_for(@draws, i) == need.size }
-  // No food is used after its use-by day, or before it's bought.
+  // Every need is met exactly, so the purchases cover the whole shortfall. It's too late to buy for
+  // a day that has passed, which gets what there was.
+  claim every i, need in @needs { drawn_for(@draws, i) <= need.size }
+  claim every i, need in @needs { need.day < @shop.day or drawn_for(@draws, i) == need.size }
+  // No food is used after its use-by day, or before it's there.
   claim every draw in @draws { @needs[draw.need].day <= @lots[draw.lot].use_by }
-  claim every draw in @draws {
-    if @lots[draw.lot].source is :bought(_, day) { day <= @needs[draw.need].day }
+  claim every draw in @draws { @lots[draw.lot].since <= @needs[draw.need].day }
+  claim every lot in @lots {
+    if lot.source is :bought(_, day) { lot.since == day }
   }
   // A lot is touched only once those before it that are still good have been used up.
   claim every draw in @draws {
@@ -88,7 +93,7 @@ pub fn draw_down(stock: [Stock], needs: [Need], shop: Shop) -> Ledger {
     every earlier in 0..later { stock[earlier].use_by <= stock[later].use_by }
   }
 
-  require every need in needs { shop.day <= need.day <= no_date }
+  require every need in needs { need.day <= no_date }
   claim result.shop == shop and result.needs == needs
 
   // The lots are the kitchen's stock as it was given, and after those only purchases.
@@ -102,7 +107,7 @@ pub fn draw_down(stock: [Stock], needs: [Need], shop: Shop) -> Ledger {
   claim every draw in result.draws {
     every i, older in stock {
       spec is_older = draw.lot >= stock.size or older.use_by < stock[draw.lot].use_by
-      if is_older and needs[draw.need].day <= older.use_by { result.left[i] == 0 }
+      if is_older and older.since <= needs[draw.need].day <= older.use_by { result.left[i] == 0 }
     }
   }
 
@@ -114,11 +119,11 @@ pub fn draw_down(stock: [Stock], needs: [Need], shop: Shop) -> Ledger {
 }
 
 fn from_kitchen(stock: Stock) -> Lot {
-  Lot { size: stock.size, use_by: stock.use_by, source: :kitchen }
+  Lot { size: stock.size, since: stock.since, use_by: stock.use_by, source: :kitchen }
 }
 
 fn Ledger.meet(edit self, need: Need) {
-  require @shop.day <= need.day <= no_date
+  require need.day <= no_date
   claim @shop == old @shop and @needs == old @needs + [need]
   claim @lots.size >= old @lots.size
   claim every i, lot in @lots {
@@ -132,7 +137,7 @@ fn Ledger.meet(edit self, need: Need) {
     invariant @left.size == @lots.size
     invariant every draw in @draws { draw.need <= index and draw.lot < @lots.size }
     invariant every j, other in @lots { drawn_from(@draws, j) + @left[j] == other.size }
-    invariant every j in 0..index { drawn_for(@draws, j) == @needs[j].size }
+    invariant every j in 0..index { drawn_for(@draws, j) == drawn_for(old @draws, j) }
     invariant drawn_for(@draws, index) + short == need.size
     invariant every draw in @draws { @lots[draw.lot].is_good_on(@needs[draw.need].day) }
     invariant every j in 0..@lots.size { @left[j] <= (old @left)[j] }
@@ -150,7 +155,7 @@ fn Ledger.meet(edit self, need: Need) {
     short -= size
   }
 
-  if short == 0 { return }
+  if short == 0 or need.day < @shop.day { return }
   lot = @shop.sell(short, need.day)
   @draws.push(Draw { need: index, lot: @lots.size, size: short })
   @left.push(lot.size - short)
@@ -162,5 +167,5 @@ fn Shop.sell(self, short: Portion, needed_on: Day) -> Lot {
   packages = short.ceil_div(@package)
   day = if @can_freeze or needed_on <= @day + @keeps { @day } else { needed_on }
   use_by = if @can_freeze { no_date } else { day + @keeps }
-  Lot { size: packages * @package, use_by, source: :bought(packages, day) }
+  Lot { size: packages * @package, since: day, use_by, source: :bought(packages, day) }
 }

@@ -51,3 +51,12 @@ test "no other way of sharing out the food would buy less" (
   bought = ledger.lots[stock.size..].sum(lot => Int(lot.size))
   expect bought == gap.ceil_div(10) * 10
 }
+
+test "nothing is bought for a day that has passed, and it can't have what came later" {
+  stock = [Stock { size: 9, use_by: 5, since: 2 }, Stock { size: 3, use_by: no_date }]
+  needs = [Need { size: 4, day: 1 }, Need { size: 10, day: 2 }]
+  ledger = draw_down(stock, needs, Shop { ..shop, day: 2 })
+  expect ledger.draws.map(draw => (draw.need, draw.lot, draw.size))
+    == [(0, 1, 3), (1, 0, 9), (1, 2, 1)]
+  expect purchases(ledger) == [:bought(1, 2)]
+}

@@ -89,7 +89,7 @@ view Level(holding: Holding, night: Night) {
   taken = holding.taken[night]
   before = if night == 0 { 100 } else { holding.percent_left[night - 1] }
   after = holding.percent_left[night]
-  is_spoiled = holding.is_spoiled_on(day, state.inputs.shop_day)
+  is_spoiled = holding.is_spoiled_on(day, state.inputs.progress.shop_day)
   tone: Literal = if is_spoiled {
     "buy spoiled"
   } else if holding.origin is :shop(_) {

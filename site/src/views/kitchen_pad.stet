@@ -72,7 +72,7 @@ view SupplyNote(supply: Supply) {
   amount = supply.amount.map(it => "{describe(it)}{if supply.is_open { "+" } else { "" }}")
 
   <Note food={supply.food} amount={amount} subject={:wording(supply.item.mention)}>
-    if supply.use_by < state.inputs.shop_day {
+    if supply.use_by < state.inputs.progress.buy_day {
       <span class="tag buy">"past {day_name(supply.use_by)}"</span>
     } else if use_by(supply) is some(date) {
       <span class="tag part">{date}</span>

@@ -59,7 +59,7 @@ view LeftOut() {
 
 fn sections() -> Map<Text, List<Purchase>> {
   state.purchases.group_by(purchase => {
-    if purchase.day == state.inputs.shop_day { return "{purchase.food.aisle.label}" }
+    if purchase.day == state.inputs.progress.buy_day { return "{purchase.food.aisle.label}" }
     "Buy fresh on {day_name(purchase.day)}"
   })
 }

@@ -36,7 +36,7 @@ fn how_much(holding: Holding) -> Text {
 }
 
 fn remarks(holding: Holding) -> List<Text> {
-  if holding.fresh_until < state.inputs.shop_day {
+  if holding.fresh_until < state.inputs.progress.shop_day {
     return ["It's past its date before the week begins."]
   }
 

@@ -51,12 +51,12 @@ spec fn is_made_of(
   food: Food,
   wants: [Want],
   supplies: [Supply],
-  shop_day: Day,
+  progress: Progress,
 ) -> Bool {
   opaque
 
   identical(account.food, food)
-    and account.ledger.shop.day == shop_day
+    and account.keeps_to(progress)
     and (every want in account.all_wants() { wants.count_of(want) > 0 })
     and every held in account.supplies {
       any given in supplies { is_kept(held, given, food, wants) }
@@ -75,14 +75,14 @@ proof fn belongs_to_the_week(
   wants: [Want],
   supplies: [Supply],
   counted: [Supply],
-  shop_day: Day,
+  progress: Progress,
 ) {
   spec wanted = wants.filter(it => it.food.id == food.id)
 
-  require is_listed(food, wants, supplies) and is_made_of(account, food, wanted, counted, shop_day)
+  require is_listed(food, wants, supplies) and is_made_of(account, food, wanted, counted, progress)
   require every supply in counted {
     any given in supplies { given.food.id == food.id and is_counted_as(supply, given) }
   }
 
-  claim is_drawn_up_from(account, wants, supplies, shop_day)
+  claim is_drawn_up_from(account, wants, supplies, progress)
 }
