@@ -29,7 +29,8 @@ pub type Account {
   // Only a pinch stays out of the ledger, and only if there's some of the food in date that night.
   claim every want in @unmeasured {
     want.amount is none and any supply in @supplies {
-      supply.is_open and supply.since <= @progress.shop_day + want.night <= supply.use_by
+      (supply.is_open or supply.has_pinch)
+        and supply.since <= @progress.shop_day + want.night <= supply.use_by
     }
   }
   // The ledger is given each dinner's own night and amount, and each supply's own date and amount.
@@ -40,7 +41,9 @@ pub type Account {
   }
   claim every i, supply in @supplies { @ledger.lots[i].use_by == supply.use_by }
   claim every i, supply in @supplies { @ledger.lots[i].since == supply.since }
-  claim every i, supply in @supplies { @ledger.lots[i].size == measured(supply.amount, @food) }
+  claim every i, supply in @supplies {
+    @ledger.lots[i].size == supply.part_of(size_of(supply.amount, @food))
+  }
   // The package that the list names is the one that the ledger bought.
   claim @package is none or @ledger.shop.package == measured(@package?.contents, @food)
   claim every i, lot in @ledger.lots { (lot.source == :kitchen) == (i < @supplies.size) }
@@ -117,8 +120,12 @@ pub fn Account.new(
   wants = wanted.filter(want => not is_trusted(want, held, shop_day)).sorted_by(want => want.night)
   unmeasured = wanted.filter(want => is_trusted(want, held, shop_day))
 
-  stock =
-    supplies.map(it => Stock { size: size_of(it.amount, food), use_by: it.use_by, since: it.since })
+  stock = supplies.map(it => Stock {
+    size: it.part_of(size_of(it.amount, food)),
+    use_by: it.use_by,
+    since: it.since,
+  })
+
   needs = wants.map(it => Need { size: max(1, size_of(it.amount, food)), day: shop_day + it.night })
   package = package_in(basis, food)
   shop = Shop {
@@ -141,7 +148,7 @@ pub fn Account.new(
 }
 
 fn is_trusted(want: Want, supplies: [Supply], shop_day: Day) -> Bool {
-  want.amount is none and supplies.any(it => it.is_open and it.is_good_on(shop_day + want.night))
+  want.amount is none and supplies.any(it => it.covers_pinch_on(shop_day + want.night))
 }
 
 fn size_of(amount: Amount?, food: Food) -> Size {
@@ -174,12 +181,16 @@ fn package_size(package: Package?, food: Food, stock: [Stock], needs: [Need], da
 pub fn Account.with_plenty(self, is_chosen: fn(Supply) -> Bool) -> Account {
   var supplies = copy @supplies
   for lot, supply in @supplies {
+    if not (supply.is_open and is_chosen(supply)) { continue }
     plenty = @ledger.lots[lot].size + @ledger.needs.sum(need => Int(need.size))
-    if supply.is_open and is_chosen(supply) { supplies[lot].amount = @amount(plenty) }
+    (supplies[lot].amount, supplies[lot].part) = (@amount(plenty), none)
   }
 
   Account(@food, @basis, @wants + @unmeasured, supplies, @progress)
 }
+
+// All that an entry was sure to have, before any of it was frozen or thawed.
+pub fn Account.entry_size(self, supply: Supply) -> Size { size_of(supply.amount, @food) }
 
 pub fn Account.is_bought(self, draw: Draw) -> Bool { draw.lot >= @supplies.size }
 

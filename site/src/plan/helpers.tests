@@ -1,9 +1,12 @@
 import time { Date }
 import ../reading/dates { Calendar }
-import ../rules/wording { describe }
+import ../rules/wording { describe, tidy }
 import ./account { Account }
+import ./buying { finish_shopping }
+import ./following { read_week_on }
 import ./holdings { holdings, spoiling }
 import ./inputs { read_week }
+import ./plan { Plan }
 import ./settle { settle }
 import ./shopping { shopping_list }
 import ./week { Week }
@@ -59,3 +62,35 @@ pub const five_day_foods: List<Str> = [
   "canned corn", "kidney beans", "marinara", "pesto", "pinto beans", "salsa", "tomato paste",
   "tomato sauce", "tuna", "vegetable broth", "white beans",
 ]
+
+// From here on, `day` is counted from Sunday too.
+pub fn plan_on(week: Week, day: Int) -> Plan { Plan(read_week_on(week, week.day_of(0) + day)) }
+
+pub fn rows_on(week: Week, day: Int) -> List<Text> {
+  plan_on(week, day).purchases
+    .map(it => "{it.food.name}: {it.describe()} on day {it.day - week.day_of(0)}")
+}
+
+pub fn chores_on(week: Week, day: Int) -> List<Text> {
+  plan_on(week, day).reminders.map(it => {
+    amount = it.amount.map(amount => describe(tidy(amount))) else "the"
+    "{it.chore.name} {amount} {it.food.name} on day {it.day - week.day_of(0)}"
+  })
+}
+
+pub fn spoils_on(week: Week, day: Int) -> List<Text> {
+  spoiling(holdings(plan_on(week, day).accounts), week.last_day()).map(it => {
+    "{describe(tidy(it.left))} {it.food.name} on day {it.fresh_until - week.day_of(0)}"
+  })
+}
+
+// Ticks the rows of these foods, types the amount for each, and presses "Done shopping".
+pub fn shopped(take week: Week, foods: [Str], day: Int = 0, typed: Str = "") -> Week {
+  for row in plan_on(week, day).purchases.filter(it => foods.has(it.food.name)) {
+    week.ticked.add(row.key())
+    week.typed[row.key()] = typed
+  }
+
+  finish_shopping(edit week, week.day_of(0) + day)
+  week
+}

@@ -16,6 +16,8 @@ import ../rules/both { Both, Way }
 import ../rules/ledger { Day, long_ago, no_date }
 import ../rules/measures { Package }
 import ./progress { Progress }
+import ./record { Bought }
+import ./reminders { Reminder }
 import ./sharing { fitted }
 import ./week { Batch, Dinner, Night, Week, swap_key }
 
@@ -72,6 +74,10 @@ pub fn Want.replaced_by(self, other: Food) -> Want? {
 // more. If it has `both` a count and a weight, the amount is one of those. `opened` is the
 // day that its package was opened, if it's known to have been. No dinner before `since` can have
 // it.
+//
+// What's been frozen or thawed this week is a supply of its own, which was `split_from` the one
+// with that key. Both keep the whole `amount`, and each has its `part` of that. It `has_pinch` if
+// one that's of no known amount went with it.
 pub data Supply {
   item: Item,
   food: Food,
@@ -82,9 +88,29 @@ pub data Supply {
   use_by: Day,
   is_date_guessed: Bool,
   since: Day = long_ago,
+  purchase: Bought? = none,
+  split_from: Text? = none,
+  part: Part? = none,
+  has_pinch: Bool = false,
 }
 
+pub data Part { size: Size, of: Size } where size <= of
+
+// How much this supply has, if its whole amount comes to `all`.
+pub fn Supply.part_of(self, all: Size) -> Size {
+  claim result <= all and (@part is not none or result == all)
+
+  part = @part else return all
+  if part.of == 0 { 0 } else { Size(i128(all) * part.size / part.of) }
+}
+
+pub fn Supply.is_listed(self) -> Bool { @purchase is none and @split_from is none }
+
 pub fn Supply.is_good_on(self, day: Day) -> Bool { @since <= day <= @use_by }
+
+pub fn Supply.covers_pinch_on(self, day: Day) -> Bool {
+  (@is_open or @has_pinch) and @is_good_on(day)
+}
 
 // Whether it's the count or the weight that's counted on depends on the dinners.
 pub fn Supply.counted_for(take self, wants: [Want]) -> Supply {
@@ -104,12 +130,14 @@ fn way_of(want: Want, both: Both) -> Way? {
   if measures.measure(amount).basis == measures.measure(both.count).basis { :count } else { :other }
 }
 
+// `recorded` has the reminders that come from the record, and not from the dinners.
 pub data Inputs {
   progress: Progress,
   recipes: List<Recipe>,
   kitchen: Kitchen,
   wants: List<Want>,
   supplies: List<Supply>,
+  recorded: List<Reminder> = [],
 }
 
 // Each food that the lists name, as often as they name it.

@@ -3,7 +3,7 @@
 import ../rules/ledger { Draw }
 import ./account { Account }
 import ./inputs { Inputs }
-import ./reminders { Reminder, has_chores, has_trip, reminders }
+import ./reminders { Reminder, has_chores, has_trip, in_order, reminders }
 import ./servings { Serving, are_served, is_serving_of, servings }
 import ./settle { settle }
 import ./shopping { Purchase, has_rows_for, shopping_list }
@@ -29,7 +29,7 @@ pub fn Plan.new(inputs: Inputs) -> Plan {
   accounts = settle(inputs.wants, inputs.supplies, inputs.progress)
   served = servings(accounts)
   purchases = shopping_list(accounts)
-  chores = reminders(served, purchases, inputs.progress)
+  chores = in_order(inputs.recorded + reminders(served, purchases, inputs.progress))
   prove every account in accounts {
     is_kept_safe(account, chores) and is_fetched(account, chores)
   } by {

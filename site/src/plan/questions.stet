@@ -24,7 +24,7 @@ pub fn questions(accounts: [Account]) -> List<Question> {
 fn question_about(lot: Size, account: Account) -> Question? {
   if account.shortfall() == 0 { return none }
 
-  sure = account.ledger.lots[lot].size
+  sure = account.entry_size(account.supplies[lot])
   plenty = account.with_plenty(supply => supply.item.key == account.supplies[lot].item.key)
   if purchases(plenty).map(it => it.key()) == purchases(account).map(it => it.key()) { return none }
 

@@ -12,8 +12,15 @@ import ./week { Night, night_count }
 // `take_out` is for then too, if it isn't meat or fish.
 pub type Chore = freeze | buy | thaw_quickly | take_out | thaw
 
-// This is to be done on `day`, for the dinner of `night`.
-pub data Reminder { day: Day, chore: Chore, food: Food, amount: Amount?, night: Night }
+// This is to be done on `day`, for that `line` of the dinner of `night`.
+pub data Reminder {
+  day: Day,
+  chore: Chore,
+  food: Food,
+  amount: Amount?,
+  night: Night,
+  line: Size = 0,
+}
 
 // A fridge thaws about this much in a day.
 const thawed_in_a_day = Amount { parts: 4 * whole, unit: :pound }
@@ -32,7 +39,18 @@ pub fn reminders(servings: [Serving], purchases: [Purchase], progress: Progress)
   }
 
   found.append(trips_for(purchases, progress))
-  found.sorted_by(it => (it.day, Int(it.chore)))
+  in_order(found)
+}
+
+// Trips stay in the order of the list.
+pub fn in_order(reminders: [Reminder]) -> List<Reminder> {
+  claim is_permutation(result, reminders)
+
+  reminders.sorted_by(it => if it.chore == :buy {
+    (it.day, Int(it.chore), 0, 0)
+  } else {
+    (it.day, Int(it.chore), Int(it.night), Int(it.line))
+  })
 }
 
 // Meat or bread that wouldn't last is frozen, and whatever is frozen is thawed, apart from peas and
@@ -133,7 +151,7 @@ fn freezer_chores(serving: Serving, progress: Progress) -> List<Reminder> {
   claim has_chores(serving, progress, result)
   claim every reminder in result { reminder.has_time(progress) and reminder.suits_its_food() }
 
-  (food, night) = (serving.want.food, serving.want.night)
+  (food, night, line) = (serving.want.food, serving.want.night, serving.want.line)
   (buy_day, dinner_day) = (progress.buy_day, progress.shop_day + night)
   if progress.is_past(night) { return [] }
 
@@ -152,6 +170,7 @@ fn freezer_chores(serving: Serving, progress: Progress) -> List<Reminder> {
       food,
       amount: total(to_freeze, serving.want),
       night,
+      line,
     })
   }
 
@@ -170,7 +189,7 @@ fn freezer_chores(serving: Serving, progress: Progress) -> List<Reminder> {
       (dinner_day, if food.aisle == :meat { :thaw_quickly } else { :take_out })
     }
 
-    found.push(Reminder { day, chore, food, amount, night })
+    found.push(Reminder { day, chore, food, amount, night, line })
   }
 
   found

@@ -101,7 +101,7 @@ fn servings_from(account: Account) -> List<Serving> {
 
   for want in account.unmeasured {
     day = account.progress.shop_day + want.night
-    supply = account.supplies.first_where(it => it.is_open and it.is_good_on(day))
+    supply = account.supplies.first_where(it => it.covers_pinch_on(day))
       else panic("an unmeasured want has no supply")
     shares: List<Share> = [Share { origin: :kitchen(supply), amount: none }]
     found.push(Serving { food: account.food, want, shares })

@@ -1,21 +1,23 @@
 // The shopping list: what the accounts have to buy, in whole packages.
 import ../foods/food { Food }
-import ../rules/amounts { Amount }
+import ../rules/amounts { Amount, Unit, whole }
 import ../rules/ledger { Day, Lot }
 import ../rules/measures { Package }
 import ../rules/wording
 import ./account { Account }
+import ./record { Got }
 import ./week { Night }
 
 // `short` is how much of it the dinners take, which is none if they only take a pinch. With no
 // `package`, the count is of packages that hold at least that much. `weights` has what the recipes
-// say that their counts of it weigh.
+// say that their counts of it weigh. `unit` is the one that its account is given in.
 pub data Purchase {
   food: Food,
   day: Day,
   count: Int,
   package: Package?,
   short: Amount?,
+  unit: Unit,
   nights: List<Night>,
   weights: List<StatedWeight>,
 }
@@ -27,6 +29,17 @@ pub data StatedWeight { weight: Amount, count: Amount? }
 pub fn Purchase.key(self) -> Text {
   contents = @package?.contents else @short
   "{@food.id} {@day} {@count} {contents?.parts else 0} {contents?.unit.name else ""}"
+}
+
+// What the row lists, which is "at least" so much if the package isn't known.
+pub fn Purchase.as_listed(self) -> Got {
+  package = @package else {
+    least = @short.map(it => wording.tidy(it, rounding: :up)) else Amount.whole(0, @unit)
+    return Got { amount: least, is_exact: false }
+  }
+
+  container = package.container else return Got { amount: package.contents.times(@count * whole) }
+  Got { amount: Amount.whole(@count, container), package }
 }
 
 pub fn shopping_list(accounts: [Account]) -> List<Purchase> {
@@ -144,6 +157,7 @@ fn purchase(account: Account, day: Day, count: Int) -> Purchase {
     count,
     package: account.package,
     short: if short == 0 { none } else { account.amount(short) },
+    unit: account.unit(),
     nights: account.nights_of(draws),
     weights: stated_weights(Set.of(measured.map(draw => draw.need)).keys(), count, account),
   }
@@ -177,7 +191,7 @@ pub fn packages_by_day(lots: [Lot]) -> Map<Day, Int> {
   counts
 }
 
-fn packages_on(day: Day, lot: Lot) -> Size {
+pub fn packages_on(day: Day, lot: Lot) -> Size {
   if lot.source is :bought(packages, on) and on == day { packages } else { 0 }
 }
 

@@ -6,6 +6,7 @@ import ../reading/dates { Calendar }
 import ../rules/amounts { Amount, whole }
 import ../rules/ledger { Day }
 import ../rules/measures { Measures }
+import ./record { Record }
 
 pub const night_count = 7
 
@@ -33,6 +34,7 @@ pub fn Dinner.name(self) -> Str {
 pub data Answer { amount: Amount, is_exact: Bool }
 
 // `calendar` is fixed when the kitchen's list is begun, so that "by Tue" never slips a week.
+// `typed` has what was really got for a ticked row. There's no `record` until "Done shopping".
 pub data Week {
   calendar: Calendar,
   shop_on: Date,
@@ -44,6 +46,8 @@ pub data Week {
   measures: Map<Text, Measures> = Map(),
   declined: Set<Text> = Set(),
   ticked: Set<Text> = Set(),
+  typed: Map<Text, Text> = Map(),
+  record: Record? = none,
   is_example: Bool = false,
 } where dinners.size == night_count
 
@@ -68,3 +72,7 @@ pub fn Week.cleared(self, calendar: Calendar) -> Week {
 pub fn Week.day_of(self, night: Night) -> Day { @shop_on.day_number() + night }
 
 pub fn Week.last_day(self) -> Day { @day_of(night_count - 1) }
+
+pub fn Week.night_of(self, dinner_id: Int) -> Night {
+  @dinners.find_where(it => it.id == dinner_id) else panic("a week keeps its dinners' ids")
+}

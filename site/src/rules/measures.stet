@@ -108,7 +108,7 @@ pub fn Measures.measure(self, amount: Amount) -> Measured {
   convert(amount, @weights)
 }
 
-fn Package.comes_in(self, unit: Unit) -> Bool {
+pub fn Package.comes_in(self, unit: Unit) -> Bool {
   unit.kind == :containers and (unit == :package or unit == @container)
 }
 

@@ -1,0 +1,134 @@
+import ../foods/catalog
+import ../rules/amounts { Amount }
+import ./helpers { chores_on, on_friday, plan_on, rows_on, shopped, spoils_on, sunday, week_of }
+import ./questions { questions }
+import ./record { Refusal }
+
+const thighs: List<Str> = ["1 lb chicken thighs", "", "", "", "1 lb chicken thighs"]
+
+test "until it's first pressed, the day makes no difference" {
+  week = week_of("", thighs)
+  expect plan_on(week, 4).purchases == plan_on(week, 0).purchases
+  expect chores_on(week, 4) == chores_on(week, 0)
+}
+
+test "beef that's put off spoils, and more is bought and frozen today" {
+  var week = shopped(week_of("", ["1 lb ground beef\n1 cup rice"]), ["ground beef"])
+  expect rows_on(week, 0) == ["rice: 1 bag (2 lb) on day 0"]
+  week.dinners.swap(1, 4)
+  expect spoils_on(week, 1) == ["1 lb ground beef on day 2"]
+  expect rows_on(week, 1)
+    == ["ground beef: 1 package (1 lb) on day 1", "rice: 1 bag (2 lb) on day 1"]
+  expect chores_on(week, 1)
+    == ["freeze 1 lb ground beef on day 1", "thaw 1 lb ground beef on day 3"]
+}
+
+test "what the dinners would take after it spoils is frozen, as far as it goes" {
+  chores: List<Text> = ["freeze 1 lb chicken thighs on day 0", "thaw 1 lb chicken thighs on day 4"]
+  for (typed, spoiled) in [("", 1), ("2 lb", 0)] {
+    week = shopped(week_of("", thighs), ["chicken thighs"], typed: typed)
+    expect chores_on(week, 0) == chores and chores_on(week, 1) == chores[1..]
+    expect rows_on(week, 0).is_empty()
+    expect spoils_on(week, 0) == List.filled(spoiled, "1 lb chicken thighs on day 2")
+  }
+
+  short = shopped(week_of("", thighs), ["chicken thighs"], typed: "1 1/2 lb")
+  expect rows_on(short, 0) == ["chicken thighs: 1 package (1½ lb) on day 0"]
+  expect plan_on(short, 0).purchases[0].nights == [5]
+  expect chores_on(short, 0)[0] == "freeze 8 oz chicken thighs on day 0"
+}
+
+test "an amount that isn't sure, or can't be compared, is refused" {
+  expect shopped(
+    week_of("", thighs),
+    ["chicken thighs"],
+    typed: "2 cups",
+  ) fails Refusal.incomparable
+  expect shopped(week_of("", thighs), ["chicken thighs"], typed: "lots") fails Refusal.unsure
+  expect shopped(week_of("", thighs), ["chicken thighs"], typed: "none").record?.bought.size == 0
+}
+
+test "a correction is shared out as if it had been typed, and a removal brings the row back" {
+  var week = shopped(week_of("", thighs), ["chicken thighs"])
+  correct_purchase(edit week, 1, Got { amount: Amount.whole(24, :ounce) })
+  expect chores_on(week, 0)
+    == chores_on(shopped(week_of("", thighs), ["chicken thighs"], typed: "24 oz"), 0)
+  remove_purchase(edit week, 1)
+  expect rows_on(week, 0) == ["chicken thighs: 2 packages (1½ lb each) on day 0"]
+}
+
+test "it was bought on the row's day, however late that's recorded" {
+  var week = shopped(week_of("", ["", "", "2 cups spinach"]), ["spinach"], day: 2)
+  week.calendar.today = sunday.plus_days(2) else panic("no such day")
+  expect spoils_on(week, 2) == ["3 oz spinach on day 5"] and rows_on(week, 2).is_empty()
+}
+
+test "or today if that's earlier, and then it may not last" {
+  week = shopped(week_of("", on_friday("1 avocado")), ["avocados"])
+  expect spoils_on(week, 0) == ["1 avocados on day 4"]
+    and rows_on(week, 0) == ["avocados: 1 on day 5"]
+  expect week.ticked.is_empty()
+
+  early = shopped(week_of("", ["1 lb ground beef"]), ["ground beef"], day: -2)
+  expect chores_on(early, -2)
+    == ["freeze 1 lb ground beef on day -2", "thaw 1 lb ground beef on day 0"]
+}
+
+test "a later trip's tick lasts overnight, and keeps its day" {
+  var week = shopped(week_of("", on_friday("2 cups spinach")), [])
+  week.ticked.add(plan_on(week, 1).purchases[0].key())
+  finish_shopping(edit week, week.day_of(3))
+  expect spoils_on(week, 3) == ["3 oz spinach on day 6"] and rows_on(week, 3).is_empty()
+}
+
+test "a past dinner can't have what was bought after it" {
+  var week = shopped(week_of("", ["12 oz spaghetti", "", "", "12 oz spaghetti"]), [])
+  week = shopped(week, ["spaghetti"], day: 2)
+  expect rows_on(week, 2).is_empty()
+}
+
+test "the bag that was in the kitchen goes before the new one" {
+  week = shopped(week_of("1 cup rice", ["2 cups rice"]), ["rice"])
+  expect plan_on(week, 0).accounts[0].ledger.left[0] == 0
+}
+
+test "a can's size in a later recipe doesn't change the cans that were bought" {
+  var week = shopped(week_of("", ["2 cans chickpeas"]), ["chickpeas"], typed: each("", "2 cans"))
+  week.dinners[1].ingredients = "1 (400 g) can chickpeas"
+  expect plan_on(week, 0).accounts[0].supplies[0].amount == Amount.whole(30, :ounce)
+}
+
+test "a package of no known size has at least what it was bought for" {
+  var week = shopped(week_of("", ["2 tbsp sumac\nsumac, to serve"]), ["sumac"])
+  expect rows_on(week, 0).is_empty()
+  week.dinners[2].ingredients = "1 tbsp sumac"
+  expect questions(plan_on(week, 0).accounts).map(it => it.enough) == [Amount.whole(3, :tablespoon)]
+}
+
+test "a purchase follows its name when that's paired with a known food" {
+  var week = shopped(week_of("", ["2 Vidalia onions"]), ["vidalia onions"])
+  week.pairings[plan_on(week, 0).accounts[0].food.id] = "onions"
+  expect plan_on(week, 0).accounts.map(it => it.food.id) == ["onions"]
+    and rows_on(week, 0).is_empty()
+}
+
+test "buying the list leaves nothing more to buy that day, and the same reminders, for any food" {
+  names = catalog.entries.map(it => it.food.name) + ["lamb shoulder", "sumac", "cooked dal"]
+  for name in names {
+    lines = [
+      "2/3 cup {name}\n3 {name}",
+      "{name}",
+      "7 oz {name}",
+      "1/3 can {name}\n3 {name}\n{name}",
+    ]
+    before = week_of("", [lines[0], lines[1], "", lines[2], "", lines[3]])
+    var week = copy before
+    for row in plan_on(week, 0).purchases.filter(it => it.day == week.day_of(0)) {
+      week.ticked.add(row.key())
+    }
+
+    finish_shopping(edit week, week.day_of(0))
+    expect rows_on(week, 0) == rows_on(before, 0).filter(it => not it.ends_with("day 0"))
+    expect chores_on(week, 0) == chores_on(before, 0)
+  }
+}

@@ -1,0 +1,127 @@
+// Brings what the lists say up to date with the record, and with the day that it is.
+import ../foods/catalog
+import ../foods/food { Food, long_life }
+import ../foods/pairing { food_named }
+import ../reading/dates { Dates }
+import ../reading/kitchen { Item }
+import ../reading/mentions { Mention }
+import ../reading/words { split }
+import ../rules/ledger { Day, no_date }
+import ./inputs { Inputs, Part, Supply, read_week }
+import ./progress { Progress }
+import ./record { Bought, FoodName }
+import ./reminders { Reminder }
+import ./sharing { fitted }
+import ./week { Week }
+
+pub fn read_week_on(week: Week, today: Day) -> Inputs {
+  claim if week.record is none { identical(result, read_week(week)) }
+  claim if week.record is not none { result.progress.buy_day == max(today, week.day_of(0)) }
+  claim every reminder in result.recorded { reminder.day >= today }
+
+  listed = read_week(week)
+  record = week.record else return listed
+  progress = Progress { shop_day: week.day_of(0), buy_day: max(today, week.day_of(0)) }
+  foods = Map.of(listed.foods(), food => (food.id, food))
+
+  var supplies = copy listed.supplies, recorded = List<Reminder>()
+  for bought in record.bought {
+    food = food_called(bought.food, foods, week)
+    supplies.append(supplies_from(bought, food))
+    recorded.append(reminders_to_freeze(bought, food, week))
+  }
+
+  wants = fitted(listed.wants, supplies, progress)
+  Inputs {
+    ..listed,
+    progress,
+    wants,
+    supplies: supplies.map(it => it.counted_for(wants)),
+    recorded: recorded.filter(it => it.day >= today),
+  }
+}
+
+// It's measured as the lists' `foods` are. An unknown name may since have been paired with another.
+fn food_called(name: FoodName, foods: Map<Text, Food>, week: Week) -> Food {
+  food = catalog.with_id(name.id)
+    else food_named(split(week.pairings.get(name.id) else name.name))
+    else Food { id: name.id, name: name.name }
+  foods.get(food.id) else Food { ..food, measures: week.measures.get(food.id) else food.measures }
+}
+
+// What was left fresh, and then any that was frozen.
+fn supplies_from(bought: Bought, food: Food) -> List<Supply> {
+  fresh = supply_from(bought, food)
+  portions = bought.frozen(food.measures)
+  if portions.is_empty() { return [fresh] }
+
+  frozen = portions.sum(it => Int(it.1))
+  all = food.measures.measure(bought.got.contents()).size
+  [
+    Supply { ..fresh, part: Part { size: all - frozen, of: all } },
+    Supply {
+      ..fresh,
+      item: Item { ..fresh.item, key: "{bought.key()}, frozen", is_frozen: true },
+      is_open: false,
+      use_by: no_date,
+      is_date_guessed: false,
+      split_from: bought.key(),
+      part: Part { size: frozen, of: all },
+      has_pinch: portions.any(it => it.1 == 0),
+    },
+  ]
+}
+
+// As in the kitchen, food that keeps a year has no date, so the bag that was there goes first.
+fn supply_from(bought: Bought, food: Food) -> Supply {
+  claim result.since == bought.day
+  claim if food.keeps is some(days) and days < long_life { result.use_by <= bought.day + days }
+
+  (amount, has_fraction) = (bought.got.contents(), bought.got.amount.is_fraction_of_one())
+  is_opened = has_fraction and food.spoils_once_opened
+  life = min(
+    (if is_opened { food.keeps_opened() } else { food.keeps }) else long_life,
+    food.keeps else long_life,
+  )
+  item = Item {
+    key: bought.key(),
+    line: 0,
+    mention: Mention { name: bought.food.name, food, quantity: none },
+    amount,
+    is_rest_of_more: false,
+    has_fraction,
+    dates: Dates { bought: bought.day },
+    has_own_date: false,
+    is_frozen: false,
+    is_leftover: false,
+  }
+
+  Supply {
+    item,
+    food,
+    amount,
+    both: none,
+    is_open: not bought.got.is_exact,
+    opened: if is_opened { bought.day } else { none },
+    use_by: if life < long_life { bought.day + life } else { no_date },
+    is_date_guessed: life < long_life,
+    since: bought.day,
+    purchase: bought,
+  }
+}
+
+fn reminders_to_freeze(bought: Bought, food: Food, week: Week) -> List<Reminder> {
+  (measures, all) = (food.measures, bought.got.contents())
+  bought.frozen(measures).map(((intent, size)) => {
+    is_comparable = intent.helping.size_in(measures.measure(all).basis, measures) is not none
+    unit = if is_comparable { intent.helping.unit } else { all.unit }
+    Reminder {
+      day: bought.day,
+      chore: :freeze,
+      food,
+      amount: if intent.helping.is_pinch() { none } else { measures.express(size, unit) },
+      night: week.night_of(intent.dinner),
+      line: intent.line,
+    }
+  })
+}
