@@ -63,3 +63,16 @@ test "clicking and typing at random breaks nothing" {
   tab.reload()
   expect tab.count(css(".step-title")) == 3
 }
+
+test "a week that was saved before there was a record still opens" {
+  tab = open_tab("/")
+  tab.store(
+    :local,
+    "week",
+    `{"calendar":{"today":"2027-02-28"},"shop_on":"2027-02-28","dinners":[{"id":0},{"id":1,"ingredients":"1 onion"},{"id":2},{"id":3},{"id":4},{"id":5},{"id":6}],"kitchen":"6 eggs","ticked":["onions 20877 1 2400 piece"]}`,
+  )
+  tab.reload()
+  expect tab.value("What's in the kitchen") == "6 eggs" and not tab.is_disabled("Shopping day")
+  go_to(tab, "Shop")
+  expect tab.is_checked("Onions: 1")
+}

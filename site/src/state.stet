@@ -6,8 +6,8 @@ import time
 import extra/undo
 import ./foods/food { Food }
 import ./plan/example { example_week }
+import ./plan/following { read_week_on }
 import ./plan/holdings
-import ./plan/inputs { read_week }
 import ./plan/lookalikes
 import ./plan/plan { Plan }
 import ./plan/questions
@@ -26,7 +26,8 @@ var typing_in: Text? = none
 live store = storage.slot("week", @first_week, on.outside_change: forget_history())
 
 pub live week = @store.value
-pub live inputs = read_week(@week)
+pub live is_recording = @week.record is not none
+pub live inputs = read_week_on(@week, @today.day_number())
 live plan = Plan(@inputs)
 pub live accounts = @plan.accounts
 pub live servings = @plan.servings
@@ -62,6 +63,14 @@ pub fn calendar_now() -> Calendar {
 task follow_the_date {
   loop {
     await sleep(10m)
+    @today = calendar_now().today
+  }
+}
+
+// A phone's timers stop while it's in a pocket.
+task catch_up_with_the_date {
+  loop {
+    await Window.wait_for(["visibilitychange", "focus"])
     @today = calendar_now().today
   }
 }

@@ -29,6 +29,13 @@ pub fn Holding.as_listed(self) -> Amount? {
   if @origin is :kitchen(supply) and supply.amount is none { supply.item.amount } else { none }
 }
 
+pub fn Holding.bought_on(self) -> Day? {
+  match @origin {
+    :shop(day) => day
+    :kitchen(supply) => supply.purchase?.day
+  }
+}
+
 pub fn Holding.is_frozen(self) -> Bool { @origin is :kitchen(supply) and supply.item.is_frozen }
 
 // A crumb that would round to nothing doesn't count.

@@ -14,3 +14,31 @@ pub fn open_with(week: Week) -> BrowserTab {
 pub fn go_to(tab: BrowserTab, title: Str) { tab.click(css(".step-title", text: title)) }
 
 pub fn shopping_rows(tab: BrowserTab) -> List<Text> { tab.texts(css(".shopping li")) }
+
+// When a page test begins, it's still Sunday evening in Hawaii.
+pub fn open_on_sunday(week: Week) -> BrowserTab {
+  tab = open_blank_tab()
+  tab.set_time_zone("Pacific/Honolulu")
+  tab.store(:local, "week", json.encode(week))
+  tab.visit("/")
+  tab
+}
+
+// Ticks the rows with these labels, and presses "Done shopping".
+pub fn shop_for(tab: BrowserTab, labels: [Str]) {
+  go_to(tab, "Shop")
+  for label in labels { tab.click(label) }
+  tab.click("Done shopping")
+}
+
+pub fn reminders_in(tab: BrowserTab) -> List<Text> {
+  go_to(tab, "Cook")
+  (days, texts) = (tab.texts(css(".reminders .when")), tab.texts(css(".reminders b")))
+  List.filled_by(days.size, i => "{days[i]}: {texts[i]}")
+}
+
+pub fn spoiling_in(tab: BrowserTab) -> List<Text> {
+  go_to(tab, "Cook")
+  (days, texts) = (tab.texts(css(".spoiling .when")), tab.texts(css(".spoiling b")))
+  List.filled_by(days.size, i => "{days[i]}: {texts[i]}")
+}

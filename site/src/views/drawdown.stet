@@ -84,7 +84,7 @@ fn columns(is_narrow: Bool) -> List<data_table.Column> {
 view Level(holding: Holding, night: Night) {
   day = state.week.day_of(night)
 
-  if holding.origin is :shop(bought_on) and day < bought_on { return }
+  if holding.bought_on() is some(bought_on) and day < bought_on { return }
 
   taken = holding.taken[night]
   before = if night == 0 { 100 } else { holding.percent_left[night - 1] }
@@ -92,7 +92,7 @@ view Level(holding: Holding, night: Night) {
   is_spoiled = holding.is_spoiled_on(day, state.inputs.progress.shop_day)
   tone: Literal = if is_spoiled {
     "buy spoiled"
-  } else if holding.origin is :shop(_) {
+  } else if holding.bought_on() is not none {
     "part"
   } else {
     "have"

@@ -4,8 +4,8 @@ import ../plan/inputs { Supply }
 import ../reading/kitchen { Problem }
 import ../rules/wording { describe }
 import ../state
-import ./labels { day_name, use_by }
-import ./note { Note, ProblemNote }
+import ./bought_list { BoughtList }
+import ./note { DateTag, Note, ProblemNote }
 import ./notepad { Notepad }
 
 const hint =
@@ -40,7 +40,8 @@ pub view KitchenPad() {
       on.input={set_text(value)}
     >
       view margin(line) {
-        for supply in state.inputs.supplies.filter(it => it.item.line == line) key supply.item.key {
+        for supply in state.inputs.supplies.filter(it => it.item.line == line and it.is_listed())
+            key supply.item.key {
           <SupplyNote supply={supply}/>
         }
         for i, (at, problem) in state.inputs.kitchen.left_out key i {
@@ -48,6 +49,7 @@ pub view KitchenPad() {
         }
       }
     </Notepad>
+    <BoughtList/>
   </section>
 }
 
@@ -72,13 +74,7 @@ view SupplyNote(supply: Supply) {
   amount = supply.amount.map(it => "{describe(it)}{if supply.is_open { "+" } else { "" }}")
 
   <Note food={supply.food} amount={amount} subject={:wording(supply.item.mention)}>
-    if supply.use_by < state.inputs.progress.buy_day {
-      <span class="tag buy">"past {day_name(supply.use_by)}"</span>
-    } else if use_by(supply) is some(date) {
-      <span class="tag part">{date}</span>
-    } else if supply.item.is_frozen {
-      <span class="tag frozen">"frozen"</span>
-    }
+    <DateTag supply={supply}/>
   </Note>
 }
 

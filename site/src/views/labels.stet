@@ -4,6 +4,7 @@ import time { Date }
 import unicode
 import ../foods/food { Food }
 import ../plan/inputs { Supply }
+import ../plan/record { Refusal }
 import ../plan/servings { Origin }
 import ../plan/week { Night, night_count }
 import ../rules/amounts { Amount }
@@ -44,9 +45,24 @@ pub fn origin_name(origin: Origin) -> Text {
   match origin {
     :shop(day) => "bought {day_name(day, is_short: true)}"
     :kitchen(supply) => {
-      place = if supply.item.is_frozen { "in the freezer" } else { "in the kitchen" }
+      place = place_of(supply)
       if use_by(supply) is some(date) { "{place}, {date}" } else { place }
     }
+  }
+}
+
+fn place_of(supply: Supply) -> Text {
+  if supply.item.is_frozen { return "in the freezer" }
+  bought = supply.purchase else return "in the kitchen"
+  "bought {day_name(bought.day, is_short: true)}"
+}
+
+// Why a typed amount wasn't taken. `example` is one that would be.
+pub fn explain_refusal(refusal: Refusal, example: Amount) -> Text {
+  like = describe(if example.parts == 0 { Amount.whole(1, example.unit) } else { example })
+  match refusal {
+    :unsure => "Give a sure amount, like “{like}”."
+    :incomparable => "There's no known way to convert that. Give it like “{like}”."
   }
 }
 

@@ -10,7 +10,9 @@ import ../state
 import ./steps
 
 pub view Masthead() {
-  fn set_shopping_day(day: Date) { state.write("shopping day", it => it.shop_on = day) }
+  fn set_shopping_day(day: Date) {
+    state.write("shopping day", it => if it.record is none { it.shop_on = day })
+  }
 
   <header class="masthead">
     <div>
@@ -20,7 +22,12 @@ pub view Masthead() {
     <div class="tools">
       <label>
         <span>"Shopping day"</span>
-        <input type="date" value={state.week.shop_on} on.input={set_shopping_day(value)}/>
+        <input
+          type="date"
+          value={state.week.shop_on}
+          disabled={state.is_recording}
+          on.input={set_shopping_day(value)}
+        />
       </label>
       <button
         class="icon"
@@ -92,7 +99,7 @@ action show_example() {
 // Undo would bring the lists back, but not after a reload.
 fn may_replace() -> Bool {
   is_blank = state.week.kitchen.is_blank() and not state.week.dinners.any(it => it.is_planned())
-  if state.week.is_example or is_blank { return true }
+  if not state.is_recording and (state.week.is_example or is_blank) { return true }
   await dialog.confirm(
     "Clear your dinners and your kitchen's list?",
     accept: "Clear them",

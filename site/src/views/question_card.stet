@@ -1,29 +1,34 @@
 // One how-much-is-left question.
 import locale
+import ../plan/buying { correct_purchase }
 import ../plan/questions { Question }
+import ../plan/record { Got }
 import ../plan/week { Answer }
 import ../reading/kitchen { read_amount }
 import ../rules/amounts { Amount }
 import ../rules/wording { describe }
 import ../state
 import ./card { Card }
-import ./labels { night_name, use_by }
+import ./labels { explain_refusal, night_name, use_by }
 
 pub view QuestionCard(question: Question) {
   var typed = ""
   var problem: Text? = none
 
   fn answer(amount: Amount, is_exact: Bool) {
-    key = copy question.supply.item.key
-    state.change(it => it.answers[key] = Answer { amount, is_exact })
+    asked = copy question.supply
+    state.change(it => if asked.purchase is some(bought) {
+      correct_purchase(edit it, bought.id, Got { ..Got.of(amount, asked.food), is_exact })
+    } else {
+      it.answers[asked.item.key] = Answer { amount, is_exact }
+    })
   }
 
   fn answer_as_typed() {
     match read_amount(@typed, question.supply.food) {
       some(amount) if question.accepts(amount) => answer(amount, true)
-      some(_) => @problem =
-        "There's no known way to convert that. Give it like “{describe(question.enough)}”."
-      none => @problem = "Give a sure amount, like “{describe(question.enough)}”."
+      some(_) => @problem = explain_refusal(:incomparable, question.enough)
+      none => @problem = explain_refusal(:unsure, question.enough)
     }
   }
 
@@ -31,11 +36,7 @@ pub view QuestionCard(question: Question) {
   name = supply.food.name
   sure = supply.amount else Amount { ..question.enough, parts: 0 }
 
-  <Card
-    icon={supply.food.icon}
-    title="How much is left of the {name}?"
-    detail={background(question)}
-  >
+  <Card icon={supply.food.icon} title={wording_of(question)} detail={background(question)}>
     <button
       class="primary"
       aria-label="At least {describe(question.enough)} of {name}"
@@ -62,6 +63,12 @@ pub view QuestionCard(question: Question) {
     </form>
     if @problem is some(message) { <p class="danger" role="alert">{message}</p> }
   </Card>
+}
+
+fn wording_of(question: Question) -> Text {
+  name = question.supply.food.name
+  if question.supply.purchase is not none { return "How much did you buy of the {name}?" }
+  "How much is left of the {name}?"
 }
 
 fn background(question: Question) -> Text {

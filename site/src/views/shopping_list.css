@@ -8,6 +8,7 @@ h3 {
 ul { margin: 0; padding: 0; list-style: none; }
 li {
   display: flex;
+  flex-wrap: wrap;
   align-items: center;
   margin: 0;
   padding-inline-end: 0.5rem;
@@ -29,7 +30,7 @@ label {
 }
 
 label:hover { background: color-mix(in srgb, var(--primary) 5%, transparent); }
-input { flex: none; margin: 0; }
+label input { flex: none; margin: 0; }
 .food-icon { font-size: 1.15rem; }
 
 .what {
@@ -52,10 +53,18 @@ label:has(:checked) :is(b, .how-many) {
   text-decoration: line-through;
 }
 
+.got { flex-basis: 100%; padding: 0 0.75rem 0.5rem 2.9rem; }
+.got input { width: min(100%, 14rem); }
+.got p { margin-top: 0.25rem; font-size: 0.875rem; }
+
 footer {
+  display: flex;
+  align-items: center;
+  gap: 1rem;
   padding: 0.8rem 1.25rem;
   color: var(--muted-foreground);
-  text-align: center;
 }
+
+footer button { margin-inline-start: auto; }
 
 .alert { margin: 0.75rem 1.25rem 0; overflow-wrap: anywhere; }

@@ -40,10 +40,12 @@ fn remarks(holding: Holding) -> List<Text> {
     return ["It's past its date before the week begins."]
   }
 
+  if holding.fresh_until < state.inputs.progress.buy_day { return ["It's past its date."] }
+
   var said = List<Text>()
   in_time = holding.wanted_on.first_where(night => state.week.day_of(night) <= holding.fresh_until)
   too_late = holding.wanted_on.first_where(night => state.week.day_of(night) > holding.fresh_until)
-  if holding.origin is :shop(_) {
+  if holding.bought_on() is not none and holding.is_used {
     said.push("That's what's spare from the shopping.")
   } else if holding.is_open and in_time is some(night) {
     said.push("Use it first on {night_name(night)}.")

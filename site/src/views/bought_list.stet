@@ -1,0 +1,111 @@
+// What has been bought this week, which is kept apart from the kitchen's own text.
+import icons { Icon }
+import ../plan/buying { correct_purchase, remove_purchase }
+import ../plan/inputs { Supply }
+import ../plan/record { Bought, Got }
+import ../rules/wording { describe }
+import ../state
+import ./labels { capitalized, day_name, explain_refusal, roughly }
+import ./note { DateTag }
+
+pub view BoughtList() {
+  supplies = state.inputs.supplies.filter(it => it.purchase is not none and it.split_from is none)
+
+  if supplies.is_empty() { return }
+  <h3 class="eyebrow">"Bought this week"</h3>
+  <ul class="agenda bought">
+    for supply in supplies key supply.item.key {
+      if supply.purchase is some(bought) { <Row bought={bought} supply={supply}/> }
+    }
+  </ul>
+}
+
+// `supply` is what was left fresh.
+view Row(bought: Bought, supply: Supply) {
+  var is_correcting = false
+
+  fn remove() {
+    id = bought.id
+    state.change(it => remove_purchase(edit it, id))
+  }
+
+  name = supply.food.name
+
+  <li>
+    <span class="food-icon" aria-hidden="true">{supply.food.icon}</span>
+    <div>
+      <b>"{capitalized(name)}: {how_much(bought.got)}"</b>
+      " "
+      <small>
+        "bought {day_name(bought.day, is_short: true)}{frozen_part(bought, supply)} "
+        if supply.part?.size != 0 { <DateTag supply={supply}/> }
+      </small>
+    </div>
+    <button
+      class="ghost icon small"
+      aria-label="Correct the bought {name}"
+      aria-expanded={@is_correcting}
+      data-tip="Correct the amount"
+      on.click={@is_correcting = not @is_correcting}
+    >
+      <Icon name={icons.pencil}/>
+    </button>
+    <button
+      class="ghost icon small"
+      aria-label="Remove the bought {name}"
+      data-tip="Remove"
+      on.click={remove()}
+    >
+      <Icon name={icons.trash_2}/>
+    </button>
+    if @is_correcting {
+      <Correction bought={bought} supply={supply} on.done={@is_correcting = false}/>
+    }
+  </li>
+}
+
+view Correction(bought: Bought, supply: Supply, on.done) {
+  var typed = ""
+  var problem: Text? = none
+
+  fn save() {
+    got = bought.got.as_typed(@typed, supply.food) catch refusal {
+      @problem = explain_refusal(refusal, bought.got.contents())
+      return
+    }
+
+    id = bought.id
+    state.change(it => correct_purchase(edit it, id, got))
+    on.done()
+  }
+
+  <form class="input" on.submit={save()}>
+    <input
+      aria-label="What you got of the {supply.food.name}"
+      placeholder="What you really got"
+      autocapitalize="off"
+      autofocus
+      value={edit @typed}
+      on.input={@problem = none}
+    />
+    <button class="ghost small" disabled={@typed.is_blank()}>"Save"</button>
+  </form>
+  if @problem is some(message) { <p class="danger" role="alert">{message}</p> }
+}
+
+// Gives "2 lb", "2 cans (30 oz)" or "at least 2 cups".
+fn how_much(got: Got) -> Text {
+  if not got.is_exact {
+    return if got.amount.parts == 0 { "some" } else { "at least {describe(got.amount)}" }
+  }
+
+  if got.contents() == got.amount { return describe(got.amount) }
+  "{describe(got.amount)} ({describe(got.contents())})"
+}
+
+fn frozen_part(bought: Bought, supply: Supply) -> Text {
+  (measures, unit) = (supply.food.measures, bought.got.contents().unit)
+  portions = bought.frozen(measures)
+  if portions.is_empty() { return "" }
+  ", {roughly(measures.express(portions.sum(it => Int(it.1)), unit))} frozen"
+}

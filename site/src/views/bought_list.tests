@@ -1,0 +1,93 @@
+import test_tabs { css, role, wait }
+import ../plan/helpers { week_of }
+import ./browsing { go_to, open_on_sunday, reminders_in, shop_for, shopping_rows, spoiling_in }
+
+with test_tabs
+
+const thighs: List<Str> = ["1 lb chicken thighs", "", "", "", "1 lb chicken thighs"]
+const two_packages = "Chicken thighs: 2 packages (1½ lb each)"
+const got = "What you got of the chicken thighs"
+
+test "what's ticked is shown with the kitchen, and the rest stays on the list" {
+  tab = open_on_sunday(week_of("", ["1 lb ground beef\n1 cup rice"]))
+  expect not tab.is_disabled("Shopping day")
+  shop_for(tab, ["Ground beef: 1 package (1 lb)"])
+  expect shopping_rows(tab) == ["🍚 Rice 1 cup for Mon 1 bag (2 lb)"]
+    and tab.is_disabled("Shopping day")
+  go_to(tab, "Paste")
+  tab.reload()
+  expect tab.texts(css(".bought li div"))
+    == ["Ground beef: 1 package (1 lb) bought Sun by about Tue"]
+  expect tab.value("What's in the kitchen") == "" and tab.count(css(".kitchen .note")) == 0
+
+  wait(24h)
+  go_to(tab, "Shop")
+  expect tab.has_text(css(".shopping header"), "Monday")
+  shop_for(tab, ["Rice: 1 bag (2 lb)"])
+  expect tab.is_visible("Nothing to buy for the rest of the week.")
+  go_to(tab, "Paste")
+  expect tab.texts(css(".bought li div"))[1] == "Rice: 1 bag (2 lb) bought Mon"
+}
+
+test "a typed amount is refused or recorded, and Undo brings back the ticked row" {
+  tab = open_on_sunday(week_of("", thighs))
+  go_to(tab, "Shop")
+  tab.click(two_packages)
+  tab.type(got, "2 cups")
+  tab.click("Done shopping")
+  expect tab.has_text(css(".got p"), "no known way to convert")
+  expect tab.is_checked(two_packages) and not tab.is_disabled("Shopping day")
+
+  tab.type(got, "1 1/2 lb")
+  tab.click("Done shopping")
+  expect shopping_rows(tab) == ["🍗 Chicken thighs 8 oz for Fri 1 package (1½ lb)"]
+  tab.click("Undo")
+  expect tab.is_checked(two_packages) and tab.value(got) == "1 1/2 lb"
+}
+
+test "the frozen part and the spare part each follow the week" {
+  tab = open_on_sunday(week_of("", thighs))
+  shop_for(tab, [two_packages])
+  thaw = "Thu: Move 1 lb of chicken thighs from the freezer to the fridge"
+  expect reminders_in(tab) == ["Sun: Freeze 1 lb of chicken thighs when you get home", thaw]
+  expect spoiling_in(tab) == ["Tue: Chicken thighs: 1 lb"]
+  wait(24h)
+  expect reminders_in(tab) == [thaw]
+  expect tab.texts(css(".lot")) == [
+    "🍗 Chicken thighs 2 lb, bought Sun, by about Tue",
+    "🍗 Chicken thighs 1 lb, in the freezer",
+  ]
+}
+
+test "a purchase can be corrected or removed" {
+  tab = open_on_sunday(week_of("", thighs))
+  shop_for(tab, [two_packages])
+  go_to(tab, "Paste")
+  tab.click("Correct the bought chicken thighs")
+  tab.type(got, "a few")
+  tab.press("enter")
+  expect tab.has_text(role(:alert), "Give a sure amount, like “3 lb”.")
+  tab.type(got, "2 lb")
+  tab.press("enter")
+  expect tab.texts(css(".bought li div"))
+    == ["Chicken thighs: 2 lb bought Sun, 1 lb frozen by about Tue"]
+  expect spoiling_in(tab).is_empty()
+
+  go_to(tab, "Paste")
+  tab.click("Remove the bought chicken thighs")
+  go_to(tab, "Shop")
+  expect not tab.is_checked(two_packages)
+}
+
+test "an answer about a package of no known size corrects the purchase" {
+  tab = open_on_sunday(week_of("", ["2 tbsp sumac"]))
+  shop_for(tab, ["Sumac: 1 package (at least 2 tbsp)"])
+  go_to(tab, "Paste")
+  tab.type("Ingredients", "3 tbsp sumac")
+  go_to(tab, "Shop")
+  expect tab.is_visible("How much did you buy of the sumac?")
+  tab.click("At least 3 tbsp of sumac")
+  expect shopping_rows(tab).is_empty()
+  go_to(tab, "Paste")
+  expect tab.texts(css(".bought b")) == ["Sumac: at least 3 tbsp"]
+}
