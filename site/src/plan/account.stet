@@ -1,15 +1,21 @@
 // Sets all that's wanted of one food against all that there is of it, in one measure.
 import ../foods/food { Food }
 import ../rules/amounts { Amount, Unit }
-import ../rules/ledger { Day, Draw, Ledger, Need, Portion, Shop, Stock, draw_down }
-import ../rules/measures { Package }
+import ../rules/dues { Due, pay }
+import ../rules/ledger { Day, Draw, Ledger, Need, Portion, Shop, Stock, draw_down, drawn_from }
+import ../rules/measures { Measured, Package }
 import ./inputs { Supply, Want }
-import ./progress { Progress }
+import ./progress { Progress, Taken }
+import ./record { FoodName, Helping, Taking }
 import ./week { Night, night_count }
 
 // `supplies` are the ledger's first lots, and `wants` are its needs. `unmeasured` are the wants
 // with no amount that a supply of unknown size is trusted to cover, as "some salt" covers a pinch.
 // `package` is none if the food's size in the shop can't be told in this basis.
+//
+// The `cooked` wants stay out of the ledger too. `progress` has just what was taken of this
+// account, which comes to `due`. `spent` has where that comes from, and the ledger is given the
+// rest.
 pub type Account {
   pub readonly food: Food,
   pub readonly basis: Unit,
@@ -17,13 +23,17 @@ pub type Account {
   pub readonly supplies: List<Supply>,
   pub readonly wants: List<Want>,
   pub readonly unmeasured: List<Want>,
+  pub readonly cooked: List<Want>,
   pub readonly progress: Progress,
+  pub readonly due: Size,
+  pub readonly spent: List<Draw>,
   pub readonly ledger: Ledger,
 }
   claim @ledger.shop.day == @progress.buy_day
   // All of it is in one measure, so a weight is never set against a volume without a factor.
   claim @food.measures.basis_of(@basis) == @basis
   claim every want in @wants { is_in(@basis, want.amount, @food) }
+  claim every want in @cooked { is_in(@basis, want.amount, @food) }
   claim every supply in @supplies { fits(@basis, supply, @food) }
   claim is_in(@basis, @package?.contents, @food)
   // Only a pinch stays out of the ledger, and only if there's some of the food in date that night.
@@ -33,6 +43,8 @@ pub type Account {
         and supply.since <= @progress.shop_day + want.night <= supply.use_by
     }
   }
+  claim every want in @cooked { @progress.cooked.has(want.night) }
+  claim every want in @wants { not @progress.cooked.has(want.night) }
   // The ledger is given each dinner's own night and amount, and each supply's own date and amount.
   claim @ledger.needs.size == @wants.size and @ledger.lots.size >= @supplies.size
   claim every i, want in @wants { @ledger.needs[i].day == @progress.shop_day + want.night }
@@ -41,8 +53,9 @@ pub type Account {
   }
   claim every i, supply in @supplies { @ledger.lots[i].use_by == supply.use_by }
   claim every i, supply in @supplies { @ledger.lots[i].since == supply.since }
+  // What a cooked dinner took is no part of that, so it's never promised again or left over.
   claim every i, supply in @supplies {
-    @ledger.lots[i].size == supply.part_of(size_of(supply.amount, @food))
+    @ledger.lots[i].size + drawn_from(@spent, i) == supply.part_of(size_of(supply.amount, @food))
   }
   // The package that the list names is the one that the ledger bought.
   claim @package is none or @ledger.shop.package == measured(@package?.contents, @food)
@@ -84,7 +97,7 @@ pub spec fn Account.keeps_to(self, progress: Progress) -> Bool {
   @progress.shop_day == progress.shop_day and @progress.buy_day == progress.buy_day
 }
 
-pub spec fn Account.all_wants(self) -> [Want] { @wants + @unmeasured }
+pub spec fn Account.all_wants(self) -> [Want] { @wants + @unmeasured + @cooked }
 
 // How much of what one want takes is bought.
 pub spec fn Account.bought_for(self, need: Int) -> Int { @bought_in(@ledger.draws, need) }
@@ -117,13 +130,18 @@ pub fn Account.new(
   // Of entries with one date, that which the dinners were fitted to goes first.
   entry = wanted.first()?.entry
   supplies = held.sorted_by(supply => (supply.use_by, entry != supply.item.key))
-  wants = wanted.filter(want => not is_trusted(want, held, shop_day)).sorted_by(want => want.night)
-  unmeasured = wanted.filter(want => is_trusted(want, held, shop_day))
+  cooked = wanted.filter(want => progress.cooked.has(want.night))
+  to_cook = wanted.filter(want => not progress.cooked.has(want.night))
+  wants = to_cook.filter(want => not is_trusted(want, held, shop_day)).sorted_by(want => want.night)
+  unmeasured = to_cook.filter(want => is_trusted(want, held, shop_day))
 
-  stock = supplies.map(it => Stock {
-    size: it.part_of(size_of(it.amount, food)),
-    use_by: it.use_by,
-    since: it.since,
+  taken = progress.taken.filter(it => is_taken_of(it, food, basis, held))
+  dues = taken.map(it => due_for(it, food, basis, supplies, shop_day))
+  paid = pay(supplies.map(it => it.part_of(size_of(it.amount, food))), dues)
+  stock = List.filled_by(supplies.size, lot => Stock {
+    size: paid.left[lot],
+    use_by: supplies[lot].use_by,
+    since: supplies[lot].since,
   })
 
   needs = wants.map(it => Need { size: max(1, size_of(it.amount, food)), day: shop_day + it.night })
@@ -142,9 +160,31 @@ pub fn Account.new(
     supplies,
     wants,
     unmeasured,
-    progress,
+    cooked,
+    progress: Progress { shop_day, buy_day: progress.buy_day, cooked: progress.cooked, taken },
+    due: dues.sum(it => Int(it.size)),
+    spent: paid.draws,
     ledger: draw_down(stock, needs, shop),
   }
+}
+
+fn is_taken_of(taken: Taken, food: Food, basis: Unit, supplies: [Supply]) -> Bool {
+  if taken.food_id != food.id { return false }
+  key = taken.entry else return taken.helping.size_in(basis, food.measures) is not none
+  supplies.any(it => it.item.key == key)
+}
+
+// The supplies are in order, with the oldest first.
+fn due_for(taken: Taken, food: Food, basis: Unit, supplies: [Supply], shop_day: Day) -> Due {
+  lots = List.filled_by(supplies.size, lot => Size(lot))
+  others = lots.filter(lot => supplies[lot].is_good_on(shop_day + taken.night))
+  own = supplies.find_where(it => taken.entry == it.item.key) else {
+    size = taken.helping.size_in(basis, food.measures) else panic("it's in another account")
+    return Due { size: max(1, size), own: none, others }
+  }
+
+  all = Measured { basis, size: size_of(supplies[own].amount, food) }
+  Due { size: supplies[own].size_of(taken.helping, all, food), own, others }
 }
 
 fn is_trusted(want: Want, supplies: [Supply], shop_day: Day) -> Bool {
@@ -182,14 +222,16 @@ pub fn Account.with_plenty(self, is_chosen: fn(Supply) -> Bool) -> Account {
   var supplies = copy @supplies
   for lot, supply in @supplies {
     if not (supply.is_open and is_chosen(supply)) { continue }
-    plenty = @ledger.lots[lot].size + @ledger.needs.sum(need => Int(need.size))
+    plenty = @ledger.lots[lot].size + @due + @ledger.needs.sum(need => Int(need.size))
     (supplies[lot].amount, supplies[lot].part) = (@amount(plenty), none)
   }
 
-  Account(@food, @basis, @wants + @unmeasured, supplies, @progress)
+  Account(@food, @basis, @every_want(), supplies, @progress)
 }
 
-// All that an entry was sure to have, before any of it was frozen or thawed.
+pub fn Account.every_want(self) -> List<Want> { @wants + @unmeasured + @cooked }
+
+// All that an entry was sure to have, before any of it was frozen, thawed or cooked.
 pub fn Account.entry_size(self, supply: Supply) -> Size { size_of(supply.amount, @food) }
 
 pub fn Account.is_bought(self, draw: Draw) -> Bool { draw.lot >= @supplies.size }
@@ -202,7 +244,9 @@ pub fn Account.nights_of(self, draws: [Draw]) -> List<Night> {
 pub fn Account.unit(self) -> Unit {
   claim @food.measures.basis_of(result) == @basis
 
-  amounts = @wants.filter_map(it => it.amount) + @supplies.filter_map(it => it.amount)
+  amounts = @wants.filter_map(it => it.amount)
+    + @cooked.filter_map(it => it.amount)
+    + @supplies.filter_map(it => it.amount)
   amounts.first_where(it => it.parts > 0)?.unit else @package?.contents.unit else @basis
 }
 
@@ -213,8 +257,28 @@ pub fn Account.shortfall(self) -> Size {
   @ledger.draws.sum(draw => if @is_bought(draw) { Int(draw.size) } else { 0 })
 }
 
-// That, and what past dinners went without.
+// That, and what past or cooked dinners go without.
 pub fn Account.lack(self) -> Size {
-  drawn = @ledger.draws.sum(draw => Int(draw.size))
-  @shortfall() + @ledger.needs.sum(need => Int(need.size)) - drawn
+  drawn = (@spent + @ledger.draws).sum(draw => Int(draw.size))
+  @shortfall() + @due + @ledger.needs.sum(need => Int(need.size)) - drawn
+}
+
+// The nights that take from these lots, and how much, whether they're cooked or not.
+pub fn Account.taken_from(self, lots: [Size]) -> List<(Night, Size)> {
+  spent =
+    @spent.filter(it => lots.has(it.lot)).map(it => (@progress.taken[it.need].night, Size(it.size)))
+  spent
+    + @ledger.draws.filter(it => lots.has(it.lot)).map(it => (@wants[it.need].night, Size(it.size)))
+}
+
+// The supply that's trusted to cover one of the `unmeasured` wants.
+pub fn Account.pinch_for(self, want: Want) -> read Supply {
+  @supplies.first_where(it => it.covers_pinch_on(@progress.shop_day + want.night))
+    else panic("an unmeasured want has no supply")
+}
+
+// How a dinner's share of a supply is written in the record.
+pub fn Account.taking(self, size: Size, supply: Supply, want: Want) -> Taking {
+  helping = Helping.of(size, want.amount?.unit else @unit(), @entry_size(supply), @food.measures)
+  Taking { entry: supply.item.key, food: FoodName.of(@food), helping }
 }

@@ -8,11 +8,11 @@ import ../reading/mentions { Mention }
 import ../reading/words { split }
 import ../rules/ledger { Day, no_date }
 import ./inputs { Inputs, Part, Supply, read_week }
-import ./progress { Progress }
+import ./progress { Progress, Taken }
 import ./record { Bought, FoodName }
 import ./reminders { Reminder }
 import ./sharing { fitted }
-import ./week { Week }
+import ./week { Night, Week, night_count }
 
 pub fn read_week_on(week: Week, today: Day) -> Inputs {
   claim if week.record is none { identical(result, read_week(week)) }
@@ -21,7 +21,6 @@ pub fn read_week_on(week: Week, today: Day) -> Inputs {
 
   listed = read_week(week)
   record = week.record else return listed
-  progress = Progress { shop_day: week.day_of(0), buy_day: max(today, week.day_of(0)) }
   foods = Map.of(listed.foods(), food => (food.id, food))
 
   var supplies = copy listed.supplies, recorded = List<Reminder>()
@@ -31,14 +30,44 @@ pub fn read_week_on(week: Week, today: Day) -> Inputs {
     recorded.append(reminders_to_freeze(bought, food, week))
   }
 
-  wants = fitted(listed.wants, supplies, progress)
+  nights = List.filled_by(night_count, night => Night(night))
+  progress = Progress {
+    shop_day: week.day_of(0),
+    buy_day: max(today, week.day_of(0)),
+    cooked: nights.filter(night => week.is_cooked(night)),
+    taken: nights.flat_map(night => taken_on(night, supplies, foods, week)),
+  }
+
+  wants = fitted(
+    listed.wants.filter(it => week.mark_on(it.night) is not some(:skipped)),
+    supplies,
+    progress,
+  )
   Inputs {
     ..listed,
     progress,
     wants,
     supplies: supplies.map(it => it.counted_for(wants)),
+    skipped: listed.wants.filter(it => week.mark_on(it.night) is some(:skipped)),
     recorded: recorded.filter(it => it.day >= today),
   }
+}
+
+// What a dinner took stays with its entry, even if that's now read as another food.
+fn taken_on(night: Night, supplies: [Supply], foods: Map<Text, Food>, week: Week) -> List<Taken> {
+  some(:cooked(takings)) = week.mark_on(night) else return []
+  good = supplies.filter(it => it.is_good_on(week.day_of(night)))
+  food_ids = Map.of(good, it => (it.item.key, it.food.id))
+  takings.map(it => {
+    food_id = food_ids.get(it.entry) else return Taken {
+      night,
+      food_id: food_called(it.food, foods, week).id,
+      entry: none,
+      helping: it.helping,
+    }
+
+    Taken { night, food_id, entry: it.entry, helping: it.helping }
+  })
 }
 
 // It's measured as the lists' `foods` are. An unknown name may since have been paired with another.

@@ -6,10 +6,11 @@ import ./buying { finish_shopping }
 import ./following { read_week_on }
 import ./holdings { holdings, spoiling }
 import ./inputs { read_week }
+import ./marking { mark_cooked }
 import ./plan { Plan }
 import ./settle { settle }
 import ./shopping { shopping_list }
-import ./week { Week }
+import ./week { Night, Week }
 
 // A page test begins on the Monday after this.
 pub const sunday = Date { year: 2027, month: 2, day: 28 }
@@ -93,4 +94,18 @@ pub fn shopped(take week: Week, foods: [Str], day: Int = 0, typed: Str = "") -> 
 
   finish_shopping(edit week, week.day_of(0) + day)
   week
+}
+
+pub fn cooked(take week: Week, night: Night, day: Int) -> Week {
+  mark_cooked(edit week, night, week.day_of(0) + day)
+  week
+}
+
+// What each night takes of each lot in the kitchen, with the oldest lot of a food first.
+pub fn takes_on(week: Week, day: Int) -> List<Text> {
+  holdings(plan_on(week, day).accounts).filter(it => it.origin is :kitchen(_)).map(it => {
+    nights = List.filled_by(7, night => night).filter(night => it.taken[night].parts > 0)
+    taken = nights.map(night => " {describe(tidy(it.taken[night]))} on day {night}")
+    "{describe(tidy(it.start))} {it.food.name}:{taken.join(",")}"
+  })
 }

@@ -4,17 +4,20 @@ import ../rules/amounts { Amount, Unit }
 import ../rules/ledger { Day, no_date }
 import ../rules/wording { tidy }
 import ./account { Account }
+import ./inputs { Supply }
 import ./servings { Origin, origin_of }
 import ./week { Night, night_count }
 
 // `taken` and `percent_left` have an entry for each night. `start` and `left` are in the lot's own
 // unit, and `taken` is in the recipes'. `fresh_until` is when the lot would spoil if nobody froze
-// it. `size_left` is `left` in the ledger's measure, with no rounding.
+// it. `size_left` is `left` in the ledger's measure, with no rounding. `as_listed` is the amount
+// that the kitchen's list gave, if it couldn't be converted and so wasn't drawn on.
 pub data Holding {
   food: Food,
   origin: Origin,
   start: Amount,
   is_open: Bool,  // There may be more than `start`.
+  as_listed: Amount?,
   taken: List<Amount>,
   percent_left: List<Int>,
   left: Amount,
@@ -22,11 +25,6 @@ pub data Holding {
   is_used: Bool,  // Some dinner takes from it, if only a pinch.
   fresh_until: Day,
   wanted_on: List<Night>,
-}
-
-// The amount that the kitchen's list gave, if it couldn't be converted and so wasn't drawn on.
-pub fn Holding.as_listed(self) -> Amount? {
-  if @origin is :kitchen(supply) and supply.amount is none { supply.item.amount } else { none }
 }
 
 pub fn Holding.bought_on(self) -> Day? {
@@ -39,7 +37,9 @@ pub fn Holding.bought_on(self) -> Day? {
 pub fn Holding.is_frozen(self) -> Bool { @origin is :kitchen(supply) and supply.item.is_frozen }
 
 // A crumb that would round to nothing doesn't count.
-pub fn Holding.has_leftovers(self) -> Bool { @is_open or tidy(@left).parts > 0 }
+pub fn Holding.has_leftovers(self) -> Bool {
+  (@is_open and @as_listed?.parts != 0) or tidy(@left).parts > 0
+}
 
 // A purchase that a later dinner draws on is in the freezer until then.
 pub fn Holding.is_spoiled_on(self, day: Day, shop_day: Day) -> Bool {
@@ -73,20 +73,27 @@ fn holding(lots: [Size], account: Account) -> Holding {
     )
   }
 
-  size = lots.sum(lot => Int(ledger.lots[lot].size))
-  draws = ledger.draws.filter(draw => lots.has(draw.lot))
-  taken = List.filled_by(night_count, night => {
-    draws.filter(draw => account.wants[draw.need].night == night).sum(draw => Int(draw.size))
-  })
+  draws = account.taken_from(lots)
+  taken =
+    List.filled_by(night_count, night => draws.filter(it => it.0 == night).sum(it => Int(it.1)))
 
   size_left = lots.sum(lot => Int(ledger.left[lot]))
-  may_give_pinch =
-    origin is :kitchen(supply) and supply.is_open and not account.unmeasured.is_empty()
+  size = size_left + taken.sum()
+  was_cooked_from = origin is :kitchen(supply)
+    and account.progress.taken.any(it => (it.entry else supply.item.key) == supply.item.key)
+  may_give_pinch = origin is :kitchen(supply)
+    and supply.is_open
+    and (was_cooked_from or not account.unmeasured.is_empty())
   Holding {
     food,
     origin,
     start: food.measures.express(size, unit),
     is_open: if origin is :kitchen(supply) { supply.is_open } else { account.package is none },
+    as_listed: if origin is :kitchen(supply) and not was_cooked_from {
+      set_aside(supply)
+    } else {
+      none
+    },
     taken: taken.map(part => account.amount(part)),
     percent_left: List.filled_by(
       night_count,
@@ -96,6 +103,11 @@ fn holding(lots: [Size], account: Account) -> Holding {
     size_left,
     is_used: not draws.is_empty() or may_give_pinch,
     fresh_until,
-    wanted_on: Set.of((account.wants + account.unmeasured).map(want => want.night)).keys().sorted(),
+    wanted_on: Set.of(account.every_want().map(want => want.night)).keys().sorted(),
   }
+}
+
+fn set_aside(supply: Supply) -> Amount? {
+  if supply.amount is not none { return none }
+  supply.item.amount.map(it => Amount { ..it, parts: supply.part_of(it.parts) })
 }

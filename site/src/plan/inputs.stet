@@ -14,9 +14,9 @@ import ../reading/words { split }
 import ../rules/amounts { Amount }
 import ../rules/both { Both, Way }
 import ../rules/ledger { Day, long_ago, no_date }
-import ../rules/measures { Package }
+import ../rules/measures { Measured, Package }
 import ./progress { Progress }
-import ./record { Bought }
+import ./record { Bought, Helping }
 import ./reminders { Reminder }
 import ./sharing { fitted }
 import ./week { Batch, Dinner, Night, Week, swap_key }
@@ -104,6 +104,16 @@ pub fn Supply.part_of(self, all: Size) -> Size {
   if part.of == 0 { 0 } else { Size(i128(all) * part.size / part.of) }
 }
 
+// What a helping of this supply comes to, if its whole amount comes to `all`. Half of an entry is
+// half of it whether that now counts as its pieces or as its weight.
+pub fn Supply.size_of(self, helping: Helping, all: Measured, food: Food) -> Size {
+  if @both is none {
+    helping.size_from(all, food.measures)
+  } else {
+    helping.same_share_of(all.size)
+  }
+}
+
 pub fn Supply.is_listed(self) -> Bool { @purchase is none and @split_from is none }
 
 pub fn Supply.is_good_on(self, day: Day) -> Bool { @since <= day <= @use_by }
@@ -130,18 +140,22 @@ fn way_of(want: Want, both: Both) -> Way? {
   if measures.measure(amount).basis == measures.measure(both.count).basis { :count } else { :other }
 }
 
-// `recorded` has the reminders that come from the record, and not from the dinners.
+// `recorded` has the reminders that come from the record, and not from the dinners. The lines of
+// `skipped` dinners aren't among the `wants`.
 pub data Inputs {
   progress: Progress,
   recipes: List<Recipe>,
   kitchen: Kitchen,
   wants: List<Want>,
   supplies: List<Supply>,
+  skipped: List<Want> = [],
   recorded: List<Reminder> = [],
 }
 
 // Each food that the lists name, as often as they name it.
-pub fn Inputs.foods(self) -> List<Food> { @wants.map(it => it.food) + @supplies.map(it => it.food) }
+pub fn Inputs.foods(self) -> List<Food> {
+  @wants.map(it => it.food) + @supplies.map(it => it.food) + @skipped.map(it => it.food)
+}
 
 pub fn read_week(week: Week) -> Inputs {
   // Each ingredient that was read is wanted on its own night, and nothing else is.

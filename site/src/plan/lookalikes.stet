@@ -59,6 +59,11 @@ fn saves_shopping(pair: Lookalike, inputs: Inputs) -> Bool {
   }
 
   for edit supply in supplies { supply.food = food }
-  together = settle(fitted(wants, supplies, inputs.progress), supplies, inputs.progress)
+  var progress = copy inputs.progress
+  for edit taken in progress.taken {
+    if ids.has(taken.food_id) { taken.food_id = copy food.id }
+  }
+
+  together = settle(fitted(wants, supplies, progress), supplies, progress)
   least_packages(together) < least_packages(apart)
 }

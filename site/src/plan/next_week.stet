@@ -107,7 +107,7 @@ fn both_left(holding: Holding) -> (Amount, Amount)? {
 
 // It's rounded down, so that next week can't count on more than there is.
 fn amount_of(holding: Holding) -> Text? {
-  if holding.is_open { return holding.as_listed().map(describe) else "some" }
+  if holding.is_open { return holding.as_listed.map(describe) else "some" }
   left = tidy(holding.left, rounding: :down)
   if left.parts == 0 { none } else { describe(left) }
 }

@@ -7,7 +7,8 @@ import ./shopping { purchases }
 import ./week { Night }
 
 // With `enough` of the supply, there'd be as little to buy as there can be. `nights` would use it.
-pub data Question { supply: Supply, enough: Amount, nights: List<Night> }
+// If it's `about_the_start`, the answer has to count some that's been used or thawed since.
+pub data Question { supply: Supply, enough: Amount, nights: List<Night>, about_the_start: Bool }
 
 // A supply is only asked about if plenty of it would give a different list than none would.
 pub fn questions(accounts: [Account]) -> List<Question> {
@@ -28,10 +29,13 @@ fn question_about(lot: Size, account: Account) -> Question? {
   plenty = account.with_plenty(supply => supply.item.key == account.supplies[lot].item.key)
   if purchases(plenty).map(it => it.key()) == purchases(account).map(it => it.key()) { return none }
 
+  nights = Set.of(plenty.taken_from([lot]).map(it => it.0)).keys().sorted()
   Question {
     supply: account.supplies[lot],
     enough: tidy(account.amount(sure + account.lack() - plenty.lack()), rounding: :up),
-    nights: plenty.nights_of(plenty.ledger.draws.filter(draw => draw.lot == lot)),
+    nights,
+    about_the_start: account.supplies[lot].part is not none
+      or nights.any(night => account.progress.is_over(night)),
   }
 }
 

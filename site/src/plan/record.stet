@@ -10,7 +10,18 @@ import ../rules/ledger { Day, Portion }
 import ../rules/measures { Measured, Measures, Package }
 
 // An id is never used twice, so nothing is taken for a purchase that has been removed.
-pub data Record is Json { bought: List<Bought> = [], next_id: Int = 0 }
+// `marks` are kept under the dinners' ids.
+pub data Record is Json {
+  bought: List<Bought> = [],
+  marks: Map<Int, Mark> = Map(),
+  next_id: Int = 0,
+}
+
+pub type Mark = cooked(List<Taking>) | skipped
+pub Mark is Json
+
+// `entry` is the key of the supply that it came from.
+pub data Taking is Json { entry: Text, food: FoodName, helping: Helping }
 
 pub fn Record.new_id(edit self) -> Int {
   @next_id += 1

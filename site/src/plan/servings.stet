@@ -11,11 +11,12 @@ pub type Origin = kitchen(Supply) | shop(day: Day)
 // `amount` is in the recipe's own unit, and is none for a pinch.
 pub data Share { origin: Origin, amount: Amount? }
 
-// `food` is the account's, whose shelf life the ledger went by.
+// `food` is the account's, whose shelf life the ledger went by. Only a past dinner `is_short`.
 pub type Serving {
   pub readonly food: Food,
   pub readonly want: Want,
   pub readonly shares: List<Share>,
+  pub readonly is_short: Bool,
 }
   claim every share in @shares { share.amount?.unit == @want.amount?.unit }
 
@@ -23,9 +24,11 @@ pub table Standing | label: Str {
   have             | "have"
   part             | "top up"
   buy              | "buy"
+  lacked           | "lacked"
 }
 
 pub fn Serving.standing(self) -> Standing {
+  if @is_short { return :lacked }
   bought = @shares.count(share => share.origin is :shop(_))
   if bought == 0 { :have } else if bought < @shares.size { :part } else { :buy }
 }
@@ -44,7 +47,7 @@ pub fn Serving.weight_left_out(self) -> Amount? {
   if is_light { weight } else { none }
 }
 
-// In the order of the nights, and of each recipe's lines.
+// In the order of the nights, and of each recipe's lines. A cooked dinner has none.
 pub fn servings(accounts: [Account]) -> List<Serving> {
   claim every account in accounts { are_served(account, result) }
 
@@ -100,11 +103,8 @@ fn servings_from(account: Account) -> List<Serving> {
   }
 
   for want in account.unmeasured {
-    day = account.progress.shop_day + want.night
-    supply = account.supplies.first_where(it => it.covers_pinch_on(day))
-      else panic("an unmeasured want has no supply")
-    shares: List<Share> = [Share { origin: :kitchen(supply), amount: none }]
-    found.push(Serving { food: account.food, want, shares })
+    shares: List<Share> = [Share { origin: :kitchen(account.pinch_for(want)), amount: none }]
+    found.push(Serving { food: account.food, want, shares, is_short: false })
   }
 
   found
@@ -126,7 +126,8 @@ fn serving_of(need: Size, account: Account) -> Serving {
     shares.push(Share { origin: origin_of(draw.lot, account), amount })
   }
 
-  Serving { food: account.food, want, shares }
+  drawn = account.ledger.draws.sum(draw => if draw.need == need { Int(draw.size) } else { 0 })
+  Serving { food: account.food, want, shares, is_short: drawn < account.ledger.needs[need].size }
 }
 
 pub fn origin_of(lot: Size, account: Account) -> Origin {

@@ -63,7 +63,11 @@ pub fn settle(wants: [Want], supplies: [Supply], progress: Progress) -> List<Acc
 }
 
 spec fn times_wanted(accounts: [Account], want: Want) -> Int {
-  accounts.sum(account => account.wants.count_of(want) + account.unmeasured.count_of(want))
+  accounts.sum(
+    account => account.wants.count_of(want)
+      + account.unmeasured.count_of(want)
+      + account.cooked.count_of(want)
+  )
 }
 
 spec fn times_held(accounts: [Account], entry: Supply) -> Int {
@@ -190,7 +194,7 @@ fn account_in(
   proved require bases.has(basis) and are_bases_for(bases, food, wants)
   claim result.basis == basis and is_made_of(result, food, wants, supplies, progress)
   claim every want: Want {
-    result.wants.count_of(want) + result.unmeasured.count_of(want)
+    result.wants.count_of(want) + result.unmeasured.count_of(want) + result.cooked.count_of(want)
       == if home(want.amount, food, bases) == basis { wants.count_of(want) } else { 0 }
   }
 

@@ -22,7 +22,7 @@ pub fn best_trade(week: Week, inputs: Inputs, accounts: [Account]) -> Trade? {
     for first in 0..second {
       ids = [week.dinners[first].id, week.dinners[second].id].sorted()
       key = "trade {ids[0]} with {ids[1]}"
-      are_planned = week.dinners[first].is_planned() and week.dinners[second].is_planned()
+      are_planned = [first, second].all(night => is_to_come(night, week, inputs.progress))
       if not are_planned or week.declined.has(key) { continue }
 
       var trade = Trade { key, first, second, spared: [], saving: 0 }
@@ -34,6 +34,10 @@ pub fn best_trade(week: Week, inputs: Inputs, accounts: [Account]) -> Trade? {
   trades.min_by(trade => (-trade.saving, trade.second - trade.first))
 }
 
+fn is_to_come(night: Night, week: Week, progress: Progress) -> Bool {
+  week.dinners[night].is_planned() and week.mark_on(night) is none and not progress.is_past(night)
+}
+
 fn depends_on_nights(account: Account, week: Week) -> Bool {
   is_perishable = account.food.keeps is some(days) and days < night_count
   is_perishable or account.supplies.any(supply => supply.use_by < week.last_day())
@@ -41,7 +45,7 @@ fn depends_on_nights(account: Account, week: Week) -> Bool {
 
 // The accounts are all those of one food.
 fn Trade.add_effect_on(edit self, accounts: [Account], progress: Progress) {
-  wants = accounts.flat_map(it => it.wants + it.unmeasured)
+  wants = accounts.flat_map(it => it.every_want())
   if not wants.any(want => want.night == @first or want.night == @second) { return }
 
   supplies = accounts.flat_map(it => it.supplies)

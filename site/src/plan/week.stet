@@ -6,7 +6,7 @@ import ../reading/dates { Calendar }
 import ../rules/amounts { Amount, whole }
 import ../rules/ledger { Day }
 import ../rules/measures { Measures }
-import ./record { Record }
+import ./record { Mark, Record }
 
 pub const night_count = 7
 
@@ -76,3 +76,9 @@ pub fn Week.last_day(self) -> Day { @day_of(night_count - 1) }
 pub fn Week.night_of(self, dinner_id: Int) -> Night {
   @dinners.find_where(it => it.id == dinner_id) else panic("a week keeps its dinners' ids")
 }
+
+pub fn Week.mark_on(self, night: Night) -> read Mark? {
+  if @record is some(record) { record.marks.get(@dinners[night].id) } else { none }
+}
+
+pub fn Week.is_cooked(self, night: Night) -> Bool { @mark_on(night) is some(:cooked(_)) }

@@ -79,11 +79,11 @@ pub type Ledger {
     if lot.source is :bought(_, day) { day == @shop.day or day > @shop.day + @shop.keeps }
   }
 
-spec fn drawn_from(draws: [Draw], lot: Int) -> Int {
+pub spec fn drawn_from(draws: [Draw], lot: Int) -> Int {
   draws.sum(draw => if draw.lot == lot { Int(draw.size) } else { 0 })
 }
 
-spec fn drawn_for(draws: [Draw], need: Int) -> Int {
+pub spec fn drawn_for(draws: [Draw], need: Int) -> Int {
   draws.sum(draw => if draw.need == need { Int(draw.size) } else { 0 })
 }
 

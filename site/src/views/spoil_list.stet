@@ -32,7 +32,7 @@ pub view SpoilList() {
 
 fn how_much(holding: Holding) -> Text {
   if not holding.is_open { return roughly(holding.left) }
-  holding.as_listed().map(describe) else "whatever is left"
+  holding.as_listed.map(describe) else "whatever is left"
 }
 
 fn remarks(holding: Holding) -> List<Text> {
@@ -43,8 +43,9 @@ fn remarks(holding: Holding) -> List<Text> {
   if holding.fresh_until < state.inputs.progress.buy_day { return ["It's past its date."] }
 
   var said = List<Text>()
-  in_time = holding.wanted_on.first_where(night => state.week.day_of(night) <= holding.fresh_until)
-  too_late = holding.wanted_on.first_where(night => state.week.day_of(night) > holding.fresh_until)
+  to_come = holding.wanted_on.filter(night => not state.inputs.progress.is_over(night))
+  in_time = to_come.first_where(night => state.week.day_of(night) <= holding.fresh_until)
+  too_late = to_come.first_where(night => state.week.day_of(night) > holding.fresh_until)
   if holding.bought_on() is not none and holding.is_used {
     said.push("That's what's spare from the shopping.")
   } else if holding.is_open and in_time is some(night) {
@@ -52,7 +53,13 @@ fn remarks(holding: Holding) -> List<Text> {
   } else if too_late is some(night) {
     said.push("It won't last until {night_name(night)}'s dinner.")
   } else {
-    said.push(if in_time is none { "No dinner uses it." } else { "The dinners don't use it all." })
+    said.push(
+      if holding.wanted_on.is_empty() {
+        "No dinner uses it."
+      } else {
+        "The dinners don't use it all."
+      }
+    )
   }
 
   if holding.food.can_freeze() and not holding.is_frozen() { said.push("It can be frozen.") }
