@@ -223,7 +223,7 @@ h1, h2, h3 {
 
 .have { --tone: var(--have); }
 .part { --tone: var(--part); }
-.buy { --tone: var(--buy); }
+.buy, .lacked { --tone: var(--buy); }
 .frozen { --tone: var(--frozen); }
 
 .tag {
@@ -285,6 +285,7 @@ ul.strip > li {
 
 ul.strip > li > :not(button) { display: block; height: 100%; }
 ul.strip > li > button:not(.tile) { position: absolute; inset: 0.2rem 0.1rem auto auto; z-index: 1; }
+ul.strip > li:has(.is-cooked) > button:not(.tile) { visibility: hidden; }
 
 /* Where seven don't fit, the strip scrolls sideways, so that the open dinner stays in sight. */
 @media (max-width: 72rem) {

@@ -3,6 +3,7 @@ import widgets/dialog
 import widgets/toasts
 import widgets/tooltips
 import ./views/food_dialog { FoodDialog }
+import ./views/marks { PastDinners }
 import ./views/masthead { Masthead, Notice }
 import ./views/steps { Steps }
 
@@ -10,6 +11,7 @@ view Page() {
   <Masthead/>
   <main>
     <Notice/>
+    <PastDinners/>
     <Steps/>
   </main>
   <FoodDialog/>

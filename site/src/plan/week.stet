@@ -82,3 +82,8 @@ pub fn Week.mark_on(self, night: Night) -> read Mark? {
 }
 
 pub fn Week.is_cooked(self, night: Night) -> Bool { @mark_on(night) is some(:cooked(_)) }
+
+// A cooked dinner can't be edited.
+pub fn Week.edit_dinner(edit self, night: Night, change: fn(edit Dinner)) {
+  if not @is_cooked(night) { change(edit @dinners[night]) }
+}

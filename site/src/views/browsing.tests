@@ -42,3 +42,14 @@ pub fn spoiling_in(tab: BrowserTab) -> List<Text> {
   (days, texts) = (tab.texts(css(".spoiling .when")), tab.texts(css(".spoiling b")))
   List.filled_by(days.size, i => "{days[i]}: {texts[i]}")
 }
+
+// Moves the dinner with this name so many nights later, by the keys.
+pub fn move_dinner(tab: BrowserTab, name: Str, nights: Int) {
+  go_to(tab, "Paste")
+  tab.press_in("Move {name}", "space")
+  for _ in 0..nights.abs() {
+    tab.press(if nights > 0 { "right" } else { "left" })
+  }
+
+  tab.press("space")
+}

@@ -69,6 +69,7 @@ fn choices_made() -> Map<Choice, Text> {
 
   for want in state.inputs.wants {
     replaced = want.replaces else continue
+    if state.week.is_cooked(want.night) { continue }
     key = swap_key(state.week.dinners[want.night], replaced)
     made[:swap(key)] = "{night_name(want.night)}: {want.food.name} instead of {replaced.name}"
   }

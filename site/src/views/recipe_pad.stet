@@ -1,10 +1,12 @@
 // One night's dinner: its name, how much of it to make, and its ingredients.
+import ../plan/inputs { Want }
 import ../plan/servings { Serving }
 import ../plan/week { Batch, Dinner, Night }
 import ../rules/wording { describe }
 import ../state
 import ./food_dialog { Subject }
 import ./labels { night_name }
+import ./marks { MarkBar, mark_name }
 import ./note { Note, ProblemNote }
 import ./notepad { Notepad }
 
@@ -13,18 +15,20 @@ const hint = "Paste the ingredients, such as:\n1 lb ground beef\n2 cups rice\n1 
 pub view RecipePad(night: Night, dinner: Dinner) {
   fn set_title(title: Text) {
     at = night
-    state.write("title {dinner.id}", it => it.dinners[at].title = copy title)
+    state.write("title {dinner.id}", it => it.edit_dinner(at, own => own.title = copy title))
   }
 
   fn set_ingredients(text: Text) {
     at = night
-    state.write("recipe {dinner.id}", it => it.dinners[at].ingredients = copy text)
+    state.write("recipe {dinner.id}", it => it.edit_dinner(at, own => own.ingredients = copy text))
   }
 
   fn set_batch(batch: Batch) {
     at = night
-    state.change(it => it.dinners[at].batch = batch)
+    state.change(it => it.edit_dinner(at, own => own.batch = batch))
   }
+
+  is_cooked = state.week.is_cooked(night)
 
   <section class="sheet recipe" aria-label="{night_name(night)}'s dinner">
     <header>
@@ -35,20 +39,36 @@ pub view RecipePad(night: Night, dinner: Dinner) {
           aria-label="Dinner's name"
           placeholder="Name this dinner"
           value={dinner.title}
+          readonly={is_cooked}
           on.input={set_title(value)}
         />
       </div>
-      <select aria-label="How much to make" value={dinner.batch} on.change={set_batch(value)}>
+      <select
+        aria-label="How much to make"
+        value={dinner.batch}
+        disabled={is_cooked}
+        on.change={set_batch(value)}
+      >
         for batch in Batch.all { <option value={batch.name}>{batch.label}</option> }
       </select>
     </header>
+    <MarkBar night={night}/>
     <Notepad
       label="Ingredients"
       text={dinner.ingredients}
       placeholder={hint}
+      is_fixed={is_cooked}
       on.input={set_ingredients(value)}
     >
       view margin(line) {
+        if mark_name(night) is some(mark) {
+          lines = if mark == "skipped" { state.inputs.skipped } else { state.inputs.wants }
+          for i, want in lines.filter(it => it.night == night and it.line == line) key i {
+            <WantNote want={want}>
+              <span class="tag {if mark == "skipped" { "part" } else { "have" }}">{mark}</span>
+            </WantNote>
+          }
+        }
         servings = state.servings.filter(it => it.want.night == night and it.want.line == line)
         for i, serving in servings key i {
           <IngredientNote serving={serving}/>
@@ -68,20 +88,23 @@ pub view RecipePad(night: Night, dinner: Dinner) {
 }
 
 view IngredientNote(serving: Serving) {
-  (want, standing) = (serving.want, serving.standing())
+  standing = serving.standing()
+
+  <WantNote want={serving.want}>
+    if standing != :have and state.is_in_question(serving.want.food) {
+      <span class="tag part">"check"</span>
+    } else {
+      <span class="tag {standing.name}">{standing.label}</span>
+    }
+  </WantNote>
+}
+
+view WantNote(want: Want, children: view()) {
   subject: Subject = if want.replaces is none {
     :wording(want.mention)
   } else {
     :food(want.food.id)
   }
 
-  amount = want.amount.map(describe)
-
-  <Note food={want.food} amount={amount} subject={subject}>
-    if standing != :have and state.is_in_question(want.food) {
-      <span class="tag part">"check"</span>
-    } else {
-      <span class="tag {standing.name}">{standing.label}</span>
-    }
-  </Note>
+  <Note food={want.food} amount={want.amount.map(describe)} subject={subject}>children()</Note>
 }

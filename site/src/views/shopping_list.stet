@@ -27,7 +27,7 @@ pub view ShoppingList() {
       }
     </header>
     <LeftOut/>
-    if state.inputs.wants.is_empty() {
+    if state.inputs.wants.is_empty() and state.inputs.skipped.is_empty() {
       <p class="nothing">
         "Paste a dinner's ingredients in step 1, and what's missing will show here."
       </p>
@@ -90,6 +90,7 @@ fn finish() {
 // A list that silently lacked an ingredient would look complete.
 view LeftOut() {
   for night, recipe in state.inputs.recipes key night {
+    if state.week.mark_on(night) is not none or state.inputs.progress.is_past(night) { continue }
     lines = state.week.dinners[night].ingredients.lines()
     for line in recipe.unread key line {
       <p class="alert warning">
