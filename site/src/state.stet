@@ -43,6 +43,7 @@ pub live decision_count = @lookalikes.size
   + if @trade is none { 0 } else { 1 }
 
 pub live reminders = @plan.reminders
+pub live still_to_do = @reminders.filter(it => it.done_as is none)
 pub live holdings = holdings.holdings(@accounts)
 pub live spoiling = holdings.spoiling(@holdings, @week.last_day())
 pub live can_undo = @history.can_undo()

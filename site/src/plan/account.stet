@@ -127,9 +127,11 @@ pub fn Account.new(
 
   shop_day = progress.shop_day
 
-  // Of entries with one date, that which the dinners were fitted to goes first.
+  // Of entries with one date, what's been thawed goes first, and then that which the dinners were
+  // fitted to.
   entry = wanted.first()?.entry
-  supplies = held.sorted_by(supply => (supply.use_by, entry != supply.item.key))
+  supplies =
+    held.sorted_by(supply => (supply.use_by, not supply.is_thawed_part(), entry != supply.item.key))
   cooked = wanted.filter(want => progress.cooked.has(want.night))
   to_cook = wanted.filter(want => not progress.cooked.has(want.night))
   wants = to_cook.filter(want => not is_trusted(want, held, shop_day)).sorted_by(want => want.night)
@@ -177,7 +179,15 @@ fn is_taken_of(taken: Taken, food: Food, basis: Unit, supplies: [Supply]) -> Boo
 // The supplies are in order, with the oldest first.
 fn due_for(taken: Taken, food: Food, basis: Unit, supplies: [Supply], shop_day: Day) -> Due {
   lots = List.filled_by(supplies.size, lot => Size(lot))
-  others = lots.filter(lot => supplies[lot].is_good_on(shop_day + taken.night))
+  day = shop_day + taken.night
+
+  // What has been thawed since was in the freezer on its night.
+  thawed_since = lots.filter(lot => {
+    supply = supplies[lot]
+    supply.is_thawed_part() and (supply.purchase?.day else day) <= day < supply.since
+  })
+
+  others = lots.filter(lot => supplies[lot].is_good_on(day)) + thawed_since
   own = supplies.find_where(it => taken.entry == it.item.key) else {
     size = taken.helping.size_in(basis, food.measures) else panic("it's in another account")
     return Due { size: max(1, size), own: none, others }

@@ -12,6 +12,7 @@ import ./progress { Progress, Taken }
 import ./record { Bought, FoodName }
 import ./reminders { Reminder }
 import ./sharing { fitted }
+import ./thawing { ticked_reminder, with_thawed }
 import ./week { Night, Week, night_count }
 
 pub fn read_week_on(week: Week, today: Day) -> Inputs {
@@ -30,26 +31,35 @@ pub fn read_week_on(week: Week, today: Day) -> Inputs {
     recorded.append(reminders_to_freeze(bought, food, week))
   }
 
+  for thawing in record.thawed {
+    recorded.push(ticked_reminder(thawing, food_called(thawing.food, foods, week), week))
+  }
+
+  // Thawing some of an entry mustn't change how the dinners are fitted to it.
+  unskipped = listed.wants.filter(it => week.mark_on(it.night) is not some(:skipped))
+  wants = fitted(unskipped, supplies, progress_on(today, supplies, foods, week))
+  parted = with_thawed(
+    supplies.map(it => it.counted_for(wants)),
+    record.thawed,
+    name => food_called(name, foods, week),
+  )
+  Inputs {
+    ..listed,
+    progress: progress_on(today, parted, foods, week),
+    wants,
+    supplies: parted,
+    skipped: listed.wants.filter(it => week.mark_on(it.night) is some(:skipped)),
+    recorded: recorded.filter(it => it.day >= today),
+  }
+}
+
+fn progress_on(today: Day, supplies: [Supply], foods: Map<Text, Food>, week: Week) -> Progress {
   nights = List.filled_by(night_count, night => Night(night))
-  progress = Progress {
+  Progress {
     shop_day: week.day_of(0),
     buy_day: max(today, week.day_of(0)),
     cooked: nights.filter(night => week.is_cooked(night)),
     taken: nights.flat_map(night => taken_on(night, supplies, foods, week)),
-  }
-
-  wants = fitted(
-    listed.wants.filter(it => week.mark_on(it.night) is not some(:skipped)),
-    supplies,
-    progress,
-  )
-  Inputs {
-    ..listed,
-    progress,
-    wants,
-    supplies: supplies.map(it => it.counted_for(wants)),
-    skipped: listed.wants.filter(it => week.mark_on(it.night) is some(:skipped)),
-    recorded: recorded.filter(it => it.day >= today),
   }
 }
 

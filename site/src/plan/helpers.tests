@@ -10,6 +10,7 @@ import ./marking { mark_cooked }
 import ./plan { Plan }
 import ./settle { settle }
 import ./shopping { shopping_list }
+import ./thawing { toggle_thawing }
 import ./week { Night, Week }
 
 // A page test begins on the Monday after this.
@@ -75,7 +76,8 @@ pub fn rows_on(week: Week, day: Int) -> List<Text> {
 pub fn chores_on(week: Week, day: Int) -> List<Text> {
   plan_on(week, day).reminders.map(it => {
     amount = it.amount.map(amount => describe(tidy(amount))) else "the"
-    "{it.chore.name} {amount} {it.food.name} on day {it.day - week.day_of(0)}"
+    done = if it.done_as is none { "" } else { "done: " }
+    "{done}{it.chore.name} {amount} {it.food.name} on day {it.day - week.day_of(0)}"
   })
 }
 
@@ -108,4 +110,13 @@ pub fn takes_on(week: Week, day: Int) -> List<Text> {
     taken = nights.map(night => " {describe(tidy(it.taken[night]))} on day {night}")
     "{describe(tidy(it.start))} {it.food.name}:{taken.join(",")}"
   })
+}
+
+// Ticks each of that day's reminders to thaw.
+pub fn thawed(take week: Week, day: Int) -> Week {
+  for reminder in plan_on(week, day).reminders.filter(it => it.done_as is none) {
+    toggle_thawing(edit week, reminder, week.day_of(0) + day)
+  }
+
+  week
 }

@@ -15,6 +15,8 @@ pub fn questions(accounts: [Account]) -> List<Question> {
   var found = List<Question>()
   for account in accounts {
     for lot, supply in account.supplies {
+      // An answer in another measure couldn't be shared out between the frozen and the rest.
+      if supply.part is not none and supply.amount is none { continue }
       if supply.is_open and question_about(lot, account) is some(question) { found.push(question) }
     }
   }

@@ -14,6 +14,7 @@ import ../rules/measures { Measured, Measures, Package }
 pub data Record is Json {
   bought: List<Bought> = [],
   marks: Map<Int, Mark> = Map(),
+  thawed: List<Thawing> = [],
   next_id: Int = 0,
 }
 
@@ -22,6 +23,18 @@ pub Mark is Json
 
 // `entry` is the key of the supply that it came from.
 pub data Taking is Json { entry: Text, food: FoodName, helping: Helping }
+
+// A reminder that was ticked on `day`, with what it said, and where that food came `from`.
+pub data Thawing is Json {
+  id: Int,
+  day: Day,
+  is_in_fridge: Bool,
+  food: FoodName,
+  amount: Amount?,
+  dinner: Int,
+  line: Size,
+  from: List<Taking>,
+}
 
 pub fn Record.new_id(edit self) -> Int {
   @next_id += 1
@@ -98,6 +111,8 @@ pub data Intent is Json { dinner: Int, line: Size, helping: Helping, is_late: Bo
 pub data Bought is Json { id: Int, food: FoodName, day: Day, got: Got, intents: List<Intent> = [] }
 
 pub fn Bought.key(self) -> Text { "bought {@id}" }
+
+pub fn Taking.is_of_purchase(self) -> Bool { @entry.starts_with("bought ") }
 
 // How much was frozen for each line. The earlier dinners came first, if there was too little.
 pub fn Bought.frozen(self, measures: Measures) -> List<(Intent, Size)> {

@@ -4,6 +4,7 @@ import ../rules/amounts { Amount, Unit, whole }
 import ../rules/ledger { Day }
 import ./inputs { Want }
 import ./progress { Progress }
+import ./record { Taking }
 import ./servings { Serving, Share, bought_parts }
 import ./shopping { Purchase }
 import ./week { Night, night_count }
@@ -12,7 +13,8 @@ import ./week { Night, night_count }
 // `take_out` is for then too, if it isn't meat or fish.
 pub type Chore = freeze | buy | thaw_quickly | take_out | thaw
 
-// This is to be done on `day`, for that `line` of the dinner of `night`.
+// This is to be done on `day`, for that `line` of the dinner of `night`. A reminder to thaw says
+// where the food is to come `from`, and once it's been ticked, it has the id that it's `done_as`.
 pub data Reminder {
   day: Day,
   chore: Chore,
@@ -20,6 +22,14 @@ pub data Reminder {
   amount: Amount?,
   night: Night,
   line: Size = 0,
+  from: List<Taking> = [],
+  done_as: Int? = none,
+}
+
+pub fn Reminder.is_to_thaw(self) -> Bool { @chore is :thaw | :thaw_quickly | :take_out }
+
+pub fn chore_on_the_day(food: Food) -> Chore {
+  if food.aisle == :meat { :thaw_quickly } else { :take_out }
 }
 
 // A fridge thaws about this much in a day.
@@ -179,17 +189,26 @@ fn freezer_chores(serving: Serving, progress: Progress) -> List<Reminder> {
     start = dinner_day - days_to_thaw(amount, serving.want)
 
     // What came out on the day that it went in would never have frozen.
-    has_time = if to_freeze.is_empty() { start >= buy_day } else { start > buy_day }
+    has_frozen = frozen.all(share => share.origin is :kitchen(supply) and supply.since < start)
+    has_time = has_frozen and if to_freeze.is_empty() { start >= buy_day } else { start > buy_day }
 
     // There's no telling one large joint from small packages, which would thaw in a day.
     would_keep = dinner_day - start <= 1 + (serving.food.keeps else night_count)
     (day, chore): (Day, Chore) = if has_time and would_keep {
       (start, :thaw)
     } else {
-      (dinner_day, if food.aisle == :meat { :thaw_quickly } else { :take_out })
+      (dinner_day, chore_on_the_day(food))
     }
 
-    found.push(Reminder { day, chore, food, amount, night, line })
+    found.push(Reminder {
+      day,
+      chore,
+      food,
+      amount,
+      night,
+      line,
+      from: frozen.filter_map(it => it.frozen),
+    })
   }
 
   found

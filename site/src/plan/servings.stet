@@ -5,11 +5,13 @@ import ../rules/amounts { Amount, whole }
 import ../rules/ledger { Day, Draw }
 import ./account { Account }
 import ./inputs { Supply, Want }
+import ./record { Taking }
 
 pub type Origin = kitchen(Supply) | shop(day: Day)
 
-// `amount` is in the recipe's own unit, and is none for a pinch.
-pub data Share { origin: Origin, amount: Amount? }
+// `amount` is in the recipe's own unit, and is none for a pinch. `frozen` is how it would be
+// recorded, if it's from the freezer.
+pub data Share { origin: Origin, amount: Amount?, frozen: Taking? }
 
 // `food` is the account's, whose shelf life the ledger went by. Only a past dinner `is_short`.
 pub type Serving {
@@ -103,7 +105,10 @@ fn servings_from(account: Account) -> List<Serving> {
   }
 
   for want in account.unmeasured {
-    shares: List<Share> = [Share { origin: :kitchen(account.pinch_for(want)), amount: none }]
+    origin: Origin = :kitchen(account.pinch_for(want))
+    shares: List<Share> = [
+      Share { origin, amount: none, frozen: if_frozen(0, origin, want, account) },
+    ]
     found.push(Serving { food: account.food, want, shares, is_short: false })
   }
 
@@ -123,11 +128,17 @@ fn serving_of(need: Size, account: Account) -> Serving {
 
     if draw.need != need { continue }
     amount = want.amount.map(it => account.food.measures.express(draw.size, it.unit))
-    shares.push(Share { origin: origin_of(draw.lot, account), amount })
+    origin = origin_of(draw.lot, account)
+    shares.push(Share { origin, amount, frozen: if_frozen(draw.size, origin, want, account) })
   }
 
   drawn = account.ledger.draws.sum(draw => if draw.need == need { Int(draw.size) } else { 0 })
   Serving { food: account.food, want, shares, is_short: drawn < account.ledger.needs[need].size }
+}
+
+fn if_frozen(size: Size, origin: Origin, want: Want, account: Account) -> Taking? {
+  :kitchen(supply) = origin else return none
+  if supply.item.is_frozen { account.taking(size, supply, want) } else { none }
 }
 
 pub fn origin_of(lot: Size, account: Account) -> Origin {

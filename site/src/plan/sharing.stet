@@ -36,11 +36,12 @@ spec fn is_same_line(one: Want, other: Want) -> Bool {
 fn fit(wants: [Want], supplies: [Supply], progress: Progress) -> (Text, List<Amount>)? {
   days = wants.map(want => progress.shop_day + want.night)
   (first_day, last_day) = (try days.min(), try days.max())
-  for supply in supplies.filter(it => it.use_by >= last_day).sorted_by(it => it.use_by) {
+  entries = supplies.filter(it => not it.is_thawed_part())
+  for supply in entries.filter(it => it.use_by >= last_day).sorted_by(it => it.use_by) {
     amounts = shares_in(supply, wants) else continue
 
     // Older food goes first, and its pieces may be any size. So then it's only to spare a purchase.
-    older = supplies.filter(it => first_day <= it.use_by < supply.use_by)
+    older = entries.filter(it => first_day <= it.use_by < supply.use_by)
     has_older = older.any(it => (it.amount?.parts else 0) > 0)
     if has_older and settle(wants, supplies, progress).all(it => it.lack() == 0) { return none }
 

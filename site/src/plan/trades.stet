@@ -40,7 +40,10 @@ fn is_to_come(night: Night, week: Week, progress: Progress) -> Bool {
 
 fn depends_on_nights(account: Account, week: Week) -> Bool {
   is_perishable = account.food.keeps is some(days) and days < night_count
-  is_perishable or account.supplies.any(supply => supply.use_by < week.last_day())
+  is_perishable
+    or account.supplies.any(
+      supply => supply.use_by < week.last_day() or supply.since > account.progress.buy_day
+    )
 }
 
 // The accounts are all those of one food.

@@ -53,6 +53,7 @@ pub fn origin_name(origin: Origin) -> Text {
 
 fn place_of(supply: Supply) -> Text {
   if supply.item.is_frozen { return "in the freezer" }
+  if supply.is_thawed_part() { return "thawed {day_name(supply.since, is_short: true)}" }
   bought = supply.purchase else return "in the kitchen"
   "bought {day_name(bought.day, is_short: true)}"
 }

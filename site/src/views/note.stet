@@ -23,6 +23,12 @@ pub view DateTag(supply: Supply) {
   } else if use_by(supply) is some(date) {
     <span class="tag part">{date}</span>
   } else if supply.item.is_frozen {
-    <span class="tag frozen">"frozen"</span>
+    <span class="tag frozen">
+      match supply.part?.size {
+        none => "frozen"
+        some(0) => "thawed"
+        else => "part thawed"
+      }
+    </span>
   }
 }

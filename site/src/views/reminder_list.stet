@@ -3,6 +3,7 @@ import browser
 import icons { Icon }
 import ../plan/calendar_file { Event, calendar_file }
 import ../plan/reminders { Reminder }
+import ../plan/thawing { can_tick, toggle_thawing }
 import ../state
 import ./labels { date_of, day_name, dinner_on, quantity_of }
 
@@ -13,14 +14,22 @@ pub view ReminderList() {
         <p class="eyebrow">"Ahead of time"</p>
         <h2>"Thawing reminders"</h2>
       </div>
-      if not state.reminders.is_empty() {
+      if not state.still_to_do.is_empty() {
         <button class="small screen-only" on.click={download()}>
           <Icon name={icons.calendar_plus}/>
           "Add to calendar"
         </button>
       }
     </header>
-    if state.reminders.is_empty() { <p class="nothing">"Nothing has to be thawed this week."</p> }
+    if state.reminders.is_empty() {
+      <p class="nothing">
+        if state.is_recording {
+          "Nothing has to be thawed for the rest of the week."
+        } else {
+          "Nothing has to be thawed this week."
+        }
+      </p>
+    }
     <ul class="agenda">
       for i, reminder in state.reminders key i {
         <li>
@@ -30,10 +39,26 @@ pub view ReminderList() {
           " "
           <div><b>{instruction(reminder)}</b> " " <small>{occasion(reminder)}</small></div>
           <span class="food-icon" aria-hidden="true">{reminder.food.icon}</span>
+          if can_tick(reminder, state.week, state.today.day_number()) {
+            <label class="done">
+              <input
+                type="checkbox"
+                aria-label="Done: {instruction(reminder)}, {occasion(reminder)}"
+                checked={reminder.done_as is not none}
+                on.change={toggle(reminder)}
+              />
+              "Done"
+            </label>
+          }
         </li>
       }
     </ul>
   </section>
+}
+
+fn toggle(reminder: Reminder) {
+  today = state.today.day_number()
+  state.change(it => toggle_thawing(edit it, reminder, today))
 }
 
 fn instruction(reminder: Reminder) -> Text {
@@ -50,7 +75,7 @@ fn instruction(reminder: Reminder) -> Text {
 fn occasion(reminder: Reminder) -> Text { "for {dinner_on(reminder.night)}" }
 
 fn download() {
-  events = state.reminders.map(reminder => Event {
+  events = state.still_to_do.map(reminder => Event {
     day: date_of(reminder.day),
     hour: if reminder.chore == :thaw { 18 } else { 12 },
     summary: "{instruction(reminder)}, {occasion(reminder)}",

@@ -1,6 +1,6 @@
-import test_tabs { css }
+import test_tabs { css, wait }
 import ../plan/helpers { on_friday, week_of }
-import ./browsing { go_to, open_with }
+import ./browsing { go_to, open_on_sunday, open_with, reminders_in, shop_for, spoiling_in }
 
 with test_tabs
 
@@ -100,4 +100,34 @@ test "bread is taken out of the freezer, and only the meat goes in cold water" {
   lines = tab.downloads()[0].text().replace("\r\n ", "").lines()
   expect lines.filter(line => line.starts_with("SUMMARY") and line.contains("bread"))
     == [`SUMMARY:Take 4 slices of bread out of the freezer\, for Sunday's dinner`]
+}
+
+test "today's reminder to thaw can be ticked and unticked, and the calendar follows" {
+  tab = open_on_sunday(week_of("Freezer\n1 lb ground beef\n1 lb cod", [
+    "", "1 lb ground beef", "1 lb cod",
+  ]))
+  shop_for(tab, [])
+  go_to(tab, "Cook")
+  expect tab.count(css(".reminders input")) == 0
+  wait(24h)
+  beef = "Done: Move 1 lb of ground beef from the freezer to the fridge, for Tuesday's dinner"
+  expect tab.count(css(".reminders input")) == 1
+  for is_ticked in [true, false, true] {
+    tab.click(beef)
+    tab.reload()
+    expect tab.is_checked(beef) == is_ticked
+  }
+
+  tab.click("Add to calendar")
+  expect tab.downloads()[0].text().lines().filter(it => it.starts_with("DTSTART"))
+    == ["DTSTART:20270302T180000"]
+  expect tab.texts(css(".lot"))[0] == "🥩 Ground beef 1 lb, thawed Tue, by about Thu"
+
+  wait(24h)
+  go_to(tab, "Paste")
+  expect tab.texts(css(".kitchen .tag")) == ["thawed", "frozen"]
+  tab.click("Tuesday: Untitled dinner")
+  tab.click("Skipped")
+  expect spoiling_in(tab) == ["Thu: Ground beef: 1 lb"]
+  expect reminders_in(tab) == ["Tue: Move 1 lb of white fish from the freezer to the fridge"]
 }

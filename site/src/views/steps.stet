@@ -73,7 +73,9 @@ fn summary(tab: Step) -> (Text, Text) {
       "{state.inputs.supplies.count(it => it.split_from is none)} in stock",
     )
     :shop => ("{state.decision_count} to decide", "{state.purchases.size} to buy")
-    :cook =>
-      (state.reminders.size.with_noun("reminder", "reminders"), "{state.spoiling.size} will spoil")
+    :cook => (
+      state.still_to_do.size.with_noun("reminder", "reminders"),
+      "{state.spoiling.size} will spoil",
+    )
   }
 }
