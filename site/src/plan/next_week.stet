@@ -1,5 +1,6 @@
 // Begins the following week, with a kitchen list that's written from what this one leaves.
 import time { Date }
+import ../foods/catalog
 import ../foods/food { leftover_life, long_life }
 import ../reading/dates { Calendar }
 import ../reading/handling { says_cooked }
@@ -12,10 +13,11 @@ import ./holdings { Holding }
 import ./inputs { read_week }
 import ./week { Week, night_count }
 
-// This takes it that the whole list was bought, and every dinner cooked.
+// Unmarked dinners count as cooked. With no record, the whole list counts as bought too.
 pub fn next_week(week: Week, holdings: [Holding], calendar: Calendar) -> Week {
   shop_on = max(week.shop_on.plus_days(night_count) else week.shop_on, calendar.today)
-  kept = holdings.filter(it => it.has_leftovers() and is_good_on(shop_on.day_number(), it))
+  real = holdings.filter(it => week.record is none or it.origin is :kitchen(_))
+  kept = real.filter(it => it.has_leftovers() and is_good_on(shop_on.day_number(), it))
   next = Week { ..week.cleared(calendar), shop_on }
 
   var sections = List<Text>()
@@ -33,7 +35,8 @@ fn is_good_on(day: Day, holding: Holding) -> Bool {
     return day <= min(holding.fresh_until, bought_on + leftover_life)
   }
 
-  day <= holding.fresh_until
+  is_bought_cooked = holding.bought_on() is not none and says_cooked(split(holding.food.name))
+  day <= holding.fresh_until and (holding.is_frozen() or not is_bought_cooked)
 }
 
 fn is_thawed(holding: Holding) -> Bool {
@@ -50,7 +53,7 @@ fn place_of(holding: Holding) -> Str {
 
 fn line_for(holding: Holding, next: Week) -> Text? {
   must_be_sealed = holding.food.spoils_once_opened and not holding.is_frozen()
-  line = try if must_be_sealed { unopened(holding) } else { all_left(holding) }
+  line = try if must_be_sealed { unopened(holding, next) } else { all_left(holding) }
   dated(line, holding, next)
 }
 
@@ -60,16 +63,21 @@ fn all_left(holding: Holding) -> Text? {
   "{describe(count)} {name} ({describe(weight)})"
 }
 
-// The whole containers that are left. A purchase never leaves one.
-fn unopened(holding: Holding) -> Text? {
+// The whole containers that are left. What's still to be bought never leaves one.
+fn unopened(holding: Holding, next: Week) -> Text? {
   :kitchen(supply) = holding.origin else return none
   if supply.opened is not none { return none }
 
   // A stated size is written again, so that next week can tell how much a dinner opens.
-  stated = supply.item.mention.quantity?.package
+  stated = supply.purchase?.got.package else supply.item.mention.quantity?.package
   if stated is some(Package { contents, container: some(container) }) and not holding.is_open {
     count = try whole_ones_left(contents, holding)
     noun = if count > 1 { container.many } else { container.one }
+    usual = next.measures.get(holding.food.id) else catalog.with_id(holding.food.id)?.measures
+    if supply.purchase is not none and stated == usual?.package {
+      return "{count} {noun} {holding.food.name}"
+    }
+
     return "{count} ({describe(contents)}) {noun} {holding.food.name}"
   }
 

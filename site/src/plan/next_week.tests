@@ -1,7 +1,11 @@
 import ../foods/catalog
-import ./helpers { accounts_of, five_day_foods, list_for, sunday, week_of }
+import ./helpers {
+  accounts_of, five_day_foods, cooked, list_for, on_friday, plan_on, shopped, sunday, thawed,
+  week_of,
+}
 import ./holdings { holdings }
 import ./inputs { read_week }
+import ./marking { mark_skipped }
 
 fn after(week: Week, days: Int = 7) -> Week {
   today = sunday.plus_days(days) else panic("no such day")
@@ -148,4 +152,67 @@ test "what's thawed, opened or left over keeps its last day, as a guess" {
   week.calendar.today = sunday.plus_days(4) else panic("no such day")
   expect read_week(after(week)).supplies.map(it => (it.use_by, it.is_date_guessed))
     == [(read_week(week).supplies[0].use_by, true)]
+}
+
+fn after_record(week: Week, day: Int = 7) -> Week {
+  today = sunday.plus_days(day) else panic("no such day")
+  next_week(week, holdings(plan_on(week, day).accounts), Calendar { today })
+}
+
+fn skipped(take week: Week, night: Int) -> Week {
+  mark_skipped(edit week, night)
+  week
+}
+
+test "with a record, just what's really left is carried, whenever that's asked" {
+  dinners: List<Str> = [
+    "1 can black beans\n1 cup rice",
+    "",
+    "",
+    "",
+    "1 lb ground beef\n1 can chickpeas",
+    "8 oz spaghetti",
+  ]
+  week = shopped(week_of("", dinners), ["black beans", "rice", "ground beef", "chickpeas"])
+  next = after_record(skipped(cooked(week, 1, 1), 5), day: each(1, 7))
+  expect next.kitchen == "Freezer\n1 lb ground beef\n\nCupboard\n25 oz rice\n1 can chickpeas"
+  expect next.record is none
+}
+
+// Friday's dinner is bought for on Sunday.
+fn carried_purchase(line: Str, typed: Str, is_skipped: Bool) -> Text {
+  listed = week_of("", on_friday(line))
+  week = shopped(listed, [plan_on(listed, 0).purchases[0].food.name], typed: typed)
+  after_record(if is_skipped { skipped(week, 5) } else { week }).kitchen
+}
+
+test carried_purchase {
+  "1 can chickpeas", "3 cans", false         => "Cupboard\n2 cans chickpeas"
+  "1 can chickpeas", "2 (28 oz) cans", false => "Cupboard\n1 (28 oz) can chickpeas"
+  "1 (400 g) can chickpeas", "", true        => "Cupboard\n1 (400 g) can chickpeas"
+  "1 can chickpeas", "1 1/2 cans", true      => ""
+  "1 cup chicken broth", "", false           => ""
+  "2 eggs", "", true                         => "Fridge\n12 eggs, bought Feb 28"
+  "1 cup peas", "", true                     => "Freezer\n1 lb frozen peas"
+  "1 lb chicken thighs", "", true            => "Freezer\n1 lb chicken thighs"
+  "2 cups cooked rice", "", true             => ""
+  "1 tsp sumac", "", false                   => "Cupboard\nsome sumac"
+}
+
+test "what was thawed is carried in the fridge, and the rest in the freezer" {
+  week = thawed(shopped(week_of("Freezer: 3 lb ground beef", on_friday("1 lb ground beef")), []), 4)
+  expect after_record(skipped(week, 5)).kitchen
+    == "Fridge\n1 lb ground beef, thawed Mar 5\n\nFreezer\n2 lb ground beef"
+}
+
+test "food that can't be measured isn't carried twice, or whole once it's been cooked from" {
+  var split = shopped(week_of("", on_friday("1 lb steak")), ["steak"], typed: "3 lb")
+  split.dinners[5].ingredients = "2 steaks"
+  expect after_record(split).kitchen == "Freezer\n1 lb steak"
+
+  week = cooked(shopped(week_of("Freezer: 2 lb steak", ["1 lb steak"]), []), 1, 1)
+  expect after_record(Week { ..week, kitchen: "Freezer: 4 steaks" }).kitchen
+    == "Freezer\nsome steak"
+  expect after_record(cooked(shopped(week_of("some salsa", ["salsa, to serve"]), []), 1, 1)).kitchen
+    == ""
 }

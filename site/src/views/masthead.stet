@@ -74,8 +74,13 @@ pub view Notice() {
 action carry_over() {
   skip if running
 
-  detail = "This takes it that you bought the whole list and cooked every dinner. The dinners are "
-    + "cleared, and the kitchen's list is rewritten with what's left and still good."
+  assumed = if state.is_recording {
+    "This goes by what you recorded as bought, and takes unmarked dinners as cooked."
+  } else {
+    "This takes it that you bought the whole list and cooked every dinner."
+  }
+
+  detail = "{assumed} The dinners are cleared, and the kitchen's list is rewritten with what's left and still good."
   if await dialog.confirm("Start the next week?", detail: detail, accept: "Carry over") {
     begin(next_week(state.week, state.holdings, state.calendar_now()))
   }

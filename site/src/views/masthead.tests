@@ -1,6 +1,6 @@
 import test_tabs { css, wait }
 import ../plan/helpers { week_of }
-import ./browsing { go_to, open_with }
+import ./browsing { go_to, open_on_sunday, open_with, shop_for }
 
 with test_tabs
 
@@ -44,4 +44,16 @@ test "a weekday in the kitchen's list stays put as time passes, until it's count
   expect tab.texts(css(".kitchen .tag")) == ["past Feb 28"]
   tab.click("Count from today")
   expect tab.texts(css(".kitchen .tag")) == ["by Sun"] and not tab.is_visible("Count from today")
+}
+
+test "the next week begins with what was really bought, and with no record" {
+  tab = open_on_sunday(week_of("", ["1 cup rice\n8 oz spaghetti"]))
+  shop_for(tab, ["Rice: 1 bag (2 lb)"])
+  wait(7 * 24h)
+  tab.click("Start the next week")
+  tab.click("Carry over")
+  expect tab.value(kitchen) == "Cupboard\n25 oz rice"
+  expect tab.count(css(".bought li")) == 0 and not tab.is_disabled("Shopping day")
+  tab.click("Undo")
+  expect tab.count(css(".bought li")) == 1
 }
