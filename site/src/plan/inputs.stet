@@ -77,7 +77,8 @@ pub fn Want.replaced_by(self, other: Food) -> Want? {
 //
 // What's been frozen or thawed this week is a supply of its own, which was `split_from` the one
 // with that key. Both keep the whole `amount`, and each has its `part` of that. It `has_pinch` if
-// one that's of no known amount went with it.
+// one that's of no known amount went with it. If more was thawed than it's sure to have had, it's
+// `overdrawn`, and an answer has to cover that.
 pub data Supply {
   item: Item,
   food: Food,
@@ -92,6 +93,7 @@ pub data Supply {
   split_from: Text? = none,
   part: Part? = none,
   has_pinch: Bool = false,
+  overdrawn: List<Measured> = [],
 }
 
 pub data Part { size: Size, of: Size } where size <= of

@@ -2,9 +2,11 @@
 import ../rules/amounts { Amount }
 import ../rules/wording { tidy }
 import ./account { Account }
+import ./buying { correct_purchase }
 import ./inputs { Supply }
+import ./record { Got }
 import ./shopping { purchases }
-import ./week { Night }
+import ./week { Answer, Night, Week }
 
 // With `enough` of the supply, there'd be as little to buy as there can be. `nights` would use it.
 // If it's `about_the_start`, the answer has to count some that's been used or thawed since.
@@ -27,16 +29,19 @@ pub fn questions(accounts: [Account]) -> List<Question> {
 fn question_about(lot: Size, account: Account) -> Question? {
   if account.shortfall() == 0 { return none }
 
-  sure = account.entry_size(account.supplies[lot])
-  plenty = account.with_plenty(supply => supply.item.key == account.supplies[lot].item.key)
+  supply = account.supplies[lot]
+  overdrawn = supply.overdrawn.filter(it => it.basis == account.basis).sum(it => Int(it.size))
+  sure = account.entry_size(supply) + overdrawn
+  plenty = account.with_plenty(it => it.item.key == supply.item.key)
   if purchases(plenty).map(it => it.key()) == purchases(account).map(it => it.key()) { return none }
 
   nights = Set.of(plenty.taken_from([lot]).map(it => it.0)).keys().sorted()
   Question {
-    supply: account.supplies[lot],
+    supply,
     enough: tidy(account.amount(sure + account.lack() - plenty.lack()), rounding: :up),
     nights,
-    about_the_start: account.supplies[lot].part is not none
+    about_the_start: supply.part is not none
+      or overdrawn > 0
       or nights.any(night => account.progress.is_over(night)),
   }
 }
@@ -45,4 +50,16 @@ fn question_about(lot: Size, account: Account) -> Question? {
 pub fn Question.accepts(self, amount: Amount) -> Bool {
   measures = @supply.food.measures
   amount.parts == 0 or measures.measure(amount).basis == measures.measure(@enough).basis
+}
+
+// An answer about a purchase corrects it.
+pub fn Question.answer(self, edit week: Week, given: Answer) {
+  if @supply.purchase is some(bought) {
+    correct_purchase(edit week, bought.id, Got {
+      ..Got.of(given.amount, @supply.food),
+      is_exact: given.is_exact,
+    })
+  } else {
+    week.answers[@supply.item.key] = given
+  }
 }

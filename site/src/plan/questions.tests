@@ -1,6 +1,5 @@
 import ../rules/wording { describe }
 import ./helpers { accounts_of, list_for, week_of }
-import ./week { Answer, Week }
 
 fn asked(week: Week) -> List<Text> {
   questions(accounts_of(week)).map(it => "line {it.supply.item.line}: {describe(it.enough)}")

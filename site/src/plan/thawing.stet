@@ -3,10 +3,10 @@ import ../foods/food { Food, leftover_life }
 import ../reading/dates { Dates }
 import ../reading/kitchen { Item }
 import ../rules/amounts { Amount }
-import ../rules/dues { Due, pay }
 import ../rules/ledger { Day }
+import ../rules/measures { Measured }
 import ./inputs { Part, Supply }
-import ./record { FoodName, Taking, Thawing }
+import ./record { FoodName, Thawing }
 import ./reminders { Reminder, chore_on_the_day }
 import ./week { Week }
 
@@ -53,69 +53,92 @@ pub fn with_thawed(
   thawings: [Thawing],
   food_of: fn(FoodName) -> Food,
 ) -> List<Supply> {
-  if thawings.is_empty() { return supplies }
+  var thawed = List<Supply>(), strays = List<(Thawing, Size)>()
+  for thawing in thawings {
+    for number, taking in thawing.from {
+      edit source = supplies.first_where(it => it.item.key == taking.entry) else {
+        if not taking.is_of_purchase() { strays.push((thawing, number)) }
+        continue
+      }
 
-  var dues = List<Due>(), owners = List<Size>()
-  for at, thawing in thawings {
-    for taking in thawing.from {
-      dues.push(due_for(taking, food_of(taking.food), thawing.day, supplies))
-      owners.push(at)
+      all = source.food.measures.measure(source.amount else Amount.whole(0, taking.helping.unit))
+      wanted = source.size_of(taking.helping, all, source.food)
+      size = take_out(edit source, wanted)
+      if size > 0 or wanted == 0 { thawed.push(thawed_part(source, size, thawing, number)) }
+      if size < wanted {
+        source.overdrawn.push(Measured { ..all, size: wanted - size })
+      }
     }
   }
 
-  paid = pay(supplies.map(it => it.part_of(whole_size(it))), dues)
-  var parts = paid.draws.map(draw => (draw.need, draw.lot, Size(draw.size)))
-  for need, due in dues {
-    if due.size == 0 and due.own is some(lot) { parts.push((need, lot, 0)) }
-  }
-
-  var thawed = List<Supply>()
-  for (need, lot, size) in parts {
-    thawing = thawings[owners[need]]
-    key = "{supplies[lot].item.key}, thawed {thawing.id} #{need - owners.partition_point(it => it < owners[need])}"
-    thawed.push(thawed_part(supplies[lot], size, thawing, key))
-    if size > 0 {
-      supplies[lot].part = Part { size: paid.left[lot], of: whole_size(supplies[lot]) }
-    }
+  for (thawing, number) in strays {
+    thawed.append(
+      from_other_lines(edit supplies, thawing, number, food_of(thawing.from[number].food))
+    )
   }
 
   supplies + thawed
+}
+
+// If its line in the kitchen has been changed, as much comes out of the food's others, oldest
+// first.
+fn from_other_lines(
+  edit supplies: List<Supply>,
+  thawing: Thawing,
+  number: Size,
+  food: Food,
+) -> List<Supply> {
+  helping = thawing.from[number].helping
+  basis = food.measures.measure(Amount.whole(1, helping.unit)).basis
+  lots = List.filled_by(supplies.size, lot => lot).filter(lot => {
+    it = supplies[lot]
+    it.food.id == food.id and it.is_listed() and it.item.is_frozen and it.is_good_on(thawing.day)
+  })
+
+  var thawed = List<Supply>()
+  var unmet = helping.size_in(basis, food.measures) else panic("a unit is in its own basis")
+  for lot in lots.sorted_by(lot => supplies[lot].use_by) {
+    edit source = supplies[lot]
+
+    // Whether the dinners go by an entry's count or by its weight makes no difference to this.
+    in_kind = source.both.map(it => if helping.unit.kind == :pieces { it.count } else { it.weight })
+    (all, counted) =
+      (food.measures.measure(in_kind else source.amount else continue), whole_size(source))
+    if all.basis != basis or all.size == 0 { continue }
+    wanted = Size(i128(min(unmet, all.size)) * counted / all.size)
+    size = take_out(edit source, wanted)
+    if size == 0 { continue }
+    thawed.push(thawed_part(source, size, thawing, number))
+    unmet -= if size == wanted {
+      min(unmet, all.size)
+    } else {
+      Size(i128(size) * all.size / counted)
+    }
+  }
+
+  if unmet > 0 {
+    for lot in lots {
+      supplies[lot].overdrawn.push(Measured { basis, size: unmet })
+    }
+  }
+
+  thawed
+}
+
+// Returns how much there was to take.
+fn take_out(edit frozen: Supply, wanted: Size) -> Size {
+  all = whole_size(frozen)
+  left = frozen.part_of(all)
+  size = min(wanted, left)
+  if size > 0 { frozen.part = Part { size: left - size, of: all } }
+  size
 }
 
 fn whole_size(supply: Supply) -> Size {
   supply.amount.map(it => supply.food.measures.measure(it).size) else 0
 }
 
-// If its line in the kitchen has been changed, as much comes out of the same food's other lines.
-fn due_for(taking: Taking, food: Food, day: Day, supplies: [Supply]) -> Due {
-  unit = Amount.whole(0, taking.helping.unit)
-  if supplies.find_where(it => it.item.key == taking.entry) is some(own) {
-    supply = supplies[own]
-    all = supply.food.measures.measure(supply.amount else unit)
-    return Due { size: supply.size_of(taking.helping, all, supply.food), own, others: [] }
-  }
-
-  basis = food.measures.measure(unit).basis
-  others = List.filled_by(supplies.size, lot => Size(lot)).filter(lot => {
-    supply = supplies[lot]
-    is_like = supply.food.id == food.id
-      and supply.amount.map(it => food.measures.measure(it).basis) == basis
-    is_like and supply.is_listed() and supply.item.is_frozen and supply.is_good_on(day)
-  })
-
-  size = taking.helping.size_in(basis, food.measures) else panic("a unit is in its own basis")
-  Due {
-    size,
-    own: none,
-    others: if taking.is_of_purchase() {
-      []
-    } else {
-      others.sorted_by(lot => supplies[lot].use_by)
-    },
-  }
-}
-
-fn thawed_part(frozen: Supply, size: Size, thawing: Thawing, key: Text) -> Supply {
+fn thawed_part(frozen: Supply, size: Size, thawing: Thawing, number: Size) -> Supply {
   spec from = thawing.day + if thawing.is_in_fridge { 1 } else { 0 }
 
   // It keeps its usual life from then, and a week at most. An earlier written date wins.
@@ -132,7 +155,7 @@ fn thawed_part(frozen: Supply, size: Size, thawing: Thawing, key: Text) -> Suppl
     ..frozen,
     item: Item {
       ..frozen.item,
-      key,
+      key: "{frozen.item.key}, thawed {thawing.id} #{number}",
       dates: Dates { ..frozen.item.dates, thawed: since },
       is_frozen: false,
     },

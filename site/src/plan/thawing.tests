@@ -3,6 +3,7 @@ import ./helpers {
   chores_on, cooked, on_friday, plan_on, rows_on, shopped, spoils_on, takes_on, thawed, week_of,
 }
 import ./marking { mark_skipped, trade_nights }
+import ./questions { questions }
 
 fn begun(kitchen: Str, dinners: [Str]) -> Week { shopped(week_of(kitchen, dinners), []) }
 
@@ -88,4 +89,19 @@ test "a purchase isn't taken out of the freezer on the day that it went in" {
   week = shopped(week_of("", ["", "", "3 whole chickens"]), ["whole chicken"])
   expect chores_on(week, 0)
     == ["freeze 3 whole chicken on day 0", "thaw_quickly 3 whole chicken on day 3"]
+}
+
+test "an answer has to cover what was thawed from an entry that's since become unknown" {
+  listed = begun("Freezer: 2 lb mince", ["1 lb mince", "", "", "", "1 lb mince"])
+  var week = Week { ..thawed(listed, 0), kitchen: "Freezer: some mince" }
+  mark_skipped(edit week, 1)
+  question = questions(plan_on(week, 0).accounts)[0]
+  expect question.enough == Amount.whole(2, :pound) and question.about_the_start
+}
+
+test "what's thawed from a changed line doesn't depend on what the dinners go by" {
+  var week = thawed(begun("Freezer: 2 lb steak", ["1 lb steak"]), 0)
+  week.kitchen = "Freezer: 6 steaks (3 lb)"
+  week.dinners[1].ingredients = "2 steaks"
+  expect takes_on(week, 1) == ["2 steak: 2 on day 1", "4 steak:"]
 }

@@ -1,8 +1,6 @@
 // One how-much-is-left question.
 import locale
-import ../plan/buying { correct_purchase }
 import ../plan/questions { Question }
-import ../plan/record { Got }
 import ../plan/week { Answer }
 import ../reading/kitchen { read_amount }
 import ../rules/amounts { Amount }
@@ -16,12 +14,8 @@ pub view QuestionCard(question: Question) {
   var problem: Text? = none
 
   fn answer(amount: Amount, is_exact: Bool) {
-    asked = copy question.supply
-    state.change(it => if asked.purchase is some(bought) {
-      correct_purchase(edit it, bought.id, Got { ..Got.of(amount, asked.food), is_exact })
-    } else {
-      it.answers[asked.item.key] = Answer { amount, is_exact }
-    })
+    asked = copy question
+    state.change(it => asked.answer(edit it, Answer { amount, is_exact }))
   }
 
   fn answer_as_typed() {
