@@ -1,7 +1,17 @@
-import test_tabs { css, open_tab }
-import ./views/browsing { go_to }
+import test_tabs { BrowserTab, css, open_tab }
+import time { Date }
+import ./plan/example { example_week }
+import ./reading/dates { Calendar }
+import ./views/browsing { go_to, open_with, shop_for }
 
 with test_tabs
+
+// The example, two days after its shopping.
+fn open_midweek() -> BrowserTab {
+  tab = open_with(example_week(Calendar { today: Date { year: 2027, month: 2, day: 27 } }))
+  shop_for(tab, ["Salmon: 1 package (12 oz)", "Avocados: 1"])
+  tab
+}
 
 test "the example week, from the first screen to the last" {
   tab = open_tab("/")
@@ -28,7 +38,7 @@ test "the example week, from the first screen to the last" {
 }
 
 test "every step fits a phone" {
-  tab = open_tab("/")
+  tab = if each(false, true) { open_midweek() } else { open_tab("/") }
   tab.resize(360, 740)
   for step in ["Paste", "Shop", "Cook"] {
     go_to(tab, step)
@@ -75,4 +85,13 @@ test "a week that was saved before there was a record still opens" {
   expect tab.value("What's in the kitchen") == "6 eggs" and not tab.is_disabled("Shopping day")
   go_to(tab, "Shop")
   expect tab.is_checked("Onions: 1")
+}
+
+test "clicking at random in the middle of a recorded week breaks nothing" {
+  set_time_limit(180s)
+  tab = open_midweek()
+  go_to(tab, "Paste")
+  tab.run_random_steps(40)
+  tab.reload()
+  expect tab.count(css(".step-title")) == 3
 }

@@ -73,8 +73,13 @@ fn unopened(holding: Holding, next: Week) -> Text? {
   if stated is some(Package { contents, container: some(container) }) and not holding.is_open {
     count = try whole_ones_left(contents, holding)
     noun = if count > 1 { container.many } else { container.one }
-    usual = next.measures.get(holding.food.id) else catalog.with_id(holding.food.id)?.measures
-    if supply.purchase is not none and stated == usual?.package {
+    usual = if next.measures.get(holding.food.id) is some(own) {
+      own.package
+    } else {
+      catalog.with_id(holding.food.id)?.measures.package
+    }
+
+    if supply.purchase is not none and stated == usual {
       return "{count} {noun} {holding.food.name}"
     }
 

@@ -37,8 +37,11 @@ view Row(bought: Bought, supply: Supply) {
       <b>"{capitalized(name)}: {how_much(bought.got)}"</b>
       " "
       <small>
-        "bought {day_name(bought.day, is_short: true)}{frozen_part(bought, supply)} "
+        "bought {day_name(bought.day, is_short: true)} "
         if supply.part?.size != 0 { <DateTag supply={supply}/> }
+        if frozen_part(bought, supply) is some(amount) {
+          " " <span class="tag frozen">"{amount} frozen"</span>
+        }
       </small>
     </div>
     <button
@@ -103,9 +106,9 @@ fn how_much(got: Got) -> Text {
   "{describe(got.amount)} ({describe(got.contents())})"
 }
 
-fn frozen_part(bought: Bought, supply: Supply) -> Text {
+fn frozen_part(bought: Bought, supply: Supply) -> Text? {
   (measures, unit) = (supply.food.measures, bought.got.contents().unit)
   portions = bought.frozen(measures)
-  if portions.is_empty() { return "" }
-  ", {roughly(measures.express(portions.sum(it => Int(it.1)), unit))} frozen"
+  if portions.is_empty() { return none }
+  roughly(measures.express(portions.sum(it => Int(it.1)), unit))
 }

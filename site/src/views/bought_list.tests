@@ -70,7 +70,7 @@ test "a purchase can be corrected or removed" {
   tab.type(got, "2 lb")
   tab.press("enter")
   expect tab.texts(css(".bought li div"))
-    == ["Chicken thighs: 2 lb bought Sun, 1 lb frozen by about Tue"]
+    == ["Chicken thighs: 2 lb bought Sun by about Tue 1 lb frozen"]
   expect spoiling_in(tab).is_empty()
 
   go_to(tab, "Paste")

@@ -1,6 +1,6 @@
-import test_tabs { BrowserTab, css }
+import test_tabs { BrowserTab, css, wait }
 import ../plan/helpers { week_of }
-import ./browsing { go_to, open_with }
+import ./browsing { go_to, open_on_sunday, open_with, shop_for }
 
 with test_tabs
 
@@ -37,4 +37,17 @@ test "what's bought on one day is one row" {
   tab = open_with(week_of("", ["1 onion", "2 onions", "1/2 onion"]))
   go_to(tab, "Cook")
   expect tab.texts(css(".drawdown tr:has(.lot)")) == ["🧅 Onions 4, bought Sun 1 2 ½ ½"]
+}
+
+test "once there's a record, the picture tells what was bought from what's still to buy" {
+  tab = open_on_sunday(week_of("6 eggs", ["4 eggs\n1 onion", "3 eggs"]))
+  shop_for(tab, ["Onions: 1"])
+  wait(48h)
+  tab.click("Cooked on Monday")
+  go_to(tab, "Cook")
+  expect tab.texts(css(".drawdown tr:has(.lot)")) == [
+    "🥚 Eggs 6, in the kitchen 4 2 –",
+    "🥚 Eggs 12, to buy Tue 1 11",
+    "🧅 Onions 1, bought Sun 1 –",
+  ]
 }

@@ -43,7 +43,8 @@ pub fn use_by(supply: Supply) -> Text? {
 
 pub fn origin_name(origin: Origin) -> Text {
   match origin {
-    :shop(day) => "bought {day_name(day, is_short: true)}"
+    :shop(day) =>
+      "{if state.is_recording { "to buy" } else { "bought" }} {day_name(day, is_short: true)}"
     :kitchen(supply) => {
       place = place_of(supply)
       if use_by(supply) is some(date) { "{place}, {date}" } else { place }

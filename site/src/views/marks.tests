@@ -36,7 +36,7 @@ test "a cooked dinner is fixed until the mark is taken back or undone" {
   expect tab.is_disabled("Cooked")
   wait(24h)
   tab.click("Cooked")
-  expect tab.texts(css(".recipe .note")) == ["🥚 eggs 4 cooked"]
+  expect tab.texts(css(".recipe .note")) == ["🥚 eggs 4"]
   expect tab.texts(css(".tile small")) == ["Shopping day", "Cooked", "1 of 1 at home"]
   expect tab.attribute("Ingredients", "readonly") is not none
     and tab.is_disabled("How much to make")
@@ -65,7 +65,7 @@ test "a past dinner is asked about, and can be skipped and moved, but none goes 
 
   move_dinner(tab, "Pesto", -4)
   expect tab.is_visible("That would put a dinner in the past.")
-  expect tab.texts(css(".recipe .note")) == ["🍝 spaghetti 12 oz skipped"]
+  expect tab.texts(css(".recipe .note")) == ["🍝 spaghetti 12 oz"]
   move_dinner(tab, "Untitled dinner", 5)
   expect tab.is_visible("Thursday: Pesto") and tab.is_visible("Saturday: Untitled dinner")
   go_to(tab, "Shop")
@@ -103,5 +103,5 @@ test "two tabs add to one record" {
   shop_for(first, ["Lemons: 1"])
   expect second.texts(css(".bought b")) == ["Onions: 1", "Lemons: 1"]
   go_to(first, "Paste")
-  expect first.texts(css(".recipe .tag")) == ["skipped"]
+  expect first.is_visible("This is skipped, and takes nothing.")
 }

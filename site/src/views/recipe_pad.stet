@@ -6,7 +6,7 @@ import ../rules/wording { describe }
 import ../state
 import ./food_dialog { Subject }
 import ./labels { night_name }
-import ./marks { MarkBar, mark_name }
+import ./marks { MarkBar }
 import ./note { Note, ProblemNote }
 import ./notepad { Notepad }
 
@@ -61,13 +61,10 @@ pub view RecipePad(night: Night, dinner: Dinner) {
       on.input={set_ingredients(value)}
     >
       view margin(line) {
-        if mark_name(night) is some(mark) {
-          lines = if mark == "skipped" { state.inputs.skipped } else { state.inputs.wants }
-          for i, want in lines.filter(it => it.night == night and it.line == line) key i {
-            <WantNote want={want}>
-              <span class="tag {if mark == "skipped" { "part" } else { "have" }}">{mark}</span>
-            </WantNote>
-          }
+        // A marked dinner has no servings, since nothing is planned for it.
+        marked = if is_cooked { state.inputs.wants } else { state.inputs.skipped }
+        for i, want in marked.filter(it => it.night == night and it.line == line) key i {
+          <WantNote want={want}>""</WantNote>
         }
         servings = state.servings.filter(it => it.want.night == night and it.want.line == line)
         for i, serving in servings key i {

@@ -46,7 +46,9 @@ fn remarks(holding: Holding) -> List<Text> {
   to_come = holding.wanted_on.filter(night => not state.inputs.progress.is_over(night))
   in_time = to_come.first_where(night => state.week.day_of(night) <= holding.fresh_until)
   too_late = to_come.first_where(night => state.week.day_of(night) > holding.fresh_until)
-  if holding.bought_on() is not none and holding.is_used {
+  was_split =
+    holding.origin is :kitchen(supply) and supply.part is not none and supply.split_from is none
+  if holding.bought_on() is not none and (holding.is_used or was_split) {
     said.push("That's what's spare from the shopping.")
   } else if holding.is_open and in_time is some(night) {
     said.push("Use it first on {night_name(night)}.")
