@@ -55,7 +55,7 @@ pub type Account {
   claim every i, supply in @supplies { @ledger.lots[i].since == supply.since }
   // What a cooked dinner took is no part of that, so it's never promised again or left over.
   claim every i, supply in @supplies {
-    @ledger.lots[i].size + drawn_from(@spent, i) == supply.part_of(size_of(supply.amount, @food))
+    @ledger.lots[i].size + drawn_from(@spent, i) == held_in(supply, @food)
   }
   // The package that the list names is the one that the ledger bought.
   claim @package is none or @ledger.shop.package == measured(@package?.contents, @food)
@@ -81,6 +81,12 @@ pub type Account {
 
 spec fn measured(amount: Amount?, food: Food) -> Int {
   if amount is some(given) { food.measures.size_of(given.parts, given.unit) } else { 0 }
+}
+
+spec fn held_in(supply: Supply, food: Food) -> Int {
+  all = measured(supply.amount, food)
+  part = supply.part else return all
+  if part.of == 0 { 0 } else { all * part.size / part.of }
 }
 
 // A line with no amount can go in any measure.

@@ -7,7 +7,7 @@ import ../reading/kitchen { Item }
 import ../reading/mentions { Mention }
 import ../reading/words { split }
 import ../rules/ledger { Day, no_date }
-import ./inputs { Inputs, Part, Supply, read_week }
+import ./inputs { Inputs, Part, Supply, Want, keeps_entries, read_week }
 import ./progress { Progress, Taken }
 import ./record { Bought, FoodName }
 import ./reminders { Reminder }
@@ -20,12 +20,21 @@ pub fn read_week_on(week: Week, today: Day) -> Inputs {
   claim if week.record is not none { result.progress.buy_day == max(today, week.day_of(0)) }
   claim every reminder in result.recorded { reminder.day >= today }
 
+  // Only a skipped dinner's lines are left out, and each entry of the kitchen keeps its date.
+  spec lists = read_week(week)
+  claim result.wants.size + result.skipped.size == lists.wants.size
+  claim every want in result.skipped { week.mark_on(want.night) is some(:skipped) }
+  claim every want in result.wants { week.mark_on(want.night) is not some(:skipped) }
+  claim keeps_entries(lists.supplies, result.supplies)
+
   listed = read_week(week)
   record = week.record else return listed
   foods = Map.of(listed.foods(), food => (food.id, food))
 
   var supplies = copy listed.supplies, recorded = List<Reminder>()
   for bought in record.bought {
+    invariant keeps_entries(listed.supplies, supplies)
+
     food = food_called(bought.food, foods, week)
     supplies.append(supplies_from(bought, food))
     recorded.append(reminders_to_freeze(bought, food, week))
@@ -35,8 +44,16 @@ pub fn read_week_on(week: Week, today: Day) -> Inputs {
     recorded.push(ticked_reminder(thawing, food_called(thawing.food, foods, week), week))
   }
 
+  var unskipped = List<Want>(), skipped = List<Want>()
+  for want in listed.wants {
+    if week.mark_on(want.night) is some(:skipped) {
+      skipped.push(want)
+    } else {
+      unskipped.push(want)
+    }
+  }
+
   // Thawing some of an entry mustn't change how the dinners are fitted to it.
-  unskipped = listed.wants.filter(it => week.mark_on(it.night) is not some(:skipped))
   wants = fitted(unskipped, supplies, progress_on(today, supplies, foods, week))
   parted = with_thawed(
     supplies.map(it => it.counted_for(wants)),
@@ -48,7 +65,7 @@ pub fn read_week_on(week: Week, today: Day) -> Inputs {
     progress: progress_on(today, parted, foods, week),
     wants,
     supplies: parted,
-    skipped: listed.wants.filter(it => week.mark_on(it.night) is some(:skipped)),
+    skipped,
     recorded: recorded.filter(it => it.day >= today),
   }
 }

@@ -118,6 +118,12 @@ pub fn Supply.size_of(self, helping: Helping, all: Measured, food: Food) -> Size
 
 pub fn Supply.is_thawed_part(self) -> Bool { @split_from is not none and not @item.is_frozen }
 
+pub spec fn keeps_entries(before: [Supply], after: [Supply]) -> Bool {
+  after.size >= before.size and every i, it in before {
+    identical(after[i].item, it.item) and after[i].use_by == it.use_by
+  }
+}
+
 pub fn Supply.is_listed(self) -> Bool { @purchase is none and @split_from is none }
 
 pub fn Supply.is_good_on(self, day: Day) -> Bool { @since <= day <= @use_by }

@@ -79,7 +79,9 @@ pub fn trade_nights(edit week: Week, one: Night, other: Night, today: Day) {
   week.dinners.swap(one, other)
 }
 
-// What was bought and frozen, and when, is just as it was.
+// What was bought, frozen or thawed, and when, is just as it was.
 spec fn keeps_the_food(before: Week, after: Week) -> Bool {
-  identical(after.record?.bought, before.record?.bought) and after.shop_on == before.shop_on
+  identical(after.record?.bought, before.record?.bought)
+    and identical(after.record?.thawed, before.record?.thawed)
+    and after.shop_on == before.shop_on
 }

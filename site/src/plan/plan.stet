@@ -26,6 +26,12 @@ pub fn Plan.new(inputs: Inputs) -> Plan {
   claim identical(result.accounts, settle(inputs.wants, inputs.supplies, inputs.progress))
   claim identical(result.purchases, shopping_list(result.accounts))
 
+  // No row or reminder is for a day that has passed. `read_week_on` sees to the recorded ones.
+  claim every row in result.purchases { row.day >= inputs.progress.buy_day }
+  claim every it in result.reminders {
+    it.day >= inputs.progress.buy_day or any kept in inputs.recorded { kept.day == it.day }
+  }
+
   accounts = settle(inputs.wants, inputs.supplies, inputs.progress)
   served = servings(accounts)
   purchases = shopping_list(accounts)

@@ -38,12 +38,16 @@ const thawed_in_a_day = Amount { parts: 4 * whole, unit: :pound }
 pub fn reminders(servings: [Serving], purchases: [Purchase], progress: Progress) -> List<Reminder> {
   claim every serving in servings { has_chores(serving, progress, result) }
   claim every purchase in purchases { has_trip(purchase, progress, result) }
-  claim every reminder in result { reminder.has_time(progress) and reminder.suits_its_food() }
+  claim every reminder in result {
+    reminder.has_time(progress) and reminder.suits_its_food() and reminder.day >= progress.buy_day
+  }
 
   var found = List<Reminder>()
   for at, serving in servings {
     invariant every done in servings[..at] { has_chores(done, progress, found) }
-    invariant every reminder in found { reminder.has_time(progress) and reminder.suits_its_food() }
+    invariant every reminder in found {
+      reminder.has_time(progress) and reminder.suits_its_food() and reminder.day >= progress.buy_day
+    }
 
     found.append(freezer_chores(serving, progress))
   }
@@ -139,7 +143,7 @@ spec fn Reminder.has_at_least(self, parts: Int, want: Want) -> Bool {
 
 fn trips_for(purchases: [Purchase], progress: Progress) -> List<Reminder> {
   claim every purchase in purchases { has_trip(purchase, progress, result) }
-  claim every reminder in result { reminder.chore == :buy }
+  claim every reminder in result { reminder.chore == :buy and reminder.day > progress.buy_day }
 
   var found = List<Reminder>()
   for purchase in purchases {
@@ -159,7 +163,9 @@ fn trips_for(purchases: [Purchase], progress: Progress) -> List<Reminder> {
 
 fn freezer_chores(serving: Serving, progress: Progress) -> List<Reminder> {
   claim has_chores(serving, progress, result)
-  claim every reminder in result { reminder.has_time(progress) and reminder.suits_its_food() }
+  claim every reminder in result {
+    reminder.has_time(progress) and reminder.suits_its_food() and reminder.day >= progress.buy_day
+  }
 
   (food, night, line) = (serving.want.food, serving.want.night, serving.want.line)
   (buy_day, dinner_day) = (progress.buy_day, progress.shop_day + night)
@@ -200,7 +206,7 @@ fn freezer_chores(serving: Serving, progress: Progress) -> List<Reminder> {
       (dinner_day, chore_on_the_day(food))
     }
 
-    found.push(Reminder {
+    reminder = Reminder {
       day,
       chore,
       food,
@@ -208,7 +214,12 @@ fn freezer_chores(serving: Serving, progress: Progress) -> List<Reminder> {
       night,
       line,
       from: frozen.filter_map(it => it.frozen),
-    })
+    }
+
+    prove reminder.thaws(serving.want, serving.food, progress, buy_day)
+    prove to_freeze.is_empty() or reminder.thaws(serving.want, serving.food, progress, buy_day + 1)
+    prove to_freeze.is_empty() or reminder.has_at_least(bought_parts(serving.shares), serving.want)
+    found.push(reminder)
   }
 
   found

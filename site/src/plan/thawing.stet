@@ -5,7 +5,7 @@ import ../reading/kitchen { Item }
 import ../rules/amounts { Amount }
 import ../rules/ledger { Day }
 import ../rules/measures { Measured }
-import ./inputs { Part, Supply }
+import ./inputs { Part, Supply, keeps_entries }
 import ./record { FoodName, Thawing }
 import ./reminders { Reminder, chore_on_the_day }
 import ./week { Week }
@@ -17,6 +17,7 @@ pub fn can_tick(reminder: Reminder, week: Week, today: Day) -> Bool {
 // Ticks the reminder, or unticks one that's been ticked.
 pub fn toggle_thawing(edit week: Week, reminder: Reminder, today: Day) {
   claim if reminder.day != today { identical(week, old week) }
+  claim identical(week.record?.bought, old week.record?.bought)
 
   if not can_tick(reminder, week, today) { return }
   dinner = week.dinners[reminder.night].id
@@ -53,6 +54,8 @@ pub fn with_thawed(
   thawings: [Thawing],
   food_of: fn(FoodName) -> Food,
 ) -> List<Supply> {
+  claim keeps_entries(old supplies, result)
+
   var thawed = List<Supply>(), strays = List<(Thawing, Size)>()
   for thawing in thawings {
     for number, taking in thawing.from {
@@ -88,6 +91,8 @@ fn from_other_lines(
   number: Size,
   food: Food,
 ) -> List<Supply> {
+  claim keeps_entries(old supplies, supplies)
+
   helping = thawing.from[number].helping
   basis = food.measures.measure(Amount.whole(1, helping.unit)).basis
   lots = List.filled_by(supplies.size, lot => lot).filter(lot => {
@@ -127,6 +132,8 @@ fn from_other_lines(
 
 // Returns how much there was to take.
 fn take_out(edit frozen: Supply, wanted: Size) -> Size {
+  claim result <= wanted and identical(frozen, Supply { ..old frozen, part: frozen.part })
+
   all = whole_size(frozen)
   left = frozen.part_of(all)
   size = min(wanted, left)

@@ -12,28 +12,58 @@ pub fn pay(lots: [Size], dues: [Due]) -> Paid {
   claim is_sound(result, lots, dues)
 
   // Each keeps just what it took, from the same lot, so long as that has enough for them all.
-  claim every i, due in dues {
-    if due.own is some(lot) and lot < lots.size and due_from(dues, lot) <= lots[lot] {
-      drawn_between(result.draws, i, lot) == due.size
-    }
-  }
+  claim have_their_own(result, lots, dues, dues.size)
 
   // None goes short while there's any left that it could have had.
   claim every i, due in dues {
-    drawn_for(result.draws, i) == due.size or every lot in due.others { result.left.get(lot) == 0 }
+    drawn_for(result.draws, i) == due.size or are_used_up(due.others, result)
   }
 
   var paid = Paid { draws: [], left: lots.list() }
   var owed = dues.map(due => due.size)
   for i, due in dues {
+    invariant is_sound(paid, lots, dues) and are_owed(owed, paid, dues)
+    invariant every j in i..dues.size { owed[j] == dues[j].size }
+    invariant every lot, size in lots { paid.left[lot] >= size - due_from(dues[..i], lot) }
+    invariant have_their_own(paid, lots, dues, i)
+
     if due.own is some(lot) { paid.draw(i, lot, edit owed[i]) }
   }
 
   for i, due in dues {
-    for lot in due.others { paid.draw(i, lot, edit owed[i]) }
+    invariant is_sound(paid, lots, dues) and are_owed(owed, paid, dues)
+    invariant have_their_own(paid, lots, dues, dues.size)
+    invariant every j in 0..i { owed[j] == 0 or are_used_up(dues[j].others, paid) }
+
+    for at, lot in due.others {
+      invariant is_sound(paid, lots, dues) and are_owed(owed, paid, dues)
+      invariant have_their_own(paid, lots, dues, dues.size)
+      invariant every j in 0..i { owed[j] == 0 or are_used_up(dues[j].others, paid) }
+      invariant owed[i] == 0 or are_used_up(due.others[..at], paid)
+
+      paid.draw(i, lot, edit owed[i])
+    }
   }
 
   paid
+}
+
+spec fn are_owed(owed: [Size], paid: Paid, dues: [Due]) -> Bool {
+  owed.size == dues.size and every i, due in dues { drawn_for(paid.draws, i) + owed[i] == due.size }
+}
+
+spec fn are_used_up(places: [Size], paid: Paid) -> Bool {
+  every lot in places { paid.left.get(lot) == 0 }
+}
+
+// This is about the first `count` of the dues.
+spec fn have_their_own(paid: Paid, lots: [Size], dues: [Due], count: Int) -> Bool {
+  every i, due in dues {
+    if i < count and due.own is some(lot) and lot < lots.size and due_from(dues, lot) <= lots[lot] {
+      drawn_for(paid.draws, i) == due.size
+        and every draw in paid.draws { draw.need != i or draw.lot == lot }
+    }
+  }
 }
 
 fn Paid.draw(edit self, need: Size, lot: Size, edit owed: Size) {
@@ -59,10 +89,6 @@ pub spec fn is_sound(paid: Paid, lots: [Size], dues: [Due]) -> Bool {
 
 spec fn due_from(dues: [Due], lot: Int) -> Int {
   dues.sum(due => if due.own is some(own) and own == lot { Int(due.size) } else { 0 })
-}
-
-spec fn drawn_between(draws: [Draw], need: Int, lot: Int) -> Int {
-  draws.sum(draw => if draw.need == need and draw.lot == lot { Int(draw.size) } else { 0 })
 }
 
 test "one whose lot has gone doesn't displace one whose lot is there" {
