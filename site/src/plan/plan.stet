@@ -3,6 +3,7 @@
 import ../rules/ledger { Draw }
 import ./account { Account }
 import ./inputs { Inputs }
+import ./progress { Progress }
 import ./reminders { Reminder, has_chores, has_trip, in_order, reminders }
 import ./servings { Serving, are_served, is_serving_of, servings }
 import ./settle { settle }
@@ -35,7 +36,10 @@ pub fn Plan.new(inputs: Inputs) -> Plan {
   accounts = settle(inputs.wants, inputs.supplies, inputs.progress)
   served = servings(accounts)
   purchases = shopping_list(accounts)
-  chores = in_order(inputs.recorded + reminders(served, purchases, inputs.progress))
+  planned = reminders(served, purchases, inputs.progress)
+  spec needed = planned
+  chores = in_order(inputs.recorded + planned)
+  proof more_reminders_do_no_harm(served, purchases, inputs.progress, needed, chores)
   prove every account in accounts {
     is_kept_safe(account, chores) and is_fetched(account, chores)
   } by {

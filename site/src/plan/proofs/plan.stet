@@ -31,3 +31,18 @@ proof fn trips_fetch_it(account: Account, purchases: [Purchase], chores: [Remind
   require every purchase in purchases { has_trip(purchase, account.progress, chores) }
   claim is_fetched(account, chores)
 }
+
+// The record's reminders go in among the planned ones.
+proof fn more_reminders_do_no_harm(
+  served: [Serving],
+  purchases: [Purchase],
+  progress: Progress,
+  planned: [Reminder],
+  chores: [Reminder],
+) {
+  require every it in planned { chores.count_of(it) > 0 }
+  require every serving in served { has_chores(serving, progress, planned) }
+  require every purchase in purchases { has_trip(purchase, progress, planned) }
+  claim every serving in served { has_chores(serving, progress, chores) }
+  claim every purchase in purchases { has_trip(purchase, progress, chores) }
+}
