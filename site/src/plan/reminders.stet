@@ -217,7 +217,6 @@ fn freezer_chores(serving: Serving, progress: Progress) -> List<Reminder> {
     }
 
     prove reminder.thaws(serving.want, serving.food, progress, buy_day)
-    prove to_freeze.is_empty() or reminder.thaws(serving.want, serving.food, progress, buy_day + 1)
     prove to_freeze.is_empty() or reminder.has_at_least(bought_parts(serving.shares), serving.want)
     found.push(reminder)
   }

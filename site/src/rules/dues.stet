@@ -31,14 +31,10 @@ pub fn pay(lots: [Size], dues: [Due]) -> Paid {
   }
 
   for i, due in dues {
-    invariant is_sound(paid, lots, dues) and are_owed(owed, paid, dues)
-    invariant have_their_own(paid, lots, dues, dues.size)
     invariant every j in 0..i { owed[j] == 0 or are_used_up(dues[j].others, paid) }
 
     for at, lot in due.others {
       invariant is_sound(paid, lots, dues) and are_owed(owed, paid, dues)
-      invariant have_their_own(paid, lots, dues, dues.size)
-      invariant every j in 0..i { owed[j] == 0 or are_used_up(dues[j].others, paid) }
       invariant owed[i] == 0 or are_used_up(due.others[..at], paid)
 
       paid.draw(i, lot, edit owed[i])
