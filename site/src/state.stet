@@ -60,10 +60,11 @@ pub fn calendar_now() -> Calendar {
   }
 }
 
-// The page may be left open on the kitchen counter all week.
+// The page may be left open on the kitchen counter all week. Every zone's midnight is on a quarter
+// hour.
 task follow_the_date {
   loop {
-    await sleep(10m)
+    await sleep(15m - Duration.from_ms(Clock.now().ms().floor_mod(15m.ms())))
     @today = calendar_now().today
   }
 }

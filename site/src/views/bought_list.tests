@@ -91,3 +91,12 @@ test "an answer about a package of no known size corrects the purchase" {
   go_to(tab, "Paste")
   expect tab.texts(css(".bought b")) == ["Sumac: at least 3 tbsp"]
 }
+
+test "the list moves on to the next day at midnight" {
+  tab = open_on_sunday(week_of("", ["1 onion"]))
+  shop_for(tab, [])
+  wait(59m)
+  expect tab.has_text(css(".shopping header"), "Sunday")
+  wait(61s)
+  expect tab.has_text(css(".shopping header"), "Monday")
+}
