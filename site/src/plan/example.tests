@@ -1,6 +1,6 @@
 import ../foods/food { Food }
 import ../rules/measures { Measures }
-import ./helpers { accounts_of, on_friday, sunday, week_of }
+import ./helpers { accounts_of, cooked, plan_on, shopped, thawed, on_friday, sunday, week_of }
 import ./holdings { holdings }
 import ./inputs { read_week }
 import ./lookalikes { lookalikes }
@@ -96,4 +96,12 @@ fn plan_all_of(week: Week) {
   }
 
   _ = read_week(next_week(week, holdings(accounts), week.calendar))
+
+  // The same lists can be shopped for, thawed, cooked and carried over.
+  bought = shopped(week, purchases.map(it => it.food.name[..]))
+  plan = plan_on(cooked(thawed(thawed(bought, 0), 1), 1, 1), 2)
+  _ = (
+    questions(plan.accounts),
+    read_week(next_week(bought, holdings(plan.accounts), week.calendar)),
+  )
 }
