@@ -100,7 +100,9 @@ pub spec fn fits(basis: Unit, supply: Supply, food: Food) -> Bool {
 }
 
 pub spec fn Account.keeps_to(self, progress: Progress) -> Bool {
-  @progress.shop_day == progress.shop_day and @progress.buy_day == progress.buy_day
+  @progress.shop_day == progress.shop_day
+    and @progress.buy_day == progress.buy_day
+    and @progress.cooked == progress.cooked
 }
 
 pub spec fn Account.all_wants(self) -> [Want] { @wants + @unmeasured + @cooked }

@@ -18,6 +18,8 @@ import ./week { Night, Week, night_count }
 pub fn read_week_on(week: Week, today: Day) -> Inputs {
   claim if week.record is none { identical(result, read_week(week)) }
   claim if week.record is not none { result.progress.buy_day == max(today, week.day_of(0)) }
+  claim result.progress.shop_day == week.day_of(0)
+  claim every night in result.progress.cooked { week.is_cooked(night) }
   claim every reminder in result.recorded { reminder.day >= today }
 
   // Only a skipped dinner's lines are left out, and each entry of the kitchen keeps its date.

@@ -175,6 +175,10 @@ pub fn read_week(week: Week) -> Inputs {
     are_wanted(recipe.ingredients, night, result.wants)
   }
 
+  // With no record, no dinner is past or cooked.
+  claim result.progress.shop_day == result.progress.buy_day == week.day_of(0)
+  claim result.progress.cooked.is_empty() and result.progress.taken.is_empty()
+
   // Each entry in the kitchen is one supply.
   claim result.supplies.size == result.kitchen.items.size
   claim every i, item in result.kitchen.items { is_supplied_as(item, result.supplies[i], week) }
