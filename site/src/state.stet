@@ -80,7 +80,7 @@ task catch_up_with_the_date {
 pub fn change(make_change: pure fn(edit Week)) {
   @typing_in = none
   before = copy @week
-  @store.change(it => make_change(edit it))
+  @store.change(it => it.change(make_change))
   if @week != before { @history.record(before) }
 }
 
@@ -88,7 +88,7 @@ pub fn write(field: Str, make_change: pure fn(edit Week)) {
   if @typing_in != field { @history.record(@week) }
   @typing_in = field
   @store.change(it => {
-    make_change(edit it)
+    it.change(make_change)
     it.is_example = false
   })
 }

@@ -87,3 +87,13 @@ pub fn Week.is_cooked(self, night: Night) -> Bool { @mark_on(night) is some(:coo
 pub fn Week.edit_dinner(edit self, night: Night, change: fn(edit Dinner)) {
   if not @is_cooked(night) { change(edit @dinners[night]) }
 }
+
+// The page makes all its changes through this, so none of them can bring spoiled food back.
+pub fn Week.change(edit self, make_change: pure fn(edit Week)) {
+  // After "Done shopping", the day that the kitchen's list counts from stays put.
+  claim if old @record is not none and @record is not none and not old @kitchen.is_blank() {
+    @calendar == old @calendar
+  }
+
+  make_change(edit self)
+}

@@ -113,6 +113,8 @@ fn may_replace() -> Bool {
 }
 
 fn begin(week: Week) {
+  require week.record is none
+
   state.change(it => it = copy week)
   steps.restart()
 }
