@@ -56,7 +56,7 @@ pub view KitchenPad() {
 view ListDate() {
   fn count_from_today() {
     calendar = state.calendar_now()
-    state.change(it => it.calendar.today = calendar.today)
+    state.change(it => if it.record is none { it.calendar.today = calendar.today })
   }
 
   day = state.week.calendar.today
@@ -64,7 +64,7 @@ view ListDate() {
 
   <small class="muted">
     "Days count from {weekday}, {locale.date(day, style: :month_and_day)}. "
-    if day != state.today {
+    if day != state.today and not state.is_recording {
       <button class="link" on.click={count_from_today()}>"Count from today"</button>
     }
   </small>
