@@ -1,9 +1,11 @@
 import test_tabs { BrowserTab, css, wait }
 import ../plan/helpers { week_of }
-import ./browsing { go_to, move_dinner, open_on_sunday, shop_for, shopping_rows }
+import ./browsing { go_to, move_dinner, open_on_sunday, shop_for, shopping_rows, spoiling_in }
 
 with test_tabs
 
+const pad = "What's in the kitchen"
+const beef_on_thursday: List<Str> = ["", "", "", "1 lb ground beef"]
 const chicken = "1 bag rice\n1 lb chicken thighs, use by Tue"
 
 // "Done shopping" is pressed on Sunday with nothing ticked, and then so many days go by.
@@ -15,14 +17,26 @@ fn open_after(days: Int, kitchen: Str, dinners: [Str]) -> BrowserTab {
   tab
 }
 
+fn add_line_after(days: Int, line: Str, dinners: [Str]) -> BrowserTab {
+  tab = open_after(days, "1 bag rice", dinners)
+  tab.type(pad, "1 bag rice\n{line}")
+  tab
+}
+
+fn rows_in(tab: BrowserTab) -> List<Text> {
+  go_to(tab, "Shop")
+  shopping_rows(tab)
+}
+
 test "after the shopping, spoiled chicken can't be counted from today" {
   tab = open_after(3, chicken, ["1 lb chicken thighs"])
   tab.click("Skipped on Monday")
   move_dinner(tab, "Untitled dinner", 4)
   expect not tab.is_visible("Count from today")
   expect tab.texts(css(".kitchen .tag")) == ["past Tuesday"]
-  go_to(tab, "Shop")
-  expect shopping_rows(tab) == ["🍗 Chicken thighs 1 lb for Fri 1 package (1½ lb)"]
+  expect tab.texts(css(".kitchen header small"))
+    == ["Days count from Sun, Feb 28. For food bought since, add “bought Mar 3”."]
+  expect rows_in(tab) == ["🍗 Chicken thighs 1 lb for Fri 1 package (1½ lb)"]
 }
 
 test "before it, the list can still be counted from today" {
@@ -34,7 +48,70 @@ test "before it, the list can still be counted from today" {
 
 test "a list that's begun in an empty kitchen counts from that day" {
   tab = open_after(3, "", [])
-  tab.type("What's in the kitchen", "1 lb ground beef")
+  tab.type(pad, "1 lb ground beef")
   expect tab.texts(css(".kitchen .tag")) == ["by about Fri"]
   expect tab.texts(css(".kitchen header small")) == ["Days count from Wed, Mar 3."]
+}
+
+test "beef that's added with the day it was bought keeps from that day" {
+  tab = add_line_after(3, "1 lb ground beef, bought {each("Mar 3", "3/3")}", beef_on_thursday)
+  for _ in 0..2 {
+    go_to(tab, "Paste")
+    expect tab.texts(css(".kitchen .tag")) == ["by about Fri"]
+    expect rows_in(tab).is_empty() and spoiling_in(tab).is_empty()
+
+    // The first column is the food's, so Wednesday's is the fifth.
+    expect tab.count(css(".drawdown td:nth-child(-n + 4) .level")) == 0
+    expect tab.count(css(".drawdown td:nth-child(5) .level .rest")) == 1
+    wait(12h)
+    tab.reload()
+  }
+
+  move_dinner(tab, "Untitled dinner", 2)
+  expect rows_in(tab) == ["🥩 Ground beef 1 lb for Sat 1 package (1 lb)"]
+  expect spoiling_in(tab) == ["Fri: Ground beef: 1 lb"]
+}
+
+test "with no date, or one that can't be believed, it counts from when the list was begun" {
+  said = each("", ", bought today", ", bought Mar 5")
+  tab = add_line_after(3, "1 lb ground beef{said}", beef_on_thursday)
+  expect tab.texts(css(".kitchen .tag")) == ["past Tuesday"]
+  expect rows_in(tab) == ["🥩 Ground beef 1 lb for Thu 1 package (1 lb)"]
+}
+
+test "its own use-by date still counts" {
+  tab = add_line_after(3, "1 lb ground beef, bought Mar 3, use by Wed", beef_on_thursday)
+  expect spoiling_in(tab) == ["Wed: Ground beef: 1 lb"]
+  expect rows_in(tab) == ["🥩 Ground beef 1 lb for Thu 1 package (1 lb)"]
+}
+
+test "eggs that were bought on Wednesday aren't given to Monday's dinner" {
+  tab = add_line_after(3, "4 eggs, bought Mar 3", ["2 eggs", "", "", "4 eggs"])
+  for (dinner, standing) in [("Monday", "lacked"), ("Thursday", "have")] {
+    tab.click("{dinner}: Untitled dinner")
+    expect tab.texts(css(".recipe .tag")) == [standing]
+  }
+
+  expect rows_in(tab).is_empty()
+
+  go_to(tab, "Paste")
+  tab.type(pad, "1 bag rice\n4 eggs")
+  expect rows_in(tab) == ["🥚 Eggs 2 for Thu 1 carton of 12"]
+
+  go_to(tab, "Paste")
+  tab.type(pad, "1 bag rice\nsome eggs, bought Mar 3")
+  go_to(tab, "Shop")
+  expect tab.is_visible("Thursday could use it.")
+  tab.click("At least 4 of eggs")
+  expect shopping_rows(tab).is_empty()
+}
+
+test "spinach that was bought on Friday is carried into the next week" {
+  tab = add_line_after(5, "1 bag spinach, bought Mar 5", [])
+  expect spoiling_in(tab).is_empty()
+  wait(48h)
+  tab.click("Start the next week")
+  tab.click("Carry over")
+  expect tab.value(pad) == "Fridge\n1 bag spinach, bought Mar 5\n\nCupboard\n1 bag rice"
+  expect tab.texts(css(".kitchen .tag")) == ["by about Wed"]
 }
