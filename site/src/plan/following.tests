@@ -24,6 +24,7 @@ type Step =
   | sleep
   | write(Night, Pounds)
   | shop(Pounds?)
+  | bring_home(Pounds, is_frozen: Bool)
   | cook(Night)
   | skip(Night)
   | unmark(Night)
@@ -35,7 +36,10 @@ type Steps = List<Step> where it.size <= 24
 // All of it is ground beef, which comes in 1 lb packages and keeps for two days.
 const never_spoils = 99
 
-data Tub { pounds: Int, from: Int, until: Int, is_thawed: Bool = false }
+// Of tubs with one date, the page takes them in this order.
+type Source = thawed | listed | shop
+
+data Tub { pounds: Int, from: Int, until: Int, source: Source }
 
 // `took` has the tubs and the pounds, once it's cooked.
 data Meal { pounds: Int = 0, is_skipped: Bool = false, took: List<(Int, Int)>? = none }
@@ -53,7 +57,7 @@ fn Home.outlook(self) -> Outlook {
   }
 
   order =
-    List.filled_by(@tubs.size, at => at).sorted_by(at => (@tubs[at].until, not @tubs[at].is_thawed))
+    List.filled_by(@tubs.size, at => at).sorted_by(at => (@tubs[at].until, Int(@tubs[at].source)))
   for night, meal in @meals {
     if meal.is_skipped or meal.took is not none { continue }
     var wanted = meal.pounds
@@ -85,7 +89,7 @@ fn Home.thaw(edit self) {
 
   for (at, pounds, from) in moves {
     @tubs[at].pounds -= pounds
-    @tubs.push(Tub { pounds, from, until: from + 2, is_thawed: true })
+    @tubs.push(Tub { pounds, from, until: from + 2, source: :thawed })
   }
 }
 
@@ -95,8 +99,18 @@ fn Home.shop(edit self, typed: Int?) {
   got = typed else short.sum()
   soon = short.first_items(min(7, @today + 3)).sum()
   frozen = (got - soon).clamp(0, short.sum() - soon)
-  @tubs.push(Tub { pounds: got - frozen, from: @today, until: @today + 2 })
-  @tubs.push(Tub { pounds: frozen, from: @today, until: never_spoils })
+  @tubs.push(Tub { pounds: got - frozen, from: @today, until: @today + 2, source: :shop })
+  @tubs.push(Tub { pounds: frozen, from: @today, until: never_spoils, source: :shop })
+}
+
+// What's listed on the shopping day was there before the week.
+fn Home.bring_home(edit self, pounds: Int, is_frozen: Bool) {
+  @tubs.push(Tub {
+    pounds,
+    from: if @today == 0 { -1 } else { @today },
+    until: if is_frozen { never_spoils } else { @today + 2 },
+    source: :listed,
+  })
 }
 
 fn Home.live(edit self, step: Step) {
@@ -104,6 +118,7 @@ fn Home.live(edit self, step: Step) {
     :sleep => @today = min(7, @today + 1)
     :write(night, pounds) => if @meals[night].took is none { @meals[night].pounds = pounds }
     :shop(typed) => @shop(typed)
+    :bring_home(pounds, is_frozen) => @bring_home(pounds, is_frozen)
     :cook(night) => if @is_unmarked(night) and night <= @today {
       took = @outlook().takes[night]
       for (at, pounds) in took { @tubs[at].pounds -= pounds }
@@ -147,6 +162,11 @@ fn take_step(edit week: Week, step: Step, day: Int, line: fn(Int) -> Text) {
 
       finish_shopping(edit week, today) catch _ { week.typed.clear() }
     }
+    :bring_home(count, is_frozen) => {
+      verb = ["bought", "purchased", "got", "bought at Aldi on"][count % 4]
+      state = if is_frozen { " (frozen)" } else { "" }
+      week.kitchen.add("\n{line(count)}{state}, {verb} {date_on(day)}")
+    }
     :cook(night) => mark_cooked(edit week, night, today)
     :skip(night) => mark_skipped(edit week, night)
     :unmark(night) => take_mark_back(edit week, night)
@@ -155,6 +175,11 @@ fn take_step(edit week: Week, step: Step, day: Int, line: fn(Int) -> Text) {
       toggle_thawing(edit week, reminder, today)
     }
   }
+}
+
+fn date_on(day: Int) -> Text {
+  date = sunday.plus_days(day) else panic("no such day")
+  "{date.month}/{date.day}"
 }
 
 fn pounds_in(amounts: [Amount?]) -> Int {
@@ -176,6 +201,7 @@ test "the plan agrees with a plain kitchen, whatever happens in the week" (
     pounds,
     from: -1,
     until: if place is :fridge(last) { last } else { never_spoils },
+    source: :listed,
   })
 
   var week = shopped(week_of(kitchen.join("\n"), []), [])
@@ -258,7 +284,7 @@ test "in any measures, and with any corrections, the record's rules hold" (
     (before, amount) = (recorded_food(week, day), wordings[Int(pick) % wordings.size])
     take_twist(edit week, twist, day, name, amount)
     if twist == :plain(:sleep) { day += 1 }
-    if twist is :plain(step) and step is not (:shop(_) | :thaw) {
+    if twist is :plain(step) and step is not (:shop(_) | :bring_home(_, _) | :thaw) {
       expect recorded_food(week, day) == before
     }
 
@@ -269,8 +295,23 @@ test "in any measures, and with any corrections, the record's rules hold" (
     expect Set.of(inputs.supplies.map(it => it.item.key)).size == inputs.supplies.size
     expect swaps(inputs, plan.accounts, Set())
       .all(it => it.wants.all(want => not inputs.progress.is_over(want.night)))
+    expect_nothing_taken_early(week, plan, day)
     _ = (lookalikes(inputs, plan.accounts, Set()), best_trade(week, inputs, plan.accounts))
     _ = read_week(next_week(week, holdings(plan.accounts), week.calendar))
+  }
+}
+
+// No dinner has any of a line, thawed or not, before the day that ends it.
+fn expect_nothing_taken_early(week: Week, plan: Plan, today: Int) {
+  lines = week.kitchen.lines()
+  for holding in holdings(plan.accounts) {
+    :kitchen(supply) = holding.origin else continue
+    if supply.purchase is not none { continue }
+    for day in 0..=today {
+      if lines[supply.item.line].ends_with(" {date_on(day)}") {
+        expect holding.taken.first_items(day).all(it => it.parts == 0)
+      }
+    }
   }
 }
 
