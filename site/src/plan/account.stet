@@ -192,7 +192,7 @@ fn due_for(taken: Taken, food: Food, basis: Unit, supplies: [Supply], shop_day: 
   // What has been thawed since was in the freezer on its night.
   thawed_since = lots.filter(lot => {
     supply = supplies[lot]
-    supply.is_thawed_part() and (supply.purchase?.day else day) <= day < supply.since
+    supply.is_thawed_part() and supply.was_there_on(day) and day < supply.since
   })
 
   others = lots.filter(lot => supplies[lot].is_good_on(day)) + thawed_since

@@ -23,14 +23,14 @@ pub fn read_week_on(week: Week, today: Day) -> Inputs {
   claim every reminder in result.recorded { reminder.day >= today }
 
   // Only a skipped dinner's lines are left out, and each entry of the kitchen keeps its date.
-  spec lists = read_week(week)
+  spec lists = read_week(week, now: if week.record is none { none } else { today })
   claim result.wants.size + result.skipped.size == lists.wants.size
   claim every want in result.skipped { week.mark_on(want.night) is some(:skipped) }
   claim every want in result.wants { week.mark_on(want.night) is not some(:skipped) }
   claim keeps_entries(lists.supplies, result.supplies)
 
-  listed = read_week(week)
-  record = week.record else return listed
+  record = week.record else return read_week(week)
+  listed = read_week(week, now: today)
   foods = Map.of(listed.foods(), food => (food.id, food))
 
   var supplies = copy listed.supplies, recorded = List<Reminder>()
@@ -148,7 +148,7 @@ fn supply_from(bought: Bought, food: Food) -> Supply {
     amount,
     is_rest_of_more: false,
     has_fraction,
-    dates: Dates { bought: bought.day },
+    dates: Dates { bought: bought.day, arrived: bought.day },
     has_own_date: false,
     is_frozen: false,
     is_leftover: false,

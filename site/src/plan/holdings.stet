@@ -34,6 +34,13 @@ pub fn Holding.bought_on(self) -> Day? {
   }
 }
 
+pub fn Holding.is_there_on(self, day: Day) -> Bool {
+  match @origin {
+    :shop(bought_on) => bought_on <= day
+    :kitchen(supply) => supply.was_there_on(day)
+  }
+}
+
 pub fn Holding.is_frozen(self) -> Bool { @origin is :kitchen(supply) and supply.item.is_frozen }
 
 // A crumb that would round to nothing doesn't count.
@@ -79,11 +86,14 @@ fn holding(lots: [Size], account: Account) -> Holding {
 
   size_left = lots.sum(lot => Int(ledger.left[lot]))
   size = size_left + taken.sum()
-  was_cooked_from = origin is :kitchen(supply)
-    and account.progress.taken.any(it => (it.entry else supply.item.key) == supply.item.key)
+  shop_day = account.progress.shop_day
+  was_cooked_from = origin is :kitchen(supply) and account.progress.taken.any(it => {
+    (it.entry else supply.item.key) == supply.item.key and supply.was_there_on(shop_day + it.night)
+  })
+
   may_give_pinch = origin is :kitchen(supply)
     and supply.is_open
-    and (was_cooked_from or not account.unmeasured.is_empty())
+    and (was_cooked_from or account.unmeasured.any(it => supply.was_there_on(shop_day + it.night)))
   Holding {
     food,
     origin,

@@ -126,6 +126,9 @@ pub spec fn keeps_entries(before: [Supply], after: [Supply]) -> Bool {
 
 pub fn Supply.is_listed(self) -> Bool { @purchase is none and @split_from is none }
 
+// It may have been frozen then, or have spoiled.
+pub fn Supply.was_there_on(self, day: Day) -> Bool { (@item.dates.arrived else day) <= day }
+
 pub fn Supply.is_good_on(self, day: Day) -> Bool { @since <= day <= @use_by }
 
 pub fn Supply.covers_pinch_on(self, day: Day) -> Bool {
@@ -167,7 +170,8 @@ pub fn Inputs.foods(self) -> List<Food> {
   @wants.map(it => it.food) + @supplies.map(it => it.food) + @skipped.map(it => it.food)
 }
 
-pub fn read_week(week: Week) -> Inputs {
+// `now` is the day that it is, once there's a record. Food may be listed as bought up to then.
+pub fn read_week(week: Week, now: Day? = none) -> Inputs {
   // Each ingredient that was read is wanted on its own night, and nothing else is.
   claim result.recipes.size == week.dinners.size
   claim result.wants.size == result.recipes.sum(recipe => Int(recipe.ingredients.size))
@@ -184,7 +188,7 @@ pub fn read_week(week: Week) -> Inputs {
   claim every i, item in result.kitchen.items { is_supplied_as(item, result.supplies[i], week) }
 
   recipes = week.dinners.map(dinner => read_recipe(dinner.ingredients))
-  kitchen = read_kitchen(week.kitchen, week.calendar)
+  kitchen = read_kitchen(week.kitchen, week.calendar, now: now)
   mentions = recipes.flat_map(recipe => recipe.ingredients.map(it => it.mention))
     + kitchen.items.map(item => item.mention)
 
@@ -262,6 +266,7 @@ spec fn is_supplied_as(item: Item, supply: Supply, week: Week) -> Bool {
   if not identical(supply.item, Item { ..item, amount: supply.item.amount }) { return false }
   if item.dates.use_by is some(day) and supply.use_by > day { return false }
   listed_on = week.calendar.today.day_number()
+  came = max(item.dates.arrived else listed_on, listed_on)
   is_opened =
     item.dates.opened is not none or (item.has_fraction and supply.food.spoils_once_opened)
   if is_opened and supply.opened != (item.dates.opened else listed_on) { return false }
@@ -272,11 +277,11 @@ spec fn is_supplied_as(item: Item, supply: Supply, week: Week) -> Bool {
   }
 
   if item.is_frozen { return true }
-  made = item.dates.cooked else listed_on
+  made = item.dates.cooked else came
   if item.is_leftover and supply.use_by > made + 4 { return false }
   days = supply.food.keeps else return true
   if item.dates.bought is some(day) and supply.use_by > day + days { return false }
-  days >= long_life or supply.use_by <= listed_on + days
+  days >= long_life or supply.use_by <= came + days
 }
 
 // The days that no label can make it outlast. There are none for what's still frozen.
@@ -343,6 +348,7 @@ fn supply_from(take item: Item, food: Food, week: Week) -> Supply {
     opened,
     use_by,
     is_date_guessed: use_by < untouched or (written is none and guess is not none),
+    since: if item.dates.arrived is some(day) and day > week.day_of(0) { day } else { long_ago },
   }
 }
 
@@ -367,7 +373,9 @@ fn trusted_date(written: Day?, is_own: Bool, guess: Day?) -> Day? {
 // a week once it's cooked or thawed, and leftovers have four days.
 fn guessed_date(item: Item, food: Food, listed_on: Day) -> Day? {
   if item.is_frozen { return none }
-  made = min(item.dates.cooked else item.dates.bought else listed_on, listed_on)
+  latest = max(item.dates.arrived else listed_on, listed_on)
+  bought = min(item.dates.bought else listed_on, latest)
+  made = min(item.dates.cooked else bought, latest)
   limit: Day? = if item.is_leftover {
     made + leftover_life
   } else {
@@ -376,7 +384,7 @@ fn guessed_date(item: Item, food: Food, listed_on: Day) -> Day? {
 
   keeps = food.keeps else return limit
   if keeps >= long_life and item.dates.bought is none { return limit }
-  usual = min(item.dates.bought else listed_on, listed_on) + keeps
+  usual = bought + keeps
   min(usual, limit else usual)
 }
 

@@ -1,8 +1,7 @@
 // Begins the following week, with a kitchen list that's written from what this one leaves.
-import time { Date }
 import ../foods/catalog
 import ../foods/food { leftover_life, long_life }
-import ../reading/dates { Calendar }
+import ../reading/dates { Calendar, write_date }
 import ../reading/handling { says_cooked }
 import ../reading/words { split }
 import ../rules/amounts { Amount, whole }
@@ -133,12 +132,12 @@ fn dated(line: Text, holding: Holding, next: Week) -> Text {
   if last_day == no_date or is_staple { return line }
 
   if counted_from(holding) is some((event, day)) {
-    guessed = "{line}, {event} {written(day, today)}"
+    guessed = "{line}, {event} {write_date(day, today)}"
     read_back = read_week(Week { ..next, kitchen: "{place_of(holding)}\n{guessed}" })
     if read_back.supplies.all(it => it.use_by <= last_day) { return guessed }
   }
 
-  "{line}, by {written(last_day, today)}"
+  "{line}, by {write_date(last_day, today)}"
 }
 
 // What a guessed date may have been counted from, and when that was.
@@ -148,10 +147,4 @@ fn counted_from(holding: Holding) -> (Str, Day)? {
   if is_thawed(holding) { return ("thawed", last_day - food.keeps_thawed()) }
   if food.keeps is some(days) { return ("bought", last_day - days) }
   if says_cooked(split(food.name)) { ("made", last_day - leftover_life) } else { none }
-}
-
-fn written(day: Day, today: Date) -> Text {
-  date = Date.from_day_number(day.clamp(0, 2_932_896))
-  short = "{time.month_names[date.month - 1].first_chars(3)} {date.day}"
-  if (day - today.day_number()).abs() < 150 { short } else { "{short} {date.year}" }
 }

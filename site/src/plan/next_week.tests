@@ -1,3 +1,4 @@
+import time { Date }
 import ../foods/catalog
 import ./helpers {
   accounts_of, five_day_foods, cooked, list_for, on_friday, plan_on, shopped, sunday, thawed,

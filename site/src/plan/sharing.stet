@@ -37,7 +37,8 @@ fn fit(wants: [Want], supplies: [Supply], progress: Progress) -> (Text, List<Amo
   days = wants.map(want => progress.shop_day + want.night)
   (first_day, last_day) = (try days.min(), try days.max())
   entries = supplies.filter(it => not it.is_thawed_part())
-  for supply in entries.filter(it => it.use_by >= last_day).sorted_by(it => it.use_by) {
+  in_date = entries.filter(it => it.is_good_on(first_day) and it.is_good_on(last_day))
+  for supply in in_date.sorted_by(it => it.use_by) {
     amounts = shares_in(supply, wants) else continue
 
     // Older food goes first, and its pieces may be any size. So then it's only to spare a purchase.

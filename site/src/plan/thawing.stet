@@ -59,7 +59,9 @@ pub fn with_thawed(
   var thawed = List<Supply>(), strays = List<(Thawing, Size)>()
   for thawing in thawings {
     for number, taking in thawing.from {
-      edit source = supplies.first_where(it => it.item.key == taking.entry) else {
+      edit source = supplies.first_where(
+        it => it.item.key == taking.entry and it.since <= thawing.day
+      ) else {
         if not taking.is_of_purchase() { strays.push((thawing, number)) }
         continue
       }

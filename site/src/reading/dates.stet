@@ -12,10 +12,12 @@ import ./words { Cursor, is_punctuation, split }
 pub data Calendar { today: Date, is_month_first: Bool = true }
 
 // `bought` is the day that a food's usual life counts from. `cooked` is also for one that was
-// thawed. `opened` and `thawed` cut its life short, whatever its `use_by` is.
+// thawed. `opened` and `thawed` cut its life short, whatever its `use_by` is. `arrived` is a day of
+// buying that's believed, which alone may be after the list was begun.
 pub data Dates {
   use_by: Day? = none,
   bought: Day? = none,
+  arrived: Day? = none,
   cooked: Day? = none,
   opened: Day? = none,
   thawed: Day? = none,
@@ -27,6 +29,7 @@ pub fn Dates.with_earlier(self, other: Dates) -> Dates {
   Dates {
     use_by: earlier(@use_by, other.use_by),
     bought: earlier(@bought, other.bought),
+    arrived: earlier(@arrived, other.arrived),
     cooked: earlier(@cooked, other.cooked),
     opened: earlier(@opened, other.opened),
     thawed: earlier(@thawed, other.thawed),
@@ -85,15 +88,19 @@ const spoiled_phrases: List<List<Text>> = [
 // A food's usual life counts from the day that follows one of these.
 const arrivals: List<Str> = ["bought", "purchased", "got", "packed", "made", "from", "since"]
 
+// Of those, only these say that it wasn't in the kitchen before.
+const purchases: List<Str> = ["bought", "purchased", "got"]
+
 // These say how the food is now, as well as since when.
 const changes: List<Str> = ["opened", "open", "thawed", "defrosted", "cooked", "frozen"]
 
-// Returns the line's dates, and the words that are left without them.
-pub fn take_dates(words: [Text], calendar: Calendar) -> (Dates, List<Text>) {
+// Returns the line's dates, and the words that are left without them. `now` is the day that it
+// really is, and with none, no day of buying is believed.
+pub fn take_dates(words: [Text], calendar: Calendar, now: Day? = none) -> (Dates, List<Text>) {
   var cursor = Cursor { words }, dates = Dates {}, rest = List<Text>()
   while cursor.at < words.size {
     word = words[cursor.at]
-    if read_dating(edit cursor, calendar, edit dates) is none {
+    if read_dating(edit cursor, calendar, now, edit dates) is none {
       rest.push(word)
       cursor.at += 1
     } else if changes.has(word) {
@@ -109,7 +116,7 @@ pub fn dates_of_heading(heading: [Text], calendar: Calendar) -> Dates {
   var cursor = Cursor { words: heading }, found = Dates {}
   while cursor.at < heading.size {
     var dates = Dates {}
-    match read_dating(edit cursor, calendar, edit dates) {
+    match read_dating(edit cursor, calendar, none, edit dates) {
       some(:deadline | :past) => found = found.with_earlier(Dates { ..dates, is_unreadable: false })
       some(:bare) => {}
       none => cursor.at += 1
@@ -121,26 +128,33 @@ pub fn dates_of_heading(heading: [Text], calendar: Calendar) -> Dates {
 
 // The words that come before the line's first sure use-by date, without any other dates. That of
 // "for Friday" or "5 days" may be something else, such as a plan or an age.
-pub fn before_use_by(words: [Text], calendar: Calendar) -> List<Text>? {
+pub fn before_use_by(words: [Text], calendar: Calendar, now: Day?) -> List<Text>? {
   var cursor = Cursor { words }
   while cursor.at < words.size {
     start = copy cursor.at
     var dates = Dates {}
-    dating = read_dating(edit cursor, calendar, edit dates) else {
+    dating = read_dating(edit cursor, calendar, now, edit dates) else {
       cursor.at += 1
       continue
     }
 
     is_span = days_in(words[cursor.at - 1]) is not none and words[start] != "in"
     is_unsure = dating == :bare and (is_span or (start > 0 and is_no_name(words[start - 1])))
-    if dates.use_by is not none and not is_unsure { return take_dates(words[..start], calendar).1 }
+    if dates.use_by is not none and not is_unsure {
+      return take_dates(words[..start], calendar, now: now).1
+    }
   }
 
   none
 }
 
+// The words that come before any "bought", "purchased" or "got".
+pub fn before_purchase(words: [Text]) -> [Text] {
+  words[..words.find_where(word => purchases.has(word)) else words.size]
+}
+
 // Reads a phrase such as "use by Tue" or "bought Jan 3". The cursor only moves if there's one here.
-fn read_dating(edit cursor: Cursor, calendar: Calendar, edit dates: Dates) -> Dating? {
+fn read_dating(edit cursor: Cursor, calendar: Calendar, now: Day?, edit dates: Dates) -> Dating? {
   var ahead = copy cursor, dating = Dating.deadline
   has_phrase = deadline_phrases.any(phrase => ahead.skip_phrase(phrase))
   has_lead = ahead.skip(lead_words)
@@ -152,6 +166,9 @@ fn read_dating(edit cursor: Cursor, calendar: Calendar, edit dates: Dates) -> Da
   } else if skip_spoiled(edit ahead) {
     yesterday = calendar.today.day_number() - 1
     dates.expire(min(read_date(edit ahead, calendar, :back) else yesterday, yesterday))
+  } else if now is some(today) and read_purchase(edit ahead, calendar, today) is some(day) {
+    dates = dates.with_earlier(Dates { bought: day, arrived: day })
+    dating = :past
   } else if (read_event(edit ahead, calendar) else read_age(edit ahead, calendar)) is some(day) {
     // Food doesn't age in the freezer.
     if cursor.peek() != "frozen" { dates.bought = earlier(dates.bought, day) }
@@ -197,6 +214,34 @@ fn could_be_amount(word: Str) -> Bool { fraction(word) is not none or word.has('
 
 fn ends_clause(cursor: Cursor) -> Bool { cursor.peek() == "" or is_punctuation(cursor.peek()) }
 
+// Reads "bought Mar 3" or "got at Costco on 3/3". The cursor only moves if that's to be believed.
+fn read_purchase(edit cursor: Cursor, calendar: Calendar, now: Day) -> Day? {
+  var ahead = copy cursor
+  if not ahead.skip(purchases) { return none }
+  is_like_amount = could_be_amount(ahead.peek())
+  day = try (read_date(edit ahead, calendar, :back)
+    else read_date_after_shop(edit ahead, calendar, now))
+
+  // There's no telling when a line was typed, so only a calendar date can be after the list's own.
+  said = cursor.words[cursor.at..ahead.at]
+  is_calendar_date = said.any(word => word[0].is_digit()) and said.all(it => days_in(it) is none)
+  if day > now or (day > calendar.today.day_number() and not is_calendar_date) { return none }
+
+  // "Bought 3/4 lb" and "got sun-dried tomatoes" have no date.
+  if (is_like_amount or not is_calendar_date) and not ends_date(ahead) { return none }
+  cursor.at = ahead.at
+  day
+}
+
+fn ends_date(cursor: Cursor) -> Bool {
+  word = cursor.peek()
+  ends_clause(cursor) or begins_deadline(word) or word is "at" | "from" | "in" | "for" | "and"
+}
+
+fn begins_deadline(word: Str) -> Bool {
+  lead_words.has(word) or deadline_words.has(word) or word is "go" | "expired"
+}
+
 // Reads "thawed Thursday" or "bought at Costco on Jan 3". The cursor only moves if it's one of
 // those.
 fn read_event(edit cursor: Cursor, calendar: Calendar) -> Day? {
@@ -207,22 +252,22 @@ fn read_event(edit cursor: Cursor, calendar: Calendar) -> Day? {
   // Other words may come before an amount or a use-by date, as in "got 1/2 lb" or "open 3/20".
   is_plain = cursor.peek() is "bought" | "from" | "since" | "opened"
   if not is_plain and could_be_amount(ahead.peek()) { return none }
-  day = try (read_date(edit ahead, calendar, :back) else read_date_after_shop(edit ahead, calendar))
-  if not is_plain and day > calendar.today.day_number() { return none }
+  listed_on = calendar.today.day_number()
+  day = try (read_date(edit ahead, calendar, :back)
+    else read_date_after_shop(edit ahead, calendar, listed_on))
+  if not is_plain and day > listed_on { return none }
   cursor.at = ahead.at
   day
 }
 
 // Reads "at Trader Joe's on Friday".
-fn read_date_after_shop(edit cursor: Cursor, calendar: Calendar) -> Day? {
+fn read_date_after_shop(edit cursor: Cursor, calendar: Calendar, latest: Day) -> Day? {
   if not cursor.skip(["at", "from"]) { return none }
   for _ in 0..3 {
-    word = cursor.peek()
-    is_deadline = lead_words.has(word) or deadline_words.has(word) or word is "go" | "expired"
-    if is_deadline or ends_clause(cursor) { return none }
+    if begins_deadline(cursor.peek()) or ends_clause(cursor) { return none }
     cursor.at += 1
     day = read_date(edit cursor, calendar, :back) else continue
-    return if day <= calendar.today.day_number() { day } else { none }
+    return if day <= latest { day } else { none }
   }
 
   none
@@ -400,6 +445,13 @@ fn read_year(edit cursor: Cursor) -> Int? {
   if not (2000 <= year < 2200) or cursor.peek(gap + 1) is "g" | "ml" { return none }
   cursor.at += gap + 1
   year
+}
+
+// Gives "Mar 3", in a way that a list which was begun on `listed_on` reads back as that day.
+pub fn write_date(day: Day, listed_on: Date) -> Text {
+  date = Date.from_day_number(day.clamp(0, 2_932_896))
+  short = "{time.month_names[date.month - 1].first_chars(3)} {date.day}"
+  if (day - listed_on.day_number()).abs() < 150 { short } else { "{short} {date.year}" }
 }
 
 fn small_number(word: Str) -> Int? {

@@ -1,8 +1,9 @@
 // Reads the rough list of what's in the cupboards, the fridge and the freezer.
 import ../foods/food { Food }
 import ../rules/amounts { Amount, whole }
+import ../rules/ledger { Day }
 import ./counts { take_later_count }
-import ./dates { Calendar, Dates, before_use_by, dates_of_heading, take_dates }
+import ./dates { Calendar, Dates, before_purchase, before_use_by, dates_of_heading, take_dates }
 import ./handling { is_dish, says_cooked }
 import ./lacking { begins_with_lack, ends_with_lack, is_only_a_lack }
 import ./mentions { Mention, read_mentions, without_brackets }
@@ -55,13 +56,14 @@ data Entry {
   is_cooked: Bool = false,
 }
 
-pub fn read_kitchen(text: Str, calendar: Calendar) -> Kitchen {
+// Food can be listed as bought on any day up to `now`, which is none until "Done shopping".
+pub fn read_kitchen(text: Str, calendar: Calendar, now: Day? = none) -> Kitchen {
   var kitchen = Kitchen {}, heading = List<Text>(), has_foods = false
   for line, written in text.lines() {
-    for section in split_at_headings(split(written), calendar) {
+    for section in split_at_headings(split(written), calendar, now) {
       var words = copy section
       if words.is_empty() and has_foods { heading = [] }
-      if take_heading(edit words, calendar) is some(next) {
+      if take_heading(edit words, calendar, now) is some(next) {
         (heading, has_foods) = (next, false)
       } else if names_other_place(words.first_items(1))
           or (names_other_place(words) and could_be_aside(words)) {
@@ -70,9 +72,9 @@ pub fn read_kitchen(text: Str, calendar: Calendar) -> Kitchen {
       }
 
       dates = dates_of_heading(heading, calendar)
-        .with_earlier(dates_of_heading(label_of(words, calendar), calendar))
+        .with_earlier(dates_of_heading(label_of(words, calendar, now), calendar))
       are_cooked = says_cooked(heading) and dates.use_by is none
-      for entry in entries(words, calendar) {
+      for entry in entries(words, calendar, now) {
         (dated, is_cooked) = (entry.dates.with_earlier(dates), entry.is_cooked or are_cooked)
         kitchen.add(Entry { ..entry, dates: dated, is_cooked }, line, heading)
         has_foods = true
@@ -80,11 +82,24 @@ pub fn read_kitchen(text: Str, calendar: Calendar) -> Kitchen {
     }
   }
 
+  number_keys(edit kitchen.items, calendar.today.day_number())
   kitchen
 }
 
+// Entries that are worded alike are told apart by a number. Those that were bought after the list
+// was begun come last, so that adding one doesn't hand it another's answer or record.
+fn number_keys(edit items: List<Item>, listed_on: Day) {
+  var counts = Map<Text, Int>()
+  places = List.filled_by(items.size, at => at)
+  for at in places.sorted_by(at => max(items[at].dates.arrived else listed_on, listed_on)) {
+    edit count = counts.get_or_insert(items[at].key, 0)
+    items[at].key.add(" #{count}")
+    count += 1
+  }
+}
+
 // A line that begins with one heading may go on to another, as "Freezer: peas; Fridge: ham" does.
-fn split_at_headings(words: [Text], calendar: Calendar) -> List<List<Text>> {
+fn split_at_headings(words: [Text], calendar: Calendar, now: Day?) -> List<List<Text>> {
   var sections = List<List<Text>>(), start = 0
   for at in 1..words.size {
     is_heading = is_place(words[at])
@@ -92,7 +107,7 @@ fn split_at_headings(words: [Text], calendar: Calendar) -> List<List<Text>> {
       and words[start..at].has(":")
       and words[at - 1] is not ("and" | "or" | "/")
       and not places.is_thawed(words[start..at + 1])
-      and names_food(words[at + 2..], calendar)
+      and names_food(words[at + 2..], calendar, now)
     if is_heading {
       sections.push(words[start..at].list())
       start = at
@@ -103,17 +118,17 @@ fn split_at_headings(words: [Text], calendar: Calendar) -> List<List<Text>> {
 }
 
 // Takes "Fridge" or "Fridge:" off the front of a line, but not the "rice:" of "rice: 2 cups".
-fn take_heading(edit words: List<Text>, calendar: Calendar) -> List<Text>? {
+fn take_heading(edit words: List<Text>, calendar: Calendar, now: Day?) -> List<Text>? {
   // "4 frozen fillets" names no food either, but it's no heading.
   has_place =
     words.any(word => is_place(word) and (word != "frozen" or take_quantity(words).0 is none))
-  is_bare_place = is_two_places(words) or (has_place and not names_food(words, calendar))
+  is_bare_place = is_two_places(words) or (has_place and not names_food(words, calendar, now))
   is_bare_lack = is_only_a_lack(words) and words.last() is some("need" | "buy" | "list" | "of")
   colon = words.find(":")
     else if is_bare_place or is_bare_lack { words.size - 1 } else { return none }
   (heading, rest) = (words[..colon + 1].list(), words[colon + 1..].list())
-  is_entry = not names_food(rest, calendar)
-    or take_dates(heading, calendar).0 != Dates {}
+  is_entry = not names_food(rest, calendar, now)
+    or take_dates(heading, calendar, now: now).0 != Dates {}
     or is_only_a_lack(heading)
   if not rest.is_empty() and is_entry { return none }
   words = rest
@@ -121,19 +136,28 @@ fn take_heading(edit words: List<Text>, calendar: Calendar) -> List<Text>? {
 }
 
 // The start of "Use by Monday: eggs, milk", which is about that line alone.
-fn label_of(words: [Text], calendar: Calendar) -> List<Text> {
+fn label_of(words: [Text], calendar: Calendar, now: Day?) -> List<Text> {
   label = words[..words.find(":") else return []]
-  if names_food(label, calendar) { [] } else { label.list() }
+  if names_food(label, calendar, now) { [] } else { label.list() }
 }
 
-fn entries(line: [Text], calendar: Calendar) -> List<Entry> {
-  groups = split_at_foods(line, calendar)
+fn entries(line: [Text], calendar: Calendar, now: Day?) -> List<Entry> {
+  groups = split_at_foods(line, calendar, now)
   var found = groups.map(group => {
-    (dates, words) = take_dates(group, calendar)
+    (dates, words) = take_dates(group, calendar, now: now)
+
+    // The date of "Bought Mar 3: eggs, milk" is a heading's, and not the eggs' own.
+    own = group[label_of(group, calendar, now).size..]
+    arrived = if own.size == group.size {
+      dates.arrived
+    } else {
+      take_dates(own, calendar, now: now).0.arrived
+    }
+
     Entry {
       words,
-      dates: dates.handled_by(calendar.today.day_number(), words),
-      before_date: if dates.use_by is none { none } else { before_use_by(group, calendar) },
+      dates: Dates { ..dates, arrived }.handled_by(calendar.today.day_number(), words),
+      before_date: if dates.use_by is none { none } else { before_use_by(group, calendar, now) },
       is_thawed: places.is_thawed(words),
       is_elsewhere: names_other_place(words),
     }
@@ -146,12 +170,17 @@ fn entries(line: [Text], calendar: Calendar) -> List<Entry> {
     if not could_be_aside(aside.words) { continue }
     names = read_mentions(without_chatter(aside.words)).map(it => it.name)
     edit before = found[at - 1]
-    before.dates = before.dates.with_earlier(aside.dates)
+
+    // "Ham, bought Mar 3 at Costco" is newer for that date, but "ham, hummus bought Mar 3" isn't.
+    is_own =
+      aside.dates.arrived is not none and not names_food(before_purchase(groups[at]), calendar, now)
+    arrived = if is_own { aside.dates.arrived } else { none }
+    before.dates = before.dates.with_earlier(Dates { ..aside.dates, arrived })
 
     // In "ham, by Friday at the latest", the date still comes straight after the ham.
     if before.before_date is none
         and aside.before_date is some(lead)
-        and not names_food(lead, calendar) {
+        and not names_food(lead, calendar, now) {
       before.before_date = before.words + lead
     }
 
@@ -186,7 +215,7 @@ fn could_be_aside(words: [Text]) -> Bool {
 }
 
 // Splits a line at its commas. A part that names no food, such as "by Tue", goes with the last.
-fn split_at_foods(words: [Text], calendar: Calendar) -> List<List<Text>> {
+fn split_at_foods(words: [Text], calendar: Calendar, now: Day?) -> List<List<Text>> {
   var found = List<List<Text>>(), start = 0, depth = 0
   for at in 0..=words.size {
     word = words.get(at) else ","
@@ -196,9 +225,9 @@ fn split_at_foods(words: [Text], calendar: Calendar) -> List<List<Text>> {
     part = words[start..at]
     start = at + 1
     if edit found.last() is some(last)
-        and (foods_in(part, calendar).all(it => is_only_a_state(it.name))
+        and (foods_in(part, calendar, now).all(it => is_only_a_state(it.name))
           or is_only_a_lack(part)
-          or not names_food(last, calendar)) {
+          or not names_food(last, calendar, now)) {
       last.push(",")
       last.extend(part)
     } else if not part.all(is_punctuation) {
@@ -209,12 +238,12 @@ fn split_at_foods(words: [Text], calendar: Calendar) -> List<List<Text>> {
   found
 }
 
-fn names_food(words: [Text], calendar: Calendar) -> Bool {
-  not foods_in(words, calendar).is_empty()
+fn names_food(words: [Text], calendar: Calendar, now: Day?) -> Bool {
+  not foods_in(words, calendar, now).is_empty()
 }
 
-fn foods_in(words: [Text], calendar: Calendar) -> List<Mention> {
-  (dates, rest) = take_dates(words, calendar)
+fn foods_in(words: [Text], calendar: Calendar, now: Day?) -> List<Mention> {
+  (dates, rest) = take_dates(words, calendar, now: now)
 
   // What follows "use by" is a date, even if it can't be read.
   if dates.is_unreadable and words.first() != rest.first() { return [] }
@@ -247,8 +276,7 @@ fn Kitchen.add(edit self, entry: Entry, line: Size, heading: [Text]) {
   for at, mention in mentions {
     is_frozen = frozen.get(at) == true
     said = words.filter(word => not is_punctuation(word)).join(" ")
-    wording = "{mention.food.id}: {said} {dates.use_by else 0} {is_frozen} #"
-    key = "{wording}{@items.count(item => item.key.starts_with(wording))}"
+    key = "{mention.food.id}: {said} {dates.use_by else 0} {is_frozen}"
     amount = if is_sure and mention.quantity is some(given) {
       some(least_of(given, mention.food, words))
     } else {

@@ -84,7 +84,7 @@ fn columns(is_narrow: Bool) -> List<data_table.Column> {
 view Level(holding: Holding, night: Night) {
   day = state.week.day_of(night)
 
-  if holding.bought_on() is some(bought_on) and day < bought_on { return }
+  if not holding.is_there_on(day) { return }
 
   taken = holding.taken[night]
   before = if night == 0 { 100 } else { holding.percent_left[night - 1] }

@@ -1,6 +1,7 @@
 // The rough list of what's in the kitchen.
 import locale
 import ../plan/inputs { Supply }
+import ../reading/dates { write_date }
 import ../reading/kitchen { Problem }
 import ../rules/wording { describe }
 import ../state
@@ -64,7 +65,9 @@ view ListDate() {
 
   <small class="muted">
     "Days count from {weekday}, {locale.date(day, style: :month_and_day)}. "
-    if day != state.today and not state.is_recording {
+    if day != state.today and state.is_recording {
+      "For food bought since, add “bought {write_date(state.today.day_number(), day)}”."
+    } else if day != state.today {
       <button class="link" on.click={count_from_today()}>"Count from today"</button>
     }
   </small>

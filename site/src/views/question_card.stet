@@ -61,7 +61,11 @@ pub view QuestionCard(question: Question) {
 
 fn wording_of(question: Question) -> Text {
   name = question.supply.food.name
-  if question.supply.purchase is not none { return "How much did you buy of the {name}?" }
+  is_new = not question.supply.was_there_on(state.week.day_of(0))
+  if question.supply.purchase is not none or (is_new and question.about_the_start) {
+    return "How much did you buy of the {name}?"
+  }
+
   if question.about_the_start { return "How much was there of the {name} before the week?" }
   "How much is left of the {name}?"
 }
