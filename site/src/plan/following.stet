@@ -21,6 +21,7 @@ pub fn read_week_on(week: Week, today: Day) -> Inputs {
   claim result.progress.shop_day == week.day_of(0)
   claim every night in result.progress.cooked { week.is_cooked(night) }
   claim every reminder in result.recorded { reminder.day >= today }
+  claim every supply in result.supplies { supply.waits_until_bought(week.day_of(0)) }
 
   // Only a skipped dinner's lines are left out, and each entry of the kitchen keeps its date.
   spec lists = read_week(week, now: if week.record is none { none } else { today })
@@ -36,6 +37,7 @@ pub fn read_week_on(week: Week, today: Day) -> Inputs {
   var supplies = copy listed.supplies, recorded = List<Reminder>()
   for bought in record.bought {
     invariant keeps_entries(listed.supplies, supplies)
+    invariant every supply in supplies { supply.waits_until_bought(week.day_of(0)) }
 
     food = food_called(bought.food, foods, week)
     supplies.append(supplies_from(bought, food))

@@ -3,7 +3,7 @@ import ../foods/catalog
 import ../foods/food { Food, leftover_life, long_life }
 import ../foods/pairing { food_named }
 import ../foods/substitutes { replacement_amount }
-import ../reading/dates { earlier }
+import ../reading/dates { Dates, earlier }
 import ../reading/kitchen { Item, Kitchen, read_kitchen }
 import ../reading/mentions { Mention }
 import ../reading/recipe { Ingredient, Recipe, read_recipe }
@@ -129,6 +129,11 @@ pub fn Supply.is_listed(self) -> Bool { @purchase is none and @split_from is non
 // It may have been frozen then, or have spoiled.
 pub fn Supply.was_there_on(self, day: Day) -> Bool { (@item.dates.arrived else day) <= day }
 
+// So the ledger gives none of it to a dinner before the day that it was bought.
+pub spec fn Supply.waits_until_bought(self, shop_day: Day) -> Bool {
+  @was_there_on(max(@since, shop_day))
+}
+
 pub fn Supply.is_good_on(self, day: Day) -> Bool { @since <= day <= @use_by }
 
 pub fn Supply.covers_pinch_on(self, day: Day) -> Bool {
@@ -186,6 +191,7 @@ pub fn read_week(week: Week, now: Day? = none) -> Inputs {
   // Each entry in the kitchen is one supply.
   claim result.supplies.size == result.kitchen.items.size
   claim every i, item in result.kitchen.items { is_supplied_as(item, result.supplies[i], week) }
+  claim every supply in result.supplies { supply.waits_until_bought(week.day_of(0)) }
 
   recipes = week.dinners.map(dinner => read_recipe(dinner.ingredients))
   kitchen = read_kitchen(week.kitchen, week.calendar, now: now)
@@ -272,6 +278,7 @@ spec fn is_supplied_as(item: Item, supply: Supply, week: Week) -> Bool {
   if is_opened and supply.opened != (item.dates.opened else listed_on) { return false }
   limits = limits_on(supply)
   if any limit in limits { supply.use_by > limit } { return false }
+  if not has_its_life(item, supply) { return false }
   if item.has_own_date and item.dates.use_by is some(day) {
     return supply.use_by == day or (supply.is_date_guessed and limits.has(supply.use_by))
   }
@@ -282,6 +289,14 @@ spec fn is_supplied_as(item: Item, supply: Supply, week: Week) -> Bool {
   days = supply.food.keeps else return true
   if item.dates.bought is some(day) and supply.use_by > day + days { return false }
   days >= long_life or supply.use_by <= came + days
+}
+
+// Fresh food that only says when it was bought has all its usual life from then.
+spec fn has_its_life(item: Item, supply: Supply) -> Bool {
+  (some(day), some(days)) = (item.dates.arrived, supply.food.keeps) else return true
+  is_plain = item.dates == Dates { bought: day, arrived: day }
+    and not (item.is_frozen or item.is_leftover or supply.opened is not none)
+  not is_plain or supply.use_by == day + days
 }
 
 // The days that no label can make it outlast. There are none for what's still frozen.
@@ -320,7 +335,7 @@ fn is_usual_size(stated: Package, food: Food) -> Bool {
 }
 
 fn supply_from(take item: Item, food: Food, week: Week) -> Supply {
-  claim is_supplied_as(old item, result, week)
+  claim is_supplied_as(old item, result, week) and result.waits_until_bought(week.day_of(0))
 
   var both: Both? = none
   if item.amount is some(sure) and item.mention.quantity is some(quantity) {

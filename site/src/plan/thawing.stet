@@ -55,6 +55,9 @@ pub fn with_thawed(
   food_of: fn(FoodName) -> Food,
 ) -> List<Supply> {
   claim keeps_entries(old supplies, result)
+  claim every day: Day {
+    if all_wait(old supplies, day) { all_wait(result, day) }
+  }
 
   var thawed = List<Supply>(), strays = List<(Thawing, Size)>()
   for thawing in thawings {
@@ -85,6 +88,10 @@ pub fn with_thawed(
   supplies + thawed
 }
 
+spec fn all_wait(supplies: [Supply], shop_day: Day) -> Bool {
+  every supply in supplies { supply.waits_until_bought(shop_day) }
+}
+
 // If its line in the kitchen has been changed, as much comes out of the food's others, oldest
 // first.
 fn from_other_lines(
@@ -94,6 +101,9 @@ fn from_other_lines(
   food: Food,
 ) -> List<Supply> {
   claim keeps_entries(old supplies, supplies)
+  claim every day: Day {
+    if all_wait(old supplies, day) { all_wait(supplies, day) and all_wait(result, day) }
+  }
 
   helping = thawing.from[number].helping
   basis = food.measures.measure(Amount.whole(1, helping.unit)).basis
@@ -153,6 +163,7 @@ fn thawed_part(frozen: Supply, size: Size, thawing: Thawing, number: Size) -> Su
   // It keeps its usual life from then, and a week at most. An earlier written date wins.
   claim result.since == from and not result.item.is_frozen
   claim result.use_by <= min(frozen.use_by, from + min(frozen.food.keeps else 7, 7))
+  claim result.item.dates.arrived == frozen.item.dates.arrived
   claim if frozen.item.is_leftover { result.use_by <= from + 4 }
 
   (food, since) = (frozen.food, thawing.day + if thawing.is_in_fridge { 1 } else { 0 })
