@@ -1,4 +1,4 @@
-import test_tabs { css, role, wait }
+import test_tabs { BrowserTab, css, role, wait }
 import ../plan/helpers { week_of }
 import ./browsing { go_to, open_on_sunday, reminders_in, shop_for, shopping_rows, spoiling_in }
 
@@ -99,4 +99,60 @@ test "the list moves on to the next day at midnight" {
   expect tab.has_text(css(".shopping header"), "Sunday")
   wait(61s)
   expect tab.has_text(css(".shopping header"), "Monday")
+}
+
+// Ticks the row, types what was got of its food, and presses "Done shopping".
+fn open_having_got(line: Str, row: Str, food: Str, typed: Str) -> BrowserTab {
+  tab = open_on_sunday(week_of("1 bag rice", [line]))
+  go_to(tab, "Shop")
+  tab.click(row)
+  tab.type("What you got of the {food}", typed)
+  tab.click("Done shopping")
+  tab
+}
+
+test "one chicken is one chicken, whatever its label says that it weighs" {
+  weight = each("3.8 lb", "5 lb")
+  tab = open_having_got("1 whole chicken (3 1/2 lb)", "Whole chicken: 1", "whole chicken", weight)
+  expect shopping_rows(tab).is_empty() and spoiling_in(tab).is_empty()
+  go_to(tab, "Paste")
+  tab.reload()
+  expect tab.texts(css(".bought b")) == ["Whole chicken: 1 ({weight})"]
+
+  tab.click("Correct the bought whole chicken")
+  tab.type("What you got of the whole chicken", "3 lb")
+  tab.press("enter")
+  expect tab.texts(css(".bought b")) == ["Whole chicken: 1 (3 lb)"] and spoiling_in(tab).is_empty()
+  go_to(tab, "Shop")
+  expect shopping_rows(tab).is_empty()
+}
+
+test "a weight of onions is as many whole ones as it holds" {
+  tab = open_having_got("3 onions", "Onions: 3", "onions", "2 lb")
+  go_to(tab, "Paste")
+  expect tab.texts(css(".bought b")) == ["Onions: 6 (2 lb)"]
+  wait(7 * 24h)
+  tab.click("Start the next week")
+  tab.click("Carry over")
+  expect tab.value("What's in the kitchen").lines()[1] == "3 onions, bought Feb 28"
+}
+
+test "too few onions leave a whole one to buy" {
+  tab = open_having_got("3 onions", "Onions: 3", "onions", "12 oz")
+  expect shopping_rows(tab) == ["🧅 Onions 1 for Mon 1"]
+}
+
+test "a line that goes by weight is still covered strictly" {
+  (line, row, food, typed, left) = each(
+    ("4 lb whole chicken", "Whole chicken: 2", "whole chicken", "3.8 lb", "1"),
+    (
+      "1 lb ground beef",
+      "Ground beef: 1 package (1 lb)",
+      "ground beef",
+      "0.98 lb",
+      "1 package (1 lb)",
+    ),
+  )
+
+  expect open_having_got(line, row, food, typed).texts(css(".shopping .how-many")) == [left]
 }
