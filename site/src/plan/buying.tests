@@ -132,3 +132,41 @@ test "buying the list leaves nothing more to buy that day, and the same reminder
     expect chores_on(week, 0) == chores_on(before, 0)
   }
 }
+
+type Pieces = Int where 1 <= it <= 6
+type Grams = Int where 0 <= it <= 6000
+
+// Each food that's sold singly, with the word for one and the grams that it usually weighs.
+fn sold_singly() -> List<(Text, Str, Int)> {
+  catalog.entries.filter_map(entry => {
+    measures = entry.food.measures
+    unit = (try measures.package).contents.unit
+    if not measures.is_sold_singly(unit) { return none }
+    word = if unit == :piece { "" } else { unit.one }
+    (entry.food.name, word, (try measures.weights.get(unit)) / 1000)
+  })
+}
+
+// Once so many grams have been typed, how many that counts as, and how many more pieces are listed.
+fn got_and_short(name: Str, lines: Str, grams: Int) -> (Int, Int) {
+  plan = plan_on(shopped(week_of("", [lines]), [name], typed: "{grams} g"), 0)
+  account = plan.accounts[0]
+  got = account.supplies.filter(it => it.split_from is none).sum(it => Int(account.entry_size(it)))
+  (got / Amount.whole(1, :gram).size(), plan.purchases.sum(it => it.count))
+}
+
+test "any weight of what's sold singly is whole ones, unless a line doesn't count it" (
+  pick: u8,
+  wanted: Pieces,
+  grams: Grams,
+  other: u8,
+) {
+  foods = sold_singly()
+  (name, word, usual) = foods[Int(pick) % foods.size]
+  counted = "{wanted} {word} {name}"
+
+  pieces = if grams == 0 { 0 } else { max(1, grams / usual) }
+  lines = [counted, "{counted} (1 lb)", "{counted}\n{name}, to serve"][Int(other) % 3]
+  expect got_and_short(name, lines, grams) == (pieces * usual, max(0, wanted - pieces))
+  expect got_and_short(name, "{counted}\n50 g {name}", grams).0 == grams
+}
