@@ -1,7 +1,9 @@
 // Records what was bought, and corrects it.
+import ../foods/food { Food }
 import ../rules/ledger { Day }
 import ./account { Account }
 import ./following { read_week_on }
+import ./inputs { Inputs, go_by_count }
 import ./record { Bought, FoodName, Got, Helping, Intent, Record }
 import ./settle { settle }
 import ./shopping { Purchase, packages_on, purchases }
@@ -22,7 +24,11 @@ pub fn as_ticked(row: Purchase, week: Week, buy_day: Day) -> Purchase? {
 // This fails if what was typed for the row is refused.
 pub fn got_for(row: Purchase, week: Week) -> Got {
   typed = week.typed.get(row.key()) else ""
-  if typed.is_blank() { row.as_listed() } else { row.as_listed().as_typed(typed, row.food) }
+  if typed.is_blank() {
+    row.as_listed()
+  } else {
+    row.as_listed().as_typed(typed, row.food, row.is_by_count)
+  }
 }
 
 // "Done shopping". If any amount is refused, nothing is recorded.
@@ -43,6 +49,7 @@ pub fn finish_shopping(edit week: Week, today: Day) {
         day,
         got,
         intents,
+        is_by_count: row.is_by_count,
       })
     }
   }
@@ -72,6 +79,14 @@ fn intents_for(row: Purchase, day: Day, got: Got, account: Account, week: Week) 
       is_late: week.day_of(want.night) > day + keeps,
     }
   })
+}
+
+// Reads a correction as if it had been typed under the purchase's row, and fails if it's refused.
+// If the record doesn't say what that row went by, the food's lines as they are now stand for it.
+pub fn got_instead(bought: Bought, typed: Str, food: Food, inputs: Inputs) -> Got {
+  is_by_count = bought.is_by_count
+    else go_by_count((inputs.wants + inputs.skipped).filter(it => it.food.id == food.id))
+  bought.got.as_typed(typed, food, is_by_count)
 }
 
 pub fn correct_purchase(edit week: Week, id: Int, got: Got) {

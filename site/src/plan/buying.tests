@@ -166,7 +166,57 @@ test "any weight of what's sold singly is whole ones, unless a line doesn't coun
   counted = "{wanted} {word} {name}"
 
   pieces = if grams == 0 { 0 } else { max(1, grams / usual) }
-  lines = [counted, "{counted} (1 lb)", "{counted}\n{name}, to serve"][Int(other) % 3]
-  expect got_and_short(name, lines, grams) == (pieces * usual, max(0, wanted - pieces))
+
+  // A pinch has no say in how a weight is read, but it does begin another piece.
+  (lines, needed) = [
+    (counted, Int(wanted)),
+    ("{counted} (1 lb)", Int(wanted)),
+    ("{counted}\n{name}, to serve", wanted + 1),
+  ][Int(other) % 3]
+  expect got_and_short(name, lines, grams) == (pieces * usual, max(0, needed - pieces))
   expect got_and_short(name, "{counted}\n50 g {name}", grams).0 == grams
+}
+
+// The first purchase's amount, if it were corrected to this.
+fn corrected(week: Week, typed: Str) -> Amount {
+  inputs = read_week_on(week, week.day_of(0))
+  supply = inputs.supplies.first_where(it => it.purchase is not none) else panic("none was bought")
+  got_instead(supply.purchase else panic("it's a purchase"), typed, supply.food, inputs).amount
+}
+
+test "a correction goes by the row as it was, whatever the dinners are now" {
+  (counted, weighed) = ("3 onions", "1 lb onions")
+  for (then, now, amount) in [
+    (counted, weighed, Amount.whole(6, :piece)),
+    (weighed, counted, Amount.whole(2, :pound)),
+  ] {
+    var week = shopped(week_of("", [then]), ["onions"])
+    week.dinners[1].ingredients = now
+    expect corrected(week, "2 lb") == amount and corrected(week, "0 lb").parts == 0
+  }
+}
+
+test "only the lines that the row is for have a say" {
+  week = shopped(week_of("1 lb onions", ["1 lb onions", "3 onions"]), ["onions"])
+  expect corrected(week, "a 2 lb bag") == Amount.whole(6, :piece)
+}
+
+test "other amounts, other lines and food in packages are taken as they're typed" {
+  for (line, name, typed, amount) in [
+    ("3 onions", "onions", "2 cups", Amount.whole(2, :cup)),
+    ("2 cups onions", "onions", "2 lb", Amount.whole(2, :pound)),
+    ("onions, to serve", "onions", "2 lb", Amount.whole(2, :pound)),
+    ("3 carrots", "carrots", "2 lb", Amount.whole(2, :pound)),
+  ] {
+    expect corrected(shopped(week_of("", [line]), [name]), typed) == amount
+  }
+
+  unweighed = shopped(week_of("", ["2 persimmons"]), ["persimmons"])
+  expect corrected(unweighed, "2 lb") fails Refusal.incomparable
+}
+
+test "a chicken that's for Friday is frozen and thawed whole" {
+  week = shopped(week_of("", on_friday("1 whole chicken")), ["whole chicken"], typed: "3.8 lb")
+  expect chores_on(week, 0) == ["freeze 1 whole chicken on day 0", "thaw 1 whole chicken on day 4"]
+  expect rows_on(week, 0).is_empty() and spoils_on(week, 0).is_empty()
 }

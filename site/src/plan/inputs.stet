@@ -51,6 +51,19 @@ pub fn Want.read_as(take self, food: Food) -> Want {
   }
 }
 
+// A pinch goes by nothing, and has no say.
+fn Want.way(self) -> Way? {
+  (amount, quantity) = (try @amount, try @mention.quantity)
+  if amount.unit.kind == :weight { return :weight }
+  if not @food.measures.counts_pieces(amount.unit) { return :other }
+  if @weight is none and not weights_in(quantity).is_empty() { :weight } else { :count }
+}
+
+pub fn go_by_count(wants: [Want]) -> Bool {
+  ways = wants.filter_map(want => want.way())
+  not ways.is_empty() and ways.all(way => way == :count)
+}
+
 // A stand-in is never replaced in its turn.
 pub fn Want.replaced_by(self, other: Food) -> Want? {
   if @replaces is not none { return none }
@@ -147,15 +160,11 @@ pub fn Supply.counted_for(take self, wants: [Want]) -> Supply {
   Supply { ..self, amount: both.counted_for(ways, @food.measures) }
 }
 
-// A pinch goes by nothing, and has no say.
+// Slices can't be counted out of pieces of no known weight.
 fn way_of(want: Want, both: Both) -> Way? {
-  (amount, quantity, measures) = (try want.amount, try want.mention.quantity, want.food.measures)
-  if amount.unit.kind == :weight { return :weight }
-  if not measures.counts_pieces(amount.unit) { return :other }
-  if want.weight is none and not weights_in(quantity).is_empty() { return :weight }
-
-  // Slices can't be counted out of pieces of no known weight.
-  if measures.measure(amount).basis == measures.measure(both.count).basis { :count } else { :other }
+  (way, amount, measures) = (try want.way(), try want.amount, want.food.measures)
+  is_apart = way == :count and measures.measure(amount).basis != measures.measure(both.count).basis
+  if is_apart { :other } else { way }
 }
 
 // `recorded` has the reminders that come from the record, and not from the dinners. The lines of

@@ -73,8 +73,13 @@ pub fn Helping.same_share_of(self, entry_size: Size) -> Size {
 }
 
 // How much was bought. `package` is what its containers held, whatever the usual one is later.
-// Unless it `is_exact`, there may be more.
-pub data Got is Json { amount: Amount, package: Package? = none, is_exact: Bool = true }
+// Unless it `is_exact`, there may be more. `weight` is what was typed, if that counts as pieces.
+pub data Got is Json {
+  amount: Amount,
+  package: Package? = none,
+  is_exact: Bool = true,
+  weight: Amount? = none,
+}
 
 pub fn Got.contents(self) -> Amount {
   if @package is some(package) and package.comes_in(@amount.unit) {
@@ -91,14 +96,19 @@ pub fn Got.of(amount: Amount, food: Food) -> Got {
 
 pub type Refusal = unsure | incomparable
 
-// Reads what was typed in place of this, just as an answer is read.
-pub fn Got.as_typed(self, text: Str, food: Food) -> Got {
+// Reads what was typed in place of this, just as an answer is read. For a row that
+// `is_by_count`, a weight of what's sold singly is whole pieces.
+pub fn Got.as_typed(self, text: Str, food: Food, is_by_count: Bool) -> Got {
   amount = read_amount(text, food) else fail Refusal.unsure
   var got = Got.of(amount, food)
   got.package = take_quantity(split(text)).0?.package else got.package
   basis = food.measures.measure(@contents()).basis
   if amount.parts > 0 and food.measures.measure(got.contents()).basis != basis {
     fail Refusal.incomparable
+  }
+
+  if is_by_count and food.measures.whole_pieces_in(got.contents()) is some(pieces) {
+    return Got { amount: pieces, weight: got.contents() }
   }
 
   got
@@ -108,7 +118,15 @@ pub fn Got.as_typed(self, text: Str, food: Food) -> Got {
 pub data Intent is Json { dinner: Int, line: Size, helping: Helping, is_late: Bool }
 
 // `intents` are in the order of the nights, as the dinners stood when it was recorded.
-pub data Bought is Json { id: Int, food: FoodName, day: Day, got: Got, intents: List<Intent> = [] }
+// `is_by_count` is as its row was, and is none in a week that was saved before that was kept.
+pub data Bought is Json {
+  id: Int,
+  food: FoodName,
+  day: Day,
+  got: Got,
+  intents: List<Intent> = [],
+  is_by_count: Bool? = none,
+}
 
 pub fn Bought.key(self) -> Text { "bought {@id}" }
 

@@ -5,12 +5,14 @@ import ../rules/ledger { Day, Lot }
 import ../rules/measures { Package }
 import ../rules/wording
 import ./account { Account }
+import ./inputs { go_by_count }
 import ./record { Got }
 import ./week { Night }
 
 // `short` is how much of it the dinners take, which is none if they only take a pinch. With no
 // `package`, the count is of packages that hold at least that much. `weights` has what the recipes
-// say that their counts of it weigh. `unit` is the one that its account is given in.
+// say that their counts of it weigh. `unit` is the one that its account is given in. It
+// `is_by_count` if all the lines that it's for go by count.
 pub data Purchase {
   food: Food,
   day: Day,
@@ -20,6 +22,7 @@ pub data Purchase {
   unit: Unit,
   nights: List<Night>,
   weights: List<StatedWeight>,
+  is_by_count: Bool,
 }
 
 // `count` is how many the weight is for. It's none if the weights are for just what's bought.
@@ -160,6 +163,7 @@ fn purchase(account: Account, day: Day, count: Int) -> Purchase {
     unit: account.unit(),
     nights: account.nights_of(draws),
     weights: stated_weights(Set.of(measured.map(draw => draw.need)).keys(), count, account),
+    is_by_count: go_by_count(measured.map(draw => account.wants[draw.need])),
   }
 }
 

@@ -124,6 +124,35 @@ pub fn Measures.is_sold_singly(self, unit: Unit) -> Bool {
   one.basis == sold.basis and one.size > sold.size / 2
 }
 
+// What a weight counts as in whole pieces, if the food is sold singly and one's weight is known.
+pub fn Measures.whole_pieces_in(self, weight: Amount) -> Amount? {
+  spec all = @size_of(weight.parts, weight.unit)
+
+  // It's as many as that holds at the usual weight, rounded down, but at least one.
+  claim if result is some(pieces) {
+    spec count = pieces.parts / amounts.whole
+    spec each = @size_of_one(pieces.unit)
+    pieces.parts % amounts.whole == 0
+      and count >= 1
+      and (count == 1 or count * each <= all)
+      and all < (count + 1) * each
+  }
+
+  // Zero is never one, and a weight is only counted by a known factor.
+  claim (result is not none)
+    == (weight.unit.kind == :weight
+      and weight.parts > 0
+      and @package is some(package)
+      and @is_sold_singly(package.contents.unit)
+      and @basis_of(package.contents.unit) == :gram)
+
+  unit = (try @package).contents.unit
+  if weight.unit.kind != :weight or weight.parts == 0 or not @is_sold_singly(unit) { return none }
+  one = @measure(Amount.whole(1, unit))
+  if one.basis != :gram { return none }
+  Amount.whole(max(1, @measure(weight).size / one.size), unit)
+}
+
 pub fn Measures.counts_pieces(self, unit: Unit) -> Bool {
   unit.kind == :pieces or @is_sold_singly(unit)
 }

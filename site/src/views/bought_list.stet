@@ -1,6 +1,6 @@
 // What has been bought this week, which is kept apart from the kitchen's own text.
 import icons { Icon }
-import ../plan/buying { correct_purchase, remove_purchase }
+import ../plan/buying { correct_purchase, got_instead, remove_purchase }
 import ../plan/inputs { Supply }
 import ../plan/record { Bought, Got }
 import ../rules/wording { describe }
@@ -72,7 +72,7 @@ view Correction(bought: Bought, supply: Supply, on.done) {
   var problem: Text? = none
 
   fn save() {
-    got = bought.got.as_typed(@typed, supply.food) catch refusal {
+    got = got_instead(bought, @typed, supply.food, state.inputs) catch refusal {
       @problem = explain_refusal(refusal, bought.got.contents())
       return
     }
@@ -96,14 +96,14 @@ view Correction(bought: Bought, supply: Supply, on.done) {
   if @problem is some(message) { <p class="danger" role="alert">{message}</p> }
 }
 
-// Gives "2 lb", "2 cans (30 oz)" or "at least 2 cups".
+// Gives "2 lb", "2 cans (30 oz)", "6 (2 lb)" or "at least 2 cups".
 fn how_much(got: Got) -> Text {
   if not got.is_exact {
     return if got.amount.parts == 0 { "some" } else { "at least {describe(got.amount)}" }
   }
 
-  if got.contents() == got.amount { return describe(got.amount) }
-  "{describe(got.amount)} ({describe(got.contents())})"
+  size = got.weight else got.contents()
+  if size == got.amount { describe(size) } else { "{describe(got.amount)} ({describe(size)})" }
 }
 
 fn frozen_part(bought: Bought, supply: Supply) -> Text? {

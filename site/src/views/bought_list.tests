@@ -156,3 +156,18 @@ test "a line that goes by weight is still covered strictly" {
 
   expect open_having_got(line, row, food, typed).texts(css(".shopping .how-many")) == [left]
 }
+
+test "a weight that an older page recorded stands until it's corrected" {
+  tab = open_on_sunday(week_of("", []))
+  tab.store(
+    :local,
+    "week",
+    `{"calendar":{"today":"2027-02-28"},"shop_on":"2027-02-28","dinners":[{"id":0},{"id":1,"ingredients":"1 whole chicken"},{"id":2},{"id":3},{"id":4},{"id":5},{"id":6}],"record":{"bought":[{"id":1,"food":{"id":"whole chicken","name":"whole chicken"},"day":20877,"got":{"amount":{"parts":9120,"unit":"pound"}}}],"next_id":1}}`,
+  )
+  tab.reload()
+  expect tab.texts(css(".bought b")) == ["Whole chicken: 3.8 lb"]
+  tab.click("Correct the bought whole chicken")
+  tab.type("What you got of the whole chicken", "3.8 lb")
+  tab.press("enter")
+  expect tab.texts(css(".bought b")) == ["Whole chicken: 1 (3.8 lb)"]
+}
