@@ -90,6 +90,16 @@ test "two dinners can trade nights to use something up" {
   expect shopping_rows(tab).size == 2 and tab.count(css(".decision")) == 0
 }
 
+test "a trade calls a dinner with no title by the night that it has now" {
+  var week = week_of("1 bag rice\n1 bag spinach, by Tue", ["1 cup rice", "", "2 cups spinach"])
+  (title, name) = each(("", "Wednesday's dinner"), (" Curry ", "Curry"))
+  week.dinners[3].title = title
+  tab = open_with(week)
+  go_to(tab, "Shop")
+  expect tab.texts(css(".decision h3"))
+    == ["Cook {name} on Monday, and Monday's dinner on Wednesday?"]
+}
+
 test "a double click doesn't answer the question that slides into place" {
   tab = open_with(week_of("some rice\nsome flour", ["2 cups rice\n2 cups flour"]))
   go_to(tab, "Shop")
