@@ -3,6 +3,7 @@ import locale
 import ../plan/lookalikes { Lookalike }
 import ../plan/swaps { Swap }
 import ../plan/trades { Trade }
+import ../plan/week { Night }
 import ../rules/wording { describe }
 import ../state
 import ./card { Card }
@@ -55,18 +56,23 @@ pub view TradeCard(trade: Trade) {
     state.change(it => accepted.accept(edit it))
   }
 
-  (early, late) = (state.week.dinners[trade.first], state.week.dinners[trade.second])
+  (early, late) = (name_of(trade.first), name_of(trade.second))
   (sooner, later) = (night_name(trade.first), night_name(trade.second))
   spared = locale.list(trade.spared.map(food => food.name))
 
   <Card
     icon="🔁"
-    title="Cook {late.name()} on {sooner}, and {early.name()} on {later}?"
+    title="Cook {late} on {sooner}, and {early} on {later}?"
     detail="More of the {spared} would be eaten in time, so there'd be less to buy."
   >
     <button class="primary" on.click={accept()}>"Trade nights"</button>
     <button on.click={decline(trade.key)}>"Keep the order"</button>
   </Card>
+}
+
+fn name_of(night: Night) -> Text {
+  dinner = state.week.dinners[night]
+  if dinner.title.is_blank() { dinner_on(night) } else { dinner.name() }
 }
 
 fn decline(key: Text) { state.change(it => it.declined.add(key)) }
