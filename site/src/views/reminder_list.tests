@@ -131,3 +131,15 @@ test "today's reminder to thaw can be ticked and unticked, and the calendar foll
   expect spoiling_in(tab) == ["Thu: Ground beef: 1 lb"]
   expect reminders_in(tab) == ["Tue: Move 1 lb of white fish from the freezer to the fridge"]
 }
+
+test "on a phone, a reminder's box is like the shopping list's, and easy to hit" {
+  tab = open_on_sunday(week_of("Freezer\n1 lb ground beef", ["1 lb ground beef\n1 onion"]))
+  tab.resize(360, 740)
+  shop_for(tab, [])
+  usual = tab.bounding_box(css(".shopping input"))
+  go_to(tab, "Cook")
+  (box, label) = (tab.bounding_box(css(".done input")), tab.bounding_box(css(".done")))
+  expect (box.width, box.height) == (usual.width, usual.height)
+  expect label.width >= 44.0 and label.height >= 44.0
+  expect not tab.overflows_horizontally(css("html"))
+}
