@@ -13,7 +13,7 @@ pub data Calendar { today: Date, is_month_first: Bool = true }
 
 // `bought` is the day that a food's usual life counts from. `cooked` is also for one that was
 // thawed. `opened` and `thawed` cut its life short, whatever its `use_by` is. `arrived` is a day of
-// buying that's believed, which alone may be after the list was begun.
+// buying that's believed, so the food wasn't there before it, even if the list is older.
 pub data Dates {
   use_by: Day? = none,
   bought: Day? = none,
