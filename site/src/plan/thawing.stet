@@ -2,12 +2,11 @@
 import ../foods/food { Food, leftover_life }
 import ../reading/dates { Dates }
 import ../reading/kitchen { Item }
-import ../rules/amounts { Amount }
 import ../rules/ledger { Day }
-import ../rules/measures { Measured }
 import ./inputs { Part, Supply, keeps_entries }
 import ./record { FoodName, Thawing }
 import ./reminders { Reminder, chore_on_the_day }
+import ./splitting { all_wait, take_from_entry, take_from_lines, whole_size }
 import ./week { Week }
 
 pub fn can_tick(reminder: Reminder, week: Week, today: Day) -> Bool {
@@ -69,13 +68,8 @@ pub fn with_thawed(
         continue
       }
 
-      all = source.food.measures.measure(source.amount else Amount.whole(0, taking.helping.unit))
-      wanted = source.size_of(taking.helping, all, source.food)
-      size = take_out(edit source, wanted)
-      if size > 0 or wanted == 0 { thawed.push(thawed_part(source, size, thawing, number)) }
-      if size < wanted {
-        source.overdrawn.push(Measured { ..all, size: wanted - size })
-      }
+      size = take_from_entry(edit source, taking.helping) else continue
+      thawed.push(thawed_part(source, size, thawing, number))
     }
   }
 
@@ -86,10 +80,6 @@ pub fn with_thawed(
   }
 
   supplies + thawed
-}
-
-spec fn all_wait(supplies: [Supply], shop_day: Day) -> Bool {
-  every supply in supplies { supply.waits_until_bought(shop_day) }
 }
 
 // If its line in the kitchen has been changed, as much comes out of the food's others, oldest
@@ -105,56 +95,13 @@ fn from_other_lines(
     if all_wait(old supplies, day) { all_wait(supplies, day) and all_wait(result, day) }
   }
 
-  helping = thawing.from[number].helping
-  basis = food.measures.measure(Amount.whole(1, helping.unit)).basis
-  lots = List.filled_by(supplies.size, lot => lot).filter(lot => {
+  lots = List.filled_by(supplies.size, lot => Size(lot)).filter(lot => {
     it = supplies[lot]
     it.food.id == food.id and it.is_listed() and it.item.is_frozen and it.is_good_on(thawing.day)
   })
 
-  var thawed = List<Supply>()
-  var unmet = helping.size_in(basis, food.measures) else panic("a unit is in its own basis")
-  for lot in lots.sorted_by(lot => supplies[lot].use_by) {
-    edit source = supplies[lot]
-
-    // Whether the dinners go by an entry's count or by its weight makes no difference to this.
-    in_kind = source.both.map(it => if helping.unit.kind == :pieces { it.count } else { it.weight })
-    (all, counted) =
-      (food.measures.measure(in_kind else source.amount else continue), whole_size(source))
-    if all.basis != basis or all.size == 0 { continue }
-    wanted = Size(i128(min(unmet, all.size)) * counted / all.size)
-    size = take_out(edit source, wanted)
-    if size == 0 { continue }
-    thawed.push(thawed_part(source, size, thawing, number))
-    unmet -= if size == wanted {
-      min(unmet, all.size)
-    } else {
-      Size(i128(size) * all.size / counted)
-    }
-  }
-
-  if unmet > 0 {
-    for lot in lots {
-      supplies[lot].overdrawn.push(Measured { basis, size: unmet })
-    }
-  }
-
-  thawed
-}
-
-// Returns how much there was to take.
-fn take_out(edit frozen: Supply, wanted: Size) -> Size {
-  claim result <= wanted and identical(frozen, Supply { ..old frozen, part: frozen.part })
-
-  all = whole_size(frozen)
-  left = frozen.part_of(all)
-  size = min(wanted, left)
-  if size > 0 { frozen.part = Part { size: left - size, of: all } }
-  size
-}
-
-fn whole_size(supply: Supply) -> Size {
-  supply.amount.map(it => supply.food.measures.measure(it).size) else 0
+  given = take_from_lines(edit supplies, lots, thawing.from[number].helping, food)
+  given.map(((lot, size)) => thawed_part(supplies[lot], size, thawing, number))
 }
 
 fn thawed_part(frozen: Supply, size: Size, thawing: Thawing, number: Size) -> Supply {

@@ -1,3 +1,4 @@
+import ../rules/amounts { Amount }
 import ./buying { remove_purchase }
 import ./helpers {
   chores_on, cooked, on_friday, plan_on, rows_on, shopped, spoils_on, takes_on, thawed, week_of,
