@@ -189,13 +189,13 @@ fn due_for(taken: Taken, food: Food, basis: Unit, supplies: [Supply], shop_day: 
   lots = List.filled_by(supplies.size, lot => Size(lot))
   day = shop_day + taken.night
 
-  // What has been thawed since was in the freezer on its night.
-  thawed_since = lots.filter(lot => {
+  // What has been thawed since was in the freezer on its night, and what's been frozen was fresh.
+  split_since = lots.filter(lot => {
     supply = supplies[lot]
-    supply.is_thawed_part() and supply.was_there_on(day) and day < supply.since
+    supply.split_from is not none and supply.was_there_on(day) and day < supply.since
   })
 
-  others = lots.filter(lot => supplies[lot].is_good_on(day)) + thawed_since
+  others = lots.filter(lot => supplies[lot].is_good_on(day)) + split_since
   own = supplies.find_where(it => taken.entry == it.item.key) else {
     size = taken.helping.size_in(basis, food.measures) else panic("it's in another account")
     return Due { size: max(1, size), own: none, others }

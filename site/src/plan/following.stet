@@ -7,6 +7,7 @@ import ../reading/kitchen { Item }
 import ../reading/mentions { Mention }
 import ../reading/words { split }
 import ../rules/ledger { Day, no_date }
+import ./freezing { with_frozen }
 import ./inputs { Inputs, Part, Supply, Want, keeps_entries, read_week }
 import ./progress { Progress, Taken }
 import ./record { Bought, FoodName }
@@ -60,7 +61,7 @@ pub fn read_week_on(week: Week, today: Day) -> Inputs {
   // Thawing some of an entry mustn't change how the dinners are fitted to it.
   wants = fitted(unskipped, supplies, progress_on(today, supplies, foods, week))
   parted = with_thawed(
-    supplies.map(it => it.counted_for(wants)),
+    with_frozen(supplies.map(it => it.counted_for(wants)), record.frozen),
     record.thawed,
     name => food_called(name, foods, week),
   )

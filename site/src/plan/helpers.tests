@@ -4,6 +4,7 @@ import ../rules/wording { describe, tidy }
 import ./account { Account }
 import ./buying { finish_shopping }
 import ./following { read_week_on }
+import ./freezing { entry_to_freeze, freeze }
 import ./holdings { holdings, spoiling }
 import ./inputs { read_week }
 import ./marking { mark_cooked }
@@ -117,6 +118,19 @@ pub fn thawed(take week: Week, day: Int) -> Week {
   for reminder in plan_on(week, day).reminders.filter(it => it.done_as is none) {
     toggle_thawing(edit week, reminder, week.day_of(0) + day)
   }
+
+  week
+}
+
+// The entries whose rows have "Freeze it" on that day.
+pub fn to_freeze_on(week: Week, day: Int) -> List<Text> {
+  spoiling(holdings(plan_on(week, day).accounts), week.last_day())
+    .filter_map(it => entry_to_freeze(it, week, week.day_of(0) + day))
+}
+
+// Presses each of those buttons.
+pub fn frozen(take week: Week, day: Int) -> Week {
+  for entry in to_freeze_on(week, day) { freeze(edit week, entry, week.day_of(0) + day) }
 
   week
 }

@@ -43,6 +43,12 @@ pub fn Holding.is_there_on(self, day: Day) -> Bool {
 
 pub fn Holding.is_frozen(self) -> Bool { @origin is :kitchen(supply) and supply.item.is_frozen }
 
+// What was ticked as thawed has to be eaten.
+pub fn Holding.can_freeze(self) -> Bool {
+  was_thawed = @origin is :kitchen(supply) and supply.is_thawed_part()
+  @food.can_freeze() and not @is_frozen() and not was_thawed
+}
+
 // A crumb that would round to nothing doesn't count.
 pub fn Holding.has_leftovers(self) -> Bool {
   (@is_open and @as_listed?.parts != 0) or tidy(@left).parts > 0

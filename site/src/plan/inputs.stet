@@ -90,8 +90,8 @@ pub fn Want.replaced_by(self, other: Food) -> Want? {
 //
 // What's been frozen or thawed this week is a supply of its own, which was `split_from` the one
 // with that key. Both keep the whole `amount`, and each has its `part` of that. It `has_pinch` if
-// one that's of no known amount went with it. If more was thawed than it's sure to have had, it's
-// `overdrawn`, and an answer has to cover that.
+// one that's of no known amount went with it. If more was frozen or thawed than it's sure to have
+// had, it's `overdrawn`, and an answer has to cover that.
 pub data Supply {
   item: Item,
   food: Food,
@@ -107,7 +107,11 @@ pub data Supply {
   part: Part? = none,
   has_pinch: Bool = false,
   overdrawn: List<Measured> = [],
+  frozen_by: FrozenBy? = none,
 }
+
+// The id of a press of "Freeze it", and how much went in, whatever has been thawed of it since.
+pub data FrozenBy { id: Int, amount: Amount }
 
 pub data Part { size: Size, of: Size } where size <= of
 
@@ -148,6 +152,8 @@ pub spec fn Supply.waits_until_bought(self, shop_day: Day) -> Bool {
 }
 
 pub fn Supply.is_good_on(self, day: Day) -> Bool { @since <= day <= @use_by }
+
+pub fn Supply.is_fresh_on(self, day: Day) -> Bool { not @item.is_frozen and @is_good_on(day) }
 
 pub fn Supply.covers_pinch_on(self, day: Day) -> Bool {
   (@is_open or @has_pinch) and @is_good_on(day)

@@ -82,6 +82,7 @@ pub fn trade_nights(edit week: Week, one: Night, other: Night, today: Day) {
 // What was bought, frozen or thawed, and when, is just as it was.
 spec fn keeps_the_food(before: Week, after: Week) -> Bool {
   identical(after.record?.bought, before.record?.bought)
+    and identical(after.record?.frozen, before.record?.frozen)
     and identical(after.record?.thawed, before.record?.thawed)
     and after.shop_on == before.shop_on
 }

@@ -15,6 +15,7 @@ pub data Record is Json {
   bought: List<Bought> = [],
   marks: Map<Int, Mark> = Map(),
   thawed: List<Thawing> = [],
+  frozen: List<Freezing> = [],
   next_id: Int = 0,
 }
 
@@ -35,6 +36,12 @@ pub data Thawing is Json {
   line: Size,
   from: List<Taking>,
 }
+
+// A row of "Will spoil unused" that went in the freezer on `day`.
+pub data Freezing is Json { id: Int, day: Day, from: Taking }
+
+// What was frozen has its entry's key, and then this.
+pub fn Freezing.key_ending(self) -> Text { ", frozen {@id}" }
 
 pub fn Record.new_id(edit self) -> Int {
   @next_id += 1

@@ -36,7 +36,7 @@ spec fn is_same_line(one: Want, other: Want) -> Bool {
 fn fit(wants: [Want], supplies: [Supply], progress: Progress) -> (Text, List<Amount>)? {
   days = wants.map(want => progress.shop_day + want.night)
   (first_day, last_day) = (try days.min(), try days.max())
-  entries = supplies.filter(it => not it.is_thawed_part())
+  entries = supplies.filter(it => not it.is_thawed_part() and it.frozen_by is none)
   in_date = entries.filter(it => it.is_good_on(first_day) and it.is_good_on(last_day))
   for supply in in_date.sorted_by(it => it.use_by) {
     amounts = shares_in(supply, wants) else continue

@@ -133,5 +133,6 @@ fn thawed_part(frozen: Supply, size: Size, thawing: Thawing, number: Size) -> Su
     split_from: frozen.item.key,
     part: Part { size, of: whole_size(frozen) },
     has_pinch: size == 0,
+    frozen_by: none,
   }
 }

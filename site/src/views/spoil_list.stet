@@ -64,10 +64,7 @@ fn remarks(holding: Holding) -> List<Text> {
     )
   }
 
-  was_thawed = holding.origin is :kitchen(supply) and supply.is_thawed_part()
-  if holding.food.can_freeze() and not holding.is_frozen() and not was_thawed {
-    said.push("It can be frozen.")
-  }
+  if holding.can_freeze() { said.push("It can be frozen.") }
 
   if holding.origin is :kitchen(supply) and supply.is_date_guessed {
     said.push("The date is a guess.")

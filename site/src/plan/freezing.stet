@@ -1,0 +1,76 @@
+// Records that food went in the freezer before it spoiled, and sets it apart from what's still
+// fresh.
+import ../reading/kitchen { Item }
+import ../rules/ledger { Day, no_date }
+import ./following { read_week_on }
+import ./holdings { Holding, holdings, spoiling }
+import ./inputs { FrozenBy, Part, Supply, keeps_entries }
+import ./record { FoodName, Freezing, Helping, Taking }
+import ./settle { settle }
+import ./splitting { all_wait, take_from_entry, whole_size }
+import ./week { Week }
+
+// The key of the entry that a row of "Will spoil unused" is for, if that can be frozen today.
+pub fn entry_to_freeze(row: Holding, week: Week, today: Day) -> Text? {
+  :kitchen(supply) = row.origin else return none
+  is_known = not row.is_open or row.as_listed is not none
+  if week.record is not none and row.can_freeze() and is_known and supply.is_good_on(today) {
+    supply.item.key
+  } else {
+    none
+  }
+}
+
+// "Freeze it". Only what no dinner takes goes in, so none of them is left short.
+pub fn freeze(edit week: Week, entry: Str, today: Day) {
+  inputs = read_week_on(week, today)
+  rows = spoiling(holdings(settle(inputs.wants, inputs.supplies, inputs.progress)), week.last_day())
+  row = rows.first_where(it => entry_to_freeze(it, week, today) == entry) else return
+  from = Taking { entry, food: FoodName.of(row.food), helping: all_that_is_left(row) }
+  edit record = week.record else return
+  record.frozen.push(Freezing { id: record.new_id(), day: today, from })
+}
+
+// An amount that no dinner's can be compared to isn't in the ledger, and is all there.
+fn all_that_is_left(row: Holding) -> Helping {
+  :kitchen(supply) = row.origin else panic("only what's in the kitchen is frozen")
+  amount = supply.amount else supply.item.amount else panic("only a known amount is frozen")
+  all = row.food.measures.measure(amount).size
+  size = if supply.amount is none { supply.part_of(all) } else { row.size_left }
+  Helping.of(size, amount.unit, all, row.food.measures)
+}
+
+// The supplies with less that's fresh, and after them what went in the freezer.
+pub fn with_frozen(take supplies: List<Supply>, freezings: [Freezing]) -> List<Supply> {
+  claim keeps_entries(old supplies, result)
+  claim every day: Day {
+    if all_wait(old supplies, day) { all_wait(result, day) }
+  }
+
+  var frozen = List<Supply>()
+  for freezing in freezings {
+    edit source = supplies.first_where(
+      it => it.item.key == freezing.from.entry and it.is_fresh_on(freezing.day)
+    ) else continue
+    size = take_from_entry(edit source, freezing.from.helping) else continue
+    frozen.push(frozen_part(source, size, freezing))
+  }
+
+  supplies + frozen
+}
+
+fn frozen_part(fresh: Supply, size: Size, freezing: Freezing) -> Supply {
+  unit = fresh.amount?.unit else freezing.from.helping.unit
+  Supply {
+    ..fresh,
+    item: Item { ..fresh.item, key: "{fresh.item.key}{freezing.key_ending()}", is_frozen: true },
+    is_open: false,
+    use_by: no_date,
+    is_date_guessed: false,
+    since: freezing.day,
+    split_from: fresh.item.key,
+    part: Part { size, of: whole_size(fresh) },
+    overdrawn: [],
+    frozen_by: FrozenBy { id: freezing.id, amount: fresh.food.measures.express(size, unit) },
+  }
+}

@@ -1,0 +1,107 @@
+import ../rules/amounts { Amount }
+import ./buying { correct_purchase, remove_purchase }
+import ./helpers {
+  chores_on, cooked, frozen, on_friday, plan_on, rows_on, shopped, spoils_on, takes_on, thawed,
+  to_freeze_on, week_of,
+}
+import ./marking { mark_skipped }
+import ./record { Got }
+
+fn begun(kitchen: Str, dinners: [Str]) -> Week { shopped(week_of(kitchen, dinners), []) }
+
+fn beef() -> Week {
+  begun("1 lb ground beef, by Tue", on_friday("1 lb ground beef"))
+}
+
+test "frozen beef outlasts its date, and is thawed for a later dinner" {
+  week = frozen(beef(), 1)
+  expect rows_on(beef(), 1).size == 1 and rows_on(week, 1).is_empty()
+  expect spoils_on(week, 1).is_empty() and week.kitchen == beef().kitchen
+  expect chores_on(week, 3) == ["thaw 1 lb ground beef on day 4"]
+}
+
+test "once it's thawed, it keeps its usual life from then" {
+  var week = thawed(frozen(beef(), 1), 4)
+  expect rows_on(week, 5).is_empty()
+  week.dinners[5].ingredients = ""
+  expect plan_on(week, 5).accounts[0].supplies.map(it => it.use_by).has(week.day_of(0) + 7)
+}
+
+// Whether the entry's row has the button on Tuesday.
+fn has_button(entry: Str) -> Bool {
+  week = begun(entry, [])
+  expect spoils_on(week, 2).size == 1
+  not to_freeze_on(week, 2).is_empty()
+}
+
+test has_button {
+  "1 lb ground beef, by Tue"          => true
+  "1 lb ground beef, by Mon"          => false
+  "1 lb lamb"                         => true
+  "2 salmon fillets, thawed"          => true
+  "some salmon"                       => false
+  "1 baguette"                        => true
+  "1 bag spinach, by Tue"             => false
+  "Freezer: 1 lb ground beef, by Tue" => false
+}
+
+test "what's still to be bought can't be frozen, and nor can what was ticked as thawed" {
+  to_buy = begun("", ["1 lb chicken thighs"])
+  expect spoils_on(to_buy, 1) == ["8 oz chicken thighs on day 3"]
+  expect to_freeze_on(to_buy, 1).is_empty()
+
+  var week = thawed(begun("Freezer: 1 lb ground beef", ["", "1 lb ground beef"]), 1)
+  mark_skipped(edit week, 2)
+  expect spoils_on(week, 2) == ["1 lb ground beef on day 4"] and to_freeze_on(week, 2).is_empty()
+}
+
+test "a press that comes too late, or twice, records nothing" {
+  entry = to_freeze_on(beef(), 2)[0]
+  (before, day) = each((beef(), 3), (frozen(beef(), 2), 2))
+  var week = copy before
+  freeze(edit week, entry, week.day_of(0) + day)
+  expect week == before
+}
+
+test "a dinner before the day that it was frozen gets none of it" {
+  var week = frozen(beef(), 2)
+  week.dinners[1].ingredients = "1 lb ground beef"
+  expect takes_on(week, 2) == ["0 oz ground beef:", "1 lb ground beef: 1 lb on day 5"]
+}
+
+test "what a skipped dinner leaves can be frozen after the rest" {
+  var week = frozen(begun("3 lb ground beef, by Tue", ["", "1 lb ground beef"]), 1)
+  mark_skipped(edit week, 2)
+  expect spoils_on(week, 2) == ["1 lb ground beef on day 2"]
+  expect takes_on(frozen(week, 2), 2)
+    == ["0 oz ground beef:", "2 lb ground beef:", "1 lb ground beef:"]
+}
+
+// 1½ lb is bought, Monday's dinner is cooked, and the spare 8 oz is frozen on Tuesday.
+fn spare_thighs() -> Week {
+  bought = shopped(week_of("", ["1 lb chicken thighs"]), ["chicken thighs"])
+  frozen(cooked(bought, 1, 1), 2)
+}
+
+fn corrected(ounces: Int) -> Week {
+  var week = spare_thighs()
+  correct_purchase(edit week, 1, Got { amount: Amount.whole(ounces, :ounce) })
+  week
+}
+
+test "if more was bought after all, only the row's amount is frozen" {
+  expect spoils_on(corrected(32), 2) == ["8 oz chicken thighs on day 2"]
+}
+
+test "if less was, the cooked dinner's share comes first" {
+  var week = corrected(20)
+  week.dinners[5].ingredients = "8 oz chicken thighs"
+  expect takes_on(week, 2).first_items(2)
+    == ["12 oz chicken thighs: 12 oz on day 1", "8 oz chicken thighs: 4 oz on day 1, 4 oz on day 5"]
+}
+
+test "it goes with a purchase that's removed" {
+  var week = Week { ..spare_thighs(), kitchen: "2 lb chicken thighs" }
+  remove_purchase(edit week, 1)
+  expect takes_on(week, 2) == ["2 lb chicken thighs: 1 lb on day 1"]
+}
