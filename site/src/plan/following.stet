@@ -61,7 +61,7 @@ pub fn read_week_on(week: Week, today: Day) -> Inputs {
   // Thawing some of an entry mustn't change how the dinners are fitted to it.
   wants = fitted(unskipped, supplies, progress_on(today, supplies, foods, week))
   parted = with_thawed(
-    with_frozen(supplies.map(it => it.counted_for(wants)), record.frozen),
+    with_frozen(supplies.map(it => it.counted_for(wants)), record.frozen, name => food_called(name, foods, week)),
     record.thawed,
     name => food_called(name, foods, week),
   )

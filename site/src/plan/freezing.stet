@@ -1,5 +1,6 @@
 // Records that food went in the freezer before it spoiled, and sets it apart from what's still
 // fresh.
+import ../foods/food { Food }
 import ../reading/kitchen { Item }
 import ../rules/ledger { Day, no_date }
 import ./following { read_week_on }
@@ -7,7 +8,7 @@ import ./holdings { Holding, holdings, spoiling }
 import ./inputs { FrozenBy, Part, Supply, keeps_entries }
 import ./record { FoodName, Freezing, Helping, Taking }
 import ./settle { settle }
-import ./splitting { all_wait, take_from_entry, whole_size }
+import ./splitting { all_wait, take_from_entry, take_from_lines, whole_size }
 import ./week { Week }
 
 // The key of the entry that a row of "Will spoil unused" is for, if that can be frozen today.
@@ -27,8 +28,10 @@ pub fn freeze(edit week: Week, entry: Str, today: Day) {
   rows = spoiling(holdings(settle(inputs.wants, inputs.supplies, inputs.progress)), week.last_day())
   row = rows.first_where(it => entry_to_freeze(it, week, today) == entry) else return
   from = Taking { entry, food: FoodName.of(row.food), helping: all_that_is_left(row) }
+  lines = inputs.supplies.filter(it => it.is_listed() and it.food.id == row.food.id)
+  other_lines = lines.map(it => it.item.key).filter(key => key != entry)
   edit record = week.record else return
-  record.frozen.push(Freezing { id: record.new_id(), day: today, from })
+  record.frozen.push(Freezing { id: record.new_id(), day: today, from, other_lines })
 }
 
 // An amount that no dinner's can be compared to isn't in the ledger, and is all there.
@@ -41,22 +44,54 @@ fn all_that_is_left(row: Holding) -> Helping {
 }
 
 // The supplies with less that's fresh, and after them what went in the freezer.
-pub fn with_frozen(take supplies: List<Supply>, freezings: [Freezing]) -> List<Supply> {
+pub fn with_frozen(
+  take supplies: List<Supply>,
+  freezings: [Freezing],
+  food_of: fn(FoodName) -> Food,
+) -> List<Supply> {
   claim keeps_entries(old supplies, result)
   claim every day: Day {
     if all_wait(old supplies, day) { all_wait(result, day) }
   }
 
-  var frozen = List<Supply>()
+  var frozen = List<Supply>(), strays = List<Freezing>()
   for freezing in freezings {
     edit source = supplies.first_where(
       it => it.item.key == freezing.from.entry and it.is_fresh_on(freezing.day)
-    ) else continue
+    ) else {
+      if not freezing.from.is_of_purchase() { strays.push(freezing) }
+      continue
+    }
+
     size = take_from_entry(edit source, freezing.from.helping) else continue
     frozen.push(frozen_part(source, size, freezing))
   }
 
+  for freezing in strays {
+    frozen.append(from_new_lines(edit supplies, freezing, food_of(freezing.from.food)))
+  }
+
   supplies + frozen
+}
+
+// If its line has been changed, as much comes out of the food's new ones. It may just have been
+// moved under "Freezer", and then another line mustn't lose its date.
+fn from_new_lines(edit supplies: List<Supply>, freezing: Freezing, food: Food) -> List<Supply> {
+  claim keeps_entries(old supplies, supplies)
+  claim every day: Day {
+    if all_wait(old supplies, day) { all_wait(supplies, day) and all_wait(result, day) }
+  }
+
+  lots = List.filled_by(supplies.size, lot => Size(lot)).filter(lot => {
+    it = supplies[lot]
+    it.food.id == food.id
+      and it.is_listed()
+      and it.is_fresh_on(freezing.day)
+      and not freezing.other_lines.has(it.item.key)
+  })
+
+  given = take_from_lines(edit supplies, lots, freezing.from.helping, food)
+  given.map(((lot, size)) => frozen_part(supplies[lot], size, freezing))
 }
 
 fn frozen_part(fresh: Supply, size: Size, freezing: Freezing) -> Supply {

@@ -105,3 +105,38 @@ test "it goes with a purchase that's removed" {
   remove_purchase(edit week, 1)
   expect takes_on(week, 2) == ["2 lb chicken thighs: 1 lb on day 1"]
 }
+
+// What each night takes on Thursday, once the line that Monday's 1 lb was frozen from has become
+// this one.
+fn once_changed_to(line: Str) -> Text {
+  takes_on(Week { ..frozen(beef(), 1), kitchen: line }, 4).join("; ").replace(" ground beef", "")
+}
+
+test once_changed_to {
+  "1 lb mince, by Tue"       => "0 oz:; 1 lb: 1 lb on day 5"
+  "3 lb mince, by Wed"       => "2 lb:; 1 lb: 1 lb on day 5"
+  "8 oz mince, by Tue"       => "0 oz:; 8 oz: 8 oz on day 5"
+  "1 lb mince, by Sun"       => "1 lb:"
+  "1 lb mince, bought Mar 2" => "1 lb:"
+  "Freezer: 1 lb mince"      => "1 lb: 1 lb on day 5"
+  "1 lb cod, by Tue"         => "1 lb white fish:"
+}
+
+test "moving its line under the freezer doesn't freeze the food's other line" {
+  var week = begun("1 lb ground beef, by Tue\n2 lb ground beef, by Wed", [])
+  freeze(edit week, to_freeze_on(week, 1)[0], week.day_of(1))
+  week.kitchen = "2 lb ground beef, by Wed\nFreezer: 1 lb ground beef"
+  expect spoils_on(week, 1) == ["2 lb ground beef on day 3"]
+}
+
+test "it stays thawed when its line is changed" {
+  line = each("1 lb mince, by Tue", "Freezer: 1 lb mince")
+  week = Week { ..thawed(frozen(beef(), 1), 4), kitchen: line }
+  expect chores_on(week, 5).is_empty() and rows_on(week, 5).is_empty()
+}
+
+test "an earlier tick doesn't thaw what's frozen after it" {
+  var week = thawed(begun("Freezer: 1 lb mince", ["", "1 lb mince"]), 1)
+  week.kitchen = "1 lb mince, by Mon"
+  expect chores_on(frozen(week, 1), 2) == ["thaw_quickly 1 lb ground beef on day 2"]
+}

@@ -37,8 +37,9 @@ pub data Thawing is Json {
   from: List<Taking>,
 }
 
-// A row of "Will spoil unused" that went in the freezer on `day`.
-pub data Freezing is Json { id: Int, day: Day, from: Taking }
+// A row of "Will spoil unused" that went in the freezer on `day`. `other_lines` are the keys of
+// the food's other entries in the kitchen's list, which stayed where they were.
+pub data Freezing is Json { id: Int, day: Day, from: Taking, other_lines: List<Text> }
 
 // What was frozen has its entry's key, and then this.
 pub fn Freezing.key_ending(self) -> Text { ", frozen {@id}" }

@@ -97,7 +97,8 @@ fn from_other_lines(
 
   lots = List.filled_by(supplies.size, lot => Size(lot)).filter(lot => {
     it = supplies[lot]
-    it.food.id == food.id and it.is_listed() and it.item.is_frozen and it.is_good_on(thawing.day)
+    was_frozen = it.item.is_frozen and (it.frozen_by?.id else 0) < thawing.id
+    it.food.id == food.id and it.purchase is none and was_frozen and it.is_good_on(thawing.day)
   })
 
   given = take_from_lines(edit supplies, lots, thawing.from[number].helping, food)
