@@ -2,11 +2,12 @@
 // fresh.
 import ../foods/food { Food }
 import ../reading/kitchen { Item }
+import ../rules/amounts { Amount }
 import ../rules/ledger { Day, no_date }
 import ./following { read_week_on }
 import ./holdings { Holding, holdings, spoiling }
 import ./inputs { FrozenBy, Part, Supply, keeps_entries }
-import ./record { FoodName, Freezing, Helping, Taking }
+import ./record { FoodName, Freezing, Helping, Taking, Thawing }
 import ./settle { settle }
 import ./splitting { all_wait, take_from_entry, take_from_lines, whole_size }
 import ./week { Week }
@@ -41,6 +42,27 @@ fn all_that_is_left(row: Holding) -> Helping {
   all = row.food.measures.measure(amount).size
   size = if supply.amount is none { supply.part_of(all) } else { row.size_left }
   Helping.of(size, amount.unit, all, row.food.measures)
+}
+
+// What was never frozen was never thawed either.
+pub fn take_freezing_back(edit week: Week, id: Int) {
+  edit record = week.record else return
+  ending = (record.frozen.first_where(it => it.id == id) else return).key_ending()
+  record.frozen.retain(it => it.id != id)
+  record.thawed = record.thawed.filter_map(it => without_entries(it, ending))
+}
+
+// This is none if the tick was only for the entries whose keys have that `ending`.
+fn without_entries(thawing: Thawing, ending: Str) -> Thawing? {
+  from = thawing.from.filter(it => not it.entry.ends_with(ending))
+  if from.size == thawing.from.size { return thawing }
+  if from.is_empty() { return none }
+  amount = thawing.amount.map(it => Amount {
+    ..it,
+    parts: from.sum(kept => Int(kept.helping.amount().parts)),
+  })
+
+  Thawing { ..thawing, amount, from }
 }
 
 // The supplies with less that's fresh, and after them what went in the freezer.

@@ -5,7 +5,7 @@ import ./helpers {
   to_freeze_on, week_of,
 }
 import ./marking { mark_skipped }
-import ./record { Got }
+import ./record { Got, Record }
 
 fn begun(kitchen: Str, dinners: [Str]) -> Week { shopped(week_of(kitchen, dinners), []) }
 
@@ -139,4 +139,32 @@ test "an earlier tick doesn't thaw what's frozen after it" {
   var week = thawed(begun("Freezer: 1 lb mince", ["", "1 lb mince"]), 1)
   week.kitchen = "1 lb mince, by Mon"
   expect chores_on(frozen(week, 1), 2) == ["thaw_quickly 1 lb ground beef on day 2"]
+}
+
+fn taken_back(take week: Week) -> Week {
+  take_freezing_back(edit week, week.record?.frozen.last()?.id else panic("nothing is frozen"))
+  week
+}
+
+test "taking it back is as if it had never been pressed, even once it's thawed or cooked" {
+  freezer = each("", "\nFreezer: 4 oz ground beef")
+  unpressed = begun("1 lb ground beef, by Tue{freezer}", on_friday("1 lb ground beef"))
+  expect taken_back(frozen(unpressed, 1)).record
+    == unpressed.record.map(it => Record { ..it, next_id: 1 })
+
+  (back, plain) = (taken_back(thawed(frozen(unpressed, 1), 4)), thawed(unpressed, 4))
+  expect rows_on(back, 4) == rows_on(plain, 4) and spoils_on(back, 4) == spoils_on(plain, 4)
+  expect takes_on(back, 4) == takes_on(plain, 4)
+  expect chores_on(back, 4)
+    == if freezer == "" { [] } else { ["done: thaw 4 oz ground beef on day 4"] }
+
+  eaten = taken_back(cooked(thawed(frozen(unpressed, 1), 4), 5, 5))
+  expect takes_on(eaten, 5) == takes_on(cooked(plain, 5, 5), 5)
+}
+
+test "taking one back leaves the others frozen and thawed" {
+  week = frozen(begun("1 lb mince, by Mon\n1 lb cod, by Tue", on_friday("1 lb mince\n1 lb cod")), 1)
+  back = taken_back(thawed(week, 4))
+  expect chores_on(back, 4) == ["done: thaw 1 lb ground beef on day 4"]
+  expect spoils_on(back, 4) == ["1 lb white fish on day 2"]
 }

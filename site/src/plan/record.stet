@@ -5,7 +5,7 @@ import ../foods/food { Food }
 import ../reading/kitchen { read_amount }
 import ../reading/quantities { take_quantity }
 import ../reading/words { split }
-import ../rules/amounts { Amount, Unit }
+import ../rules/amounts { Amount, Unit, whole }
 import ../rules/ledger { Day, Portion }
 import ../rules/measures { Measured, Measures, Package }
 
@@ -63,6 +63,11 @@ pub fn Helping.of(size: Size, unit: Unit, entry_size: Size, measures: Measures) 
 }
 
 pub fn Helping.is_pinch(self) -> Bool { @size <= 1 }
+
+// It's rounded up, as a reminder's is.
+pub fn Helping.amount(self) -> Amount {
+  Amount { parts: Size((i128(@size) * whole + @unit_size - 1) / @unit_size), unit: @unit }
+}
 
 // Four eggs are still four eggs once an egg's weight has been corrected.
 pub fn Helping.size_in(self, basis: Unit, measures: Measures) -> Size? {
