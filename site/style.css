@@ -209,6 +209,7 @@ h1, h2, h3 {
 
 .sheet > header > :first-child { flex: 1 1 11rem; }
 .sheet h2 { font-size: 1.4rem; line-height: 2rem; }
+.kitchen h3 { padding: 0.9rem 1.25rem 0.2rem; border-top: 2px solid var(--margin-rule); font-family: inherit; }
 
 .eyebrow {
   margin: 0;

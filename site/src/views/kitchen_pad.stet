@@ -6,6 +6,7 @@ import ../reading/kitchen { Problem }
 import ../rules/wording { describe }
 import ../state
 import ./bought_list { BoughtList }
+import ./frozen_list { FrozenList }
 import ./note { DateTag, Note, ProblemNote }
 import ./notepad { Notepad }
 
@@ -51,6 +52,7 @@ pub view KitchenPad() {
       }
     </Notepad>
     <BoughtList/>
+    <FrozenList/>
   </section>
 }
 

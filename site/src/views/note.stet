@@ -18,7 +18,9 @@ pub view Note(food: Food, amount: Str?, subject: Subject, children: view()) {
 pub view ProblemNote(text: Str) { <span class="note problem">{text}</span> }
 
 pub view DateTag(supply: Supply) {
-  if supply.use_by < state.inputs.progress.buy_day {
+  if supply.part?.size == 0 and not supply.item.is_frozen {
+    <span class="tag frozen">"frozen"</span>
+  } else if supply.use_by < state.inputs.progress.buy_day {
     <span class="tag buy">"past {day_name(supply.use_by)}"</span>
   } else if use_by(supply) is some(date) {
     <span class="tag part">{date}</span>

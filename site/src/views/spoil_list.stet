@@ -1,4 +1,5 @@
 // What will spoil unused, and what could be done about it.
+import ../plan/freezing { entry_to_freeze, freeze }
 import ../plan/holdings { Holding }
 import ../rules/wording { describe }
 import ../state
@@ -13,7 +14,7 @@ pub view SpoilList() {
       </div>
     </header>
     if state.spoiling.is_empty() { <p class="nothing">"Nothing goes to waste this week."</p> }
-    <ul class="agenda">
+    <ul class="agenda" tabindex="-1">
       for i, holding in state.spoiling key i {
         <li>
           <span class="when buy">{day_name(holding.fresh_until, is_short: true)}</span>
@@ -24,10 +25,26 @@ pub view SpoilList() {
             <small>{remarks(holding).join(" ")}</small>
           </div>
           <span class="food-icon" aria-hidden="true">{holding.food.icon}</span>
+          if entry_to_freeze(holding, state.week, state.today.day_number()) is some(entry) {
+            // The key keeps a second press from freezing the row that takes this one's place.
+            <button
+              key={entry}
+              class="screen-only"
+              aria-label="Freeze it: {holding.food.name}, {how_much(holding)}"
+              on.click={freeze_today(entry)}
+            >
+              "Freeze it"
+            </button>
+          }
         </li>
       }
     </ul>
   </section>
+}
+
+fn freeze_today(entry: Text) {
+  today = state.today.day_number()
+  state.change(it => freeze(edit it, entry, today))
 }
 
 fn how_much(holding: Holding) -> Text {

@@ -1,0 +1,29 @@
+// What "Freeze it" has put in the freezer this week, which is kept apart from the kitchen's text.
+import ../plan/freezing { take_freezing_back }
+import ../state
+import ./labels { capitalized, day_name, roughly }
+
+pub view FrozenList() {
+  supplies = state.inputs.supplies.filter(it => it.frozen_by is not none)
+
+  if supplies.is_empty() { return }
+  <h3 class="eyebrow">"Frozen this week"</h3>
+  <ul class="agenda freezings" tabindex="-1">
+    for supply in supplies key supply.item.key {
+      press = supply.frozen_by else continue
+      (name, amount) = (supply.food.name, roughly(press.amount))
+      <li>
+        <span class="food-icon" aria-hidden="true">{supply.food.icon}</span>
+        <div>
+          <b>"{capitalized(name)}: {amount}"</b>
+          ", frozen {day_name(supply.since, is_short: true)}"
+        </div>
+        <button aria-label="Take back freezing the {name}, {amount}" on.click={take_back(press.id)}>
+          "Take back"
+        </button>
+      </li>
+    }
+  </ul>
+}
+
+fn take_back(id: Int) { state.change(it => take_freezing_back(edit it, id)) }
