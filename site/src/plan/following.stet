@@ -10,7 +10,7 @@ import ../rules/ledger { Day, no_date }
 import ./freezing { with_frozen }
 import ./inputs { Inputs, Part, Supply, Want, keeps_entries, read_week }
 import ./progress { Progress, Taken }
-import ./record { Bought, FoodName }
+import ./record { Bought, FoodName, Record }
 import ./reminders { Reminder }
 import ./sharing { fitted }
 import ./thawing { ticked_reminder, with_thawed }
@@ -59,9 +59,10 @@ pub fn read_week_on(week: Week, today: Day) -> Inputs {
   }
 
   // Thawing some of an entry mustn't change how the dinners are fitted to it.
-  wants = fitted(unskipped, supplies, progress_on(today, supplies, foods, week))
+  unthawed = after_freezing(supplies, unskipped, record, foods, week)
+  wants = fitted(unskipped, unthawed, progress_on(today, unthawed, foods, week))
   parted = with_thawed(
-    with_frozen(supplies.map(it => it.counted_for(wants)), record.frozen, name => food_called(name, foods, week)),
+    after_freezing(supplies, wants, record, foods, week),
     record.thawed,
     name => food_called(name, foods, week),
   )
@@ -73,6 +74,11 @@ pub fn read_week_on(week: Week, today: Day) -> Inputs {
     skipped,
     recorded: recorded.filter(it => it.day >= today),
   }
+}
+
+// An entry is split in the measure that these wants count it in, so that rounding leaves no crumb.
+fn after_freezing(supplies: [Supply], wants: [Want], record: Record, foods: Map<Text, Food>, week: Week) -> List<Supply> {
+  with_frozen(supplies.map(it => it.counted_for(wants)), record.frozen, name => food_called(name, foods, week))
 }
 
 fn progress_on(today: Day, supplies: [Supply], foods: Map<Text, Food>, week: Week) -> Progress {

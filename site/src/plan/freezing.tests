@@ -4,7 +4,8 @@ import ./helpers {
   chores_on, cooked, frozen, on_friday, plan_on, rows_on, shopped, spoils_on, takes_on, thawed,
   to_freeze_on, week_of,
 }
-import ./marking { mark_skipped }
+import ./marking { mark_skipped, trade_nights }
+import ./next_week { next_week }
 import ./record { Got, Record }
 
 fn begun(kitchen: Str, dinners: [Str]) -> Week { shopped(week_of(kitchen, dinners), []) }
@@ -167,4 +168,37 @@ test "taking one back leaves the others frozen and thawed" {
   back = taken_back(thawed(week, 4))
   expect chores_on(back, 4) == ["done: thaw 1 lb ground beef on day 4"]
   expect spoils_on(back, 4) == ["1 lb white fish on day 2"]
+}
+
+const two_breasts = "2 chicken breasts (8 oz)"
+
+test "a dinner's count and weight are set against the pieces that were frozen" {
+  dinners: List<Str> = ["", "", "", two_breasts, two_breasts]
+  week = frozen(begun("4 chicken breasts (1 lb), by Tue", dinners), 1)
+  expect rows_on(week, 1).is_empty()
+  expect chores_on(week, 1)
+    == ["thaw 8 oz chicken breasts on day 3", "thaw 8 oz chicken breasts on day 4"]
+
+  eaten = cooked(thawed(thawed(week, 3), 4), 4, 4)
+  expect rows_on(eaten, 5).is_empty() and chores_on(eaten, 5).is_empty()
+}
+
+test "so they are when the rest of the entry was cooked, and the dinner is put off" {
+  var week = cooked(begun("4 chicken breasts (1 lb), by Tue", [two_breasts, two_breasts]), 1, 1)
+  trade_nights(edit week, 2, 4, week.day_of(2))
+  expect rows_on(week, 2).size == 1 and rows_on(frozen(week, 2), 2).is_empty()
+  expect takes_on(frozen(week, 2), 2)
+    == ["8 oz chicken breasts: 8 oz on day 1", "8 oz chicken breasts: 8 oz on day 4"]
+}
+
+test "freezing the spare pieces leaves an earlier dinner its share, and both are carried over" {
+  week = frozen(begun("4 chicken breasts (1 lb), by Tue", [two_breasts]), 1)
+  expect rows_on(week, 1).is_empty() and chores_on(week, 1).is_empty()
+  expect next_week(week, holdings(plan_on(week, 7).accounts), week.calendar).kitchen
+    == "Freezer\n2 chicken breasts (8 oz)"
+}
+
+test "more pieces than were frozen are still bought" {
+  dinners: List<Str> = [two_breasts, "", "", "3 chicken breasts (12 oz)"]
+  expect rows_on(frozen(begun("5 chicken breasts (20 oz), by Tue", dinners), 1), 1).size == 1
 }

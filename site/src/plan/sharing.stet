@@ -25,7 +25,40 @@ pub fn fitted(wants: [Want], supplies: [Supply], progress: Progress) -> List<Wan
     for i, at in places { give_share(edit found[at], amounts[i], entry) }
   }
 
+  for frozen in supplies.filter(it => it.frozen_by is not none and it.both is not none) {
+    invariant found.size == wants.size and every i, want in wants { is_same_line(want, found[i]) }
+
+    fit_to_frozen(edit found, frozen, supplies.filter(it => it.food.id == frozen.food.id), progress)
+  }
+
   found
+}
+
+// The dinners that are too late for an entry take the pieces that were frozen of it, if that spares
+// a purchase. The earlier ones keep what was left fresh for them.
+fn fit_to_frozen(edit wants: List<Want>, frozen: Supply, held: [Supply], progress: Progress) {
+  claim wants.size == old wants.size
+  claim every i, want in old wants { is_same_line(want, wants[i]) }
+
+  fresh = held.first_where(it => frozen.split_from == it.item.key) else return
+  first_day = if fresh.part?.size == 0 { frozen.since } else { fresh.use_by + 1 }
+  places = List.filled_by(wants.size, at => at).filter(at => {
+    want = wants[at]
+    is_late = progress.shop_day + want.night >= first_day and not progress.cooked.has(want.night)
+    want.food.id == frozen.food.id and want.entry is none and is_late
+  })
+
+  amounts = shares_in(frozen, places.map(at => wants[at])) else return
+  var shared = copy wants
+  for i, at in places { give_share(edit shared[at], amounts[i], frozen.item.key) }
+  if are_met(shared.filter(it => it.food.id == frozen.food.id), held, progress)
+      and not are_met(wants.filter(it => it.food.id == frozen.food.id), held, progress) {
+    wants = shared
+  }
+}
+
+fn are_met(wants: [Want], supplies: [Supply], progress: Progress) -> Bool {
+  settle(wants, supplies, progress).all(it => it.lack() == 0)
 }
 
 spec fn is_same_line(one: Want, other: Want) -> Bool {
@@ -44,7 +77,7 @@ fn fit(wants: [Want], supplies: [Supply], progress: Progress) -> (Text, List<Amo
     // Older food goes first, and its pieces may be any size. So then it's only to spare a purchase.
     older = entries.filter(it => first_day <= it.use_by < supply.use_by)
     has_older = older.any(it => (it.amount?.parts else 0) > 0)
-    if has_older and settle(wants, supplies, progress).all(it => it.lack() == 0) { return none }
+    if has_older and are_met(wants, supplies, progress) { return none }
 
     return (supply.item.key, amounts)
   }
