@@ -9,7 +9,7 @@ import ./holdings { Holding, holdings, spoiling }
 import ./inputs { FrozenBy, Part, Supply, keeps_entries }
 import ./record { FoodName, Freezing, Helping, Taking, Thawing }
 import ./settle { settle }
-import ./splitting { all_wait, take_from_entry, take_from_lines, whole_size }
+import ./splitting { all_wait, take_from_entry, take_from_lines, take_out, whole_size }
 import ./week { Week }
 
 // The key of the entry that a row of "Will spoil unused" is for, if that can be frozen today.
@@ -85,8 +85,7 @@ pub fn with_frozen(
       continue
     }
 
-    size = take_from_entry(edit source, freezing.from.helping) else continue
-    frozen.push(frozen_part(source, size, freezing))
+    frozen.push(from_its_entry(edit source, freezing) else continue)
   }
 
   for freezing in strays {
@@ -94,6 +93,19 @@ pub fn with_frozen(
   }
 
   supplies + frozen
+}
+
+// If all of it went in, and an answer has since said "at least" so much, any more is frozen too.
+fn from_its_entry(edit fresh: Supply, freezing: Freezing) -> Supply? {
+  if not (fresh.is_open and freezing.is_all_of(fresh.item.key)) {
+    size = try take_from_entry(edit fresh, freezing.from.helping)
+    return frozen_part(fresh, size, freezing)
+  }
+
+  size = take_out(edit fresh, whole_size(fresh))
+  if size == 0 { return none }
+  fresh.is_open = false
+  Supply { ..frozen_part(fresh, size, freezing), is_open: true }
 }
 
 // If its line has been changed, as much comes out of the food's new ones. It may just have been
@@ -128,6 +140,10 @@ fn frozen_part(fresh: Supply, size: Size, freezing: Freezing) -> Supply {
     split_from: fresh.item.key,
     part: Part { size, of: whole_size(fresh) },
     overdrawn: [],
-    frozen_by: FrozenBy { id: freezing.id, amount: fresh.food.measures.express(size, unit) },
+    frozen_by: FrozenBy {
+      id: freezing.id,
+      amount: fresh.food.measures.express(size, unit),
+      took_the_entry: freezing.is_all_of(fresh.item.key),
+    },
   }
 }

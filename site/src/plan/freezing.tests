@@ -6,7 +6,9 @@ import ./helpers {
 }
 import ./marking { mark_skipped, trade_nights }
 import ./next_week { next_week }
+import ./questions { questions }
 import ./record { Got, Record }
+import ./week { Answer }
 
 fn begun(kitchen: Str, dinners: [Str]) -> Week { shopped(week_of(kitchen, dinners), []) }
 
@@ -201,4 +203,24 @@ test "freezing the spare pieces leaves an earlier dinner its share, and both are
 test "more pieces than were frozen are still bought" {
   dinners: List<Str> = [two_breasts, "", "", "3 chicken breasts (12 oz)"]
   expect rows_on(frozen(begun("5 chicken breasts (20 oz), by Tue", dinners), 1), 1).size == 1
+}
+
+test "an amount that the dinner's can't be compared to is frozen whole, and then asked about" {
+  var week = frozen(begun("2 steaks, by Tue", on_friday("1 lb steak")), 1)
+  expect spoils_on(week, 1).is_empty() and rows_on(week, 1).size == 1
+  question = questions(plan_on(week, 1).accounts)[0]
+  question.answer(edit week, Answer { amount: question.enough, is_exact: each(true, false) })
+  expect spoils_on(week, 1).is_empty() and rows_on(week, 1).is_empty()
+  expect chores_on(week, 1) == ["thaw 1 lb steak on day 4"]
+}
+
+test "an answer of \"at least\" about what was frozen is asked again if the dinners need more" {
+  var week = frozen(begun("2 steaks, by Tue", []), 1)
+  for pounds in 1..=2 {
+    week.dinners[5].ingredients = "{pounds} lb steak"
+    question = questions(plan_on(week, 1).accounts)[0]
+    expect question.enough == Amount.whole(pounds, :pound)
+    question.answer(edit week, Answer { amount: question.enough, is_exact: false })
+    expect spoils_on(week, 1).is_empty() and rows_on(week, 1).is_empty()
+  }
 }

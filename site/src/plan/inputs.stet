@@ -110,8 +110,9 @@ pub data Supply {
   frozen_by: FrozenBy? = none,
 }
 
-// The id of a press of "Freeze it", and how much went in, whatever has been thawed of it since.
-pub data FrozenBy { id: Int, amount: Amount }
+// The id of a press of "Freeze it", and how much went in, whatever has been thawed of it since. If
+// it `took_the_entry` whole, that's so in whatever measure an answer gives.
+pub data FrozenBy { id: Int, amount: Amount, took_the_entry: Bool }
 
 pub data Part { size: Size, of: Size } where size <= of
 

@@ -18,7 +18,9 @@ pub fn questions(accounts: [Account]) -> List<Question> {
   for account in accounts {
     for lot, supply in account.supplies {
       // An answer in another measure couldn't be shared out between the frozen and the rest.
-      if supply.part is not none and supply.amount is none { continue }
+      is_all_frozen =
+        supply.frozen_by?.took_the_entry == true and supply.part?.size == supply.part?.of
+      if supply.part is not none and supply.amount is none and not is_all_frozen { continue }
       if supply.is_open and question_about(lot, account) is some(question) { found.push(question) }
     }
   }
@@ -52,7 +54,7 @@ pub fn Question.accepts(self, amount: Amount) -> Bool {
   amount.parts == 0 or measures.measure(amount).basis == measures.measure(@enough).basis
 }
 
-// An answer about a purchase corrects it.
+// An answer about a purchase corrects it. One about what was frozen is for the entry that it was.
 pub fn Question.answer(self, edit week: Week, given: Answer) {
   if @supply.purchase is some(bought) {
     correct_purchase(edit week, bought.id, Got {
@@ -60,6 +62,6 @@ pub fn Question.answer(self, edit week: Week, given: Answer) {
       is_exact: given.is_exact,
     })
   } else {
-    week.answers[@supply.item.key] = given
+    week.answers[@supply.split_from else @supply.item.key] = given
   }
 }

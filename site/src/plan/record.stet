@@ -44,6 +44,10 @@ pub data Freezing is Json { id: Int, day: Day, from: Taking, other_lines: List<T
 // What was frozen has its entry's key, and then this.
 pub fn Freezing.key_ending(self) -> Text { ", frozen {@id}" }
 
+pub fn Freezing.is_all_of(self, entry: Str) -> Bool {
+  @from.entry == entry and @from.helping.size == @from.helping.entry_size
+}
+
 pub fn Record.new_id(edit self) -> Int {
   @next_id += 1
   @next_id

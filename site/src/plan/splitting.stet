@@ -61,7 +61,7 @@ pub fn take_from_lines(
 }
 
 // Returns how much there was to take.
-fn take_out(edit source: Supply, wanted: Size) -> Size {
+pub fn take_out(edit source: Supply, wanted: Size) -> Size {
   claim result <= wanted and identical(source, Supply { ..old source, part: source.part })
 
   all = whole_size(source)
