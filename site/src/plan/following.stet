@@ -77,8 +77,18 @@ pub fn read_week_on(week: Week, today: Day) -> Inputs {
 }
 
 // An entry is split in the measure that these wants count it in, so that rounding leaves no crumb.
-fn after_freezing(supplies: [Supply], wants: [Want], record: Record, foods: Map<Text, Food>, week: Week) -> List<Supply> {
-  with_frozen(supplies.map(it => it.counted_for(wants)), record.frozen, name => food_called(name, foods, week))
+fn after_freezing(
+  supplies: [Supply],
+  wants: [Want],
+  record: Record,
+  foods: Map<Text, Food>,
+  week: Week,
+) -> List<Supply> {
+  with_frozen(
+    supplies.map(it => it.counted_for(wants)),
+    record.frozen,
+    name => food_called(name, foods, week),
+  )
 }
 
 fn progress_on(today: Day, supplies: [Supply], foods: Map<Text, Food>, week: Week) -> Progress {

@@ -3,7 +3,8 @@ import ../reading/dates { Calendar }
 import ../rules/amounts { Amount }
 import ../rules/measures { Measures }
 import ./buying { correct_purchase, finish_shopping, remove_purchase }
-import ./helpers { plan_on, shopped, sunday, week_of }
+import ./freezing { freeze, take_freezing_back }
+import ./helpers { frozen, plan_on, shopped, sunday, to_freeze_on, week_of }
 import ./holdings { holdings, spoiling }
 import ./lookalikes { lookalikes }
 import ./marking { mark_cooked, mark_skipped, take_mark_back, trade_nights }
@@ -30,6 +31,7 @@ type Step =
   | unmark(Night)
   | trade(Night, Night)
   | thaw
+  | freeze
 
 type Steps = List<Step> where it.size <= 24
 
@@ -37,7 +39,7 @@ type Steps = List<Step> where it.size <= 24
 const never_spoils = 99
 
 // Of tubs with one date, the page takes them in this order.
-type Source = thawed | listed | shop
+type Source = thawed | listed | shop | rescued
 
 data Tub { pounds: Int, from: Int, until: Int, source: Source }
 
@@ -93,6 +95,16 @@ fn Home.thaw(edit self) {
   }
 }
 
+// Whatever would spoil this week goes in the freezer, unless it has spoiled or been thawed.
+fn Home.freeze(edit self) {
+  for at, pounds in @outlook().left {
+    tub = copy @tubs[at]
+    if pounds == 0 or tub.source == :thawed or not (@today <= tub.until < 7) { continue }
+    @tubs[at].pounds -= pounds
+    @tubs.push(Tub { pounds, from: @today, until: never_spoils, source: :rescued })
+  }
+}
+
 fn Home.shop(edit self, typed: Int?) {
   short = @outlook().short
   if short.sum() == 0 { return }
@@ -134,6 +146,7 @@ fn Home.live(edit self, step: Step) {
       (@meals[one].is_skipped, @meals[other].is_skipped) = (false, false)
     }
     :thaw => if @today < 7 { @thaw() }
+    :freeze => @freeze()
   }
 }
 
@@ -174,6 +187,7 @@ fn take_step(edit week: Week, step: Step, day: Int, line: fn(Int) -> Text) {
     :thaw => for reminder in plan_on(week, day).reminders.filter(it => it.done_as is none) {
       toggle_thawing(edit week, reminder, today)
     }
+    :freeze => week = frozen(week, day)
   }
 }
 
@@ -254,6 +268,10 @@ const wordings: List<Str> = [
   "", "2", "2/3 cup", "7 oz", "1 package", "2 (6 oz)", "some", "6 (3 lb)",
 ]
 
+const sure_amounts: List<Str> = [
+  "7", "3 lb", "2 cups", "1 package", "6 (1 lb)", "6 (3 lb)", "9 slices",
+]
+
 type Twist =
   | plain(Step)
   | list(List<(u8, Place)>)
@@ -262,6 +280,7 @@ type Twist =
   | answer
   | forget_measures
   | untick
+  | unfreeze
 
 type Twists = List<(Twist, u8)> where it.size <= 20
 
@@ -284,7 +303,7 @@ test "in any measures, and with any corrections, the record's rules hold" (
     (before, amount) = (recorded_food(week, day), wordings[Int(pick) % wordings.size])
     take_twist(edit week, twist, day, name, amount)
     if twist == :plain(:sleep) { day += 1 }
-    if twist is :plain(step) and step is not (:shop(_) | :bring_home(_, _) | :thaw) {
+    if twist is :plain(step) and step is not (:shop(_) | :bring_home(_, _) | :thaw | :freeze) {
       expect recorded_food(week, day) == before
     }
 
@@ -296,6 +315,7 @@ test "in any measures, and with any corrections, the record's rules hold" (
     expect swaps(inputs, plan.accounts, Set())
       .all(it => it.wants.all(want => not inputs.progress.is_over(want.night)))
     expect_nothing_taken_early(week, plan, day)
+    expect_freezing_does_no_harm(week, day)
     _ = (lookalikes(inputs, plan.accounts, Set()), best_trade(week, inputs, plan.accounts))
     _ = read_week(next_week(week, holdings(plan.accounts), week.calendar))
   }
@@ -312,6 +332,64 @@ fn expect_nothing_taken_early(week: Week, plan: Plan, today: Int) {
         expect holding.taken.first_items(day).all(it => it.parts == 0)
       }
     }
+  }
+}
+
+// Tries each "Freeze it" that's on the page.
+fn expect_freezing_does_no_harm(week: Week, day: Int) {
+  for entry in to_freeze_on(week, day) {
+    var pressed = copy week
+    freeze(edit pressed, entry, week.day_of(0) + day)
+    (before, after) = (plan_on(week, day), plan_on(pressed, day))
+    expect not to_freeze_on(pressed, day).has(entry)
+    for row in after.purchases {
+      expect before.purchases.any(it => {
+        is_no_more =
+          row.count <= it.count and (row.short?.size() else 0) <= (it.short?.size() else 0)
+        (it.food.id, it.day, it.package) == (row.food.id, row.day, row.package) and is_no_more
+      })
+    }
+
+    expect charges_in(after) == charges_in(before)
+    take_freezing_back(edit pressed, pressed.record?.next_id else 0)
+    expect read_week_on(pressed, week.day_of(0) + day) == read_week_on(week, week.day_of(0) + day)
+  }
+}
+
+// How much each cooked dinner took, and from which entry.
+fn charges_in(plan: Plan) -> List<(Night, Text, Size)> {
+  plan.accounts.flat_map(account => account.spent.map(draw => {
+    (
+      account.progress.taken[draw.need].night,
+      copy account.supplies[draw.lot].item.key,
+      Size(draw.size),
+    )
+  }))
+}
+
+type Lines = List<(u8, Night)> where 1 <= it.size <= 3
+
+// Here there's always food that will spoil, which the test above seldom has.
+test "freezing never adds to the list, or changes what a cooked dinner took" (
+  food: u8,
+  entries: Lines,
+  dinners: Lines,
+  twists: Twists,
+) {
+  name = foods[Int(food) % 4]
+  kitchen = entries.map(
+    ((pick, last)) => "{sure_amounts[Int(pick) % sure_amounts.size]} {name}, expires in {last} days"
+  )
+  var week = shopped(week_of(kitchen.join("\n"), []), []), day = 0
+  for (pick, night) in dinners {
+    week.dinners[night].ingredients = "{wordings[Int(pick) % wordings.size]} {name}"
+  }
+
+  expect_freezing_does_no_harm(week, day)
+  for (twist, pick) in twists {
+    take_twist(edit week, twist, day, name, wordings[Int(pick) % wordings.size])
+    if twist == :plain(:sleep) { day += 1 }
+    expect_freezing_does_no_harm(week, day)
   }
 }
 
@@ -334,6 +412,7 @@ fn take_twist(edit week: Week, twist: Twist, day: Int, name: Str, amount: Str) {
     :untick => if plan.reminders.first_where(it => it.done_as is not none) is some(done) {
       toggle_thawing(edit week, done, week.day_of(0) + day)
     }
+    :unfreeze => take_freezing_back(edit week, week.record?.frozen.first()?.id else 0)
     :answer => if questions(plan.accounts).first() is some(question) {
       question.answer(edit week, Answer { amount: question.enough, is_exact: false })
       expect plan_on(week, day).purchases.map(it => it.key()) != plan.purchases.map(it => it.key())
