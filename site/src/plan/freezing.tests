@@ -224,3 +224,18 @@ test "an answer of \"at least\" about what was frozen is asked again if the dinn
     expect spoils_on(week, 1).is_empty() and rows_on(week, 1).is_empty()
   }
 }
+
+test "once all of an entry is frozen, a dinner that's in time for it takes its pieces too" {
+  var week = frozen(begun("4 chicken breasts (1 lb), by Tue", on_friday(two_breasts)), 1)
+  week.dinners[2].ingredients = two_breasts
+  expect rows_on(week, 1).is_empty()
+}
+
+test "freezing the rest of an entry doesn't take the later dinners' pieces from them" {
+  dinners: List<Str> = ["1 chicken breast (4 oz)", "", "", "3 chicken breasts (12 oz)"]
+  var week = frozen(begun("5 chicken breasts (20 oz), by Wed", dinners), 1)
+  week.kitchen.add("\n2 lb chicken breasts, by Mon")
+  week.dinners[1].ingredients = "4 chicken breasts (2 lb)"
+  expect rows_on(week, 1).is_empty() and to_freeze_on(week, 1).size == 1
+  expect rows_on(frozen(week, 1), 1).is_empty()
+}

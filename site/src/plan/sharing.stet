@@ -3,7 +3,7 @@
 import ../reading/weighing { falls_short, weights_in }
 import ../rules/amounts { Amount }
 import ../rules/both { Sizes, shares_of }
-import ../rules/ledger { Portion }
+import ../rules/ledger { Day, Portion }
 import ../rules/measures { Measures }
 import ./inputs { Supply, Want }
 import ./progress { Progress }
@@ -28,20 +28,29 @@ pub fn fitted(wants: [Want], supplies: [Supply], progress: Progress) -> List<Wan
   for frozen in supplies.filter(it => it.frozen_by is not none and it.both is not none) {
     invariant found.size == wants.size and every i, want in wants { is_same_line(want, found[i]) }
 
-    fit_to_frozen(edit found, frozen, supplies.filter(it => it.food.id == frozen.food.id), progress)
+    // The dinners that are in time for the entry keep what was left fresh for them, if any was.
+    held = supplies.filter(it => it.food.id == frozen.food.id)
+    fresh = held.first_where(it => frozen.split_from == it.item.key) else continue
+    fit_to_frozen(edit found, fresh.use_by + 1, frozen, held, progress)
+    if fresh.part?.size == 0 {
+      fit_to_frozen(edit found, frozen.since, frozen, held, progress)
+    }
   }
 
   found
 }
 
-// The dinners that are too late for an entry take the pieces that were frozen of it, if that spares
-// a purchase. The earlier ones keep what was left fresh for them.
-fn fit_to_frozen(edit wants: List<Want>, frozen: Supply, held: [Supply], progress: Progress) {
+// The dinners from `first_day` on take the pieces that were frozen, if only that leaves none short.
+fn fit_to_frozen(
+  edit wants: List<Want>,
+  first_day: Day,
+  frozen: Supply,
+  held: [Supply],
+  progress: Progress,
+) {
   claim wants.size == old wants.size
   claim every i, want in old wants { is_same_line(want, wants[i]) }
 
-  fresh = held.first_where(it => frozen.split_from == it.item.key) else return
-  first_day = if fresh.part?.size == 0 { frozen.since } else { fresh.use_by + 1 }
   places = List.filled_by(wants.size, at => at).filter(at => {
     want = wants[at]
     is_late = progress.shop_day + want.night >= first_day and not progress.cooked.has(want.night)
