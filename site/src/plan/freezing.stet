@@ -9,11 +9,23 @@ import ./holdings { Holding, holdings, spoiling }
 import ./inputs { FrozenBy, Part, Supply, keeps_entries }
 import ./record { FoodName, Freezing, Helping, Taking, Thawing }
 import ./settle { settle }
-import ./splitting { all_wait, take_from_entry, take_from_lines, take_out, whole_size }
+import ./splitting {
+  all_wait, held, take_from_entry, take_from_lines, take_out, total_of, whole_size,
+}
 import ./week { Week }
 
 // The key of the entry that a row of "Will spoil unused" is for, if that can be frozen today.
 pub fn entry_to_freeze(row: Holding, week: Week, today: Day) -> Text? {
+  // Only meat, fish and bread that's in the kitchen, and never once it has spoiled.
+  claim if result is not none {
+    week.record is not none
+      and row.food.aisle is :meat | :bakery
+      and row.origin is :kitchen(it)
+      and today <= it.use_by
+      and not it.item.is_frozen
+      and it.split_from is none
+  }
+
   :kitchen(supply) = row.origin else return none
   is_known = not row.is_open or row.as_listed is not none
   if week.record is not none and row.can_freeze() and is_known and supply.is_good_on(today) {
@@ -25,6 +37,9 @@ pub fn entry_to_freeze(row: Holding, week: Week, today: Day) -> Text? {
 
 // "Freeze it". Only what no dinner takes goes in, so none of them is left short.
 pub fn freeze(edit week: Week, entry: Str, today: Day) {
+  claim keeps_all_but_the_freezer(old week, week)
+  claim identical(week.record?.thawed, old week.record?.thawed)
+
   inputs = read_week_on(week, today)
   rows = spoiling(holdings(settle(inputs.wants, inputs.supplies, inputs.progress)), week.last_day())
   row = rows.first_where(it => entry_to_freeze(it, week, today) == entry) else return
@@ -46,10 +61,22 @@ fn all_that_is_left(row: Holding) -> Helping {
 
 // What was never frozen was never thawed either.
 pub fn take_freezing_back(edit week: Week, id: Int) {
+  claim keeps_all_but_the_freezer(old week, week)
+  claim if week.record is some(after) and old week.record is some(before) {
+    after.frozen == before.frozen.filter(it => it.id != id)
+  }
+
   edit record = week.record else return
   ending = (record.frozen.first_where(it => it.id == id) else return).key_ending()
   record.frozen.retain(it => it.id != id)
   record.thawed = record.thawed.filter_map(it => without_entries(it, ending))
+}
+
+// The lists, what was bought and what the cooked dinners took are recorded just as they were.
+spec fn keeps_all_but_the_freezer(before: Week, after: Week) -> Bool {
+  identical(after, Week { ..before, record: after.record })
+    and identical(after.record?.bought, before.record?.bought)
+    and identical(after.record?.marks, before.record?.marks)
 }
 
 // This is none if the tick was only for the entries whose keys have that `ending`.
@@ -71,13 +98,24 @@ pub fn with_frozen(
   freezings: [Freezing],
   food_of: fn(FoodName) -> Food,
 ) -> List<Supply> {
+  claim if freezings.is_empty() { identical(result, old supplies) }
   claim keeps_entries(old supplies, result)
+
+  // Freezing makes no food and loses none, and never brings back what had spoiled.
+  claim every id: Text { total_of(id, result) == total_of(id, old supplies) }
+  claim every i in old supplies.size..result.size {
+    any freezing in freezings { is_frozen_from(old supplies, result[i], freezing.day) }
+  }
+
   claim every day: Day {
     if all_wait(old supplies, day) { all_wait(result, day) }
   }
 
   var frozen = List<Supply>(), strays = List<Freezing>()
   for freezing in freezings {
+    invariant is_split(old supplies, supplies, frozen, freezings)
+    invariant every stray in strays { freezings.has(stray) }
+
     edit source = supplies.first_where(
       it => it.item.key == freezing.from.entry and it.is_fresh_on(freezing.day)
     ) else {
@@ -89,14 +127,50 @@ pub fn with_frozen(
   }
 
   for freezing in strays {
+    invariant is_split(old supplies, supplies, frozen, freezings)
+
     frozen.append(from_new_lines(edit supplies, freezing, food_of(freezing.from.food)))
   }
 
   supplies + frozen
 }
 
+// The `fresh` and the `frozen` together are what there was `before`.
+spec fn is_split(
+  before: [Supply],
+  fresh: [Supply],
+  frozen: [Supply],
+  freezings: [Freezing],
+) -> Bool {
+  are_same_entries(before, fresh)
+    and (every id: Text {
+      total_of(id, fresh) + total_of(id, frozen) == total_of(id, before)
+    })
+    and every part in frozen {
+      any it in freezings { is_frozen_from(before, part, it.day) }
+    }
+}
+
+// It has no date, but is there only from that day, when its entry was fresh and in date.
+spec fn is_frozen_from(entries: [Supply], part: Supply, day: Day) -> Bool {
+  part.item.is_frozen and part.use_by == no_date and part.since == day and any entry in entries {
+    part.split_from == entry.item.key
+      and part.item.dates == entry.item.dates
+      and not entry.item.is_frozen
+      and entry.since <= day <= entry.use_by
+  }
+}
+
+spec fn are_same_entries(before: [Supply], after: [Supply]) -> Bool {
+  after.size == before.size
+    and keeps_entries(before, after)
+    and every i, it in before { after[i].since == it.since }
+}
+
 // If all of it went in, and an answer has since said "at least" so much, any more is frozen too.
 fn from_its_entry(edit fresh: Supply, freezing: Freezing) -> Supply? {
+  claim held(fresh) + (if result is some(part) { held(part) } else { 0 }) == held(old fresh)
+
   if not (fresh.is_open and freezing.is_all_of(fresh.item.key)) {
     size = try take_from_entry(edit fresh, freezing.from.helping)
     return frozen_part(fresh, size, freezing)
@@ -111,10 +185,12 @@ fn from_its_entry(edit fresh: Supply, freezing: Freezing) -> Supply? {
 // If its line has been changed, as much comes out of the food's new ones. It may just have been
 // moved under "Freezer", and then another line mustn't lose its date.
 fn from_new_lines(edit supplies: List<Supply>, freezing: Freezing, food: Food) -> List<Supply> {
-  claim keeps_entries(old supplies, supplies)
-  claim every day: Day {
-    if all_wait(old supplies, day) { all_wait(supplies, day) and all_wait(result, day) }
+  claim are_same_entries(old supplies, supplies)
+  claim every id: Text {
+    total_of(id, supplies) + total_of(id, result) == total_of(id, old supplies)
   }
+
+  claim every part in result { is_frozen_from(old supplies, part, freezing.day) }
 
   lots = List.filled_by(supplies.size, lot => Size(lot)).filter(lot => {
     it = supplies[lot]
@@ -129,6 +205,8 @@ fn from_new_lines(edit supplies: List<Supply>, freezing: Freezing, food: Food) -
 }
 
 fn frozen_part(fresh: Supply, size: Size, freezing: Freezing) -> Supply {
+  claim held(result) == size
+
   unit = fresh.amount?.unit else freezing.from.helping.unit
   Supply {
     ..fresh,
