@@ -16,7 +16,8 @@ pub view FrozenList() {
         <span class="food-icon" aria-hidden="true">{supply.food.icon}</span>
         <div>
           <b>"{capitalized(name)}: {amount}"</b>
-          ", frozen {day_name(supply.since, is_short: true)}"
+          ", "
+          <span class="day">"frozen {day_name(supply.since, is_short: true)}"</span>
         </div>
         <button aria-label="Take back freezing the {name}, {amount}" on.click={take_back(press.id)}>
           "Take back"
