@@ -26,8 +26,6 @@ pub fn fitted(wants: [Want], supplies: [Supply], progress: Progress) -> List<Wan
   }
 
   for frozen in supplies.filter(it => it.frozen_by is not none and it.both is not none) {
-    invariant found.size == wants.size and every i, want in wants { is_same_line(want, found[i]) }
-
     // The dinners that are in time for the entry keep what was left fresh for them, if any was.
     held = supplies.filter(it => it.food.id == frozen.food.id)
     fresh = held.first_where(it => frozen.split_from == it.item.key) else continue

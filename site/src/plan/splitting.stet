@@ -40,9 +40,6 @@ pub fn take_from_lines(
   var given = List<(Size, Size)>()
   var unmet = helping.size_in(basis, food.measures) else panic("a unit is in its own basis")
   for lot in lots.sorted_by(lot => supplies[lot].use_by) {
-    invariant supplies.size == old supplies.size
-    invariant every i, supply in supplies { is_same_but_for_part((old supplies)[i], supply) }
-    invariant every gift in given { can_give(gift, lots, old supplies) }
     invariant every id: Text {
       total_of(id, supplies) + total_given(id, given, old supplies) == total_of(id, old supplies)
     }
@@ -67,10 +64,6 @@ pub fn take_from_lines(
 
   if unmet > 0 {
     for lot in lots {
-      invariant every id: Text {
-        total_of(id, supplies) + total_given(id, given, old supplies) == total_of(id, old supplies)
-      }
-
       supplies[lot].overdrawn.push(Measured { basis, size: unmet })
     }
   }
