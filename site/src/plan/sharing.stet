@@ -55,6 +55,7 @@ fn fit_to_frozen(
     want.food.id == frozen.food.id and want.entry is none and is_late
   })
 
+  if places.is_empty() { return }
   amounts = shares_in(frozen, places.map(at => wants[at])) else return
   var shared = copy wants
   for i, at in places { give_share(edit shared[at], amounts[i], frozen.item.key) }
