@@ -115,3 +115,27 @@ test "spinach that was bought on Friday is carried into the next week" {
   expect tab.value(pad) == "Fridge\n1 bag spinach, bought Mar 5\n\nCupboard\n1 bag rice"
   expect tab.texts(css(".kitchen .tag")) == ["by about Wed"]
 }
+
+const beef = "1 lb ground beef"
+const beef_on_saturday: List<Str> = ["", "", "", "", "", beef]
+
+fn open_with_rice(lines: Str, dinners: [Str]) -> BrowserTab {
+  open_on_sunday(week_of("1 bag rice\n{lines}", dinners))
+}
+
+test "beef that's from the freezer, or in a freezer bag, is where its heading says" {
+  line = each("{beef}, from the freezer", "{beef} in a freezer bag")
+  tab = open_with_rice("Fridge\n{line}", beef_on_saturday)
+  expect tab.texts(css(".kitchen .tag")) == ["by about Tue"]
+  expect rows_in(tab) == ["🥩 Ground beef 1 lb for Sat 1 package (1 lb)"]
+  expect spoiling_in(tab) == ["Tue: Ground beef: 1 lb"]
+
+  go_to(tab, "Paste")
+  tab.type(pad, "1 bag rice\nFreezer\n{line}")
+  expect tab.texts(css(".kitchen .tag")) == ["frozen"] and rows_in(tab).is_empty()
+}
+
+test "beef that's said to be in the freezer is frozen, even under the fridge" {
+  tab = open_with_rice("Fridge\n{beef}{each(", in the freezer", " (freezer)")}", beef_on_saturday)
+  expect tab.texts(css(".kitchen .tag")) == ["frozen"] and rows_in(tab).is_empty()
+}
