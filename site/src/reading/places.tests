@@ -72,3 +72,49 @@ test "a line that's just two places is read as it would be with a colon" {
     }
   }
 }
+
+// Ways to mention the freezer. Only some of them say that the food is in it.
+table Aside      | text: Str                         | is_in_it: Bool {
+  out_of_it      | "from the freezer"                | false
+  terse          | "from freezer"                    | false
+  which_one      | "from the garage freezer"         | false
+  whose          | "from Mom's freezer"              | false
+  meant_for_it   | "for the freezer"                 | false
+  bagged         | "in a freezer bag"                | false
+  in_bags        | "in freezer-bags"                 | false
+  in_it          | "in the freezer"                  | true
+  just_the_place | "(freezer)"                       | true
+  from_a_shop    | "from Costco in the freezer"      | true
+  for_a_dinner   | "for tacos (freezer)"             | true
+  bagged_in_it   | "in a freezer bag in the freezer" | true
+}
+
+test "food is in the freezer just if its heading or its own words put it there" (
+  heading: Heading,
+  foods: (Sample, Sample),
+  asides: (Aside, Aside),
+) {
+  (one, other) = ("1 lb {foods.0.name}", "1 lb {foods.1.name}")
+  is_frozen = heading.is_freezer or asides.0.is_in_it
+  for line in ["{one} {asides.0.text}", "{one}, {asides.0.text}", "{one} ({asides.0.text})"] {
+    expect frozen_in("{heading.text}\n{line}") == [is_frozen]
+  }
+
+  expect frozen_in("{heading.text}\n{one} and {other} {asides.0.text}").last() == is_frozen
+  expect frozen_in("{heading.text}\n{one} {asides.0.text}, {other} {asides.1.text}")
+    == [is_frozen, heading.is_freezer or asides.1.is_in_it]
+  if not is_frozen {
+    expect frozen_in("{heading.text}\n{one} and {other} {asides.0.text}") == [false, false]
+  }
+}
+
+test "nor does such a mention begin a freezer for the foods after it" {
+  for said in ["From the freezer", "For the freezer", "Freezer bags", "20 freezer bags"] {
+    for list in ["Fridge\n{said}\nham", "Fridge\n{said}:\nham", "Fridge: milk; {said}: ham"] {
+      expect not frozen_in(list).has(true)
+    }
+  }
+
+  expect frozen_in("Freezer\n2 freezer bags\nham") == [true]
+  expect frozen_in("Fridge: ham from the deli. Freezer: salmon") == [false, true]
+}
