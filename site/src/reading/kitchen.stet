@@ -7,7 +7,9 @@ import ./dates { Calendar, Dates, before_purchase, before_use_by, dates_of_headi
 import ./handling { is_dish, says_cooked }
 import ./lacking { begins_with_lack, ends_with_lack, is_only_a_lack }
 import ./mentions { Mention, read_mentions, without_brackets }
-import ./places { is_place, is_two_places, names_other_place }
+import ./places {
+  is_freezer_bag, is_place, is_two_places, names_other_place, without_idle_freezers,
+}
 import ./quantities { Quantity, has_fraction_of_one, take_quantity }
 import ./remarks {
   has_remark, has_unknown_word_after, is_doubtful_heading, is_more_than_a_name, is_only_a_state,
@@ -106,6 +108,7 @@ fn split_at_headings(words: [Text], calendar: Calendar, now: Day?) -> List<List<
       and words.get(at + 1) == ":"
       and words[start..at].has(":")
       and words[at - 1] is not ("and" | "or" | "/")
+      and words[..at].last_where(word => word != "the") is not some("from" | "for")
       and not places.is_thawed(words[start..at + 1])
       and names_food(words[at + 2..], calendar, now)
     if is_heading {
@@ -119,9 +122,11 @@ fn split_at_headings(words: [Text], calendar: Calendar, now: Day?) -> List<List<
 
 // Takes "Fridge" or "Fridge:" off the front of a line, but not the "rice:" of "rice: 2 cups".
 fn take_heading(edit words: List<Text>, calendar: Calendar, now: Day?) -> List<Text>? {
-  // "4 frozen fillets" names no food either, but it's no heading.
-  has_place =
-    words.any(word => is_place(word) and (word != "frozen" or take_quantity(words).0 is none))
+  // "4 frozen fillets" and "freezer bags" name no food either, but they're no headings.
+  place = words.find_where(
+    word => is_place(word) and (word != "frozen" or take_quantity(words).0 is none)
+  )
+  has_place = place is some(at) and not is_freezer_bag(words[at..])
   is_bare_place = is_two_places(words) or (has_place and not names_food(words, calendar, now))
   is_bare_lack = is_only_a_lack(words) and words.last() is some("need" | "buy" | "list" | "of")
   colon = words.find(":")
@@ -325,7 +330,9 @@ fn own_parts(words: [Text], mentions: [Mention]) -> List<List<Text>> {
 }
 
 fn Entry.is_frozen_by(self, own: [Text], heading: [Text]) -> Bool {
-  is_in_freezer = places.freezes(heading) or own.has("freezer") or is_all_in_freezer(@words)
+  is_in_freezer = places.freezes(heading)
+    or without_idle_freezers(own).has("freezer")
+    or is_all_in_freezer(without_idle_freezers(@words))
   ((is_in_freezer and not @is_elsewhere) or own.has("frozen")) and not @is_thawed
 }
 

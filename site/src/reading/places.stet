@@ -24,6 +24,24 @@ pub fn is_two_places(line: [Text]) -> Bool {
   }
 }
 
+// Leaves out the "freezer" of "from the garage freezer" or "in a freezer bag", which says nothing
+// about where food is. That of "from Costco in the freezer" does.
+pub fn without_idle_freezers(words: [Text]) -> List<Text> {
+  var kept = List<Text>(), is_from_or_for = false
+  for at, word in words {
+    is_idle = word == "freezer" and (is_from_or_for or is_freezer_bag(words[at..]))
+    if not is_idle { kept.push(word) }
+    begins_place = is_punctuation(word) or word is "in" | "inside" | "into" | "on" | "at" | "and"
+    is_from_or_for = word is "from" | "for" or (is_from_or_for and not begins_place)
+  }
+
+  kept
+}
+
+pub fn is_freezer_bag(words: [Text]) -> Bool {
+  words is ["freezer", "bag" | "bags" | "baggie" | "baggies", ..]
+}
+
 // Whether a heading names the freezer, and nowhere else.
 pub fn freezes(heading: [Text]) -> Bool {
   has_other_side = heading.split_where(word => word is "and" | "or" | "/" | ",").any(side => {
@@ -35,7 +53,9 @@ pub fn freezes(heading: [Text]) -> Bool {
     and not (has_other_side or names_other_place(heading) or is_thawed(heading))
 }
 
-fn names_freezer(words: [Text]) -> Bool { words.any(word => freezer_words.has(word)) }
+fn names_freezer(words: [Text]) -> Bool {
+  without_idle_freezers(words).any(word => freezer_words.has(word))
+}
 
 // That includes "never frozen" and "out of the freezer".
 pub fn is_thawed(words: [Text]) -> Bool {

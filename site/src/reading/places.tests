@@ -96,9 +96,14 @@ test "food is in the freezer just if its heading or its own words put it there" 
 ) {
   (one, other) = ("1 lb {foods.0.name}", "1 lb {foods.1.name}")
   is_frozen = heading.is_freezer or asides.0.is_in_it
-  for line in ["{one} {asides.0.text}", "{one}, {asides.0.text}", "{one} ({asides.0.text})"] {
+  for line in ["{one} {asides.0.text}", "{one} ({asides.0.text})"] {
     expect frozen_in("{heading.text}\n{line}") == [is_frozen]
   }
+
+  // After a comma, an unknown word is listed as a food of its own, and the place is that one's.
+  has_name = asides.0 is :whose | :in_bags | :from_a_shop | :for_a_dinner
+  expect frozen_in("{heading.text}\n{one}, {asides.0.text}")
+    == if has_name { [heading.is_freezer, is_frozen] } else { [is_frozen] }
 
   expect frozen_in("{heading.text}\n{one} and {other} {asides.0.text}").last() == is_frozen
   expect frozen_in("{heading.text}\n{one} {asides.0.text}, {other} {asides.1.text}")
