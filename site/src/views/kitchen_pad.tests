@@ -1,5 +1,5 @@
 import test_tabs { BrowserTab, css, wait }
-import ../plan/helpers { week_of }
+import ../plan/helpers { on_friday, week_of }
 import ./browsing { go_to, move_dinner, open_on_sunday, shop_for, shopping_rows, spoiling_in }
 
 with test_tabs
@@ -138,4 +138,38 @@ test "beef that's from the freezer, or in a freezer bag, is where its heading sa
 test "beef that's said to be in the freezer is frozen, even under the fridge" {
   tab = open_with_rice("Fridge\n{beef}{each(", in the freezer", " (freezer)")}", beef_on_saturday)
   expect tab.texts(css(".kitchen .tag")) == ["frozen"] and rows_in(tab).is_empty()
+}
+
+const beef_for_tuesday = "🥩 Ground beef 1 lb for Tue 1 package (1 lb)"
+
+fn expect_left_out(line: Str, dinners: [Str], row: Str) {
+  tab = open_with_rice(line, dinners)
+  expect tab.texts(css(".kitchen .note"))
+    == ["🍚 rice 1 bag", "Can't read the date, so it's left out"]
+  expect rows_in(tab) == [row] and tab.is_visible("There's nothing to ask. The list is ready.")
+}
+
+test "beef whose day of buying can't be read is left out" {
+  said = each("last weekend", "2-20", "in January")
+  expect_left_out("{beef}, bought {said}", ["", beef], beef_for_tuesday)
+}
+
+test "so is ham that was bought a couple of weeks ago" {
+  row = "🍖 Ham 8 oz for Fri 1 package (8 oz)"
+  expect_left_out("1 lb ham, bought a couple of weeks ago", on_friday("8 oz ham"), row)
+}
+
+test "so is salsa that was opened in January" {
+  row = "🍅 Salsa 1 cup for Mon 1 jar (16 oz)"
+  expect_left_out("1 jar salsa, opened in January", ["1 cup salsa"], row)
+}
+
+test "food isn't left out if that day makes no difference, or if the words aren't about time" {
+  lines = each(
+    "{beef}, bought at Costco",
+    "{beef}, use by Tue, bought last weekend",
+    "Freezer\n{beef}, bought in January",
+  )
+  tab = open_with_rice("2 lb flour, bought in January\n{lines}", ["", "{beef}\n1 lb flour"])
+  expect rows_in(tab).is_empty()
 }
