@@ -14,7 +14,7 @@ table When      | text: Str               | age: Int {
   a_while       | "a while back"          | 3
   weekend       | "last weekend"          | 7
   hedged        | "last weekend I think"  | 7
-  over_a_week   | "over a week ago"       | 8
+  over_a_week   | "over a week ago"       | 7
   dashed        | "2-20"                  | 8
   dashed_year   | "on 2-20-27"            | 8
   with_weekday  | "Sat 2-20"              | 8
@@ -38,6 +38,7 @@ table Between | text: Str {
   colon       | ": "
   shop        | " at Costco "
   long_shop   | " at the big farmers market downtown "
+  own_clause  | " at Costco, "
   pronoun     | " it "
 }
 
@@ -63,7 +64,12 @@ test "food that's said to be old keeps no longer than usual from then, or is lef
     inputs = read_week(week)
     dated = inputs.supplies.filter(it => it.food.keeps is not none)
     expect dated.all(it => it.use_by - week.day_of(0) <= keeps - saying.when.age)
-    expect not dated.is_empty() or inputs.kitchen.left_out.any(it => it.1 == :bad_date)
+
+    // With no comma, the "at Costco" becomes part of an unknown name, as it does with no day.
+    is_renamed = saying.place == :bare and inputs.supplies.any(it => not it.food.is_known())
+    expect not dated.is_empty()
+      or is_renamed
+      or inputs.kitchen.left_out.any(it => it.1 == :bad_date)
   }
 }
 

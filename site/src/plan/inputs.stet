@@ -210,7 +210,7 @@ pub fn read_week(week: Week, now: Day? = none) -> Inputs {
   claim every supply in result.supplies { supply.waits_until_bought(week.day_of(0)) }
 
   recipes = week.dinners.map(dinner => read_recipe(dinner.ingredients))
-  kitchen = read_kitchen(week.kitchen, week.calendar, now: now)
+  kitchen = without_unknown_ages(read_kitchen(week.kitchen, week.calendar, now: now), week)
   mentions = recipes.flat_map(recipe => recipe.ingredients.map(it => it.mention))
     + kitchen.items.map(item => item.mention)
 
@@ -237,6 +237,32 @@ pub fn read_week(week: Week, now: Day? = none) -> Inputs {
     wants: taken,
     supplies: listed.map(it => it.counted_for(taken)),
   }
+}
+
+// Food that was bought or opened at some unknown time is left out, if its date would count from
+// then. That depends on which food it's been corrected to, so the list's reader can't tell.
+fn without_unknown_ages(take kitchen: Kitchen, week: Week) -> Kitchen {
+  var items = List<Item>()
+  for item in kitchen.items {
+    is_dated = item.is_frozen or item.has_own_date
+    if item.dates.has_unread_day and not is_dated and ages(item, meant_by(item.mention, week)) {
+      kitchen.left_out.push((item.line, :bad_date))
+    } else {
+      items.push(item)
+    }
+  }
+
+  Kitchen { ..kitchen, items }
+}
+
+// Whether it would be given a date, even if it had been bought today.
+fn ages(item: Item, food: Food) -> Bool {
+  is_opened = item.dates.opened is not none or item.has_fraction
+  (food.keeps else long_life) < long_life
+    or (is_opened and food.spoils_once_opened)
+    or item.is_leftover
+    or item.dates.cooked is not none
+    or item.dates.thawed is not none
 }
 
 fn wants_of(

@@ -6,6 +6,7 @@ import ../rules/ledger { Day }
 import ./handling { says_opened, says_thawed }
 import ./numbers { fraction, read_number }
 import ./remarks { is_no_name }
+import ./times { after_time_words, skip_time_words }
 import ./words { Cursor, is_punctuation, split }
 
 // `today` is the day that the list was written, which "Tue" and "tomorrow" count from.
@@ -13,7 +14,8 @@ pub data Calendar { today: Date, is_month_first: Bool = true }
 
 // `bought` is the day that a food's usual life counts from. `cooked` is also for one that was
 // thawed. `opened` and `thawed` cut its life short, whatever its `use_by` is. `arrived` is a day of
-// buying that's believed, so the food wasn't there before it, even if the list is older.
+// buying that's believed, so the food wasn't there before it, even if the list is older. If it
+// `has_unread_day`, it was bought, opened or the like at some time that isn't known to be any day.
 pub data Dates {
   use_by: Day? = none,
   bought: Day? = none,
@@ -22,6 +24,7 @@ pub data Dates {
   opened: Day? = none,
   thawed: Day? = none,
   is_unreadable: Bool = false,
+  has_unread_day: Bool = false,
 }
 
 // Of two dates of one kind, the earlier counts.
@@ -34,6 +37,7 @@ pub fn Dates.with_earlier(self, other: Dates) -> Dates {
     opened: earlier(@opened, other.opened),
     thawed: earlier(@thawed, other.thawed),
     is_unreadable: @is_unreadable or other.is_unreadable,
+    has_unread_day: @has_unread_day or other.has_unread_day,
   }
 }
 
@@ -45,7 +49,7 @@ pub fn Dates.handled_by(take self, day: Day, words: [Text]) -> Dates {
 }
 
 pub fn Dates.has_any_written(self) -> Bool {
-  @use_by is not none or @bought is not none or @is_unreadable
+  @use_by is not none or @bought is not none or @is_unreadable or @has_unread_day
 }
 
 pub fn earlier(first: Day?, second: Day?) -> Day? { [first, second].filter_map(day => day).min() }
@@ -100,11 +104,17 @@ pub fn take_dates(words: [Text], calendar: Calendar, now: Day? = none) -> (Dates
   var cursor = Cursor { words }, dates = Dates {}, rest = List<Text>()
   while cursor.at < words.size {
     word = words[cursor.at]
-    if read_dating(edit cursor, calendar, now, edit dates) is none {
+    dating = read_dating(edit cursor, calendar, now, edit dates)
+    if dating is none {
       rest.push(word)
       cursor.at += 1
     } else if changes.has(word) {
       rest.push(word)
+    } else if dating == :past
+        and not arrivals.has(word)
+        and rest.find_last_where(it => purchases.has(it)) is some(at) {
+      // The "bought" of "bought on sale yesterday" is no more a food than its day is.
+      rest.remove(at)
     }
   }
 
@@ -148,6 +158,11 @@ pub fn before_use_by(words: [Text], calendar: Calendar, now: Day?) -> List<Text>
   none
 }
 
+// Whether some words about time that came next would say when the food was bought, or the like.
+pub fn ends_in_event(words: [Text]) -> Bool {
+  event_before(Cursor { words, at: words.size }) is not none
+}
+
 // The words that come before any "bought", "purchased" or "got".
 pub fn before_purchase(words: [Text]) -> [Text] {
   words[..words.find_where(word => purchases.has(word)) else words.size]
@@ -161,7 +176,11 @@ fn read_dating(edit cursor: Cursor, calendar: Calendar, now: Day?, edit dates: D
   if ahead.skip(deadline_words) or has_phrase {
     match read_date(edit ahead, calendar, :ahead) {
       some(day) => dates.expire(day)
-      none => dates.is_unreadable = true
+      none => {
+        // "Bought at Costco before Christmas" has no use-by date.
+        if read_other_time(edit cursor, calendar, edit dates) { return :past }
+        dates.is_unreadable = true
+      }
     }
   } else if skip_spoiled(edit ahead) {
     yesterday = calendar.today.day_number() - 1
@@ -170,16 +189,10 @@ fn read_dating(edit cursor: Cursor, calendar: Calendar, now: Day?, edit dates: D
     dates = dates.with_earlier(Dates { bought: day, arrived: day })
     dating = :past
   } else if (read_event(edit ahead, calendar) else read_age(edit ahead, calendar)) is some(day) {
-    // Food doesn't age in the freezer.
-    if cursor.peek() != "frozen" { dates.bought = earlier(dates.bought, day) }
-    if cursor.peek() is "made" | "cooked" | "thawed" | "defrosted" {
-      dates.cooked = earlier(dates.cooked, day)
-    }
-
-    // In "open since Monday", it's the words before that say what was done.
-    start = if cursor.peek() == "since" { 0 } else { cursor.at }
-    dates = dates.handled_by(day, cursor.words[start..cursor.at + 1])
+    dates.note_event(cursor, day, calendar)
     dating = :past
+  } else if read_other_time(edit cursor, calendar, edit dates) {
+    return :past
   } else {
     // A date with no such word has to end its clause, unlike the "sun" of sun-dried tomatoes.
     if could_be_amount(ahead.peek()) { return none }
@@ -197,6 +210,70 @@ fn read_dating(edit cursor: Cursor, calendar: Calendar, now: Day?, edit dates: D
   dating
 }
 
+// The `event` is at a word such as "bought", and there's no `day` if that couldn't be read.
+fn Dates.note_event(edit self, event: Cursor, day: Day?, calendar: Calendar) {
+  latest: Day = day else calendar.today.day_number()
+
+  // Food doesn't age in the freezer.
+  if event.peek() != "frozen" {
+    @bought = earlier(@bought, day)
+    @has_unread_day = @has_unread_day or day is none
+  }
+
+  if event.peek() is "made" | "cooked" | "thawed" | "defrosted" {
+    @cooked = earlier(@cooked, latest)
+  }
+
+  // In "open since Monday", it's the words before that say what was done.
+  start = if event.peek() == "since" { 0 } else { event.at }
+  self = @handled_by(latest, event.words[start..event.at + 1])
+}
+
+// Reads "bought last weekend", or the last word of "bought on sale yesterday". The cursor only
+// moves if these are words about time that follow an event.
+fn read_other_time(edit cursor: Cursor, calendar: Calendar, edit dates: Dates) -> Bool {
+  var start = copy cursor
+  is_at_event = start.skip(arrivals) or start.skip(changes)
+  if is_at_event { start.skip([":"]) }
+  var end = copy start
+  if not skip_time_words(edit end) { return false }
+  event = if is_at_event { copy cursor } else { event_before(cursor) else return false }
+
+  var day = read_date(edit start, calendar, :back), own = copy event
+  if start.at < end.at { day = none }
+  has_its_day = read_event(edit own, calendar) is not none
+  follows_comma = not is_at_event and cursor.peek(-1) == ","
+
+  // These are bare dates, as in "opened, Friday" and "from Costco, Friday", or amounts such as
+  // "2-3".
+  is_apart = follows_comma and (event.peek() is "from" | "since" or event.peek(1) == ",")
+  is_bare = match day {
+    some(found) => found > calendar.today.day_number() or has_its_day or is_apart
+    none => has_its_day and follows_comma
+  }
+
+  if is_bare { return false }
+  dates.note_event(event, day, calendar)
+  cursor.at = max(start.at, end.at)
+  true
+}
+
+// The "bought" or "opened" that the words here follow, with no plan or use-by date in between.
+fn event_before(cursor: Cursor) -> Cursor? {
+  words = cursor.words[..cursor.at - if cursor.peek(-1) == "," { 1 } else { 0 }]
+  at = try words.find_last_where(word => arrivals.has(word) or changes.has(word))
+  between = words[at + 1..].filter(word => word is not ("(" | "-" | ":"))
+  is_cut_off = between.any(word => {
+    begins_deadline(word) or word is "," | ")" | "for" | "and" | "next" | "aged" | "lasts"
+  })
+
+  // In "cooked ham Tuesday", it's part of a name.
+  is_verb = arrivals.has(words[at])
+    or after_time_words(between).is_empty()
+    or between.first() is some("it" | "them" | "at" | "in" | "on")
+  if is_verb and not is_cut_off { Cursor { words: cursor.words, at } } else { none }
+}
+
 // Moves past "gone off" or "2 days past its date", if that's next.
 fn skip_spoiled(edit cursor: Cursor) -> Bool {
   if spoiled_phrases.any(phrase => cursor.skip_phrase(phrase)) { return true }
@@ -210,9 +287,9 @@ fn skip_spoiled(edit cursor: Cursor) -> Bool {
   true
 }
 
-fn could_be_amount(word: Str) -> Bool { fraction(word) is not none or word.has('.') }
+pub fn could_be_amount(word: Str) -> Bool { fraction(word) is not none or word.has('.') }
 
-fn ends_clause(cursor: Cursor) -> Bool { cursor.peek() == "" or is_punctuation(cursor.peek()) }
+pub fn ends_clause(cursor: Cursor) -> Bool { cursor.peek() == "" or is_punctuation(cursor.peek()) }
 
 // Reads "bought Mar 3" or "got at Costco on 3/3". The cursor only moves if that's to be believed.
 fn read_purchase(edit cursor: Cursor, calendar: Calendar, now: Day) -> Day? {
@@ -233,7 +310,7 @@ fn read_purchase(edit cursor: Cursor, calendar: Calendar, now: Day) -> Day? {
   day
 }
 
-fn ends_date(cursor: Cursor) -> Bool {
+pub fn ends_date(cursor: Cursor) -> Bool {
   word = cursor.peek()
   ends_clause(cursor) or begins_deadline(word) or word is "at" | "from" | "in" | "for" | "and"
 }
@@ -311,11 +388,13 @@ table days_in(word: Str) -> Int? {
 // The cursor only moves if there's a date.
 fn read_date(edit cursor: Cursor, calendar: Calendar, direction: Direction) -> Day? {
   var ahead = copy cursor
+  if direction == :back { ahead.skip(["earlier", "sometime"]) }
   while ahead.skip(["on", "date", "this", "the"]) or (ahead.at > 0 and ahead.skip([":"])) {}
   day = try (read_days_away(edit ahead, calendar, direction)
     else read_relative(edit ahead, calendar, direction)
     else read_calendar_date(edit ahead, calendar)
     else read_day_of_month(edit ahead, calendar))
+  if direction == :back { ahead.skip(["morning", "afternoon", "evening", "night"]) }
   cursor.at = ahead.at
   day
 }
@@ -335,6 +414,8 @@ fn read_relative(edit cursor: Cursor, calendar: Calendar, direction: Direction) 
   today: Day = calendar.today.day_number()
   (day, length) = match (cursor.peek(), cursor.peek(1)) {
     ("today" | "tonight", _) => (today, 1)
+    ("morning" | "afternoon" | "evening", _) if direction == :back and cursor.peek(-1) == "this" =>
+      (today, 1)
     ("tomorrow", _) => (today + 1, 1)
     ("yesterday", _) => (today - 1, 1)
     ("last", "night") => (today - 1, 2)

@@ -3,7 +3,9 @@ import ../foods/food { Food }
 import ../rules/amounts { Amount, whole }
 import ../rules/ledger { Day }
 import ./counts { take_later_count }
-import ./dates { Calendar, Dates, before_purchase, before_use_by, dates_of_heading, take_dates }
+import ./dates {
+  Calendar, Dates, before_purchase, before_use_by, dates_of_heading, ends_in_event, take_dates,
+}
 import ./handling { is_dish, says_cooked }
 import ./lacking { begins_with_lack, ends_with_lack, is_only_a_lack }
 import ./mentions { Mention, read_mentions, without_brackets }
@@ -15,6 +17,7 @@ import ./remarks {
   has_remark, has_unknown_word_after, is_doubtful_heading, is_more_than_a_name, is_only_a_state,
   without_chatter,
 }
+import ./times { after_time_words }
 import ./weighing { least_meant }
 import ./words { is_punctuation, split }
 
@@ -132,8 +135,9 @@ fn take_heading(edit words: List<Text>, calendar: Calendar, now: Day?) -> List<T
   colon = words.find(":")
     else if is_bare_place or is_bare_lack { words.size - 1 } else { return none }
   (heading, rest) = (words[..colon + 1].list(), words[colon + 1..].list())
-  is_entry = not names_food(rest, calendar, now)
-    or take_dates(heading, calendar, now: now).0 != Dates {}
+  dates = take_dates(heading, calendar, now: now).0
+  is_entry = not names_food(after_time_words(rest), calendar, now)
+    or (dates != Dates {} and not dates.has_unread_day)
     or is_only_a_lack(heading)
   if not rest.is_empty() and is_entry { return none }
   words = rest
@@ -232,6 +236,7 @@ fn split_at_foods(words: [Text], calendar: Calendar, now: Day?) -> List<List<Tex
     if edit found.last() is some(last)
         and (foods_in(part, calendar, now).all(it => is_only_a_state(it.name))
           or is_only_a_lack(part)
+          or (ends_in_event(last) and not names_food(after_time_words(part), calendar, now))
           or not names_food(last, calendar, now)) {
       last.push(",")
       last.extend(part)
