@@ -173,3 +173,22 @@ test "food isn't left out if that day makes no difference, or if the words aren'
   tab = open_with_rice("2 lb flour, bought in January\n{lines}", ["", "{beef}\n1 lb flour"])
   expect rows_in(tab).is_empty()
 }
+
+test "the weekday of its day of buying doesn't make spoiled beef good" {
+  tab = open_with_rice("{beef}, bought Feb 20 (Saturday)", beef_on_saturday)
+  expect tab.texts(css(".kitchen .tag")) == ["past Feb 22"]
+  expect rows_in(tab) == ["🥩 Ground beef 1 lb for Sat 1 package (1 lb)"]
+}
+
+test "nor does any other weekday, though a use-by date still counts" {
+  tab = open_with_rice("", [])
+  for (said, tag) in [
+    ("bought yesterday (Saturday)", "by about Mon"),
+    ("bought today (Sunday)", "by about Tue"),
+    ("bought last week on Thursday", "past Feb 23"),
+    ("bought Feb 27, use by Thu", "by Thu"),
+  ] {
+    tab.type(pad, "1 bag rice\n{beef}, {said}")
+    expect tab.texts(css(".kitchen .tag")) == [tag]
+  }
+}
