@@ -151,3 +151,62 @@ test keeping {
   "1 lb ground beef, thawed in the fridge on Friday" => (0, true)
   "1 lb cooked ham Tuesday"                          => (2, false)
 }
+
+type Age = Int where 0 <= it <= 20
+type Weekday = Int where 0 <= it < 7
+
+const weekdays: List<Str> = ["Sunday", "Mon", "Tuesday", "Wed", "Thurs", "Friday", "Saturday"]
+
+// Lists that say when a food was bought, each without and with a bare weekday.
+fn with_and_without(food: Str, bought: Str, weekday: Str) -> List<(Text, Text)> {
+  lists: List<Text> = [
+    "{food}, {bought}< ({weekday})>",
+    "{food}, {bought}<, {weekday}>",
+    "{food}, {bought}< on {weekday}>",
+    "{food} ({bought}< - {weekday}>)",
+    "{food}< ({weekday})>, {bought}",
+    "{food}, {bought} at Costco< ({weekday})>",
+    "{food}< ({weekday})>, Perdue, {bought}",
+    "{food}, packed Feb 5, {bought}< ({weekday})>",
+    "{food}, {bought}< ({weekday})>, use by Mar 4",
+    "{food}, {bought}< ({weekday})>, Perdue, by Mar 20",
+    "{bought}:\n{food}< ({weekday})>",
+    "{bought}< ({weekday})>: {food}",
+    "Freezer\n{food}, {bought}< ({weekday})>",
+  ]
+
+  lists.map(list => {
+    (before, after) = (list.cut('<').0, list.cut('>').1 else "")
+    ("{before}{after}", list.replace("<", "").replace(">", ""))
+  })
+}
+
+test "a bare weekday never lengthens the life of what has a day of buying" (
+  event: Event,
+  age: Age,
+  other: Weekday,
+) {
+  own = (-age).floor_mod(7)
+  for food in ["1 lb ground beef", "8 oz ham", "2 cups leftover rice"] {
+    for bought in ["{event.name} Feb {28 - age}", "{event.name} {age} days ago"] {
+      for (without, with_own) in with_and_without(food, bought, weekdays[own]) {
+        expect keeping(with_own) == keeping(without)
+      }
+
+      for (without, with_other) in with_and_without(food, bought, weekdays[other]) {
+        expect keeping(with_other).0 <= keeping(without).0
+      }
+    }
+  }
+}
+
+test "nor does it keep in the kitchen what was bought at an unknown time" (day: Weekday) {
+  expect counted("1 lb ground beef, bought last weekend ({weekdays[day]})") == ""
+}
+
+test keeping {
+  "8 oz ham, bought today (Tuesday)"         => (2, false)
+  "8 oz ham, bought today (Sunday), Tuesday" => (2, false)
+  "1 lb ground beef, bought Feb 20, by Sat"  => (6, false)
+  "1 lb ground beef (Thursday)"              => (4, false)
+}
