@@ -16,6 +16,9 @@ pub data Calendar { today: Date, is_month_first: Bool = true }
 // thawed. `opened` and `thawed` cut its life short, whatever its `use_by` is. `arrived` is a day of
 // buying that's believed, so the food wasn't there before it, even if the list is older. If it
 // `has_unread_day`, it was bought, opened or the like at some time that isn't known to be any day.
+//
+// A bare weekday may only say when the food was bought. So the coming such days are kept apart in
+// `weekdays`, beside all the `past_days` that were given, until the dates are `settled`.
 pub data Dates {
   use_by: Day? = none,
   bought: Day? = none,
@@ -25,6 +28,8 @@ pub data Dates {
   thawed: Day? = none,
   is_unreadable: Bool = false,
   has_unread_day: Bool = false,
+  weekdays: List<Day> = [],
+  past_days: List<Day> = [],
 }
 
 // Of two dates of one kind, the earlier counts.
@@ -38,8 +43,20 @@ pub fn Dates.with_earlier(self, other: Dates) -> Dates {
     thawed: earlier(@thawed, other.thawed),
     is_unreadable: @is_unreadable or other.is_unreadable,
     has_unread_day: @has_unread_day or other.has_unread_day,
+    weekdays: @weekdays + other.weekdays,
+    past_days: @past_days + other.past_days,
   }
 }
+
+// A bare weekday is a use-by date, unless one of the past days fell on it.
+pub fn Dates.settled(self) -> Dates {
+  others = @weekdays.filter(day => @past_days.all(past => (day - past) % 7 != 0))
+  Dates { ..self, use_by: earlier(@use_by, others.min()), weekdays: [], past_days: [] }
+}
+
+pub fn Dates.has_past_day(self) -> Bool { @bought is not none or @has_unread_day }
+
+pub fn Dates.has_use_by(self) -> Bool { @use_by is not none or not @weekdays.is_empty() }
 
 // If the words say that the food was opened or thawed, that was on `day` at the latest.
 pub fn Dates.handled_by(take self, day: Day, words: [Text]) -> Dates {
@@ -48,9 +65,7 @@ pub fn Dates.handled_by(take self, day: Day, words: [Text]) -> Dates {
   self
 }
 
-pub fn Dates.has_any_written(self) -> Bool {
-  @use_by is not none or @bought is not none or @is_unreadable or @has_unread_day
-}
+pub fn Dates.has_any_written(self) -> Bool { @has_use_by() or @has_past_day() or @is_unreadable }
 
 pub fn earlier(first: Day?, second: Day?) -> Day? { [first, second].filter_map(day => day).min() }
 
@@ -136,10 +151,13 @@ pub fn dates_of_heading(heading: [Text], calendar: Calendar) -> Dates {
   found.handled_by(calendar.today.day_number(), heading)
 }
 
-// The words that come before the line's first sure use-by date, without any other dates. That of
-// "for Friday" or "5 days" may be something else, such as a plan or an age.
-pub fn before_use_by(words: [Text], calendar: Calendar, now: Day?) -> List<Text>? {
-  var cursor = Cursor { words }
+// The `words` that come before a use-by date, without any other dates.
+pub data Lead { words: List<Text>, is_to_weekday: Bool }
+
+// There's one for each of the line's sure use-by dates, up to the first that's no bare weekday.
+// That of "for Friday" or "5 days" may be something else, such as a plan or an age.
+pub fn leads_to_use_by(words: [Text], calendar: Calendar, now: Day?) -> List<Lead> {
+  var cursor = Cursor { words }, leads = List<Lead>()
   while cursor.at < words.size {
     start = copy cursor.at
     var dates = Dates {}
@@ -150,12 +168,13 @@ pub fn before_use_by(words: [Text], calendar: Calendar, now: Day?) -> List<Text>
 
     is_span = days_in(words[cursor.at - 1]) is not none and words[start] != "in"
     is_unsure = dating == :bare and (is_span or (start > 0 and is_no_name(words[start - 1])))
-    if dates.use_by is not none and not is_unsure {
-      return take_dates(words[..start], calendar, now: now).1
-    }
+    if is_unsure or not dates.has_use_by() { continue }
+    before = take_dates(words[..start], calendar, now: now).1
+    leads.push(Lead { words: before, is_to_weekday: dates.use_by is none })
+    if dates.use_by is not none { break }
   }
 
-  none
+  leads
 }
 
 // Whether some words about time that came next would say when the food was bought, or the like.
@@ -186,7 +205,7 @@ fn read_dating(edit cursor: Cursor, calendar: Calendar, now: Day?, edit dates: D
     yesterday = calendar.today.day_number() - 1
     dates.expire(min(read_date(edit ahead, calendar, :back) else yesterday, yesterday))
   } else if now is some(today) and read_purchase(edit ahead, calendar, today) is some(day) {
-    dates = dates.with_earlier(Dates { bought: day, arrived: day })
+    dates = dates.with_earlier(Dates { bought: day, arrived: day, past_days: [day] })
     dating = :past
   } else if (read_event(edit ahead, calendar) else read_age(edit ahead, calendar)) is some(day) {
     dates.note_event(cursor, day, calendar)
@@ -202,8 +221,9 @@ fn read_dating(edit cursor: Cursor, calendar: Calendar, now: Day?, edit dates: D
     // Nor is "aged 12 months" or "enough for a week" one.
     is_long = days_in(ahead.words[ahead.at - 1]) is some(days) and days > 1
     if is_long and not has_lead and cursor.peek() is not ("in" | "last") { return none }
-    dates.expire(day)
     if not has_lead { dating = :bare }
+    is_weekday = weekday_named(ahead.peek(-1)) is not none
+    if is_weekday and not has_lead { dates.weekdays.push(day) } else { dates.expire(day) }
   }
 
   cursor.at = ahead.at
@@ -217,7 +237,7 @@ fn Dates.note_event(edit self, event: Cursor, day: Day?, calendar: Calendar) {
   // Food doesn't age in the freezer.
   if event.peek() != "frozen" {
     @bought = earlier(@bought, day)
-    @has_unread_day = @has_unread_day or day is none
+    if day is some(past) { @past_days.push(past) } else { @has_unread_day = true }
   }
 
   if event.peek() is "made" | "cooked" | "thawed" | "defrosted" {
@@ -432,11 +452,15 @@ fn read_relative(edit cursor: Cursor, calendar: Calendar, direction: Direction) 
 }
 
 fn weekday_from(start: Day, name: Str, direction: Direction) -> Day? {
-  wanted = try find_name(weekdays, if name == "weds" { "wed" } else { name })
+  wanted = try weekday_named(name)
 
   // Day 0 was a Thursday.
   gap = wanted - (start + 3).floor_mod(7)
   if direction == :ahead { start + gap.floor_mod(7) } else { start - (-gap).floor_mod(7) }
+}
+
+fn weekday_named(word: Str) -> Int? {
+  find_name(weekdays, if word == "weds" { "wed" } else { word })
 }
 
 fn find_name(names: [Str], word: Str) -> Int? {

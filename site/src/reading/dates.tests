@@ -5,7 +5,7 @@ const calendar = Calendar { today: Date { year: 2027, month: 1, day: 10 } }
 
 fn shown(day: Day?) -> Text { day.map(it => "{Date.from_day_number(it)}") else "none" }
 
-fn use_by(line: Str) -> Text { shown(take_dates(split(line), calendar).0.use_by) }
+fn use_by(line: Str) -> Text { shown(take_dates(split(line), calendar).0.settled().use_by) }
 
 test "a use-by date can be written in many ways" {
   for phrase in [

@@ -4,7 +4,8 @@ import ../rules/amounts { Amount, whole }
 import ../rules/ledger { Day }
 import ./counts { take_later_count }
 import ./dates {
-  Calendar, Dates, before_purchase, before_use_by, dates_of_heading, ends_in_event, take_dates,
+  Calendar, Dates, Lead, before_purchase, dates_of_heading, earlier, ends_in_event, leads_to_use_by,
+  take_dates,
 }
 import ./handling { is_dish, says_cooked }
 import ./lacking { begins_with_lack, ends_with_lack, is_only_a_lack }
@@ -47,13 +48,13 @@ pub data Kitchen { items: List<Item> = [], left_out: List<(Size, Problem)> = [] 
 
 // One food's share of a line, with its `dates` taken out of its `words`. `is_elsewhere` is for one
 // that names a place other than the freezer, and `is_doubted` for one with a remark in an aside.
-// `before_date` has the words before its use-by date, unless that comes after an aside's name. If
+// `leads` have the words before each use-by date, unless that comes after an aside's name. If
 // it `is_lacking`, the list only names it to say that there's none. `is_cooked` is for one
 // that's called so by an aside or a heading.
 data Entry {
   words: List<Text>,
   dates: Dates,
-  before_date: List<Text>?,
+  leads: List<Lead>,
   is_thawed: Bool,
   is_elsewhere: Bool,
   is_doubted: Bool = false,
@@ -166,7 +167,7 @@ fn entries(line: [Text], calendar: Calendar, now: Day?) -> List<Entry> {
     Entry {
       words,
       dates: Dates { ..dates, arrived }.handled_by(calendar.today.day_number(), words),
-      before_date: if dates.use_by is none { none } else { before_use_by(group, calendar, now) },
+      leads: if dates.has_use_by() { leads_to_use_by(group, calendar, now) } else { [] },
       is_thawed: places.is_thawed(words),
       is_elsewhere: names_other_place(words),
     }
@@ -187,10 +188,8 @@ fn entries(line: [Text], calendar: Calendar, now: Day?) -> List<Entry> {
     before.dates = before.dates.with_earlier(Dates { ..aside.dates, arrived })
 
     // In "ham, by Friday at the latest", the date still comes straight after the ham.
-    if before.before_date is none
-        and aside.before_date is some(lead)
-        and not names_food(lead, calendar, now) {
-      before.before_date = before.words + lead
+    for lead in aside.leads.filter(it => not names_food(it.words, calendar, now)) {
+      before.leads.push(Lead { ..lead, words: before.words + lead.words })
     }
 
     before.is_thawed = before.is_thawed or aside.is_thawed
@@ -286,7 +285,8 @@ fn Kitchen.add(edit self, entry: Entry, line: Size, heading: [Text]) {
   for at, mention in mentions {
     is_frozen = frozen.get(at) == true
     said = words.filter(word => not is_punctuation(word)).join(" ")
-    key = "{mention.food.id}: {said} {dates.use_by else 0} {is_frozen}"
+    key =
+      "{mention.food.id}: {said} {earlier(dates.use_by, dates.weekdays.min()) else 0} {is_frozen}"
     amount = if is_sure and mention.quantity is some(given) {
       some(least_of(given, mention.food, words))
     } else {
@@ -304,7 +304,7 @@ fn Kitchen.add(edit self, entry: Entry, line: Size, heading: [Text]) {
       amount,
       is_rest_of_more,
       has_fraction: has_fraction_of_one(own),
-      dates,
+      dates: dates.settled(),
       has_own_date: entry.has_date_for(mention, known),
       is_frozen,
       is_leftover,
@@ -312,9 +312,12 @@ fn Kitchen.add(edit self, entry: Entry, line: Size, heading: [Text]) {
   }
 }
 
-// Whether its use-by date comes after the mention with nothing between but the `known` names.
+// Whether its use-by date comes after the mention with nothing between but the `known` names. Where
+// there's a day of buying, a bare weekday isn't one to go by.
 fn Entry.has_date_for(self, mention: Mention, known: [Text]) -> Bool {
-  @before_date is some(before) and not has_unknown_word_after(mention.name, before, known)
+  lead =
+    @leads.first_where(it => not (it.is_to_weekday and @dates.has_past_day())) else return false
+  not has_unknown_word_after(mention.name, lead.words, known)
 }
 
 // Of foods that are joined by "and", each goes by its own part of the entry.
