@@ -1,6 +1,6 @@
 import test_tabs { css, role }
 import ../plan/helpers { week_of }
-import ./browsing { go_to, open_with, shopping_rows }
+import ./browsing { go_to, open_on_sunday, open_with, shopping_rows }
 
 with test_tabs
 
@@ -125,4 +125,19 @@ test "a dinner with no title is just that night's dinner" {
   tab = open_with(week_of("2 lemons", ["2 tbsp lime juice"]))
   go_to(tab, "Shop")
   expect tab.has_text(css(".decision p"), "in Monday's dinner.")
+}
+
+test "an answer doesn't pass to a like line when its own is deleted" {
+  tab = open_on_sunday(week_of("1 bag rice\nsome ham, bought Thu\nsome ham", ["8 oz ham"]))
+  go_to(tab, "Shop")
+  tab.click(css(".decision:first-child button", text: "At least 8 oz"))
+  expect shopping_rows(tab).is_empty()
+  go_to(tab, "Paste")
+  expect tab.texts(css(".kitchen .note"))[1..]
+    == ["🍖 ham 8 oz+ by about Tue", "🍖 ham by about Fri"]
+  tab.type("What's in the kitchen", "1 bag rice\nsome ham")
+  expect tab.texts(css(".kitchen .note"))[1..] == ["🍖 ham by about Fri"]
+  go_to(tab, "Shop")
+  expect tab.is_visible("At least 8 oz of ham")
+  expect shopping_rows(tab).size == 1 and shopping_rows(tab)[0].ends_with("1 package (8 oz)")
 }

@@ -1,5 +1,5 @@
 import test_tabs { BrowserTab, css, wait }
-import ../plan/helpers { week_of }
+import ../plan/helpers { on_friday, week_of }
 import ./browsing {
   go_to, move_dinner, open_on_sunday, reminders_in, shop_for, shopping_rows, spoiling_in,
 }
@@ -158,4 +158,50 @@ test "on a phone, the button is easy to hit" {
   expect box.width >= 44.0 and box.height >= 44.0 and not tab.overflows_horizontally(css("html"))
   tab.click(freeze_beef)
   expect frozen_in(tab).size == 1 and not tab.overflows_horizontally(css("html"))
+}
+
+const beef = "1 lb ground beef"
+
+fn write(tab: BrowserTab, lines: Str) {
+  go_to(tab, "Paste")
+  tab.type(pad, "1 bag rice\n{lines}")
+}
+
+// Of two pounds, only the first is frozen on Monday.
+fn open_with_one_of_two_frozen() -> BrowserTab {
+  tab = open_after(1, "{beef}, bought Sat\n{beef}", on_friday("2 lb ground beef"))
+  go_to(tab, "Cook")
+  tab.click(css(".spoiling li:first-child button"))
+  expect spoiling_in(tab) == ["Tue: Ground beef: 1 lb"]
+  tab
+}
+
+test "a frozen line that's moved under the freezer doesn't freeze a like one" {
+  tab = open_with_one_of_two_frozen()
+  if each(true, false) { write(tab, beef) }
+  write(tab, "{beef}\nFreezer\n{beef}")
+  expect tab.texts(css(".kitchen .tag")) == ["by about Tue", "frozen"]
+  expect spoiling_in(tab) == ["Tue: Ground beef: 1 lb"]
+  expect rows_in(tab) == ["🥩 Ground beef 1 lb for Fri 1 package (1 lb)"]
+}
+
+test "nor does one that's removed" {
+  tab = open_with_one_of_two_frozen()
+  write(tab, beef)
+  expect tab.texts(css(".kitchen .tag")) == ["by about Tue"] and frozen_in(tab).is_empty()
+  expect rows_in(tab) == ["🥩 Ground beef 2 lb for Fri 2 packages (1 lb each)"]
+}
+
+test "a line stays frozen when a like one is deleted" {
+  tab = open_after(1, beef, [beef, "", "", "", "", beef])
+  go_to(tab, "Paste")
+  tab.click("Cooked")
+  wait(48h)
+  write(tab, "{beef}\n{beef}, bought Mar 3")
+  press(tab, freeze_beef)
+  write(tab, "{beef}, bought Mar 3")
+  for _ in 0..2 {
+    expect frozen_in(tab) == ["Ground beef: 1 lb, frozen Wed"] and rows_in(tab).is_empty()
+    tab.reload()
+  }
 }
