@@ -1,6 +1,7 @@
 // The rough list of what's in the kitchen.
 import locale
 import ../plan/inputs { Supply }
+import ../plan/writing { write_kitchen }
 import ../reading/dates { write_date }
 import ../reading/kitchen { Problem }
 import ../rules/wording { describe }
@@ -14,17 +15,9 @@ const hint =
   "Be as rough as you like:\nsome rice\nhalf a bag of spinach, by Tue\n\nFreezer\n1 lb ground beef"
 
 pub view KitchenPad() {
-  // A list that's begun afresh counts its days from today, and old answers don't apply to it.
   fn set_text(text: Text) {
     calendar = state.calendar_now()
-    state.write("kitchen", it => {
-      if it.kitchen.is_blank() {
-        it.calendar = calendar
-        it.answers.clear()
-      }
-
-      it.kitchen = copy text
-    })
+    state.write("kitchen", it => write_kitchen(edit it, text, calendar))
   }
 
   <section class="sheet kitchen" aria-label="The kitchen">
