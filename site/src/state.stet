@@ -14,6 +14,7 @@ import ./plan/questions
 import ./plan/swaps
 import ./plan/trades { best_trade }
 import ./plan/week { Week }
+import ./plan/writing { keep_keys }
 import ./reading/dates { Calendar }
 
 var first_week = example_week(calendar_now())
@@ -79,8 +80,12 @@ task catch_up_with_the_date {
 
 pub fn change(make_change: pure fn(edit Week)) {
   @typing_in = none
-  before = copy @week
-  @store.change(it => it.change(make_change))
+  (before, day) = (copy @week, @today.day_number())
+  @store.change(it => {
+    it.change(make_change)
+    keep_keys(edit it, day)
+  })
+
   if @week != before { @history.record(before) }
 }
 

@@ -19,6 +19,7 @@ import ./progress { Progress }
 import ./record { Bought, Helping }
 import ./reminders { Reminder }
 import ./sharing { fitted }
+import ./trails { with_lasting_keys }
 import ./week { Batch, Dinner, Night, Week, swap_key }
 
 // One ingredient of one dinner. It has no amount if it's only "to taste". If the amount is a count
@@ -210,7 +211,8 @@ pub fn read_week(week: Week, now: Day? = none) -> Inputs {
   claim every supply in result.supplies { supply.waits_until_bought(week.day_of(0)) }
 
   recipes = week.dinners.map(dinner => read_recipe(dinner.ingredients))
-  kitchen = without_unknown_ages(read_kitchen(week.kitchen, week.calendar, now: now), week)
+  keyed = with_lasting_keys(read_kitchen(week.kitchen, week.calendar, now: now), week)
+  kitchen = without_unknown_ages(keyed, week)
   mentions = recipes.flat_map(recipe => recipe.ingredients.map(it => it.mention))
     + kitchen.items.map(item => item.mention)
 

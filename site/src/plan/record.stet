@@ -38,7 +38,7 @@ pub data Thawing is Json {
 }
 
 // A row of "Will spoil unused" that went in the freezer on `day`. `other_lines` are the keys of
-// the food's other entries in the kitchen's list, which stayed where they were.
+// the food's other entries in the kitchen's list, as it is now.
 pub data Freezing is Json { id: Int, day: Day, from: Taking, other_lines: List<Text> }
 
 // What was frozen has its entry's key, and then this.
@@ -148,6 +148,9 @@ pub data Bought is Json {
 pub fn Bought.key(self) -> Text { "bought {@id}" }
 
 pub fn Taking.is_of_purchase(self) -> Bool { @entry.starts_with("bought ") }
+
+// What's been frozen or thawed has the key of the entry that it's part of, and then a comma.
+pub fn Taking.listed_entry(self) -> Str { @entry.cut_text(", ").0 }
 
 // How much was frozen for each line. The earlier dinners came first, if there was too little.
 pub fn Bought.frozen(self, measures: Measures) -> List<(Intent, Size)> {

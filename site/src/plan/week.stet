@@ -7,6 +7,7 @@ import ../rules/amounts { Amount, whole }
 import ../rules/ledger { Day }
 import ../rules/measures { Measures }
 import ./record { Mark, Record }
+import ./trails { Trail }
 
 pub const night_count = 7
 
@@ -35,6 +36,7 @@ pub data Answer { amount: Amount, is_exact: Bool }
 
 // `calendar` is fixed when the kitchen's list is begun, so that "by Tue" never slips a week.
 // `typed` has what was really got for a ticked row. There's no `record` until "Done shopping".
+// `trails` are kept under the keys that the answers and the record use.
 pub data Week {
   calendar: Calendar,
   shop_on: Date,
@@ -49,6 +51,7 @@ pub data Week {
   typed: Map<Text, Text> = Map(),
   record: Record? = none,
   is_example: Bool = false,
+  trails: Map<Text, Trail> = Map(),
 } where dinners.size == night_count
 
 pub Week is Json

@@ -1,5 +1,9 @@
-// Changes the kitchen's text.
+// Changes the kitchen's text, and keeps what's been answered or recorded with its own lines.
 import ../reading/dates { Calendar }
+import ../reading/kitchen { Kitchen, read_kitchen }
+import ../rules/ledger { Day }
+import ./record { Freezing, Taking }
+import ./trails { Edit, Piece, Trail, pieces_of, with_lasting_keys }
 import ./week { Week }
 
 // A list that's begun afresh counts its days from `today`, and old answers don't apply to it.
@@ -9,5 +13,83 @@ pub fn write_kitchen(edit week: Week, text: Str, today: Calendar) {
     week.answers.clear()
   }
 
+  keys = keys_in_use(week)
+  if keys.is_empty() {
+    week.kitchen = text
+    return week.trails.clear()
+  }
+
+  day = today.today.day_number()
+  before = pieces_in(kitchen_on(day, week), week)
+  begin_trails(edit week, keys, before)
   week.kitchen = text
+  listed = kitchen_on(day, week)
+  change = Edit.between(before, pieces_of(listed, week))
+  frozen = Set.of(freezings_in(week).map(it => it.from.entry))
+  for key, edit trail in week.trails { trail.follow(change, frozen.has(key)) }
+
+  note_other_lines(edit week, pieces_in(listed, week))
+}
+
+// So a freezing whose line has been reworded comes out of that line, and no other.
+fn note_other_lines(edit week: Week, pieces: [Piece]) {
+  edit record = week.record else return
+  for edit freezing in record.frozen {
+    trail = week.trails.get(freezing.from.entry) else continue
+    lines = pieces.filter(it => it.food == trail.food or it.food == freezing.from.food.id)
+    freezing.other_lines = lines.filter(it => not trail.own.has(it.label)).filter_map(it => it.key)
+  }
+}
+
+// Like entries are numbered by when they were bought, so their order can change with no edit, once
+// that's believed. So a key gets its trail as soon as it's used.
+pub fn keep_keys(edit week: Week, today: Day) {
+  keys = keys_in_use(week)
+  if keys.any(key => not week.trails.has(key)) {
+    begin_trails(edit week, keys, pieces_in(kitchen_on(today, week), week))
+  }
+}
+
+// The keys of the listed entries that were answered, or that food was cooked, frozen or thawed
+// from.
+fn keys_in_use(week: Week) -> Set<Text> {
+  var keys = Set.of(week.answers.keys())
+  record = week.record else return keys
+  cooked =
+    record.marks.values().flat_map(mark => if mark is :cooked(takings) { takings } else { [] })
+  for taking in cooked + record.frozen.map(it => it.from) + record.thawed.flat_map(it => it.from) {
+    if not taking.is_of_purchase() { keys.add(taking.listed_entry()) }
+  }
+
+  keys
+}
+
+fn freezings_in(week: Week) -> List<Freezing> { week.record?.frozen else [] }
+
+fn kitchen_on(today: Day, week: Week) -> Kitchen {
+  read_kitchen(week.kitchen, week.calendar, now: if week.record is none { none } else { today })
+}
+
+fn pieces_in(kitchen: Kitchen, week: Week) -> List<Piece> {
+  pieces_of(with_lasting_keys(kitchen, week), week)
+}
+
+// Afterwards there's a trail for each of the `keys`, and for no other.
+fn begin_trails(edit week: Week, keys: Set<Text>, pieces: [Piece]) {
+  week.trails.retain((key, _) => keys.has(key))
+  for key in keys {
+    food = pieces.first_where(it => it.key == key)?.food
+    if edit week.trails.get(key) is some(trail) {
+      // It may have been corrected to another food.
+      trail.food = food else trail.food
+    } else if food is none
+        and freezings_in(week).first_where(it => it.from.entry == key) is some(stray) {
+      // Its line was changed before there were trails.
+      week.trails[key] = Trail.begun(stray.from.food.id, pieces, piece => {
+        piece.food == stray.from.food.id and not stray.other_lines.any(other => other == piece.key)
+      })
+    } else {
+      week.trails[key] = Trail.begun(food else "", pieces, piece => piece.key == key)
+    }
+  }
 }

@@ -2,7 +2,7 @@
 import ../rules/amounts { Amount }
 import ./following { read_week_on }
 import ./freezing { freeze }
-import ./helpers { shopped, sunday, week_of }
+import ./helpers { cooked, shopped, sunday, takes_on, thawed, to_freeze_on, week_of }
 import ./inputs { Supply }
 import ./week { Answer }
 
@@ -131,4 +131,102 @@ test "a freezing or an answer stays with its own line, however the lines are edi
       expect pad.week.answers.get(supplies[0].item.key)?.amount == line.answers[line.name]
     }
   }
+}
+
+// The kitchen's text becomes each of these in turn.
+fn rewritten(take week: Week, texts: [Str]) -> Week {
+  for text in texts { write_kitchen(edit week, text, Calendar { today: sunday }) }
+
+  week
+}
+
+// "B" stands for a pound of ground beef.
+fn spelled_out(text: Str) -> Text { "1 bag rice\n{text.replace("B", "1 lb ground beef")}" }
+
+fn with_first_frozen(kitchen: Str) -> Week {
+  var week = shopped(week_of(spelled_out(kitchen), []), [])
+  freeze(edit week, to_freeze_on(week, 0)[0], week.day_of(0))
+  week
+}
+
+// Whether each entry of beef has had some frozen by "Freeze it".
+fn frozen_entries(week: Week) -> List<Bool> {
+  supplies = read_week_on(week, week.day_of(0)).supplies.filter(it => it.food.id == "ground beef")
+  supplies
+    .filter(it => it.is_listed())
+    .map(entry => supplies.any(it => it.split_from == entry.item.key))
+}
+
+// What will spoil first is frozen, and then the text goes through the edits after each ">".
+fn frozen_after(edits: Str) -> List<Bool> {
+  texts = edits.split('>').list().map(it => "{it.trim()}")
+  var week = with_first_frozen(texts[0])
+  for text in texts[1..] { week = rewritten(week, [spelled_out(text)]) }
+
+  frozen_entries(week)
+}
+
+test frozen_after {
+  // Two entries on one line, and two lines that only their headings tell apart.
+  "B bought Sat, B > B"                                     => [false]
+  "B bought Sat, B > B, B bought Sat"                       => [false, true]
+  "B bought Sat, B > B bought Sat, B by T > B bought Sat, B by Tue > B by Tue" => [false]
+  "bought Sat:\nB\n\nB > B"                                 => [false]
+
+  // A line that was added since, or changed since, was already there.
+  "B > B\nB, by Wed > B, by Wed"                            => [false]
+  "B, by Mon\nB > B > B, by Wed"                            => [false]
+  "B > B, by Wed > B, by Wed\nB"                            => [true, false]
+  "B > B, by Wed > B, by Wed\nB > B"                        => [false]
+  "B, by Mon\nB > > B, by Mon\nB\nB, by Wed > B\nB, by Wed" => [false, false]
+
+  // It follows its own line, even into two, and may be taken up by one that's added later.
+  "B, by Mon\nB > B, by Wed\nB"                             => [true, false]
+  "B, by Mon\nB > B, by Mon\nB\n6 eggs > Use by Monday:\nB, by Mon\nB" => [true, false]
+  "2 lb mince > B, by Mon\nB, by Tue > B, by Mon > B, by Mon\nB, by Tue" => [true, true]
+  "B, by Mon\nB > B > B\nB, by Thu"                         => [false, true]
+
+  // If both change at once, neither is taken for it.
+  "B, by Mon\nB > B, by Wed\nB, by Thu"                     => [false, false]
+}
+
+fn answered_first(kitchen: Str) -> Week {
+  var week = week_of(kitchen, [])
+  key = read_week_on(week, week.day_of(0)).supplies[0].item.key
+  week.answers[key] = Answer { amount: Amount.whole(8, :ounce), is_exact: true }
+  week
+}
+
+fn have_amounts(week: Week) -> List<Bool> {
+  read_week_on(week, week.day_of(0)).supplies.map(it => it.amount is not none)
+}
+
+test "an answer outlasts a change to another food on its line, and no later line takes it" {
+  week = rewritten(answered_first("some ham, some eggs"), ["some milk, some ham"])
+  expect have_amounts(week) == [false, true]
+  expect have_amounts(rewritten(week, ["some milk", "some milk\nsome ham, bought Sat"]))
+    == [false, false]
+}
+
+test "an answer stays put when its line's day of buying comes to be believed" {
+  var week = answered_first("some ham, bought Feb 28\nsome ham")
+  week.calendar.today = sunday.plus_days(-2) else panic("no such day")
+  keep_keys(edit week, week.day_of(0))
+  expect have_amounts(shopped(week, [])) == [true, false]
+}
+
+test "what was cooked or thawed stays with its own line too" {
+  (older, newer) = ("1 lb mince, bought Sat", "1 lb mince")
+  eaten = cooked(shopped(week_of("{older}\n{newer}", ["1 lb mince"]), []), 1, 1)
+  expect takes_on(rewritten(eaten, ["{newer}\n{older}"]), 1) == takes_on(eaten, 1)
+
+  week = thawed(shopped(week_of("Freezer\n{older}\n{newer}", ["", "1 lb mince"]), []), 1)
+  moved = read_week_on(rewritten(week, ["Freezer\n{newer}\n{older}"]), week.day_of(1))
+  expect moved.supplies.filter(it => it.is_thawed_part()).map(it => it.item.line) == [2]
+}
+
+test "a freezing whose line was changed in a week with no trails stays with that line" {
+  week = Week { ..with_first_frozen("B, by Mon\nB"), kitchen: spelled_out("B, by Wed\nB") }
+  expect frozen_entries(week) == [true, false]
+  expect frozen_entries(rewritten(week, [spelled_out("B\nB, by Thu")])) == [false, true]
 }

@@ -22,9 +22,10 @@ import ./times { after_time_words }
 import ./weighing { least_meant }
 import ./words { is_punctuation, split }
 
-// `amount` is none if the list doesn't say how much there is. `key` stays the same when other
-// lines are edited, so that an answer about this item can be kept under it. If it
-// `is_rest_of_more`, a weight after its count may be that of all that was bought. Unless it
+// `amount` is none if the list doesn't say how much there is. An answer about this item is kept
+// under its `key`. Like items have keys that differ only by a number, though they may differ in
+// their `wording`, which has the dates as they were written, or in a `heading` that dates them. If
+// it `is_rest_of_more`, a weight after its count may be that of all that was bought. Unless it
 // `has_own_date`, any use-by date came after an unknown word, and may be another food's. If it
 // `has_fraction`, it's like "half a can", whether or not that amount is sure. If it `is_leftover`,
 // it's called cooked or leftover, and has no use-by date to go by instead.
@@ -39,6 +40,8 @@ pub data Item {
   has_own_date: Bool,
   is_frozen: Bool,
   is_leftover: Bool,
+  wording: Text = "",
+  heading: Text = "",
 }
 
 pub type Problem = no_food | too_much | bad_date | all_gone
@@ -52,6 +55,7 @@ pub data Kitchen { items: List<Item> = [], left_out: List<(Size, Problem)> = [] 
 // it `is_lacking`, the list only names it to say that there's none. `is_cooked` is for one
 // that's called so by an aside or a heading.
 data Entry {
+  written: Text,
   words: List<Text>,
   dates: Dates,
   leads: List<Lead>,
@@ -79,10 +83,11 @@ pub fn read_kitchen(text: Str, calendar: Calendar, now: Day? = none) -> Kitchen 
 
       dates = dates_of_heading(heading, calendar)
         .with_earlier(dates_of_heading(label_of(words, calendar, now), calendar))
+      is_dated = dates != Dates {}
       are_cooked = says_cooked(heading) and dates.use_by is none
       for entry in entries(words, calendar, now) {
         (dated, is_cooked) = (entry.dates.with_earlier(dates), entry.is_cooked or are_cooked)
-        kitchen.add(Entry { ..entry, dates: dated, is_cooked }, line, heading)
+        kitchen.add(Entry { ..entry, dates: dated, is_cooked }, line, heading, is_dated)
         has_foods = true
       }
     }
@@ -165,6 +170,7 @@ fn entries(line: [Text], calendar: Calendar, now: Day?) -> List<Entry> {
     }
 
     Entry {
+      written: said_in(group),
       words,
       dates: Dates { ..dates, arrived }.handled_by(calendar.today.day_number(), words),
       leads: if dates.has_use_by() { leads_to_use_by(group, calendar, now) } else { [] },
@@ -259,7 +265,7 @@ fn foods_in(words: [Text], calendar: Calendar, now: Day?) -> List<Mention> {
   read_mentions(without_chatter(rest))
 }
 
-fn Kitchen.add(edit self, entry: Entry, line: Size, heading: [Text]) {
+fn Kitchen.add(edit self, entry: Entry, line: Size, heading: [Text], is_dated: Bool) {
   Entry { words, dates, is_doubted, .. } = entry
   var mentions = read_mentions(without_chatter(words))
   parts = own_parts(words, mentions)
@@ -284,7 +290,7 @@ fn Kitchen.add(edit self, entry: Entry, line: Size, heading: [Text]) {
     not (is_doubted or is_doubtful_heading(heading) or has_remark(uncounted else words, names))
   for at, mention in mentions {
     is_frozen = frozen.get(at) == true
-    said = words.filter(word => not is_punctuation(word)).join(" ")
+    said = said_in(words)
     key =
       "{mention.food.id}: {said} {earlier(dates.use_by, dates.weekdays.min()) else 0} {is_frozen}"
     amount = if is_sure and mention.quantity is some(given) {
@@ -308,9 +314,13 @@ fn Kitchen.add(edit self, entry: Entry, line: Size, heading: [Text]) {
       has_own_date: entry.has_date_for(mention, known),
       is_frozen,
       is_leftover,
+      wording: "{mention.food.id}: {entry.written}",
+      heading: if is_dated { said_in(heading) } else { "" },
     })
   }
 }
+
+fn said_in(words: [Text]) -> Text { words.filter(word => not is_punctuation(word)).join(" ") }
 
 // Whether its use-by date comes after the mention with nothing between but the `known` names. Where
 // there's a day of buying, a bare weekday isn't one to go by.
