@@ -205,3 +205,17 @@ test "a line stays frozen when a like one is deleted" {
     tab.reload()
   }
 }
+
+test "cutting the whole list and pasting it back doesn't revive what has spoiled" {
+  lines = "1 lb chicken thighs, use by Tue\n{beef}, by Tue"
+  tab = open_after(1, lines, on_friday("1 lb chicken thighs\n{beef}"))
+  press(tab, freeze_beef)
+  wait(48h)
+  go_to(tab, "Paste")
+  tab.type(pad, "")
+  tab.reload()
+  write(tab, lines)
+  expect tab.texts(css(".kitchen .tag")) == ["past Tuesday", "frozen"]
+  expect frozen_in(tab) == ["Ground beef: 1 lb, frozen Mon"]
+  expect rows_in(tab) == ["🍗 Chicken thighs 1 lb for Fri 1 package (1½ lb)"]
+}

@@ -48,7 +48,7 @@ test "before it, the list can still be counted from today" {
 
 test "a list that's begun in an empty kitchen counts from that day" {
   tab = open_after(3, "", [])
-  tab.type(pad, "1 lb ground beef")
+  tab.type(pad, each("1 lb ground beef", "1 lb chicken thighs"))
   expect tab.texts(css(".kitchen .tag")) == ["by about Fri"]
   expect tab.texts(css(".kitchen header small")) == ["Days count from Wed, Mar 3."]
 }
