@@ -72,6 +72,8 @@ pub fn Week.cleared(self, calendar: Calendar) -> Week {
   Week { ..Week.blank(calendar), pairings: @pairings, measures: @measures }
 }
 
+pub fn Week.has_list(self) -> Bool { not @kitchen.is_blank() }
+
 pub fn Week.day_of(self, night: Night) -> Day { @shop_on.day_number() + night }
 
 pub fn Week.last_day(self) -> Day { @day_of(night_count - 1) }
@@ -93,9 +95,9 @@ pub fn Week.edit_dinner(edit self, night: Night, change: fn(edit Dinner)) {
 
 // The page makes all its changes through this, so none of them can bring spoiled food back.
 pub fn Week.change(edit self, make_change: pure fn(edit Week)) {
-  // After "Done shopping", the day that the kitchen's list counts from stays put.
-  claim if old @record is not none and @record is not none and not old @kitchen.is_blank() {
-    @calendar == old @calendar
+  // After "Done shopping", a list that's been begun stays so, and the day it counts from stays put.
+  claim if old @record is not none and @record is not none and old @has_list() {
+    @has_list() and @calendar == old @calendar
   }
 
   make_change(edit self)

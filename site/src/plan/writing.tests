@@ -42,6 +42,15 @@ fn Line.text(self) -> Text { "{names[@name]}{endings[@ending]}" }
 
 data Pad { week: Week, lines: List<Line>, next_ending: Int, has_lost_freezing: Bool = false }
 
+// There are three like lines, and the first is frozen or answered.
+fn Pad.begun(first: Row) -> Pad {
+  lines = List.filled_by(3, at => Line { name: 0, ending: (at + first) % 3 })
+  var pad = Pad { week: shopped(week_of("1 bag rice", []), []), lines, next_ending: 2 }
+  pad.show(pad.texts())
+  pad.take_step(if first % 2 == 0 { :freeze(0) } else { :answer(0) }, false)
+  pad
+}
+
 // The first line is rice, so the kitchen is never empty.
 fn Pad.show(edit self, lines: [Text]) {
   write_kitchen(edit @week, "1 bag rice\n{lines.join("\n")}", Calendar { today: sunday })
@@ -116,12 +125,7 @@ test "a freezing or an answer stays with its own line, however the lines are edi
   first: Row,
   steps: Steps,
 ) {
-  lines = List.filled_by(3, at => Line { name: 0, ending: (at + first) % 3 })
-  week = shopped(week_of("1 bag rice", []), [])
-  var pad = Pad { week, lines, next_ending: 3 }
-  pad.show(pad.texts())
-  pad.take_step(if first % 2 == 0 { :freeze(0) } else { :answer(0) }, false)
-  pad.next_ending = 3
+  var pad = Pad.begun(first)
   for (step, is_typed) in steps {
     pad.take_step(step, is_typed)
     for row, line in pad.lines {
@@ -130,6 +134,37 @@ test "a freezing or an answer stays with its own line, however the lines are edi
       expect supplies.any(it => it.item.is_frozen) == line.is_frozen
       expect pad.week.answers.get(supplies[0].item.key)?.amount == line.answers[line.name]
     }
+  }
+}
+
+// The text from `from` to `to` is taken out, and put back. Each is done at once, or else a few
+// letters at a time. With none, that's the text's start or end.
+data Cut { from: u8?, to: u8?, is_backspaced: Bool, is_retyped: Bool }
+
+type Cuts = List<Cut> where it.size <= 3
+
+test "after the shopping, taking text out and putting it back leaves the plan as it was" (
+  first: Row,
+  steps: Steps,
+  cuts: Cuts,
+) {
+  var pad = Pad.begun(first)
+  for (step, is_typed) in steps { pad.take_step(step, is_typed) }
+
+  (text, day) = (copy pad.week.kitchen, pad.week.day_of(3))
+  wednesday = Calendar { today: sunday.plus_days(3) else panic("no such day") }
+  before = read_week_on(pad.week, day)
+  for cut in cuts {
+    from = Int(cut.from else 0) % (text.size + 1)
+    to = max(from, text.size - Int(cut.to else 0) % (text.size + 1))
+    ends = stops(from, text.first_bytes(to))
+    out = if cut.is_backspaced { ends.reversed() } else { [] }
+    back = if cut.is_retyped { ends } else { [] }
+    for end in out + [from] + back + [to] {
+      write_kitchen(edit pad.week, "{text.first_bytes(end)}{text[to..]}", wednesday)
+    }
+
+    expect read_week_on(pad.week, day) == before
   }
 }
 
