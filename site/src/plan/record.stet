@@ -10,13 +10,15 @@ import ../rules/ledger { Day, Portion }
 import ../rules/measures { Measured, Measures, Package }
 
 // An id is never used twice, so nothing is taken for a purchase that has been removed.
-// `marks` are kept under the dinners' ids.
+// `marks` are kept under the dinners' ids. It `had_list` if the kitchen had text that's since been
+// edited, and perhaps taken out.
 pub data Record is Json {
   bought: List<Bought> = [],
   marks: Map<Int, Mark> = Map(),
   thawed: List<Thawing> = [],
   frozen: List<Freezing> = [],
   next_id: Int = 0,
+  had_list: Bool = false,
 }
 
 pub type Mark = cooked(List<Taking>) | skipped

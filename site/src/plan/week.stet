@@ -72,7 +72,8 @@ pub fn Week.cleared(self, calendar: Calendar) -> Week {
   Week { ..Week.blank(calendar), pairings: @pairings, measures: @measures }
 }
 
-pub fn Week.has_list(self) -> Bool { not @kitchen.is_blank() }
+// After "Done shopping", a list that's been emptied is still the same list.
+pub fn Week.has_list(self) -> Bool { not @kitchen.is_blank() or @record?.had_list == true }
 
 pub fn Week.day_of(self, night: Night) -> Day { @shop_on.day_number() + night }
 

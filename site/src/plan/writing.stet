@@ -8,9 +8,11 @@ import ./week { Week }
 
 // A list that's begun afresh counts its days from `today`, and old answers don't apply to it.
 pub fn write_kitchen(edit week: Week, text: Str, today: Calendar) {
-  if week.kitchen.is_blank() {
+  if not week.has_list() {
     week.calendar = today
     week.answers.clear()
+  } else if edit week.record is some(record) {
+    record.had_list = true
   }
 
   keys = keys_in_use(week)

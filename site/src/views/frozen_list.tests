@@ -214,6 +214,7 @@ test "cutting the whole list and pasting it back doesn't revive what has spoiled
   go_to(tab, "Paste")
   tab.type(pad, "")
   tab.reload()
+  expect tab.has_text(css(".kitchen header small"), "Days count from Sun, Feb 28.")
   write(tab, lines)
   expect tab.texts(css(".kitchen .tag")) == ["past Tuesday", "frozen"]
   expect frozen_in(tab) == ["Ground beef: 1 lb, frozen Mon"]

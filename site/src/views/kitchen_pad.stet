@@ -26,7 +26,7 @@ pub view KitchenPad() {
         <p class="eyebrow">"Cupboards, fridge and freezer"</p>
         <h2>"What's in the kitchen"</h2>
       </div>
-      if not state.week.kitchen.is_blank() { <ListDate/> }
+      if state.week.has_list() { <ListDate/> }
     </header>
     <Notepad
       label="What's in the kitchen"
