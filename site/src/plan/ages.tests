@@ -128,18 +128,20 @@ fn counted(kitchen: Str) -> Text {
 }
 
 test counted {
-  "1 lb mystery, bought last weekend"                  => ""
-  "1 lb ham and 1 bag rice, bought in January"         => "rice"
-  "1 lb ham, 6 eggs, bought in January"                => "ham"
-  "Bought last weekend:\n1 lb ham\n1 bag rice\n\nmilk" => "rice, milk"
-  "Bought last weekend: 1 lb ham, 1 bag rice, 6 eggs"  => "rice"
-  "Use by Friday:\n1 lb ham, bought in January"        => ""
-  "1 lb ham, Perdue, by Friday, bought in January"     => "perdue"
-  "1 bottle soy sauce, opened in January"              => "soy sauce"
-  "half a jar of salsa, bought in January"             => ""
-  "chili, made last weekend"                           => ""
-  "leftover chili from last weekend"                   => ""
-  "1 lb ham, frozen in January, thawed yesterday"      => "ham"
+  "1 lb ham, bought at Costco in January, frozen"        => "ham"
+  "1 lb ham, bought at Costco, last weekend, use by Thu" => "ham"
+  "1 lb mystery, bought last weekend"                    => ""
+  "1 lb ham and 1 bag rice, bought in January"           => "rice"
+  "1 lb ham, 6 eggs, bought in January"                  => "ham"
+  "Bought last weekend:\n1 lb ham\n1 bag rice\n\nmilk"   => "rice, milk"
+  "Bought last weekend: 1 lb ham, 1 bag rice, 6 eggs"    => "rice"
+  "Use by Friday:\n1 lb ham, bought in January"          => ""
+  "1 lb ham, Perdue, by Friday, bought in January"       => "perdue"
+  "1 bottle soy sauce, opened in January"                => "soy sauce"
+  "half a jar of salsa, bought in January"               => ""
+  "chili, made last weekend"                             => ""
+  "leftover chili from last weekend"                     => ""
+  "1 lb ham, frozen in January, thawed yesterday"        => "ham"
 }
 
 test keeping {

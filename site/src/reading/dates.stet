@@ -5,6 +5,7 @@ import ../rules/amounts { whole }
 import ../rules/ledger { Day }
 import ./handling { says_opened, says_thawed }
 import ./numbers { fraction, read_number }
+import ./places { is_place }
 import ./remarks { is_no_name }
 import ./times { after_time_words, skip_time_words }
 import ./words { Cursor, is_punctuation, split }
@@ -125,15 +126,22 @@ pub fn take_dates(words: [Text], calendar: Calendar, now: Day? = none) -> (Dates
       cursor.at += 1
     } else if changes.has(word) {
       rest.push(word)
-    } else if dating == :past
-        and not arrivals.has(word)
-        and rest.find_last_where(it => purchases.has(it)) is some(at) {
-      // The "bought" of "bought on sale yesterday" is no more a food than its day is.
-      rest.remove(at)
+    } else if dating == :past and not arrivals.has(word) {
+      drop_purchase(edit rest)
     }
   }
 
   (dates, rest)
+}
+
+// The start of "bought at Costco in January" is no more a food than its end is.
+fn drop_purchase(edit words: List<Text>) {
+  at = words.find_last_where(word => purchases.has(word)) else return
+  shop = words[at + 1..].filter(word => word != ",")
+  is_shop = shop.first() is some("at" | "from")
+    and shop.size <= 4
+    and not shop.any(word => is_punctuation(word) or is_place(word) or word[0].is_digit())
+  words.remove_range(at, if is_shop { words.size } else { at + 1 })
 }
 
 // The dates that a heading gives to all that's under it. A bare one may be the list's own.

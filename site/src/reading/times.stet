@@ -12,9 +12,9 @@ const sure_words = Set.of(split("""
 
 // These may begin a name, as in "spring onions", so they only count at the end of a clause.
 const unsure_words = Set.of(split("""
-  day time morning afternoon evening night while awhile ages mon tue tues wed weds thu thur thurs fri sat
-  sun jan feb mar apr may jun jul aug sep sept oct nov dec spring summer fall autumn winter christmas
-  xmas thanksgiving easter halloween holiday holidays
+  day time morning afternoon evening night while awhile ages mon tue tues wed weds thu thur thurs
+  fri sat sun jan feb mar apr may jun jul aug sep sept oct nov dec spring summer fall autumn winter
+  christmas xmas thanksgiving easter halloween holiday holidays
   """))
 
 // These go with the others, but say nothing of time by themselves.
