@@ -81,10 +81,10 @@ task catch_up_with_the_date {
 pub fn change(make_change: pure fn(edit Week)) {
   @typing_in = none
   (before, day) = (copy @week, @today.day_number())
-  @store.change(it => {
-    it.change(make_change)
-    keep_keys(edit it, day)
-  })
+  @store.change(it => it.change(changed => {
+    make_change(edit changed)
+    keep_keys(edit changed, day)
+  }))
 
   if @week != before { @history.record(before) }
 }

@@ -210,6 +210,9 @@ pub fn read_week(week: Week, now: Day? = none) -> Inputs {
   claim every i, item in result.kitchen.items { is_supplied_as(item, result.supplies[i], week) }
   claim every supply in result.supplies { supply.waits_until_bought(week.day_of(0)) }
 
+  // Fresh food of unknown age is never taken for new.
+  claim every item in result.kitchen.items { is_fit_to_count(item, week) }
+
   recipes = week.dinners.map(dinner => read_recipe(dinner.ingredients))
   keyed = with_lasting_keys(read_kitchen(week.kitchen, week.calendar, now: now), week)
   kitchen = without_unknown_ages(keyed, week)
@@ -255,6 +258,11 @@ fn without_unknown_ages(take kitchen: Kitchen, week: Week) -> Kitchen {
   }
 
   Kitchen { ..kitchen, items }
+}
+
+spec fn is_fit_to_count(item: Item, week: Week) -> Bool {
+  is_perishable = meant_by(item.mention, week).keeps is some(days) and days < 365
+  not (item.dates.has_unread_day and is_perishable) or item.is_frozen or item.has_own_date
 }
 
 // Whether it would be given a date, even if it had been bought today.

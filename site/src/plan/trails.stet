@@ -103,7 +103,7 @@ pub fn Trail.follow(edit self, change: Edit, takes_new_lines: Bool) {
     @now.extend(come.map(it => it.label).filter(label => not @others.has(label)))
   }
 
-  // A line that's being typed in may read like the entry for a moment, but isn't it put back.
+  // A line that's being typed in may read like the entry for a moment, without being put back.
   if gone.is_empty() or come.any(it => it.line != come[0].line) {
     @now.extend(come.map(it => it.label).filter(label => @own.has(label)))
   }
