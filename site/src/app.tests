@@ -2,7 +2,7 @@ import test_tabs { BrowserTab, css, open_tab }
 import time { Date }
 import ./plan/example { example_week }
 import ./reading/dates { Calendar }
-import ./views/browsing { go_to, open_with, shop_for }
+import ./views/browsing { go_to, kitchen_field, open_with, shop_for }
 
 with test_tabs
 
@@ -82,7 +82,7 @@ test "a week that was saved before there was a record still opens" {
     `{"calendar":{"today":"2027-02-28"},"shop_on":"2027-02-28","dinners":[{"id":0},{"id":1,"ingredients":"1 onion"},{"id":2},{"id":3},{"id":4},{"id":5},{"id":6}],"kitchen":"6 eggs","ticked":["onions 20877 1 2400 piece"]}`,
   )
   tab.reload()
-  expect tab.value("What's in the kitchen") == "6 eggs" and not tab.is_disabled("Shopping day")
+  expect tab.value(kitchen_field) == "6 eggs" and not tab.is_disabled("Shopping day")
   go_to(tab, "Shop")
   expect tab.is_checked("Onions: 1")
 }

@@ -24,6 +24,11 @@ pub fn week_of(kitchen: Str, dinners: [Str]) -> Week {
   week
 }
 
+// A ticket's cases have a bag of rice before the lines that they give.
+pub fn week_with_rice(lines: Str, dinners: [Str]) -> Week {
+  week_of("1 bag rice\n{lines}", dinners)
+}
+
 pub fn accounts_of(week: Week) -> List<Account> {
   inputs = read_week(week)
   settle(inputs.wants, inputs.supplies, inputs.progress)

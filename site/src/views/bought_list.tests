@@ -1,6 +1,8 @@
 import test_tabs { BrowserTab, css, role, wait }
 import ../plan/helpers { week_of }
-import ./browsing { go_to, open_on_sunday, reminders_in, shop_for, shopping_rows, spoiling_in }
+import ./browsing {
+  go_to, kitchen_field, open_on_sunday, reminders_in, shop_for, shopping_rows, spoiling_in,
+}
 
 with test_tabs
 
@@ -18,7 +20,7 @@ test "what's ticked is shown with the kitchen, and the rest stays on the list" {
   tab.reload()
   expect tab.texts(css(".bought li div"))
     == ["Ground beef: 1 package (1 lb) bought Sun by about Tue"]
-  expect tab.value("What's in the kitchen") == "" and tab.count(css(".kitchen .note")) == 0
+  expect tab.value(kitchen_field) == "" and tab.count(css(".kitchen .note")) == 0
 
   wait(24h)
   go_to(tab, "Shop")
@@ -134,7 +136,7 @@ test "a weight of onions is as many whole ones as it holds" {
   wait(7 * 24h)
   tab.click("Start the next week")
   tab.click("Carry over")
-  expect tab.value("What's in the kitchen").lines()[1] == "3 onions, bought Feb 28"
+  expect tab.value(kitchen_field).lines()[1] == "3 onions, bought Feb 28"
 }
 
 test "too few onions leave a whole one to buy" {

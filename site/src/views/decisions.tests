@@ -1,6 +1,6 @@
 import test_tabs { css, role }
 import ../plan/helpers { week_of }
-import ./browsing { go_to, open_on_sunday, open_with, shopping_rows }
+import ./browsing { go_to, kitchen_field, open_on_sunday, open_with, shopping_rows }
 
 with test_tabs
 
@@ -116,8 +116,8 @@ test "an answer isn't carried over to a kitchen list that's begun afresh" {
   tab.click("At least 2 cups of rice")
   go_to(tab, "Paste")
   expect tab.texts(css(".recipe .tag")) == ["have"]
-  tab.type("What's in the kitchen", "")
-  tab.type("What's in the kitchen", "some rice")
+  tab.type(kitchen_field, "")
+  tab.type(kitchen_field, "some rice")
   expect tab.texts(css(".recipe .tag")) == ["check"]
 }
 
@@ -135,7 +135,7 @@ test "an answer doesn't pass to a like line when its own is deleted" {
   go_to(tab, "Paste")
   expect tab.texts(css(".kitchen .note"))[1..]
     == ["🍖 ham 8 oz+ by about Tue", "🍖 ham by about Fri"]
-  tab.type("What's in the kitchen", "1 bag rice\nsome ham")
+  tab.type(kitchen_field, "1 bag rice\nsome ham")
   expect tab.texts(css(".kitchen .note"))[1..] == ["🍖 ham by about Fri"]
   go_to(tab, "Shop")
   expect tab.is_visible("At least 8 oz of ham")

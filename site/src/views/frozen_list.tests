@@ -1,31 +1,18 @@
 import test_tabs { BrowserTab, css, wait }
-import ../plan/helpers { on_friday, week_of }
+import ../plan/helpers { on_friday, week_of, week_with_rice }
 import ./browsing {
-  go_to, move_dinner, open_on_sunday, reminders_in, shop_for, shopping_rows, spoiling_in,
+  go_to, kitchen_field, move_dinner, open_after, open_on_sunday, reminders_in, rows_in, shop_for,
+  spoiling_in,
 }
 
 with test_tabs
 
-const pad = "What's in the kitchen"
 const freeze_beef = "Freeze it: ground beef, 1 lb"
 const beef_to_buy = "🥩 Ground beef 1 lb for Thu 1 package (1 lb)"
-
-// These rows are ticked for "Done shopping" on Sunday, and then so many days go by.
-fn open_after(days: Int, lines: Str, dinners: [Str], ticked: [Str] = []) -> BrowserTab {
-  tab = open_on_sunday(week_of("1 bag rice\n{lines}", dinners))
-  shop_for(tab, ticked)
-  wait(days * 24h)
-  tab
-}
 
 fn press(tab: BrowserTab, button: Str) {
   go_to(tab, "Cook")
   tab.click(button)
-}
-
-fn rows_in(tab: BrowserTab) -> List<Text> {
-  go_to(tab, "Shop")
-  shopping_rows(tab)
 }
 
 fn frozen_in(tab: BrowserTab) -> List<Text> {
@@ -38,12 +25,14 @@ fn carried_after(days: Int, tab: BrowserTab) -> Text {
   wait(days * 24h)
   tab.click("Start the next week")
   tab.click("Carry over")
-  tab.value(pad)
+  tab.value(kitchen_field)
 }
 
 // The beef is bought for Monday, when its dinner is put off until Thursday.
 fn open_with_beef_frozen() -> BrowserTab {
-  tab = open_after(1, "", ["1 lb ground beef"], ticked: ["Ground beef: 1 package (1 lb)"])
+  tab = open_after(1, week_with_rice("", ["1 lb ground beef"]), ticked: [
+    "Ground beef: 1 package (1 lb)",
+  ])
   move_dinner(tab, "Untitled dinner", 3)
   expect rows_in(tab) == [beef_to_buy] and spoiling_in(tab) == ["Tue: Ground beef: 1 lb"]
   expect tab.count(css(".level .spoiled")) == 4
@@ -58,7 +47,8 @@ test "the beef of a dinner that's put off is frozen, and thawed for it" {
     expect reminders_in(tab) == ["Wed: Move 1 lb of ground beef from the freezer to the fridge"]
     expect tab.texts(css(".lot")) == ["🥩 Ground beef 1 lb, in the freezer"]
     expect tab.count(css(".level .spoiled")) == 0
-    expect frozen_in(tab) == ["Ground beef: 1 lb, frozen Mon"] and tab.value(pad) == "1 bag rice\n"
+    expect frozen_in(tab) == ["Ground beef: 1 lb, frozen Mon"]
+      and tab.value(kitchen_field) == "1 bag rice\n"
     wait(24h)
     tab.reload()
   }
@@ -87,7 +77,7 @@ test "once it's thawed and its dinner is skipped, it spoils" {
 
 test "part of a line is frozen, part of that is thawed, and the rest is carried over" {
   dinners: List<Str> = ["1 lb chicken thighs", "", "", "", "8 oz chicken thighs"]
-  tab = open_after(1, "2 lb chicken thighs, by Tue", dinners)
+  tab = open_after(1, week_with_rice("2 lb chicken thighs, by Tue", dinners))
   expect spoiling_in(tab) == ["Tue: Chicken thighs: 1 lb", "Wed: Chicken thighs: 1 lb"]
 
   // The second is what would be spare of the package on the list.
@@ -104,7 +94,9 @@ test "part of a line is frozen, part of that is thawed, and the rest is carried 
 
 test "what a cooked dinner left of a purchase is only carried over if it's frozen" {
   is_frozen = each(true, false)
-  tab = open_after(1, "", ["1 lb chicken thighs"], ticked: ["Chicken thighs: 1 package (1½ lb)"])
+  tab = open_after(1, week_with_rice("", ["1 lb chicken thighs"]), ticked: [
+    "Chicken thighs: 1 package (1½ lb)",
+  ])
   go_to(tab, "Paste")
   tab.click("Cooked")
   if is_frozen { press(tab, "Freeze it: chicken thighs, 8 oz") }
@@ -115,7 +107,7 @@ test "what a cooked dinner left of a purchase is only carried over if it's froze
 }
 
 test "what's frozen on its last day, for the next, is thawed in cold water" {
-  tab = open_after(2, "1 lb ground beef, by Tue", ["", "", "1 lb ground beef"])
+  tab = open_after(2, week_with_rice("1 lb ground beef, by Tue", ["", "", "1 lb ground beef"]))
   press(tab, freeze_beef)
   expect rows_in(tab).is_empty()
   expect reminders_in(tab) == ["Wed: Thaw 1 lb of ground beef in cold water"]
@@ -138,7 +130,7 @@ test "only a known amount of meat, fish or bread has the button, after the shopp
 }
 
 test "a second press doesn't freeze the next row" {
-  tab = open_after(1, "1 lb ground beef\n1 lb cod", [])
+  tab = open_after(1, week_with_rice("1 lb ground beef\n1 lb cod", []))
   go_to(tab, "Cook")
   if each(true, false) {
     tab.double_click(freeze_beef)
@@ -151,7 +143,7 @@ test "a second press doesn't freeze the next row" {
 }
 
 test "on a phone, the button is easy to hit" {
-  tab = open_after(1, "1 lb ground beef", [])
+  tab = open_after(1, week_with_rice("1 lb ground beef", []))
   tab.resize(360, 740)
   go_to(tab, "Cook")
   box = tab.bounding_box(freeze_beef)
@@ -164,12 +156,12 @@ const beef = "1 lb ground beef"
 
 fn write(tab: BrowserTab, lines: Str) {
   go_to(tab, "Paste")
-  tab.type(pad, "1 bag rice\n{lines}")
+  tab.type(kitchen_field, "1 bag rice\n{lines}")
 }
 
 // Of two pounds, only the first is frozen on Monday.
 fn open_with_one_of_two_frozen() -> BrowserTab {
-  tab = open_after(1, "{beef}, bought Sat\n{beef}", on_friday("2 lb ground beef"))
+  tab = open_after(1, week_with_rice("{beef}, bought Sat\n{beef}", on_friday("2 lb ground beef")))
   go_to(tab, "Cook")
   tab.click(css(".spoiling li:first-child button"))
   expect spoiling_in(tab) == ["Tue: Ground beef: 1 lb"]
@@ -193,7 +185,7 @@ test "nor does one that's removed" {
 }
 
 test "a line stays frozen when a like one is deleted" {
-  tab = open_after(1, beef, [beef, "", "", "", "", beef])
+  tab = open_after(1, week_with_rice(beef, [beef, "", "", "", "", beef]))
   go_to(tab, "Paste")
   tab.click("Cooked")
   wait(48h)
@@ -208,11 +200,11 @@ test "a line stays frozen when a like one is deleted" {
 
 test "cutting the whole list and pasting it back doesn't revive what has spoiled" {
   lines = "1 lb chicken thighs, use by Tue\n{beef}, by Tue"
-  tab = open_after(1, lines, on_friday("1 lb chicken thighs\n{beef}"))
+  tab = open_after(1, week_with_rice(lines, on_friday("1 lb chicken thighs\n{beef}")))
   press(tab, freeze_beef)
   wait(48h)
   go_to(tab, "Paste")
-  tab.type(pad, "")
+  tab.type(kitchen_field, "")
   tab.reload()
   expect tab.has_text(css(".kitchen header small"), "Days count from Sun, Feb 28.")
   write(tab, lines)

@@ -1,35 +1,23 @@
 import test_tabs { BrowserTab, css, wait }
-import ../plan/helpers { on_friday, week_of }
-import ./browsing { go_to, move_dinner, open_on_sunday, shop_for, shopping_rows, spoiling_in }
+import ../plan/helpers { on_friday, week_of, week_with_rice }
+import ./browsing {
+  go_to, kitchen_field, move_dinner, open_after, open_on_sunday, rows_in, shopping_rows,
+  spoiling_in,
+}
 
 with test_tabs
 
-const pad = "What's in the kitchen"
 const beef_on_thursday: List<Str> = ["", "", "", "1 lb ground beef"]
 const chicken = "1 bag rice\n1 lb chicken thighs, use by Tue"
 
-// "Done shopping" is pressed on Sunday with nothing ticked, and then so many days go by.
-fn open_after(days: Int, kitchen: Str, dinners: [Str]) -> BrowserTab {
-  tab = open_on_sunday(week_of(kitchen, dinners))
-  shop_for(tab, [])
-  wait(days * 24h)
-  go_to(tab, "Paste")
-  tab
-}
-
 fn add_line_after(days: Int, line: Str, dinners: [Str]) -> BrowserTab {
-  tab = open_after(days, "1 bag rice", dinners)
-  tab.type(pad, "1 bag rice\n{line}")
+  tab = open_after(days, week_of("1 bag rice", dinners))
+  tab.type(kitchen_field, "1 bag rice\n{line}")
   tab
-}
-
-fn rows_in(tab: BrowserTab) -> List<Text> {
-  go_to(tab, "Shop")
-  shopping_rows(tab)
 }
 
 test "after the shopping, spoiled chicken can't be counted from today" {
-  tab = open_after(3, chicken, ["1 lb chicken thighs"])
+  tab = open_after(3, week_of(chicken, ["1 lb chicken thighs"]))
   tab.click("Skipped on Monday")
   move_dinner(tab, "Untitled dinner", 4)
   expect not tab.is_visible("Count from today")
@@ -47,8 +35,8 @@ test "before it, the list can still be counted from today" {
 }
 
 test "a list that's begun in an empty kitchen counts from that day" {
-  tab = open_after(3, "", [])
-  tab.type(pad, each("1 lb ground beef", "1 lb chicken thighs"))
+  tab = open_after(3, week_of("", []))
+  tab.type(kitchen_field, each("1 lb ground beef", "1 lb chicken thighs"))
   expect tab.texts(css(".kitchen .tag")) == ["by about Fri"]
   expect tab.texts(css(".kitchen header small")) == ["Days count from Wed, Mar 3."]
 }
@@ -95,11 +83,11 @@ test "eggs that were bought on Wednesday aren't given to Monday's dinner" {
   expect rows_in(tab).is_empty()
 
   go_to(tab, "Paste")
-  tab.type(pad, "1 bag rice\n4 eggs")
+  tab.type(kitchen_field, "1 bag rice\n4 eggs")
   expect rows_in(tab) == ["🥚 Eggs 2 for Thu 1 carton of 12"]
 
   go_to(tab, "Paste")
-  tab.type(pad, "1 bag rice\nsome eggs, bought Mar 3")
+  tab.type(kitchen_field, "1 bag rice\nsome eggs, bought Mar 3")
   go_to(tab, "Shop")
   expect tab.is_visible("Thursday could use it.")
   tab.click("At least 4 of eggs")
@@ -112,38 +100,36 @@ test "spinach that was bought on Friday is carried into the next week" {
   wait(48h)
   tab.click("Start the next week")
   tab.click("Carry over")
-  expect tab.value(pad) == "Fridge\n1 bag spinach, bought Mar 5\n\nCupboard\n1 bag rice"
+  expect tab.value(kitchen_field) == "Fridge\n1 bag spinach, bought Mar 5\n\nCupboard\n1 bag rice"
   expect tab.texts(css(".kitchen .tag")) == ["by about Wed"]
 }
 
 const beef = "1 lb ground beef"
 const beef_on_saturday: List<Str> = ["", "", "", "", "", beef]
 
-fn open_with_rice(lines: Str, dinners: [Str]) -> BrowserTab {
-  open_on_sunday(week_of("1 bag rice\n{lines}", dinners))
-}
-
 test "beef that's from the freezer, or in a freezer bag, is where its heading says" {
   line = each("{beef}, from the freezer", "{beef} in a freezer bag")
-  tab = open_with_rice("Fridge\n{line}", beef_on_saturday)
+  tab = open_on_sunday(week_with_rice("Fridge\n{line}", beef_on_saturday))
   expect tab.texts(css(".kitchen .tag")) == ["by about Tue"]
   expect rows_in(tab) == ["🥩 Ground beef 1 lb for Sat 1 package (1 lb)"]
   expect spoiling_in(tab) == ["Tue: Ground beef: 1 lb"]
 
   go_to(tab, "Paste")
-  tab.type(pad, "1 bag rice\nFreezer\n{line}")
+  tab.type(kitchen_field, "1 bag rice\nFreezer\n{line}")
   expect tab.texts(css(".kitchen .tag")) == ["frozen"] and rows_in(tab).is_empty()
 }
 
 test "beef that's said to be in the freezer is frozen, even under the fridge" {
-  tab = open_with_rice("Fridge\n{beef}{each(", in the freezer", " (freezer)")}", beef_on_saturday)
+  tab = open_on_sunday(
+    week_with_rice("Fridge\n{beef}{each(", in the freezer", " (freezer)")}", beef_on_saturday)
+  )
   expect tab.texts(css(".kitchen .tag")) == ["frozen"] and rows_in(tab).is_empty()
 }
 
 const beef_for_tuesday = "🥩 Ground beef 1 lb for Tue 1 package (1 lb)"
 
 fn expect_left_out(line: Str, dinners: [Str], row: Str) {
-  tab = open_with_rice(line, dinners)
+  tab = open_on_sunday(week_with_rice(line, dinners))
   expect tab.texts(css(".kitchen .note"))
     == ["🍚 rice 1 bag", "Can't read the date, so it's left out"]
   expect rows_in(tab) == [row] and tab.is_visible("There's nothing to ask. The list is ready.")
@@ -170,25 +156,28 @@ test "food isn't left out if that day makes no difference, or if the words aren'
     "{beef}, use by Tue, bought last weekend",
     "Freezer\n{beef}, bought in January",
   )
-  tab = open_with_rice("2 lb flour, bought in January\n{lines}", ["", "{beef}\n1 lb flour"])
+  tab = open_on_sunday(week_with_rice("2 lb flour, bought in January\n{lines}", [
+    "",
+    "{beef}\n1 lb flour",
+  ]))
   expect rows_in(tab).is_empty()
 }
 
 test "the weekday of its day of buying doesn't make spoiled beef good" {
-  tab = open_with_rice("{beef}, bought Feb 20 (Saturday)", beef_on_saturday)
+  tab = open_on_sunday(week_with_rice("{beef}, bought Feb 20 (Saturday)", beef_on_saturday))
   expect tab.texts(css(".kitchen .tag")) == ["past Feb 22"]
   expect rows_in(tab) == ["🥩 Ground beef 1 lb for Sat 1 package (1 lb)"]
 }
 
 test "nor does any other weekday, though a use-by date still counts" {
-  tab = open_with_rice("", [])
+  tab = open_on_sunday(week_with_rice("", []))
   for (said, tag) in [
     ("bought yesterday (Saturday)", "by about Mon"),
     ("bought today (Sunday)", "by about Tue"),
     ("bought last week on Thursday", "past Feb 23"),
     ("bought Feb 27, use by Thu", "by Thu"),
   ] {
-    tab.type(pad, "1 bag rice\n{beef}, {said}")
+    tab.type(kitchen_field, "1 bag rice\n{beef}, {said}")
     expect tab.texts(css(".kitchen .tag")) == [tag]
   }
 }

@@ -1,6 +1,6 @@
 import test_tabs { css, open_tab }
 import ../plan/helpers { week_of }
-import ./browsing { open_with }
+import ./browsing { kitchen_field, open_with }
 
 with test_tabs
 
@@ -94,12 +94,12 @@ test "moving a dinner past a use-by date means buying for it" {
 test "the example can be cleared, and Undo takes back a run of typing at a time" {
   tab = open_tab("/")
   tab.click("Start my own week")
-  expect tab.value("What's in the kitchen") == "" and not tab.is_visible("Start my own week")
+  expect tab.value(kitchen_field) == "" and not tab.is_visible("Start my own week")
   tab.type("Ingredients", "1")
   tab.type("Ingredients", "1 egg")
-  tab.type("What's in the kitchen", "rice")
+  tab.type(kitchen_field, "rice")
   tab.click("Undo")
-  expect tab.value("What's in the kitchen") == "" and tab.value("Ingredients") == "1 egg"
+  expect tab.value(kitchen_field) == "" and tab.value("Ingredients") == "1 egg"
   tab.click("Undo")
   expect tab.value("Ingredients") == ""
   tab.click("Undo")
@@ -112,8 +112,8 @@ test "Undo doesn't erase what another tab wrote" {
   first = open_with(week_of("", []))
   second = open_tab("/")
   first.type("Ingredients", "1 egg")
-  second.type("What's in the kitchen", "rice")
-  expect first.value("What's in the kitchen") == "rice" and second.value("Ingredients") == "1 egg"
+  second.type(kitchen_field, "rice")
+  expect first.value(kitchen_field) == "rice" and second.value("Ingredients") == "1 egg"
   expect first.is_disabled("Undo")
 }
 

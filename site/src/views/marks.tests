@@ -1,12 +1,11 @@
 import test_tabs { css, open_blank_tab, wait }
 import ../plan/helpers { week_of }
 import ./browsing {
-  go_to, move_dinner, open_on_sunday, reminders_in, shop_for, shopping_rows, spoiling_in,
+  go_to, kitchen_field, move_dinner, open_on_sunday, reminders_in, shop_for, shopping_rows,
+  spoiling_in,
 }
 
 with test_tabs
-
-const kitchen = "What's in the kitchen"
 
 test "beef that's put off until Thursday spoils, and more is bought on Monday" {
   tab = open_on_sunday(week_of("", ["1 lb ground beef\n1 cup rice"]))
@@ -41,7 +40,7 @@ test "a cooked dinner is fixed until the mark is taken back or undone" {
   expect tab.attribute("Ingredients", "readonly") is not none
     and tab.is_disabled("How much to make")
 
-  tab.type(kitchen, "6 eggs\n4 eggs, by Tuesday")
+  tab.type(kitchen_field, "6 eggs\n4 eggs, by Tuesday")
   expect spoiling_in(tab) == ["Tue: Eggs: 4"]
   go_to(tab, "Paste")
   tab.click("Take back “cooked”")

@@ -1,10 +1,8 @@
 import test_tabs { css, wait }
 import ../plan/helpers { week_of }
-import ./browsing { go_to, open_on_sunday, open_with, shop_for }
+import ./browsing { go_to, kitchen_field, open_on_sunday, open_with, shop_for }
 
 with test_tabs
-
-const kitchen = "What's in the kitchen"
 
 test "once the week is over, what's left can be carried into the next" {
   tab = open_with(week_of("6 eggs by Mar 20\n2 onions", ["2 eggs\n2 Vidalia onions"]))
@@ -14,7 +12,7 @@ test "once the week is over, what's left can be carried into the next" {
   wait(6 * 24h)
   tab.click("Start the next week")
   tab.click("Carry over")
-  expect tab.value(kitchen) == "Fridge\n4 eggs, by Mar 20" and tab.value("Ingredients") == ""
+  expect tab.value(kitchen_field) == "Fridge\n4 eggs, by Mar 20" and tab.value("Ingredients") == ""
   expect tab.value("Shopping day") == "2027-03-07" and not tab.is_visible("Start the next week")
 
   tab.type("Ingredients", "1 Vidalia onion")
@@ -27,15 +25,15 @@ test "a person's own lists are only cleared once they've said so" {
     tab.click("New week")
     tab.click(choice)
     tab.click("Cancel")
-    expect tab.value(kitchen) == "6 eggs"
+    expect tab.value(kitchen_field) == "6 eggs"
   }
 
   tab.click("New week")
   tab.click("Start with empty lists")
   tab.click("Clear them")
-  expect tab.value(kitchen) == ""
+  expect tab.value(kitchen_field) == ""
   tab.click("Undo")
-  expect tab.value(kitchen) == "6 eggs"
+  expect tab.value(kitchen_field) == "6 eggs"
 }
 
 test "a weekday in the kitchen's list stays put as time passes, until it's counted from today" {
@@ -52,7 +50,7 @@ test "the next week begins with what was really bought, and with no record" {
   wait(7 * 24h)
   tab.click("Start the next week")
   tab.click("Carry over")
-  expect tab.value(kitchen) == "Cupboard\n25 oz rice"
+  expect tab.value(kitchen_field) == "Cupboard\n25 oz rice"
   expect tab.count(css(".bought li")) == 0 and not tab.is_disabled("Shopping day")
   tab.click("Undo")
   expect tab.count(css(".bought li")) == 1

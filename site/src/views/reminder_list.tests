@@ -5,10 +5,7 @@ import ./browsing { go_to, open_on_sunday, open_with, reminders_in, shop_for, sp
 with test_tabs
 
 fn reminders_for(kitchen: Str, dinners: [Str]) -> List<Text> {
-  tab = open_with(week_of(kitchen, dinners))
-  go_to(tab, "Cook")
-  (days, texts) = (tab.texts(css(".reminders .when")), tab.texts(css(".reminders b")))
-  List.filled_by(days.size, i => "{days[i]}: {texts[i]}")
+  reminders_in(open_with(week_of(kitchen, dinners)))
 }
 
 test "only the frozen part of a dinner is thawed, the day before, and never peas" {

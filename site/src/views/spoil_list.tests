@@ -1,14 +1,11 @@
-import test_tabs { css }
+import test_tabs
 import ../plan/helpers { week_of }
-import ./browsing { go_to, open_with }
+import ./browsing { open_with, spoiling_in }
 
 with test_tabs
 
 fn spoiling(kitchen: Str, dinners: [Str]) -> List<Text> {
-  tab = open_with(week_of(kitchen, dinners))
-  go_to(tab, "Cook")
-  (days, texts) = (tab.texts(css(".spoiling .when")), tab.texts(css(".spoiling li div")))
-  List.filled_by(days.size, i => "{days[i]}: {texts[i]}")
+  spoiling_in(open_with(week_of(kitchen, dinners)), with_remarks: true)
 }
 
 test "what's left at its date is listed, soonest first" {
