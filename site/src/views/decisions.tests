@@ -1,6 +1,8 @@
-import test_tabs { css, role }
-import ../plan/helpers { week_of }
-import ./browsing { go_to, kitchen_field, open_on_sunday, open_with, shopping_rows }
+import test_tabs { css, role, wait }
+import ../plan/helpers { week_of, week_with_rice }
+import ./browsing {
+  go_to, kitchen_field, open_after, open_on_sunday, open_with, rows_in, shopping_rows,
+}
 
 with test_tabs
 
@@ -140,4 +142,33 @@ test "an answer doesn't pass to a like line when its own is deleted" {
   go_to(tab, "Shop")
   expect tab.is_visible("At least 8 oz of ham")
   expect shopping_rows(tab).size == 1 and shopping_rows(tab)[0].ends_with("1 package (8 oz)")
+}
+
+test "an answer stays on its line when that line's day of buying comes, with no edit to the text" {
+  tab = open_after(0, week_with_rice("some ham, bought Mar 3\nsome ham", ["", "", "", "8 oz ham"]))
+  go_to(tab, "Shop")
+  expect tab.count(css(".decision")) == 2
+  tab.click(css(".decision:first-child button", text: "At least 8 oz"))
+  for first_ham in ["🍖 ham 8 oz+ by about Fri", "🍖 ham 8 oz+"] {
+    go_to(tab, "Paste")
+    expect tab.texts(css(".kitchen .note")) == ["🍚 rice 1 bag", first_ham, "🍖 ham by about Fri"]
+    expect rows_in(tab).is_empty()
+    wait(3 * 24h)
+  }
+}
+
+test "a question returns when its dinner is tripled, and can be answered with just what was sure" {
+  tab = open_on_sunday(week_with_rice("some flour", ["2 cups flour"]))
+  go_to(tab, "Shop")
+  tab.click("At least 2 cups of flour")
+  expect shopping_rows(tab).is_empty()
+
+  go_to(tab, "Paste")
+  tab.type("How much to make", "Triple")
+  go_to(tab, "Shop")
+  expect tab.texts(css(".decision button")) == ["At least 6 cups", "Just 2 cups", "Save"]
+  tab.click("Just 2 cups of the flour")
+  expect tab.is_visible("There's nothing to ask. The list is ready.")
+  expect shopping_rows(tab) == ["🌾 Flour 4 cups for Mon 1 bag (5 lb)"]
+  expect tab.texts(css(".decided span")) == ["Flour: 2 cups left"]
 }

@@ -181,3 +181,10 @@ test "nor does any other weekday, though a use-by date still counts" {
     expect tab.texts(css(".kitchen .tag")) == [tag]
   }
 }
+
+test "the margin says why each line is left out, and what it lists is bought" {
+  tab = open_on_sunday(week_with_rice("out of salt\n5000 eggs\n2 cups", ["2 eggs\n1 tsp salt"]))
+  expect tab.texts(css(".kitchen .note"))
+    == ["🍚 rice 1 bag", "None left", "Too much, so it's left out", "Which food? It's left out"]
+  expect rows_in(tab) == ["🥚 Eggs 2 for Mon 1 carton of 12", "🧂 Salt 1 tsp for Mon 1 box (26 oz)"]
+}

@@ -1,6 +1,6 @@
 import test_tabs { css, wait }
-import ../plan/helpers { week_of }
-import ./browsing { go_to, kitchen_field, open_on_sunday, open_with, shop_for }
+import ../plan/helpers { on_friday, week_of, week_with_rice }
+import ./browsing { go_to, kitchen_field, open_after, open_on_sunday, open_with, shop_for }
 
 with test_tabs
 
@@ -54,4 +54,14 @@ test "the next week begins with what was really bought, and with no record" {
   expect tab.count(css(".bought li")) == 0 and not tab.is_disabled("Shopping day")
   tab.click("Undo")
   expect tab.count(css(".bought li")) == 1
+}
+
+test "what stayed on the shopping list isn't carried over, even if it could be frozen" {
+  tab = open_after(1, week_with_rice("", on_friday("2 slices bread\n4 slices bacon")))
+  go_to(tab, "Shop")
+  expect tab.texts(css(".shopping b")) == ["Bread", "Bacon"]
+  tab.click("New week")
+  tab.click("Carry over what's left")
+  tab.click("Carry over")
+  expect tab.value(kitchen_field) == "Cupboard\n1 bag rice"
 }

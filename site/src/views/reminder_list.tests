@@ -1,6 +1,8 @@
 import test_tabs { css, wait }
-import ../plan/helpers { on_friday, week_of }
-import ./browsing { go_to, open_on_sunday, open_with, reminders_in, shop_for, spoiling_in }
+import ../plan/helpers { on_friday, week_of, week_with_rice }
+import ./browsing {
+  go_to, open_after, open_on_sunday, open_with, reminders_in, shop_for, spoiling_in,
+}
 
 with test_tabs
 
@@ -139,4 +141,15 @@ test "on a phone, a reminder's box is like the shopping list's, and easy to hit"
   expect (box.width, box.height) == (usual.width, usual.height)
   expect label.width >= 44.0 and label.height >= 44.0
   expect not tab.overflows_horizontally(css("html"))
+}
+
+test "the margin says that a line is part thawed while its reminder is ticked" {
+  tab = open_after(1, week_with_rice("Freezer\n2 lb ground beef", ["", "1 lb ground beef"]))
+  expect tab.texts(css(".kitchen .tag")) == ["frozen"]
+  for tag in ["part thawed", "frozen"] {
+    go_to(tab, "Cook")
+    tab.click("Done: Move 1 lb of ground beef from the freezer to the fridge, for Tuesday's dinner")
+    go_to(tab, "Paste")
+    expect tab.texts(css(".kitchen .tag")) == [tag]
+  }
 }

@@ -1,6 +1,6 @@
-import test_tabs { css }
-import ../plan/helpers { week_of }
-import ./browsing { go_to, open_with, shopping_rows }
+import test_tabs { BrowserTab, css }
+import ../plan/helpers { week_of, week_with_rice }
+import ./browsing { go_to, open_after, open_on_sunday, open_with, shopping_rows }
 
 with test_tabs
 
@@ -85,4 +85,34 @@ test "a line that couldn't be read is named on the list" {
   go_to(tab, "Shop")
   expect tab.texts(css(".shopping .alert"))
     == ["“3 cloves” in Tuesday's dinner couldn't be read, so it isn't on this list."]
+}
+
+test "a skipped dinner's unread line isn't named, until the mark is taken back" {
+  warning = "“5000 eggs” in Monday's dinner couldn't be read, so it isn't on this list."
+  tab = open_after(0, week_with_rice("", ["1 cup rice\n5000 eggs"]))
+  expect warnings_in(tab) == [warning]
+  go_to(tab, "Paste")
+  tab.click("Skipped")
+  expect warnings_in(tab).is_empty()
+  go_to(tab, "Paste")
+  tab.click("Take back “skipped”")
+  expect warnings_in(tab) == [warning]
+}
+
+fn warnings_in(tab: BrowserTab) -> List<Text> {
+  go_to(tab, "Shop")
+  tab.texts(css(".shopping .alert"))
+}
+
+test "one amount that's refused keeps every ticked row from being recorded" {
+  tab = open_on_sunday(week_with_rice("", ["2 eggs\n1 onion"]))
+  go_to(tab, "Shop")
+  tab.click("Eggs: 1 carton of 12")
+  tab.click("Onions: 1")
+  tab.type("What you got of the eggs", "some")
+  tab.click("Done shopping")
+  expect tab.is_visible("Correct what you got of the eggs first.")
+  expect tab.texts(css(".shopping b")) == ["Onions", "Eggs"]
+  go_to(tab, "Paste")
+  expect tab.count(css(".bought li")) == 0
 }

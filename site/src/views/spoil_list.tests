@@ -1,6 +1,6 @@
-import test_tabs
-import ../plan/helpers { week_of }
-import ./browsing { open_with, spoiling_in }
+import test_tabs { css, wait }
+import ../plan/helpers { week_of, week_with_rice }
+import ./browsing { open_after, open_with, spoiling_in }
 
 with test_tabs
 
@@ -32,4 +32,14 @@ test "a guessed date is called a guess, and an unmeasured lot is to be used firs
 
 test "frozen and dry food doesn't spoil" {
   expect spoiling("some rice\nFreezer: 1 lb cod", []).is_empty()
+}
+
+test "chicken can be frozen on its last day, and after that it's only past its date" {
+  tab = open_after(2, week_with_rice("1 lb chicken thighs, by Tue", []))
+  expect spoiling_in(tab, with_remarks: true)
+    == ["Tue: Chicken thighs: 1 lb No dinner uses it. It can be frozen."]
+  expect tab.texts(css(".spoiling button")) == ["Freeze it"]
+  wait(24h)
+  expect spoiling_in(tab, with_remarks: true) == ["Tue: Chicken thighs: 1 lb It's past its date."]
+  expect tab.count(css(".spoiling button")) == 0
 }
