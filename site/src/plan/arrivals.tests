@@ -2,7 +2,9 @@
 import ../reading/dates { Calendar, write_date }
 import ../rules/amounts { Amount }
 import ./following { read_week_on }
-import ./helpers { chores_on, cooked, plan_on, rows_on, shopped, sunday, takes_on, thawed, week_of }
+import ./helpers {
+  begun, chores_on, cooked, date_on, list_for, plan_on, shopped, takes_on, thawed, week_of,
+}
 import ./holdings { holdings }
 import ./inputs { read_week }
 import ./next_week { next_week }
@@ -15,14 +17,14 @@ fn days_in(week: Week, day: Int) -> List<(Int, Int)> {
   read_week_on(week, start + day).supplies.map(it => (max(0, it.since - start), it.use_by - start))
 }
 
-fn on_thursday(kitchen: Str) -> List<(Int, Int)> { days_in(shopped(week_of(kitchen, []), []), 4) }
+fn on_thursday(kitchen: Str) -> List<(Int, Int)> { days_in(begun(kitchen, []), 4) }
 
 test "a calendar date up to today is believed, however it's written" {
   for verb in ["bought", "purchased", "got", "Bought on", "bought:", "got at Costco on"] {
     for date in ["Mar 4", "3/4", "4th of March", "the 4th", "Thu 3/4", "2027-03-04", "3.4.27"] {
       for line in ["1 lb ground beef, {verb} {date}", "1 lb ground beef ({verb} {date})"] {
-        week = shopped(week_of(line, on_night(4, "1 lb ground beef")), [])
-        expect days_in(week, 4) == [(4, 6)] and rows_on(week, 4).is_empty()
+        week = begun(line, on_night(4, "1 lb ground beef"))
+        expect days_in(week, 4) == [(4, 6)] and list_for(week, day: 4).is_empty()
       }
     }
   }
@@ -82,15 +84,14 @@ test "whatever else is said of it can still shorten its life" {
 
 test "in a list that's begun on Wednesday, Monday can't have what's said to be bought since" {
   for (said, first_day) in [("", 0), ("bought today", 3), ("got Tue", 2), ("bought Mar 3", 3)] {
-    var week = shopped(week_of("4 eggs, {said}", []), [])
-    week.calendar.today = sunday.plus_days(3) else panic("no such day")
+    var week = begun("4 eggs, {said}", [])
+    week.calendar.today = date_on(3)
     expect days_in(week, 3)[0].0 == first_day
   }
 }
 
 test "a cooked dinner isn't charged to what was bought after it, even once that's thawed" {
-  var week =
-    shopped(week_of("1 lb ground beef", ["1 lb ground beef", "", "", "", "1 lb ground beef"]), [])
+  var week = begun("1 lb ground beef", ["1 lb ground beef", "", "", "", "1 lb ground beef"])
   week = cooked(week, 1, 1)
   week.kitchen = "1 lb ground beef, bought Mar 3"
   expect takes_on(week, 3) == ["1 lb ground beef: 1 lb on day 5"]
@@ -100,8 +101,7 @@ test "a cooked dinner isn't charged to what was bought after it, even once that'
 }
 
 test "nor was it thawed before it was bought" {
-  var week =
-    thawed(shopped(week_of("Freezer\n1 lb ground beef", on_night(2, "1 lb ground beef")), []), 1)
+  var week = thawed(begun("Freezer\n1 lb ground beef", on_night(2, "1 lb ground beef")), 1)
   expect takes_on(week, 3)[0] == "1 lb ground beef: 1 lb on day 2"
   week.kitchen.add(", bought Mar 3")
   expect takes_on(week, 3) == ["1 lb ground beef:"]
@@ -113,7 +113,7 @@ test "what's in the freezer on the shopping day can still go to the fridge that 
 }
 
 test "a new line above one that's worded alike doesn't take its answer" {
-  var week = shopped(week_of("some eggs", on_night(4, "4 eggs")), [])
+  var week = begun("some eggs", on_night(4, "4 eggs"))
   asked = questions(plan_on(week, 0).accounts)[0]
   asked.answer(edit week, Answer { amount: Amount.whole(1, :piece), is_exact: true })
   week.kitchen = "some eggs, bought Mar 3\nsome eggs"
@@ -123,26 +123,21 @@ test "a new line above one that's worded alike doesn't take its answer" {
 
 test "dinners only share out an entry's pieces if it was there for them all" {
   line = "2 chicken breasts (6 oz)"
-  week = shopped(week_of("4 chicken breasts (1 lb), bought Mar 3", [line, "", "", line]), [])
+  week = begun("4 chicken breasts (1 lb), bought Mar 3", [line, "", "", line])
   expect read_week_on(week, week.day_of(3)).wants.all(it => it.entry is none)
 }
 
 test "cans aren't taken to have been opened by a dinner before they were bought" {
-  var week = cooked(shopped(week_of("1 can chickpeas", ["1 can chickpeas"]), []), 1, 1)
+  var week = cooked(begun("1 can chickpeas", ["1 can chickpeas"]), 1, 1)
   week.kitchen = "some chickpeas, bought Mar 3"
-  next = next_week(week, holdings(plan_on(week, 7).accounts), Calendar {
-    today: sunday.plus_days(7) else panic("no such day"),
-  })
+  next = next_week(week, holdings(plan_on(week, 7).accounts), Calendar { today: date_on(7) })
 
   expect next.kitchen == "Cupboard\nsome chickpeas, bought Mar 3"
 }
 
 test "the date that the page says to add is believed, however old the list is" (age: u16) {
-  var week = shopped(week_of("", []), [])
-  week.calendar = Calendar {
-    today: sunday.plus_days(-Int(age % 1000)) else panic("no such day"),
-    is_month_first: age % 2 == 0,
-  }
+  var week = begun("", [])
+  week.calendar = Calendar { today: date_on(-Int(age % 1000)), is_month_first: age % 2 == 0 }
 
   week.kitchen = "ground beef, bought {write_date(week.day_of(3), week.calendar.today)}"
   expect days_in(week, 3) == [(3, 5)]

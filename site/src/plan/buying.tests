@@ -1,6 +1,8 @@
 import ../foods/catalog
 import ../rules/amounts { Amount }
-import ./helpers { chores_on, on_friday, plan_on, rows_on, shopped, spoils_on, sunday, week_of }
+import ./helpers {
+  begun, chores_on, date_on, list_for, on_friday, plan_on, shopped, spoils, week_of,
+}
 import ./questions { questions }
 import ./record { Refusal }
 
@@ -14,10 +16,10 @@ test "until it's first pressed, the day makes no difference" {
 
 test "beef that's put off spoils, and more is bought and frozen today" {
   var week = shopped(week_of("", ["1 lb ground beef\n1 cup rice"]), ["ground beef"])
-  expect rows_on(week, 0) == ["rice: 1 bag (2 lb) on day 0"]
+  expect list_for(week) == ["rice: 1 bag (2 lb)"]
   week.dinners.swap(1, 4)
-  expect spoils_on(week, 1) == ["1 lb ground beef on day 2"]
-  expect rows_on(week, 1)
+  expect spoils(week, day: 1) == ["1 lb ground beef on day 2"]
+  expect list_for(week, day: 1)
     == ["ground beef: 1 package (1 lb) on day 1", "rice: 1 bag (2 lb) on day 1"]
   expect chores_on(week, 1)
     == ["freeze 1 lb ground beef on day 1", "thaw 1 lb ground beef on day 3"]
@@ -28,12 +30,12 @@ test "what the dinners would take after it spoils is frozen, as far as it goes" 
   for (typed, spoiled) in [("", 1), ("2 lb", 0)] {
     week = shopped(week_of("", thighs), ["chicken thighs"], typed: typed)
     expect chores_on(week, 0) == chores and chores_on(week, 1) == chores[1..]
-    expect rows_on(week, 0).is_empty()
-    expect spoils_on(week, 0) == List.filled(spoiled, "1 lb chicken thighs on day 2")
+    expect list_for(week).is_empty()
+    expect spoils(week) == List.filled(spoiled, "1 lb chicken thighs on day 2")
   }
 
   short = shopped(week_of("", thighs), ["chicken thighs"], typed: "1 1/2 lb")
-  expect rows_on(short, 0) == ["chicken thighs: 1 package (1½ lb) on day 0"]
+  expect list_for(short) == ["chicken thighs: 1 package (1½ lb)"]
   expect plan_on(short, 0).purchases[0].nights == [5]
   expect chores_on(short, 0)[0] == "freeze 8 oz chicken thighs on day 0"
 }
@@ -54,19 +56,18 @@ test "a correction is shared out as if it had been typed, and a removal brings t
   expect chores_on(week, 0)
     == chores_on(shopped(week_of("", thighs), ["chicken thighs"], typed: "24 oz"), 0)
   remove_purchase(edit week, 1)
-  expect rows_on(week, 0) == ["chicken thighs: 2 packages (1½ lb each) on day 0"]
+  expect list_for(week) == ["chicken thighs: 2 packages (1½ lb each)"]
 }
 
 test "it was bought on the row's day, however late that's recorded" {
   var week = shopped(week_of("", ["", "", "2 cups spinach"]), ["spinach"], day: 2)
-  week.calendar.today = sunday.plus_days(2) else panic("no such day")
-  expect spoils_on(week, 2) == ["3 oz spinach on day 5"] and rows_on(week, 2).is_empty()
+  week.calendar.today = date_on(2)
+  expect spoils(week, day: 2) == ["3.02 oz spinach on day 5"] and list_for(week, day: 2).is_empty()
 }
 
 test "or today if that's earlier, and then it may not last" {
   week = shopped(week_of("", on_friday("1 avocado")), ["avocados"])
-  expect spoils_on(week, 0) == ["1 avocados on day 4"]
-    and rows_on(week, 0) == ["avocados: 1 on day 5"]
+  expect spoils(week) == ["1 avocados on day 4"] and list_for(week) == ["avocados: 1 on day 5"]
   expect week.ticked.is_empty()
 
   early = shopped(week_of("", ["1 lb ground beef"]), ["ground beef"], day: -2)
@@ -75,16 +76,16 @@ test "or today if that's earlier, and then it may not last" {
 }
 
 test "a later trip's tick lasts overnight, and keeps its day" {
-  var week = shopped(week_of("", on_friday("2 cups spinach")), [])
+  var week = begun("", on_friday("2 cups spinach"))
   week.ticked.add(plan_on(week, 1).purchases[0].key())
   finish_shopping(edit week, week.day_of(3))
-  expect spoils_on(week, 3) == ["3 oz spinach on day 6"] and rows_on(week, 3).is_empty()
+  expect spoils(week, day: 3) == ["3.02 oz spinach on day 6"] and list_for(week, day: 3).is_empty()
 }
 
 test "a past dinner can't have what was bought after it" {
-  var week = shopped(week_of("", ["12 oz spaghetti", "", "", "12 oz spaghetti"]), [])
+  var week = begun("", ["12 oz spaghetti", "", "", "12 oz spaghetti"])
   week = shopped(week, ["spaghetti"], day: 2)
-  expect rows_on(week, 2).is_empty()
+  expect list_for(week, day: 2).is_empty()
 }
 
 test "the bag that was in the kitchen goes before the new one" {
@@ -100,7 +101,7 @@ test "a can's size in a later recipe doesn't change the cans that were bought" {
 
 test "a package of no known size has at least what it was bought for" {
   var week = shopped(week_of("", ["2 tbsp sumac\nsumac, to serve"]), ["sumac"])
-  expect rows_on(week, 0).is_empty()
+  expect list_for(week).is_empty()
   week.dinners[2].ingredients = "1 tbsp sumac"
   expect questions(plan_on(week, 0).accounts).map(it => it.enough) == [Amount.whole(3, :tablespoon)]
 }
@@ -108,8 +109,7 @@ test "a package of no known size has at least what it was bought for" {
 test "a purchase follows its name when that's paired with a known food" {
   var week = shopped(week_of("", ["2 Vidalia onions"]), ["vidalia onions"])
   week.pairings[plan_on(week, 0).accounts[0].food.id] = "onions"
-  expect plan_on(week, 0).accounts.map(it => it.food.id) == ["onions"]
-    and rows_on(week, 0).is_empty()
+  expect plan_on(week, 0).accounts.map(it => it.food.id) == ["onions"] and list_for(week).is_empty()
 }
 
 test "buying the list leaves nothing more to buy that day, and the same reminders, for any food" {
@@ -128,7 +128,7 @@ test "buying the list leaves nothing more to buy that day, and the same reminder
     }
 
     finish_shopping(edit week, week.day_of(0))
-    expect rows_on(week, 0) == rows_on(before, 0).filter(it => not it.ends_with("day 0"))
+    expect list_for(week) == list_for(before).filter(it => it.contains(" on day "))
     expect chores_on(week, 0) == chores_on(before, 0)
   }
 }
@@ -218,5 +218,5 @@ test "other amounts, other lines and food in packages are taken as they're typed
 test "a chicken that's for Friday is frozen and thawed whole" {
   week = shopped(week_of("", on_friday("1 whole chicken")), ["whole chicken"], typed: "3.8 lb")
   expect chores_on(week, 0) == ["freeze 1 whole chicken on day 0", "thaw 1 whole chicken on day 4"]
-  expect rows_on(week, 0).is_empty() and spoils_on(week, 0).is_empty()
+  expect list_for(week).is_empty() and spoils(week).is_empty()
 }

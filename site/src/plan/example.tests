@@ -1,6 +1,6 @@
 import ../foods/food { Food }
 import ../rules/measures { Measures }
-import ./helpers { accounts_of, cooked, plan_on, shopped, thawed, on_friday, sunday, week_of }
+import ./helpers { accounts_of, cooked, date_on, on_friday, plan_on, shopped, thawed, week_of }
 import ./holdings { holdings }
 import ./inputs { read_week }
 import ./lookalikes { lookalikes }
@@ -14,7 +14,7 @@ import ./trades { best_trade }
 import ./week { Batch }
 
 test "the example has every kind of decision, whichever day it's opened on" {
-  calendar = Calendar { today: sunday.plus_days(each(0..7)) else panic("no such day") }
+  calendar = Calendar { today: date_on(each(0..7)) }
   week = example_week(calendar)
   (inputs, accounts) = (read_week(week), accounts_of(week))
   expect inputs.kitchen.left_out.is_empty() and inputs.recipes.all(it => it.unread.is_empty())

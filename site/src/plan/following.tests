@@ -4,7 +4,7 @@ import ../rules/amounts { Amount }
 import ../rules/measures { Measures }
 import ./buying { correct_purchase, finish_shopping, remove_purchase }
 import ./freezing { freeze, take_freezing_back }
-import ./helpers { frozen, plan_on, shopped, sunday, to_freeze_on, week_of }
+import ./helpers { begun, date_on, frozen, plan_on, to_freeze_on }
 import ./holdings { holdings, spoiling }
 import ./lookalikes { lookalikes }
 import ./marking { mark_cooked, mark_skipped, take_mark_back, trade_nights }
@@ -178,7 +178,7 @@ fn take_step(edit week: Week, step: Step, day: Int, line: fn(Int) -> Text) {
     :bring_home(count, is_frozen) => {
       verb = ["bought", "purchased", "got", "bought at Aldi on"][count % 4]
       state = if is_frozen { " (frozen)" } else { "" }
-      week.kitchen.add("\n{line(count)}{state}, {verb} {date_on(day)}")
+      week.kitchen.add("\n{line(count)}{state}, {verb} {written_date(day)}")
     }
     :cook(night) => mark_cooked(edit week, night, today)
     :skip(night) => mark_skipped(edit week, night)
@@ -191,8 +191,8 @@ fn take_step(edit week: Week, step: Step, day: Int, line: fn(Int) -> Text) {
   }
 }
 
-fn date_on(day: Int) -> Text {
-  date = sunday.plus_days(day) else panic("no such day")
+fn written_date(day: Int) -> Text {
+  date = date_on(day)
   "{date.month}/{date.day}"
 }
 
@@ -218,7 +218,7 @@ test "the plan agrees with a plain kitchen, whatever happens in the week" (
     source: :listed,
   })
 
-  var week = shopped(week_of(kitchen.join("\n"), []), [])
+  var week = begun(kitchen.join("\n"), [])
   var home = Home { tubs, meals: List.filled(7, Meal {}) }
   for step in List.filled_by(7, night => Step.write(night, dinners[night])) + steps {
     take_step(edit week, step, home.today, pounds => "{pounds} lb ground beef")
@@ -247,9 +247,7 @@ fn expect_the_same(week: Week, home: Home) {
       == places.filter(at => home.tubs[at].until == night).sum(at => seen.left[at])
   }
 
-  carried = read_week(next_week(week, lots, Calendar {
-    today: sunday.plus_days(7) else panic("no such day"),
-  })).supplies
+  carried = read_week(next_week(week, lots, Calendar { today: date_on(7) })).supplies
 
   for is_frozen in [false, true] {
     kept = places.filter(
@@ -296,8 +294,7 @@ test "in any measures, and with any corrections, the record's rules hold" (
   twists: Twists,
 ) {
   name = foods[Int(food) % foods.size]
-  var week =
-    shopped(week_of("Freezer: 7 oz {name}", ["7 oz {name}", "", "2 {name}", "", "7 oz {name}"]), [])
+  var week = begun("Freezer: 7 oz {name}", ["7 oz {name}", "", "2 {name}", "", "7 oz {name}"])
   var day = 0
   for (twist, pick) in twists {
     (before, amount) = (recorded_food(week, day), wordings[Int(pick) % wordings.size])
@@ -328,7 +325,7 @@ fn expect_nothing_taken_early(week: Week, plan: Plan, today: Int) {
     :kitchen(supply) = holding.origin else continue
     if supply.purchase is not none { continue }
     for day in 0..=today {
-      if lines[supply.item.line].ends_with(" {date_on(day)}") {
+      if lines[supply.item.line].ends_with(" {written_date(day)}") {
         expect holding.taken.first_items(day).all(it => it.parts == 0)
       }
     }
@@ -380,7 +377,7 @@ test "freezing never adds to the list, or changes what a cooked dinner took" (
   kitchen = entries.map(
     ((pick, last)) => "{sure_amounts[Int(pick) % sure_amounts.size]} {name}, expires in {last} days"
   )
-  var week = shopped(week_of(kitchen.join("\n"), []), []), day = 0
+  var week = begun(kitchen.join("\n"), []), day = 0
   for (pick, night) in dinners {
     week.dinners[night].ingredients = "{wordings[Int(pick) % wordings.size]} {name}"
   }

@@ -1,7 +1,7 @@
 import ../rules/amounts { Amount }
 import ./buying { correct_purchase, remove_purchase }
 import ./helpers {
-  chores_on, cooked, frozen, on_friday, plan_on, rows_on, shopped, spoils_on, takes_on, thawed,
+  begun, chores_on, cooked, frozen, list_for, on_friday, plan_on, shopped, spoils, takes_on, thawed,
   to_freeze_on, week_of,
 }
 import ./marking { mark_skipped, trade_nights }
@@ -10,22 +10,20 @@ import ./questions { questions }
 import ./record { Got, Record }
 import ./week { Answer }
 
-fn begun(kitchen: Str, dinners: [Str]) -> Week { shopped(week_of(kitchen, dinners), []) }
-
 fn beef() -> Week {
   begun("1 lb ground beef, by Tue", on_friday("1 lb ground beef"))
 }
 
 test "frozen beef outlasts its date, and is thawed for a later dinner" {
   week = frozen(beef(), 1)
-  expect rows_on(beef(), 1).size == 1 and rows_on(week, 1).is_empty()
-  expect spoils_on(week, 1).is_empty() and week.kitchen == beef().kitchen
+  expect list_for(beef(), day: 1).size == 1 and list_for(week, day: 1).is_empty()
+  expect spoils(week, day: 1).is_empty() and week.kitchen == beef().kitchen
   expect chores_on(week, 3) == ["thaw 1 lb ground beef on day 4"]
 }
 
 test "once it's thawed, it keeps its usual life from then" {
   var week = thawed(frozen(beef(), 1), 4)
-  expect rows_on(week, 5).is_empty()
+  expect list_for(week, day: 5).is_empty()
   week.dinners[5].ingredients = ""
   expect plan_on(week, 5).accounts[0].supplies.map(it => it.use_by).has(week.day_of(0) + 7)
 }
@@ -33,7 +31,7 @@ test "once it's thawed, it keeps its usual life from then" {
 // Whether the entry's row has the button on Tuesday.
 fn has_button(entry: Str) -> Bool {
   week = begun(entry, [])
-  expect spoils_on(week, 2).size == 1
+  expect spoils(week, day: 2).size == 1
   not to_freeze_on(week, 2).is_empty()
 }
 
@@ -50,12 +48,12 @@ test has_button {
 
 test "what's still to be bought can't be frozen, and nor can what was ticked as thawed" {
   to_buy = begun("", ["1 lb chicken thighs"])
-  expect spoils_on(to_buy, 1) == ["8 oz chicken thighs on day 3"]
+  expect spoils(to_buy, day: 1) == ["½ lb chicken thighs on day 3"]
   expect to_freeze_on(to_buy, 1).is_empty()
 
   var week = thawed(begun("Freezer: 1 lb ground beef", ["", "1 lb ground beef"]), 1)
   mark_skipped(edit week, 2)
-  expect spoils_on(week, 2) == ["1 lb ground beef on day 4"] and to_freeze_on(week, 2).is_empty()
+  expect spoils(week, day: 2) == ["1 lb ground beef on day 4"] and to_freeze_on(week, 2).is_empty()
 }
 
 test "a press that comes too late, or twice, records nothing" {
@@ -75,7 +73,7 @@ test "a dinner before the day that it was frozen gets none of it" {
 test "what a skipped dinner leaves can be frozen after the rest" {
   var week = frozen(begun("3 lb ground beef, by Tue", ["", "1 lb ground beef"]), 1)
   mark_skipped(edit week, 2)
-  expect spoils_on(week, 2) == ["1 lb ground beef on day 2"]
+  expect spoils(week, day: 2) == ["1 lb ground beef on day 2"]
   expect takes_on(frozen(week, 2), 2)
     == ["0 oz ground beef:", "2 lb ground beef:", "1 lb ground beef:"]
 }
@@ -93,7 +91,7 @@ fn corrected(ounces: Int) -> Week {
 }
 
 test "if more was bought after all, only the row's amount is frozen" {
-  expect spoils_on(corrected(32), 2) == ["8 oz chicken thighs on day 2"]
+  expect spoils(corrected(32), day: 2) == ["8 oz chicken thighs on day 2"]
 }
 
 test "if less was, the cooked dinner's share comes first" {
@@ -129,13 +127,13 @@ test "moving its line under the freezer doesn't freeze the food's other line" {
   var week = begun("1 lb ground beef, by Tue\n2 lb ground beef, by Wed", [])
   freeze(edit week, to_freeze_on(week, 1)[0], week.day_of(1))
   week.kitchen = "2 lb ground beef, by Wed\nFreezer: 1 lb ground beef"
-  expect spoils_on(week, 1) == ["2 lb ground beef on day 3"]
+  expect spoils(week, day: 1) == ["2 lb ground beef on day 3"]
 }
 
 test "it stays thawed when its line is changed" {
   line = each("1 lb mince, by Tue", "Freezer: 1 lb mince")
   week = Week { ..thawed(frozen(beef(), 1), 4), kitchen: line }
-  expect chores_on(week, 5).is_empty() and rows_on(week, 5).is_empty()
+  expect chores_on(week, 5).is_empty() and list_for(week, day: 5).is_empty()
 }
 
 test "an earlier tick doesn't thaw what's frozen after it" {
@@ -156,7 +154,8 @@ test "taking it back is as if it had never been pressed, even once it's thawed o
     == unpressed.record.map(it => Record { ..it, next_id: 1 })
 
   (back, plain) = (taken_back(thawed(frozen(unpressed, 1), 4)), thawed(unpressed, 4))
-  expect rows_on(back, 4) == rows_on(plain, 4) and spoils_on(back, 4) == spoils_on(plain, 4)
+  expect list_for(back, day: 4) == list_for(plain, day: 4)
+    and spoils(back, day: 4) == spoils(plain, day: 4)
   expect takes_on(back, 4) == takes_on(plain, 4)
   expect chores_on(back, 4)
     == if freezer == "" { [] } else { ["done: thaw 4 oz ground beef on day 4"] }
@@ -169,7 +168,7 @@ test "taking one back leaves the others frozen and thawed" {
   week = frozen(begun("1 lb mince, by Mon\n1 lb cod, by Tue", on_friday("1 lb mince\n1 lb cod")), 1)
   back = taken_back(thawed(week, 4))
   expect chores_on(back, 4) == ["done: thaw 1 lb ground beef on day 4"]
-  expect spoils_on(back, 4) == ["1 lb white fish on day 2"]
+  expect spoils(back, day: 4) == ["1 lb white fish on day 2"]
 }
 
 const two_breasts = "2 chicken breasts (8 oz)"
@@ -177,40 +176,40 @@ const two_breasts = "2 chicken breasts (8 oz)"
 test "a dinner's count and weight are set against the pieces that were frozen" {
   dinners: List<Str> = ["", "", "", two_breasts, two_breasts]
   week = frozen(begun("4 chicken breasts (1 lb), by Tue", dinners), 1)
-  expect rows_on(week, 1).is_empty()
+  expect list_for(week, day: 1).is_empty()
   expect chores_on(week, 1)
     == ["thaw 8 oz chicken breasts on day 3", "thaw 8 oz chicken breasts on day 4"]
 
   eaten = cooked(thawed(thawed(week, 3), 4), 4, 4)
-  expect rows_on(eaten, 5).is_empty() and chores_on(eaten, 5).is_empty()
+  expect list_for(eaten, day: 5).is_empty() and chores_on(eaten, 5).is_empty()
 }
 
 test "so they are when the rest of the entry was cooked, and the dinner is put off" {
   var week = cooked(begun("4 chicken breasts (1 lb), by Tue", [two_breasts, two_breasts]), 1, 1)
   trade_nights(edit week, 2, 4, week.day_of(2))
-  expect rows_on(week, 2).size == 1 and rows_on(frozen(week, 2), 2).is_empty()
+  expect list_for(week, day: 2).size == 1 and list_for(frozen(week, 2), day: 2).is_empty()
   expect takes_on(frozen(week, 2), 2)
     == ["8 oz chicken breasts: 8 oz on day 1", "8 oz chicken breasts: 8 oz on day 4"]
 }
 
 test "freezing the spare pieces leaves an earlier dinner its share, and both are carried over" {
   week = frozen(begun("4 chicken breasts (1 lb), by Tue", [two_breasts]), 1)
-  expect rows_on(week, 1).is_empty() and chores_on(week, 1).is_empty()
+  expect list_for(week, day: 1).is_empty() and chores_on(week, 1).is_empty()
   expect next_week(week, holdings(plan_on(week, 7).accounts), week.calendar).kitchen
     == "Freezer\n2 chicken breasts (8 oz)"
 }
 
 test "more pieces than were frozen are still bought" {
   dinners: List<Str> = [two_breasts, "", "", "3 chicken breasts (12 oz)"]
-  expect rows_on(frozen(begun("5 chicken breasts (20 oz), by Tue", dinners), 1), 1).size == 1
+  expect list_for(frozen(begun("5 chicken breasts (20 oz), by Tue", dinners), 1), day: 1).size == 1
 }
 
 test "an amount that the dinner's can't be compared to is frozen whole, and then asked about" {
   var week = frozen(begun("2 steaks, by Tue", on_friday("1 lb steak")), 1)
-  expect spoils_on(week, 1).is_empty() and rows_on(week, 1).size == 1
+  expect spoils(week, day: 1).is_empty() and list_for(week, day: 1).size == 1
   question = questions(plan_on(week, 1).accounts)[0]
   question.answer(edit week, Answer { amount: question.enough, is_exact: each(true, false) })
-  expect spoils_on(week, 1).is_empty() and rows_on(week, 1).is_empty()
+  expect spoils(week, day: 1).is_empty() and list_for(week, day: 1).is_empty()
   expect chores_on(week, 1) == ["thaw 1 lb steak on day 4"]
 }
 
@@ -221,14 +220,14 @@ test "an answer of \"at least\" about what was frozen is asked again if the dinn
     question = questions(plan_on(week, 1).accounts)[0]
     expect question.enough == Amount.whole(pounds, :pound)
     question.answer(edit week, Answer { amount: question.enough, is_exact: false })
-    expect spoils_on(week, 1).is_empty() and rows_on(week, 1).is_empty()
+    expect spoils(week, day: 1).is_empty() and list_for(week, day: 1).is_empty()
   }
 }
 
 test "once all of an entry is frozen, a dinner that's in time for it takes its pieces too" {
   var week = frozen(begun("4 chicken breasts (1 lb), by Tue", on_friday(two_breasts)), 1)
   week.dinners[2].ingredients = two_breasts
-  expect rows_on(week, 1).is_empty()
+  expect list_for(week, day: 1).is_empty()
 }
 
 test "freezing the rest of an entry doesn't take the later dinners' pieces from them" {
@@ -236,6 +235,6 @@ test "freezing the rest of an entry doesn't take the later dinners' pieces from 
   var week = frozen(begun("5 chicken breasts (20 oz), by Wed", dinners), 1)
   week.kitchen.add("\n2 lb chicken breasts, by Mon")
   week.dinners[1].ingredients = "4 chicken breasts (2 lb)"
-  expect rows_on(week, 1).is_empty() and to_freeze_on(week, 1).size == 1
-  expect rows_on(frozen(week, 1), 1).is_empty()
+  expect list_for(week, day: 1).is_empty() and to_freeze_on(week, 1).size == 1
+  expect list_for(frozen(week, 1), day: 1).is_empty()
 }

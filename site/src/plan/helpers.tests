@@ -1,3 +1,4 @@
+// What the plan's tests share. Here a `day` is counted from Sunday.
 import time { Date }
 import ../reading/dates { Calendar }
 import ../rules/wording { describe, tidy }
@@ -10,12 +11,13 @@ import ./inputs { read_week }
 import ./marking { mark_cooked }
 import ./plan { Plan }
 import ./settle { settle }
-import ./shopping { shopping_list }
 import ./thawing { toggle_thawing }
 import ./week { Night, Week }
 
 // A page test begins on the Monday after this.
 pub const sunday = Date { year: 2027, month: 2, day: 28 }
+
+pub fn date_on(day: Int) -> Date { sunday.plus_days(day) else panic("no such day") }
 
 // The first of the dinners is on Monday.
 pub fn week_of(kitchen: Str, dinners: [Str]) -> Week {
@@ -34,16 +36,19 @@ pub fn accounts_of(week: Week) -> List<Account> {
   settle(inputs.wants, inputs.supplies, inputs.progress)
 }
 
-pub fn list_for(week: Week) -> List<Text> {
-  shopping_list(accounts_of(week)).map(it => {
+pub fn plan_on(week: Week, day: Int) -> Plan { Plan(read_week_on(week, week.day_of(0) + day)) }
+
+// The shopping list as it is on that `day`. A row names its own day, unless that's Sunday.
+pub fn list_for(week: Week, day: Int = 0) -> List<Text> {
+  plan_on(week, day).purchases.map(it => {
     later = it.day - week.day_of(0)
-    "{it.food.name}: {it.describe()}{if later > 0 { " on day {later}" } else { "" }}"
+    "{it.food.name}: {it.describe()}{if later == 0 { "" } else { " on day {later}" }}"
   })
 }
 
-// Each thing that will spoil, with its date in days from Sunday.
-pub fn spoils(week: Week) -> List<Text> {
-  spoiling(holdings(accounts_of(week)), week.last_day()).map(it => {
+// Each thing that will spoil, with its last day.
+pub fn spoils(week: Week, day: Int = 0) -> List<Text> {
+  spoiling(holdings(plan_on(week, day).accounts), week.last_day()).map(it => {
     amount = if it.is_open { "some" } else { describe(it.left) }
     "{amount} {it.food.name} on day {it.fresh_until - week.day_of(0)}"
   })
@@ -60,7 +65,7 @@ pub fn keeping(entry: Str) -> (Int, Bool) {
 }
 
 pub fn date_in(days: Int) -> Text {
-  date = sunday.plus_days(days) else panic("no such day")
+  date = date_on(days)
   "exp {date.month}/{date.day}"
 }
 
@@ -71,25 +76,11 @@ pub const five_day_foods: List<Str> = [
   "tomato sauce", "tuna", "vegetable broth", "white beans",
 ]
 
-// From here on, `day` is counted from Sunday too.
-pub fn plan_on(week: Week, day: Int) -> Plan { Plan(read_week_on(week, week.day_of(0) + day)) }
-
-pub fn rows_on(week: Week, day: Int) -> List<Text> {
-  plan_on(week, day).purchases
-    .map(it => "{it.food.name}: {it.describe()} on day {it.day - week.day_of(0)}")
-}
-
 pub fn chores_on(week: Week, day: Int) -> List<Text> {
   plan_on(week, day).reminders.map(it => {
     amount = it.amount.map(amount => describe(tidy(amount))) else "the"
     done = if it.done_as is none { "" } else { "done: " }
     "{done}{it.chore.name} {amount} {it.food.name} on day {it.day - week.day_of(0)}"
-  })
-}
-
-pub fn spoils_on(week: Week, day: Int) -> List<Text> {
-  spoiling(holdings(plan_on(week, day).accounts), week.last_day()).map(it => {
-    "{describe(tidy(it.left))} {it.food.name} on day {it.fresh_until - week.day_of(0)}"
   })
 }
 
@@ -103,6 +94,9 @@ pub fn shopped(take week: Week, foods: [Str], day: Int = 0, typed: Str = "") -> 
   finish_shopping(edit week, week.day_of(0) + day)
   week
 }
+
+// The shopping is done on Sunday, with nothing ticked.
+pub fn begun(kitchen: Str, dinners: [Str]) -> Week { shopped(week_of(kitchen, dinners), []) }
 
 pub fn cooked(take week: Week, night: Night, day: Int) -> Week {
   mark_cooked(edit week, night, week.day_of(0) + day)

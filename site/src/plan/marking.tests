@@ -1,18 +1,16 @@
 import ../rules/amounts { Amount, Unit }
 import ../rules/measures { Measures }
-import ./helpers { chores_on, cooked, plan_on, rows_on, shopped, spoils_on, takes_on, week_of }
+import ./helpers { begun, chores_on, cooked, list_for, plan_on, shopped, spoils, takes_on }
 import ./questions { questions }
 import ./swaps { swaps }
 import ./trades { best_trade }
 import ./week { Answer }
 
-fn begun(kitchen: Str, dinners: [Str]) -> Week { shopped(week_of(kitchen, dinners), []) }
-
 fn eggs() -> Week { cooked(begun("6 eggs", ["4 eggs", "", "2 eggs"]), 1, 1) }
 
 test "a cooked dinner takes as much from an entry that's changed" {
-  expect rows_on(eggs(), 1).is_empty()
-  expect rows_on(Week { ..eggs(), kitchen: "5 eggs" }, 1) == ["eggs: 1 carton of 12 on day 1"]
+  expect list_for(eggs(), day: 1).is_empty()
+  expect list_for(Week { ..eggs(), kitchen: "5 eggs" }, day: 1) == ["eggs: 1 carton of 12 on day 1"]
 }
 
 test "that's oldest first, from what was good on its night, as far as it goes" {
@@ -25,11 +23,11 @@ test "it keeps its own entry when an older one turns up, until the mark is taken
   var week = Week { ..eggs(), kitchen: "6 eggs\n4 eggs, by Tuesday" }
   week.dinners[3].ingredients = "3 eggs"
   expect takes_on(week, 1) == ["4 eggs:", "6 eggs: 4 on day 1, 2 on day 3"]
-  expect spoils_on(week, 1) == ["4 eggs on day 2"]
-    and rows_on(week, 1) == ["eggs: 1 carton of 12 on day 1"]
+  expect spoils(week, day: 1) == ["4 eggs on day 2"]
+    and list_for(week, day: 1) == ["eggs: 1 carton of 12 on day 1"]
   take_mark_back(edit week, 1)
   expect takes_on(week, 1) == ["4 eggs: 4 on day 1", "6 eggs: 3 on day 3"]
-    and rows_on(week, 1).is_empty()
+    and list_for(week, day: 1).is_empty()
 }
 
 test "it keeps what it took when a weight or a name is corrected" {
@@ -48,19 +46,21 @@ test "it keeps what it took when a weight or a name is corrected" {
 test "half of an entry stays gone, whether it counts as its pieces or as its weight" {
   var week = cooked(begun("6 chicken thighs (3 lb)", ["1 1/2 lb chicken thighs"]), 1, 1)
   week.dinners[2].ingredients = "3 chicken thighs"
-  expect rows_on(week, 1).is_empty()
+  expect list_for(week, day: 1).is_empty()
   week.dinners[2].ingredients = "4 chicken thighs"
-  expect rows_on(week, 1).size == 1
+  expect list_for(week, day: 1).size == 1
 }
 
 test "a past dinner takes its food until it's skipped, and moving it clears that" {
   var week = begun("1 lb spaghetti", ["12 oz spaghetti", "", "", "12 oz spaghetti"])
   box: List<Text> = ["spaghetti: 1 box (1 lb) on day 2"]
-  expect rows_on(week, 2) == box and rows_on(cooked(week, 1, 2), 2) == box
+  expect list_for(week, day: 2) == box and list_for(cooked(week, 1, 2), day: 2) == box
   mark_skipped(edit week, 1)
-  expect rows_on(week, 2).is_empty()
+  expect list_for(week, day: 2).is_empty()
   trade_nights(edit week, 1, 6, week.day_of(2))
-  expect rows_on(week, 2) == box and week.mark_on(6) is none and not week.dinners[1].is_planned()
+  expect list_for(week, day: 2) == box
+    and week.mark_on(6) is none
+    and not week.dinners[1].is_planned()
 }
 
 test "no dinner is cooked ahead or put in the past, and a cooked one stays put" {
@@ -77,7 +77,7 @@ test "what a cooked dinner lacked leaves the list, with its offer and its remind
   week = begun("2 lemons\nFreezer: 1 lb cod", ["2 tbsp lime juice\n1 lb cod"])
   for (it, count) in [(week, 1), (cooked(week, 1, 1), 0)] {
     offers = swaps(read_week_on(it, it.day_of(1)), plan_on(it, 1).accounts, Set())
-    expect (offers.size, rows_on(it, 1).size, chores_on(it, 1).size) == (count, count, count)
+    expect (offers.size, list_for(it, day: 1).size, chores_on(it, 1).size) == (count, count, count)
     expect takes_on(it, 1).has("2 lemons:")
   }
 }
@@ -102,5 +102,5 @@ test "an answer is about what there was before the week, and one is enough" {
   question = questions(plan_on(week, 2).accounts)[0]
   expect question.enough == Amount.whole(3, :cup) and question.about_the_start
   week.answers[question.supply.item.key] = Answer { amount: question.enough, is_exact: false }
-  expect rows_on(week, 2).is_empty()
+  expect list_for(week, day: 2).is_empty()
 }

@@ -1,15 +1,15 @@
 import time { Date }
 import ../foods/catalog
 import ./helpers {
-  accounts_of, five_day_foods, cooked, list_for, on_friday, plan_on, shopped, sunday, thawed,
-  week_of,
+  accounts_of, begun, cooked, date_on, five_day_foods, list_for, on_friday, plan_on, shopped,
+  thawed, week_of,
 }
 import ./holdings { holdings }
 import ./inputs { read_week }
 import ./marking { mark_skipped }
 
 fn after(week: Week, days: Int = 7) -> Week {
-  today = sunday.plus_days(days) else panic("no such day")
+  today = date_on(days)
   next_week(week, holdings(accounts_of(week)), Calendar { today })
 }
 
@@ -113,7 +113,7 @@ test carried {
 
 test "an opened can isn't carried over even if its five days aren't up" {
   var week = week_of("half a can of tuna", [])
-  week.calendar.today = sunday.plus_days(5) else panic("no such day")
+  week.calendar.today = date_on(5)
   expect after(week).kitchen == ""
 }
 
@@ -135,7 +135,7 @@ test "carrying a week over never makes a food keep longer" (food: u8, begun: Gap
     ] {
       for label in ["", ", use by Jun 1"] {
         var week = week_of("2 packages {name}{label}, {said}", [])
-        week.calendar.today = sunday.plus_days(begun) else panic("no such day")
+        week.calendar.today = date_on(begun)
 
         // The name that's written for scallions is then read as a food that keeps longer.
         week.pairings["green onions: green onion"] = "onions"
@@ -150,13 +150,13 @@ test "carrying a week over never makes a food keep longer" (food: u8, begun: Gap
 test "what's thawed, opened or left over keeps its last day, as a guess" {
   entry = each("lasagna, thawed", "milk, exp 3/20, opened", "cooked dal", "cheddar, thawed")
   var week = week_of(entry, [])
-  week.calendar.today = sunday.plus_days(4) else panic("no such day")
+  week.calendar.today = date_on(4)
   expect read_week(after(week)).supplies.map(it => (it.use_by, it.is_date_guessed))
     == [(read_week(week).supplies[0].use_by, true)]
 }
 
 fn after_record(week: Week, day: Int = 7) -> Week {
-  today = sunday.plus_days(day) else panic("no such day")
+  today = date_on(day)
   next_week(week, holdings(plan_on(week, day).accounts), Calendar { today })
 }
 
@@ -201,7 +201,7 @@ test carried_purchase {
 }
 
 test "what was thawed is carried in the fridge, and the rest in the freezer" {
-  week = thawed(shopped(week_of("Freezer: 3 lb ground beef", on_friday("1 lb ground beef")), []), 4)
+  week = thawed(begun("Freezer: 3 lb ground beef", on_friday("1 lb ground beef")), 4)
   expect after_record(skipped(week, 5)).kitchen
     == "Fridge\n1 lb ground beef, thawed Mar 5\n\nFreezer\n2 lb ground beef"
 }
@@ -211,9 +211,8 @@ test "food that can't be measured isn't carried twice, or whole once it's been c
   split.dinners[5].ingredients = "2 steaks"
   expect after_record(split).kitchen == "Freezer\n1 lb steak"
 
-  week = cooked(shopped(week_of("Freezer: 2 lb steak", ["1 lb steak"]), []), 1, 1)
+  week = cooked(begun("Freezer: 2 lb steak", ["1 lb steak"]), 1, 1)
   expect after_record(Week { ..week, kitchen: "Freezer: 4 steaks" }).kitchen
     == "Freezer\nsome steak"
-  expect after_record(cooked(shopped(week_of("some salsa", ["salsa, to serve"]), []), 1, 1)).kitchen
-    == ""
+  expect after_record(cooked(begun("some salsa", ["salsa, to serve"]), 1, 1)).kitchen == ""
 }

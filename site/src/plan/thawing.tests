@@ -1,12 +1,11 @@
 import ../rules/amounts { Amount }
 import ./buying { remove_purchase }
 import ./helpers {
-  chores_on, cooked, on_friday, plan_on, rows_on, shopped, spoils_on, takes_on, thawed, week_of,
+  begun, chores_on, cooked, list_for, on_friday, plan_on, shopped, spoils, takes_on, thawed,
+  week_of,
 }
 import ./marking { mark_skipped, trade_nights }
 import ./questions { questions }
-
-fn begun(kitchen: Str, dinners: [Str]) -> Week { shopped(week_of(kitchen, dinners), []) }
 
 fn beef() -> Week { begun("Freezer\n1 lb ground beef", ["", "1 lb ground beef"]) }
 
@@ -21,16 +20,16 @@ test "beef that went to the fridge on Monday keeps until Thursday" {
   expect chores_on(week, 1) == ["done: thaw 1 lb ground beef on day 1"]
     and chores_on(week, 2).is_empty()
   mark_skipped(edit week, 2)
-  expect spoils_on(week, 2) == ["1 lb ground beef on day 4"]
-  expect rows_on(put_off(week, 4), 2).is_empty() and chores_on(put_off(week, 4), 2).is_empty()
-  expect rows_on(put_off(week, 5), 2) == ["ground beef: 1 package (1 lb) on day 2"]
+  expect spoils(week, day: 2) == ["1 lb ground beef on day 4"]
+  expect list_for(put_off(week, 4), day: 2).is_empty() and chores_on(put_off(week, 4), 2).is_empty()
+  expect list_for(put_off(week, 5), day: 2) == ["ground beef: 1 package (1 lb) on day 2"]
 }
 
 test "unticked, it stays frozen" {
   var week = thawed(beef(), 1)
   toggle_thawing(edit week, plan_on(week, 1).reminders[0], week.day_of(1))
   expect chores_on(week, 2) == ["thaw_quickly 1 lb ground beef on day 2"]
-  expect rows_on(put_off(week, 5), 2).is_empty()
+  expect list_for(put_off(week, 5), day: 2).is_empty()
   expect chores_on(put_off(week, 5), 2) == ["thaw 1 lb ground beef on day 4"]
 }
 
@@ -68,13 +67,13 @@ test "ticking leaves no crumb to thaw, however the entry and the line are measur
   )
   week = begun("Freezer\n{entry}", ["", line])
   expect chores_on(thawed(week, 1), 1) == chores_on(week, 1).map(it => "done: {it}")
-  expect chores_on(thawed(week, 1), 2).is_empty() and rows_on(thawed(week, 1), 2).is_empty()
+  expect chores_on(thawed(week, 1), 2).is_empty() and list_for(thawed(week, 1), day: 2).is_empty()
 }
 
 test "it stays thawed when its line is changed, but a cooked dinner's share comes first" {
   week = thawed(cooked(begun("Freezer: 2 lb mince", ["1 lb mince", "", "", "1 lb mince"]), 1, 1), 3)
   expect chores_on(Week { ..week, kitchen: "Freezer: 5 lb mince" }, 4).is_empty()
-  expect rows_on(Week { ..week, kitchen: "Freezer: 1 lb mince" }, 4)
+  expect list_for(Week { ..week, kitchen: "Freezer: 1 lb mince" }, day: 4)
     == ["ground beef: 1 package (1 lb) on day 4"]
 }
 

@@ -2,7 +2,9 @@
 import ../rules/amounts { Amount }
 import ./following { read_week_on }
 import ./freezing { freeze }
-import ./helpers { cooked, shopped, sunday, takes_on, thawed, to_freeze_on, week_of }
+import ./helpers {
+  begun, cooked, date_on, shopped, sunday, takes_on, thawed, to_freeze_on, week_of,
+}
 import ./inputs { Supply }
 import ./week { Answer }
 
@@ -45,7 +47,7 @@ data Pad { week: Week, lines: List<Line>, next_ending: Int, has_lost_freezing: B
 // There are three like lines, and the first is frozen or answered.
 fn Pad.begun(first: Row) -> Pad {
   lines = List.filled_by(3, at => Line { name: 0, ending: (at + first) % 3 })
-  var pad = Pad { week: shopped(week_of("1 bag rice", []), []), lines, next_ending: 2 }
+  var pad = Pad { week: begun("1 bag rice", []), lines, next_ending: 2 }
   pad.show(pad.texts())
   pad.take_step(if first % 2 == 0 { :freeze(0) } else { :answer(0) }, false)
   pad
@@ -152,7 +154,7 @@ test "after the shopping, taking text out and putting it back leaves the plan as
   for (step, is_typed) in steps { pad.take_step(step, is_typed) }
 
   (text, day) = (copy pad.week.kitchen, pad.week.day_of(3))
-  wednesday = Calendar { today: sunday.plus_days(3) else panic("no such day") }
+  wednesday = Calendar { today: date_on(3) }
   before = read_week_on(pad.week, day)
   for cut in cuts {
     from = Int(cut.from else 0) % (text.size + 1)
@@ -179,7 +181,7 @@ fn rewritten(take week: Week, texts: [Str]) -> Week {
 fn spelled_out(text: Str) -> Text { "1 bag rice\n{text.replace("B", "1 lb ground beef")}" }
 
 fn with_first_frozen(kitchen: Str) -> Week {
-  var week = shopped(week_of(spelled_out(kitchen), []), [])
+  var week = begun(spelled_out(kitchen), [])
   freeze(edit week, to_freeze_on(week, 0)[0], week.day_of(0))
   week
 }
@@ -245,17 +247,17 @@ test "an answer outlasts a change to another food on its line, and no later line
 
 test "an answer stays put when its line's day of buying comes to be believed" {
   var week = answered_first("some ham, bought Feb 28\nsome ham")
-  week.calendar.today = sunday.plus_days(-2) else panic("no such day")
+  week.calendar.today = date_on(-2)
   keep_keys(edit week, week.day_of(0))
   expect have_amounts(shopped(week, [])) == [true, false]
 }
 
 test "what was cooked or thawed stays with its own line too" {
   (older, newer) = ("1 lb mince, bought Sat", "1 lb mince")
-  eaten = cooked(shopped(week_of("{older}\n{newer}", ["1 lb mince"]), []), 1, 1)
+  eaten = cooked(begun("{older}\n{newer}", ["1 lb mince"]), 1, 1)
   expect takes_on(rewritten(eaten, ["{newer}\n{older}"]), 1) == takes_on(eaten, 1)
 
-  week = thawed(shopped(week_of("Freezer\n{older}\n{newer}", ["", "1 lb mince"]), []), 1)
+  week = thawed(begun("Freezer\n{older}\n{newer}", ["", "1 lb mince"]), 1)
   moved = read_week_on(rewritten(week, ["Freezer\n{newer}\n{older}"]), week.day_of(1))
   expect moved.supplies.filter(it => it.is_thawed_part()).map(it => it.item.line) == [2]
 }

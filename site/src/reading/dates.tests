@@ -1,7 +1,5 @@
+import ./helpers { calendar }
 import ./words { split }
-
-// This is a Sunday.
-const calendar = Calendar { today: Date { year: 2027, month: 1, day: 10 } }
 
 fn shown(day: Day?) -> Text { day.map(it => "{Date.from_day_number(it)}") else "none" }
 

@@ -1,8 +1,6 @@
-import time { Date }
 import ../foods/catalog
 import ../rules/wording { describe }
-
-const calendar = Calendar { today: Date { year: 2027, month: 1, day: 10 } }
+import ./helpers { calendar, pick }
 
 fn read(text: Str) -> Text {
   read_kitchen(text, calendar).items
@@ -138,8 +136,6 @@ type Days = Int where 0 <= it <= 9
 data Dated { wording: u8, days: Days }
 data Aside { words: u8, date: Dated? }
 data Listed { food: u8, date: Dated?, asides: List<Aside> }
-
-fn pick(choices: [Str], choice: u8) -> Text { "{choices[Int(choice) % choices.size]}" }
 
 fn with_date(words: Str, date: Dated?) -> Text {
   given = date else return words

@@ -1,6 +1,5 @@
 // Which of the foods on one line are frozen.
-import time { Date }
-import ./dates { Calendar }
+import ./helpers { calendar }
 import ./kitchen { read_kitchen }
 
 type Sample = chicken | salmon | ham | spinach | peas
@@ -22,10 +21,7 @@ table Heading | text: Str  | is_freezer: Bool {
 
 type Sections = List<(Heading, Samples)> where 1 <= it.size <= 3
 
-fn frozen_in(text: Str) -> List<Bool> {
-  calendar = Calendar { today: Date { year: 2027, month: 1, day: 10 } }
-  read_kitchen(text, calendar).items.map(it => it.is_frozen)
-}
+fn frozen_in(text: Str) -> List<Bool> { read_kitchen(text, calendar).items.map(it => it.is_frozen) }
 
 fn listed(samples: Samples, joiner: Str) -> Text {
   samples.map(((food, marking)) => "1 lb {marking.before}{food.name}{marking.after}").join(joiner)
@@ -64,7 +60,6 @@ test "a line that's just two places is read as it would be with a colon" {
     }
   }
 
-  calendar = Calendar { today: Date { year: 2027, month: 1, day: 10 } }
   for heading in headings {
     for before in ["Fridge\nmilk", "Freezer\npeas"] {
       expect read_kitchen("{before}\n{heading}\nham", calendar)

@@ -1,5 +1,6 @@
 import ../rules/amounts { Amount, Unit }
 import ../rules/wording { describe }
+import ./helpers { pick }
 
 fn read(text: Str) -> Text {
   read_recipe(text).ingredients
@@ -105,8 +106,6 @@ type Count = Int where 1 <= it <= 9
 type Staple = flour | butter | rice | sumac
 type Measure = cup | tablespoon | ounce | stick
 data Term { count: Count, measure: Measure, food: Staple?, joiner: u8, purpose: u8 }
-
-fn pick(choices: [Str], choice: u8) -> Text { "{choices[Int(choice) % choices.size]}" }
 
 test "every amount after a plus is wanted, of its own food or else of the one before" (
   first: Staple,

@@ -1,0 +1,8 @@
+// What the readers' tests share.
+import time { Date }
+import ./dates { Calendar }
+
+// This is a Sunday.
+pub const calendar = Calendar { today: Date { year: 2027, month: 1, day: 10 } }
+
+pub fn pick(choices: [Str], choice: u8) -> Text { "{choices[Int(choice) % choices.size]}" }
