@@ -78,7 +78,7 @@ test "words about time aren't listed as a food" (event: Event, when: When) {
   expect supplies.all(it => it.food.id == "ground beef" or when == :hedged)
 }
 
-test "when it was bought makes no difference to what's frozen, dated or long-lived" (
+test "when food was bought makes no difference if it's frozen, dated or long-lived" (
   when: When,
   place: Place,
 ) {
@@ -111,7 +111,7 @@ test "words that aren't about time leave no food out" (event: Event, place: Plac
   }
 }
 
-test "nor does a food's name" {
+test "a word about time in a food's name leaves no food out" {
   for line in [
     "frozen spring rolls", "got 2 spring onions", "got sun-dried tomatoes", "cooked Christmas ham",
     "opened winter squash", "got 2-3 carrots",
@@ -202,7 +202,9 @@ test "a bare weekday never lengthens the life of what has a day of buying" (
   }
 }
 
-test "nor does it keep in the kitchen what was bought at an unknown time" (day: Weekday) {
+test "a bare weekday doesn't keep in the kitchen what was bought at an unknown time" (
+  day: Weekday,
+) {
   expect counted("1 lb ground beef, bought last weekend ({weekdays[day]})") == ""
 }
 

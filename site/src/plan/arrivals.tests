@@ -19,7 +19,7 @@ fn days_in(week: Week, day: Int) -> List<(Int, Int)> {
 
 fn on_thursday(kitchen: Str) -> List<(Int, Int)> { days_in(begun(kitchen, []), 4) }
 
-test "a calendar date up to today is believed, however it's written" {
+test "a date of buying up to today is believed, however it's written" {
   for verb in ["bought", "purchased", "got", "Bought on", "bought:", "got at Costco on"] {
     for date in ["Mar 4", "3/4", "4th of March", "the 4th", "Thu 3/4", "2027-03-04", "3.4.27"] {
       for line in ["1 lb ground beef, {verb} {date}", "1 lb ground beef ({verb} {date})"] {
@@ -34,14 +34,14 @@ fn on_night(night: Int, ingredients: Str) -> List<Str> {
   List.filled(night - 1, "") + [ingredients]
 }
 
-test "before the shopping, or before its day, it's read as it would be with no record" {
+test "a later day of buying isn't believed before the shopping, or before that day comes" {
   week =
     week_of("1 lb ground beef, {each("bought", "purchased", "got", "bought at Aldi")} Mar 4", [])
   expect read_week_on(week, week.day_of(5)).supplies == read_week(week).supplies
   expect read_week_on(shopped(week, []), week.day_of(3)).supplies == read_week(week).supplies
 }
 
-test "nothing else makes food newer than the list" {
+test "only a calendar date of buying in its own entry makes food newer than the list" {
   for kitchen in [
     "ground beef",
     "ground beef, bought today",
@@ -63,12 +63,12 @@ test "nothing else makes food newer than the list" {
   }
 }
 
-test "a date that comes before an unknown word is the food's own" {
+test "a date of buying that comes before an unknown word is the food's own" {
   expect on_thursday("ground beef, {each("bought", "got")} 3/4 at Costco")[0] == (4, 6)
   expect on_thursday("Fridge: ground beef and ham, bought Mar 3") == [(3, 5), (3, 8)]
 }
 
-test "whatever else is said of it can still shorten its life" {
+test "whatever else is said of food that was bought this week can still shorten its life" {
   for (entry, last_day) in [
     ("ground beef, bought Mar 3, use by Mar 9", 9),
     ("ground beef, bought Mar 3, thawed", 2),
@@ -100,7 +100,7 @@ test "a cooked dinner isn't charged to what was bought after it, even once that'
   expect takes_on(thawed(week, 4), 4) == ["1 lb ground beef: 1 lb on day 5", "0 oz ground beef:"]
 }
 
-test "nor was it thawed before it was bought" {
+test "a tick doesn't thaw food before the day that it was bought" {
   var week = thawed(begun("Freezer\n1 lb ground beef", on_night(2, "1 lb ground beef")), 1)
   expect takes_on(week, 3)[0] == "1 lb ground beef: 1 lb on day 2"
   week.kitchen.add(", bought Mar 3")

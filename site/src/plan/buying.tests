@@ -8,7 +8,7 @@ import ./record { Refusal }
 
 const thighs: List<Str> = ["1 lb chicken thighs", "", "", "", "1 lb chicken thighs"]
 
-test "until it's first pressed, the day makes no difference" {
+test "until the shopping is first done, the day makes no difference" {
   week = week_of("", thighs)
   expect plan_on(week, 4).purchases == plan_on(week, 0).purchases
   expect chores_on(week, 4) == chores_on(week, 0)
@@ -25,7 +25,7 @@ test "beef that's put off spoils, and more is bought and frozen today" {
     == ["freeze 1 lb ground beef on day 1", "thaw 1 lb ground beef on day 3"]
 }
 
-test "what the dinners would take after it spoils is frozen, as far as it goes" {
+test "what the dinners would take after a purchase spoils is frozen, as far as it goes" {
   chores: List<Text> = ["freeze 1 lb chicken thighs on day 0", "thaw 1 lb chicken thighs on day 4"]
   for (typed, spoiled) in [("", 1), ("2 lb", 0)] {
     week = shopped(week_of("", thighs), ["chicken thighs"], typed: typed)
@@ -59,13 +59,13 @@ test "a correction is shared out as if it had been typed, and a removal brings t
   expect list_for(week) == ["chicken thighs: 2 packages (1½ lb each)"]
 }
 
-test "it was bought on the row's day, however late that's recorded" {
+test "a purchase counts from its row's day, however late that's recorded" {
   var week = shopped(week_of("", ["", "", "2 cups spinach"]), ["spinach"], day: 2)
   week.calendar.today = date_on(2)
   expect spoils(week, day: 2) == ["3.02 oz spinach on day 5"] and list_for(week, day: 2).is_empty()
 }
 
-test "or today if that's earlier, and then it may not last" {
+test "a row that's bought ahead of its day counts from today, and then may not last" {
   week = shopped(week_of("", on_friday("1 avocado")), ["avocados"])
   expect spoils(week) == ["1 avocados on day 4"] and list_for(week) == ["avocados: 1 on day 5"]
   expect week.ticked.is_empty()
@@ -196,12 +196,12 @@ test "a correction goes by the row as it was, whatever the dinners are now" {
   }
 }
 
-test "only the lines that the row is for have a say" {
+test "only the lines that a row is for say whether a typed weight is whole pieces" {
   week = shopped(week_of("1 lb onions", ["1 lb onions", "3 onions"]), ["onions"])
   expect corrected(week, "a 2 lb bag") == Amount.whole(6, :piece)
 }
 
-test "other amounts, other lines and food in packages are taken as they're typed" {
+test "an amount is taken as typed, unless it's a weight of what's sold singly and counted" {
   for (line, name, typed, amount) in [
     ("3 onions", "onions", "2 cups", Amount.whole(2, :cup)),
     ("2 cups onions", "onions", "2 lb", Amount.whole(2, :pound)),

@@ -81,7 +81,7 @@ test counted {
   "2 (15 oz) cans chickpeas", "1 can chickpeas" => "30 oz"
 }
 
-test "the count may come after the weight" {
+test "an entry's count may come after its weight" {
   entry = each(
     "3 lb chicken thighs (6)",
     "3 lb (6 pieces) chicken thighs",
@@ -119,7 +119,7 @@ test "the weight of the bag that they came from isn't the weight of those that a
   expect counted(each("2 onions left (3 lb)", "2 onions (3 lb bag)"), "1 lb onions") == "3 lb"
 }
 
-test "an answer outranks both" {
+test "an answer outranks an entry's count and its weight" {
   var week = week_of("2 steaks (3 lb)", ["1 lb steak"])
   key = read_week(week).supplies[0].item.key
   week.answers[key] = Answer { amount: Amount.whole(8, :ounce), is_exact: true }

@@ -43,7 +43,7 @@ test "no jumble of words breaks the plan" (kitchen: List<u8>, first: List<u8>, s
   plan_all_of(week_of(jumble(kitchen), [jumble(first), "", "", "", jumble(second)]))
 }
 
-test "nor do the largest and smallest counts and weights" {
+test "the largest and smallest counts and weights don't break the plan" {
   lines: List<Str> = [
     "1000 whole chickens (100000 g)",
     "1000 (100 g) whole chickens",

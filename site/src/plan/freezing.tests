@@ -21,7 +21,7 @@ test "frozen beef outlasts its date, and is thawed for a later dinner" {
   expect chores_on(week, 3) == ["thaw 1 lb ground beef on day 4"]
 }
 
-test "once it's thawed, it keeps its usual life from then" {
+test "what was frozen this week keeps its usual life from when it's thawed" {
   var week = thawed(frozen(beef(), 1), 4)
   expect list_for(week, day: 5).is_empty()
   week.dinners[5].ingredients = ""
@@ -56,7 +56,7 @@ test "what's still to be bought can't be frozen, and nor can what was ticked as 
   expect spoils(week, day: 2) == ["1 lb ground beef on day 4"] and to_freeze_on(week, 2).is_empty()
 }
 
-test "a press that comes too late, or twice, records nothing" {
+test "a freezing that comes too late, or twice, records nothing" {
   entry = to_freeze_on(beef(), 2)[0]
   (before, day) = each((beef(), 3), (frozen(beef(), 2), 2))
   var week = copy before
@@ -64,7 +64,7 @@ test "a press that comes too late, or twice, records nothing" {
   expect week == before
 }
 
-test "a dinner before the day that it was frozen gets none of it" {
+test "a dinner gets none of what was frozen on a later day" {
   var week = frozen(beef(), 2)
   week.dinners[1].ingredients = "1 lb ground beef"
   expect takes_on(week, 2) == ["0 oz ground beef:", "1 lb ground beef: 1 lb on day 5"]
@@ -90,18 +90,18 @@ fn corrected(ounces: Int) -> Week {
   week
 }
 
-test "if more was bought after all, only the row's amount is frozen" {
+test "if a purchase is corrected up, only the row's amount of it stays frozen" {
   expect spoils(corrected(32), day: 2) == ["8 oz chicken thighs on day 2"]
 }
 
-test "if less was, the cooked dinner's share comes first" {
+test "if a purchase is corrected down, a cooked dinner's share comes before what's frozen" {
   var week = corrected(20)
   week.dinners[5].ingredients = "8 oz chicken thighs"
   expect takes_on(week, 2).first_items(2)
     == ["12 oz chicken thighs: 12 oz on day 1", "8 oz chicken thighs: 4 oz on day 1, 4 oz on day 5"]
 }
 
-test "it goes with a purchase that's removed" {
+test "a freezing goes with a purchase that's removed" {
   var week = Week { ..spare_thighs(), kitchen: "2 lb chicken thighs" }
   remove_purchase(edit week, 1)
   expect takes_on(week, 2) == ["2 lb chicken thighs: 1 lb on day 1"]
@@ -123,14 +123,14 @@ test once_changed_to {
   "1 lb cod, by Tue"         => "1 lb white fish:"
 }
 
-test "moving its line under the freezer doesn't freeze the food's other line" {
+test "moving a frozen line under the freezer doesn't freeze the food's other line" {
   var week = begun("1 lb ground beef, by Tue\n2 lb ground beef, by Wed", [])
   freeze(edit week, to_freeze_on(week, 1)[0], week.day_of(1))
   week.kitchen = "2 lb ground beef, by Wed\nFreezer: 1 lb ground beef"
   expect spoils(week, day: 1) == ["2 lb ground beef on day 3"]
 }
 
-test "it stays thawed when its line is changed" {
+test "what was frozen and then thawed stays thawed when its line is changed" {
   line = each("1 lb mince, by Tue", "Freezer: 1 lb mince")
   week = Week { ..thawed(frozen(beef(), 1), 4), kitchen: line }
   expect chores_on(week, 5).is_empty() and list_for(week, day: 5).is_empty()
@@ -147,7 +147,7 @@ fn taken_back(take week: Week) -> Week {
   week
 }
 
-test "taking it back is as if it had never been pressed, even once it's thawed or cooked" {
+test "taking a freezing back is as if it had never been, even once it's thawed or cooked" {
   freezer = each("", "\nFreezer: 4 oz ground beef")
   unpressed = begun("1 lb ground beef, by Tue{freezer}", on_friday("1 lb ground beef"))
   expect taken_back(frozen(unpressed, 1)).record
@@ -164,7 +164,7 @@ test "taking it back is as if it had never been pressed, even once it's thawed o
   expect takes_on(eaten, 5) == takes_on(cooked(plain, 5, 5), 5)
 }
 
-test "taking one back leaves the others frozen and thawed" {
+test "taking one freezing back leaves the others frozen and thawed" {
   week = frozen(begun("1 lb mince, by Mon\n1 lb cod, by Tue", on_friday("1 lb mince\n1 lb cod")), 1)
   back = taken_back(thawed(week, 4))
   expect chores_on(back, 4) == ["done: thaw 1 lb ground beef on day 4"]
@@ -184,7 +184,7 @@ test "a dinner's count and weight are set against the pieces that were frozen" {
   expect list_for(eaten, day: 5).is_empty() and chores_on(eaten, 5).is_empty()
 }
 
-test "so they are when the rest of the entry was cooked, and the dinner is put off" {
+test "a dinner that's put off takes the frozen pieces of an entry whose rest was cooked" {
   var week = cooked(begun("4 chicken breasts (1 lb), by Tue", [two_breasts, two_breasts]), 1, 1)
   trade_nights(edit week, 2, 4, week.day_of(2))
   expect list_for(week, day: 2).size == 1 and list_for(frozen(week, 2), day: 2).is_empty()

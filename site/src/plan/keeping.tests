@@ -66,7 +66,7 @@ test "chicken that was thawed or bought days ago isn't served" {
     == ["chicken thighs: 1 package (1½ lb)"]
 }
 
-test "the day that it was frozen isn't its use-by date" {
+test "the day that food was frozen isn't its use-by date" {
   week = week_of("1 lb chicken thighs, frozen Jan 3", on_friday("1 lb chicken thighs"))
   expect list_for(week).is_empty()
 }

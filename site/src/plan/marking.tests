@@ -13,13 +13,13 @@ test "a cooked dinner takes as much from an entry that's changed" {
   expect list_for(Week { ..eggs(), kitchen: "5 eggs" }, day: 1) == ["eggs: 1 carton of 12 on day 1"]
 }
 
-test "that's oldest first, from what was good on its night, as far as it goes" {
+test "a cooked dinner whose entry is changed takes the oldest that was good on its night" {
   week = Week { ..eggs(), kitchen: "2 eggs by Fri\n9 eggs by Feb 28\n1 egg by Mon" }
   expect takes_on(week, 1) == ["9 eggs:", "1 eggs: 1 on day 1", "2 eggs: 2 on day 1"]
   expect takes_on(shopped(week, ["eggs"], day: 2), 2).last() == "12 eggs: 2 on day 3"
 }
 
-test "it keeps its own entry when an older one turns up, until the mark is taken back" {
+test "a cooked dinner keeps its own entry when an older one turns up, until it's unmarked" {
   var week = Week { ..eggs(), kitchen: "6 eggs\n4 eggs, by Tuesday" }
   week.dinners[3].ingredients = "3 eggs"
   expect takes_on(week, 1) == ["4 eggs:", "6 eggs: 4 on day 1, 2 on day 3"]
@@ -30,7 +30,7 @@ test "it keeps its own entry when an older one turns up, until the mark is taken
     and list_for(week, day: 1).is_empty()
 }
 
-test "it keeps what it took when a weight or a name is corrected" {
+test "a cooked dinner keeps what it took when a weight or a name is corrected" {
   var week = eggs()
   week.measures["eggs"] =
     each(Measures {}, Measures { weights: Map.of([70_000], mg => (Unit.piece, mg)) })

@@ -130,7 +130,7 @@ test "a cook who follows the list and the reminders has every dinner in date" (
   cook(sample, entries, lines)
 }
 
-test "so does one with a single large dinner, whichever night it's on" {
+test "a cook who follows the plan has a single large dinner in date, whichever night it's on" {
   (sample, count, night) = (Sample.all[each(0..11)], each(1, 3, 9, 15), each(0..7))
   cook(sample, [], [(count, night)])
 }

@@ -98,7 +98,7 @@ test outcome {
   breasts, "3 chicken breasts (4 oz)\n1 chicken breast (8 oz)" => "¾ lb; ¼ lb without 8 oz"
 }
 
-test "it takes one entry that's in date, and lines that all give both, of food in a package" {
+test "sharing takes one entry that's in date, and lines that all give both, of packaged food" {
   for (kitchen, lines) in [
     ("{breasts}, by Sunday", "{breasts}"),
     ("2 chicken breasts (8 oz)\n2 chicken breasts (8 oz)", "{breasts}"),

@@ -26,7 +26,7 @@ test "a stand-in isn't offered if it's promised, spoiled or too little to spare 
   expect offered(week_of("1/2 cup yogurt", ["1/2 cup sour cream", "1/2 cup sour cream"])).is_empty()
 }
 
-test "if there's only enough for one night, that night is offered" {
+test "if there's only enough of a stand-in for one night, that night is offered" {
   expect offered(week_of("1 lb linguine", ["1 lb spaghetti", "1 lb spaghetti"]))
     == ["linguine on 1"]
 }

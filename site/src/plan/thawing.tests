@@ -25,7 +25,7 @@ test "beef that went to the fridge on Monday keeps until Thursday" {
   expect list_for(put_off(week, 5), day: 2) == ["ground beef: 1 package (1 lb) on day 2"]
 }
 
-test "unticked, it stays frozen" {
+test "beef whose reminder is unticked stays frozen" {
   var week = thawed(beef(), 1)
   toggle_thawing(edit week, plan_on(week, 1).reminders[0], week.day_of(1))
   expect chores_on(week, 2) == ["thaw_quickly 1 lb ground beef on day 2"]
@@ -70,7 +70,7 @@ test "ticking leaves no crumb to thaw, however the entry and the line are measur
   expect chores_on(thawed(week, 1), 2).is_empty() and list_for(thawed(week, 1), day: 2).is_empty()
 }
 
-test "it stays thawed when its line is changed, but a cooked dinner's share comes first" {
+test "food stays thawed when its line is changed, but a cooked dinner's share comes first" {
   week = thawed(cooked(begun("Freezer: 2 lb mince", ["1 lb mince", "", "", "1 lb mince"]), 1, 1), 3)
   expect chores_on(Week { ..week, kitchen: "Freezer: 5 lb mince" }, 4).is_empty()
   expect list_for(Week { ..week, kitchen: "Freezer: 1 lb mince" }, day: 4)

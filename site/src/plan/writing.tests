@@ -252,7 +252,7 @@ test "an answer stays put when its line's day of buying comes to be believed" {
   expect have_amounts(shopped(week, [])) == [true, false]
 }
 
-test "what was cooked or thawed stays with its own line too" {
+test "what was cooked or thawed stays with its own line when the lines are moved" {
   (older, newer) = ("1 lb mince, bought Sat", "1 lb mince")
   eaten = cooked(begun("{older}\n{newer}", ["1 lb mince"]), 1, 1)
   expect takes_on(rewritten(eaten, ["{newer}\n{older}"]), 1) == takes_on(eaten, 1)

@@ -72,7 +72,7 @@ test "a remark is about its own food, unless that could be an aside" {
   expect read("Running low:\n1 jar salsa\n\n1 bag rice") == "? | salsa; 1 bag | rice"
 }
 
-test "a typed answer is held to the same rules" {
+test "a typed answer is held to the same words as an entry's amount" {
   thighs = catalog.with_id("chicken thighs") else panic("no thighs")
   for (typed, expected) in [
     ("about 1 lb left", "1 lb"), ("4 boneless chicken thighs", "4"), ("4 thighs (8 oz)", "8 oz"),
@@ -125,7 +125,7 @@ test "an item keeps its key when other lines change, and twins get their own" {
   expect read_kitchen("2 eggs\nsome rice", calendar).items[1].key == keys[0]
 }
 
-test "no text makes it panic" (text: Text) { _ = read(text) }
+test "no text makes reading the kitchen panic" (text: Text) { _ = read(text) }
 
 test "an item doesn't inherit the key of a like one with another date" {
   older = read_kitchen("some milk by Mon\nsome milk by Fri", calendar).items[0]
@@ -248,7 +248,7 @@ test "dates, places and harmless words leave an amount as it was" (entry: u8, ha
   expect read_kitchen(with_harmless(entry, harmless), calendar).items[0].amount == plain
 }
 
-test "any other remark or number makes an amount unknown" (
+test "a remark or a number that isn't harmless makes an amount unknown" (
   entry: u8,
   harmless: List<u8>,
   remark: Remark,

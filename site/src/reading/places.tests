@@ -108,7 +108,7 @@ test "food is in the freezer just if its heading or its own words put it there" 
   }
 }
 
-test "nor does such a mention begin a freezer for the foods after it" {
+test "an entry that mentions the freezer doesn't begin one for the foods after it" {
   for said in ["From the freezer", "For the freezer", "Freezer bags", "20 freezer bags"] {
     for list in ["Fridge\n{said}\nham", "Fridge\n{said}:\nham", "Fridge: milk; {said}: ham"] {
       expect not frozen_in(list).has(true)

@@ -58,7 +58,7 @@ test "vague words and numbers in names aren't amounts" {
   }
 }
 
-test "no line makes it panic" (line: Text) { _ = read(line) }
+test "no line makes reading an amount panic" (line: Text) { _ = read(line) }
 
 test "a huge amount is read, but not believed" {
   for line in [

@@ -100,7 +100,7 @@ test "headings are skipped, and a line that can't be read is reported" {
   expect recipe.ingredients.map(it => it.line) == [6]
 }
 
-test "no text makes it panic" (text: Text) { _ = read(text) }
+test "no text makes reading a recipe panic" (text: Text) { _ = read(text) }
 
 type Count = Int where 1 <= it <= 9
 type Staple = flour | butter | rice | sumac

@@ -54,7 +54,7 @@ test "the beef of a dinner that's put off is frozen, and thawed for it" {
   }
 }
 
-test "it can be taken back, or undone" {
+test "a freezing can be taken back, or undone" {
   tab = open_with_beef_frozen()
   go_to(tab, "Paste")
   tab.click(each("Take back freezing the ground beef, 1 lb", "Undo"))
@@ -62,7 +62,7 @@ test "it can be taken back, or undone" {
   expect frozen_in(tab).is_empty()
 }
 
-test "once it's thawed and its dinner is skipped, it spoils" {
+test "frozen beef spoils once it's thawed and its dinner is skipped" {
   tab = open_with_beef_frozen()
   wait(48h)
   tab.click("Done: Move 1 lb of ground beef from the freezer to the fridge, for Thursday's dinner")
@@ -142,7 +142,7 @@ test "a second press doesn't freeze the next row" {
   expect spoiling_in(tab) == ["Tue: White fish: 1 lb"]
 }
 
-test "on a phone, the button is easy to hit" {
+test "on a phone, the button to freeze a row is easy to hit" {
   tab = open_after(1, week_with_rice("1 lb ground beef", []))
   tab.resize(360, 740)
   go_to(tab, "Cook")
@@ -177,7 +177,7 @@ test "a frozen line that's moved under the freezer doesn't freeze a like one" {
   expect rows_in(tab) == ["🥩 Ground beef 1 lb for Fri 1 package (1 lb)"]
 }
 
-test "nor does one that's removed" {
+test "a frozen line that's removed doesn't freeze a like one" {
   tab = open_with_one_of_two_frozen()
   write(tab, beef)
   expect tab.texts(css(".kitchen .tag")) == ["by about Tue"] and frozen_in(tab).is_empty()

@@ -27,7 +27,7 @@ test "after the shopping, spoiled chicken can't be counted from today" {
   expect rows_in(tab) == ["🍗 Chicken thighs 1 lb for Fri 1 package (1½ lb)"]
 }
 
-test "before it, the list can still be counted from today" {
+test "before the shopping, the list can still be counted from today" {
   tab = open_on_sunday(week_of(chicken, ["1 lb chicken thighs"]))
   wait(3 * 24h)
   expect tab.texts(css(".kitchen header small"))
@@ -60,14 +60,14 @@ test "beef that's added with the day it was bought keeps from that day" {
   expect spoiling_in(tab) == ["Fri: Ground beef: 1 lb"]
 }
 
-test "with no date, or one that can't be believed, it counts from when the list was begun" {
+test "beef that's added with no day that can be believed counts from when the list was begun" {
   said = each("", ", bought today", ", bought Mar 5")
   tab = add_line_after(3, "1 lb ground beef{said}", beef_on_thursday)
   expect tab.texts(css(".kitchen .tag")) == ["past Tuesday"]
   expect rows_in(tab) == ["🥩 Ground beef 1 lb for Thu 1 package (1 lb)"]
 }
 
-test "its own use-by date still counts" {
+test "beef that's added with the day it was bought still keeps to its own use-by date" {
   tab = add_line_after(3, "1 lb ground beef, bought Mar 3, use by Wed", beef_on_thursday)
   expect spoiling_in(tab) == ["Wed: Ground beef: 1 lb"]
   expect rows_in(tab) == ["🥩 Ground beef 1 lb for Thu 1 package (1 lb)"]
@@ -140,17 +140,17 @@ test "beef whose day of buying can't be read is left out" {
   expect_left_out("{beef}, bought {said}", ["", beef], beef_for_tuesday)
 }
 
-test "so is ham that was bought a couple of weeks ago" {
+test "ham that was bought a couple of weeks ago is left out" {
   row = "🍖 Ham 8 oz for Fri 1 package (8 oz)"
   expect_left_out("1 lb ham, bought a couple of weeks ago", on_friday("8 oz ham"), row)
 }
 
-test "so is salsa that was opened in January" {
+test "salsa that was opened in January is left out" {
   row = "🍅 Salsa 1 cup for Mon 1 jar (16 oz)"
   expect_left_out("1 jar salsa, opened in January", ["1 cup salsa"], row)
 }
 
-test "food isn't left out if that day makes no difference, or if the words aren't about time" {
+test "food isn't left out if its unread day makes no difference, or the words aren't about time" {
   lines = each(
     "{beef}, bought at Costco",
     "{beef}, use by Tue, bought last weekend",
@@ -169,7 +169,7 @@ test "the weekday of its day of buying doesn't make spoiled beef good" {
   expect rows_in(tab) == ["🥩 Ground beef 1 lb for Sat 1 package (1 lb)"]
 }
 
-test "nor does any other weekday, though a use-by date still counts" {
+test "no weekday after a day of buying lengthens beef's life, though a use-by date does" {
   tab = open_on_sunday(week_with_rice("", []))
   for (said, tag) in [
     ("bought yesterday (Saturday)", "by about Mon"),
