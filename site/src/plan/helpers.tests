@@ -55,18 +55,10 @@ pub fn spoils(week: Week, day: Int = 0) -> List<Text> {
 }
 
 // The dinners of a week in which only Friday has one.
-pub fn on_friday(ingredients: Str) -> List<Str> { ["", "", "", "", ingredients] }
+pub fn on_friday(ingredients: Str) -> List<Str> { on_night(5, ingredients) }
 
-// The first food's last day, counted from Sunday, and whether that's a guess.
-pub fn keeping(entry: Str) -> (Int, Bool) {
-  week = week_of(entry, [])
-  supply = read_week(week).supplies[0]
-  (supply.use_by - week.day_of(0), supply.is_date_guessed)
-}
-
-pub fn date_in(days: Int) -> Text {
-  date = date_on(days)
-  "exp {date.month}/{date.day}"
+pub fn on_night(night: Int, ingredients: Str) -> List<Str> {
+  List.filled(night - 1, "") + [ingredients]
 }
 
 // All that keeps for five days once it's opened. It's written out, and not taken from foods.txt.

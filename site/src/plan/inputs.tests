@@ -7,32 +7,6 @@ import ./questions { questions }
 import ./reminders { reminders }
 import ./servings { servings }
 
-test "a brand doesn't take a food's date" {
-  week = week_of("1 tub sour cream, Daisy, exp Feb 20", ["", "1/2 cup sour cream"])
-  expect list_for(week) == ["sour cream: 1 tub (8 oz)"]
-  expect spoils(week).has("1 tub sour cream on day -8")
-}
-
-test "raw meat doesn't keep until the date of what's listed after it" {
-  entry = each("1 lb chicken thighs, hummus exp 3/20", "1 lb chicken thighs, Perdue, by Friday")
-  week = week_of(entry, on_friday("1 lb chicken thighs"))
-  expect list_for(week) == ["chicken thighs: 1 package (1½ lb)"]
-  expect spoils(week).has("1 lb chicken thighs on day 2")
-  expect read_week(week).supplies[0].is_date_guessed
-}
-
-test "a date straight after a food is its own, however late" {
-  entry = each("1 lb chicken thighs, by Friday", "1 lb chicken thighs, by Friday, Perdue")
-  expect list_for(week_of(entry, on_friday("1 lb chicken thighs"))).is_empty()
-}
-
-test "milk that goes bad on Tuesday isn't served on Friday" {
-  date = each("goes bad Tuesday", "goes off Tuesday", "good for 2 more days")
-  week = week_of("1 quart milk, {date}", on_friday("2 cups milk"))
-  expect list_for(week) == ["milk: 1 carton (½ gallon)"]
-  expect spoils(week) == ["1 quart milk on day 2"]
-}
-
 const beef_and_thighs = on_friday("1 lb ground beef\n1 lb chicken thighs")
 
 test "a blank line ends the freezer, once it has had a food" {

@@ -1,6 +1,6 @@
 import ../rules/amounts { Amount, Unit }
 import ../rules/measures { Measures }
-import ./helpers { begun, chores_on, cooked, list_for, plan_on, shopped, spoils, takes_on }
+import ./helpers { begun, chores_on, cooked, list_for, plan_on, shopped, spoils, takes_on, thawed }
 import ./questions { questions }
 import ./swaps { swaps }
 import ./trades { best_trade }
@@ -103,4 +103,14 @@ test "an answer is about what there was before the week, and one is enough" {
   expect question.enough == Amount.whole(3, :cup) and question.about_the_start
   week.answers[question.supply.item.key] = Answer { amount: question.enough, is_exact: false }
   expect list_for(week, day: 2).is_empty()
+}
+
+test "a cooked dinner isn't charged to what was bought after it, even once that's thawed" {
+  var week = begun("1 lb ground beef", ["1 lb ground beef", "", "", "", "1 lb ground beef"])
+  week = cooked(week, 1, 1)
+  week.kitchen = "1 lb ground beef, bought Mar 3"
+  expect takes_on(week, 3) == ["1 lb ground beef: 1 lb on day 5"]
+
+  week.kitchen = "Freezer\n1 lb ground beef, bought Mar 3"
+  expect takes_on(thawed(week, 4), 4) == ["1 lb ground beef: 1 lb on day 5", "0 oz ground beef:"]
 }

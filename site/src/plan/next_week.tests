@@ -216,3 +216,11 @@ test "food that can't be measured isn't carried twice, or whole once it's been c
     == "Freezer\nsome steak"
   expect after_record(cooked(begun("some salsa", ["salsa, to serve"]), 1, 1)).kitchen == ""
 }
+
+test "cans aren't taken to have been opened by a dinner before they were bought" {
+  var week = cooked(begun("1 can chickpeas", ["1 can chickpeas"]), 1, 1)
+  week.kitchen = "some chickpeas, bought Mar 3"
+  next = next_week(week, holdings(plan_on(week, 7).accounts), Calendar { today: date_on(7) })
+
+  expect next.kitchen == "Cupboard\nsome chickpeas, bought Mar 3"
+}

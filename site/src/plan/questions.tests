@@ -1,5 +1,5 @@
 import ../rules/wording { describe }
-import ./helpers { accounts_of, list_for, week_of }
+import ./helpers { accounts_of, begun, list_for, on_night, plan_on, week_of }
 
 fn asked(week: Week) -> List<Text> {
   questions(accounts_of(week)).map(it => "line {it.supply.item.line}: {describe(it.enough)}")
@@ -89,4 +89,13 @@ test "a food that has run out is bought in its usual package, even for a pinch" 
   answer(edit week, Amount.whole(0, :piece), true)
   week.dinners[1].ingredients = "salt to taste"
   expect list_for(week) == ["salt: 1 box (26 oz)"]
+}
+
+test "a new line above one that's worded alike doesn't take its answer" {
+  var week = begun("some eggs", on_night(4, "4 eggs"))
+  asked = questions(plan_on(week, 0).accounts)[0]
+  asked.answer(edit week, Answer { amount: Amount.whole(1, :piece), is_exact: true })
+  week.kitchen = "some eggs, bought Mar 3\nsome eggs"
+  expect questions(plan_on(week, 3).accounts).map(it => (it.supply.item.line, it.enough))
+    == [(0, Amount.whole(3, :piece))]
 }

@@ -1,6 +1,7 @@
 // Recipe lines that give a count and a weight, set against an entry that lists enough of both.
 import ../rules/wording { describe }
-import ./helpers { accounts_of, list_for, spoils, week_of }
+import ./following { read_week_on }
+import ./helpers { accounts_of, begun, list_for, spoils, week_of }
 import ./inputs { read_week }
 import ./lookalikes { lookalikes }
 import ./swaps { swaps }
@@ -139,4 +140,10 @@ test "a substitute or a lookalike is offered just if it spares a package once it
   pair = lookalikes(read_week(misspelled), accounts_of(misspelled), Set())[0]
   pair.accept(edit misspelled)
   expect list_for(misspelled).is_empty()
+}
+
+test "dinners only share out an entry's pieces if it was there for them all" {
+  line = "2 chicken breasts (6 oz)"
+  week = begun("4 chicken breasts (1 lb), bought Mar 3", [line, "", "", line])
+  expect read_week_on(week, week.day_of(3)).wants.all(it => it.entry is none)
 }

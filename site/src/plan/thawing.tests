@@ -1,8 +1,8 @@
 import ../rules/amounts { Amount }
 import ./buying { remove_purchase }
 import ./helpers {
-  begun, chores_on, cooked, list_for, on_friday, plan_on, shopped, spoils, takes_on, thawed,
-  week_of,
+  begun, chores_on, cooked, list_for, on_friday, on_night, plan_on, shopped, spoils, takes_on,
+  thawed, week_of,
 }
 import ./marking { mark_skipped, trade_nights }
 import ./questions { questions }
@@ -104,4 +104,16 @@ test "what's thawed from a changed line doesn't depend on what the dinners go by
   week.kitchen = "Freezer: 6 steaks (3 lb)"
   week.dinners[1].ingredients = "2 steaks"
   expect takes_on(week, 1) == ["2 steak: 2 on day 1", "4 steak:"]
+}
+
+test "a tick doesn't thaw food before the day that it was bought" {
+  var week = thawed(begun("Freezer\n1 lb ground beef", on_night(2, "1 lb ground beef")), 1)
+  expect takes_on(week, 3)[0] == "1 lb ground beef: 1 lb on day 2"
+  week.kitchen.add(", bought Mar 3")
+  expect takes_on(week, 3) == ["1 lb ground beef:"]
+}
+
+test "what's in the freezer on the shopping day can still go to the fridge that day" {
+  week = week_of("Freezer\n1 lb ground beef, bought Feb 28", ["1 lb ground beef"])
+  expect chores_on(shopped(week, []), 0) == ["thaw 1 lb ground beef on day 0"]
 }

@@ -1,6 +1,60 @@
-// However a line says that food is old, it's never taken for new.
-import ./helpers { keeping, sunday, week_of }
-import ./inputs { read_week }
+// How long food keeps from when it was bought. However a line says that it's old, it's never taken
+// for new.
+import ../../reading/dates { Calendar, write_date }
+import ../following { read_week_on }
+import ../helpers {
+  begun, date_on, list_for, on_friday, on_night, shopped, spoils, sunday, week_of,
+}
+import ../inputs { read_week }
+import ../week { Week }
+import ./common { Aside, Event, FewDays, counted, keeping, weekdays }
+
+test "raw meat that isn't in the catalog isn't served after five days in the fridge" {
+  line = each("2 lb chicken wings", "1 lb ground lamb", "1 lb fresh tuna")
+  week = week_of(line, on_friday(line))
+  expect list_for(week).size == 1 and spoils(week)[0].ends_with("on day 2")
+}
+
+test "chicken that was thawed or bought days ago isn't served" {
+  past = each("thawed Thursday", "defrosted Friday", "bought a week ago", "5 days old")
+  expect list_for(week_of("1 lb chicken thighs, {past}", ["1 lb chicken thighs"]))
+    == ["chicken thighs: 1 package (1½ lb)"]
+}
+
+// Each of the ways to name the day that was so many days before Sunday.
+fn days_back(age: FewDays) -> List<Text> {
+  spelled = ["one", "two", "three", "four", "five", "six"][age - 1]
+  [
+    "{weekdays[7 - age]}",
+    "on {weekdays[7 - age]}",
+    "last {weekdays[7 - age]}",
+    "Feb {28 - age}",
+    "2/{28 - age}",
+    "{age} days ago",
+    "{spelled} days ago",
+    "about 0-{age} days ago",
+  ]
+}
+
+test "a food's usual life counts from the day that it was bought, opened, thawed or cooked" (
+  age: FewDays,
+  aside: Aside,
+) {
+  events: List<Str> = [
+    "bought", "bought at Costco", "purchased", "got", "packed", "opened", "open", "thawed",
+    "defrosted", "cooked", "made",
+  ]
+
+  for (food, keeps) in [("1 lb chicken thighs", 2), ("milk", 7)] {
+    for said in events.flat_map(event => days_back(age).map(day => "{event} {day}")) {
+      life = if said.starts_with("cooked") { min(keeps, 4) } else { keeps }
+      expect keeping("{food}{aside.before}{said}") == (life - age, true)
+    }
+
+    expect keeping("{food}{aside.before}{age} days old") == (keeps - age, true)
+    expect keeping("{food}{aside.before}bought {age} weeks ago") == (keeps - 7 * age, true)
+  }
+}
 
 // `age` is the fewest days before Sunday, February 28 that the words could mean.
 table When      | text: Str               | age: Int {
@@ -30,8 +84,6 @@ table When      | text: Str               | age: Int {
   holiday       | "before Christmas"      | 66
   season        | "last summer"           | 150
 }
-
-type Event = bought | purchased | got | packed | made | opened | thawed | cooked
 
 table Between | text: Str {
   nothing     | " "
@@ -120,13 +172,6 @@ test "a word about time in a food's name leaves no food out" {
   }
 }
 
-// The foods that are counted on, once "mystery" has been corrected to ground beef.
-fn counted(kitchen: Str) -> Text {
-  var week = week_of(kitchen, [])
-  week.pairings["?mystery"] = "ground beef"
-  read_week(week).supplies.map(it => it.food.name).join(", ")
-}
-
 test counted {
   "1 lb ham, bought at Costco in January, frozen"        => "ham"
   "1 lb ham, bought at Costco, last weekend, use by Thu" => "ham"
@@ -154,63 +199,85 @@ test keeping {
   "1 lb cooked ham Tuesday"                          => (2, false)
 }
 
-type Age = Int where 0 <= it <= 20
-type Weekday = Int where 0 <= it < 7
-
-const weekdays: List<Str> = ["Sunday", "Mon", "Tuesday", "Wed", "Thurs", "Friday", "Saturday"]
-
-// Lists that say when a food was bought, each without and with a bare weekday.
-fn with_and_without(food: Str, bought: Str, weekday: Str) -> List<(Text, Text)> {
-  lists: List<Text> = [
-    "{food}, {bought}< ({weekday})>",
-    "{food}, {bought}<, {weekday}>",
-    "{food}, {bought}< on {weekday}>",
-    "{food} ({bought}< - {weekday}>)",
-    "{food}< ({weekday})>, {bought}",
-    "{food}, {bought} at Costco< ({weekday})>",
-    "{food}< ({weekday})>, Perdue, {bought}",
-    "{food}, packed Feb 5, {bought}< ({weekday})>",
-    "{food}, {bought}< ({weekday})>, use by Mar 4",
-    "{food}, {bought}< ({weekday})>, Perdue, by Mar 20",
-    "{bought}:\n{food}< ({weekday})>",
-    "{bought}< ({weekday})>: {food}",
-    "Freezer\n{food}, {bought}< ({weekday})>",
-  ]
-
-  lists.map(list => {
-    (before, after) = (list.cut('<').0, list.cut('>').1 else "")
-    ("{before}{after}", list.replace("<", "").replace(">", ""))
-  })
+// Each food's first and last days, counted from Sunday, as the list is read on that `day`.
+fn days_in(week: Week, day: Int) -> List<(Int, Int)> {
+  start = week.day_of(0)
+  read_week_on(week, start + day).supplies.map(it => (max(0, it.since - start), it.use_by - start))
 }
 
-test "a bare weekday never lengthens the life of what has a day of buying" (
-  event: Event,
-  age: Age,
-  other: Weekday,
-) {
-  own = (-age).floor_mod(7)
-  for food in ["1 lb ground beef", "8 oz ham", "2 cups leftover rice"] {
-    for bought in ["{event.name} Feb {28 - age}", "{event.name} {age} days ago"] {
-      for (without, with_own) in with_and_without(food, bought, weekdays[own]) {
-        expect keeping(with_own) == keeping(without)
-      }
+fn on_thursday(kitchen: Str) -> List<(Int, Int)> { days_in(begun(kitchen, []), 4) }
 
-      for (without, with_other) in with_and_without(food, bought, weekdays[other]) {
-        expect keeping(with_other).0 <= keeping(without).0
+test "a date of buying up to today is believed, however it's written" {
+  for verb in ["bought", "purchased", "got", "Bought on", "bought:", "got at Costco on"] {
+    for date in ["Mar 4", "3/4", "4th of March", "the 4th", "Thu 3/4", "2027-03-04", "3.4.27"] {
+      for line in ["1 lb ground beef, {verb} {date}", "1 lb ground beef ({verb} {date})"] {
+        week = begun(line, on_night(4, "1 lb ground beef"))
+        expect days_in(week, 4) == [(4, 6)] and list_for(week, day: 4).is_empty()
       }
     }
   }
 }
 
-test "a bare weekday doesn't keep in the kitchen what was bought at an unknown time" (
-  day: Weekday,
-) {
-  expect counted("1 lb ground beef, bought last weekend ({weekdays[day]})") == ""
+test "a later day of buying isn't believed before the shopping, or before that day comes" {
+  week =
+    week_of("1 lb ground beef, {each("bought", "purchased", "got", "bought at Aldi")} Mar 4", [])
+  expect read_week_on(week, week.day_of(5)).supplies == read_week(week).supplies
+  expect read_week_on(shopped(week, []), week.day_of(3)).supplies == read_week(week).supplies
 }
 
-test keeping {
-  "8 oz ham, bought today (Tuesday)"         => (2, false)
-  "8 oz ham, bought today (Sunday), Tuesday" => (2, false)
-  "1 lb ground beef, bought Feb 20, by Sat"  => (6, false)
-  "1 lb ground beef (Thursday)"              => (4, false)
+test "only a calendar date of buying in its own entry makes food newer than the list" {
+  for kitchen in [
+    "ground beef",
+    "ground beef, bought today",
+    "ground beef, got Sun",
+    "ground beef, bought tomorrow",
+    "ground beef, bought next Wed",
+    "ground beef, bought in 2 days",
+    "ground beef, from Mar 3",
+    "ground beef, bought 3/4 lb",
+    "Bought Mar 3:\nground beef",
+    "Bought Mar 3: ground beef",
+    "Got Mar 3: ground beef",
+    "ground beef, hummus bought Mar 3",
+    "ground beef, ham bought Mar 3",
+    "ground beef, Costco, bought Mar 3",
+    "ground beef, hummus, bought Mar 3 at Costco",
+  ] {
+    expect on_thursday(kitchen)[0] == (0, 2)
+  }
+}
+
+test "a date of buying that comes before an unknown word is the food's own" {
+  expect on_thursday("ground beef, {each("bought", "got")} 3/4 at Costco")[0] == (4, 6)
+  expect on_thursday("Fridge: ground beef and ham, bought Mar 3") == [(3, 5), (3, 8)]
+}
+
+test "whatever else is said of food that was bought this week can still shorten its life" {
+  for (entry, last_day) in [
+    ("ground beef, bought Mar 3, use by Mar 9", 9),
+    ("ground beef, bought Mar 3, thawed", 2),
+    ("spinach, bought Mar 3, opened", 5),
+    ("half a can of chickpeas, bought Mar 3", 5),
+    ("cooked rice, bought Mar 3", 7),
+    ("rice, cooked today, bought Mar 3", 4),
+    ("Use by Thursday:\nspinach, bought Mar 3", 4),
+  ] {
+    expect on_thursday(entry) == [(3, last_day)]
+  }
+}
+
+test "in a list that's begun on Wednesday, Monday can't have what's said to be bought since" {
+  for (said, first_day) in [("", 0), ("bought today", 3), ("got Tue", 2), ("bought Mar 3", 3)] {
+    var week = begun("4 eggs, {said}", [])
+    week.calendar.today = date_on(3)
+    expect days_in(week, 3)[0].0 == first_day
+  }
+}
+
+test "the date that the page says to add is believed, however old the list is" (age: u16) {
+  var week = begun("", [])
+  week.calendar = Calendar { today: date_on(-Int(age % 1000)), is_month_first: age % 2 == 0 }
+
+  week.kitchen = "ground beef, bought {write_date(week.day_of(3), week.calendar.today)}"
+  expect days_in(week, 3) == [(3, 5)]
 }

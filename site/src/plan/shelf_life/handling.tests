@@ -1,13 +1,37 @@
-// How long food keeps once it's thawed or opened.
-import ../foods/catalog
-import ../rules/amounts { Amount, whole }
-import ../rules/ledger { no_date }
-import ./helpers {
-  accounts_of, date_in, five_day_foods, keeping, list_for, on_friday, spoils, week_of,
+// How long food keeps once it's frozen, thawed, opened or cooked.
+import ../../foods/catalog
+import ../../rules/amounts { Amount, whole }
+import ../../rules/ledger { no_date }
+import ../helpers { accounts_of, five_day_foods, list_for, on_friday, spoils, week_of }
+import ../inputs { read_week }
+import ../questions { questions }
+import ../week { Answer }
+import ./common { date_in, keeping }
+
+test "the day that food was frozen isn't its use-by date" {
+  week = week_of("1 lb chicken thighs, frozen Jan 3", on_friday("1 lb chicken thighs"))
+  expect list_for(week).is_empty()
 }
-import ./inputs { read_week }
-import ./questions { questions }
-import ./week { Answer }
+
+test "what was cooked and then frozen doesn't spoil" {
+  week = week_of("Freezer\nlasagna, made Jan 3", [])
+  expect read_week(week).supplies[0].use_by == no_date
+}
+
+test "raw chicken isn't frozen by what's beside it" {
+  entry = each(
+    "1 lb chicken thighs and 1 bag frozen peas",
+    "Freezer: 1 bag peas; Fridge: 6 eggs, 1 lb chicken thighs",
+  )
+  expect list_for(week_of(entry, on_friday("1 lb chicken thighs")))
+    == ["chicken thighs: 1 package (1½ lb)"]
+}
+
+test "what was made or thawed keeps for a week at most, and what was cooked four days" {
+  entry = each("lasagna, made", "1 box frozen spinach, thawed")
+  expect keeping("{entry} Thursday") == (4, true)
+  expect keeping("2 cups rice, cooked Thursday") == (1, true)
+}
 
 test "thawed beef doesn't keep until its freezer label's date" {
   beef = "1 lb ground beef"
@@ -168,4 +192,79 @@ test "a can is opened if the answer is that there's just a fraction of one" {
     week.answers[key] = Answer { amount: Amount { parts, unit: :can }, is_exact }
     expect read_week(week).supplies[0].use_by == day
   }
+}
+
+const rice = "2 cups cooked rice"
+
+test "cooked rice isn't served five days later, unless it has a date" {
+  expect keeping(rice) == (4, true)
+  expect list_for(week_of(rice, ["", "", "", rice])).is_empty()
+  expect list_for(week_of(rice, on_friday(rice))) == ["cooked rice: 1 package (at least 2 cups)"]
+  expect list_for(week_of("{rice}, by Friday", on_friday(rice))).is_empty()
+  expect keeping("Leftover chili, made Thursday") == (1, true)
+  expect keeping("Leftover chicken") == (2, true)
+  expect read_week(week_of("sumac", [])).supplies[0].use_by == no_date
+}
+
+// The most that each keeps once it's cooked.
+table Dish | food: Str        | keeps: Int {
+  rice     | "rice"           | 4
+  chili    | "chili"          | 4
+  carrots  | "carrots"        | 4
+  peas     | "peas"           | 4
+  thighs   | "chicken thighs" | 2
+}
+
+table Wording | before: Str           | after: Str {
+  cooked      | "2 cups cooked "      | ""
+  leftover    | "some leftover "      | ""
+  left_over   | "left-over "          | ""
+  leftovers   | ""                    | " leftovers"
+  remark      | "2 cups "             | ", cooked"
+  brackets    | "2 cups "             | " (leftover)"
+  heading     | "Leftovers:\n2 cups " | ""
+}
+
+type DishAge = Int where 0 <= it <= 9
+type DishLabel = Int where -9 <= it <= 40
+
+test "what's called cooked or leftover keeps four days at most, unless it's frozen or dated" (
+  dish: Dish,
+  wording: Wording,
+  age: DishAge,
+  label: DishLabel,
+) {
+  entry = "{wording.before}{dish.food}{wording.after}"
+  expect keeping(entry) == (dish.keeps, true)
+  for said in ["made Feb {28 - age}", "cooked {age} days ago", "from 2/{28 - age}"] {
+    expect keeping("{entry}, {said}") == (dish.keeps - age, true)
+  }
+
+  expect read_week(week_of("{entry}, frozen", [])).supplies[0].use_by == no_date
+  if dish.keeps == 4 and dish != :carrots {
+    expect keeping("{entry}, {date_in(label)}") == (label, false)
+  }
+
+  // A date that may be another food's isn't its own.
+  expect keeping("{entry}, hummus {date_in(label)}").0 == min(label, dish.keeps)
+}
+
+// Whether each food has four days.
+fn have_four_days(kitchen: Str) -> List<Bool> {
+  week = week_of(kitchen, [])
+  read_week(week).supplies.map(it => it.use_by == week.day_of(4))
+}
+
+test have_four_days {
+  "6 eggs, leftover chili"                  => [false, true]
+  "6 eggs, some cooked rice, milk"          => [false, true, false]
+  "leftover chili and 6 eggs and milk"      => [true, false, false]
+  "2 cups rice, cooked earlier"             => [true, true]
+  "2 cups rice, Lundberg, cooked"           => [true, true]
+  "2 cups rice, bought Jan 3, cooked today" => [true]
+  "2 cups uncooked rice"                    => [false]
+  "2 cups rice, not cooked"                 => [false]
+  "6 eggs, to be cooked"                    => [false]
+  "Leftovers:\nchili\n\nsumac"              => [true, false]
+  "Leftovers, use by Friday:\nchili"        => [false]
 }

@@ -1,7 +1,34 @@
-// How long the plan takes a food in the kitchen to keep.
-import ../rules/ledger { no_date }
-import ./helpers { date_in, keeping, list_for, on_friday, spoils, week_of }
-import ./inputs { read_week }
+// Which written date a food has to be used by.
+import ../../rules/ledger { no_date }
+import ../helpers { list_for, on_friday, spoils, week_of }
+import ../inputs { read_week }
+import ./common { Aside, Event, FewDays, counted, date_in, keeping, weekdays }
+
+test "a brand doesn't take a food's date" {
+  week = week_of("1 tub sour cream, Daisy, exp Feb 20", ["", "1/2 cup sour cream"])
+  expect list_for(week) == ["sour cream: 1 tub (8 oz)"]
+  expect spoils(week).has("1 tub sour cream on day -8")
+}
+
+test "raw meat doesn't keep until the date of what's listed after it" {
+  entry = each("1 lb chicken thighs, hummus exp 3/20", "1 lb chicken thighs, Perdue, by Friday")
+  week = week_of(entry, on_friday("1 lb chicken thighs"))
+  expect list_for(week) == ["chicken thighs: 1 package (1½ lb)"]
+  expect spoils(week).has("1 lb chicken thighs on day 2")
+  expect read_week(week).supplies[0].is_date_guessed
+}
+
+test "a date straight after a food is its own, however late" {
+  entry = each("1 lb chicken thighs, by Friday", "1 lb chicken thighs, by Friday, Perdue")
+  expect list_for(week_of(entry, on_friday("1 lb chicken thighs"))).is_empty()
+}
+
+test "milk that goes bad on Tuesday isn't served on Friday" {
+  date = each("goes bad Tuesday", "goes off Tuesday", "good for 2 more days")
+  week = week_of("1 quart milk, {date}", on_friday("2 cups milk"))
+  expect list_for(week) == ["milk: 1 carton (½ gallon)"]
+  expect spoils(week) == ["1 quart milk on day 2"]
+}
 
 type Days = Int where -9 <= it <= 40
 type Letter = Int where 0 <= it < 26
@@ -17,17 +44,6 @@ const foods: List<Str> = [
   "2 persimmons",
   "milk and eggs",
 ]
-
-table Aside      | before: Str     | after: Str {
-  own_part       | ", "            | " "
-  between_commas | ", "            | ", "
-  after_a_brand  | ", Costco, "    | ", "
-  after_a_place  | ", top shelf, " | " "
-  brackets       | " ("            | "), "
-  dashes         | " - "           | " - "
-  slash          | " / "           | " "
-  from_a_shop    | " from "        | ", "
-}
 
 test keeping {
   "ham, kefir, by Friday"                               => (5, true)
@@ -60,82 +76,12 @@ test "a date after an unknown word counts only if it's earlier than the food's w
   }
 }
 
-test "chicken that was thawed or bought days ago isn't served" {
-  past = each("thawed Thursday", "defrosted Friday", "bought a week ago", "5 days old")
-  expect list_for(week_of("1 lb chicken thighs, {past}", ["1 lb chicken thighs"]))
-    == ["chicken thighs: 1 package (1½ lb)"]
-}
-
-test "the day that food was frozen isn't its use-by date" {
-  week = week_of("1 lb chicken thighs, frozen Jan 3", on_friday("1 lb chicken thighs"))
-  expect list_for(week).is_empty()
-}
-
-type Age = Int where 1 <= it <= 6
-
-const weekdays: List<Str> = ["Sunday", "Mon", "Tuesday", "Wed", "Thursday", "Fri", "Saturday"]
-
-// Each of the ways to name the day that was so many days before Sunday.
-fn days_back(age: Age) -> List<Text> {
-  spelled = ["one", "two", "three", "four", "five", "six"][age - 1]
-  [
-    "{weekdays[7 - age]}",
-    "on {weekdays[7 - age]}",
-    "last {weekdays[7 - age]}",
-    "Feb {28 - age}",
-    "2/{28 - age}",
-    "{age} days ago",
-    "{spelled} days ago",
-    "about 0-{age} days ago",
-  ]
-}
-
-test "a food's usual life counts from the day that it was bought, opened, thawed or cooked" (
-  age: Age,
-  aside: Aside,
-) {
-  events: List<Str> = [
-    "bought", "bought at Costco", "purchased", "got", "packed", "opened", "open", "thawed",
-    "defrosted", "cooked", "made",
-  ]
-
-  for (food, keeps) in [("1 lb chicken thighs", 2), ("milk", 7)] {
-    for said in events.flat_map(event => days_back(age).map(day => "{event} {day}")) {
-      life = if said.starts_with("cooked") { min(keeps, 4) } else { keeps }
-      expect keeping("{food}{aside.before}{said}") == (life - age, true)
-    }
-
-    expect keeping("{food}{aside.before}{age} days old") == (keeps - age, true)
-    expect keeping("{food}{aside.before}bought {age} weeks ago") == (keeps - 7 * age, true)
-  }
-}
-
-test "a day that isn't said to be a use-by date never lengthens a food's life" (age: Age) {
+test "a day that isn't said to be a use-by date never lengthens a food's life" (age: FewDays) {
   for words in ["for", "cook", "had", "in the fridge", "marinated", "trimmed", "still sealed"] {
     for day in ["{weekdays[age]}", "Mar {age}", "{age} days", "1-{age} days"] {
       expect keeping("1 lb chicken thighs, {words} {day}").0 <= 2
     }
   }
-}
-
-test "what was made or thawed keeps for a week at most, and what was cooked four days" {
-  entry = each("lasagna, made", "1 box frozen spinach, thawed")
-  expect keeping("{entry} Thursday") == (4, true)
-  expect keeping("2 cups rice, cooked Thursday") == (1, true)
-}
-
-test "what was cooked and then frozen doesn't spoil" {
-  week = week_of("Freezer\nlasagna, made Jan 3", [])
-  expect read_week(week).supplies[0].use_by == no_date
-}
-
-test "raw chicken isn't frozen by what's beside it" {
-  entry = each(
-    "1 lb chicken thighs and 1 bag frozen peas",
-    "Freezer: 1 bag peas; Fridge: 6 eggs, 1 lb chicken thighs",
-  )
-  expect list_for(week_of(entry, on_friday("1 lb chicken thighs")))
-    == ["chicken thighs: 1 package (1½ lb)"]
 }
 
 test "food that the list says is past its date isn't served" {
@@ -195,8 +141,61 @@ test "food that's said to have spoiled is past its date, wherever that's said" (
   }
 }
 
-test "raw meat that isn't in the catalog isn't served after five days in the fridge" {
-  line = each("2 lb chicken wings", "1 lb ground lamb", "1 lb fresh tuna")
-  week = week_of(line, on_friday(line))
-  expect list_for(week).size == 1 and spoils(week)[0].ends_with("on day 2")
+type Age = Int where 0 <= it <= 20
+type Weekday = Int where 0 <= it < 7
+
+// Lists that say when a food was bought, each without and with a bare weekday.
+fn with_and_without(food: Str, bought: Str, weekday: Str) -> List<(Text, Text)> {
+  lists: List<Text> = [
+    "{food}, {bought}< ({weekday})>",
+    "{food}, {bought}<, {weekday}>",
+    "{food}, {bought}< on {weekday}>",
+    "{food} ({bought}< - {weekday}>)",
+    "{food}< ({weekday})>, {bought}",
+    "{food}, {bought} at Costco< ({weekday})>",
+    "{food}< ({weekday})>, Perdue, {bought}",
+    "{food}, packed Feb 5, {bought}< ({weekday})>",
+    "{food}, {bought}< ({weekday})>, use by Mar 4",
+    "{food}, {bought}< ({weekday})>, Perdue, by Mar 20",
+    "{bought}:\n{food}< ({weekday})>",
+    "{bought}< ({weekday})>: {food}",
+    "Freezer\n{food}, {bought}< ({weekday})>",
+  ]
+
+  lists.map(list => {
+    (before, after) = (list.cut('<').0, list.cut('>').1 else "")
+    ("{before}{after}", list.replace("<", "").replace(">", ""))
+  })
+}
+
+test "a bare weekday never lengthens the life of what has a day of buying" (
+  event: Event,
+  age: Age,
+  other: Weekday,
+) {
+  own = (-age).floor_mod(7)
+  for food in ["1 lb ground beef", "8 oz ham", "2 cups leftover rice"] {
+    for bought in ["{event.name} Feb {28 - age}", "{event.name} {age} days ago"] {
+      for (without, with_own) in with_and_without(food, bought, weekdays[own]) {
+        expect keeping(with_own) == keeping(without)
+      }
+
+      for (without, with_other) in with_and_without(food, bought, weekdays[other]) {
+        expect keeping(with_other).0 <= keeping(without).0
+      }
+    }
+  }
+}
+
+test "a bare weekday doesn't keep in the kitchen what was bought at an unknown time" (
+  day: Weekday,
+) {
+  expect counted("1 lb ground beef, bought last weekend ({weekdays[day]})") == ""
+}
+
+test keeping {
+  "8 oz ham, bought today (Tuesday)"         => (2, false)
+  "8 oz ham, bought today (Sunday), Tuesday" => (2, false)
+  "1 lb ground beef, bought Feb 20, by Sat"  => (6, false)
+  "1 lb ground beef (Thursday)"              => (4, false)
 }
