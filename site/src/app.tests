@@ -1,7 +1,7 @@
 import test_tabs { BrowserTab, css, open_tab }
 import time { Date }
 import ./plan/example { example_week }
-import ./reading/dates { Calendar }
+import ./reading/days { Calendar }
 import ./views/browsing { go_to, kitchen_field, open_with, shop_for }
 
 with test_tabs

@@ -15,7 +15,7 @@ import ./plan/swaps
 import ./plan/trades { best_trade }
 import ./plan/week { Week }
 import ./plan/writing { keep_keys }
-import ./reading/dates { Calendar }
+import ./reading/days { Calendar }
 
 var first_week = example_week(calendar_now())
 pub var today = calendar_now().today

@@ -1,5 +1,5 @@
 // The week that a first visit shows. It's written as loosely as a real one would be.
-import ../reading/dates { Calendar }
+import ../reading/days { Calendar }
 import ./week { Dinner, Week }
 
 const weekdays: List<Str> = ["Mon", "Tue", "Wed", "Thu", "Fri", "Sat", "Sun"]

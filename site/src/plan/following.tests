@@ -1,5 +1,5 @@
 // Lives through a week at random, beside a plain kitchen in which food is really moved about.
-import ../reading/dates { Calendar }
+import ../reading/days { Calendar }
 import ../rules/amounts { Amount }
 import ../rules/measures { Measures }
 import ./buying { correct_purchase, finish_shopping, remove_purchase }

@@ -1,6 +1,6 @@
 // What the plan's tests share. Here a `day` is counted from Sunday.
 import time { Date }
-import ../reading/dates { Calendar }
+import ../reading/days { Calendar }
 import ../rules/wording { describe, tidy }
 import ./account { Account }
 import ./buying { finish_shopping }

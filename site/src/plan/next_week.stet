@@ -1,7 +1,7 @@
 // Begins the following week, with a kitchen list that's written from what this one leaves.
 import ../foods/catalog
 import ../foods/food { leftover_life, long_life }
-import ../reading/dates { Calendar, write_date }
+import ../reading/days { Calendar, write_date }
 import ../reading/handling { says_cooked }
 import ../reading/words { split }
 import ../rules/amounts { Amount, whole }

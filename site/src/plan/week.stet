@@ -2,7 +2,7 @@
 import json { Json }
 import time { Date }
 import ../foods/food { Food }
-import ../reading/dates { Calendar }
+import ../reading/days { Calendar }
 import ../rules/amounts { Amount, whole }
 import ../rules/ledger { Day }
 import ../rules/measures { Measures }

@@ -1,5 +1,5 @@
 // Changes the kitchen's text, and keeps what's been answered or recorded with its own lines.
-import ../reading/dates { Calendar }
+import ../reading/days { Calendar }
 import ../reading/kitchen { Kitchen, read_kitchen }
 import ../rules/ledger { Day }
 import ./record { Freezing, Taking }

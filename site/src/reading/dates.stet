@@ -1,17 +1,16 @@
 // Finds the dates in a line of the kitchen's list. Where one could be read in two ways, it's taken
 // as the earlier, since that can't put spoiled food on the table.
-import time { Date }
-import ../rules/amounts { whole }
 import ../rules/ledger { Day }
+import ./cues {
+  arrivals, begins_deadline, changes, deadline_phrases, deadline_words, ends_date, lead_words,
+  purchases, spoiled_phrases,
+}
+import ./days { Calendar, could_be_amount, days_in, read_date, read_span, weekday_named }
 import ./handling { says_opened, says_thawed }
-import ./numbers { fraction, read_number }
 import ./places { is_place }
 import ./remarks { is_no_name }
 import ./times { after_time_words, skip_time_words }
-import ./words { Cursor, is_punctuation, split }
-
-// `today` is the day that the list was written, which "Tue" and "tomorrow" count from.
-pub data Calendar { today: Date, is_month_first: Bool = true }
+import ./words { Cursor, is_punctuation }
 
 // `bought` is the day that a food's usual life counts from. `cooked` is also for one that was
 // thawed. `opened` and `thawed` cut its life short, whatever its `use_by` is. `arrived` is a day of
@@ -70,49 +69,8 @@ pub fn Dates.has_any_written(self) -> Bool { @has_use_by() or @has_past_day() or
 
 pub fn earlier(first: Day?, second: Day?) -> Day? { [first, second].filter_map(day => day).min() }
 
-type Direction = ahead | back
-
 // A `bare` date has no word to say what it is, as in "milk, Tue", and is taken as a use-by date.
 type Dating = deadline | bare | past
-
-const weekdays: List<Str> = [
-  "monday", "tuesday", "wednesday", "thursday", "friday", "saturday", "sunday",
-]
-
-const months: List<Str> = [
-  "january", "february", "march", "april", "may", "june", "july", "august", "september", "october",
-  "november", "december",
-]
-
-const lead_words: List<Str> = ["use", "best", "sell", "good", "eat", "keeps", "goes"]
-
-const deadline_words: List<Str> = [
-  "by", "before", "until", "till", "til", "thru", "through", "exp", "expires", "expiry", "expiring",
-  "expiration", "bb", "due", "within",
-]
-
-const deadline_phrases: List<List<Text>> = [
-  ["goes", "bad"],
-  ["goes", "off"],
-  ["go", "bad"],
-  ["go", "off"],
-  ["good", "for"],
-  ["used", "by"],
-]
-
-const spoiled_phrases: List<List<Text>> = [
-  "expired", "spoiled", "moldy", "mouldy", "rotten", "out of date", "gone off", "gone bad",
-  "went off", "went bad", "smells off", "smells bad",
-].map(phrase => split(phrase))
-
-// A food's usual life counts from the day that follows one of these.
-const arrivals: List<Str> = ["bought", "purchased", "got", "packed", "made", "from", "since"]
-
-// Of those, only these say that it wasn't in the kitchen before.
-const purchases: List<Str> = ["bought", "purchased", "got"]
-
-// These say how the food is now, as well as since when.
-const changes: List<Str> = ["opened", "open", "thawed", "defrosted", "cooked", "frozen"]
 
 // Returns the line's dates, and the words that are left without them. `now` is the day that it
 // really is, and with none, no day of buying is believed.
@@ -224,7 +182,7 @@ fn read_dating(edit cursor: Cursor, calendar: Calendar, now: Day?, edit dates: D
     // A date with no such word has to end its clause, unlike the "sun" of sun-dried tomatoes.
     if could_be_amount(ahead.peek()) { return none }
     day = try read_date(edit ahead, calendar, :ahead)
-    if not has_lead and not ends_clause(ahead) { return none }
+    if not has_lead and not ahead.ends_clause() { return none }
 
     // Nor is "aged 12 months" or "enough for a week" one.
     is_long = days_in(ahead.words[ahead.at - 1]) is some(days) and days > 1
@@ -310,14 +268,10 @@ fn skip_spoiled(edit cursor: Cursor) -> Bool {
   _ = read_span(edit ahead)
   if not ahead.skip(["past"]) { return false }
   ahead.skip(["its", "it's", "their", "the"])
-  if not ahead.skip(["date", "dates"]) and not ends_clause(ahead) { return false }
+  if not ahead.skip(["date", "dates"]) and not ahead.ends_clause() { return false }
   cursor.at = ahead.at
   true
 }
-
-pub fn could_be_amount(word: Str) -> Bool { fraction(word) is not none or word.has('.') }
-
-pub fn ends_clause(cursor: Cursor) -> Bool { cursor.peek() == "" or is_punctuation(cursor.peek()) }
 
 // Reads "bought Mar 3" or "got at Costco on 3/3". The cursor only moves if that's to be believed.
 fn read_purchase(edit cursor: Cursor, calendar: Calendar, now: Day) -> Day? {
@@ -336,15 +290,6 @@ fn read_purchase(edit cursor: Cursor, calendar: Calendar, now: Day) -> Day? {
   if (is_like_amount or not is_calendar_date) and not ends_date(ahead) { return none }
   cursor.at = ahead.at
   day
-}
-
-pub fn ends_date(cursor: Cursor) -> Bool {
-  word = cursor.peek()
-  ends_clause(cursor) or begins_deadline(word) or word is "at" | "from" | "in" | "for" | "and"
-}
-
-fn begins_deadline(word: Str) -> Bool {
-  lead_words.has(word) or deadline_words.has(word) or word is "go" | "expired"
 }
 
 // Reads "thawed Thursday" or "bought at Costco on Jan 3". The cursor only moves if it's one of
@@ -369,7 +314,7 @@ fn read_event(edit cursor: Cursor, calendar: Calendar) -> Day? {
 fn read_date_after_shop(edit cursor: Cursor, calendar: Calendar, latest: Day) -> Day? {
   if not cursor.skip(["at", "from"]) { return none }
   for _ in 0..3 {
-    if begins_deadline(cursor.peek()) or ends_clause(cursor) { return none }
+    if begins_deadline(cursor.peek()) or cursor.ends_clause() { return none }
     cursor.at += 1
     day = read_date(edit cursor, calendar, :back) else continue
     return if day <= latest { day } else { none }
@@ -382,191 +327,9 @@ fn read_date_after_shop(edit cursor: Cursor, calendar: Calendar, latest: Day) ->
 fn read_age(edit cursor: Cursor, calendar: Calendar) -> Day? {
   var ahead = copy cursor
   span = try read_span(edit ahead)
-  if not ahead.skip(["old"]) or not ends_clause(ahead) { return none }
+  if not ahead.skip(["old"]) or not ahead.ends_clause() { return none }
   cursor.at = ahead.at
   calendar.today.day_number() - span.most
 }
 
 fn Dates.expire(edit self, day: Day) { @use_by = earlier(@use_by, day) }
-
-// In days. The two differ for a range.
-data Span { least: Int, most: Int }
-
-// Reads "2 more days", "1-2 weeks" or "another day". The cursor only moves if it's one of those.
-fn read_span(edit cursor: Cursor) -> Span? {
-  var ahead = copy cursor
-  ahead.skip(["about"])
-  is_another = ahead.skip(["another"])
-  least = read_number(edit ahead) else if is_another { whole } else { return none }
-  most = if ahead.skip(["-", "to", "or"]) { try read_number(edit ahead) } else { least }
-  ahead.skip(["more"])
-  days = try days_in(ahead.peek())
-  if most < least { return none }
-  cursor.at = ahead.at + 1
-  Span { least: least * days / whole, most: (most * days).ceil_div(whole) }
-}
-
-table days_in(word: Str) -> Int? {
-  "day" or "days"     => 1
-  "week" or "weeks"   => 7
-  "month" or "months" => 30
-  else                => none
-}
-
-// The cursor only moves if there's a date.
-fn read_date(edit cursor: Cursor, calendar: Calendar, direction: Direction) -> Day? {
-  var ahead = copy cursor
-  if direction == :back { ahead.skip(["earlier", "sometime"]) }
-  while ahead.skip(["on", "date", "this", "the"]) or (ahead.at > 0 and ahead.skip([":"])) {}
-  day = try (read_days_away(edit ahead, calendar, direction)
-    else read_relative(edit ahead, calendar, direction)
-    else read_calendar_date(edit ahead, calendar)
-    else read_day_of_month(edit ahead, calendar))
-  if direction == :back { ahead.skip(["morning", "afternoon", "evening", "night"]) }
-  cursor.at = ahead.at
-  day
-}
-
-// Reads "in 4 days", "3 days left" or "a week ago". The cursor only moves if it's one of those.
-fn read_days_away(edit cursor: Cursor, calendar: Calendar, direction: Direction) -> Day? {
-  var ahead = copy cursor
-  is_to_come = ahead.skip(["in"])
-  span = try read_span(edit ahead)
-  is_past =
-    ahead.skip(["ago", "old"]) or not (ahead.skip(["left"]) or is_to_come or direction == :ahead)
-  cursor.at = ahead.at
-  calendar.today.day_number() + if is_past { -span.most } else { span.least }
-}
-
-fn read_relative(edit cursor: Cursor, calendar: Calendar, direction: Direction) -> Day? {
-  today: Day = calendar.today.day_number()
-  (day, length) = match (cursor.peek(), cursor.peek(1)) {
-    ("today" | "tonight", _) => (today, 1)
-    ("morning" | "afternoon" | "evening", _) if direction == :back and cursor.peek(-1) == "this" =>
-      (today, 1)
-    ("tomorrow", _) => (today + 1, 1)
-    ("yesterday", _) => (today - 1, 1)
-    ("last", "night") => (today - 1, 2)
-    ("last", "week") => (today - 7, 2)
-    ("last", "month") => (today - 30, 2)
-    ("next", name) => (try weekday_from(today + 1, name, :ahead), 2)
-    ("last", name) => (try weekday_from(today - 1, name, :back), 2)
-    (name, _) => (try weekday_from(today, name, direction), 1)
-  }
-
-  // In "Tue Jan 19", the date says which Tuesday.
-  cursor.at += length
-  read_calendar_date(edit cursor, calendar) else day
-}
-
-fn weekday_from(start: Day, name: Str, direction: Direction) -> Day? {
-  wanted = try weekday_named(name)
-
-  // Day 0 was a Thursday.
-  gap = wanted - (start + 3).floor_mod(7)
-  if direction == :ahead { start + gap.floor_mod(7) } else { start - (-gap).floor_mod(7) }
-}
-
-fn weekday_named(word: Str) -> Int? {
-  find_name(weekdays, if word == "weds" { "wed" } else { word })
-}
-
-fn find_name(names: [Str], word: Str) -> Int? {
-  if word.size < 3 { none } else { names.find_where(name => name.starts_with(word)) }
-}
-
-fn read_calendar_date(edit cursor: Cursor, calendar: Calendar) -> Day? {
-  var ahead = copy cursor
-  (year, month, day) = try if ahead.peek().has('/') or ahead.peek().has('.') {
-    read_numeric(edit ahead, calendar)
-  } else if ahead.peek(1) == "-" and ahead.peek(3) == "-" {
-    read_iso(edit ahead)
-  } else {
-    read_spelled(edit ahead)
-  }
-
-  // With no year, it's the nearest such date, whether that's past or to come.
-  this_year: Int = calendar.today.year
-  years: List<Int> = if year is some(given) {
-    [given]
-  } else {
-    [this_year - 1, this_year, this_year + 1]
-  }
-
-  found = try nearest(years.filter_map(it => Date.of(it, month, day)), calendar)
-  cursor.at = ahead.at
-  found
-}
-
-// Reads "15th" as the nearest such day, whether that's past or to come.
-fn read_day_of_month(edit cursor: Cursor, calendar: Calendar) -> Day? {
-  if cursor.peek(1) is not ("st" | "nd" | "rd" | "th") { return none }
-  day = try read_day(edit cursor)
-  nearby = [-1, 0, 1].filter_map(step => calendar.today.plus_months(step))
-  nearest(nearby.filter_map(it => Date.of(it.year, it.month, day)), calendar)
-}
-
-fn nearest(dates: [Date], calendar: Calendar) -> Day? {
-  (try dates.min_by(date => time.days_between(calendar.today, date).abs())).day_number()
-}
-
-// Reads 1/14, 1/14/27, 14.1.2027 or 03/2028.
-fn read_numeric(edit cursor: Cursor, calendar: Calendar) -> (Int?, Int, Int)? {
-  text = cursor.peek().replace(".", "/")
-  numbers = text.split('/').list().map(part => small_number(part) else 0)
-  cursor.at += 1
-  (first, second, year): (Int, Int, Int?) = match numbers[..] {
-    [month, year] if year >= 2000 => return (some(year), month, 1)
-    [first, second] => (first, second, none)
-    [first, second, year] => (first, second, some(if year < 100 { 2000 + year } else { year }))
-    else => return none
-  }
-
-  is_month_first = second > 12 or (first <= 12 and calendar.is_month_first)
-  if is_month_first { (year, first, second) } else { (year, second, first) }
-}
-
-fn read_iso(edit cursor: Cursor) -> (Int?, Int, Int)? {
-  year = try read_year(edit cursor)
-  (month, day) = (try small_number(cursor.peek(1)), try small_number(cursor.peek(3)))
-  cursor.at += 4
-  (some(year), month, day)
-}
-
-// Reads "Jan 14", "14th of January", "Jan 14, 2027" or "March 2028".
-fn read_spelled(edit cursor: Cursor) -> (Int?, Int, Int)? {
-  day_before = read_day(edit cursor)
-  if day_before is not none { cursor.skip(["of"]) }
-  month = (try find_name(months, cursor.peek())) + 1
-  cursor.at += 1
-  day = day_before else read_day(edit cursor)
-  year = read_year(edit cursor)
-  if day is none and year is none { none } else { (year, month, day else 1) }
-}
-
-fn read_day(edit cursor: Cursor) -> Int? {
-  day = try small_number(cursor.peek())
-  if day > 31 { return none }
-  cursor.at += 1
-  cursor.skip(["st", "nd", "rd", "th"])
-  day
-}
-
-fn read_year(edit cursor: Cursor) -> Int? {
-  gap = if cursor.peek() == "," { 1 } else { 0 }
-  year = try small_number(cursor.peek(gap))
-  if not (2000 <= year < 2200) or cursor.peek(gap + 1) is "g" | "ml" { return none }
-  cursor.at += gap + 1
-  year
-}
-
-// Gives "Mar 3", in a way that a list which was begun on `listed_on` reads back as that day.
-pub fn write_date(day: Day, listed_on: Date) -> Text {
-  date = Date.from_day_number(day.clamp(0, 2_932_896))
-  short = "{time.month_names[date.month - 1].first_chars(3)} {date.day}"
-  if (day - listed_on.day_number()).abs() < 150 { short } else { "{short} {date.year}" }
-}
-
-fn small_number(word: Str) -> Int? {
-  if word.size <= 4 { word.parse_digits(10) } else { none }
-}

@@ -1,3 +1,4 @@
+import time { Date }
 import ./helpers { calendar }
 import ./words { split }
 

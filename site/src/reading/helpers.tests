@@ -1,6 +1,6 @@
 // What the readers' tests share.
 import time { Date }
-import ./dates { Calendar }
+import ./days { Calendar }
 
 // This is a Sunday.
 pub const calendar = Calendar { today: Date { year: 2027, month: 1, day: 10 } }

@@ -4,9 +4,10 @@ import ../rules/amounts { Amount, whole }
 import ../rules/ledger { Day }
 import ./counts { take_later_count }
 import ./dates {
-  Calendar, Dates, Lead, before_purchase, dates_of_heading, earlier, ends_in_event, leads_to_use_by,
+  Dates, Lead, before_purchase, dates_of_heading, earlier, ends_in_event, leads_to_use_by,
   take_dates,
 }
+import ./days { Calendar }
 import ./handling { is_dish, says_cooked }
 import ./lacking { begins_with_lack, ends_with_lack, is_only_a_lack }
 import ./mentions { Mention, read_mentions, without_brackets }

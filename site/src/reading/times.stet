@@ -1,21 +1,31 @@
 // Tells words about time, such as "a couple of weeks ago", whether or not they can be read as a
 // day.
-import ./dates { could_be_amount, ends_clause, ends_date }
+import ./cues { ends_date }
+import ./days { could_be_amount, months, weekdays }
 import ./words { Cursor, is_punctuation, split }
 
-const sure_words = Set.of(split("""
-  ago yesterday today recently lately days week weeks wk wks weekend weekends fortnight month months
-  year years monday tuesday wednesday thursday friday saturday sunday mondays tuesdays wednesdays
-  thursdays fridays saturdays sundays january february march april june july august september
-  october november december
-  """))
+// "May" is only among the short ones.
+const full_names: List<Text> = weekdays.flat_map(name => ["{name}", "{name}s"])
+  + months.filter(name => name != "may").map(name => "{name}")
+
+const short_names: List<Text> = (weekdays + months).map(name => "{name.first_bytes(3)}")
+
+const sure_words = Set.of(
+  split("""
+    ago yesterday today recently lately days week weeks wk wks weekend weekends fortnight month months
+    year years
+    """)
+    + full_names
+)
 
 // These may begin a name, as in "spring onions", so they only count at the end of a clause.
-const unsure_words = Set.of(split("""
-  day time morning afternoon evening night while awhile ages mon tue tues wed weds thu thur thurs
-  fri sat sun jan feb mar apr may jun jul aug sep sept oct nov dec spring summer fall autumn winter
-  christmas xmas thanksgiving easter halloween holiday holidays
-  """))
+const unsure_words = Set.of(
+  split("""
+    day time morning afternoon evening night while awhile ages tues weds thur thurs sept spring summer
+    fall autumn winter christmas xmas thanksgiving easter halloween holiday holidays
+    """)
+    + short_names
+)
 
 // These go with the others, but say nothing of time by themselves.
 const fillers = Set.of(split("""
@@ -43,7 +53,7 @@ pub fn skip_time_words(edit cursor: Cursor) -> Bool {
   if end == cursor.at { return false }
 
   // The "30" of "Feb 30" belongs to it, but not the "in the" of "January in the freezer".
-  if not ends_clause(ahead) { ahead.at = end }
+  if not ahead.ends_clause() { ahead.at = end }
   if not is_sure and not ends_date(ahead) { return false }
   cursor.at = ahead.at
   true

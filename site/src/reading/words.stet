@@ -135,6 +135,8 @@ pub fn Cursor.peek(self, ahead: Int = 0) -> Str {
   if @words.get(@at + ahead) is some(word) { word } else { "" }
 }
 
+pub fn Cursor.ends_clause(self) -> Bool { @peek() == "" or is_punctuation(@peek()) }
+
 // Moves past the next word if it's one of these.
 pub fn Cursor.skip(edit self, choices: [Str]) -> ignorable Bool {
   is_next = choices.has(@peek())

@@ -2,7 +2,7 @@
 import locale
 import ../plan/inputs { Supply }
 import ../plan/writing { write_kitchen }
-import ../reading/dates { write_date }
+import ../reading/days { write_date }
 import ../reading/kitchen { Problem }
 import ../rules/wording { describe }
 import ../state

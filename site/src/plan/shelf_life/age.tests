@@ -1,6 +1,6 @@
 // How long food keeps from when it was bought. However a line says that it's old, it's never taken
 // for new.
-import ../../reading/dates { Calendar, write_date }
+import ../../reading/days { Calendar, write_date }
 import ../following { read_week_on }
 import ../helpers {
   begun, date_on, list_for, on_friday, on_night, shopped, spoils, sunday, week_of,
