@@ -6,6 +6,7 @@ import ../foods/substitutes { replacement_amount }
 import ../reading/dates { Dates, earlier }
 import ../reading/kitchen { Item, Kitchen, read_kitchen }
 import ../reading/mentions { Mention }
+import ../reading/phrases { Timeframe }
 import ../reading/recipe { Ingredient, Recipe, read_recipe }
 import ../reading/weighing {
   both_in, is_count_taken, least_meant, most_meant, weight_left_out, weight_of_count, weights_in,
@@ -214,7 +215,8 @@ pub fn read_week(week: Week, now: Day? = none) -> Inputs {
   claim every item in result.kitchen.items { is_fit_to_count(item, week) }
 
   recipes = week.dinners.map(dinner => read_recipe(dinner.ingredients))
-  keyed = with_lasting_keys(read_kitchen(week.kitchen, week.calendar, now: now), week)
+  keyed =
+    with_lasting_keys(read_kitchen(week.kitchen, Timeframe { calendar: week.calendar, now }), week)
   kitchen = without_unknown_ages(keyed, week)
   mentions = recipes.flat_map(recipe => recipe.ingredients.map(it => it.mention))
     + kitchen.items.map(item => item.mention)
@@ -250,7 +252,7 @@ fn without_unknown_ages(take kitchen: Kitchen, week: Week) -> Kitchen {
   var items = List<Item>()
   for item in kitchen.items {
     is_dated = item.is_frozen or item.has_own_date
-    if item.dates.has_unread_day and not is_dated and ages(item, meant_by(item.mention, week)) {
+    if item.dates.is_age_unknown and not is_dated and ages(item, meant_by(item.mention, week)) {
       kitchen.left_out.push((item.line, :bad_date))
     } else {
       items.push(item)
@@ -262,7 +264,7 @@ fn without_unknown_ages(take kitchen: Kitchen, week: Week) -> Kitchen {
 
 spec fn is_fit_to_count(item: Item, week: Week) -> Bool {
   is_perishable = meant_by(item.mention, week).keeps is some(days) and days < 365
-  not (item.dates.has_unread_day and is_perishable) or item.is_frozen or item.has_own_date
+  not (item.dates.is_age_unknown and is_perishable) or item.is_frozen or item.has_own_date
 }
 
 // Whether it would be given a date, even if it had been bought today.

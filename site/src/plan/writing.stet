@@ -1,6 +1,7 @@
 // Changes the kitchen's text, and keeps what's been answered or recorded with its own lines.
 import ../reading/days { Calendar }
 import ../reading/kitchen { Kitchen, read_kitchen }
+import ../reading/phrases { Timeframe }
 import ../rules/ledger { Day }
 import ./record { Freezing, Taking }
 import ./trails { Edit, Piece, Trail, pieces_of, with_lasting_keys }
@@ -69,7 +70,8 @@ fn keys_in_use(week: Week) -> Set<Text> {
 fn freezings_in(week: Week) -> List<Freezing> { week.record?.frozen else [] }
 
 fn kitchen_on(today: Day, week: Week) -> Kitchen {
-  read_kitchen(week.kitchen, week.calendar, now: if week.record is none { none } else { today })
+  now: Day? = if week.record is none { none } else { today }
+  read_kitchen(week.kitchen, Timeframe { calendar: week.calendar, now })
 }
 
 fn pieces_in(kitchen: Kitchen, week: Week) -> List<Piece> {

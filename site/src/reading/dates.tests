@@ -1,10 +1,11 @@
 import time { Date }
-import ./helpers { calendar }
+import ./days { Calendar }
+import ./helpers { calendar, timeframe }
 import ./words { split }
 
 fn shown(day: Day?) -> Text { day.map(it => "{Date.from_day_number(it)}") else "none" }
 
-fn use_by(line: Str) -> Text { shown(take_dates(split(line), calendar).0.settled().use_by) }
+fn use_by(line: Str) -> Text { shown(take_dates(split(line), timeframe).0.settled().use_by) }
 
 test "a use-by date can be written in many ways" {
   for phrase in [
@@ -29,7 +30,7 @@ test "a date that has passed stays in the past" {
   expect use_by("milk, expired") == "2027-01-09"
   expect use_by("milk expired Thu") == "2027-01-07"
   expect use_by("milk by last Thu") == "2027-01-07"
-  expect shown(take_dates(split("ham bought Tue"), calendar).0.bought) == "2027-01-05"
+  expect shown(take_dates(split("ham bought Tue"), timeframe).0.dates.bought) == "2027-01-05"
 }
 
 test "a day that's still to come isn't when a food was got" {
@@ -43,7 +44,8 @@ test "of two use-by dates, the earlier counts" {
 test "1/2 after a marker follows the reader's own order" {
   british = Calendar { ..calendar, is_month_first: false }
   expect use_by("milk by 1/2") == "2027-01-02"
-  expect shown(take_dates(split("milk by 1/2"), british).0.use_by) == "2027-02-01"
+  expect shown(take_dates(split("milk by 1/2"), Timeframe { calendar: british }).0.dates.use_by)
+    == "2027-02-01"
 }
 
 test "amounts and names aren't dates" {
@@ -51,7 +53,7 @@ test "amounts and names aren't dates" {
     "milk 1/2", "sun dried tomatoes", "beef 80/20", "eggs 1.5", "2 marinara", "rice: 2 cups",
     "cheddar, aged 12 months", "rice, enough for a week",
   ] {
-    expect take_dates(split(line), calendar) == (Dates {}, split(line))
+    expect take_dates(split(line), timeframe) == (DateNotes {}, split(line))
   }
 }
 
@@ -63,6 +65,6 @@ test "a date that can't be read is reported" {
     "milk goes bad soon",
     "milk, good for 2",
   ] {
-    expect take_dates(split(line), calendar).0.is_unreadable
+    expect take_dates(split(line), timeframe).0.has_unread_use_by
   }
 }

@@ -4,13 +4,12 @@ import ../rules/amounts { Amount, whole }
 import ../rules/ledger { Day }
 import ./counts { take_later_count }
 import ./dates {
-  Dates, Lead, before_purchase, dates_of_heading, earlier, ends_in_event, leads_to_use_by,
-  take_dates,
+  DateNotes, Dates, Lead, before_purchase, dates_of_heading, leads_to_use_by, take_dates,
 }
-import ./days { Calendar }
 import ./handling { is_dish, says_cooked }
 import ./lacking { begins_with_lack, ends_with_lack, is_only_a_lack }
 import ./mentions { Mention, read_mentions, without_brackets }
+import ./phrases { Timeframe, ends_in_event }
 import ./places {
   is_freezer_bag, is_place, is_two_places, names_other_place, without_idle_freezers,
 }
@@ -50,15 +49,15 @@ pub type Problem = no_food | too_much | bad_date | all_gone
 // `left_out` says why something on a line isn't counted.
 pub data Kitchen { items: List<Item> = [], left_out: List<(Size, Problem)> = [] }
 
-// One food's share of a line, with its `dates` taken out of its `words`. `is_elsewhere` is for one
-// that names a place other than the freezer, and `is_doubted` for one with a remark in an aside.
-// `leads` have the words before each use-by date, unless that comes after an aside's name. If
-// it `is_lacking`, the list only names it to say that there's none. `is_cooked` is for one
-// that's called so by an aside or a heading.
+// One food's share of a line, with the `notes` of its dates taken out of its `words`.
+// `is_elsewhere` is for one that names a place other than the freezer, and `is_doubted` for one
+// with a remark in an aside. `leads` have the words before each use-by date, unless that comes
+// after an aside's name. If it `is_lacking`, the list only names it to say that there's none.
+// `is_cooked` is for one that's called so by an aside or a heading.
 data Entry {
   written: Text,
   words: List<Text>,
-  dates: Dates,
+  notes: DateNotes,
   leads: List<Lead>,
   is_thawed: Bool,
   is_elsewhere: Bool,
@@ -67,14 +66,13 @@ data Entry {
   is_cooked: Bool = false,
 }
 
-// Food can be listed as bought on any day up to `now`, which is none until "Done shopping".
-pub fn read_kitchen(text: Str, calendar: Calendar, now: Day? = none) -> Kitchen {
+pub fn read_kitchen(text: Str, timeframe: Timeframe) -> Kitchen {
   var kitchen = Kitchen {}, heading = List<Text>(), has_foods = false
   for line, written in text.lines() {
-    for section in split_at_headings(split(written), calendar, now) {
+    for section in split_at_headings(split(written), timeframe) {
       var words = copy section
       if words.is_empty() and has_foods { heading = [] }
-      if take_heading(edit words, calendar, now) is some(next) {
+      if take_heading(edit words, timeframe) is some(next) {
         (heading, has_foods) = (next, false)
       } else if names_other_place(words.first_items(1))
           or (names_other_place(words) and could_be_aside(words)) {
@@ -82,19 +80,21 @@ pub fn read_kitchen(text: Str, calendar: Calendar, now: Day? = none) -> Kitchen 
         heading = []
       }
 
-      dates = dates_of_heading(heading, calendar)
-        .with_earlier(dates_of_heading(label_of(words, calendar, now), calendar))
-      is_dated = dates != Dates {}
-      are_cooked = says_cooked(heading) and dates.use_by is none
-      for entry in entries(words, calendar, now) {
-        (dated, is_cooked) = (entry.dates.with_earlier(dates), entry.is_cooked or are_cooked)
-        kitchen.add(Entry { ..entry, dates: dated, is_cooked }, line, heading, is_dated)
+      var dates = dates_of_heading(heading, timeframe)
+      dates.add(dates_of_heading(label_of(words, timeframe), timeframe))
+      is_dated = dates != DateNotes {}
+      are_cooked = says_cooked(heading) and dates.dates.use_by is none
+      var found = entries(words, timeframe)
+      for edit entry in found {
+        entry.notes.add(dates)
+        entry.is_cooked = entry.is_cooked or are_cooked
+        kitchen.add(entry, line, heading, is_dated)
         has_foods = true
       }
     }
   }
 
-  number_keys(edit kitchen.items, calendar.today.day_number())
+  number_keys(edit kitchen.items, timeframe.listed_on())
   kitchen
 }
 
@@ -111,7 +111,7 @@ fn number_keys(edit items: List<Item>, listed_on: Day) {
 }
 
 // A line that begins with one heading may go on to another, as "Freezer: peas; Fridge: ham" does.
-fn split_at_headings(words: [Text], calendar: Calendar, now: Day?) -> List<List<Text>> {
+fn split_at_headings(words: [Text], timeframe: Timeframe) -> List<List<Text>> {
   var sections = List<List<Text>>(), start = 0
   for at in 1..words.size {
     is_heading = is_place(words[at])
@@ -120,7 +120,7 @@ fn split_at_headings(words: [Text], calendar: Calendar, now: Day?) -> List<List<
       and words[at - 1] is not ("and" | "or" | "/")
       and words[..at].last_where(word => word != "the") is not some("from" | "for")
       and not places.is_thawed(words[start..at + 1])
-      and names_food(words[at + 2..], calendar, now)
+      and names_food(words[at + 2..], timeframe)
     if is_heading {
       sections.push(words[start..at].list())
       start = at
@@ -131,20 +131,20 @@ fn split_at_headings(words: [Text], calendar: Calendar, now: Day?) -> List<List<
 }
 
 // Takes "Fridge" or "Fridge:" off the front of a line, but not the "rice:" of "rice: 2 cups".
-fn take_heading(edit words: List<Text>, calendar: Calendar, now: Day?) -> List<Text>? {
+fn take_heading(edit words: List<Text>, timeframe: Timeframe) -> List<Text>? {
   // "4 frozen fillets" and "freezer bags" name no food either, but they're no headings.
   place = words.find_where(
     word => is_place(word) and (word != "frozen" or take_quantity(words).0 is none)
   )
   has_place = place is some(at) and not is_freezer_bag(words[at..])
-  is_bare_place = is_two_places(words) or (has_place and not names_food(words, calendar, now))
+  is_bare_place = is_two_places(words) or (has_place and not names_food(words, timeframe))
   is_bare_lack = is_only_a_lack(words) and words.last() is some("need" | "buy" | "list" | "of")
   colon = words.find(":")
     else if is_bare_place or is_bare_lack { words.size - 1 } else { return none }
   (heading, rest) = (words[..colon + 1].list(), words[colon + 1..].list())
-  dates = take_dates(heading, calendar, now: now).0
-  is_entry = not names_food(after_time_words(rest), calendar, now)
-    or (dates != Dates {} and not dates.has_unread_day)
+  dates = take_dates(heading, timeframe).0
+  is_entry = not names_food(after_time_words(rest), timeframe)
+    or (dates != DateNotes {} and not dates.dates.is_age_unknown)
     or is_only_a_lack(heading)
   if not rest.is_empty() and is_entry { return none }
   words = rest
@@ -152,29 +152,29 @@ fn take_heading(edit words: List<Text>, calendar: Calendar, now: Day?) -> List<T
 }
 
 // The start of "Use by Monday: eggs, milk", which is about that line alone.
-fn label_of(words: [Text], calendar: Calendar, now: Day?) -> List<Text> {
+fn label_of(words: [Text], timeframe: Timeframe) -> List<Text> {
   label = words[..words.find(":") else return []]
-  if names_food(label, calendar, now) { [] } else { label.list() }
+  if names_food(label, timeframe) { [] } else { label.list() }
 }
 
-fn entries(line: [Text], calendar: Calendar, now: Day?) -> List<Entry> {
-  groups = split_at_foods(line, calendar, now)
+fn entries(line: [Text], timeframe: Timeframe) -> List<Entry> {
+  groups = split_at_foods(line, timeframe)
   var found = groups.map(group => {
-    (dates, words) = take_dates(group, calendar, now: now)
+    (taken, words) = take_dates(group, timeframe)
+    var notes = taken
+    notes.note_handling(words, timeframe.listed_on())
 
     // The date of "Bought Mar 3: eggs, milk" is a heading's, and not the eggs' own.
-    own = group[label_of(group, calendar, now).size..]
-    arrived = if own.size == group.size {
-      dates.arrived
-    } else {
-      take_dates(own, calendar, now: now).0.arrived
+    own = group[label_of(group, timeframe).size..]
+    if own.size < group.size {
+      notes.dates.arrived = take_dates(own, timeframe).0.dates.arrived
     }
 
     Entry {
       written: said_in(group),
       words,
-      dates: Dates { ..dates, arrived }.handled_by(calendar.today.day_number(), words),
-      leads: if dates.has_use_by() { leads_to_use_by(group, calendar, now) } else { [] },
+      leads: if notes.has_use_by() { leads_to_use_by(group, timeframe) } else { [] },
+      notes,
       is_thawed: places.is_thawed(words),
       is_elsewhere: names_other_place(words),
     }
@@ -183,19 +183,21 @@ fn entries(line: [Text], calendar: Calendar, now: Day?) -> List<Entry> {
   // A brand can't be told from a food that the page doesn't know. So it's listed as one, but what's
   // said of it goes for the food before it too.
   for at in reverse 1..found.size {
-    aside = copy found[at]
+    var aside = copy found[at]
     if not could_be_aside(aside.words) { continue }
     names = read_mentions(without_chatter(aside.words)).map(it => it.name)
     edit before = found[at - 1]
 
     // "Ham, bought Mar 3 at Costco" is newer for that date, but "ham, hummus bought Mar 3" isn't.
-    is_own =
-      aside.dates.arrived is not none and not names_food(before_purchase(groups[at]), calendar, now)
-    arrived = if is_own { aside.dates.arrived } else { none }
-    before.dates = before.dates.with_earlier(Dates { ..aside.dates, arrived })
+    if aside.notes.dates.arrived is not none
+        and names_food(before_purchase(groups[at]), timeframe) {
+      aside.notes.dates.arrived = none
+    }
+
+    before.notes.add(aside.notes)
 
     // In "ham, by Friday at the latest", the date still comes straight after the ham.
-    for lead in aside.leads.filter(it => not names_food(it.words, calendar, now)) {
+    for lead in aside.leads.filter(it => not names_food(it.words, timeframe)) {
       before.leads.push(Lead { ..lead, words: before.words + lead.words })
     }
 
@@ -217,7 +219,7 @@ fn mark_lacking(edit found: List<Entry>, line: [Text]) {
     words = copy entry.words
     has_amount = take_quantity(words).0 is not none
     is_bare =
-      not has_amount and not entry.dates.has_any_written() and without_chatter(words) == words
+      not has_amount and not entry.notes.has_any_written() and without_chatter(words) == words
     is_listing = begins_with_lack(words) or (is_listing and is_bare)
     entry.is_lacking = is_labeled or is_listing or (not has_amount and ends_with_lack(words))
   }
@@ -230,7 +232,7 @@ fn could_be_aside(words: [Text]) -> Bool {
 }
 
 // Splits a line at its commas. A part that names no food, such as "by Tue", goes with the last.
-fn split_at_foods(words: [Text], calendar: Calendar, now: Day?) -> List<List<Text>> {
+fn split_at_foods(words: [Text], timeframe: Timeframe) -> List<List<Text>> {
   var found = List<List<Text>>(), start = 0, depth = 0
   for at in 0..=words.size {
     word = words.get(at) else ","
@@ -240,10 +242,10 @@ fn split_at_foods(words: [Text], calendar: Calendar, now: Day?) -> List<List<Tex
     part = words[start..at]
     start = at + 1
     if edit found.last() is some(last)
-        and (foods_in(part, calendar, now).all(it => is_only_a_state(it.name))
+        and (foods_in(part, timeframe).all(it => is_only_a_state(it.name))
           or is_only_a_lack(part)
-          or (ends_in_event(last) and not names_food(after_time_words(part), calendar, now))
-          or not names_food(last, calendar, now)) {
+          or (ends_in_event(last) and not names_food(after_time_words(part), timeframe))
+          or not names_food(last, timeframe)) {
       last.push(",")
       last.extend(part)
     } else if not part.all(is_punctuation) {
@@ -254,20 +256,20 @@ fn split_at_foods(words: [Text], calendar: Calendar, now: Day?) -> List<List<Tex
   found
 }
 
-fn names_food(words: [Text], calendar: Calendar, now: Day?) -> Bool {
-  not foods_in(words, calendar, now).is_empty()
+fn names_food(words: [Text], timeframe: Timeframe) -> Bool {
+  not foods_in(words, timeframe).is_empty()
 }
 
-fn foods_in(words: [Text], calendar: Calendar, now: Day?) -> List<Mention> {
-  (dates, rest) = take_dates(words, calendar, now: now)
+fn foods_in(words: [Text], timeframe: Timeframe) -> List<Mention> {
+  (dates, rest) = take_dates(words, timeframe)
 
   // What follows "use by" is a date, even if it can't be read.
-  if dates.is_unreadable and words.first() != rest.first() { return [] }
+  if dates.has_unread_use_by and words.first() != rest.first() { return [] }
   read_mentions(without_chatter(rest))
 }
 
 fn Kitchen.add(edit self, entry: Entry, line: Size, heading: [Text], is_dated: Bool) {
-  Entry { words, dates, is_doubted, .. } = entry
+  Entry { words, notes, is_doubted, .. } = entry
   var mentions = read_mentions(without_chatter(words))
   parts = own_parts(words, mentions)
   frozen = parts.map(own => entry.is_frozen_by(own, heading))
@@ -276,7 +278,7 @@ fn Kitchen.add(edit self, entry: Entry, line: Size, heading: [Text], is_dated: B
   }
 
   is_lacking = entry.is_lacking or is_only_a_lack(heading)
-  if problem_with(words, dates, mentions, is_lacking) is some(problem) {
+  if problem_with(words, notes, mentions, is_lacking) is some(problem) {
     return @left_out.push((line, problem))
   }
 
@@ -292,8 +294,7 @@ fn Kitchen.add(edit self, entry: Entry, line: Size, heading: [Text], is_dated: B
   for at, mention in mentions {
     is_frozen = frozen.get(at) == true
     said = said_in(words)
-    key =
-      "{mention.food.id}: {said} {earlier(dates.use_by, dates.weekdays.min()) else 0} {is_frozen}"
+    key = "{mention.food.id}: {said} {notes.earliest_use_by() else 0} {is_frozen}"
     amount = if is_sure and mention.quantity is some(given) {
       some(least_of(given, mention.food, words))
     } else {
@@ -311,7 +312,7 @@ fn Kitchen.add(edit self, entry: Entry, line: Size, heading: [Text], is_dated: B
       amount,
       is_rest_of_more,
       has_fraction: has_fraction_of_one(own),
-      dates: dates.settled(),
+      dates: notes.settled(),
       has_own_date: entry.has_date_for(mention, known),
       is_frozen,
       is_leftover,
@@ -327,7 +328,7 @@ fn said_in(words: [Text]) -> Text { words.filter(word => not is_punctuation(word
 // there's a day of buying, a bare weekday isn't one to go by.
 fn Entry.has_date_for(self, mention: Mention, known: [Text]) -> Bool {
   lead =
-    @leads.first_where(it => not (it.is_to_weekday and @dates.has_past_day())) else return false
+    @leads.first_where(it => not (it.is_to_weekday and @notes.has_past_day())) else return false
   not has_unknown_word_after(mention.name, lead.words, known)
 }
 
@@ -363,7 +364,12 @@ fn is_all_in_freezer(words: [Text]) -> Bool {
     or without_brackets(last_part).has("freezer")
 }
 
-fn problem_with(words: [Text], dates: Dates, mentions: [Mention], is_lacking: Bool) -> Problem? {
+fn problem_with(
+  words: [Text],
+  dates: DateNotes,
+  mentions: [Mention],
+  is_lacking: Bool,
+) -> Problem? {
   amounts = mentions.filter_map(mention => mention.quantity?.most)
   is_none = is_lacking or words.has("none")
   is_gone = words.has("gone")
@@ -371,7 +377,7 @@ fn problem_with(words: [Text], dates: Dates, mentions: [Mention], is_lacking: Bo
     and not words.any(word => word is "almost" | "nearly" | "mostly")
   if mentions.is_empty() { return :no_food }
   if is_none or is_gone or amounts.any(amount => amount.parts == 0) { return :all_gone }
-  if dates.is_unreadable { return :bad_date }
+  if dates.has_unread_use_by { return :bad_date }
   if mentions.all(it => it.quantity?.is_believable() else true) { none } else { :too_much }
 }
 

@@ -1,9 +1,9 @@
 import ../foods/catalog
 import ../rules/wording { describe }
-import ./helpers { calendar, pick }
+import ./helpers { calendar, pick, timeframe }
 
 fn read(text: Str) -> Text {
-  read_kitchen(text, calendar).items
+  read_kitchen(text, timeframe).items
     .map(item => {
       due = item.dates.use_by.map(day => " +{day - calendar.today.day_number()}") else ""
       place = if item.is_frozen { " *" } else { "" }
@@ -94,7 +94,7 @@ test "an aside's date goes for the food before it, but another food's doesn't" {
   expect read("sour cream, Daisy, 8 oz, by Tue") == "? | sour cream +2; 8 oz | daisy +2"
   expect read("6 eggs, Costco, use by soonish") == ""
 
-  ham = read_kitchen("ham, bought Sat, Costco, bought Tue, bought Fri", calendar).items[0]
+  ham = read_kitchen("ham, bought Sat, Costco, bought Tue, bought Fri", timeframe).items[0]
   expect ham.dates.bought == calendar.today.day_number() - 5
 }
 
@@ -112,7 +112,7 @@ test "a blank line ends a freezer that's on one line, and frozen fillets don't b
 test "what can't be counted on is left out, with the reason" {
   kitchen = read_kitchen(
     "out of milk\n0 eggs\nham, use by soonish\n2 cups\n500 kg rice\nrice - gone",
-    calendar,
+    timeframe,
   )
   expect kitchen.items.is_empty()
   expect kitchen.left_out.map(it => it.1)
@@ -120,16 +120,16 @@ test "what can't be counted on is left out, with the reason" {
 }
 
 test "an item keeps its key when other lines change, and twins get their own" {
-  keys = read_kitchen("some rice\nsome rice", calendar).items.map(item => item.key)
+  keys = read_kitchen("some rice\nsome rice", timeframe).items.map(item => item.key)
   expect keys[0] != keys[1]
-  expect read_kitchen("2 eggs\nsome rice", calendar).items[1].key == keys[0]
+  expect read_kitchen("2 eggs\nsome rice", timeframe).items[1].key == keys[0]
 }
 
 test "no text makes reading the kitchen panic" (text: Text) { _ = read(text) }
 
 test "an item doesn't inherit the key of a like one with another date" {
-  older = read_kitchen("some milk by Mon\nsome milk by Fri", calendar).items[0]
-  expect read_kitchen("some milk by Fri", calendar).items[0].key != older.key
+  older = read_kitchen("some milk by Mon\nsome milk by Fri", timeframe).items[0]
+  expect read_kitchen("some milk by Fri", timeframe).items[0].key != older.key
 }
 
 type Days = Int where 0 <= it <= 9
@@ -169,7 +169,7 @@ test "each food is read with the earliest date that's written before the next fo
     expected.push(dates.min().map(days => calendar.today.day_number() + days))
   }
 
-  items = read_kitchen(parts.join(", "), calendar).items
+  items = read_kitchen(parts.join(", "), timeframe).items
     .filter(it => it.mention.food.is_known() or it.mention.name == "persimmons")
   expect items.map(it => it.dates.use_by) == expected
 }
@@ -207,7 +207,7 @@ fn end_in_freezer(rows: [Row]) -> Bool {
 test "food is frozen only if it says so, or is in the block under a freezer heading" (
   rows: List<Row>,
 ) {
-  items = read_kitchen(rows.map(row => row.text()).join("\n"), calendar).items
+  items = read_kitchen(rows.map(row => row.text()).join("\n"), timeframe).items
   for at, row in rows {
     if not row.is_food() { continue }
     item = items.first_where(it => it.line == at) else panic("a food was left out")
@@ -243,9 +243,9 @@ fn with_harmless(entry: u8, harmless: [u8]) -> Text {
 }
 
 test "dates, places and harmless words leave an amount as it was" (entry: u8, harmless: List<u8>) {
-  plain = read_kitchen(pick(sure_entries, entry), calendar).items[0].amount
+  plain = read_kitchen(pick(sure_entries, entry), timeframe).items[0].amount
   expect plain is not none
-  expect read_kitchen(with_harmless(entry, harmless), calendar).items[0].amount == plain
+  expect read_kitchen(with_harmless(entry, harmless), timeframe).items[0].amount == plain
 }
 
 test "a remark or a number that isn't harmless makes an amount unknown" (
@@ -285,7 +285,7 @@ test "a remark or a number that isn't harmless makes an amount unknown" (
   // After a comma, a word that's made up can't be told from a food's name.
   is_bracketed = remark is :made_up(_) or place % 2 == 0
   line = with_harmless(entry, harmless) + if is_bracketed { " ({words})" } else { ", {words}" }
-  item = read_kitchen(line, calendar).items[0]
+  item = read_kitchen(line, timeframe).items[0]
 
   // After a weight of thighs, a number is how many there are.
   if remark is :number(count) and line.starts_with("1 lb bone-in") {

@@ -1,5 +1,5 @@
 // Which of the foods on one line are frozen.
-import ./helpers { calendar }
+import ./helpers { timeframe }
 import ./kitchen { read_kitchen }
 
 type Sample = chicken | salmon | ham | spinach | peas
@@ -21,7 +21,9 @@ table Heading | text: Str  | is_freezer: Bool {
 
 type Sections = List<(Heading, Samples)> where 1 <= it.size <= 3
 
-fn frozen_in(text: Str) -> List<Bool> { read_kitchen(text, calendar).items.map(it => it.is_frozen) }
+fn frozen_in(text: Str) -> List<Bool> {
+  read_kitchen(text, timeframe).items.map(it => it.is_frozen)
+}
 
 fn listed(samples: Samples, joiner: Str) -> Text {
   samples.map(((food, marking)) => "1 lb {marking.before}{food.name}{marking.after}").join(joiner)
@@ -62,8 +64,8 @@ test "a line that's just two places is read as it would be with a colon" {
 
   for heading in headings {
     for before in ["Fridge\nmilk", "Freezer\npeas"] {
-      expect read_kitchen("{before}\n{heading}\nham", calendar)
-        == read_kitchen("{before}\n{heading}:\nham", calendar)
+      expect read_kitchen("{before}\n{heading}\nham", timeframe)
+        == read_kitchen("{before}\n{heading}:\nham", timeframe)
     }
   }
 }
