@@ -4,7 +4,7 @@ import ./words { split }
 
 pub fn says_opened(words: [Text]) -> Bool { affirms(words, ["opened", "open"]) }
 
-// Unlike `places.is_thawed`, this is false of "never frozen" and "needs thawing".
+// This is false of "never frozen" and "needs thawing".
 pub fn says_thawed(words: [Text]) -> Bool {
   affirms(words, ["thawed", "thawing", "defrosted", "defrosting"])
     or follows(words, ["previously", "was", "out"], ["frozen", "freezer"])

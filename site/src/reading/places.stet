@@ -50,15 +50,15 @@ pub fn freezes(heading: [Text]) -> Bool {
   })
 
   names_freezer(heading)
-    and not (has_other_side or names_other_place(heading) or is_thawed(heading))
+    and not (has_other_side or names_other_place(heading) or rules_out_frozen(heading))
 }
 
 fn names_freezer(words: [Text]) -> Bool {
   without_idle_freezers(words).any(word => freezer_words.has(word))
 }
 
-// That includes "never frozen" and "out of the freezer".
-pub fn is_thawed(words: [Text]) -> Bool {
+// Whether the words rule out that food is frozen now. "Never frozen" does, as well as "thawed".
+pub fn rules_out_frozen(words: [Text]) -> Bool {
   var is_denied = false
   for word in words {
     if word is "thawed" | "thawing" | "defrosted" | "defrosting" { return true }
