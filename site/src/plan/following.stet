@@ -6,6 +6,7 @@ import ../reading/dates { Dates }
 import ../reading/kitchen { Item }
 import ../reading/mentions { Mention }
 import ../reading/words { split }
+import ../rules/keys
 import ../rules/ledger { Day, no_date }
 import ./freezing { with_frozen }
 import ./inputs { Inputs, Part, Supply, Want, keeps_entries, read_week }
@@ -138,11 +139,11 @@ fn supplies_from(bought: Bought, food: Food) -> List<Supply> {
     Supply { ..fresh, part: Part { size: all - frozen, of: all } },
     Supply {
       ..fresh,
-      item: Item { ..fresh.item, key: "{bought.key()}, frozen", is_frozen: true },
+      item: Item { ..fresh.item, key: keys.frozen_when_bought(fresh.item.key), is_frozen: true },
       is_open: false,
       use_by: no_date,
       is_date_guessed: false,
-      split_from: bought.key(),
+      split_from: fresh.item.key,
       part: Part { size: frozen, of: all },
       has_pinch: portions.any(it => it.1 == 0),
     },
@@ -161,7 +162,7 @@ fn supply_from(bought: Bought, food: Food) -> Supply {
     food.keeps else long_life,
   )
   item = Item {
-    key: bought.key(),
+    key: keys.of_purchase(bought.id),
     line: 0,
     mention: Mention { name: bought.food.name, food, quantity: none },
     amount,

@@ -3,6 +3,7 @@
 import ../foods/food { Food }
 import ../reading/kitchen { Item }
 import ../rules/amounts { Amount }
+import ../rules/keys
 import ../rules/ledger { Day, no_date }
 import ./following { read_week_on }
 import ./holdings { Holding, holdings, spoiling }
@@ -67,9 +68,9 @@ pub fn take_freezing_back(edit week: Week, id: Int) {
   }
 
   edit record = week.record else return
-  ending = (record.frozen.first_where(it => it.id == id) else return).key_ending()
+  if not record.frozen.any(it => it.id == id) { return }
   record.frozen.retain(it => it.id != id)
-  record.thawed = record.thawed.filter_map(it => without_entries(it, ending))
+  record.thawed = record.thawed.filter_map(it => without_freezing(it, id))
 }
 
 // The lists, what was bought and what the cooked dinners took are recorded just as they were.
@@ -79,9 +80,9 @@ spec fn keeps_all_but_the_freezer(before: Week, after: Week) -> Bool {
     and identical(after.record?.marks, before.record?.marks)
 }
 
-// This is none if the tick was only for the entries whose keys have that `ending`.
-fn without_entries(thawing: Thawing, ending: Str) -> Thawing? {
-  from = thawing.from.filter(it => not it.entry.ends_with(ending))
+// This is none if the tick was only for what the freezing with that `id` put in.
+fn without_freezing(thawing: Thawing, id: Int) -> Thawing? {
+  from = thawing.from.filter(it => not keys.is_frozen_by(it.entry, id))
   if from.size == thawing.from.size { return thawing }
   if from.is_empty() { return none }
   amount = thawing.amount.map(it => Amount {
@@ -119,7 +120,7 @@ pub fn with_frozen(
     edit source = supplies.first_where(
       it => it.item.key == freezing.from.entry and it.is_fresh_on(freezing.day)
     ) else {
-      if not freezing.from.is_of_purchase() { strays.push(freezing) }
+      if not keys.is_of_purchase(freezing.from.entry) { strays.push(freezing) }
       continue
     }
 
@@ -210,7 +211,11 @@ fn frozen_part(fresh: Supply, size: Size, freezing: Freezing) -> Supply {
   unit = fresh.amount?.unit else freezing.from.helping.unit
   Supply {
     ..fresh,
-    item: Item { ..fresh.item, key: "{fresh.item.key}{freezing.key_ending()}", is_frozen: true },
+    item: Item {
+      ..fresh.item,
+      key: keys.frozen_this_week(fresh.item.key, freezing.id),
+      is_frozen: true,
+    },
     is_open: false,
     use_by: no_date,
     is_date_guessed: false,

@@ -40,11 +40,13 @@ pub data Thawing is Json {
 }
 
 // A row of "Will spoil unused" that went in the freezer on `day`. `other_lines` are the keys of
-// the food's other entries in the kitchen's list, as it is now.
+// the food's other entries in the kitchen's list as it is now, which it must never come out of.
+//
+// The entry's `Trail` knows those lines too, but by labels that only the text's editor works out.
+// So after each edit, writing.stet copies its answer here, where the plan can read it by key. In a
+// week that was saved before there were trails, this is all that there is, and the trail is begun
+// from it.
 pub data Freezing is Json { id: Int, day: Day, from: Taking, other_lines: List<Text> }
-
-// What was frozen has its entry's key, and then this.
-pub fn Freezing.key_ending(self) -> Text { ", frozen {@id}" }
 
 pub fn Freezing.is_all_of(self, entry: Str) -> Bool {
   @from.entry == entry and @from.helping.size == @from.helping.entry_size
@@ -146,13 +148,6 @@ pub data Bought is Json {
   intents: List<Intent> = [],
   is_by_count: Bool? = none,
 }
-
-pub fn Bought.key(self) -> Text { "bought {@id}" }
-
-pub fn Taking.is_of_purchase(self) -> Bool { @entry.starts_with("bought ") }
-
-// What's been frozen or thawed has the key of the entry that it's part of, and then a comma.
-pub fn Taking.listed_entry(self) -> Str { @entry.cut_text(", ").0 }
 
 // How much was frozen for each line. The earlier dinners came first, if there was too little.
 pub fn Bought.frozen(self, measures: Measures) -> List<(Intent, Size)> {

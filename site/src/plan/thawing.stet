@@ -2,6 +2,7 @@
 import ../foods/food { Food, leftover_life }
 import ../reading/dates { Dates }
 import ../reading/kitchen { Item }
+import ../rules/keys
 import ../rules/ledger { Day }
 import ./inputs { Part, Supply, keeps_entries }
 import ./record { FoodName, Thawing }
@@ -64,7 +65,7 @@ pub fn with_thawed(
       edit source = supplies.first_where(
         it => it.item.key == taking.entry and it.since <= thawing.day
       ) else {
-        if not taking.is_of_purchase() { strays.push((thawing, number)) }
+        if not keys.is_of_purchase(taking.entry) { strays.push((thawing, number)) }
         continue
       }
 
@@ -123,7 +124,7 @@ fn thawed_part(frozen: Supply, size: Size, thawing: Thawing, number: Size) -> Su
     ..frozen,
     item: Item {
       ..frozen.item,
-      key: "{frozen.item.key}, thawed {thawing.id} #{number}",
+      key: keys.thawed(frozen.item.key, thawing.id, number),
       dates: Dates { ..frozen.item.dates, thawed: since },
       is_frozen: false,
     },

@@ -3,6 +3,7 @@
 import json { Json }
 import siphash
 import ../reading/kitchen { Item, Kitchen }
+import ../rules/keys
 import ./inputs { meant_by }
 import ./week { Week }
 
@@ -152,7 +153,7 @@ pub fn with_lasting_keys(take kitchen: Kitchen, week: Week) -> Kitchen {
   for key in week.trails.keys().reversed() {
     own = week.trails[key].own.filter_map((label, _) => places.get(label))
     at = own.first_where(
-      at => not kept.has(at) and unnumbered(kitchen.items[at].key) == unnumbered(key)
+      at => not kept.has(at) and keys.stem_of(kitchen.items[at].key) == keys.stem_of(key)
     ) else continue
     kept[at] = key
   }
@@ -164,7 +165,7 @@ pub fn with_lasting_keys(take kitchen: Kitchen, week: Week) -> Kitchen {
     } else if week.trails.has(item.key) {
       var number = 0
       while taken.has(item.key) {
-        (item.key, number) = ("{unnumbered(item.key)}#{number}", number + 1)
+        (item.key, number) = (keys.of_entry(keys.stem_of(item.key), number), number + 1)
       }
 
       taken.add(item.key)
@@ -173,5 +174,3 @@ pub fn with_lasting_keys(take kitchen: Kitchen, week: Week) -> Kitchen {
 
   kitchen
 }
-
-fn unnumbered(key: Str) -> Str { key.cut_last('#').0 }

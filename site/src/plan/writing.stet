@@ -2,6 +2,7 @@
 import ../reading/days { Calendar }
 import ../reading/kitchen { Kitchen, read_kitchen }
 import ../reading/phrases { Timeframe }
+import ../rules/keys
 import ../rules/ledger { Day }
 import ./record { Freezing, Taking }
 import ./trails { Edit, Piece, Trail, pieces_of, with_lasting_keys }
@@ -16,15 +17,15 @@ pub fn write_kitchen(edit week: Week, text: Str, today: Calendar) {
     record.had_list = true
   }
 
-  keys = keys_in_use(week)
-  if keys.is_empty() {
+  in_use = keys_in_use(week)
+  if in_use.is_empty() {
     week.kitchen = text
     return week.trails.clear()
   }
 
   day = today.today.day_number()
   before = pieces_in(kitchen_on(day, week), week)
-  begin_trails(edit week, keys, before)
+  begin_trails(edit week, in_use, before)
   week.kitchen = text
   listed = kitchen_on(day, week)
   change = Edit.between(before, pieces_of(listed, week))
@@ -47,24 +48,24 @@ fn note_other_lines(edit week: Week, pieces: [Piece]) {
 // Like entries are numbered by when they were bought, so their order can change with no edit, once
 // that's believed. So a key gets its trail as soon as it's used.
 pub fn keep_keys(edit week: Week, today: Day) {
-  keys = keys_in_use(week)
-  if keys.any(key => not week.trails.has(key)) {
-    begin_trails(edit week, keys, pieces_in(kitchen_on(today, week), week))
+  in_use = keys_in_use(week)
+  if in_use.any(key => not week.trails.has(key)) {
+    begin_trails(edit week, in_use, pieces_in(kitchen_on(today, week), week))
   }
 }
 
 // The keys of the listed entries that were answered, or that food was cooked, frozen or thawed
 // from.
 fn keys_in_use(week: Week) -> Set<Text> {
-  var keys = Set.of(week.answers.keys())
-  record = week.record else return keys
+  var in_use = Set.of(week.answers.keys())
+  record = week.record else return in_use
   cooked =
     record.marks.values().flat_map(mark => if mark is :cooked(takings) { takings } else { [] })
   for taking in cooked + record.frozen.map(it => it.from) + record.thawed.flat_map(it => it.from) {
-    if not taking.is_of_purchase() { keys.add(taking.listed_entry()) }
+    if not keys.is_of_purchase(taking.entry) { in_use.add(keys.root_of(taking.entry)) }
   }
 
-  keys
+  in_use
 }
 
 fn freezings_in(week: Week) -> List<Freezing> { week.record?.frozen else [] }
@@ -78,10 +79,10 @@ fn pieces_in(kitchen: Kitchen, week: Week) -> List<Piece> {
   pieces_of(with_lasting_keys(kitchen, week), week)
 }
 
-// Afterwards there's a trail for each of the `keys`, and for no other.
-fn begin_trails(edit week: Week, keys: Set<Text>, pieces: [Piece]) {
-  week.trails.retain((key, _) => keys.has(key))
-  for key in keys {
+// Afterwards there's a trail for each key that's `in_use`, and for no other.
+fn begin_trails(edit week: Week, in_use: Set<Text>, pieces: [Piece]) {
+  week.trails.retain((key, _) => in_use.has(key))
+  for key in in_use {
     food = pieces.first_where(it => it.key == key)?.food
     if edit week.trails.get(key) is some(trail) {
       // It may have been corrected to another food.

@@ -1,6 +1,7 @@
 // Reads the rough list of what's in the cupboards, the fridge and the freezer.
 import ../foods/food { Food }
 import ../rules/amounts { Amount, whole }
+import ../rules/keys
 import ../rules/ledger { Day }
 import ./counts { take_later_count }
 import ./dates { Dates }
@@ -66,14 +67,14 @@ pub fn read_kitchen(text: Str, timeframe: Timeframe) -> Kitchen {
   kitchen
 }
 
-// Entries that are worded alike are told apart by a number. Those that were bought after the list
-// was begun come last, so that adding one doesn't hand it another's answer or record.
+// Each key is only a stem until now. Entries that were bought after the list was begun come last, so
+// that adding one doesn't hand it another's answer or record.
 fn number_keys(edit items: List<Item>, listed_on: Day) {
   var counts = Map<Text, Int>()
   places = List.filled_by(items.size, at => at)
   for at in places.sorted_by(at => max(items[at].dates.arrived else listed_on, listed_on)) {
     edit count = counts.get_or_insert(items[at].key, 0)
-    items[at].key.add(" #{count}")
+    items[at].key = keys.of_entry(items[at].key, count)
     count += 1
   }
 }
@@ -86,10 +87,11 @@ fn Kitchen.add(edit self, take entry: Entry, heading: Heading, line: Size) {
   is_sure = settle_amounts(edit foods, entry)
   known =
     foods.filter_map(it => if it.mention.food.is_known() { copy it.mention.name } else { none })
+  (said, use_by) = (said_in(entry.words), entry.notes.earliest_use_by())
   for food in foods {
     EntryFood { mention, own, is_frozen } = food
     @items.push(Item {
-      key: "{mention.food.id}: {said_in(entry.words)} {entry.notes.earliest_use_by() else 0} {is_frozen}",
+      key: keys.entry_stem(mention.food.id, said, use_by, is_frozen),
       line,
       mention,
       amount: if is_sure {
