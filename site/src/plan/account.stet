@@ -4,9 +4,10 @@ import ../rules/amounts { Amount, Unit }
 import ../rules/dues { Due, pay }
 import ../rules/ledger { Day, Draw, Ledger, Need, Portion, Shop, Stock, draw_down, drawn_from }
 import ../rules/measures { Measured, Package }
-import ./inputs { Supply, Want }
 import ./progress { Progress, Taken }
 import ./record { FoodName, Helping, Taking }
+import ./supply { Supply }
+import ./want { Want }
 import ./week { Night, night_count }
 
 // `supplies` are the ledger's first lots, and `wants` are its needs. `unmeasured` are the wants

@@ -3,10 +3,11 @@ import ../foods/food { Food }
 import ../rules/ledger { Day }
 import ./account { Account }
 import ./following { read_week_on }
-import ./inputs { Inputs, go_by_count }
+import ./inputs { Inputs }
 import ./record { Bought, FoodName, Got, Helping, Intent, Record }
 import ./settle { settle }
 import ./shopping { Purchase, packages_on, purchases }
+import ./want { go_by_count }
 import ./week { Week }
 
 // The row as it was when it was ticked. A row that's moved on to a later `buy_day` keeps its tick,

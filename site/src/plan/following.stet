@@ -9,12 +9,15 @@ import ../reading/words { split }
 import ../rules/keys
 import ../rules/ledger { Day, no_date }
 import ./freezing { with_frozen }
-import ./inputs { Inputs, Part, Supply, Want, keeps_entries, read_week }
+import ./inputs { Inputs, read_week }
 import ./progress { Progress, Taken }
 import ./record { Bought, FoodName, Record }
 import ./reminders { Reminder }
 import ./sharing { fitted }
+import ./shelf_life { life_of_purchase }
+import ./supply { Part, Supply, keeps_entries }
 import ./thawing { ticked_reminder, with_thawed }
+import ./want { Want }
 import ./week { Night, Week, night_count }
 
 pub fn read_week_on(week: Week, today: Day) -> Inputs {
@@ -129,7 +132,7 @@ fn food_called(name: FoodName, foods: Map<Text, Food>, week: Week) -> Food {
 
 // What was left fresh, and then any that was frozen.
 fn supplies_from(bought: Bought, food: Food) -> List<Supply> {
-  fresh = supply_from(bought, food)
+  fresh = bought_supply(bought, food)
   portions = bought.frozen(food.measures)
   if portions.is_empty() { return [fresh] }
 
@@ -150,17 +153,12 @@ fn supplies_from(bought: Bought, food: Food) -> List<Supply> {
   ]
 }
 
-// As in the kitchen, food that keeps a year has no date, so the bag that was there goes first.
-fn supply_from(bought: Bought, food: Food) -> Supply {
+fn bought_supply(bought: Bought, food: Food) -> Supply {
   claim result.since == bought.day
   claim if food.keeps is some(days) and days < long_life { result.use_by <= bought.day + days }
 
   (amount, has_fraction) = (bought.got.contents(), bought.got.amount.is_fraction_of_one())
-  is_opened = has_fraction and food.spoils_once_opened
-  life = min(
-    (if is_opened { food.keeps_opened() } else { food.keeps }) else long_life,
-    food.keeps else long_life,
-  )
+  life = life_of_purchase(food, has_fraction, bought.day)
   item = Item {
     key: keys.of_purchase(bought.id),
     line: 0,
@@ -180,9 +178,9 @@ fn supply_from(bought: Bought, food: Food) -> Supply {
     amount,
     both: none,
     is_open: not bought.got.is_exact,
-    opened: if is_opened { bought.day } else { none },
-    use_by: if life < long_life { bought.day + life } else { no_date },
-    is_date_guessed: life < long_life,
+    opened: life.opened,
+    use_by: life.use_by,
+    is_date_guessed: life.is_guessed,
     since: bought.day,
     purchase: bought,
   }

@@ -7,12 +7,12 @@ import ../rules/keys
 import ../rules/ledger { Day, no_date }
 import ./following { read_week_on }
 import ./holdings { Holding, holdings, spoiling }
-import ./inputs { FrozenBy, Part, Supply, keeps_entries }
 import ./record { FoodName, Freezing, Helping, Taking, Thawing }
 import ./settle { settle }
 import ./splitting {
   all_wait, held, take_from_entry, take_from_lines, take_out, total_of, whole_size,
 }
+import ./supply { FrozenBy, Part, Supply, keeps_entries }
 import ./week { Week }
 
 // The key of the entry that a row of "Will spoil unused" is for, if that can be frozen today.

@@ -4,8 +4,8 @@ import ../rules/amounts { Amount, Unit }
 import ../rules/ledger { Day, no_date }
 import ../rules/wording { tidy }
 import ./account { Account }
-import ./inputs { Supply }
 import ./servings { Origin, origin_of }
+import ./supply { Supply }
 import ./week { Night, night_count }
 
 // `taken` and `percent_left` have an entry for each night. `start` and `left` are in the lot's own

@@ -1,5 +1,5 @@
 // What the plan makes of lists as people write them.
-import ../rules/amounts { Unit, whole }
+import ../rules/amounts { Amount, Unit, whole }
 import ../rules/measures { Measures }
 import ../rules/wording { describe }
 import ./helpers { accounts_of, list_for, on_friday, spoils, week_of }

@@ -2,10 +2,11 @@
 import ../foods/food { Food }
 import ../foods/likeness { are_alike }
 import ./account { Account }
-import ./inputs { Inputs, Supply }
+import ./inputs { Inputs }
 import ./settle { settle }
 import ./sharing { fitted }
 import ./shopping { least_packages }
+import ./supply { Supply }
 import ./week { Week }
 
 // At least one of the two isn't in foods.txt, since two that are are known to differ.

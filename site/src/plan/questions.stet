@@ -3,9 +3,9 @@ import ../rules/amounts { Amount }
 import ../rules/wording { tidy }
 import ./account { Account }
 import ./buying { correct_purchase }
-import ./inputs { Supply }
 import ./record { Got }
 import ./shopping { purchases }
+import ./supply { Supply }
 import ./week { Answer, Night, Week }
 
 // With `enough` of the supply, there'd be as little to buy as there can be. `nights` would use it.

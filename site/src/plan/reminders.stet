@@ -2,11 +2,11 @@
 import ../foods/food { Food }
 import ../rules/amounts { Amount, Unit, whole }
 import ../rules/ledger { Day }
-import ./inputs { Want }
 import ./progress { Progress }
 import ./record { Taking }
 import ./servings { Serving, Share, bought_parts }
 import ./shopping { Purchase }
+import ./want { Want }
 import ./week { Night, night_count }
 
 // `thaw_quickly` is for when there's no time to thaw in the fridge, or it would take too long.

@@ -4,8 +4,9 @@ import ../reading/weighing { is_lighter }
 import ../rules/amounts { Amount, whole }
 import ../rules/ledger { Day, Draw }
 import ./account { Account }
-import ./inputs { Supply, Want }
 import ./record { Taking }
+import ./supply { Supply }
+import ./want { Want }
 
 pub type Origin = kitchen(Supply) | shop(day: Day)
 

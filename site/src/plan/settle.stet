@@ -3,8 +3,9 @@
 import ../foods/food { Food }
 import ../rules/amounts { Amount, Unit }
 import ./account { Account, fits, is_in }
-import ./inputs { Supply, Want }
 import ./progress { Progress }
+import ./supply { Supply }
+import ./want { Want }
 
 part proofs/settle
 

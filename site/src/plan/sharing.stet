@@ -5,9 +5,10 @@ import ../rules/amounts { Amount }
 import ../rules/both { Sizes, shares_of }
 import ../rules/ledger { Day, Portion }
 import ../rules/measures { Measures }
-import ./inputs { Supply, Want }
 import ./progress { Progress }
 import ./settle { settle }
+import ./supply { Supply }
+import ./want { Want }
 
 // Any earlier fit is undone, since an offer may have changed the dinners or their nights.
 pub fn fitted(wants: [Want], supplies: [Supply], progress: Progress) -> List<Want> {

@@ -5,8 +5,8 @@ import ../rules/ledger { Day, Lot }
 import ../rules/measures { Package }
 import ../rules/wording
 import ./account { Account }
-import ./inputs { go_by_count }
 import ./record { Got }
+import ./want { go_by_count }
 import ./week { Night }
 
 // `short` is how much of it the dinners take, which is none if they only take a pinch. With no

@@ -3,8 +3,8 @@ import ../foods/food { Food }
 import ../rules/amounts { Amount }
 import ../rules/ledger { Day }
 import ../rules/measures { Measured }
-import ./inputs { Part, Supply }
 import ./record { Helping }
+import ./supply { Part, Supply }
 
 // Returns how much of the helping its own entry has, or none if that has run out.
 pub fn take_from_entry(edit source: Supply, helping: Helping) -> Size? {

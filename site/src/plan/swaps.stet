@@ -2,10 +2,11 @@
 import ../foods/food { Food }
 import ../foods/substitutes { can_replace }
 import ./account { Account }
-import ./inputs { Inputs, Want }
+import ./inputs { Inputs }
 import ./settle { settle }
 import ./sharing { fitted }
 import ./shopping { least_packages }
+import ./want { Want }
 import ./week { Week, swap_key }
 
 // `wants` are the ingredients that would change, as they'd then be.

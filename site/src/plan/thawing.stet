@@ -1,13 +1,14 @@
 // Records that a reminder to thaw was followed, and sets that food apart from what's still frozen.
-import ../foods/food { Food, leftover_life }
+import ../foods/food { Food }
 import ../reading/dates { Dates }
 import ../reading/kitchen { Item }
 import ../rules/keys
 import ../rules/ledger { Day }
-import ./inputs { Part, Supply, keeps_entries }
 import ./record { FoodName, Thawing }
 import ./reminders { Reminder, chore_on_the_day }
+import ./shelf_life { days_once_thawed }
 import ./splitting { all_wait, take_from_entry, take_from_lines, whole_size }
+import ./supply { Part, Supply, keeps_entries }
 import ./week { Week }
 
 pub fn can_tick(reminder: Reminder, week: Week, today: Day) -> Bool {
@@ -115,11 +116,8 @@ fn thawed_part(frozen: Supply, size: Size, thawing: Thawing, number: Size) -> Su
   claim result.item.dates.arrived == frozen.item.dates.arrived
   claim if frozen.item.is_leftover { result.use_by <= from + 4 }
 
-  (food, since) = (frozen.food, thawing.day + if thawing.is_in_fridge { 1 } else { 0 })
-  var life = food.keeps_thawed()
-  if frozen.item.is_leftover { life = min(life, leftover_life) }
-  if frozen.opened is not none and food.keeps_opened() is some(days) { life = min(life, days) }
-
+  since = thawing.day + if thawing.is_in_fridge { 1 } else { 0 }
+  life = days_once_thawed(frozen.food, frozen.item.is_leftover, frozen.opened is not none)
   Supply {
     ..frozen,
     item: Item {

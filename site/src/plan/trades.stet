@@ -1,11 +1,12 @@
 // Looks for two dinners that could trade nights, so that food is eaten before its date.
 import ../foods/food { Food }
 import ./account { Account }
-import ./inputs { Inputs, Want }
+import ./inputs { Inputs }
 import ./progress { Progress }
 import ./settle { settle }
 import ./sharing { fitted }
 import ./shopping { package_count }
+import ./want { Want }
 import ./week { Night, Week, night_count }
 
 // `spared` are the foods that there'd be less of to buy, and `saving` is in packages.

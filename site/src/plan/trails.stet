@@ -4,7 +4,7 @@ import json { Json }
 import siphash
 import ../reading/kitchen { Item, Kitchen }
 import ../rules/keys
-import ./inputs { meant_by }
+import ./lookup { meant_by }
 import ./week { Week }
 
 // An entry, or a part of a line that's left out, as one is while its date is half typed. Its

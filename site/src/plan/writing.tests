@@ -5,7 +5,7 @@ import ./freezing { freeze }
 import ./helpers {
   begun, cooked, date_on, shopped, sunday, takes_on, thawed, to_freeze_on, week_of,
 }
-import ./inputs { Supply }
+import ./supply { Supply }
 import ./week { Answer }
 
 const names: List<Str> = ["1 lb ground beef", "1 lb mince"]

@@ -67,8 +67,8 @@ pub fn read_kitchen(text: Str, timeframe: Timeframe) -> Kitchen {
   kitchen
 }
 
-// Each key is only a stem until now. Entries that were bought after the list was begun come last, so
-// that adding one doesn't hand it another's answer or record.
+// Each key is only a stem until now. Entries that were bought after the list was begun come last,
+// so that adding one doesn't hand it another's answer or record.
 fn number_keys(edit items: List<Item>, listed_on: Day) {
   var counts = Map<Text, Int>()
   places = List.filled_by(items.size, at => at)

@@ -1,8 +1,8 @@
 // What has been bought this week, which is kept apart from the kitchen's own text.
 import icons { Icon }
 import ../plan/buying { correct_purchase, got_instead, remove_purchase }
-import ../plan/inputs { Supply }
 import ../plan/record { Bought, Got }
+import ../plan/supply { Supply }
 import ../rules/wording { describe }
 import ../state
 import ./labels { capitalized, day_name, explain_refusal, roughly }

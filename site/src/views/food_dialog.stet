@@ -5,7 +5,7 @@ import widgets/combobox
 import widgets/dialog
 import ../foods/catalog
 import ../foods/food { Food }
-import ../plan/inputs { meant_by }
+import ../plan/lookup { meant_by }
 import ../reading/mentions { Mention }
 import ../state
 import ./labels { capitalized }

@@ -1,6 +1,6 @@
 // The rough list of what's in the kitchen.
 import locale
-import ../plan/inputs { Supply }
+import ../plan/supply { Supply }
 import ../plan/writing { write_kitchen }
 import ../reading/days { write_date }
 import ../reading/kitchen { Problem }

@@ -3,9 +3,9 @@ import locale
 import time { Date }
 import unicode
 import ../foods/food { Food }
-import ../plan/inputs { Supply }
 import ../plan/record { Refusal }
 import ../plan/servings { Origin }
+import ../plan/supply { Supply }
 import ../plan/week { Night, night_count }
 import ../rules/amounts { Amount }
 import ../rules/ledger { Day, no_date }

@@ -1,6 +1,6 @@
 // What a margin says about one food on a line. Pressing it opens that food, to correct it.
 import ../foods/food { Food }
-import ../plan/inputs { Supply }
+import ../plan/supply { Supply }
 import ../state
 import ./food_dialog { Subject }
 import ./labels { day_name, use_by }

@@ -1,6 +1,6 @@
 // One night's dinner: its name, how much of it to make, and its ingredients.
-import ../plan/inputs { Want }
 import ../plan/servings { Serving }
+import ../plan/want { Want }
 import ../plan/week { Batch, Dinner, Night }
 import ../rules/wording { describe }
 import ../state
