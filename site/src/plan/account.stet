@@ -40,7 +40,7 @@ pub type Account {
   // Only a pinch stays out of the ledger, and only if there's some of the food in date that night.
   claim every want in @unmeasured {
     want.amount is none and any supply in @supplies {
-      (supply.is_open or supply.has_pinch)
+      (supply.may_be_more or supply.has_pinch)
         and supply.since <= @progress.shop_day + want.night <= supply.use_by
     }
   }
@@ -193,7 +193,7 @@ fn due_for(taken: Taken, food: Food, basis: Unit, supplies: [Supply], shop_day: 
   // What has been thawed since was in the freezer on its night, and what's been frozen was fresh.
   split_since = lots.filter(lot => {
     supply = supplies[lot]
-    supply.split_from is not none and supply.was_there_on(day) and day < supply.since
+    supply.is_split_off() and supply.was_there_on(day) and day < supply.since
   })
 
   others = lots.filter(lot => supplies[lot].is_good_on(day)) + split_since
@@ -240,7 +240,7 @@ fn package_size(package: Package?, food: Food, stock: [Stock], needs: [Need], da
 pub fn Account.with_plenty(self, is_chosen: fn(Supply) -> Bool) -> Account {
   var supplies = copy @supplies
   for lot, supply in @supplies {
-    if not (supply.is_open and is_chosen(supply)) { continue }
+    if not (supply.may_be_more and is_chosen(supply)) { continue }
     plenty = @ledger.lots[lot].size + @due + @ledger.needs.sum(need => Int(need.size))
     (supplies[lot].amount, supplies[lot].part) = (@amount(plenty), none)
   }

@@ -151,7 +151,7 @@ fn sold_singly() -> List<(Text, Str, Int)> {
 fn got_and_short(name: Str, lines: Str, grams: Int) -> (Int, Int) {
   plan = plan_on(shopped(week_of("", [lines]), [name], typed: "{grams} g"), 0)
   account = plan.accounts[0]
-  got = account.supplies.filter(it => it.split_from is none).sum(it => Int(account.entry_size(it)))
+  got = account.supplies.filter(it => not it.is_split_off()).sum(it => Int(account.entry_size(it)))
   (got / Amount.whole(1, :gram).size(), plan.purchases.sum(it => it.count))
 }
 
@@ -180,8 +180,9 @@ test "any weight of what's sold singly is whole ones, unless a line doesn't coun
 // The first purchase's amount, if it were corrected to this.
 fn corrected(week: Week, typed: Str) -> Amount {
   inputs = read_week_on(week, week.day_of(0))
-  supply = inputs.supplies.first_where(it => it.purchase is not none) else panic("none was bought")
-  got_instead(supply.purchase else panic("it's a purchase"), typed, supply.food, inputs).amount
+  supply =
+    inputs.supplies.first_where(it => it.purchase() is not none) else panic("none was bought")
+  got_instead(supply.purchase() else panic("it's a purchase"), typed, supply.food, inputs).amount
 }
 
 test "a correction goes by the row as it was, whatever the dinners are now" {

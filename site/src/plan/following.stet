@@ -143,10 +143,10 @@ fn supplies_from(bought: Bought, food: Food) -> List<Supply> {
     Supply {
       ..fresh,
       item: Item { ..fresh.item, key: keys.frozen_when_bought(fresh.item.key), is_frozen: true },
-      is_open: false,
+      may_be_more: false,
       use_by: no_date,
       is_date_guessed: false,
-      split_from: fresh.item.key,
+      source: :frozen_when_bought(fresh.as_parent()),
       part: Part { size: frozen, of: all },
       has_pinch: portions.any(it => it.1 == 0),
     },
@@ -173,16 +173,16 @@ fn bought_supply(bought: Bought, food: Food) -> Supply {
   }
 
   Supply {
+    source: :bought(bought),
     item,
     food,
     amount,
     both: none,
-    is_open: not bought.got.is_exact,
+    may_be_more: not bought.got.is_exact,
     opened: life.opened,
     use_by: life.use_by,
     is_date_guessed: life.is_guessed,
     since: bought.day,
-    purchase: bought,
   }
 }
 

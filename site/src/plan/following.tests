@@ -323,7 +323,7 @@ fn expect_nothing_taken_early(week: Week, plan: Plan, today: Int) {
   lines = week.kitchen.lines()
   for holding in holdings(plan.accounts) {
     :kitchen(supply) = holding.origin else continue
-    if supply.purchase is not none { continue }
+    if supply.purchase() is not none { continue }
     for day in 0..=today {
       if lines[supply.item.line].ends_with(" {written_date(day)}") {
         expect holding.taken.first_items(day).all(it => it.parts == 0)

@@ -24,11 +24,11 @@ pub fn entry_to_freeze(row: Holding, week: Week, today: Day) -> Text? {
       and row.origin is :kitchen(it)
       and today <= it.use_by
       and not it.item.is_frozen
-      and it.split_from is none
+      and not it.is_split_off()
   }
 
   :kitchen(supply) = row.origin else return none
-  is_known = not row.is_open or row.as_listed is not none
+  is_known = not row.may_be_more or row.as_listed is not none
   if week.record is not none and row.can_freeze() and is_known and supply.is_good_on(today) {
     supply.item.key
   } else {
@@ -155,7 +155,7 @@ spec fn is_split(
 // It has no date, but is there only from that day, when its entry was fresh and in date.
 spec fn is_frozen_from(entries: [Supply], part: Supply, day: Day) -> Bool {
   part.item.is_frozen and part.use_by == no_date and part.since == day and any entry in entries {
-    part.split_from == entry.item.key
+    part.parent()?.key == entry.item.key
       and part.item.dates == entry.item.dates
       and not entry.item.is_frozen
       and entry.since <= day <= entry.use_by
@@ -172,15 +172,15 @@ spec fn are_same_entries(before: [Supply], after: [Supply]) -> Bool {
 fn from_its_entry(edit fresh: Supply, freezing: Freezing) -> Supply? {
   claim held(fresh) + (if result is some(part) { held(part) } else { 0 }) == held(old fresh)
 
-  if not (fresh.is_open and freezing.is_all_of(fresh.item.key)) {
+  if not (fresh.may_be_more and freezing.is_all_of(fresh.item.key)) {
     size = try take_from_entry(edit fresh, freezing.from.helping)
     return frozen_part(fresh, size, freezing)
   }
 
   size = take_out(edit fresh, whole_size(fresh))
   if size == 0 { return none }
-  fresh.is_open = false
-  Supply { ..frozen_part(fresh, size, freezing), is_open: true }
+  fresh.may_be_more = false
+  Supply { ..frozen_part(fresh, size, freezing), may_be_more: true }
 }
 
 // If its line has been changed, as much comes out of the food's new ones. It may just have been
@@ -216,17 +216,16 @@ fn frozen_part(fresh: Supply, size: Size, freezing: Freezing) -> Supply {
       key: keys.frozen_this_week(fresh.item.key, freezing.id),
       is_frozen: true,
     },
-    is_open: false,
+    may_be_more: false,
     use_by: no_date,
     is_date_guessed: false,
     since: freezing.day,
-    split_from: fresh.item.key,
     part: Part { size, of: whole_size(fresh) },
     overdrawn: [],
-    frozen_by: FrozenBy {
+    source: :frozen_this_week(fresh.as_parent(), FrozenBy {
       id: freezing.id,
       amount: fresh.food.measures.express(size, unit),
       took_the_entry: freezing.is_all_of(fresh.item.key),
-    },
+    }),
   }
 }

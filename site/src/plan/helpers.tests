@@ -49,7 +49,7 @@ pub fn list_for(week: Week, day: Int = 0) -> List<Text> {
 // Each thing that will spoil, with its last day.
 pub fn spoils(week: Week, day: Int = 0) -> List<Text> {
   spoiling(holdings(plan_on(week, day).accounts), week.last_day()).map(it => {
-    amount = if it.is_open { "some" } else { describe(it.left) }
+    amount = if it.may_be_more { "some" } else { describe(it.left) }
     "{amount} {it.food.name} on day {it.fresh_until - week.day_of(0)}"
   })
 }

@@ -11,12 +11,13 @@ import ./week { Night, night_count }
 // `taken` and `percent_left` have an entry for each night. `start` and `left` are in the lot's own
 // unit, and `taken` is in the recipes'. `fresh_until` is when the lot would spoil if nobody froze
 // it. `size_left` is `left` in the ledger's measure, with no rounding. `as_listed` is the amount
-// that the kitchen's list gave, if it couldn't be converted and so wasn't drawn on.
+// that the kitchen's list gave, if it couldn't be converted and so wasn't drawn on. If an amount
+// isn't sure, there `may_be_more` than `start`.
 pub data Holding {
   food: Food,
   origin: Origin,
   start: Amount,
-  is_open: Bool,  // There may be more than `start`.
+  may_be_more: Bool,
   as_listed: Amount?,
   taken: List<Amount>,
   percent_left: List<Int>,
@@ -30,7 +31,7 @@ pub data Holding {
 pub fn Holding.bought_on(self) -> Day? {
   match @origin {
     :shop(day) => day
-    :kitchen(supply) => supply.purchase?.day
+    :kitchen(supply) => supply.purchase()?.day
   }
 }
 
@@ -45,13 +46,13 @@ pub fn Holding.is_frozen(self) -> Bool { @origin is :kitchen(supply) and supply.
 
 // What was ticked as thawed has to be eaten.
 pub fn Holding.can_freeze(self) -> Bool {
-  was_thawed = @origin is :kitchen(supply) and supply.is_thawed_part()
-  @food.can_freeze() and not @is_frozen() and not was_thawed
+  is_split_off = @origin is :kitchen(supply) and supply.is_split_off()
+  @food.can_freeze() and not @is_frozen() and not is_split_off
 }
 
 // A crumb that would round to nothing doesn't count.
 pub fn Holding.has_leftovers(self) -> Bool {
-  (@is_open and @as_listed?.parts != 0) or tidy(@left).parts > 0
+  (@may_be_more and @as_listed?.parts != 0) or tidy(@left).parts > 0
 }
 
 // A purchase that a later dinner draws on is in the freezer until then.
@@ -98,13 +99,17 @@ fn holding(lots: [Size], account: Account) -> Holding {
   })
 
   may_give_pinch = origin is :kitchen(supply)
-    and supply.is_open
+    and supply.may_be_more
     and (was_cooked_from or account.unmeasured.any(it => supply.was_there_on(shop_day + it.night)))
   Holding {
     food,
     origin,
     start: food.measures.express(size, unit),
-    is_open: if origin is :kitchen(supply) { supply.is_open } else { account.package is none },
+    may_be_more: if origin is :kitchen(supply) {
+      supply.may_be_more
+    } else {
+      account.package is none
+    },
     as_listed: if origin is :kitchen(supply) and not was_cooked_from {
       set_aside(supply)
     } else {

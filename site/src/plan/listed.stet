@@ -48,11 +48,12 @@ pub fn listed_supply(take item: Item, food: Food, week: Week) -> Supply {
     or (answer is some(left) and left.is_exact and left.amount.is_fraction_of_one())
   life = life_of_entry(item, food, is_part_used, week.calendar.today.day_number())
   Supply {
+    source: :listed,
     item,
     food,
     amount: answer?.amount else item.amount,
     both: if answer is none and item.amount is not none { both } else { none },
-    is_open: if answer is some(given) { not given.is_exact } else { item.amount is none },
+    may_be_more: if answer is some(given) { not given.is_exact } else { item.amount is none },
     opened: life.opened,
     use_by: life.use_by,
     is_date_guessed: life.is_guessed,

@@ -68,8 +68,8 @@ fn unopened(holding: Holding, next: Week) -> Text? {
   if supply.opened is not none { return none }
 
   // A stated size is written again, so that next week can tell how much a dinner opens.
-  stated = supply.purchase?.got.package else supply.item.mention.quantity?.package
-  if stated is some(Package { contents, container: some(container) }) and not holding.is_open {
+  stated = supply.purchase()?.got.package else supply.item.mention.quantity?.package
+  if stated is some(Package { contents, container: some(container) }) and not holding.may_be_more {
     count = try whole_ones_left(contents, holding)
     noun = if count > 1 { container.many } else { container.one }
     usual = if next.measures.get(holding.food.id) is some(own) {
@@ -78,7 +78,7 @@ fn unopened(holding: Holding, next: Week) -> Text? {
       catalog.with_id(holding.food.id)?.measures.package
     }
 
-    if supply.purchase is not none and stated == usual {
+    if supply.purchase() is not none and stated == usual {
       return "{count} {noun} {holding.food.name}"
     }
 
@@ -119,7 +119,7 @@ fn both_left(holding: Holding) -> (Amount, Amount)? {
 
 // It's rounded down, so that next week can't count on more than there is.
 fn amount_of(holding: Holding) -> Text? {
-  if holding.is_open { return holding.as_listed.map(describe) else "some" }
+  if holding.may_be_more { return holding.as_listed.map(describe) else "some" }
   left = tidy(holding.left, rounding: :down)
   if left.parts == 0 { none } else { describe(left) }
 }

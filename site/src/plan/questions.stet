@@ -18,10 +18,10 @@ pub fn questions(accounts: [Account]) -> List<Question> {
   for account in accounts {
     for lot, supply in account.supplies {
       // An answer in another measure couldn't be shared out between the frozen and the rest.
-      is_all_frozen =
-        supply.frozen_by?.took_the_entry == true and supply.part?.size == supply.part?.of
-      if supply.part is not none and supply.amount is none and not is_all_frozen { continue }
-      if supply.is_open and question_about(lot, account) is some(question) { found.push(question) }
+      if supply.amount is none and not supply.is_whole_entry() { continue }
+      if supply.may_be_more and question_about(lot, account) is some(question) {
+        found.push(question)
+      }
     }
   }
 
@@ -42,7 +42,7 @@ fn question_about(lot: Size, account: Account) -> Question? {
     supply,
     enough: tidy(account.amount(sure + account.lack() - plenty.lack()), rounding: :up),
     nights,
-    about_the_start: supply.part is not none
+    about_the_start: supply.fate() != :untouched
       or overdrawn > 0
       or nights.any(night => account.progress.is_over(night)),
   }
@@ -56,12 +56,12 @@ pub fn Question.accepts(self, amount: Amount) -> Bool {
 
 // An answer about a purchase corrects it. One about what was frozen is for the entry that it was.
 pub fn Question.answer(self, edit week: Week, given: Answer) {
-  if @supply.purchase is some(bought) {
+  if @supply.purchase() is some(bought) {
     correct_purchase(edit week, bought.id, Got {
       ..Got.of(given.amount, @supply.food),
       is_exact: given.is_exact,
     })
   } else {
-    week.answers[@supply.split_from else @supply.item.key] = given
+    week.answers[@supply.parent()?.key else @supply.item.key] = given
   }
 }

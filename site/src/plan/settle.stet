@@ -123,7 +123,7 @@ spec fn is_held_as(held: Supply, given: Supply, food: Food, wants: [Want]) -> Bo
 spec fn is_kept(held: Supply, given: Supply, food: Food, wants: [Want]) -> Bool {
   opaque
 
-  is_set_aside = identical(held, Supply { ..given, amount: none, is_open: true })
+  is_set_aside = identical(held, Supply { ..given, amount: none, may_be_more: true })
   suits_no_dinner = every want in wants {
     if want.food.id == food.id and want.amount is some(wanted) {
       not is_in(food.measures.basis_of(wanted.unit), given.amount, food)
@@ -265,5 +265,5 @@ fn home_of(amount: Amount?, food: Food, bases: [Unit]) -> Unit {
 fn as_seen_from(basis: Unit, take supply: Supply, food: Food) -> Supply {
   amount = supply.amount else return supply
   if amount.parts == 0 or food.measures.measure(amount).basis == basis { return supply }
-  Supply { ..supply, amount: none, is_open: true }
+  Supply { ..supply, amount: none, may_be_more: true }
 }

@@ -26,12 +26,14 @@ pub fn fitted(wants: [Want], supplies: [Supply], progress: Progress) -> List<Wan
     for i, at in places { give_share(edit found[at], amounts[i], entry) }
   }
 
-  for frozen in supplies.filter(it => it.frozen_by is not none and it.both is not none) {
+  for frozen in supplies.filter(
+    it => it.source is :frozen_this_week(_, _) and it.both is not none
+  ) {
     // The dinners that are in time for the entry keep what was left fresh for them, if any was.
     held = supplies.filter(it => it.food.id == frozen.food.id)
-    fresh = held.first_where(it => frozen.split_from == it.item.key) else continue
+    fresh = held.first_where(it => frozen.parent()?.key == it.item.key) else continue
     fit_to_frozen(edit found, fresh.use_by + 1, frozen, held, progress)
-    if fresh.part?.size == 0 {
+    if fresh.fate() == :all_frozen {
       fit_to_frozen(edit found, frozen.since, frozen, held, progress)
     }
   }
@@ -78,7 +80,7 @@ spec fn is_same_line(one: Want, other: Want) -> Bool {
 fn fit(wants: [Want], supplies: [Supply], progress: Progress) -> (Text, List<Amount>)? {
   days = wants.map(want => progress.shop_day + want.night)
   (first_day, last_day) = (try days.min(), try days.max())
-  entries = supplies.filter(it => not it.is_thawed_part() and it.frozen_by is none)
+  entries = supplies.filter(it => it.source is not (:frozen_this_week(_, _) | :thawed(_)))
   in_date = entries.filter(it => it.is_good_on(first_day) and it.is_good_on(last_day))
   for supply in in_date.sorted_by(it => it.use_by) {
     amounts = shares_in(supply, wants) else continue

@@ -8,32 +8,40 @@ import ../rules/measures { Measured }
 import ./record { Bought, Helping }
 import ./want { Want }
 
-// One thing in the kitchen. `amount` is what can be counted on, and if `is_open`, there may be
-// more. If it has `both` a count and a weight, the amount is one of those. `opened` is the
-// day that its package was opened, if it's known to have been. No dinner before `since` can have
-// it.
+// One thing in the kitchen. `amount` is what can be counted on, though there `may_be_more`. If it
+// has `both` a count and a weight, the amount is one of those. `opened` is the day that its package
+// was opened, if it's known to have been. No dinner before `since` can have it.
 //
-// What's been frozen or thawed this week is a supply of its own, which was `split_from` the one
-// with that key. Both keep the whole `amount`, and each has its `part` of that. It `has_pinch` if
-// one that's of no known amount went with it. If more was frozen or thawed than it's sure to have
-// had, it's `overdrawn`, and an answer has to cover that.
+// What's been frozen or thawed this week is a supply of its own. It and its parent both keep the
+// whole `amount`, and each has its `part` of that. It `has_pinch` if one that's of no known amount
+// went with it. If more was frozen or thawed than it's sure to have had, it's `overdrawn`, and an
+// answer has to cover that.
 pub data Supply {
+  source: Source,
   item: Item,
   food: Food,
   amount: Amount?,
   both: Both?,
-  is_open: Bool,
+  may_be_more: Bool,
   opened: Day?,
   use_by: Day,
   is_date_guessed: Bool,
   since: Day = long_ago,
-  purchase: Bought? = none,
-  split_from: Text? = none,
   part: Part? = none,
   has_pinch: Bool = false,
   overdrawn: List<Measured> = [],
-  frozen_by: FrozenBy? = none,
 }
+
+// It's an entry of the kitchen's list or a recorded purchase, or else it was split from a parent.
+pub type Source =
+  | listed
+  | bought(Bought)
+  | frozen_when_bought(Parent)
+  | frozen_this_week(Parent, FrozenBy)
+  | thawed(Parent)
+
+// `purchase` is the one that the food first came from, unless it was listed.
+pub data Parent { key: Text, purchase: Bought? }
 
 // The id of a press of "Freeze it", and how much went in, whatever has been thawed of it since. If
 // it `took_the_entry` whole, that's so in whatever measure an answer gives.
@@ -59,9 +67,50 @@ pub fn Supply.size_of(self, helping: Helping, all: Measured, food: Food) -> Size
   }
 }
 
-pub fn Supply.is_thawed_part(self) -> Bool { @split_from is not none and not @item.is_frozen }
+pub fn Supply.is_listed(self) -> Bool { @source is :listed }
 
-pub fn Supply.is_listed(self) -> Bool { @purchase is none and @split_from is none }
+pub fn Supply.is_thawed_part(self) -> Bool { @source is :thawed(_) }
+
+pub fn Supply.is_split_off(self) -> Bool { @source is not (:listed | :bought(_)) }
+
+pub fn Supply.parent(self) -> read Parent? {
+  match @source {
+    :listed | :bought(_) => none
+    :frozen_when_bought(parent) | :frozen_this_week(parent, _) | :thawed(parent) => parent
+  }
+}
+
+pub fn Supply.as_parent(self) -> Parent { Parent { key: @item.key, purchase: @purchase() } }
+
+// The purchase that it is, or is a part of.
+pub fn Supply.purchase(self) -> read Bought? {
+  match @source {
+    :listed => none
+    :bought(bought) => bought
+    :frozen_when_bought(parent) | :frozen_this_week(parent, _) | :thawed(parent) => parent.purchase
+  }
+}
+
+// What this week's freezing and thawing have done to an entry or a purchase. A supply that they
+// made is `split_off`.
+pub type Fate = untouched | part_frozen | all_frozen | part_thawed | all_thawed | split_off
+
+pub fn Supply.fate(self) -> Fate {
+  if @is_split_off() { return :split_off }
+  left = @part?.size else return :untouched
+  match (@item.is_frozen, left) {
+    (false, 0) => :all_frozen
+    (false, _) => :part_frozen
+    (true, 0) => :all_thawed
+    (true, _) => :part_thawed
+  }
+}
+
+// Whether it still has all of its entry, in whatever measure an answer may give that.
+pub fn Supply.is_whole_entry(self) -> Bool {
+  part = @part else return true
+  @source is :frozen_this_week(_, press) and press.took_the_entry and part.size == part.of
+}
 
 // It may have been frozen then, or have spoiled.
 pub fn Supply.was_there_on(self, day: Day) -> Bool { (@item.dates.arrived else day) <= day }
@@ -76,7 +125,7 @@ pub fn Supply.is_good_on(self, day: Day) -> Bool { @since <= day <= @use_by }
 pub fn Supply.is_fresh_on(self, day: Day) -> Bool { not @item.is_frozen and @is_good_on(day) }
 
 pub fn Supply.covers_pinch_on(self, day: Day) -> Bool {
-  (@is_open or @has_pinch) and @is_good_on(day)
+  (@may_be_more or @has_pinch) and @is_good_on(day)
 }
 
 // Whether it's the count or the weight that's counted on depends on the dinners.

@@ -99,8 +99,9 @@ fn from_other_lines(
 
   lots = List.filled_by(supplies.size, lot => Size(lot)).filter(lot => {
     it = supplies[lot]
-    was_frozen = it.item.is_frozen and (it.frozen_by?.id else 0) < thawing.id
-    it.food.id == food.id and it.purchase is none and was_frozen and it.is_good_on(thawing.day)
+    is_newer = it.source is :frozen_this_week(_, press) and press.id >= thawing.id
+    was_frozen = it.item.is_frozen and not is_newer
+    it.food.id == food.id and it.purchase() is none and was_frozen and it.is_good_on(thawing.day)
   })
 
   given = take_from_lines(edit supplies, lots, thawing.from[number].helping, food)
@@ -126,13 +127,12 @@ fn thawed_part(frozen: Supply, size: Size, thawing: Thawing, number: Size) -> Su
       dates: Dates { ..frozen.item.dates, thawed: since },
       is_frozen: false,
     },
-    is_open: false,
+    may_be_more: false,
     use_by: min(frozen.use_by, since + life),
     is_date_guessed: since + life < frozen.use_by,
     since,
-    split_from: frozen.item.key,
+    source: :thawed(frozen.as_parent()),
     part: Part { size, of: whole_size(frozen) },
     has_pinch: size == 0,
-    frozen_by: none,
   }
 }

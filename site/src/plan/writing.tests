@@ -191,7 +191,7 @@ fn frozen_entries(week: Week) -> List<Bool> {
   supplies = read_week_on(week, week.day_of(0)).supplies.filter(it => it.food.id == "ground beef")
   supplies
     .filter(it => it.is_listed())
-    .map(entry => supplies.any(it => it.split_from == entry.item.key))
+    .map(entry => supplies.any(it => it.parent()?.key == entry.item.key))
 }
 
 // What will spoil first is frozen, and then the text goes through the edits after each ">".

@@ -9,13 +9,13 @@ import ./labels { capitalized, day_name, explain_refusal, roughly }
 import ./note { DateTag }
 
 pub view BoughtList() {
-  supplies = state.inputs.supplies.filter(it => it.purchase is not none and it.split_from is none)
+  supplies = state.inputs.supplies.filter(it => it.source is :bought(_))
 
   if supplies.is_empty() { return }
   <h3 class="eyebrow">"Bought this week"</h3>
   <ul class="agenda bought">
     for supply in supplies key supply.item.key {
-      if supply.purchase is some(bought) { <Row bought={bought} supply={supply}/> }
+      if supply.source is :bought(bought) { <Row bought={bought} supply={supply}/> }
     }
   </ul>
 }
@@ -38,7 +38,7 @@ view Row(bought: Bought, supply: Supply) {
       " "
       <small>
         "bought {day_name(bought.day, is_short: true)} "
-        if supply.part?.size != 0 { <DateTag supply={supply}/> }
+        if supply.fate() != :all_frozen { <DateTag supply={supply}/> }
         if frozen_part(bought, supply) is some(amount) {
           " " <span class="tag frozen">"{amount} frozen"</span>
         }

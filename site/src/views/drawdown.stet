@@ -110,11 +110,11 @@ view Level(holding: Holding, night: Night) {
 }
 
 fn start_of(holding: Holding) -> Text {
-  if not holding.is_open { return roughly(holding.start) }
+  if not holding.may_be_more { return roughly(holding.start) }
   if holding.start.parts <= 1 { "some" } else { "at least {roughly(holding.start)}" }
 }
 
 fn what_remains(holding: Holding) -> Text {
-  if holding.is_open { return "?" }
+  if holding.may_be_more { return "?" }
   if holding.percent_left.last() == 0 { "–" } else { roughly(holding.left, rounding: :down) }
 }

@@ -4,13 +4,13 @@ import ../state
 import ./labels { capitalized, day_name, roughly }
 
 pub view FrozenList() {
-  supplies = state.inputs.supplies.filter(it => it.frozen_by is not none)
+  supplies = state.inputs.supplies.filter(it => it.source is :frozen_this_week(_, _))
 
   if supplies.is_empty() { return }
   <h3 class="eyebrow">"Frozen this week"</h3>
   <ul class="agenda freezings" tabindex="-1">
     for supply in supplies key supply.item.key {
-      press = supply.frozen_by else continue
+      :frozen_this_week(_, press) = supply.source else continue
       (name, amount) = (supply.food.name, roughly(press.amount))
       <li>
         <span class="food-icon" aria-hidden="true">{supply.food.icon}</span>

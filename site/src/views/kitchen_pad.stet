@@ -69,7 +69,7 @@ view ListDate() {
 }
 
 view SupplyNote(supply: Supply) {
-  amount = supply.amount.map(it => "{describe(it)}{if supply.is_open { "+" } else { "" }}")
+  amount = supply.amount.map(it => "{describe(it)}{if supply.may_be_more { "+" } else { "" }}")
 
   <Note food={supply.food} amount={amount} subject={:wording(supply.item.mention)}>
     <DateTag supply={supply}/>

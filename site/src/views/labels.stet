@@ -54,9 +54,11 @@ pub fn origin_name(origin: Origin) -> Text {
 
 fn place_of(supply: Supply) -> Text {
   if supply.item.is_frozen { return "in the freezer" }
-  if supply.is_thawed_part() { return "thawed {day_name(supply.since, is_short: true)}" }
-  bought = supply.purchase else return "in the kitchen"
-  "bought {day_name(bought.day, is_short: true)}"
+  match supply.source {
+    :thawed(_) => "thawed {day_name(supply.since, is_short: true)}"
+    :bought(bought) => "bought {day_name(bought.day, is_short: true)}"
+    else => "in the kitchen"
+  }
 }
 
 // Why a typed amount wasn't taken. `example` is one that would be.

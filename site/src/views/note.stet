@@ -18,7 +18,7 @@ pub view Note(food: Food, amount: Str?, subject: Subject, children: view()) {
 pub view ProblemNote(text: Str) { <span class="note problem">{text}</span> }
 
 pub view DateTag(supply: Supply) {
-  if supply.part?.size == 0 and not supply.item.is_frozen {
+  if supply.fate() == :all_frozen {
     <span class="tag frozen">"frozen"</span>
   } else if supply.use_by < state.inputs.progress.buy_day {
     <span class="tag buy">"past {day_name(supply.use_by)}"</span>
@@ -26,10 +26,10 @@ pub view DateTag(supply: Supply) {
     <span class="tag part">{date}</span>
   } else if supply.item.is_frozen {
     <span class="tag frozen">
-      match supply.part?.size {
-        none => "frozen"
-        some(0) => "thawed"
-        else => "part thawed"
+      match supply.fate() {
+        :all_thawed => "thawed"
+        :part_thawed => "part thawed"
+        else => "frozen"
       }
     </span>
   }

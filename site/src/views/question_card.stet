@@ -62,7 +62,7 @@ pub view QuestionCard(question: Question) {
 fn wording_of(question: Question) -> Text {
   name = question.supply.food.name
   is_new = not question.supply.was_there_on(state.week.day_of(0))
-  if question.supply.purchase is not none or (is_new and question.about_the_start) {
+  if question.supply.purchase() is not none or (is_new and question.about_the_start) {
     return "How much did you buy of the {name}?"
   }
 

@@ -48,7 +48,7 @@ fn freeze_today(entry: Text) {
 }
 
 fn how_much(holding: Holding) -> Text {
-  if not holding.is_open { return roughly(holding.left) }
+  if not holding.may_be_more { return roughly(holding.left) }
   holding.as_listed.map(describe) else "whatever is left"
 }
 
@@ -63,11 +63,11 @@ fn remarks(holding: Holding) -> List<Text> {
   to_come = holding.wanted_on.filter(night => not state.inputs.progress.is_over(night))
   in_time = to_come.first_where(night => state.week.day_of(night) <= holding.fresh_until)
   too_late = to_come.first_where(night => state.week.day_of(night) > holding.fresh_until)
-  was_split =
-    holding.origin is :kitchen(supply) and supply.part is not none and supply.split_from is none
-  if holding.bought_on() is not none and (holding.is_used or was_split) {
+  was_frozen_from =
+    holding.origin is :kitchen(supply) and supply.fate() is :part_frozen | :all_frozen
+  if holding.bought_on() is not none and (holding.is_used or was_frozen_from) {
     said.push("That's what's spare from the shopping.")
-  } else if holding.is_open and in_time is some(night) {
+  } else if holding.may_be_more and in_time is some(night) {
     said.push("Use it first on {night_name(night)}.")
   } else if too_late is some(night) {
     said.push("It won't last until {night_name(night)}'s dinner.")

@@ -70,7 +70,7 @@ fn summary(tab: Step) -> (Text, Text) {
   match tab {
     :paste => (
       state.week.dinners.count(it => it.is_planned()).with_noun("dinner", "dinners"),
-      "{state.inputs.supplies.count(it => it.split_from is none)} in stock",
+      "{state.inputs.supplies.count(it => not it.is_split_off())} in stock",
     )
     :shop => ("{state.decision_count} to decide", "{state.purchases.size} to buy")
     :cook => (
