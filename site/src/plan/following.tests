@@ -12,6 +12,7 @@ import ./next_week { next_week }
 import ./plan { Plan }
 import ./questions { questions }
 import ./record { Got }
+import ./supply { Part }
 import ./swaps { swaps }
 import ./thawing { toggle_thawing }
 import ./trades { best_trade }

@@ -1,18 +1,11 @@
-// Records that food went in the freezer before it spoiled, and sets it apart from what's still
-// fresh.
-import ../foods/food { Food }
-import ../reading/kitchen { Item }
+// Records that food went in the freezer before it spoiled. moves.stet applies that to the supplies.
 import ../rules/amounts { Amount }
 import ../rules/keys
-import ../rules/ledger { Day, no_date }
+import ../rules/ledger { Day }
 import ./following { read_week_on }
 import ./holdings { Holding, holdings, spoiling }
 import ./record { FoodName, Freezing, Helping, Taking, Thawing }
 import ./settle { settle }
-import ./splitting {
-  all_wait, held, take_from_entry, take_from_lines, take_out, total_of, whole_size,
-}
-import ./supply { FrozenBy, Part, Supply, keeps_entries }
 import ./week { Week }
 
 // The key of the entry that a row of "Will spoil unused" is for, if that can be frozen today.
@@ -91,141 +84,4 @@ fn without_freezing(thawing: Thawing, id: Int) -> Thawing? {
   })
 
   Thawing { ..thawing, amount, from }
-}
-
-// The supplies with less that's fresh, and after them what went in the freezer.
-pub fn with_frozen(
-  take supplies: List<Supply>,
-  freezings: [Freezing],
-  food_of: fn(FoodName) -> Food,
-) -> List<Supply> {
-  claim if freezings.is_empty() { identical(result, old supplies) }
-  claim keeps_entries(old supplies, result)
-
-  // Freezing makes no food and loses none, and never brings back what had spoiled.
-  claim every id: Text { total_of(id, result) == total_of(id, old supplies) }
-  claim every i in old supplies.size..result.size {
-    any freezing in freezings { is_frozen_from(old supplies, result[i], freezing.day) }
-  }
-
-  claim every day: Day {
-    if all_wait(old supplies, day) { all_wait(result, day) }
-  }
-
-  var frozen = List<Supply>(), strays = List<Freezing>()
-  for freezing in freezings {
-    invariant is_split(old supplies, supplies, frozen, freezings)
-    invariant every stray in strays { freezings.has(stray) }
-
-    edit source = supplies.first_where(
-      it => it.item.key == freezing.from.entry and it.is_fresh_on(freezing.day)
-    ) else {
-      if not keys.is_of_purchase(freezing.from.entry) { strays.push(freezing) }
-      continue
-    }
-
-    frozen.push(from_its_entry(edit source, freezing) else continue)
-  }
-
-  for freezing in strays {
-    invariant is_split(old supplies, supplies, frozen, freezings)
-
-    frozen.append(from_new_lines(edit supplies, freezing, food_of(freezing.from.food)))
-  }
-
-  supplies + frozen
-}
-
-// The `fresh` and the `frozen` together are what there was `before`.
-spec fn is_split(
-  before: [Supply],
-  fresh: [Supply],
-  frozen: [Supply],
-  freezings: [Freezing],
-) -> Bool {
-  are_same_entries(before, fresh)
-    and (every id: Text {
-      total_of(id, fresh) + total_of(id, frozen) == total_of(id, before)
-    })
-    and every part in frozen {
-      any it in freezings { is_frozen_from(before, part, it.day) }
-    }
-}
-
-// It has no date, but is there only from that day, when its entry was fresh and in date.
-spec fn is_frozen_from(entries: [Supply], part: Supply, day: Day) -> Bool {
-  part.item.is_frozen and part.use_by == no_date and part.since == day and any entry in entries {
-    part.parent()?.key == entry.item.key
-      and part.item.dates == entry.item.dates
-      and not entry.item.is_frozen
-      and entry.since <= day <= entry.use_by
-  }
-}
-
-spec fn are_same_entries(before: [Supply], after: [Supply]) -> Bool {
-  after.size == before.size
-    and keeps_entries(before, after)
-    and every i, it in before { after[i].since == it.since }
-}
-
-// If all of it went in, and an answer has since said "at least" so much, any more is frozen too.
-fn from_its_entry(edit fresh: Supply, freezing: Freezing) -> Supply? {
-  claim held(fresh) + (if result is some(part) { held(part) } else { 0 }) == held(old fresh)
-
-  if not (fresh.may_be_more and freezing.is_all_of(fresh.item.key)) {
-    size = try take_from_entry(edit fresh, freezing.from.helping)
-    return frozen_part(fresh, size, freezing)
-  }
-
-  size = take_out(edit fresh, whole_size(fresh))
-  if size == 0 { return none }
-  fresh.may_be_more = false
-  Supply { ..frozen_part(fresh, size, freezing), may_be_more: true }
-}
-
-// If its line has been changed, as much comes out of the food's new ones. It may just have been
-// moved under "Freezer", and then another line mustn't lose its date.
-fn from_new_lines(edit supplies: List<Supply>, freezing: Freezing, food: Food) -> List<Supply> {
-  claim are_same_entries(old supplies, supplies)
-  claim every id: Text {
-    total_of(id, supplies) + total_of(id, result) == total_of(id, old supplies)
-  }
-
-  claim every part in result { is_frozen_from(old supplies, part, freezing.day) }
-
-  lots = List.filled_by(supplies.size, lot => Size(lot)).filter(lot => {
-    it = supplies[lot]
-    it.food.id == food.id
-      and it.is_listed()
-      and it.is_fresh_on(freezing.day)
-      and not freezing.other_lines.has(it.item.key)
-  })
-
-  given = take_from_lines(edit supplies, lots, freezing.from.helping, food)
-  given.map(((lot, size)) => frozen_part(supplies[lot], size, freezing))
-}
-
-fn frozen_part(fresh: Supply, size: Size, freezing: Freezing) -> Supply {
-  claim held(result) == size
-
-  unit = fresh.amount?.unit else freezing.from.helping.unit
-  Supply {
-    ..fresh,
-    item: Item {
-      ..fresh.item,
-      key: keys.frozen_this_week(fresh.item.key, freezing.id),
-      is_frozen: true,
-    },
-    may_be_more: false,
-    use_by: no_date,
-    is_date_guessed: false,
-    since: freezing.day,
-    part: Part { size, of: whole_size(fresh) },
-    overdrawn: [],
-    source: :frozen_this_week(fresh.as_parent(), FrozenBy {
-      id: freezing.id,
-      amount: fresh.food.measures.express(size, unit),
-      took_the_entry: freezing.is_all_of(fresh.item.key),
-    }),
-  }
 }
