@@ -4,13 +4,13 @@ import ../reading/kitchen { Kitchen, read_kitchen }
 import ../reading/phrases { Timeframe }
 import ../reading/recipe { Recipe, read_recipe }
 import ../rules/ledger { Day }
+import ./lasting_keys { with_lasting_keys }
 import ./listed { is_fit_to_count, is_supplied_as, listed_supply, without_unknown_ages }
 import ./lookup { as_sold, meant_by }
 import ./progress { Progress }
 import ./reminders { Reminder }
 import ./sharing { fitted }
 import ./supply { Supply }
-import ./trails { with_lasting_keys }
 import ./want { Want, are_wanted, wants_of }
 import ./week { Week }
 

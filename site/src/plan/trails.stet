@@ -1,63 +1,29 @@
-// Keeps an entry's key on its own line while the kitchen's text is edited. Entries that are worded
-// alike are numbered in order, so otherwise deleting one would hand its key to the next.
+// Follows one entry of the kitchen's list through the edits to its text.
 import json { Json }
-import siphash
-import ../reading/kitchen { Item, Kitchen }
-import ../rules/keys
-import ./lookup { meant_by }
-import ./week { Week }
 
 // An entry, or a part of a line that's left out, as one is while its date is half typed. Its
-// `label` changes with anything on its line, and its `wording` only with its own words. Pieces that
-// read exactly alike have one `digest`, and are labeled in order.
-pub data Piece { label: Text, digest: u64, wording: Text, line: Size, food: Text?, key: Text? }
+// `label` changes with anything on its line, and its `wording` only with its own words. Passages
+// that read exactly alike have one `digest`, and are labeled in order.
+pub data Passage { label: Text, digest: u64, wording: Text, line: Size, food: Text?, key: Text? }
 
-// The entries come first, in their own order.
-pub fn pieces_of(kitchen: Kitchen, week: Week) -> List<Piece> {
-  lines = week.kitchen.lines().map(line => digest_of(line.trim()))
-  var pieces = kitchen.items.map(item => Piece {
-    label: "",
-    digest: digest_of("{lines[item.line]} {item.wording} {item.heading} {item.is_frozen}"),
-    wording: item.wording,
-    line: item.line,
-    food: meant_by(item.mention, week).id,
-    key: item.key,
-  })
-
-  for (line, _) in kitchen.left_out {
-    pieces.push(Piece { label: "", digest: lines[line], wording: "", line, food: none, key: none })
-  }
-
-  var counts = Map<u64, Int>()
-  for edit piece in pieces {
-    edit count = counts.get_or_insert(piece.digest, 0)
-    piece.label = "{piece.digest} #{count}"
-    count += 1
-  }
-
-  pieces
-}
-
-// Labels are saved, and one line may list a whole kitchen. Nothing here is secret.
-fn digest_of(text: Str) -> u64 { siphash.siphash([0; 16], text.bytes) }
-
-// What one change to the text did. A piece is `carried` to a new label if only the rest of its line
-// or its heading changed. The rest of what has `gone` may have been reworded as what has `come`.
+// What one change to the text did. A passage is `carried` to a new label if only the rest of its
+// line or its heading changed. The rest of what has `gone` may have been reworded as what has
+// `come`.
 pub data Edit {
-  carried: List<(Piece, Piece)>,
-  gone: List<Piece>,
-  come: List<Piece>,
-  after: List<Piece>,
+  carried: List<(Passage, Passage)>,
+  gone: List<Passage>,
+  come: List<Passage>,
+  after: List<Passage>,
 }
 
-pub fn Edit.between(before: [Piece], after: [Piece]) -> Edit {
+pub fn Edit.between(before: [Passage], after: [Passage]) -> Edit {
   (gone, come) = (missing_from(after, before), missing_from(before, after))
-  var carried = List<(Piece, Piece)>()
+  var carried = List<(Passage, Passage)>()
   arrivals = come.group_by(it => it.wording)
   for wording, left in gone.filter(it => it.food is not none).group_by(it => it.wording) {
     arrived = arrivals.get(wording) else continue
     if arrived.size != left.size { continue }
-    for i, piece in left { carried.push((piece, arrived[i])) }
+    for i, passage in left { carried.push((passage, arrived[i])) }
   }
 
   Edit {
@@ -68,15 +34,24 @@ pub fn Edit.between(before: [Piece], after: [Piece]) -> Edit {
   }
 }
 
-fn missing_from(others: [Piece], pieces: [Piece]) -> List<Piece> {
+fn missing_from(others: [Passage], passages: [Passage]) -> List<Passage> {
   labels = Set.of(others.map(it => it.label))
-  pieces.filter(it => not labels.has(it.label))
+  passages.filter(it => not labels.has(it.label))
 }
 
 // What has become of one entry of this `food`. `now` has the labels of what it is now, even if
 // that's no food. Each label that the food has had is either its `own` or one of the `others`, and
 // is remembered, so that text can be taken out and put back. Own labels have the same number if the
 // entry was split between them.
+//
+// Say that the text is two lines of mince, A and B, and the trail is A's. trails.tests has this.
+//
+//   The edit                      The text   now   own          others
+//   (the trail is begun)          A, B       A     A: 1         B
+//   A is reworded as C            C, B       C     A: 1, C: 2   B
+//   C is cut                      B                A: 1, C: 2   B
+//   C is pasted back, below B     B, C       C     A: 1, C: 2   B
+//   A line like A is added        B, C, A    C     C: 2         B, A
 pub data Trail is Json {
   food: Text,
   now: Set<Text> = Set(),
@@ -84,36 +59,35 @@ pub data Trail is Json {
   others: Set<Text> = Set(),
 }
 
-pub fn Trail.begun(food: Text, pieces: [Piece], is_own: fn(Piece) -> Bool) -> Trail {
-  var trail = Trail { food, now: Set.of(pieces.filter(it => is_own(it)).map(it => it.label)) }
-  trail.remember(pieces)
+pub fn Trail.begun(food: Text, passages: [Passage], is_own: fn(Passage) -> Bool) -> Trail {
+  var trail = Trail { food, now: Set.of(passages.filter(it => is_own(it)).map(it => it.label)) }
+  trail.remember(passages)
   trail
 }
 
 // If it `takes_new_lines`, a line that's added while the entry is missing is taken for it.
 pub fn Trail.follow(edit self, change: Edit, takes_new_lines: Bool) {
-  Edit { carried, gone, come, after } = change
-  was_twin_changed =
-    gone.any(it => after.any(twin => twin.digest == it.digest and @now.has(twin.label)))
+  has_lost_twin = @has_lost_twin(change)
   @now = Set.of(@became(change).map(it => it.label))
-
-  if after.any(it => @now.has(it.label) and it.food == @food and not @others.has(it.label)) {
-    // Of two that read exactly alike, either may have been the one that changed.
-    if not was_twin_changed { @disown_lookalikes(come + carried.map(it => it.1)) }
-  } else if takes_new_lines and gone.is_empty() and not after.any(it => @own.has(it.label)) {
-    @now.extend(come.map(it => it.label).filter(label => not @others.has(label)))
+  if @is_among(change.after) {
+    if not has_lost_twin {
+      @disown_lookalikes(change.come + change.carried.map(it => it.1))
+    }
+  } else if takes_new_lines {
+    @take_up_added(change)
   }
 
-  // A line that's being typed in may read like the entry for a moment, without being put back.
-  if gone.is_empty() or come.any(it => it.line != come[0].line) {
-    @now.extend(come.map(it => it.label).filter(label => @own.has(label)))
-  }
+  @take_up_restored(change)
+  @remember(change.after)
+}
 
-  @remember(after)
+// Of two that read exactly alike, either may have been the one that changed.
+fn Trail.has_lost_twin(self, change: Edit) -> Bool {
+  change.gone.any(it => change.after.any(twin => twin.digest == it.digest and @now.has(twin.label)))
 }
 
 // If another entry of the food has gone too, there's no telling which of them was reworded.
-fn Trail.became(self, change: Edit) -> List<Piece> {
+fn Trail.became(self, change: Edit) -> List<Passage> {
   (own, others) =
     (change.gone.filter(it => @now.has(it.label)), change.gone.filter(it => not @now.has(it.label)))
   is_reworded = not own.is_empty() and others.all(it => it.food != @food)
@@ -122,55 +96,44 @@ fn Trail.became(self, change: Edit) -> List<Piece> {
     + if is_reworded { change.come } else { [] }
 }
 
+// It isn't while it's been cut, reads as no food or reads as another entry once did.
+fn Trail.is_among(self, passages: [Passage]) -> Bool {
+  passages.any(it => @now.has(it.label) and it.food == @food and not @others.has(it.label))
+}
+
+// That's only for an edit that adds and nothing else, and leaves the entry in none of its wordings.
+fn Trail.take_up_added(edit self, change: Edit) {
+  if change.gone.is_empty() and not change.after.any(it => @own.has(it.label)) {
+    @now.extend(change.come.map(it => it.label).filter(label => not @others.has(label)))
+  }
+}
+
+// A line that's being typed in may read like the entry for a moment, without being put back.
+fn Trail.take_up_restored(edit self, change: Edit) {
+  if change.gone.is_empty() or change.come.any(it => it.line != change.come[0].line) {
+    @now.extend(change.come.map(it => it.label).filter(label => @own.has(label)))
+  }
+}
+
+// The number of the wording that the entry has now.
 fn Trail.number(self) -> Int? { @now.filter_map(label => @own.get(label)).first() }
 
-// While the entry is on its own line, a piece that reads as it once did is another's.
-fn Trail.disown_lookalikes(edit self, pieces: [Piece]) {
-  for piece in pieces {
-    if not @now.has(piece.label) and @own.get(piece.label) is some(own) and own != @number() {
-      @own.swap_remove(piece.label)
+// While the entry is on its own line, a passage that reads as it once did is another's.
+fn Trail.disown_lookalikes(edit self, passages: [Passage]) {
+  for passage in passages {
+    if not @now.has(passage.label) and @own.get(passage.label) is some(own) and own != @number() {
+      @own.swap_remove(passage.label)
     }
   }
 }
 
-fn Trail.remember(edit self, pieces: [Piece]) {
+// Each label of the food that's new becomes its own or another's.
+fn Trail.remember(edit self, passages: [Passage]) {
   number = @number() else (@own.values().max() else 0) + 1
-  for piece in pieces {
-    if piece.food != @food or @own.has(piece.label) or @others.has(piece.label) { continue }
-    if @now.has(piece.label) { @own[piece.label] = number } else { @others.add(piece.label) }
+  for passage in passages {
+    if passage.food != @food or @own.has(passage.label) or @others.has(passage.label) { continue }
+    if @now.has(passage.label) { @own[passage.label] = number } else { @others.add(passage.label) }
   }
 
   if @number() is not none { @now.retain(label => @own.has(label)) }
-}
-
-// A trail's key goes to its own entry, unless that's now worded as another key, and to no other.
-pub fn with_lasting_keys(take kitchen: Kitchen, week: Week) -> Kitchen {
-  if week.trails.is_empty() { return kitchen }
-  pieces = pieces_of(kitchen, week)
-  places = Map.of(List.filled_by(kitchen.items.size, at => at), at => (pieces[at].label, at))
-
-  var kept = Map<Int, Text>()
-  for key in week.trails.keys().reversed() {
-    own = week.trails[key].own.filter_map((label, _) => places.get(label))
-    at = own.first_where(
-      at => not kept.has(at) and keys.stem_of(kitchen.items[at].key) == keys.stem_of(key)
-    ) else continue
-    kept[at] = key
-  }
-
-  var taken = Set.of(week.trails.keys() + kitchen.items.map(it => it.key))
-  for at, edit item in kitchen.items {
-    if kept.get(at) is some(key) {
-      item.key = key
-    } else if week.trails.has(item.key) {
-      var number = 0
-      while taken.has(item.key) {
-        (item.key, number) = (keys.of_entry(keys.stem_of(item.key), number), number + 1)
-      }
-
-      taken.add(item.key)
-    }
-  }
-
-  kitchen
 }

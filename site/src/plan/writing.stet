@@ -4,8 +4,9 @@ import ../reading/kitchen { Kitchen, read_kitchen }
 import ../reading/phrases { Timeframe }
 import ../rules/keys
 import ../rules/ledger { Day }
+import ./lasting_keys { passages_of, with_lasting_keys }
 import ./record { Freezing, Taking }
-import ./trails { Edit, Piece, Trail, pieces_of, with_lasting_keys }
+import ./trails { Edit, Passage, Trail }
 import ./week { Week }
 
 // A list that's begun afresh counts its days from `today`, and old answers don't apply to it.
@@ -24,23 +25,24 @@ pub fn write_kitchen(edit week: Week, text: Str, today: Calendar) {
   }
 
   day = today.today.day_number()
-  before = pieces_in(kitchen_on(day, week), week)
+  before = passages_in(kitchen_on(day, week), week)
   begin_trails(edit week, in_use, before)
   week.kitchen = text
   listed = kitchen_on(day, week)
-  change = Edit.between(before, pieces_of(listed, week))
+  change = Edit.between(before, passages_of(listed, week))
   frozen = Set.of(freezings_in(week).map(it => it.from.entry))
   for key, edit trail in week.trails { trail.follow(change, frozen.has(key)) }
 
-  note_other_lines(edit week, pieces_in(listed, week))
+  note_other_lines(edit week, passages_in(listed, week))
 }
 
-// So a freezing whose line has been reworded comes out of that line, and no other.
-fn note_other_lines(edit week: Week, pieces: [Piece]) {
+// So a freezing whose line has been reworded comes out of that line, and no other. `Freezing` says
+// why it keeps these as well as its trail.
+fn note_other_lines(edit week: Week, passages: [Passage]) {
   edit record = week.record else return
   for edit freezing in record.frozen {
     trail = week.trails.get(freezing.from.entry) else continue
-    lines = pieces.filter(it => it.food == trail.food or it.food == freezing.from.food.id)
+    lines = passages.filter(it => it.food == trail.food or it.food == freezing.from.food.id)
     freezing.other_lines = lines.filter(it => not trail.own.has(it.label)).filter_map(it => it.key)
   }
 }
@@ -50,7 +52,7 @@ fn note_other_lines(edit week: Week, pieces: [Piece]) {
 pub fn keep_keys(edit week: Week, today: Day) {
   in_use = keys_in_use(week)
   if in_use.any(key => not week.trails.has(key)) {
-    begin_trails(edit week, in_use, pieces_in(kitchen_on(today, week), week))
+    begin_trails(edit week, in_use, passages_in(kitchen_on(today, week), week))
   }
 }
 
@@ -75,26 +77,27 @@ fn kitchen_on(today: Day, week: Week) -> Kitchen {
   read_kitchen(week.kitchen, Timeframe { calendar: week.calendar, now })
 }
 
-fn pieces_in(kitchen: Kitchen, week: Week) -> List<Piece> {
-  pieces_of(with_lasting_keys(kitchen, week), week)
+fn passages_in(kitchen: Kitchen, week: Week) -> List<Passage> {
+  passages_of(with_lasting_keys(kitchen, week), week)
 }
 
 // Afterwards there's a trail for each key that's `in_use`, and for no other.
-fn begin_trails(edit week: Week, in_use: Set<Text>, pieces: [Piece]) {
+fn begin_trails(edit week: Week, in_use: Set<Text>, passages: [Passage]) {
   week.trails.retain((key, _) => in_use.has(key))
   for key in in_use {
-    food = pieces.first_where(it => it.key == key)?.food
+    food = passages.first_where(it => it.key == key)?.food
     if edit week.trails.get(key) is some(trail) {
       // It may have been corrected to another food.
       trail.food = food else trail.food
     } else if food is none
         and freezings_in(week).first_where(it => it.from.entry == key) is some(stray) {
       // Its line was changed before there were trails.
-      week.trails[key] = Trail.begun(stray.from.food.id, pieces, piece => {
-        piece.food == stray.from.food.id and not stray.other_lines.any(other => other == piece.key)
+      week.trails[key] = Trail.begun(stray.from.food.id, passages, passage => {
+        passage.food == stray.from.food.id
+          and not stray.other_lines.any(other => other == passage.key)
       })
     } else {
-      week.trails[key] = Trail.begun(food else "", pieces, piece => piece.key == key)
+      week.trails[key] = Trail.begun(food else "", passages, passage => passage.key == key)
     }
   }
 }
