@@ -6,7 +6,7 @@ import ./lookup { Lookup }
 import ./parts { part_frozen_this_week, thawed_part }
 import ./record { Freezing, Taking, Thawing }
 import ./splitting {
-  all_wait, held, take_from_entry, take_from_lines, take_out, total_of, whole_size,
+  all_wait, held, take_from_entry, take_from_lines, take_out, total_given, total_of, whole_size,
 }
 import ./supply { Supply, keeps_entries }
 
@@ -94,7 +94,11 @@ fn Move.taking(self) -> read Taking {
 }
 
 fn Move.is_from(self, supply: Supply) -> Bool {
-  supply.item.key == @taking().entry and match self {
+  supply.item.key == @taking().entry and @is_in_time_for(supply)
+}
+
+fn Move.is_in_time_for(self, supply: Supply) -> Bool {
+  match self {
     :freezing(freezing) => supply.is_fresh_on(freezing.day)
     :thawing(thawing, _) => supply.since <= thawing.day
   }
@@ -102,6 +106,8 @@ fn Move.is_from(self, supply: Supply) -> Bool {
 
 // Whether a supply of the same food may stand in for the move's own, whose line has been changed.
 fn Move.has_stand_in(self, supply: Supply) -> Bool {
+  claim if result { @is_in_time_for(supply) }
+
   match self {
     // Its line may just have been moved under "Freezer", and then no other must lose its date.
     :freezing(freezing) => supply.is_listed()
@@ -116,7 +122,8 @@ fn Move.has_stand_in(self, supply: Supply) -> Bool {
 }
 
 fn Move.part_from(self, source: Supply, size: Size) -> Supply {
-  claim held(result) == size
+  claim held(result) == size and result.food.id == source.food.id
+  claim if @is_in_time_for(source) { is_part_of(source, result, self) }
 
   match self {
     :freezing(freezing) => part_frozen_this_week(source, size, freezing)
@@ -152,7 +159,18 @@ fn from_stand_ins(edit supplies: List<Supply>, move: Move, lookup: Lookup) -> Li
     .filled_by(supplies.size, lot => Size(lot))
     .filter(lot => supplies[lot].food.id == food.id and move.has_stand_in(supplies[lot]))
   given = take_from_lines(edit supplies, lots, move.taking().helping, food)
-  given.map(((lot, size)) => move.part_from(supplies[lot], size))
+  var parts = List<Supply>()
+  for at, (lot, size) in given {
+    invariant every id: Text {
+      total_of(id, parts) == total_given(id, given[..at], old supplies)
+    }
+
+    invariant every part in parts { is_moved_from(old supplies, part, move) }
+
+    parts.push(move.part_from(supplies[lot], size))
+  }
+
+  parts
 }
 
 // What's `left` and what was `moved` together are what there was `before`.
@@ -166,22 +184,29 @@ spec fn is_split(before: [Supply], left: [Supply], moved: [Supply], moves: [Move
     }
 }
 
-// What's thawed is there no sooner than it was while it was frozen.
 spec fn is_moved_from(entries: [Supply], part: Supply, move: Move) -> Bool {
-  if move is :freezing(freezing) { return is_frozen_from(entries, part, freezing.day) }
-  any entry in entries {
-    part.item.dates.arrived == entry.item.dates.arrived and entry.since <= part.since
-  }
+  any entry in entries { is_part_of(entry, part, move) }
+}
+
+// What's thawed is there no sooner than it was while it was frozen.
+spec fn is_part_of(entry: Supply, part: Supply, move: Move) -> Bool {
+  if move is :freezing(freezing) { return is_frozen_part_of(entry, part, freezing.day) }
+  part.item.dates.arrived == entry.item.dates.arrived and entry.since <= part.since
+}
+
+spec fn is_frozen_from(entries: [Supply], part: Supply, day: Day) -> Bool {
+  any entry in entries { is_frozen_part_of(entry, part, day) }
 }
 
 // It has no date, but is there only from that day, when its entry was fresh and in date.
-spec fn is_frozen_from(entries: [Supply], part: Supply, day: Day) -> Bool {
-  part.item.is_frozen and part.use_by == no_date and part.since == day and any entry in entries {
-    part.parent()?.key == entry.item.key
-      and part.item.dates == entry.item.dates
-      and not entry.item.is_frozen
-      and entry.since <= day <= entry.use_by
-  }
+spec fn is_frozen_part_of(entry: Supply, part: Supply, day: Day) -> Bool {
+  part.item.is_frozen
+    and part.use_by == no_date
+    and part.since == day
+    and part.parent()?.key == entry.item.key
+    and part.item.dates == entry.item.dates
+    and not entry.item.is_frozen
+    and entry.since <= day <= entry.use_by
 }
 
 spec fn are_same_entries(before: [Supply], after: [Supply]) -> Bool {
