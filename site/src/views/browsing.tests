@@ -18,9 +18,11 @@ pub fn open_with(week: Week) -> BrowserTab {
 pub fn go_to(tab: BrowserTab, title: Str) { tab.click(css(".step-title", text: title)) }
 
 // When a page test begins, it's still Sunday evening in Hawaii.
+pub const sunday_zone = "Pacific/Honolulu"
+
 pub fn open_on_sunday(week: Week) -> BrowserTab {
   tab = open_blank_tab()
-  tab.set_time_zone("Pacific/Honolulu")
+  tab.set_time_zone(sunday_zone)
   tab.store(:local, "week", json.encode(week))
   tab.visit("/")
   tab

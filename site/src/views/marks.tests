@@ -1,9 +1,6 @@
 import test_tabs { css, open_blank_tab, wait }
 import ../plan/helpers { week_of }
-import ./browsing {
-  go_to, kitchen_field, move_dinner, open_on_sunday, reminders_in, shop_for, shopping_rows,
-  spoiling_in,
-}
+import ./browsing { go_to, kitchen_field, move_dinner, open_on_sunday, reminders_in, shop_for, shopping_rows, spoiling_in, sunday_zone }
 
 with test_tabs
 
@@ -95,7 +92,7 @@ test "no offer involves a cooked dinner, and its substitute can't be taken back"
 test "two tabs add to one record" {
   first = open_on_sunday(week_of("", ["1 onion", "1 lemon"]))
   second = open_blank_tab()
-  second.set_time_zone("Pacific/Honolulu")
+  second.set_time_zone(sunday_zone)
   second.visit("/")
   shop_for(first, ["Onions: 1"])
   second.click("Skipped")
