@@ -95,3 +95,15 @@ test "clicking at random in the middle of a recorded week breaks nothing" {
   tab.reload()
   expect tab.count(css(".step-title")) == 3
 }
+
+// An earlier page wrote this. The second of two hams was answered, the mince was frozen, and then
+// the hams were swapped and the mince was given a date.
+const week_with_trails = `{"calendar":{"today":"2027-02-28","is_month_first":true},"shop_on":"2027-02-28","dinners":[{"id":0,"title":"","ingredients":"","batch":"single"},{"id":1,"title":"","ingredients":"8 oz ham","batch":"single"},{"id":2,"title":"","ingredients":"","batch":"single"},{"id":3,"title":"","ingredients":"","batch":"single"},{"id":4,"title":"","ingredients":"","batch":"single"},{"id":5,"title":"","ingredients":"1 lb mince","batch":"single"},{"id":6,"title":"","ingredients":"","batch":"single"}],"kitchen":"some ham\nsome ham, bought Sat\n1 lb mince, by Tue","answers":{"ham: some ham 0 false #1":{"amount":{"parts":19200,"unit":"ounce"},"is_exact":false}},"swaps":{},"pairings":{},"measures":{},"declined":[],"ticked":[],"typed":{},"record":{"bought":[],"marks":[],"thawed":[],"frozen":[{"id":1,"day":20877,"from":{"entry":"ground beef: 1 lb mince 0 false #0","food":{"id":"ground beef","name":"ground beef"},"helping":{"size":1088640000,"unit":"pound","unit_size":1088640000,"entry_size":1088640000}},"other_lines":[]}],"next_id":1,"had_list":true},"is_example":false,"trails":{"ham: some ham 0 false #1":{"food":"ham","now":["1453649026952736565 #0"],"own":{"1453649026952736565 #0":1},"others":["8004267592087726038 #0"]},"ground beef: 1 lb mince 0 false #0":{"food":"ground beef","now":["8857581831529071143 #0"],"own":{"7842497052707512062 #0":1,"8857581831529071143 #0":2},"others":[]}}}`
+
+test "in a week that an earlier page saved, an answer and a freezing are still on their own lines" {
+  tab = open_tab("/")
+  tab.store(:local, "week", week_with_trails)
+  tab.reload()
+  expect tab.texts(css(".kitchen .note"))
+    == ["🍖 ham 8 oz+ by about Fri", "🍖 ham by about Thu", "🥩 ground beef 1 lb frozen"]
+}
