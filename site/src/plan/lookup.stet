@@ -8,6 +8,7 @@ import ../rules/measures { Package }
 import ./record { FoodName }
 import ./week { Week }
 
+// The person may have corrected its wording to another food.
 pub fn meant_by(mention: Mention, week: Week) -> Food {
   name = week.pairings.get(mention.wording()) else return mention.food
   food_named(split(name)) else mention.food

@@ -165,6 +165,7 @@ fn from_stand_ins(edit supplies: List<Supply>, move: Move, lookup: Lookup) -> Li
       total_of(id, parts) == total_given(id, given[..at], old supplies)
     }
 
+    // Each part comes from a stand-in, which was there in time for the move.
     invariant every part in parts { is_moved_from(old supplies, part, move) }
 
     parts.push(move.part_from(supplies[lot], size))

@@ -1,6 +1,9 @@
 import test_tabs { css, open_blank_tab, wait }
 import ../plan/helpers { week_of }
-import ./browsing { go_to, kitchen_field, move_dinner, open_on_sunday, reminders_in, shop_for, shopping_rows, spoiling_in, sunday_zone }
+import ./browsing {
+  go_to, kitchen_field, move_dinner, open_on_sunday, reminders_in, shop_for, shopping_rows,
+  spoiling_in, sunday_zone,
+}
 
 with test_tabs
 
